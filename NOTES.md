@@ -1,0 +1,33 @@
+# Notes
+
+## Open questions about the spec
+1. **What if an officer marks a duty as in place by mistake?** The spec forbids them to stand down what's required, so the board would go on showing a measure that isn't there. For now a coordinator can *reopen* the duty, with a reason that's logged. An officer can't.
+2. **May an officer report a measure that the level doesn't require?** For now, yes. The level may have dropped while the work was being done, and a refusal would leave a real measure with no wind-down task. It gets that task at once.
+3. **Which wording counts after a duty is edited?** For now the new one, even where the measure is already in place, so that a better way to undo it reaches everyone. The log keeps the old title. For a different measure, retire the duty and add another.
+4. **Which levels are there?** For now the four of India's weather warnings: Green, Yellow, Orange and Red. Green is the lowest, so its duties last all season.
+
+## Rules that always hold
+What the level asks for:
+- A level requires its own duties and those of all lower levels, and no others.
+- A district has a task to step up for each required duty that isn't in place, a task to wind down for each measure that's in place and isn't required, and no other tasks.
+- So lowering a level never asks anyone to undo what was never done.
+- Changing a level or a duty never changes what's in place. Only a person's report does.
+- No officer stands down a measure that's required, even if it wasn't when their screen was drawn.
+- A measure that's running is never forgotten: its duty and its district can't be deleted.
+
+Who may do what:
+- Only a coordinator defines duties, adds districts, sets levels, invites people and posts officers.
+- Only an officer who is posted to a district marks its measures as put in place or stood down, or says what's holding up its tasks.
+- A coordinator sees every district. An officer sees their own district and the playbook of duties. An officer with no posting, and a visitor, see neither.
+- Every change to a level or to what's in place is written in the district's log, and the log is never rewritten.
+
+## Other rules that a user would notice
+- Nobody joins without an invitation.
+- An officer has one district at most, and a district can have several officers. Someone who becomes a coordinator loses their posting. What an officer reported stays when they move or leave.
+- A new district starts at Green. No two districts share a name, and no two duties share a title, whatever their case.
+- A district can be removed only while it has no officers and nothing in its log.
+- A level can jump several steps, and can be set for several districts at once. If one of them has changed since the coordinator looked, none is set.
+- Setting a level replaces the district's advisory, even with a blank. Setting the level that it already has changes only the advisory.
+- A retired duty is required nowhere, so it's wound down wherever it's in place. It can be restored.
+- A duty allows a number of hours for putting it in place, counted from when its task appeared. After that the task is overdue. A further rise doesn't restart that clock. Wind-down tasks have no deadline.
+- An officer can say what's holding a task up. That doesn't stop its clock, and goes when the task does.
