@@ -1,8 +1,8 @@
 // The state's districts.
 import ../../src/districts
-import ./layout { Layout }
+import ./layout { Shell }
 
-view DistrictsScreen() at "/" in Layout {
+view DistrictsScreen() at "/" in Shell {
   live listed = await Server.districts.list()
 
   <h1>"Districts"</h1>
