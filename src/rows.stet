@@ -9,8 +9,14 @@ pub type UserName = Text
 pub type DistrictName = Text
   where not it.is_blank() and it.char_count() <= 40, "Enter a name of up to 40 characters."
 
-// `since` is when it came to its level.
-pub data District { name: DistrictName, level: Level = :green, since: Moment }
+pub type Title = Text
+  where not it.is_blank() and it.char_count() <= 120, "Say what to do, in up to 120 characters."
+
+pub type Note = Text where it.char_count() <= 500, "Keep it to 500 characters."
+pub type Hours = Int where 1 <= it <= 720, "Allow from 1 to 720 hours."
+
+// `since` is when it came to its level, and `advisory` is what the coordinator said about that.
+pub data District { name: DistrictName, level: Level = :green, since: Moment, advisory: Note = "" }
 
 pub data DistrictIndexes { name: store.Index<Text> }
 
@@ -19,3 +25,35 @@ pub DistrictIndexes is store.Indexes<Text, District> {
     @name.add_unique(unicode.name_key(district.name))
   }
 }
+
+// What the coordinator writes about a duty. `title` and `how` make the task to step up, and
+// `undo_title` and `undo_how` make the task to wind down.
+pub data Definition {
+  level: Level,
+  title: Title,
+  how: Note = "",
+  hours_allowed: Hours = 6,
+  undo_title: Title,
+  undo_how: Note = "",
+}
+
+pub data Duty { definition: Definition, is_retired: Bool = false }
+
+pub fn Duty.is_required_at(self, level: Level) -> Bool {
+  not @is_retired and level.includes(@definition.level)
+}
+
+// A district's id and a duty's.
+pub type Slot = (Text, Text)
+
+// Something that an officer has said of a duty, such as that it's in place.
+pub data Report { author_id: Text, at: Moment, note: Note }
+
+// A duty goes by the title that it had then.
+pub type Event =
+  | level_set(was: Level, now: Level)
+  | put_in_place(duty: Text)
+  | stood_down(duty: Text)
+  | reopened(duty: Text)
+
+pub data Entry { author_id: Text, at: Moment, event: Event, note: Note }

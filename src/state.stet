@@ -1,15 +1,22 @@
 // What the server saves, and the rules that it follows. Rows are held in memory, and each change is
 // synced to a log on disk before the reply is sent.
 import server/members
+import server/private_rows { Private }
 import server/saved_state
 import server/store
 import ./roles { Role }
-import ./rows { District, DistrictIndexes, UserName }
+import ./rows { District, DistrictIndexes, Duty, Entry, Report, Slot, UserName }
 
+// A private row's owner is its district, since officers' notes have names and phone numbers.
 pub type State {
-  // By user id. Show these to others, and not email addresses.
-  pub names: store.Table<Text, UserName> = store.Table(),
+  pub names: store.Table<Text, UserName> = store.Table(),  // by user id
+  pub postings: store.Table<Text, Text> = store.Table(),   // each officer's district, by user id
   pub districts: store.Table<Text, District, store.InMemory, DistrictIndexes> = store.Table(),
+  pub duties: store.Table<Text, Duty> = store.Table(),
+
+  // A measure is a duty that's in place in a district.
+  pub measures: store.Table<Slot, Private<Report>> = store.Table(),
+  pub log: store.Table<(Text, Text), Private<Entry>> = store.Table(),  // by district and id
 }
 
 pub State is store.Tables
@@ -31,22 +38,78 @@ pub State is saved_state.Stored {
   keeps_jobs = true
   staff_role = Role.coordinator.rank  // The lowest rank for an export that takes `Staff`.
 
-  // This runs after every change, whichever mutation, job or sign-up made it. If a rule is broken,
-  // nothing is saved. To add a rule, copy one of these, and test it in state.tests.
+  // This runs after every change, and nothing is saved if a rule is broken. Those that say
+  // `keeps_rule` are also proved for every mutation.
   fn rules(before: State, after: State, edit tx: saved_state.Tx) {
-    // A new table won't compile until it's listed here. Give it a rule, or write `name: _`.
-    State { names, districts } = after
+    State { names, postings, districts, duties, measures, log } = after
+    is_coordinator = tx.role >= Role.coordinator.rank
+    posting = before.postings.get(tx.user_id)
 
-    only_own_name = names.all_changes(before.names, (member_id, _, _) => member_id == tx.user_id)
-    tx.guard_rule(
-      "only a coordinator can set someone else's name",
-      only_own_name or tx.role >= Role.coordinator.rank,
-    )
+    only_own_name = names.all_changes(before.names, (id, _, _) => id == tx.user_id)
+    tx.guard_rule("only a coordinator can set someone else's name", only_own_name or is_coordinator)
 
-    same_districts = districts.all_changes(before.districts, (_, _, _) => false)
-    tx.guard_rule(
-      "only a coordinator changes a district",
-      same_districts or tx.role >= Role.coordinator.rank,
+    same_setup = districts.all_changes(before.districts, (_, _, _) => false)
+      and duties.all_changes(before.duties, (_, _, _) => false)
+      and postings.all_changes(before.postings, (_, _, _) => false)
+    kept = tx.keeps_rule(
+      "only a coordinator changes districts, duties and postings",
+      same_setup or is_coordinator,
     )
+    proved require kept
+
+    // The exception is a coordinator's reopening of a required duty that was marked by mistake.
+    by_own_officer = measures.all_changes(before.measures, (slot, _, measure) => {
+      if is_coordinator { measure is none and after.requires(slot) } else { posting == slot.0 }
+    })
+
+    kept_by_own_officer =
+      tx.keeps_rule("only a district's officers mark its measures", by_own_officer)
+    proved require kept_by_own_officer
+
+    required_stays = measures.all_changes(before.measures, (slot, _, measure) => {
+      is_coordinator or measure is not none or not after.requires(slot)
+    })
+
+    kept_required_stays = tx.keeps_rule("no officer stands down a required measure", required_stays)
+    proved require kept_required_stays
+
+    none_forgotten = duties.all_changes(before.duties, (_, _, duty) => duty is not none)
+      and districts.all_changes(before.districts, (id, _, district) => {
+        district is not none or measures.count_under(id) == 0
+      })
+      and measures.all_changes(before.measures, (slot, _, measure) => {
+        measure is none or (districts.has(slot.0) and duties.has(slot.1))
+      })
+
+    kept_none_forgotten = tx.keeps_rule("a measure keeps its district and its duty", none_forgotten)
+    proved require kept_none_forgotten
+
+    is_logged = measures.all_changes(before.measures, (slot, _, _) => {
+      log.count_under(slot.0) > before.log.count_under(slot.0)
+    })
+      and districts.all_changes(before.districts, (id, old_district, new_district) => {
+        (some(was), some(now)) = (old_district, new_district) else return true
+        was.level == now.level or log.count_under(id) > before.log.count_under(id)
+      })
+
+    tx.guard_rule("each change to a level or a measure is logged", is_logged)
+
+    log_is_fixed = log.all_old_rows(before.log, _ => false)
+    kept_log_is_fixed = tx.keeps_rule("the log is never rewritten", log_is_fixed)
+    proved require kept_log_is_fixed
   }
+}
+
+// Whether the district has to have this duty in place now.
+pub fn State.requires(self, slot: Slot) -> Bool {
+  // The rules and the code both call this, so only this claim would notice a mistake in it.
+  claim result
+    == (@districts.get(slot.0) is some(place)
+      and @duties.get(slot.1) is some(wanted)
+      and not wanted.is_retired
+      and Int(wanted.definition.level) <= Int(place.level))
+
+  district = @districts.get(slot.0) else return false
+  duty = @duties.get(slot.1) else return false
+  duty.is_required_at(district.level)
 }

@@ -1,23 +1,94 @@
 // These tests break each rule in `State.rules` on purpose. The mutations never do, so nothing else
-// would notice if a rule were weakened or removed. The same works for a rule that you add.
+// would notice if a rule were weakened or removed.
+import ../share/levels { Level }
 
-// Returns whether the rules let `user_id` make this edit.
-fn is_allowed(user_id: Str, role: Int = 0, make_edit: fn(edit State)) -> Bool {
-  before = State {}
-  var after = copy before, tx = saved_state.fake_tx(user_id, Moment.epoch(), role)
+// Ann is posted to Idukki, which is at Yellow, and Bo to Kollam. Idukki has the night desk, which
+// Yellow requires, and the camps, which only Red does.
+fn sample_state() -> State {
+  var db = State {}
+  db.postings.put("ann", "idukki")
+  db.postings.put("bo", "kollam")
+  set_level(edit db, "idukki", :yellow)
+  set_level(edit db, "kollam", :green)
+  define(edit db, "desk", :yellow)
+  define(edit db, "boats", :orange)
+  define(edit db, "camps", :red)
+  place(edit db, "desk")
+  place(edit db, "camps")
+  db
+}
+
+fn set_level(edit db: State, id: Str, level: Level) {
+  db.districts.put(id, District { name: id, level, since: Moment.epoch() })
+}
+
+fn define(edit db: State, id: Str, level: Level) {
+  db.duties.put(id, Duty { definition: rows.Definition { level, title: id, undo_title: "Undo" } })
+}
+
+fn place(edit db: State, duty: Str) {
+  report = Report { author_id: "ann", at: Moment.epoch(), note: "" }
+  db.measures.put(("idukki", duty), Private("idukki", report))
+  add_entry(edit db)
+}
+
+fn take_down(edit db: State, duty: Str) {
+  db.measures.remove(("idukki", duty))
+  add_entry(edit db)
+}
+
+fn add_entry(edit db: State) {
+  entry = Entry { author_id: "ann", at: Moment.epoch(), event: :put_in_place(""), note: "" }
+  db.log.put(("idukki", "{db.log.size()}"), Private("idukki", entry))
+}
+
+// Returns the rule that this edit breaks, or "". The user "office" is a coordinator.
+fn broken_by(user_id: Str, make_edit: fn(edit State)) -> Text {
+  before = sample_state()
+  role = if user_id == "office" { Role.coordinator } else { Role.officer }
+  var after = copy before, tx = saved_state.fake_tx(user_id, Moment.epoch(), role.rank)
   make_edit(edit after)
   saved_state.run_rules(before, after, edit tx)
-  tx.broken_rule is none  // It's an Error, whose text() is the rule's message, or else its name.
+  if tx.broken_rule is some(rule) { "{rule.text()}" } else { "" }
 }
 
 test "only a coordinator can set someone else's name" {
-  expect is_allowed("ann", current => current.names.put("ann", "Ann"))
-  expect not is_allowed("bo", current => current.names.put("ann", "Ann"))
-  expect is_allowed("bo", Role.coordinator.rank, current => current.names.put("ann", "Ann"))
+  expect broken_by(each("ann", "office"), db => db.names.put("ann", "Ann")) == ""
+  expect broken_by("bo", db => db.names.put("ann", "Ann")).contains("someone else's name")
 }
 
-test "only a coordinator changes a district" {
-  idukki = District { name: "Idukki", since: Moment.epoch() }
-  expect is_allowed("ann", Role.coordinator.rank, current => current.districts.put("1", idukki))
-  expect not is_allowed("bo", current => current.districts.put("1", idukki))
+test "only a coordinator changes districts, duties and postings" {
+  rule = "only a coordinator changes districts, duties and postings"
+  for (user, expected) in [("office", ""), ("bo", rule)] {
+    expect broken_by(user, db => set_level(edit db, "wayanad", :green)) == expected
+    expect broken_by(user, db => define(edit db, "desk", :red)) == expected
+    expect broken_by(user, db => db.postings.put("bo", "idukki")) == expected
+  }
+}
+
+test "only a district's officers mark its measures" {
+  rule = "only a district's officers mark its measures"
+  expect broken_by("ann", db => place(edit db, "boats")) == ""
+  expect broken_by("ann", db => take_down(edit db, "camps")) == ""
+  expect broken_by(each("bo", "unposted", "office", ""), db => place(edit db, "boats")) == rule
+  expect broken_by(each("bo", "unposted", "office", ""), db => take_down(edit db, "camps")) == rule
+}
+
+test "no officer stands down a required measure, though a coordinator can reopen it" {
+  expect broken_by("ann", db => take_down(edit db, "desk")).contains("a required measure")
+  expect broken_by("office", db => take_down(edit db, "desk")) == ""
+}
+
+test "a measure keeps its district and its duty" {
+  rule = "a measure keeps its district and its duty"
+  expect broken_by("office", db => db.duties.remove("camps")) == rule
+  expect broken_by("office", db => db.districts.remove("idukki")) == rule
+  expect broken_by("ann", db => place(edit db, "no such duty")) == rule
+  expect broken_by("office", db => db.districts.remove("kollam")) == ""
+}
+
+test "each change to a level or a measure is logged, for good" {
+  expect broken_by("office", db => set_level(edit db, "idukki", :red)).contains("is logged")
+  expect broken_by("ann", db => db.measures.remove(("idukki", "camps"))).contains("is logged")
+  expect broken_by("office", db => db.log.remove(("idukki", "0"))) == "the log is never rewritten"
 }
