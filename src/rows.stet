@@ -49,6 +49,9 @@ pub type Slot = (Text, Text)
 // Something that an officer has said of a duty, such as that it's in place.
 pub data Report { author_id: Text, at: Moment, note: Note }
 
+// A duty that's waiting to be put in place or wound down. `State.standing` says which.
+pub data Task { opened_at: Moment }
+
 // A duty goes by the title that it had then.
 pub type Event =
   | level_set(was: Level, now: Level)

@@ -1,11 +1,14 @@
 // What the server saves, and the rules that it follows. Rows are held in memory, and each change is
 // synced to a log on disk before the reply is sent.
+part task_upkeep
+
 import server/members
 import server/private_rows { Private }
 import server/saved_state
 import server/store
+import ../share/standing { compare, Standing }
 import ./roles { Role }
-import ./rows { District, DistrictIndexes, Duty, Entry, Report, Slot, UserName }
+import ./rows { District, DistrictIndexes, Duty, Entry, Report, Slot, Task, UserName }
 
 // A private row's owner is its district, since officers' notes have names and phone numbers.
 pub type State {
@@ -16,6 +19,7 @@ pub type State {
 
   // A measure is a duty that's in place in a district.
   pub measures: store.Table<Slot, Private<Report>> = store.Table(),
+  pub tasks: store.Table<Slot, Task> = store.Table(),
   pub log: store.Table<(Text, Text), Private<Entry>> = store.Table(),  // by district and id
 }
 
@@ -38,10 +42,14 @@ pub State is saved_state.Stored {
   keeps_jobs = true
   staff_role = Role.coordinator.rank  // The lowest rank for an export that takes `Staff`.
 
+  fn add_to_change(_before: State, edit after: State, edit tx: saved_state.Tx) {
+    after.update_tasks(tx.now)
+  }
+
   // This runs after every change, and nothing is saved if a rule is broken. Those that say
   // `keeps_rule` are also proved for every mutation.
   fn rules(before: State, after: State, edit tx: saved_state.Tx) {
-    State { names, postings, districts, duties, measures, log } = after
+    State { names, postings, districts, duties, measures, tasks: _, log } = after
     is_coordinator = tx.role >= Role.coordinator.rank
     posting = before.postings.get(tx.user_id)
 
@@ -51,11 +59,11 @@ pub State is saved_state.Stored {
     same_setup = districts.all_changes(before.districts, (_, _, _) => false)
       and duties.all_changes(before.duties, (_, _, _) => false)
       and postings.all_changes(before.postings, (_, _, _) => false)
-    kept = tx.keeps_rule(
+    kept_setup = tx.keeps_rule(
       "only a coordinator changes districts, duties and postings",
       same_setup or is_coordinator,
     )
-    proved require kept
+    proved require kept_setup
 
     // The exception is a coordinator's reopening of a required duty that was marked by mistake.
     by_own_officer = measures.all_changes(before.measures, (slot, _, measure) => {

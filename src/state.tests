@@ -92,3 +92,19 @@ test "each change to a level or a measure is logged, for good" {
   expect broken_by("ann", db => db.measures.remove(("idukki", "camps"))).contains("is logged")
   expect broken_by("office", db => db.log.remove(("idukki", "0"))) == "the log is never rewritten"
 }
+
+test "a task opens when it's needed, keeps its time, and goes when it isn't" {
+  (first, second) = (Moment.epoch(), Moment.epoch() + 1h)
+  var db = sample_state()
+  db.update_tasks(first)
+  expect db.tasks.all().keys() == [("idukki", "camps")]
+
+  set_level(edit db, "idukki", :orange)
+  db.update_tasks(second)
+  expect db.tasks.all().keys() == [("idukki", "boats"), ("idukki", "camps")]
+  expect db.tasks.all().values().map(task => task.opened_at) == [second, first]
+
+  set_level(edit db, "idukki", :green)
+  db.update_tasks(second)
+  expect db.tasks.all().keys() == [("idukki", "camps"), ("idukki", "desk")]
+}
