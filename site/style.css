@@ -19,6 +19,8 @@
 }
 
 .account-link { color: inherit; text-decoration: none }
+.form-dialog { width: 36rem }
+.form-dialog h2 { overflow-wrap: anywhere }
 .short-form { max-width: 28rem }
 
 /* Signing in */

@@ -3,7 +3,7 @@ import server/scenarios { anonymous }
 import server/two_worlds
 import ./account { joined, signed_in }
 import ./main { play }
-import ./people { invited }
+import ./people { Assignment, invited }
 
 // This fails if a user can see or change what's another's, or use what's only for staff. It finds
 // each export by itself, so keep it when you replace the example. If the app is meant to share
@@ -26,8 +26,8 @@ test "only a coordinator can tell what an officer's email address is" with scena
     _ = worlds.secretly_either(
       owner: admin,
       outsiders: [bo, anonymous()],
-      () => admin.post_call(Server.people.invite("Ann", "ann@example.com", :officer)),
-      () => admin.post_call(Server.people.invite("Ann", "amy@example.com", :officer)),
+      () => admin.post_call(Server.people.invite("Ann", "ann@example.com", Assignment {})),
+      () => admin.post_call(Server.people.invite("Ann", "amy@example.com", Assignment {})),
     )
   })
 }

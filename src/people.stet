@@ -3,6 +3,8 @@
 //
 // Nothing here sets a password or an address, since whoever can do that can sign in as anyone, and
 // read what's private to them. People choose their own passwords, by a link that's mailed to them.
+import calls { Edit }
+import fields
 import server/backend { After, Staff, Tx }
 import server/members
 import server/password_reset
@@ -25,22 +27,35 @@ pub fn add_first_coordinator() {
   )
 }
 
+// Only an officer has a district.
+pub data Assignment { role: Role = :officer, district_id: Text? = none }
+
 pub data Person {
   key id: Text,
   name: Text,
   email: Text,
-  role: Role,
+  assignment: Assignment,
+  district: Text,
   is_invited: Bool,
   is_disabled: Bool,
   may_change: Bool,
 }
 
+pub Person is fields.Fields
+pub Assignment is fields.Fields
+
+fn assignment_of(db: State, member: members.Member) -> Assignment {
+  Assignment { role: roles.with_rank(member.role), district_id: db.postings.get(member.id) }
+}
+
 export query list(staff: Staff) -> List<Person> {
+  db = database.state()
   database.members().list().items.map(member => Person {
     id: member.id,
-    name: account.name_of(database.state(), member.id),
+    name: account.name_of(db, member.id),
     email: member.name,
-    role: roles.with_rank(member.role),
+    assignment: assignment_of(db, member),
+    district: db.districts.get(db.postings.get(member.id) else "")?.name else "",
     is_invited: member.invited,
     is_disabled: member.disabled,
     may_change: member.id != staff.id,
@@ -50,17 +65,22 @@ export query list(staff: Staff) -> List<Person> {
 // Adds a member, and mails them a link. Until they've used it, inviting them again sends a new one.
 // Checking the mail settings needs a port, which a transaction can't use. So this returns `After`,
 // and Invitation's `save` is the transaction.
-export mutation invite(_: Staff, name: UserName, email: Text, role: Role) -> After<Invitation, ()> {
+export mutation invite(
+  _: Staff,
+  name: UserName,
+  email: Text,
+  assignment: Assignment,
+) -> After<Invitation, ()> {
   account_mail.check_can_send()
-  After(Invitation { name, email, role })
+  After(Invitation { name, email, assignment })
 }
 
-data Invitation { name: UserName, email: Text, role: Role }
+data Invitation { name: UserName, email: Text, assignment: Assignment }
 
 Invitation is backend.Change {
   fn save(self, staff: Staff, edit db: State, edit tx: Tx) {
     member = password_reset.invite(edit tx, @email, members.as_staff(staff), database)
-    members.set_role(edit tx, member.id, @role.rank, members.as_staff(staff), database)
+    _ = save_assignment(staff, edit db, edit tx, member.id, @assignment)
     db.names.put(member.id, @name)
   }
 }
@@ -69,10 +89,36 @@ Invitation is backend.Change {
 export mutation withdraw(staff: Staff, edit db: State, edit tx: Tx, id: Text) {
   members.withdraw_invitation(edit tx, id, members.as_staff(staff), database)
   db.names.remove(id)
+  db.postings.remove(id)
 }
 
-export mutation set_role(staff: Staff, edit _db: State, edit tx: Tx, id: Text, role: Role) {
-  members.set_role(edit tx, id, role.rank, members.as_staff(staff), database)
+export mutation assign(
+  staff: Staff,
+  edit db: State,
+  edit tx: Tx,
+  id: Text,
+  change: Edit<Assignment>,
+) -> Assignment {
+  member = tx.members.get(id) else fail calls.not_found("That person no longer has an account.")
+  save_assignment(staff, edit db, edit tx, id, change.over(assignment_of(db, member)))
+}
+
+fn save_assignment(
+  staff: Staff,
+  edit db: State,
+  edit tx: Tx,
+  id: Str,
+  wanted: Assignment,
+) -> Assignment {
+  members.set_role(edit tx, id, wanted.role.rank, members.as_staff(staff), database)
+  if wanted.role is :officer and wanted.district_id is some(district_id) {
+    _ = db.district(district_id)
+    db.postings.put(id, district_id)
+  } else {
+    db.postings.remove(id)
+  }
+
+  Assignment { role: wanted.role, district_id: db.postings.get(id) }
 }
 
 // For someone who has left. They're signed out and can't sign in, and their rows stay.

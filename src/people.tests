@@ -1,15 +1,16 @@
-import test_tabs { open_tab }
+import test_tabs { BrowserTab, css }
 import server/scenarios { TestClient, anonymous, checkpoint }
 import ./account { mailed_code, signed_in }
 import ./main { play }
 import ./people
 import ./reset
 import ./roles { Role }
+import ./districts
 
 // Returns someone whom the first coordinator has invited, and their account's id.
-pub fn invited(name: Str, role: Role = :officer) -> (TestClient, Text) {
+pub fn invited(name: Str, role: Role = :officer, district_id: Text? = none) -> (TestClient, Text) {
   (admin, since) = (signed_in("admin"), checkpoint())
-  admin.send(Server.people.invite(name, "{name}@example.com", role))
+  admin.send(Server.people.invite(name, "{name}@example.com", Assignment { role, district_id }))
   anonymous().send(Server.reset.set_password(mailed_code(name, since), "a-password"))
   (signed_in(name), id_of(admin, name))
 }
@@ -19,21 +20,29 @@ fn id_of(staff: TestClient, name: Str) -> Text {
   copy (everyone.first_where(it => it.email == "{name}@example.com") else panic("not listed")).id
 }
 
+fn choose(office: BrowserTab, name: Str, menu_item: Str) {
+  office.click("Manage {name}@example.com")
+  office.click(menu_item)
+}
+
 test "a coordinator invites another, demotes them, and disables them" with scenarios, test_tabs {
   play(() => {
     (office, since) = (signed_in("admin").open_tab("/account"), checkpoint())
     office.click("People")
+    office.click("Invite someone")
     office.type("Their name", "ann")
     office.type("Their email", "ann@example.com")
     office.type("Their role", "Coordinator")
-    office.click("Invite")
+    office.click("Send invitation")
     anonymous().send(Server.reset.set_password(mailed_code("ann", since), "a-password"))
 
     ann = signed_in("ann")
     expect ann.send(Server.people.list()).size == 2
-    office.click("Make ann@example.com officer")
+    choose(office, "ann", "Change role or district")
+    office.type("Their role", "Officer")
+    office.click("Save")
     expect ann.send(Server.people.list()) fails e and e.kind is :forbidden
-    office.click("Disable ann@example.com")
+    choose(office, "ann", "Disable")
     expect ann.send(Server.people.list()) fails e and e.kind is :signed_out
   })
 }
@@ -41,9 +50,10 @@ test "a coordinator invites another, demotes them, and disables them" with scena
 test "an officer can't invite anyone, give a role or disable anyone" with scenarios {
   play(() => {
     ((ann, ann_id), (_, bo_id)) = (invited("ann"), invited("bo"))
-    inviting = Server.people.invite("cy", "cy@example.com", :officer)
+    inviting = Server.people.invite("cy", "cy@example.com", Assignment {})
     expect ann.send(inviting) fails e and e.kind is :forbidden
-    expect ann.send(Server.people.set_role(ann_id, :coordinator)) fails e and e.kind is :forbidden
+    promotion = Edit.of(Assignment {}, Assignment { role: :coordinator })
+    expect ann.send(Server.people.assign(ann_id, promotion)) fails e and e.kind is :forbidden
     expect ann.send(Server.people.set_disabled(bo_id, true)) fails e and e.kind is :forbidden
   })
 }
@@ -54,5 +64,34 @@ test "a coordinator can disable another, even the first, but not themselves" wit
     ann.send(Server.people.set_disabled(id_of(ann, "admin"), true))
     expect first.send(Server.people.list()) fails e and e.kind is :signed_out
     expect ann.send(Server.people.set_disabled(ann_id, true)) fails e and e.kind is :forbidden
+  })
+}
+
+test "an officer is posted to a district, and loses it on becoming a coordinator"
+    with scenarios, test_tabs {
+  play(() => {
+    (office, _) = (signed_in("admin"), invited("ann"))
+    office.send(Server.districts.add("Idukki\nKollam"))
+    tab = office.open_tab("/people")
+    ann = css("tbody tr", showing: "ann@example.com")
+    expect tab.has_text(ann, "Not posted")
+    choose(tab, "ann", "Change role or district")
+    tab.type("Their district", "Kollam")
+    tab.click("Save")
+    expect tab.has_text(ann, "Kollam")
+
+    choose(tab, "ann", "Change role or district")
+    tab.type("Their role", "Coordinator")
+    tab.click("Save")
+    expect tab.has_text(ann, "Coordinator")
+    expect office.send(Server.people.list()).all(person => person.assignment.district_id is none)
+  })
+}
+
+test "nobody is posted to a district that doesn't exist" with scenarios {
+  play(() => {
+    inviting = Server.people.invite("cy", "cy@example.com", Assignment { district_id: "nowhere" })
+    expect signed_in("admin").send(inviting) fails e
+      and e.message == "That district isn't on the board."
   })
 }

@@ -2,6 +2,7 @@
 // synced to a log on disk before the reply is sent.
 part task_upkeep
 
+import calls
 import server/members
 import server/private_rows { Private }
 import server/saved_state
@@ -106,6 +107,10 @@ pub State is saved_state.Stored {
     kept_log_is_fixed = tx.keeps_rule("the log is never rewritten", log_is_fixed)
     proved require kept_log_is_fixed
   }
+}
+
+pub fn State.district(self, id: Str) -> District {
+  @districts.get(id) else fail calls.not_found("That district isn't on the board.")
 }
 
 // Whether the district has to have this duty in place now.
