@@ -10,7 +10,26 @@
 .level-orange { --level: #f58f29; --on-level: #331800 }
 .level-red { --level: #c62a2f; --on-level: #fff }
 
+.level-chip {
+  display: inline-block;
+  min-width: 4.6em;
+  padding: 0.15em 0.7em;
+  border-radius: 1em;
+  background: var(--level);
+  color: var(--on-level);
+  font-size: 0.8rem;
+  font-weight: 600;
+  text-align: center;
+  print-color-adjust: exact;
+}
+
+/* What someone has typed keeps its line breaks, and can't widen the page. */
+.typed { white-space: pre-line; overflow-wrap: anywhere }
+
 .eyebrow {
+  display: flex;
+  align-items: center;
+  gap: 0.3rem;
   color: var(--muted-foreground);
   font-size: 0.75rem;
   font-weight: 600;
@@ -21,6 +40,7 @@
 .account-link { color: inherit; text-decoration: none }
 .form-dialog { width: 36rem }
 .form-dialog h2 { overflow-wrap: anywhere }
+.field-pair { display: grid; grid-template-columns: 1fr 1fr; align-items: start; gap: 1rem }
 .short-form { max-width: 28rem }
 
 /* Signing in */

@@ -9,6 +9,12 @@ import ./state { State }
 
 pub fn is_coordinator(user: User) -> Bool { user.role >= Role.coordinator.rank }
 
+pub fn check_sees_playbook(db: State, user: User) {
+  if not is_coordinator(user) and not db.postings.has(user.id) {
+    fail calls.forbidden("You haven't been posted to a district yet.")
+  }
+}
+
 // A district that the caller may look into. Only this module can make one.
 pub check Opened { pub readonly id: Text, pub readonly district: District, reader: Reader }
 

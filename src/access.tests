@@ -46,7 +46,7 @@ fn set_up_users(name: Str) -> Customer {
   Customer {
     people: [copy user],
     staff: [copy admin],  // They may see every user's data.
-    staff_only: ["/_calls/people/*", "/_calls/districts/*"],
+    staff_only: ["/_calls/people/*", "/_calls/districts/*", "/_calls/playbook/*"],
     refused: [(signed_out, "/_calls/account/me"), (user, only_for_coordinators)],
     leavers: [(leaver, admin.new_call(Server.people.set_disabled(leaver_id, true)))],
   }

@@ -113,6 +113,10 @@ pub fn State.district(self, id: Str) -> District {
   @districts.get(id) else fail calls.not_found("That district isn't on the board.")
 }
 
+pub fn State.duty(self, id: Str) -> Duty {
+  @duties.get(id) else fail calls.not_found("That duty isn't in the playbook.")
+}
+
 // Whether the district has to have this duty in place now.
 pub fn State.requires(self, slot: Slot) -> Bool {
   // The rules and the code both call this, so only this claim would notice a mistake in it.

@@ -6,6 +6,7 @@ import ./layout { Layout }
 import ./account_screen
 import ./districts_screen
 import ./people_screen
+import ./playbook_screen
 import ./reset_screens
 import ./welcome { Welcome }
 

@@ -36,6 +36,11 @@ pub view Shell(children: view()) in Layout {
       <nav aria-label="Main">
         if @me.role is :coordinator {
           <NavLink href="/" section=""><Icon name={icons.map}/>"Districts"</NavLink>
+        }
+        <NavLink href="/playbook" section="playbook">
+          <Icon name={icons.book_open}/>"Playbook"
+        </NavLink>
+        if @me.role is :coordinator {
           <NavLink href="/people" section="people"><Icon name={icons.users}/>"People"</NavLink>
         }
       </nav>

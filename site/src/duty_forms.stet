@@ -1,0 +1,70 @@
+// Adding a duty to the playbook, and editing one.
+import editing { Draft }
+import ../../share/levels { Level }
+import ../../src/playbook { Definition, ListedDuty }
+import ./layout { Field, FormButtons, FormDialog }
+
+pub view NewDutyDialog(level: Level, on.close) {
+  var draft = Draft<Definition>.blank().preset((edit new) => new.level.set(level))
+
+  <FormDialog title="Add a duty" on.close={on.close()}>
+    <form
+      edits={edit @draft}
+      key={level.name}
+      on.submit={
+        _ = await Server.playbook.add(form)
+        on.close()
+      }
+    >
+      <DutyFields duty={edit @draft}/>
+      <FormButtons submit="Add duty" on.cancel={on.close()}/>
+    </form>
+  </FormDialog>
+}
+
+pub view EditDutyDialog(duty: ListedDuty, on.close) {
+  live in_place = Server.playbook.count_in_place(duty.id)
+  var draft = Draft.of(duty.definition)
+
+  <FormDialog title="Edit a duty" on.close={on.close()}>
+    <form
+      edits={edit @draft}
+      key={duty.id}
+      on.submit={
+        await Server.playbook.update(duty.id, form)
+        on.close()
+      }
+    >
+      <DutyFields duty={edit @draft}/>
+      if @in_place is some(count) and count > 0 {
+        <p class="alert">
+          "This is in place in {count.with_noun("district", "districts")}, and will stay so. To ask for a different measure, retire this duty and add another."
+        </p>
+      }
+      <FormButtons submit="Save" on.cancel={on.close()}/>
+    </form>
+  </FormDialog>
+}
+
+view DutyFields(edit duty: Draft<Definition>) {
+  <Field label="Duty" value={edit @duty.title} placeholder="Staff a night desk" required autofocus/>
+  <div><label>"How to do it (optional)" <textarea value={edit @duty.how}></textarea></label></div>
+  <div class="field-pair">
+    <label>
+      "Required from"
+      <select value={edit @duty.level}>
+        for level in Level.all { <option value={level.name}>{level.label}</option> }
+      </select>
+    </label>
+    <Field label="Hours allowed" type="number" value={edit @duty.hours_allowed} required/>
+  </div>
+  <Field
+    label="Wind-down task"
+    value={edit @duty.undo_title}
+    placeholder="Close the night desk"
+    required
+  />
+  <div>
+    <label>"How to undo it (optional)" <textarea value={edit @duty.undo_how}></textarea></label>
+  </div>
+}

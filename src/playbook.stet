@@ -1,0 +1,65 @@
+// The playbook has the duties of each level, and how each is undone.
+import calls { Edit, Seen }
+import unicode
+import server/backend { Staff, Tx, User }
+import ./access
+import ./rows { Duty }
+import ./state { State }
+
+pub type Definition = rows.Definition
+
+pub data ListedDuty { key id: Text, definition: Definition, is_retired: Bool }
+
+fn ListedDuty.new(id: Str, duty: Duty) -> ListedDuty {
+  ListedDuty { id, definition: duty.definition, is_retired: duty.is_retired }
+}
+
+pub data Playbook { duties: List<ListedDuty>, may_edit: Bool }
+
+export query list(user: User, db: State) -> Playbook {
+  access.check_sees_playbook(db, user)
+  Playbook {
+    duties: db.duties.all().map(row => ListedDuty(row.key(), row.value())),
+    may_edit: access.is_coordinator(user),
+  }
+}
+
+// The number of districts in which this duty is in place.
+export query count_in_place(_: Staff, db: State, id: Text) -> Int {
+  db.districts.all().keys().count(district_id => db.measures.has((district_id, id)))
+}
+
+export mutation add(_: Staff, edit db: State, edit tx: Tx, definition: Definition) -> Text {
+  id = tx.new_id()
+  check_title_is_free(db, id, definition.title)
+  db.duties.insert(id, Duty { definition })
+  id
+}
+
+export mutation update(_: Staff, edit db: State, id: Text, change: Edit<Definition>) -> Definition {
+  var duty = db.duty(id)
+  duty.definition = change.over(duty.definition)
+  check_title_is_free(db, id, duty.definition.title)
+  db.duties.put(id, duty)
+  duty.definition
+}
+
+export mutation set_retired(_: Staff, edit db: State, seen: Seen<ListedDuty>, is_retired: Bool) {
+  id = seen.value.id
+  duty = db.duty(id)
+  seen.check_unchanged(ListedDuty(id, duty))
+  db.duties.put(id, Duty { ..duty, is_retired })
+}
+
+fn check_title_is_free(db: State, own_id: Str, title: Str) {
+  wanted = unicode.name_key(title)
+  for row in db.duties.all() {
+    other = row.value()
+    if row.key() == own_id or unicode.name_key(other.definition.title) != wanted { continue }
+    if other.is_retired {
+      fail calls.invalid("A retired duty has that title. You can restore it.", field: "title")
+    }
+
+    fail calls.invalid("Another duty has that title.", field: "title")
+  }
+}

@@ -1,0 +1,77 @@
+import test_tabs { css }
+import server/scenarios
+import ./main { play }
+import ./people { invited }
+import ./sample { define, set_up }
+
+with scenarios
+
+test "each level lists its own duties, and counts the lower ones too" with test_tabs {
+  play(() => {
+    tab = set_up().ann.open_tab("/playbook")
+    expect tab.texts(css(".level-orange h3")) == ["Start boats", "Start pumps"]
+    expect tab.texts(css(".level-orange .undo")) == ["End boats", "End pumps"]
+    expect tab.texts(css(".tier-count"))
+      == ["0 duties, 0 in all", "1 duty, 1 in all", "2 duties, 3 in all", "1 duty, 4 in all"]
+    expect tab.count(css("main button")) == 0
+  })
+}
+
+test "the coordinator adds a duty, moves it, retires it and restores it" with test_tabs {
+  play(() => {
+    tab = set_up().office.open_tab("/playbook")
+    tab.click("Add a duty at Red")
+    tab.type("Duty", "START DESK")
+    tab.type("Wind-down task", "Reopen schools")
+    tab.click("Add duty")
+    expect tab.is_visible("Another duty has that title.")
+    tab.type("Duty", "Close schools")
+    tab.click("Add duty")
+    expect tab.texts(css(".level-red h3")) == ["Start camps", "Close schools"]
+
+    tab.click("Edit Close schools")
+    tab.type("Required from", "Yellow")
+    tab.type("Hours allowed", "0")
+    tab.click("Save")
+    expect tab.is_visible("Allow from 1 to 720 hours.")
+    tab.type("Hours allowed", "12")
+    tab.click("Save")
+    expect tab.texts(css(".level-yellow h3")) == ["Start desk", "Close schools"]
+
+    tab.click("Retire Close schools")
+    tab.click("Retire")
+    expect tab.texts(css(".retired h3")) == ["Close schools"]
+    expect tab.texts(css(".level-red .tier-count")) == ["1 duty, 4 in all"]
+    tab.click("Restore Close schools")
+    tab.click("Restore")
+    expect tab.texts(css(".level-red .tier-count")) == ["1 duty, 5 in all"]
+  })
+}
+
+test "a duty that has changed isn't edited or retired from a screen that's behind" {
+  play(() => {
+    sample = set_up()
+    (office, desk) = (sample.office, sample.duty("desk"))
+    _ = office.send(
+      Server.playbook.update(desk.id, Edit.of(desk.definition, define(:red, "desk", 2)))
+    )
+    late_edit = Server.playbook.update(desk.id, Edit.of(desk.definition, define(:green, "desk", 2)))
+    expect office.send(late_edit) fails e and e.code == "changed_elsewhere"
+    expect office.send(Server.playbook.set_retired(Seen.of(desk), true)) fails e
+      and e.code == "changed_elsewhere"
+  })
+}
+
+test "an officer can't change the playbook, or read it without a posting" {
+  play(() => {
+    sample = set_up()
+    (ann, desk, other) = (sample.ann, sample.duty("desk"), define(:red, "other", 1))
+    expect ann.send(Server.playbook.add(other)) fails e and e.kind is :forbidden
+    expect ann.send(Server.playbook.update(desk.id, Edit.of(desk.definition, other))) fails e
+      and e.kind is :forbidden
+    expect ann.send(Server.playbook.set_retired(Seen.of(desk), true)) fails e
+      and e.kind is :forbidden
+    expect invited("cy").0.send(Server.playbook.list()) fails e
+      and e.message == "You haven't been posted to a district yet."
+  })
+}

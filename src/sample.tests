@@ -1,0 +1,46 @@
+// A small state for the scenes to start from.
+import server/scenarios { TestClient }
+import ../share/levels { Level }
+import ./account { signed_in }
+import ./districts
+import ./people { invited }
+import ./playbook { Definition }
+
+// Ann is posted to Idukki and Bo to Kollam, which are both at Green. The fields with those names
+// are the districts' ids.
+pub data Sample { office: TestClient, ann: TestClient, bo: TestClient, idukki: Text, kollam: Text }
+
+pub fn set_up() -> Sample {
+  office = signed_in("admin")
+  office.send(Server.districts.add("Kollam\nIdukki"))
+  [idukki, kollam] =
+    office.send(Server.districts.list()).map(it => it.id) else panic("two were added")
+
+  // These are out of order, so that a list that isn't sorted by level shows it.
+  for duty in [
+    define(:red, "camps", 3), define(:yellow, "desk", 2), define(:orange, "boats", 6),
+    define(:orange, "pumps", 4),
+  ] {
+    _ = office.send(Server.playbook.add(duty))
+  }
+
+  ann = invited("ann", district_id: idukki).0
+  bo = invited("bo", district_id: kollam).0
+  Sample { office, ann, bo, idukki, kollam }
+}
+
+pub fn define(level: Level, thing: Str, hours_allowed: Int) -> Definition {
+  Definition {
+    level,
+    title: "Start {thing}",
+    how: "How to start {thing}",
+    hours_allowed,
+    undo_title: "End {thing}",
+    undo_how: "How to end {thing}",
+  }
+}
+
+pub fn Sample.duty(self, thing: Str) -> playbook.ListedDuty {
+  duties = @office.send(Server.playbook.list()).duties
+  duties.first_where(duty => duty.definition.title == "Start {thing}") else panic("no such duty")
+}
