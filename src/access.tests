@@ -1,24 +1,28 @@
+import calls { Edit, Seen }
 import server/access_test { Customer }
 import server/scenarios { anonymous }
 import server/two_worlds
 import ./account { joined, signed_in }
+import ./alerts { Alert }
 import ./main { play }
 import ./people { Assignment, invited }
+import ./sample { define }
+import ./districts
+import ./playbook
+import ./boards
 
-// This fails if a user can see or change what's another's, or use what's only for staff. It finds
-// each export by itself, so keep it when you replace the example. If the app is meant to share
-// something, list that here.
-test "each route keeps users apart" with scenarios {
+// This fails if an officer can see or change what's another district's, or use what's only for
+// coordinators. It finds each export by itself.
+test "each route keeps districts apart" with scenarios {
   set_time_limit(5m)
-  access_test.run(play, set_up_users, [
-    :shared("/_calls/account/join"),
+  access_test.run(play_with_playbook, set_up_district, [
+    :untested("/_calls/account/join"),  // It refuses everyone, as account.tests shows.
     :shared("/_calls/reset/*"),
   ])
 }
 
 // The test above lets a `:shared` route send anything. This one plays a scene twice, changing only
-// a secret, and fails if any route then sends an outsider something different. Copy it for each
-// thing that your app hides, such as a private title or a bid.
+// a secret, and fails if any route then sends an outsider something different.
 test "only a coordinator can tell what an officer's email address is" with scenarios {
   set_time_limit(5m)
   two_worlds.run(play, worlds => {
@@ -35,19 +39,53 @@ test "only a coordinator can tell what an officer's email address is" with scena
 // This lists what an officer may use, so that a route that's added later is refused too.
 const only_for_coordinators = """
   /_calls/* except /_calls/account/* /_calls/reset/* /_calls/session /_calls/sign_out
+  /_calls/playbook/list /_calls/boards/*
   """
 
-// This is called for each of two users, on one server. If the test can't make an export work, it
-// prints a line to add here, and a release waits for that.
-fn set_up_users(name: Str) -> Customer {
-  (user, signed_out, admin) = (joined(name), joined("old-{name}"), signed_in("admin"))
+// The districts share one playbook, so it's written before either is set up.
+fn play_with_playbook(scene: fn()) {
+  play(() => {
+    office = signed_in("admin")
+    for duty in [
+      define(:yellow, "desk", 2), define(:orange, "boats", 6), define(:red, "camps", 3),
+    ] {
+      _ = office.send(Server.playbook.add(duty))
+    }
+
+    scene()
+  })
+}
+
+// This is called for each of two districts, on one server. If the test can't make an export work,
+// it prints a line to add here.
+fn set_up_district(name: Str) -> Customer {
+  office = signed_in("admin")
+  office.send(Server.districts.add(name))
+  place = office.send(Server.districts.list()).first_where(it => it.name == name) else never
+  (officer, _) = invited(name, district_id: place.id)
+  (leaver, leaver_id) = invited("left-{name}", district_id: place.id)
+  (deputy, deputy_id) = invited("deputy-{name}")
+  _ = office.send(
+    Server.people.assign(deputy_id, Edit.of(Assignment {}, Assignment { role: :coordinator }))
+  )
+  signed_out = joined("old-{name}")
   expect signed_out.post("/_calls/sign_out", "").status() == 204
-  (leaver, leaver_id) = invited("left-{name}", :coordinator)
+
+  seen: List<Alert> = [office.send(Server.boards.one(place.id)).alert]
+  office.send(Server.alerts.set_level(Seen.of(seen), :orange, "Rain in {name}"))
   Customer {
-    people: [copy user],
-    staff: [copy admin],  // They may see every user's data.
-    staff_only: ["/_calls/people/*", "/_calls/districts/*", "/_calls/playbook/*"],
-    refused: [(signed_out, "/_calls/account/me"), (user, only_for_coordinators)],
-    leavers: [(leaver, admin.new_call(Server.people.set_disabled(leaver_id, true)))],
+    people: [copy officer],
+    staff: [copy office],
+    staff_only: [
+      "/_calls/people/*",
+      "/_calls/districts/*",
+      "/_calls/alerts/*",
+      "/_calls/playbook/* except /_calls/playbook/list",
+    ],
+    refused: [(signed_out, "/_calls/account/me"), (officer, only_for_coordinators)],
+    leavers: [
+      (leaver, office.new_call(Server.people.set_disabled(leaver_id, true))),
+      (deputy, office.new_call(Server.people.set_disabled(deputy_id, true))),
+    ],
   }
 }

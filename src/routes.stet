@@ -3,6 +3,8 @@ import server/backend
 import server/http
 import ./account
 import ./account_mail
+import ./alerts
+import ./boards
 import ./districts
 import ./people
 import ./playbook
@@ -19,6 +21,8 @@ pub fn config() -> http.Config {
 // A file's add_routes serves its queries and mutations.
 pub fn add(edit router: backend.Router) {
   account.add_routes(edit router)
+  alerts.add_routes(edit router)
+  boards.add_routes(edit router)
   districts.add_routes(edit router)
   people.add_routes(edit router)
   playbook.add_routes(edit router)

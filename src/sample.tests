@@ -1,7 +1,11 @@
 // A small state for the scenes to start from.
+import calls { Seen }
 import server/scenarios { TestClient }
 import ../share/levels { Level }
+import ../share/standing { Standing }
 import ./account { signed_in }
+import ./alerts
+import ./boards { Board }
 import ./districts
 import ./people { invited }
 import ./playbook { Definition }
@@ -43,4 +47,20 @@ pub fn define(level: Level, thing: Str, hours_allowed: Int) -> Definition {
 pub fn Sample.duty(self, thing: Str) -> playbook.ListedDuty {
   duties = @office.send(Server.playbook.list()).duties
   duties.first_where(duty => duty.definition.title == "Start {thing}") else panic("no such duty")
+}
+
+// Idukki's board.
+pub fn Sample.board(self) -> Board { @office.send(Server.boards.one(@idukki)) }
+
+// The duties that stand this way in Idukki, each by the last word of its title.
+pub fn Sample.things(self, standing: Standing) -> List<Text> {
+  cards = @board().cards.filter(card => card.standing == standing)
+  cards.map(card => card.subject.definition.title.replace("Start ", ""))
+}
+
+// Sets Idukki's level.
+pub fn Sample.set_level(self, level: Level, advisory: Str = "") {
+  @office.send(
+    Server.alerts.set_level(Seen<List<alerts.Alert>>.of([@board().alert]), level, advisory)
+  )
 }

@@ -9,7 +9,7 @@ import server/saved_state
 import server/store
 import ../share/standing { compare, Standing }
 import ./roles { Role }
-import ./rows { District, DistrictIndexes, Duty, Entry, Report, Slot, Task, UserName }
+import ./rows { District, DistrictIndexes, Duty, Entry, Event, Note, Report, Slot, Task, UserName }
 
 // A private row's owner is its district, since officers' notes have names and phone numbers.
 pub type State {
@@ -115,6 +115,21 @@ pub fn State.district(self, id: Str) -> District {
 
 pub fn State.duty(self, id: Str) -> Duty {
   @duties.get(id) else fail calls.not_found("That duty isn't in the playbook.")
+}
+
+pub fn State.officers_of(self, district_id: Str) -> List<Text> {
+  @postings.all().keys().filter(user_id => @postings.get(user_id) == district_id)
+}
+
+pub fn State.write_log(
+  edit self,
+  edit tx: saved_state.Tx,
+  district_id: Str,
+  event: Event,
+  note: Note,
+) {
+  entry = Entry { author_id: tx.user_id, at: tx.now, event, note }
+  @log.insert((district_id, tx.new_id()), Private(district_id, entry))
 }
 
 // Whether the district has to have this duty in place now.

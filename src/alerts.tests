@@ -1,0 +1,71 @@
+import server/scenarios { anonymous, wait }
+import ./boards
+import ./main { play }
+import ./sample { set_up }
+
+with scenarios
+
+test "a level requires its own duties and all lower ones, and leaves no tasks when it drops" {
+  play(() => {
+    sample = set_up()
+    sample.set_level(:orange)
+    expect sample.things(:missing) == ["desk", "boats", "pumps"]
+    sample.set_level(:red)
+    expect sample.things(:missing) == ["desk", "boats", "pumps", "camps"]
+    expect sample.bo.send(Server.boards.one(sample.kollam)).cards
+      .all(card => card.standing is :not_required)
+    sample.set_level(:yellow)
+    expect sample.things(:missing) == ["desk"] and sample.things(:needless).is_empty()
+  })
+}
+
+test "a task is overdue once its hours have passed, and a further rise doesn't restart them" {
+  play(() => {
+    sample = set_up()
+    sample.set_level(:yellow)
+    wait(119m)
+    sample.set_level(:red)
+    expect sample.board().cards.all(card => not card.is_overdue)
+    wait(2m)
+    expect sample.board().cards.map(card => card.is_overdue) == [true, false, false, false]
+    sample.set_level(:green)
+    sample.set_level(:yellow)
+    expect sample.board().cards.all(card => not card.is_overdue)
+  })
+}
+
+test "setting the same level changes only the advisory" {
+  play(() => {
+    sample = set_up()
+    sample.set_level(:orange, "Heavy rain")
+    first = sample.board().alert
+    wait(1m)
+    sample.set_level(:orange, "Dam opens at noon")
+    expect sample.board().alert == Alert { ..first, advisory: "Dam opens at noon" }
+  })
+}
+
+test "no level is set if one district has changed since it was seen, even to come back" {
+  play(() => {
+    sample = set_up()
+    both = [sample.kollam, sample.idukki].map(id => sample.office.send(Server.boards.one(id)).alert)
+    wait(1m)
+    sample.set_level(:red)
+    sample.set_level(each(:red, :green))
+    expect sample.office.send(Server.alerts.set_level(Seen.of(both), :yellow, "")) fails e
+      and e.code == "changed_elsewhere"
+    expect sample.bo.send(Server.boards.one(sample.kollam)).alert.level is :green
+  })
+}
+
+test "an officer can't set a level or open another district, and a visitor can't open any" {
+  play(() => {
+    sample = set_up()
+    own: List<Alert> = [sample.board().alert]
+    expect sample.ann.send(Server.alerts.set_level(Seen.of(own), :red, "")) fails e
+      and e.kind is :forbidden
+    expect sample.bo.send(Server.boards.one(sample.idukki)) fails e
+      and e.message == "You aren't posted to that district."
+    expect anonymous().send(Server.boards.one(sample.idukki)) fails e and e.kind is :signed_out
+  })
+}
