@@ -20,3 +20,10 @@ claim every is_required: Bool { compare(is_required, is_in_place: false) is not 
 claim every is_in_place: Bool {
   compare(is_required: true, is_in_place: is_in_place) is not :needless
 }
+
+// What someone can report about a duty in a district.
+pub table Action | label: Str {
+  put_in_place   | "Put in place"
+  stand_down     | "Stand down"
+  reopen         | "Reopen"
+}

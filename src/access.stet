@@ -3,6 +3,8 @@
 import calls
 import server/backend { User }
 import server/private_rows { Private, Reader }
+import ../share/standing { Action, Standing }
+import ./roles
 import ./roles { Role }
 import ./rows { District }
 import ./state { State }
@@ -16,7 +18,12 @@ pub fn check_sees_playbook(db: State, user: User) {
 }
 
 // A district that the caller may look into. Only this module can make one.
-pub check Opened { pub readonly id: Text, pub readonly district: District, reader: Reader }
+pub check Opened {
+  pub readonly id: Text,
+  pub readonly district: District,
+  role: Role,
+  reader: Reader,
+}
 
 pub fn open_district(db: State, user: User, id: Str) -> Opened {
   claim succeeds
@@ -28,9 +35,42 @@ pub fn open_district(db: State, user: User, id: Str) -> Opened {
     fail calls.forbidden("You aren't posted to that district.")
   }
 
-  Opened { id, district: db.district(id), reader: private_rows.read_as(id) }
+  Opened {
+    id,
+    district: db.district(id),
+    role: roles.with_rank(user.role),
+    reader: private_rows.read_as(id),
+  }
 }
 
 pub fn Opened.read<T: Copy + Owned>(self, stored: Private<T>) -> T {
   stored.read(@reader) else panic("a district's rows are saved under its own id")
+}
+
+// Returns why the caller may not report `action` of a duty that stands this way, or none if they
+// may. The board asks this too, so the page offers only what the server would allow.
+pub fn Opened.refusal(self, action: Action, standing: Standing) -> Str? {
+  // An officer can always do a task that they've been given.
+  claim if @role is :officer
+      and (standing, action) is (:missing, :put_in_place) | (:needless, :stand_down) {
+    result is none
+  }
+
+  refusal_for(@role, action, standing)
+}
+
+// The first row that matches wins.
+table refusal_for(role: Role, action: Action, standing: Standing) -> Str? {
+  :coordinator | :reopen       | :in_place     => none
+  :coordinator | :reopen       | :needless     => "That's now waiting to be stood down."
+  :coordinator | :reopen       | _             => "That's no longer marked as in place."
+  :coordinator | _             | _             => "Only the district's officers can report that."
+  :officer     | :reopen       | _             => "Only a coordinator can reopen a duty."
+  :officer     | :put_in_place | :missing      => none
+  :officer     | :put_in_place | :not_required => none
+  :officer     | :put_in_place | _             => "That has already been put in place."
+  :officer     | :stand_down   | :needless     => none
+  :officer     | :stand_down   | :in_place     => "That's required now, so it has to stay in place."
+  :officer     | :stand_down   | :missing      => "That isn't in place now, and it's required."
+  :officer     | :stand_down   | :not_required => "That's no longer in place."
 }

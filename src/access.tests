@@ -10,6 +10,7 @@ import ./sample { define }
 import ./districts
 import ./playbook
 import ./boards
+import ./reports
 
 // This fails if an officer can see or change what's another district's, or use what's only for
 // coordinators. It finds each export by itself.
@@ -39,7 +40,7 @@ test "only a coordinator can tell what an officer's email address is" with scena
 // This lists what an officer may use, so that a route that's added later is refused too.
 const only_for_coordinators = """
   /_calls/* except /_calls/account/* /_calls/reset/* /_calls/session /_calls/sign_out
-  /_calls/playbook/list /_calls/boards/*
+  /_calls/playbook/list /_calls/boards/* /_calls/reports/*
   """
 
 // The districts share one playbook, so it's written before either is set up.
@@ -73,6 +74,10 @@ fn set_up_district(name: Str) -> Customer {
 
   seen: List<Alert> = [office.send(Server.boards.one(place.id)).alert]
   office.send(Server.alerts.set_level(Seen.of(seen), :orange, "Rain in {name}"))
+  for card in leaver.send(Server.boards.one(place.id)).cards[1..] {
+    leaver.send(Server.reports.make(Seen.of(card.subject), :put_in_place, "Ring {name}"))
+  }
+
   Customer {
     people: [copy officer],
     staff: [copy office],

@@ -1,6 +1,6 @@
 // A district's board, which compares what's in place with what its level requires.
 import server/backend { Now, User }
-import ../share/standing { Standing }
+import ../share/standing { Action, Standing }
 import ./access
 import ./access { Opened }
 import ./account
@@ -23,6 +23,7 @@ pub data Card {
   due_at: Moment?,
   is_overdue: Bool,
   placed: SignedNote?,
+  actions: List<Action>,
 }
 
 pub data Board { alert: Alert, officers: List<Text>, cards: List<Card> }
@@ -67,6 +68,7 @@ pub fn card_of(db: State, opened: Opened, duty_id: Str, now: Moment) -> Card {
     due_at,
     is_overdue: due_at is some(deadline) and now > deadline,
     placed: measure.map(report => sign(db, report)),
+    actions: Action.all.filter(action => opened.refusal(action, standing) is none),
   }
 }
 

@@ -2,6 +2,7 @@
 import unicode
 import server/store
 import ../share/levels { Level }
+import ../share/standing { Action }
 
 pub type UserName = Text
   where not it.is_blank() and it.char_count() <= 100, "Enter a name of up to 100 characters."
@@ -53,10 +54,6 @@ pub data Report { author_id: Text, at: Moment, note: Note }
 pub data Task { opened_at: Moment }
 
 // A duty goes by the title that it had then.
-pub type Event =
-  | level_set(was: Level, now: Level)
-  | put_in_place(duty: Text)
-  | stood_down(duty: Text)
-  | reopened(duty: Text)
+pub type Event = level_set(was: Level, now: Level) | reported(action: Action, duty: Text)
 
 pub data Entry { author_id: Text, at: Moment, event: Event, note: Note }

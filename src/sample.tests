@@ -1,14 +1,15 @@
 // A small state for the scenes to start from.
-import calls { Seen }
+import calls { ExportCall, Seen }
 import server/scenarios { TestClient }
 import ../share/levels { Level }
-import ../share/standing { Standing }
+import ../share/standing { Action, Standing }
 import ./account { signed_in }
 import ./alerts
-import ./boards { Board }
+import ./boards { Board, Card }
 import ./districts
 import ./people { invited }
 import ./playbook { Definition }
+import ./reports
 
 // Ann is posted to Idukki and Bo to Kollam, which are both at Green. The fields with those names
 // are the districts' ids.
@@ -63,4 +64,14 @@ pub fn Sample.set_level(self, level: Level, advisory: Str = "") {
   @office.send(
     Server.alerts.set_level(Seen<List<alerts.Alert>>.of([@board().alert]), level, advisory)
   )
+}
+
+pub fn Sample.card(self, thing: Str) -> Card {
+  @board().cards.first_where(card => card.subject.definition.title == "Start {thing}")
+    else panic("no such card")
+}
+
+// The call that a screen which was drawn now would make about a duty in Idukki.
+pub fn Sample.report(self, action: Action, thing: Str, note: Str = "") -> ExportCall<()> {
+  Server.reports.make(Seen.of(@card(thing).subject), action, note)
 }

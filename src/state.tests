@@ -38,7 +38,13 @@ fn take_down(edit db: State, duty: Str) {
 }
 
 fn add_entry(edit db: State) {
-  entry = Entry { author_id: "ann", at: Moment.epoch(), event: :put_in_place(""), note: "" }
+  entry = Entry {
+    author_id: "ann",
+    at: Moment.epoch(),
+    event: :reported(:put_in_place, ""),
+    note: "",
+  }
+
   db.log.put(("idukki", "{db.log.size()}"), Private("idukki", entry))
 }
 
