@@ -22,8 +22,8 @@ claim every is_in_place: Bool {
 }
 
 // What someone can report about a duty in a district.
-pub table Action | label: Str {
-  put_in_place   | "Put in place"
-  stand_down     | "Stand down"
-  reopen         | "Reopen"
+pub table Action | label: Str     | past: Str {
+  put_in_place   | "Put in place" | "Put in place"
+  stand_down     | "Stand down"   | "Stood down"
+  reopen         | "Reopen"       | "Reopened"
 }

@@ -23,6 +23,15 @@
   print-color-adjust: exact;
 }
 
+.level-steps { flex: none; width: 4rem; fill: currentColor }
+.level-steps rect:not(.reached) { opacity: 0.22 }
+
+/* Each standing has its own color wherever it's shown. */
+.is-missing { --tone: var(--destructive) }
+.is-needless { --tone: light-dark(#6d3fc0, #bfa3f5) }
+.is-in_place { --tone: var(--success) }
+.is-not_required { --tone: var(--muted-foreground) }
+
 /* What someone has typed keeps its line breaks, and can't widen the page. */
 .typed { white-space: pre-line; overflow-wrap: anywhere }
 

@@ -1,0 +1,93 @@
+// One district's board, where its officers work from.
+import locale
+import widgets/relative_time { RelativeTime }
+import ../../share/standing { Standing }
+import ../../src/boards { Board, Card }
+import ./duty_card { DutyCard, Intent }
+import ./layout { Shell }
+import ./level_views { LevelSteps }
+import ./report_dialog { ReportDialog }
+
+view BoardScreen(id: Text) at "/districts/{id}" in Shell {
+  live board = await Server.boards.one(id)
+
+  <DistrictBoard board={@board}/>
+}
+
+pub view DistrictBoard(board: Board) {
+  // The dialog is kept here, so that it stays open if its card moves to another column.
+  var intent: Intent? = none
+
+  <title>"{board.alert.name}: {board.alert.level.label}"</title>
+  <header>
+    <hgroup>
+      <h1>{board.alert.name}</h1>
+      <p>
+        if board.officers.is_empty() {
+          "No officer is posted here."
+        } else {
+          "Posted here: {locale.list(board.officers)}"
+        }
+      </p>
+    </hgroup>
+  </header>
+  <Banner board={board}/>
+  <div class="lanes">
+    for standing in Standing.all {
+      <Lane
+        standing={standing}
+        cards={board.cards.filter(card => card.standing == standing)}
+        on.report={@intent = value}
+      />
+    }
+  </div>
+  if @intent is some(intent) {
+    current = board.cards.first_where(card => card.subject.duty_id == intent.card.subject.duty_id)
+    <ReportDialog card={current else intent.card} action={intent.action} on.close={@intent = none}/>
+  }
+}
+
+view Banner(board: Board) {
+  live alert = board.alert
+  live in_place = board.cards.count(card => card.standing is :in_place)
+  live required = @in_place + board.cards.count(card => card.standing is :missing)
+
+  <div class="banner level-{@alert.level.name}">
+    <LevelSteps level={@alert.level}/>
+    <div class="headline">
+      <h2 aria-live="polite">"{@alert.level.label}: {@alert.level.meaning}"</h2>
+      <p class="since">"Set " <RelativeTime at={@alert.since} is_past={true}/></p>
+      if not @alert.advisory.is_blank() { <p class="advisory typed">{@alert.advisory}</p> }
+    </div>
+    <p class="readiness">
+      if @required == 0 {
+        "Nothing is required"
+      } else {
+        <b>"{@in_place} of {@required}"</b> " required in place"
+      }
+    </p>
+  </div>
+}
+
+// A lane's heading, what's in it, and what it says when it's empty.
+table lane_words(standing: Standing) -> (Str, Str, Str) {
+  :missing      => ("Step up", "Required, and not yet in place", "Nothing is missing.")
+  :needless     => ("Stand down", "In place, and no longer required", "Nothing to wind down.")
+  :in_place     => ("Keep running", "Required, and in place", "Nothing to keep running.")
+  :not_required => ("If the level rises", "Not required now", "There are no further duties.")
+}
+
+view Lane(standing: Standing, cards: List<Card>, on.report: Intent) {
+  (heading, meaning, when_empty) = lane_words(standing)
+
+  <section class="lane is-{standing.name}" class.ahead={standing is :not_required}>
+    <div class="lane-head">
+      <h2>{heading} " " <span class="count">"{cards.size}"</span></h2>
+      <p class="muted">{meaning}</p>
+    </div>
+    if cards.is_empty() { <p class="empty">{when_empty}</p> }
+    for card in cards.sorted_by(it => it.due_at else Moment.epoch()) key card.subject.duty_id {
+      <DutyCard card={card} on.report={on.report(value)}/>
+    }
+  </section>
+}

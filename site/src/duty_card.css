@@ -1,0 +1,23 @@
+.duty-card {
+  display: flex;
+  flex-direction: column;
+  gap: 0.5rem;
+  padding: 0.9rem 1rem;
+  border: 1px solid var(--border);
+  border-radius: calc(var(--radius) * 1.25);
+  background: var(--card);
+  box-shadow: 0 1px 3px rgb(0 0 0 / 6%);
+  break-inside: avoid;
+}
+.overdue { border-color: var(--destructive) }
+.idle { border-style: dashed; background: none; box-shadow: none }
+
+.top { display: flex; align-items: start; gap: 0.75rem }
+h3 { flex: 1; font-size: 1em }
+
+.remark { padding: 0.5rem 0.65rem; border-radius: var(--radius); background: var(--muted); font-size: 0.85rem }
+
+.bottom { display: flex; flex-wrap: wrap; align-items: center; justify-content: end; gap: 0.5rem; margin-top: auto }
+.bottom:not(:has(*)) { display: none }
+.clock { margin-inline-end: auto; font-size: 0.85rem }
+.clock.danger { font-weight: 600 }

@@ -1,0 +1,77 @@
+// One duty on a district's board.
+import locale
+import widgets/relative_time { RelativeTime }
+import ../../share/standing { Action }
+import ../../src/boards { Card, SignedNote }
+import ./level_views { LevelChip }
+
+// A report that someone has begun to make.
+pub data Intent { card: Card, action: Action }
+
+pub view DutyCard(card: Card, on.report: Intent) {
+  live duty = card.subject.definition
+  live is_wind_down = card.standing is :needless
+  live how = if @is_wind_down { @duty.undo_how } else { @duty.how }
+
+  <article
+    class="duty-card"
+    class.overdue={card.is_overdue}
+    class.idle={card.standing is :not_required}
+  >
+    <div class="top">
+      <h3 class="typed">{task_title(card)}</h3>
+      if card.is_retired {
+        <span class="badge">"Retired"</span>
+      } else {
+        <LevelChip level={@duty.level}/>
+      }
+    </div>
+    if not @how.is_blank() { <p class="muted typed">{@how}</p> }
+    if card.placed is some(placed) {
+      <Remark
+        lead={if @is_wind_down { "“{@duty.title}” was put in place" } else { "Put in place" }}
+        remark={placed}
+      />
+    }
+    <div class="bottom">
+      <TaskClock card={card}/>
+      for action in card.actions key action {
+        <button
+          class="small"
+          class.primary={card.standing.is_task}
+          aria-label="{action.label}: {@duty.title}"
+          on.click={on.report(Intent { card, action })}
+        >
+          {action.label}
+        </button>
+      }
+    </div>
+  </article>
+}
+
+pub fn task_title(card: Card) -> Text {
+  duty = card.subject.definition
+  if card.standing is :needless { duty.undo_title } else { duty.title }
+}
+
+// When a missing duty is due, or how long a needless one has waited.
+pub view TaskClock(card: Card) {
+  if card.due_at is some(due_at) {
+    if card.is_overdue {
+      <span class="clock danger">"Was due " <RelativeTime at={due_at} is_past={true}/></span>
+    } else {
+      <span class="clock">
+        "Due {locale.moment_date(due_at, :month_and_day)}, {locale.moment_time(due_at)}"
+      </span>
+    }
+  } else if card.opened_at is some(opened_at) {
+    <span class="clock">"Asked " <RelativeTime at={opened_at} is_past={true}/></span>
+  }
+}
+
+view Remark(lead: Str, remark: SignedNote, ...div) {
+  <div class="remark typed" ...>
+    <p class="muted">"{lead} by {remark.author}, " <RelativeTime at={remark.at} is_past={true}/></p>
+    if not remark.note.is_blank() { <p>{remark.note}</p> }
+  </div>
+}

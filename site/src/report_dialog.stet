@@ -1,0 +1,53 @@
+// Asks for a note, and sends a report about a duty.
+import calls
+import widgets/toasts
+import ../../share/standing { Action }
+import ../../src/boards { Card }
+import ../../src/reports
+import ./layout { FormButtons, FormDialog }
+
+// The note's label, and the button's.
+table form_words(action: Action) -> (Str, Str) {
+  :put_in_place => ("Where it is, and who to call (optional)", "Mark as in place")
+  :stand_down   => ("Note (optional)", "Mark as stood down")
+  :reopen       => ("Why isn't it really in place?", "Reopen the duty")
+}
+
+pub view ReportDialog(card: Card, action: Action, on.close) {
+  live decision = calls.deciding_on(card.subject)
+  live duty = card.subject.definition
+
+  (title, how) = if action is :stand_down {
+    (@duty.undo_title, @duty.undo_how)
+  } else {
+    (@duty.title, @duty.how)
+  }
+
+  (note_label, submit) = form_words(action)
+
+  <FormDialog title={title} on.close={on.close()}>
+    <form
+      key={"{card.subject.duty_id} {action.name}"}
+      on.submit={
+        await Server.reports.make(@decision.seen, action, form)
+        toasts.show("{action.past}: {@duty.title}", kind: :success)
+        on.close()
+      }
+    >
+      if action is :stand_down and card.standing is :in_place {
+        <p class="alert danger" role="alert">
+          "Stop: this has become required again. Keep it running."
+        </p>
+      } else if not how.is_blank() {
+        <p class="muted typed">{how}</p>
+      }
+      if action is :put_in_place and card.standing is :not_required {
+        <p class="alert warning" role="alert">
+          "This isn't required now. If it's in place anyway, say so, and you'll get a task to wind it down."
+        </p>
+      }
+      <div><label>{note_label} <textarea name="note" autofocus></textarea></label></div>
+      <FormButtons submit={submit} on.cancel={on.close()}/>
+    </form>
+  </FormDialog>
+}
