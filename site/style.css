@@ -32,6 +32,8 @@
 .is-in_place { --tone: var(--success) }
 .is-not_required { --tone: var(--muted-foreground) }
 
+.toned { color: var(--tone) }
+
 /* What someone has typed keeps its line breaks, and can't widen the page. */
 .typed { white-space: pre-line; overflow-wrap: anywhere }
 

@@ -17,6 +17,12 @@ pub fn check_sees_playbook(db: State, user: User) {
   }
 }
 
+// The districts that the caller may open, in the order of their names.
+pub fn district_ids(db: State, user: User) -> List<Text> {
+  if is_coordinator(user) { return db.districts.all_by(it => it.name).keys() }
+  if db.postings.get(user.id) is some(id) { [id] } else { [] }
+}
+
 // A district that the caller may look into. Only this module can make one.
 pub check Opened {
   pub readonly id: Text,

@@ -1,5 +1,6 @@
 // Raising and lowering districts' levels. The tasks follow by themselves (task_upkeep.stet).
 import calls { Seen }
+import fields
 import server/backend { Staff, Tx }
 import ../share/levels { Level }
 import ./rows { District, Note }
@@ -7,6 +8,8 @@ import ./state { State }
 
 // `since` tells a level from the same one that has been left and come back to.
 pub data Alert { key district_id: Text, name: Text, level: Level, since: Moment, advisory: Text }
+
+pub Alert is fields.Fields
 
 pub fn Alert.new(district_id: Str, district: District) -> Alert {
   District { name, level, since, advisory } = district

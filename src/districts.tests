@@ -8,9 +8,10 @@ with scenarios
 test "pasted districts are listed by name" with test_tabs {
   play(() => {
     tab = signed_in("admin").open_tab("/")
-    tab.type("Names", " Wayanad \n\nidukki\nKollam")
+    tab.click("Add districts")
+    tab.type("Names, one on each line", " Wayanad \n\nidukki\nKollam")
     tab.click("Add")
-    expect tab.texts(css("li")) == ["idukki", "Kollam", "Wayanad"]
+    expect tab.texts(css("tbody a")) == ["idukki", "Kollam", "Wayanad"]
   })
 }
 

@@ -107,7 +107,7 @@ test "a duty that's retired or moved up is wound down where it's in place" {
     _ = sample.office.send(
       Server.playbook.update(boats.id, Edit.of(boats.definition, define(:red, "boats", 6)))
     )
-    expect sample.things(:needless) == ["desk", "boats"] and sample.things(:missing).is_empty()
+    expect sample.things(:needless) == ["boats", "desk"] and sample.things(:missing).is_empty()
     expect sample.office.send(Server.playbook.count_in_place(boats.id)) == 1
     sample.ann.send(sample.report(:stand_down, "desk"))
     expect sample.board().cards.size == 2

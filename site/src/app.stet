@@ -5,7 +5,7 @@ import site
 import ./layout { Layout }
 import ./account_screen
 import ./board_screen
-import ./districts_screen
+import ./home_screen
 import ./people_screen
 import ./playbook_screen
 import ./reset_screens

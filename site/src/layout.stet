@@ -34,9 +34,10 @@ pub view Shell(children: view()) in Layout {
     <header>
       <a class="brand" href="/"><Icon name={icons.cloud_rain}/>"Monsoon duty board"</a>
       <nav aria-label="Main">
-        if @me.role is :coordinator {
-          <NavLink href="/" section=""><Icon name={icons.map}/>"Districts"</NavLink>
-        }
+        <NavLink href="/" section="">
+          <Icon name={icons.map}/>
+          if @me.role is :coordinator { "Districts" } else { "My district" }
+        </NavLink>
         <NavLink href="/playbook" section="playbook">
           <Icon name={icons.book_open}/>"Playbook"
         </NavLink>

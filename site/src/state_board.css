@@ -1,0 +1,25 @@
+.spread, .legend { display: flex; flex-wrap: wrap; padding: 0; list-style: none }
+li { margin: 0 }
+
+.spread { gap: 3px }
+.spread li {
+  padding: 0.6rem 0.8rem;
+  border-radius: var(--radius);
+  background: var(--level);
+  color: var(--on-level);
+  print-color-adjust: exact;
+}
+.spread b { font-size: 1.25rem }
+
+.district { margin-inline-end: 0.5rem; font-weight: 600 }
+
+/* The marks differ in shape as well as in color. */
+.marks { display: inline-flex; flex-wrap: wrap; gap: 3px; vertical-align: middle }
+.mark { width: 1.1em; height: 1.1em; border-radius: 3px; print-color-adjust: exact }
+.mark.is-in_place { background: var(--success-mark) }
+.mark.is-missing { border: 2px solid var(--tone); background: var(--destructive-soft) }
+.mark.is-needless { background: var(--tone); clip-path: polygon(0 8%, 100% 8%, 50% 100%) }
+.mark.is-not_required { background: radial-gradient(var(--input) 1.5px, transparent 2px) }
+
+.legend { gap: 0.25rem 1rem; margin: 0 0.5rem; font-size: 0.8rem }
+.legend li { display: flex; align-items: center; gap: 0.35rem }

@@ -1,0 +1,124 @@
+// The coordinator's view of every district.
+import icons { Icon }
+import extra/data_table { DataTable }
+import widgets/tooltips
+import ../../share/levels { Level }
+import ../../share/standing { Standing }
+import ../../src/overview { Summary }
+import ./district_forms { AddDistrictsDialog }
+import ./level_views { LevelChip }
+
+pub view StateBoard(summaries: List<Summary>) {
+  var is_adding = false
+
+  <header>
+    <hgroup>
+      <h1>"Districts"</h1>
+      <p>"What's in place across the state, against what each level requires."</p>
+    </hgroup>
+    <button on.click={@is_adding = true}><Icon name={icons.plus}/>"Add districts"</button>
+  </header>
+  if summaries.is_empty() {
+    <div class="empty">
+      <h2>"Get ready for the season"</h2>
+      <p>
+        "Add your districts, write the duties in the "
+        <a href="/playbook">"playbook"</a>
+        ", and then "
+        <a href="/people">"invite the officers"</a> "."
+      </p>
+    </div>
+  } else {
+    <Totals summaries={summaries}/>
+    <DistrictTable summaries={summaries}/>
+  }
+  if @is_adding { <AddDistrictsDialog on.close={@is_adding = false}/> }
+}
+
+view Totals(summaries: List<Summary>) {
+  <ul class="spread" aria-label="Districts at each level">
+    for level in Level.all.reversed() key level {
+      count = summaries.count(summary => summary.alert.level == level)
+      if count > 0 {
+        <li class="level-{level.name}" style.flex-grow="{count}">
+          <b>"{count}"</b> " at {level.label}"
+        </li>
+      }
+    }
+  </ul>
+  <dl class="stats">
+    <Total label="Missing" count={summaries.sum(it => it.missing)} tone={:missing}/>
+    <Total label="Of those, overdue" count={summaries.sum(it => it.overdue)} tone={:missing}/>
+    <Total label="Running needlessly" count={summaries.sum(it => it.needless)} tone={:needless}/>
+    <Total label="Required and in place" count={summaries.sum(it => it.in_place)} tone={:in_place}/>
+  </dl>
+}
+
+view Total(label: Str, count: Int, tone: Standing) {
+  <div><dt>{label}</dt><dd class="is-{tone.name}" class.toned={count > 0}>"{count}"</dd></div>
+}
+
+view DistrictTable(summaries: List<Summary>) {
+  live columns = [
+    data_table.column("alert.name", "District"),
+    data_table.column("alert.level", "Level", cell_class: "card-top"),
+    data_table.column("duties", "Duties", cell_class: "wrap", has_data: false),
+    data_table.column("missing", "Missing"),
+    data_table.column("overdue", "Overdue"),
+    data_table.column("needless", "Needless"),
+  ]
+  live urgent_first = summaries.sorted_by(it => (-Int(it.alert.level), -it.missing, -it.needless))
+  live table = data_table.table(@urgent_first, it => it.alert.district_id, @columns)
+
+  <DataTable table={@table} label="Districts">
+    view cell(summary, field) {
+      match field {
+        "alert.name" => <DistrictLink summary={summary}/>
+        "alert.level" => <LevelChip level={summary.alert.level}/>
+        "duties" => <Marks summary={summary}/>
+        "missing" => <Count count={summary.missing} tone={:missing}/>
+        "overdue" => <Count count={summary.overdue} tone={:missing}/>
+        else => <Count count={summary.needless} tone={:needless}/>
+      }
+    }
+    view filters() { <Legend/> }
+  </DataTable>
+  <tooltips.Tooltips/>
+}
+
+view DistrictLink(summary: Summary) {
+  <a class="district" href="/districts/{summary.alert.district_id}">{summary.alert.name}</a>
+  if not summary.has_officer { <span class="badge warning">"No officer"</span> }
+}
+
+view Count(count: Int, tone: Standing) {
+  if count == 0 {
+    <span class="tally muted">"0"</span>
+  } else {
+    <b class="tally toned is-{tone.name}">"{count}"</b>
+  }
+}
+
+// Each duty has the same place in every row, so one that's missing everywhere shows as a column.
+view Marks(summary: Summary) {
+  <span
+    class="marks"
+    role="img"
+    aria-label="{summary.in_place} of {summary.in_place + summary.missing} required in place"
+  >
+    for i, mark in summary.marks key i {
+      <span
+        class="mark is-{mark.standing.name}"
+        data-tip="{mark.title}: {mark.standing.label}"
+      ></span>
+    }
+  </span>
+}
+
+view Legend() {
+  <ul class="legend muted" aria-label="Key to the duties">
+    for standing in Standing.all {
+      <li><span class="mark is-{standing.name}"></span>{standing.label}</li>
+    }
+  </ul>
+}

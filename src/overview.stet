@@ -1,0 +1,53 @@
+// What each person sees first. For a coordinator, that's the whole state.
+import fields
+import server/backend { Now, User }
+import ../share/standing { Standing }
+import ./access
+import ./alerts { Alert }
+import ./boards
+import ./boards { Board }
+import ./state { State }
+
+pub type Home = state(List<Summary>) | district(Board) | unposted
+
+// One duty's square in a district's row.
+pub data Mark { title: Text, standing: Standing }
+
+pub data Summary {
+  alert: Alert,
+  has_officer: Bool,
+  marks: List<Mark>,
+  in_place: Int,
+  missing: Int,
+  overdue: Int,
+  needless: Int,
+}
+
+pub Summary is fields.Fields
+
+fn Summary.new(board: Board) -> Summary {
+  cards = board.cards
+  Summary {
+    alert: board.alert,
+    has_officer: not board.officers.is_empty(),
+    marks: cards.map(card => Mark {
+      title: card.subject.definition.title,
+      standing: card.standing,
+    }),
+    in_place: cards.count(card => card.standing is :in_place),
+    missing: cards.count(card => card.standing is :missing),
+    overdue: cards.count(card => card.is_overdue),
+    needless: cards.count(card => card.standing is :needless),
+  }
+}
+
+export query home(user: User, now: Now, db: State) -> Home {
+  visible = visible_boards(db, user, now)
+  if access.is_coordinator(user) { return :state(visible.map(board => Summary(board))) }
+  if visible.first() is some(board) { :district(board) } else { :unposted }
+}
+
+fn visible_boards(db: State, user: User, now: Moment) -> List<Board> {
+  access.district_ids(db, user)
+    .map(id => boards.board_of(db, access.open_district(db, user, id), now))
+}
