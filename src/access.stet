@@ -49,6 +49,8 @@ pub fn open_district(db: State, user: User, id: Str) -> Opened {
   }
 }
 
+pub fn Opened.may_manage(self) -> Bool { @role is :coordinator }
+
 pub fn Opened.read<T: Copy + Owned>(self, stored: Private<T>) -> T {
   stored.read(@reader) else panic("a district's rows are saved under its own id")
 }

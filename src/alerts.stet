@@ -3,7 +3,8 @@ import calls { Seen }
 import fields
 import server/backend { Staff, Tx }
 import ../share/levels { Level }
-import ./rows { District, Note }
+import ../share/standing { compare }
+import ./rows { District, Note, Slot }
 import ./state { State }
 
 // `since` tells a level from the same one that has been left and come back to.
@@ -33,4 +34,36 @@ export mutation set_level(
     db.districts.put(id, District { ..was, level, since, advisory })
     db.write_log(edit tx, id, :level_set(was: was.level, now: level), advisory)
   }
+}
+
+// What a new level would do to one district's tasks. `kept` counts the wind-downs that it would
+// call off, and `dropped` the missing duties that it would no longer ask for.
+pub data Effect {
+  key district_id: Text,
+  step_up: Int = 0,
+  wind_down: Int = 0,
+  kept: Int = 0,
+  dropped: Int = 0,
+}
+
+export query preview(_: Staff, db: State, district_ids: List<Text>, level: Level) -> List<Effect> {
+  district_ids.map(id => effect_on(db, id, level))
+}
+
+fn effect_on(db: State, district_id: Str, level: Level) -> Effect {
+  var effect = Effect { district_id }
+  for row in db.duties.all() {
+    slot: Slot = (district_id, row.key())
+    after =
+      compare(is_required: row.value().is_required_at(level), is_in_place: db.measures.has(slot))
+    if after == db.standing(slot) { continue }
+    match after {
+      :missing => effect.step_up += 1
+      :needless => effect.wind_down += 1
+      :in_place => effect.kept += 1
+      :not_required => effect.dropped += 1
+    }
+  }
+
+  effect
 }

@@ -1,3 +1,4 @@
+import test_tabs { css }
 import server/scenarios { anonymous, wait }
 import ./boards
 import ./main { play }
@@ -67,5 +68,44 @@ test "an officer can't set a level or open another district, and a visitor can't
     expect sample.bo.send(Server.boards.one(sample.idukki)) fails e
       and e.message == "You aren't posted to that district."
     expect anonymous().send(Server.boards.one(sample.idukki)) fails e and e.kind is :signed_out
+  })
+}
+
+test "the coordinator sees what a level would do, and sets it for two districts" with test_tabs {
+  play(() => {
+    sample = set_up()
+    sample.set_level(:red)
+    for thing in ["boats", "camps"] { sample.ann.send(sample.report(:put_in_place, thing)) }
+    tab = sample.office.open_tab("/")
+    tab.click(css("thead input"))
+    tab.click("Change level of 2 districts")
+    tab.click("Yellow")
+    expect tab.texts(css(".effect")) == ["2 to wind down, 1 dropped", "1 to step up"]
+    tab.type("Advisory for the officers (optional)", "Easing")
+    tab.click("Set to Yellow")
+    expect tab.texts(css(".spread li")) == ["2 at Yellow"]
+      and sample.board().alert.advisory == "Easing"
+
+    tab.click("Change level of Idukki")
+    expect tab.texts(css(".effect")) == ["No change to its tasks"]
+    tab.click("Orange")
+    expect tab.texts(css(".effect")) == ["1 to step up, 1 wind-down called off"]
+    tab.click("Set to Orange")
+    expect sample.board().alert.level is :orange and sample.board().alert.advisory == ""
+  })
+}
+
+test "a coordinator is stopped once if another has just changed the level" with test_tabs {
+  play(() => {
+    sample = set_up()
+    tab = sample.office.open_tab("/districts/{sample.idukki}")
+    tab.click("Change level")
+    tab.click("Yellow")
+    sample.set_level(:red)
+    wait(5s)
+    tab.click("Set to Yellow")
+    expect tab.has_text(css("dialog"), "changed") and sample.board().alert.level is :red
+    tab.click("Set to Yellow")
+    expect sample.board().alert.level is :yellow
   })
 }

@@ -26,7 +26,7 @@ pub data Card {
   actions: List<Action>,
 }
 
-pub data Board { alert: Alert, officers: List<Text>, cards: List<Card> }
+pub data Board { alert: Alert, officers: List<Text>, cards: List<Card>, may_manage: Bool }
 
 export query one(user: User, now: Now, db: State, district_id: Text) -> Board {
   board_of(db, access.open_district(db, user, district_id), now)
@@ -41,6 +41,7 @@ pub fn board_of(db: State, opened: Opened, now: Moment) -> Board {
     alert: Alert(opened.id, opened.district),
     officers: db.officers_of(opened.id).map(id => account.name_of(db, id)).sorted(),
     cards,
+    may_manage: opened.may_manage(),
   }
 }
 

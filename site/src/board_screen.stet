@@ -5,6 +5,7 @@ import ../../share/standing { Standing }
 import ../../src/boards { Board, Card }
 import ./duty_card { DutyCard, Intent }
 import ./layout { Shell }
+import ./level_dialog { LevelDialog }
 import ./level_views { LevelSteps }
 import ./report_dialog { ReportDialog }
 
@@ -17,6 +18,7 @@ view BoardScreen(id: Text) at "/districts/{id}" in Shell {
 pub view DistrictBoard(board: Board) {
   // The dialog is kept here, so that it stays open if its card moves to another column.
   var intent: Intent? = none
+  var is_setting_level = false
 
   <title>"{board.alert.name}: {board.alert.level.label}"</title>
   <header>
@@ -30,6 +32,9 @@ pub view DistrictBoard(board: Board) {
         }
       </p>
     </hgroup>
+    if board.may_manage {
+      <button class="primary" on.click={@is_setting_level = true}>"Change level"</button>
+    }
   </header>
   <Banner board={board}/>
   <div class="lanes">
@@ -41,6 +46,9 @@ pub view DistrictBoard(board: Board) {
       />
     }
   </div>
+  if @is_setting_level {
+    <LevelDialog targets={[board.alert]} on.close={@is_setting_level = false}/>
+  }
   if @intent is some(intent) {
     current = board.cards.first_where(card => card.subject.duty_id == intent.card.subject.duty_id)
     <ReportDialog card={current else intent.card} action={intent.action} on.close={@intent = none}/>

@@ -6,6 +6,7 @@ import ../../share/levels { Level }
 import ../../share/standing { Standing }
 import ../../src/overview { Summary }
 import ./district_forms { AddDistrictsDialog }
+import ./level_dialog { LevelDialog }
 import ./level_views { LevelChip }
 
 pub view StateBoard(summaries: List<Summary>) {
@@ -66,9 +67,13 @@ view DistrictTable(summaries: List<Summary>) {
     data_table.column("missing", "Missing"),
     data_table.column("overdue", "Overdue"),
     data_table.column("needless", "Needless"),
+    data_table.actions_column("Change level", width: 150),
   ]
   live urgent_first = summaries.sorted_by(it => (-Int(it.alert.level), -it.missing, -it.needless))
-  live table = data_table.table(@urgent_first, it => it.alert.district_id, @columns)
+  live table =
+    data_table.table(@urgent_first, it => it.alert.district_id, @columns, selectable: true)
+  var changing_ids: List<Text> = []
+  live changing = summaries.map(it => it.alert).filter(it => @changing_ids.has(it.district_id))
 
   <DataTable table={@table} label="Districts">
     view cell(summary, field) {
@@ -78,11 +83,33 @@ view DistrictTable(summaries: List<Summary>) {
         "duties" => <Marks summary={summary}/>
         "missing" => <Count count={summary.missing} tone={:missing}/>
         "overdue" => <Count count={summary.overdue} tone={:missing}/>
-        else => <Count count={summary.needless} tone={:needless}/>
+        "needless" => <Count count={summary.needless} tone={:needless}/>
+        else => <button
+          class="small"
+          aria-label="Change level of {summary.alert.name}"
+          on.click={@changing_ids = [summary.alert.district_id]}
+        >
+          "Change level"
+        </button>
       }
     }
     view filters() { <Legend/> }
+    view buttons() {
+      ticked = @table.selected_rows().map(it => it.alert.district_id)
+      if not ticked.is_empty() {
+        <button class="primary" on.click={@changing_ids = ticked}>
+          "Change level of {ticked.size.with_noun("district", "districts")}"
+        </button>
+      }
+    }
   </DataTable>
+  if not @changing.is_empty() {
+    <LevelDialog
+      targets={@changing}
+      on.save={@table.clear_selection()}
+      on.close={@changing_ids = []}
+    />
+  }
   <tooltips.Tooltips/>
 }
 

@@ -1,0 +1,85 @@
+// Sets the level of one district or several, and first shows what that would do.
+import calls
+import widgets/toasts
+import ../../share/levels { Level }
+import ../../src/alerts { Alert, Effect }
+import ./layout { FormButtons, FormDialog }
+import ./level_views { LevelChip }
+
+pub view LevelDialog(targets: List<Alert>, on.save, on.close) {
+  var level: Level = targets.max_by(it => Int(it.level))?.level else :green
+  var advisory: Text = if targets is [only] { only.advisory } else { "" }
+  live decision = calls.deciding_on(targets)
+  live effects = Server.alerts.preview(targets.map(it => it.district_id), @level)
+  live names = if targets is [only] { only.name } else { "{targets.size} districts" }
+
+  // An advisory that was written for the old level would mislead at the new one.
+  fn choose(chosen: Level) {
+    @level = chosen
+    if targets.any(it => it.advisory == @advisory) { @advisory = "" }
+  }
+
+  <FormDialog title="Alert level for {@names}" on.close={on.close()}>
+    <form
+      data-never-store=""
+      on.submit={
+        await Server.alerts.set_level(@decision.seen, @level, form)
+        toasts.show("Set {@names} to {@level.label}.", kind: :success)
+        on.save()
+        on.close()
+      }
+    >
+      <div class="choices" role="radiogroup" aria-label="Level">
+        for choice in Level.all {
+          <label class="choice level-{choice.name}">
+            <input
+              type="radio"
+              name="choice"
+              aria-label={choice.label}
+              checked={choice == @level}
+              on.change={choose(choice)}
+            />
+            <b>{choice.label}</b>
+          </label>
+        }
+      </div>
+      <ul class="list">
+        for target in targets {
+          <li>
+            <div>
+              {target.name}
+              <small class="effect">
+                if (@effects else []).first_where(it => it.district_id == target.district_id)
+                    is some(effect) {
+                  "{describe(effect)}"
+                } else {
+                  "…"
+                }
+              </small>
+            </div>
+            <LevelChip level={target.level}/> "→" <LevelChip level={@level}/>
+          </li>
+        }
+      </ul>
+      <div>
+        <label>
+          "Advisory for the officers (optional)"
+          <textarea name="advisory" value={edit @advisory}></textarea>
+        </label>
+      </div>
+      <FormButtons submit="Set to {@level.label}" on.cancel={on.close()}/>
+    </form>
+  </FormDialog>
+}
+
+fn describe(effect: Effect) -> Text {
+  var parts = List<Text>()
+  if effect.step_up > 0 { parts.push("{effect.step_up} to step up") }
+  if effect.wind_down > 0 { parts.push("{effect.wind_down} to wind down") }
+  if effect.kept > 0 {
+    parts.push("{effect.kept.with_noun("wind-down", "wind-downs")} called off")
+  }
+
+  if effect.dropped > 0 { parts.push("{effect.dropped} dropped") }
+  if parts.is_empty() { "No change to its tasks" } else { parts.join(", ") }
+}
