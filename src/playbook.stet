@@ -5,6 +5,7 @@ import server/backend { Staff, Tx, User }
 import ./access
 import ./rows { Duty }
 import ./state { State }
+import ./typical
 
 pub type Definition = rows.Definition
 
@@ -34,6 +35,11 @@ export mutation add(_: Staff, edit db: State, edit tx: Tx, definition: Definitio
   check_title_is_free(db, id, definition.title)
   db.duties.insert(id, Duty { definition })
   id
+}
+
+export mutation add_typical(_: Staff, edit db: State, edit tx: Tx) {
+  if db.duties.size() > 0 { fail calls.invalid("The playbook already has duties.") }
+  for definition in typical.duties { db.duties.insert(tx.new_id(), Duty { definition }) }
 }
 
 export mutation update(_: Staff, edit db: State, id: Text, change: Edit<Definition>) -> Definition {

@@ -1,5 +1,6 @@
 import test_tabs { css }
 import server/scenarios
+import ./account { signed_in }
 import ./main { play }
 import ./people { invited }
 import ./sample { define, set_up }
@@ -73,5 +74,16 @@ test "an officer can't change the playbook, or read it without a posting" {
       and e.kind is :forbidden
     expect invited("cy").0.send(Server.playbook.list()) fails e
       and e.message == "You haven't been posted to a district yet."
+  })
+}
+
+test "an empty playbook can start from typical duties, once" with test_tabs {
+  play(() => {
+    office = signed_in("admin")
+    tab = office.open_tab("/playbook")
+    tab.click("Start from typical duties")
+    expect tab.texts(css(".level-red .tier-count")) == ["3 duties, 10 in all"]
+    expect office.send(Server.playbook.add_typical()) fails e
+      and e.message == "The playbook already has duties."
   })
 }

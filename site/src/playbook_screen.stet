@@ -20,6 +20,11 @@ view PlaybookScreen() at "/playbook" in Shell {
       <h1>"Playbook"</h1>
       <p>"Each level requires its own duties, and those of every lower level."</p>
     </hgroup>
+    if @book.may_edit and @book.duties.is_empty() {
+      <button class="primary" on.click={await Server.playbook.add_typical()}>
+        "Start from typical duties"
+      </button>
+    }
   </header>
   for level in Level.all {
     own = @active.filter(duty => duty.definition.level == level)
