@@ -12,7 +12,7 @@
 
 .level-chip {
   display: inline-block;
-  min-width: 4.6em;
+  min-width: 5em;
   padding: 0.15em 0.7em;
   border-radius: 1em;
   background: var(--level);

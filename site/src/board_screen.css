@@ -12,16 +12,19 @@
 .headline { flex: 1 1 12rem }
 .headline h2 { font-size: 1.5rem }
 .since { font-size: 0.85rem }
-.advisory { max-width: 46rem; margin-top: 0.4rem }
+.headline .advisory { max-width: 46rem; margin-top: 0.4rem }
 .readiness b { display: block; font-size: 1.75rem; line-height: 1.1 }
 
-.lanes { display: grid; grid-template-columns: repeat(3, minmax(0, 1fr)); gap: 2rem 1.25rem }
+.headline > *, .lane > *, .lane-head > * { margin-block: 0 }
+
+.lanes { display: grid; grid-template-columns: repeat(2, minmax(0, 1fr)); gap: 2.25rem 1.5rem; margin-top: 1.75rem }
 .lane { display: grid; align-content: start; gap: 0.75rem }
 .lane-head { grid-column: 1 / -1; padding-bottom: 0.5rem; border-bottom: 3px solid var(--tone) }
 .count { float: inline-end; color: var(--tone) }
 
-.ahead { grid-column: 1 / -1; grid-template-columns: subgrid; column-gap: 1.25rem }
-.ahead .lane-head { border-bottom: 1px solid var(--border) }
+/* The lanes that have no tasks run across the page, below those that do. */
+.across { grid-column: 1 / -1; grid-template-columns: repeat(auto-fill, minmax(min(19rem, 100%), 1fr)) }
+.across .lane-head { border-bottom-width: 1px }
 .empty { grid-column: 1 / -1; padding-block: 1.5rem }
 
 @media screen and (width < 56rem) {

@@ -88,7 +88,7 @@ table lane_words(standing: Standing) -> (Str, Str, Str) {
 view Lane(standing: Standing, cards: List<Card>, on.report: Intent) {
   (heading, meaning, when_empty) = lane_words(standing)
 
-  <section class="lane is-{standing.name}" class.ahead={standing is :not_required}>
+  <section class="lane is-{standing.name}" class.across={not standing.is_task}>
     <div class="lane-head">
       <h2>{heading} " " <span class="count">"{cards.size}"</span></h2>
       <p class="muted">{meaning}</p>

@@ -9,15 +9,16 @@
   box-shadow: 0 1px 3px rgb(0 0 0 / 6%);
   break-inside: avoid;
 }
+.duty-card > *, .remark > p { margin-block: 0 }
 .overdue { border-color: var(--destructive) }
 .idle { border-style: dashed; background: none; box-shadow: none }
 
 .top { display: flex; align-items: start; gap: 0.75rem }
-h3 { flex: 1; font-size: 1em }
+h3 { flex: 1; font-size: 1em; text-wrap: wrap }
 
 .remark { padding: 0.5rem 0.65rem; border-radius: var(--radius); background: var(--muted); font-size: 0.85rem }
 
-.bottom { display: flex; flex-wrap: wrap; align-items: center; justify-content: end; gap: 0.5rem; margin-top: auto }
-.bottom:not(:has(*)) { display: none }
+.duty-card > .bottom { display: flex; flex-wrap: wrap; align-items: center; justify-content: end; gap: 0.5rem; margin-top: auto }
+.duty-card > .bottom:not(:has(*)) { display: none }
 .clock { margin-inline-end: auto; font-size: 0.85rem }
 .clock.danger { font-weight: 600 }

@@ -13,6 +13,7 @@
 
 .duty { display: flex; flex-wrap: wrap; gap: 0.75rem 1.5rem; padding: 0.9rem 1.25rem }
 .duty:not(:last-child) { border-bottom: 1px solid var(--border) }
+.duty *, .tier-label > * { margin-block: 0 }
 .duty > div { flex: 1 1 14rem }
 .duty > .duty-buttons { flex: none }
 .duty h3, .undo { font-size: 1em; line-height: 1.6 }

@@ -11,6 +11,8 @@ li { margin: 0 }
 }
 .spread b { font-size: 1.25rem }
 
+.stats { margin-block: 1.25rem 2rem }
+
 .district { margin-inline-end: 0.5rem; font-weight: 600 }
 
 /* The marks differ in shape as well as in color. */
