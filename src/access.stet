@@ -81,4 +81,7 @@ table refusal_for(role: Role, action: Action, standing: Standing) -> Str? {
   :officer     | :stand_down   | :in_place     => "That's required now, so it has to stay in place."
   :officer     | :stand_down   | :missing      => "That isn't in place now, and it's required."
   :officer     | :stand_down   | :not_required => "That's no longer in place."
+  :officer     | :hold_up      | :missing      => none
+  :officer     | :hold_up      | :needless     => none
+  :officer     | :hold_up      | _             => "That task is no longer open."
 }

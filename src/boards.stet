@@ -23,6 +23,7 @@ pub data Card {
   due_at: Moment?,
   is_overdue: Bool,
   placed: SignedNote?,
+  holdup: SignedNote?,
   actions: List<Action>,
 }
 
@@ -49,7 +50,8 @@ pub fn card_of(db: State, opened: Opened, duty_id: Str, now: Moment) -> Card {
   slot: rows.Slot = (opened.id, duty_id)
   (duty, standing) = (db.duty(duty_id), db.standing(slot))
   measure = db.measures.get(slot).map(stored => opened.read(stored))
-  opened_at = db.tasks.get(slot)?.opened_at
+  task = db.tasks.get(slot)
+  (opened_at, holdup) = (task?.opened_at, task?.holdup)
   due_at = if standing is :missing {
     opened_at.map(at => at + 1h * duty.definition.hours_allowed)
   } else {
@@ -69,6 +71,7 @@ pub fn card_of(db: State, opened: Opened, duty_id: Str, now: Moment) -> Card {
     due_at,
     is_overdue: due_at is some(deadline) and now > deadline,
     placed: measure.map(report => sign(db, report)),
+    holdup: holdup.map(stored => sign(db, opened.read(stored))),
     actions: Action.all.filter(action => opened.refusal(action, standing) is none),
   }
 }

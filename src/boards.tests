@@ -103,3 +103,31 @@ test "the coordinator can only reopen, and another district's officer sees nothi
     expect stranger.is_visible("You aren't posted to that district.")
   })
 }
+
+test "a hold-up shows on its task until it's cleared, or the task goes" with test_tabs {
+  play(() => {
+    sample = set_up()
+    sample.set_level(:orange)
+    tab = open_board(sample)
+    tab.click("Held up: Start boats")
+    tab.click("Tell the coordinator")
+    expect tab.is_visible("Give a reason.")
+    tab.type("What's holding it up?", "No diesel")
+    tab.click("Tell the coordinator")
+    expect tab.has_text(css(".holdup"), "No diesel")
+    tab.click("Held up: Start boats")
+    tab.click("Tell the coordinator")
+    expect tab.count(css(".holdup")) == 0
+
+    holding = sample.report(:hold_up, "boats", "No crew")
+    for other in [copy sample.bo, copy sample.office] {
+      expect other.send(holding) fails e and e.kind is :forbidden
+    }
+
+    sample.ann.send(holding)
+    sample.set_level(:yellow)
+    expect sample.ann.send(holding) fails e and e.message == "That task is no longer open."
+    sample.set_level(:orange)
+    expect sample.card("boats").holdup is none
+  })
+}

@@ -22,11 +22,20 @@ export mutation make(
   slot: Slot = (opened.id, seen.value.duty_id)
   title = db.duty(slot.1).definition.title
   if opened.refusal(action, db.standing(slot)) is some(reason) { fail calls.forbidden(reason) }
-  seen.check_unchanged(boards.card_of(db, opened, slot.1, tx.now).subject)
-  if action is :reopen and note.is_blank() { fail calls.invalid("Give a reason.", field: "note") }
+  card = boards.card_of(db, opened, slot.1, tx.now)
+  seen.check_unchanged(card.subject)
+
+  // A blank hold-up clears the one that's there.
+  needs_reason = action is :reopen or (action is :hold_up and card.holdup is none)
+  if needs_reason and note.is_blank() { fail calls.invalid("Give a reason.", field: "note") }
 
   report = Private(opened.id, Report { author_id: user.id, at: tx.now, note })
   match action {
+    :hold_up => {
+      _ = db.tasks.update(slot, task => {
+        task.holdup = if note.is_blank() { none } else { copy report }
+      })
+    }
     :put_in_place => db.measures.put(slot, report)
     :stand_down | :reopen => db.measures.remove(slot)
   }

@@ -1,5 +1,6 @@
 // The rows that the server saves. A form shows the message that follows each `where`.
 import unicode
+import server/private_rows { Private }
 import server/store
 import ../share/levels { Level }
 import ../share/standing { Action }
@@ -51,7 +52,7 @@ pub type Slot = (Text, Text)
 pub data Report { author_id: Text, at: Moment, note: Note }
 
 // A duty that's waiting to be put in place or wound down. `State.standing` says which.
-pub data Task { opened_at: Moment }
+pub data Task { opened_at: Moment, holdup: Private<Report>? = none }
 
 // A duty goes by the title that it had then.
 pub type Event = level_set(was: Level, now: Level) | reported(action: Action, duty: Text)

@@ -50,7 +50,7 @@ pub State is saved_state.Stored {
   // This runs after every change, and nothing is saved if a rule is broken. Those that say
   // `keeps_rule` are also proved for every mutation.
   fn rules(before: State, after: State, edit tx: saved_state.Tx) {
-    State { names, postings, districts, duties, measures, tasks: _, log } = after
+    State { names, postings, districts, duties, measures, tasks, log } = after
     is_coordinator = tx.role >= Role.coordinator.rank
     posting = before.postings.get(tx.user_id)
 
@@ -74,6 +74,15 @@ pub State is saved_state.Stored {
     kept_by_own_officer =
       tx.keeps_rule("only a district's officers mark its measures", by_own_officer)
     proved require kept_by_own_officer
+
+    // Anyone's change may open or close a task, but only a hold-up edits one.
+    own_holdups = tasks.all_changes(before.tasks, (slot, old_task, new_task) => {
+      old_task is none or new_task is none or (not is_coordinator and posting == slot.0)
+    })
+
+    kept_own_holdups =
+      tx.keeps_rule("only a district's officers say what's holding up its tasks", own_holdups)
+    proved require kept_own_holdups
 
     required_stays = measures.all_changes(before.measures, (slot, _, measure) => {
       is_coordinator or measure is not none or not after.requires(slot)

@@ -50,7 +50,8 @@ fn add_entry(edit db: State) {
 
 // Returns the rule that this edit breaks, or "". The user "office" is a coordinator.
 fn broken_by(user_id: Str, make_edit: fn(edit State)) -> Text {
-  before = sample_state()
+  var before = sample_state()
+  before.update_tasks(Moment.epoch())
   role = if user_id == "office" { Role.coordinator } else { Role.officer }
   var after = copy before, tx = saved_state.fake_tx(user_id, Moment.epoch(), role.rank)
   make_edit(edit after)
@@ -83,6 +84,14 @@ test "only a district's officers mark its measures" {
 test "no officer stands down a required measure, though a coordinator can reopen it" {
   expect broken_by("ann", db => take_down(edit db, "desk")).contains("a required measure")
   expect broken_by("office", db => take_down(edit db, "desk")) == ""
+}
+
+test "only a district's officers say what's holding up its tasks" {
+  report = Report { author_id: "ann", at: Moment.epoch(), note: "No buses" }
+  held = Task { opened_at: Moment.epoch(), holdup: Private("idukki", report) }
+  expect broken_by("ann", db => db.tasks.put(("idukki", "camps"), held)) == ""
+  expect broken_by(each("bo", "office"), db => db.tasks.put(("idukki", "camps"), held))
+    .contains("holding up")
 }
 
 test "a measure keeps its district and its duty" {

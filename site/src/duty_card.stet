@@ -33,12 +33,16 @@ pub view DutyCard(card: Card, on.report: Intent) {
         remark={placed}
       />
     }
+    if card.holdup is some(holdup) {
+      <Remark lead="Held up, as reported" remark={holdup} class="holdup"/>
+    }
     <div class="bottom">
       <TaskClock card={card}/>
       for action in card.actions key action {
         <button
           class="small"
-          class.primary={card.standing.is_task}
+          class.primary={card.standing.is_task and action is not :hold_up}
+          class.ghost={action is :hold_up | :reopen}
           aria-label="{action.label}: {@duty.title}"
           on.click={on.report(Intent { card, action })}
         >

@@ -10,6 +10,7 @@ import ./layout { FormButtons, FormDialog }
 table form_words(action: Action) -> (Str, Str) {
   :put_in_place => ("Where it is, and who to call (optional)", "Mark as in place")
   :stand_down   => ("Note (optional)", "Mark as stood down")
+  :hold_up      => ("What's holding it up?", "Tell the coordinator")
   :reopen       => ("Why isn't it really in place?", "Reopen the duty")
 }
 
@@ -17,7 +18,7 @@ pub view ReportDialog(card: Card, action: Action, on.close) {
   live decision = calls.deciding_on(card.subject)
   live duty = card.subject.definition
 
-  (title, how) = if action is :stand_down {
+  (title, how) = if action is :stand_down or (action is :hold_up and card.standing is :needless) {
     (@duty.undo_title, @duty.undo_how)
   } else {
     (@duty.title, @duty.how)
@@ -47,6 +48,11 @@ pub view ReportDialog(card: Card, action: Action, on.close) {
         </p>
       }
       <div><label>{note_label} <textarea name="note" autofocus></textarea></label></div>
+      if action is :hold_up and card.holdup is some(holdup) {
+        <p class="muted typed">
+          "This replaces “{holdup.note}”. Leave it blank if the hold-up is over."
+        </p>
+      }
       <FormButtons submit={submit} on.cancel={on.close()}/>
     </form>
   </FormDialog>
