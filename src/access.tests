@@ -85,6 +85,7 @@ fn set_up_district(name: Str) -> Customer {
       "/_calls/people/*",
       "/_calls/districts/*",
       "/_calls/alerts/*",
+      "/_calls/open_tasks/*",
       "/_calls/playbook/* except /_calls/playbook/list",
     ],
     refused: [(signed_out, "/_calls/account/me"), (officer, only_for_coordinators)],

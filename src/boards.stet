@@ -33,8 +33,12 @@ export query one(user: User, now: Now, db: State, district_id: Text) -> Board {
   board_of(db, access.open_district(db, user, district_id), now)
 }
 
+pub fn visible_to(db: State, user: User, now: Moment) -> List<Board> {
+  access.district_ids(db, user).map(id => board_of(db, access.open_district(db, user, id), now))
+}
+
 // The cards go from the lowest level up. A retired duty has one at the end, while it's in place.
-pub fn board_of(db: State, opened: Opened, now: Moment) -> Board {
+fn board_of(db: State, opened: Opened, now: Moment) -> Board {
   var cards = db.duties.all().keys().map(duty_id => card_of(db, opened, duty_id, now))
   cards.retain(card => not card.is_retired or card.standing is :needless)
   cards.sort_by(card => (card.is_retired, Int(card.subject.definition.level)))

@@ -42,12 +42,7 @@ fn Summary.new(board: Board) -> Summary {
 }
 
 export query home(user: User, now: Now, db: State) -> Home {
-  visible = visible_boards(db, user, now)
+  visible = boards.visible_to(db, user, now)
   if access.is_coordinator(user) { return :state(visible.map(board => Summary(board))) }
   if visible.first() is some(board) { :district(board) } else { :unposted }
-}
-
-fn visible_boards(db: State, user: User, now: Moment) -> List<Board> {
-  access.district_ids(db, user)
-    .map(id => boards.board_of(db, access.open_district(db, user, id), now))
 }

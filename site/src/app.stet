@@ -9,6 +9,7 @@ import ./home_screen
 import ./people_screen
 import ./playbook_screen
 import ./reset_screens
+import ./tasks_screen
 import ./welcome { Welcome }
 
 // The page's settings, which an ordinary app leaves as they are.

@@ -53,7 +53,7 @@ pub view DutyCard(card: Card, on.report: Intent) {
   </article>
 }
 
-pub fn task_title(card: Card) -> Text {
+fn task_title(card: Card) -> Text {
   duty = card.subject.definition
   if card.standing is :needless { duty.undo_title } else { duty.title }
 }

@@ -38,6 +38,11 @@ pub view Shell(children: view()) in Layout {
           <Icon name={icons.map}/>
           if @me.role is :coordinator { "Districts" } else { "My district" }
         </NavLink>
+        if @me.role is :coordinator {
+          <NavLink href="/tasks" section="tasks">
+            <Icon name={icons.list_todo}/>"Open tasks"
+          </NavLink>
+        }
         <NavLink href="/playbook" section="playbook">
           <Icon name={icons.book_open}/>"Playbook"
         </NavLink>
