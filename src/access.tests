@@ -40,7 +40,7 @@ test "only a coordinator can tell what an officer's email address is" with scena
 // This lists what an officer may use, so that a route that's added later is refused too.
 const only_for_coordinators = """
   /_calls/* except /_calls/account/* /_calls/reset/* /_calls/session /_calls/sign_out
-  /_calls/playbook/list /_calls/boards/* /_calls/reports/* /_calls/overview/*
+  /_calls/playbook/list /_calls/boards/* /_calls/reports/* /_calls/overview/* /_calls/history/*
   """
 
 // The districts share one playbook, so it's written before either is set up.

@@ -6,6 +6,7 @@ import ./account_mail
 import ./alerts
 import ./boards
 import ./districts
+import ./history
 import ./open_tasks
 import ./overview
 import ./people
@@ -27,6 +28,7 @@ pub fn add(edit router: backend.Router) {
   alerts.add_routes(edit router)
   boards.add_routes(edit router)
   districts.add_routes(edit router)
+  history.add_routes(edit router)
   open_tasks.add_routes(edit router)
   overview.add_routes(edit router)
   people.add_routes(edit router)

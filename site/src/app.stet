@@ -6,6 +6,7 @@ import ./layout { Layout }
 import ./account_screen
 import ./board_screen
 import ./home_screen
+import ./log_screen
 import ./people_screen
 import ./playbook_screen
 import ./reset_screens

@@ -1,4 +1,5 @@
 // One district's board, where its officers work from.
+import icons { Icon }
 import locale
 import widgets/relative_time { RelativeTime }
 import ../../share/standing { Standing }
@@ -32,6 +33,9 @@ pub view DistrictBoard(board: Board) {
         }
       </p>
     </hgroup>
+    <a class="button" href="/districts/{board.alert.district_id}/log">
+      <Icon name={icons.scroll_text}/>"Log"
+    </a>
     if board.may_manage {
       <button class="primary" on.click={@is_setting_level = true}>"Change level"</button>
     }
