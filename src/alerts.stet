@@ -4,11 +4,17 @@ import fields
 import server/backend { Staff, Tx }
 import ../share/levels { Level }
 import ../share/standing { compare }
-import ./rows { District, Note, Slot }
+import ./rows { District, DistrictName, Note, Slot }
 import ./state { State }
 
 // `since` tells a level from the same one that has been left and come back to.
-pub data Alert { key district_id: Text, name: Text, level: Level, since: Moment, advisory: Text }
+pub data Alert {
+  key district_id: Text,
+  name: DistrictName,
+  level: Level,
+  since: Moment,
+  advisory: Text,
+}
 
 pub Alert is fields.Fields
 

@@ -1,9 +1,11 @@
 // The coordinator's list of districts.
-import calls
+import calls { Edit, Seen }
 import unicode
 import server/backend { Staff, Tx }
-import ./rows { District, DistrictName }
+import ./rows { District }
 import ./state { State }
+
+pub type DistrictName = rows.DistrictName
 
 pub data NamedDistrict { key id: Text, name: DistrictName }
 
@@ -23,10 +25,39 @@ export mutation add(_: Staff, edit db: State, edit tx: Tx, names: Text) {
   for line in lines {
     name = DistrictName.of(line)
       else fail calls.invalid("Put one name on each line, of up to 40 characters.", field: "names")
-    if db.districts.find(it => it.name, unicode.name_key(name)) is not none {
-      fail calls.invalid("There can't be two districts called {name}.", field: "names")
-    }
+    id = tx.new_id()
+    check_name_is_free(db, id, name)
+    db.districts.insert(id, District { name, since: tx.now })
+  }
+}
 
-    db.districts.insert(tx.new_id(), District { name, since: tx.now })
+export mutation rename(
+  _: Staff,
+  edit db: State,
+  id: Text,
+  change: Edit<DistrictName>,
+) -> DistrictName {
+  district = db.district(id)
+  name = change.over(district.name)
+  check_name_is_free(db, id, name)
+  db.districts.put(id, District { ..district, name })
+  name
+}
+
+// This is for a district that was added by mistake.
+export mutation remove(_: Staff, edit db: State, seen: Seen<NamedDistrict>) {
+  id = seen.value.id
+  seen.check_unchanged(NamedDistrict { id, name: db.district(id).name })
+  if db.log.count_under(id) > 0 or db.measures.count_under(id) > 0 {
+    fail calls.invalid("This district has a log to keep, so it can't be removed.")
+  }
+
+  if not db.officers_of(id).is_empty() { fail calls.invalid("Post its officers elsewhere first.") }
+  db.districts.remove(id)
+}
+
+fn check_name_is_free(db: State, own_id: Str, name: Str) {
+  if db.districts.find(it => it.name, unicode.name_key(name)) is some((id, _)) and id != own_id {
+    fail calls.invalid("There can't be two districts called {name}.")
   }
 }

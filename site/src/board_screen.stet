@@ -4,6 +4,8 @@ import locale
 import widgets/relative_time { RelativeTime }
 import ../../share/standing { Standing }
 import ../../src/boards { Board, Card }
+import ../../src/districts { NamedDistrict }
+import ./district_forms { DistrictMenu }
 import ./duty_card { DutyCard, Intent }
 import ./layout { Shell }
 import ./level_dialog { LevelDialog }
@@ -38,6 +40,9 @@ pub view DistrictBoard(board: Board) {
     </a>
     if board.may_manage {
       <button class="primary" on.click={@is_setting_level = true}>"Change level"</button>
+      <DistrictMenu
+        district={NamedDistrict { id: board.alert.district_id, name: board.alert.name }}
+      />
     }
   </header>
   <Banner board={board}/>
