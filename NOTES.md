@@ -23,7 +23,7 @@ Who may do what:
 
 ## Other rules that a user would notice
 - Nobody joins without an invitation.
-- An officer has one district at most, and a district can have several officers. Someone who becomes a coordinator loses their posting. What an officer reported stays when they move or leave.
+- An officer has one district at most, and a district can have several officers. Someone who becomes a coordinator, or whose account is disabled, loses their posting. What an officer reported stays when they move or leave.
 - A new district starts at Green. No two districts share a name, and no two duties share a title, whatever their case.
 - A district can be removed only while it has no officers and nothing in its log.
 - A level can jump several steps, and can be set for several districts at once. If one of them has changed since the coordinator looked, none is set.

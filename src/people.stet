@@ -100,6 +100,10 @@ export mutation assign(
   change: Edit<Assignment>,
 ) -> Assignment {
   member = tx.members.get(id) else fail calls.not_found("That person no longer has an account.")
+  if member.disabled {
+    fail calls.invalid("Their account is disabled. Enable it first.")
+  }
+
   save_assignment(staff, edit db, edit tx, id, change.over(assignment_of(db, member)))
 }
 
@@ -121,16 +125,18 @@ fn save_assignment(
   Assignment { role: wanted.role, district_id: db.postings.get(id) }
 }
 
-// For someone who has left. They're signed out and can't sign in, and their rows stay.
+// For someone who has left. They're signed out and can't sign in, and their reports stay. They
+// lose their posting, so that the board shows a district that's left with no officer.
 export mutation set_disabled(
   staff: Staff,
-  edit _db: State,
+  edit db: State,
   edit tx: Tx,
   id: Text,
   is_disabled: Bool,
 ) {
   if is_disabled {
     members.disable(edit tx, id, members.as_staff(staff), database)
+    db.postings.remove(id)
   } else {
     members.enable(edit tx, id, members.as_staff(staff), database)
   }

@@ -5,6 +5,7 @@ import ./main { play }
 import ./people
 import ./reset
 import ./roles { Role }
+import ./sample { set_up }
 import ./districts
 
 // Returns someone whom the first coordinator has invited, and their account's id.
@@ -93,5 +94,17 @@ test "nobody is posted to a district that doesn't exist" with scenarios {
     inviting = Server.people.invite("cy", "cy@example.com", Assignment { district_id: "nowhere" })
     expect signed_in("admin").send(inviting) fails e
       and e.message == "That district isn't on the board."
+  })
+}
+
+test "a disabled officer no longer counts as posted" with scenarios {
+  play(() => {
+    sample = set_up()
+    ann_id = id_of(sample.office, "ann")
+    sample.office.send(Server.people.set_disabled(ann_id, true))
+    expect sample.board().officers.is_empty()
+    posting = Edit.of(Assignment {}, Assignment { district_id: sample.idukki })
+    expect sample.office.send(Server.people.assign(ann_id, posting)) fails e
+      and e.message.contains("Enable it first")
   })
 }
