@@ -22,9 +22,9 @@ claim every is_in_place: Bool {
 }
 
 // What someone can report about a duty in a district.
-pub table Action | label: Str     | past: Str {
-  hold_up        | "Held up"      | "Held up"
-  put_in_place   | "Put in place" | "Put in place"
-  stand_down     | "Stand down"   | "Stood down"
-  reopen         | "Reopen"       | "Reopened"
+pub table Action | label: Str         | past: Str {
+  hold_up        | "Report a hold-up" | "Held up"
+  put_in_place   | "Put in place"     | "Put in place"
+  stand_down     | "Stand down"       | "Stood down"
+  reopen         | "Reopen"           | "Reopened"
 }

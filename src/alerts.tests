@@ -80,7 +80,7 @@ test "the coordinator sees what a level would do, and sets it for two districts"
     tab.click(css("thead input"))
     tab.click("Change level of 2 districts")
     tab.click("Yellow")
-    expect tab.texts(css(".effect")) == ["2 to wind down, 1 dropped", "1 to step up"]
+    expect tab.texts(css(".effect")) == ["2 to wind down, 1 no longer asked for", "1 to step up"]
     tab.type("Advisory for the officers (optional)", "Easing")
     tab.click("Set to Yellow")
     expect tab.texts(css(".spread li")) == ["2 at Yellow"]

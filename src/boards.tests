@@ -109,13 +109,13 @@ test "a hold-up shows on its task until it's cleared, or the task goes" with tes
     sample = set_up()
     sample.set_level(:orange)
     tab = open_board(sample)
-    tab.click("Held up: Start boats")
+    tab.click("Report a hold-up: Start boats")
     tab.click("Tell the coordinator")
     expect tab.is_visible("Give a reason.")
     tab.type("What's holding it up?", "No diesel")
     tab.click("Tell the coordinator")
     expect tab.has_text(css(".holdup"), "No diesel")
-    tab.click("Held up: Start boats")
+    tab.click("Report a hold-up: Start boats")
     tab.click("Tell the coordinator")
     expect tab.count(css(".holdup")) == 0
 

@@ -21,6 +21,7 @@ pub data Summary {
   missing: Int,
   overdue: Int,
   needless: Int,
+  held_up: Int,
 }
 
 pub Summary is fields.Fields
@@ -38,6 +39,7 @@ fn Summary.new(board: Board) -> Summary {
     missing: cards.count(card => card.standing is :missing),
     overdue: cards.count(card => card.is_overdue),
     needless: cards.count(card => card.standing is :needless),
+    held_up: cards.count(card => card.holdup is not none),
   }
 }
 

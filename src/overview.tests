@@ -16,6 +16,7 @@ test "the coordinator sees each district's gaps, and the state's totals" with te
     sample.office.send(Server.alerts.set_level(calls.Seen.of(kollam), :red, ""))
     sample.set_level(:orange)
     for thing in ["desk", "camps"] { sample.ann.send(sample.report(:put_in_place, thing)) }
+    sample.ann.send(sample.report(:hold_up, "camps", "Ten families are still here"))
     wait(5h)  // Only the boats have longer than this.
 
     tab = sample.office.open_tab("/")
@@ -23,7 +24,7 @@ test "the coordinator sees each district's gaps, and the state's totals" with te
     expect tab.texts(css(".stats dd")) == ["6", "4", "1", "1"]
     expect tab.texts(css("tbody a")) == ["Kollam", "Idukki", "Alappuzha", "Wayanad"]
     expect tab.texts(css(".tally")).join(" ") == "4 3 0 2 1 1 0 0 0 0 0 0"
-    expect tab.count(css("tbody tr", showing: "No officer")) == 2
+    expect tab.texts(css("tbody .badge")) == ["1 held up", "No officer", "No officer"]
     marks = [1, 2, 3, 4].map(
       n => tab.attribute(css("tbody tr:nth-child(2) .mark:nth-child({n})"), "data-tip") else ""
     )

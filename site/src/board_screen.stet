@@ -59,7 +59,8 @@ pub view DistrictBoard(board: Board) {
     <LevelDialog targets={[board.alert]} on.close={@is_setting_level = false}/>
   }
   if @intent is some(intent) {
-    current = board.cards.first_where(card => card.subject.duty_id == intent.card.subject.duty_id)
+    current: read Card? =
+      board.cards.first_where(card => card.subject.duty_id == intent.card.subject.duty_id)
     <ReportDialog card={current else intent.card} action={intent.action} on.close={@intent = none}/>
   }
 }

@@ -2,6 +2,7 @@
   display: flex;
   flex-direction: column;
   gap: 0.5rem;
+  margin: 0;
   padding: 0.9rem 1rem;
   border: 1px solid var(--border);
   border-radius: calc(var(--radius) * 1.25);
@@ -23,3 +24,7 @@ h3 { flex: 1; font-size: 1em; text-wrap: wrap }
 .duty-card > .bottom:not(:has(*)) { display: none }
 .clock { margin-inline-end: auto; font-size: 0.85rem }
 .clock.danger { font-weight: 600 }
+
+@media (width < 30rem) {
+  .clock { flex-basis: 100% }
+}

@@ -64,13 +64,15 @@ pub view TaskClock(card: Card) {
     if card.is_overdue {
       <span class="clock danger">"Was due " <RelativeTime at={due_at} is_past={true}/></span>
     } else {
-      <span class="clock">
-        "Due {locale.moment_date(due_at, :month_and_day)}, {locale.moment_time(due_at)}"
-      </span>
+      <span class="clock">"Due {day_and_time(due_at)}"</span>
     }
   } else if card.opened_at is some(opened_at) {
-    <span class="clock">"Asked " <RelativeTime at={opened_at} is_past={true}/></span>
+    <span class="clock">"Needless since {day_and_time(opened_at)}"</span>
   }
+}
+
+fn day_and_time(at: Moment) -> Text {
+  "{locale.moment_date(at, :month_and_day)}, {locale.moment_time(at)}"
 }
 
 view Remark(lead: Str, remark: SignedNote, ...div) {

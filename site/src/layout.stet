@@ -34,20 +34,20 @@ pub view Shell(children: view()) in Layout {
     <header>
       <a class="brand" href="/"><Icon name={icons.cloud_rain}/>"Monsoon duty board"</a>
       <nav aria-label="Main">
-        <NavLink href="/" section="">
+        <NavLink href="/" sections={["", "districts"]}>
           <Icon name={icons.map}/>
           if @me.role is :coordinator { "Districts" } else { "My district" }
         </NavLink>
         if @me.role is :coordinator {
-          <NavLink href="/tasks" section="tasks">
+          <NavLink href="/tasks" sections={["tasks"]}>
             <Icon name={icons.list_todo}/>"Open tasks"
           </NavLink>
         }
-        <NavLink href="/playbook" section="playbook">
+        <NavLink href="/playbook" sections={["playbook"]}>
           <Icon name={icons.book_open}/>"Playbook"
         </NavLink>
         if @me.role is :coordinator {
-          <NavLink href="/people" section="people"><Icon name={icons.users}/>"People"</NavLink>
+          <NavLink href="/people" sections={["people"]}><Icon name={icons.users}/>"People"</NavLink>
         }
       </nav>
       <div class="row">
@@ -64,9 +64,9 @@ pub view Shell(children: view()) in Layout {
   <toasts.ToastList/>
 }
 
-// `section` is the first segment of the addresses that the link stands for.
-view NavLink(section: Str, children: view(), ...a) {
-  <a aria-current={if (router.segments().first() else "") == section { "page" }} ...>
+// `sections` has the first segments of the addresses that the link stands for.
+view NavLink(sections: [Str], children: view(), ...a) {
+  <a aria-current={if sections.has(router.segments().first() else "") { "page" }} ...>
     children()
   </a>
 }

@@ -9,4 +9,4 @@
   cursor: pointer;
 }
 .choice:has(:checked) { background: var(--level); color: var(--on-level) }
-.list { max-height: 16rem; overflow-y: auto }
+.list { margin-block: 0; max-height: 16rem; overflow-y: auto }

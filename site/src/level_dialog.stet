@@ -9,6 +9,7 @@ import ./level_views { LevelChip }
 pub view LevelDialog(targets: List<Alert>, on.save, on.close) {
   var level: Level = targets.max_by(it => Int(it.level))?.level else :green
   var advisory: Text = if targets is [only] { only.advisory } else { "" }
+  var first_advisory = @advisory
   live decision = calls.deciding_on(targets)
   live effects = Server.alerts.preview(targets.map(it => it.district_id), @level)
   live names = if targets is [only] { only.name } else { "{targets.size} districts" }
@@ -16,7 +17,7 @@ pub view LevelDialog(targets: List<Alert>, on.save, on.close) {
   // An advisory that was written for the old level would mislead at the new one.
   fn choose(chosen: Level) {
     @level = chosen
-    if targets.any(it => it.advisory == @advisory) { @advisory = "" }
+    if @advisory == @first_advisory { @advisory = "" }
   }
 
   <FormDialog title="Alert level for {@names}" on.close={on.close()}>
@@ -80,6 +81,6 @@ fn describe(effect: Effect) -> Text {
     parts.push("{effect.kept.with_noun("wind-down", "wind-downs")} called off")
   }
 
-  if effect.dropped > 0 { parts.push("{effect.dropped} dropped") }
+  if effect.dropped > 0 { parts.push("{effect.dropped} no longer asked for") }
   if parts.is_empty() { "No change to its tasks" } else { parts.join(", ") }
 }

@@ -37,7 +37,7 @@ pub view ReportDialog(card: Card, action: Action, on.close) {
     >
       if action is :stand_down and card.standing is :in_place {
         <p class="alert danger" role="alert">
-          "Stop: this has become required again. Keep it running."
+          "Stop: this has become required again. Keep it running. If it has already been taken down, put it back, or ask the coordinator to reopen it."
         </p>
       } else if not how.is_blank() {
         <p class="muted typed">{how}</p>

@@ -25,3 +25,9 @@ li { margin: 0 }
 
 .legend { gap: 0.25rem 1rem; margin: 0 0.5rem; font-size: 0.8rem }
 .legend li { display: flex; align-items: center; gap: 0.35rem }
+
+@media (width < 30rem) {
+  .spread { flex-wrap: nowrap; font-size: 0.8rem }
+  .spread li { padding-inline: 0.5rem; white-space: nowrap }
+  .spread b { display: block }
+}

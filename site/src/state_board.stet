@@ -62,7 +62,7 @@ view Total(label: Str, count: Int, tone: Standing) {
 view DistrictTable(summaries: List<Summary>) {
   live columns = [
     data_table.column("alert.name", "District"),
-    data_table.column("alert.level", "Level", cell_class: "card-top"),
+    data_table.column("alert.level", "Level"),
     data_table.column("duties", "Duties", cell_class: "wrap", has_data: false),
     data_table.column("missing", "Missing"),
     data_table.column("overdue", "Overdue"),
@@ -115,6 +115,9 @@ view DistrictTable(summaries: List<Summary>) {
 
 view DistrictLink(summary: Summary) {
   <a class="district" href="/districts/{summary.alert.district_id}">{summary.alert.name}</a>
+  if summary.held_up > 0 {
+    <span class="badge warning">"{summary.held_up} held up"</span>
+  }
   if not summary.has_officer { <span class="badge warning">"No officer"</span> }
 }
 
