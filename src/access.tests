@@ -1,12 +1,13 @@
 import calls { Edit, Seen }
 import server/access_test { Customer }
-import server/scenarios { anonymous }
+import server/scenarios { TestClient, anonymous }
 import server/two_worlds
+import ../share/standing { Action }
 import ./account { joined, signed_in }
 import ./alerts { Alert }
 import ./main { play }
 import ./people { Assignment, invited }
-import ./sample { define }
+import ./sample { define, set_up }
 import ./districts
 import ./playbook
 import ./boards
@@ -33,6 +34,24 @@ test "only a coordinator can tell what an officer's email address is" with scena
       outsiders: [bo, anonymous()],
       () => admin.post_call(Server.people.invite("Ann", "ann@example.com", Assignment {})),
       () => admin.post_call(Server.people.invite("Ann", "amy@example.com", Assignment {})),
+    )
+  })
+}
+
+test "another district's officer can't tell what has been reported" with scenarios {
+  set_time_limit(5m)
+  two_worlds.run(play, worlds => {
+    sample = set_up()
+    sample.set_level(:orange)
+    (placing, holding) = (
+      sample.report(:put_in_place, "desk", "Ring Ravi"),
+      sample.report(:hold_up, "boats", "No crew"),
+    )
+    _ = worlds.secretly_either(
+      owner: sample.ann,
+      outsiders: [copy sample.bo, anonymous()],
+      () => sample.ann.post_call(placing),
+      () => sample.ann.post_call(holding),
     )
   })
 }
@@ -72,11 +91,12 @@ fn set_up_district(name: Str) -> Customer {
   signed_out = joined("old-{name}")
   expect signed_out.post("/_calls/sign_out", "").status() == 204
 
+  for _ in 0..3 { report(leaver, place.id, :put_in_place, "Ring {name}") }
+  report(officer, place.id, :stand_down, "Over in {name}")
   seen: List<Alert> = [office.send(Server.boards.one(place.id)).alert]
   office.send(Server.alerts.set_level(Seen.of(seen), :orange, "Rain in {name}"))
-  for card in leaver.send(Server.boards.one(place.id)).cards[1..] {
-    leaver.send(Server.reports.make(Seen.of(card.subject), :put_in_place, "Ring {name}"))
-  }
+  report(office, place.id, :reopen, "Not in {name}")
+  report(officer, place.id, :hold_up, "Stuck in {name}")
 
   Customer {
     people: [copy officer],
@@ -94,4 +114,11 @@ fn set_up_district(name: Str) -> Customer {
       (deputy, office.new_call(Server.people.set_disabled(deputy_id, true))),
     ],
   }
+}
+
+// Reports on the last duty that offers `action`, since the test edits the playbook as it goes.
+fn report(client: TestClient, district_id: Str, action: Action, note: Str) {
+  cards = client.send(Server.boards.one(district_id)).cards
+  card = cards.last_where(it => it.actions.has(action)) else panic("no duty offers that")
+  client.send(Server.reports.make(Seen.of(card.subject), action, note))
 }
