@@ -22,7 +22,8 @@ Who may do what:
 - Every change to a level or to what's in place is written in the district's log, and the log is never rewritten.
 
 ## Other rules that a user would notice
-- Nobody joins without an invitation.
+- Nobody joins without an invitation. An officer keeps the name that they were invited by, and a coordinator can change their own.
+- An empty playbook can be filled with ten typical duties, to edit.
 - An officer has one district at most, and a district can have several officers. Someone who becomes a coordinator, or whose account is disabled, loses their posting. What an officer reported stays when they move or leave.
 - A new district starts at Green. No two districts share a name, and no two duties share a title, whatever their case.
 - A district can be removed only while it has no officers and nothing in its log.

@@ -104,6 +104,7 @@ fn set_up_district(name: Str) -> Customer {
     staff_only: [
       "/_calls/people/*",
       "/_calls/districts/*",
+      "/_calls/account/rename",
       "/_calls/alerts/*",
       "/_calls/open_tasks/*",
       "/_calls/playbook/* except /_calls/playbook/list",

@@ -1,6 +1,6 @@
 // Joining, signing in, and a user's own account.
-import calls
-import server/backend { Password, Session, User }
+import calls { Edit }
+import server/backend { Password, Session, Staff, User }
 import ../share/joining { anyone_may_join }
 import ./account_mail
 import ./roles
@@ -12,10 +12,22 @@ pub type UserName = rows.UserName
 
 pub fn name_of(db: State, user_id: Str) -> Text { db.names.get(user_id) else "" }
 
-pub data Me { name: Text, role: Role }
+pub data Me { name: UserName, role: Role }
 
 export query me(user: User, db: State) -> Me {
-  Me { name: name_of(db, user.id), role: roles.with_rank(user.role) }
+  Me { name: own_name(db, user.id), role: roles.with_rank(user.role) }
+}
+
+// The first coordinator needs this, since the server's settings don't give their name. An officer
+// keeps the one that they were invited by, so they can't sign reports as someone else.
+export mutation rename(staff: Staff, edit db: State, change: Edit<UserName>) -> UserName {
+  name = change.over(own_name(db, staff.id))
+  db.names.put(staff.id, name)
+  name
+}
+
+fn own_name(db: State, user_id: Str) -> UserName {
+  db.names.get(user_id) else panic("every account is saved with a name")
 }
 
 // The page calls this twice: the first call mails a code, and the second brings it. Without that, a
