@@ -2,6 +2,9 @@
 part of state
 
 pub fn State.standing(self, slot: Slot) -> Standing {
+  claim (result is :missing) == (@requires(slot) and not @measures.has(slot))
+  claim (result is :needless) == (@measures.has(slot) and not @requires(slot))
+
   compare(is_required: @requires(slot), is_in_place: @measures.has(slot))
 }
 
