@@ -28,7 +28,7 @@ Proved for every mutation, in `State.rules`:
 Proved of the functions that decide. That the server calls them, and that the screens show their answers, is only tested:
 - A level requires its own duties and all lower ones, apart from those that are retired, and no others.
 - Updating the tasks leaves one for each required duty that isn't in place, one to wind down each measure that's in place and isn't required, and no others. A task that stays open keeps its clock.
-- A district opens for coordinators and its own officers, and for nobody else. The compiler checks that officers' notes and log entries are read in no other way.
+- A district opens for coordinators and its own officers, and for nobody else. The compiler checks that saved notes and log entries are read in no other way.
 - The table of who may report what always lets an officer do an open task.
 
 Checked on every save, and not proved: each change to a level or a measure adds to that district's log.

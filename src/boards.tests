@@ -131,3 +131,17 @@ test "a hold-up shows on its task until it's cleared, or the task goes" with tes
     expect sample.card("boats").holdup is none
   })
 }
+
+test "a wind-down task dates from the level's drop, and says how to undo the duty" with test_tabs {
+  play(() => {
+    sample = set_up()
+    sample.set_level(:yellow)
+    sample.ann.send(sample.report(:put_in_place, "desk"))
+    wait(2h)
+    sample.set_level(:green)
+    tab = open_board(sample)
+    expect tab.has_text(css(".clock"), "Needless since Mar 1, 11:00")
+    tab.click("Stand down: Start desk")
+    expect tab.has_text(css("dialog"), "How to end desk")
+  })
+}

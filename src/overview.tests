@@ -34,6 +34,10 @@ test "the coordinator sees each district's gaps, and the state's totals" with te
       "Start pumps: Missing",
       "Start camps: Running needlessly",
     ]
+
+    sample.ann.send(sample.report(:put_in_place, "pumps"))
+    tab.reload()
+    expect tab.texts(css(".stats dd")) == ["5", "3", "1", "2"]
   })
 }
 

@@ -108,3 +108,16 @@ test "a disabled officer no longer counts as posted" with scenarios {
       and e.message.contains("Enable it first")
   })
 }
+
+test "withdrawing an invitation ends its posting" with scenarios, test_tabs {
+  play(() => {
+    sample = set_up()
+    sample.office.send(Server.people.invite("cy", "cy@example.com", Assignment {
+      district_id: sample.idukki,
+    }))
+
+    expect sample.board().officers == ["ann", "cy"]
+    choose(sample.office.open_tab("/people"), "cy", "Withdraw invitation")
+    expect sample.board().officers == ["ann"]
+  })
+}

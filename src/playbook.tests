@@ -87,3 +87,14 @@ test "an empty playbook can start from typical duties, once" with test_tabs {
       and e.message == "The playbook already has duties."
   })
 }
+
+test "before editing or retiring a duty, the coordinator sees how widely it's in place"
+    with test_tabs {
+  play(() => {
+    sample = set_up()
+    sample.ann.send(sample.report(:put_in_place, "desk"))
+    tab = sample.office.open_tab("/playbook")
+    tab.click(each("Edit Start desk", "Retire Start desk"))
+    expect tab.has_text(css("dialog"), "in place in 1 district,")
+  })
+}
