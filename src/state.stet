@@ -66,6 +66,13 @@ pub State is saved_state.Stored {
     )
     proved require kept_setup
 
+    same_measures = measures.all_changes(before.measures, (_, _, _) => false)
+    kept_same_measures = tx.keeps_rule(
+      "changing a level or a duty never changes what's in place",
+      same_setup or same_measures,
+    )
+    proved require kept_same_measures
+
     // The exception is a coordinator's reopening of a required duty that was marked by mistake.
     by_own_officer = measures.all_changes(before.measures, (slot, _, measure) => {
       if is_coordinator { measure is none and after.requires(slot) } else { posting == slot.0 }
@@ -75,6 +82,14 @@ pub State is saved_state.Stored {
       tx.keeps_rule("only a district's officers mark its measures", by_own_officer)
     proved require kept_by_own_officer
 
+    never_overwritten = measures.all_changes(before.measures, (_, old_measure, new_measure) => {
+      old_measure is none or new_measure is none
+    })
+
+    kept_never_overwritten =
+      tx.keeps_rule("a measure that's in place is never overwritten", never_overwritten)
+    proved require kept_never_overwritten
+
     // Anyone's change may open or close a task, but only a hold-up edits one.
     own_holdups = tasks.all_changes(before.tasks, (slot, old_task, new_task) => {
       old_task is none or new_task is none or (not is_coordinator and posting == slot.0)
@@ -83,6 +98,19 @@ pub State is saved_state.Stored {
     kept_own_holdups =
       tx.keeps_rule("only a district's officers say what's holding up its tasks", own_holdups)
     proved require kept_own_holdups
+
+    clocks_are_true = tasks.all_changes(before.tasks, (_, old_task, new_task) => {
+      task = new_task else return true
+      if old_task is some(earlier) {
+        task.opened_at == earlier.opened_at
+      } else {
+        task.opened_at == tx.now and task.holdup is none
+      }
+    })
+
+    kept_clocks_are_true =
+      tx.keeps_rule("a task starts afresh when it appears, and keeps its clock", clocks_are_true)
+    proved require kept_clocks_are_true
 
     required_stays = measures.all_changes(before.measures, (slot, _, measure) => {
       is_coordinator or measure is not none or not after.requires(slot)

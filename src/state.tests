@@ -81,6 +81,25 @@ test "only a district's officers mark its measures" {
   expect broken_by(each("bo", "unposted", "office", ""), db => take_down(edit db, "camps")) == rule
 }
 
+test "changing a level or a duty never changes what's in place" {
+  rule = "changing a level or a duty never changes what's in place"
+  expect broken_by("office", db => {
+    set_level(edit db, "idukki", :red)
+    take_down(edit db, each("desk", "camps"))
+  }) == rule
+
+  expect broken_by("office", db => {
+    define(edit db, "camps", :yellow)
+    take_down(edit db, "camps")
+  }) == rule
+}
+
+test "a measure that's in place is never overwritten" {
+  report = Report { author_id: "ann", at: Moment.epoch(), note: "Ring someone else" }
+  expect broken_by("ann", db => db.measures.put(("idukki", "desk"), Private("idukki", report)))
+    == "a measure that's in place is never overwritten"
+}
+
 test "no officer stands down a required measure, though a coordinator can reopen it" {
   expect broken_by("ann", db => take_down(edit db, "desk")).contains("a required measure")
   expect broken_by("office", db => take_down(edit db, "desk")) == ""
@@ -92,6 +111,21 @@ test "only a district's officers say what's holding up its tasks" {
   expect broken_by("ann", db => db.tasks.put(("idukki", "camps"), held)) == ""
   expect broken_by(each("bo", "office"), db => db.tasks.put(("idukki", "camps"), held))
     .contains("holding up")
+}
+
+test "a task starts afresh when it appears, and keeps its clock" {
+  rule = "a task starts afresh when it appears, and keeps its clock"
+  mistimed = Task { opened_at: Moment.epoch() + each(1h, -1h) }
+  expect broken_by("ann", db => db.tasks.put(("idukki", "camps"), mistimed)) == rule
+
+  report = Report { author_id: "ann", at: Moment.epoch(), note: "No buses" }
+  held = Task { opened_at: Moment.epoch(), holdup: Private("idukki", report) }
+  for task in [mistimed, held] {
+    expect broken_by("ann", db => {
+      place(edit db, "boats")
+      db.tasks.put(("idukki", "boats"), task)
+    }) == rule
+  }
 }
 
 test "a measure keeps its district and its duty" {

@@ -22,6 +22,13 @@ fn State.update_tasks(edit self, now: Moment) {
     }
   }
 
+  // A new task's clock starts now, and nothing is holding it up yet.
+  claim every slot: Slot {
+    if @tasks.has(slot) and not (old @tasks).has(slot) {
+      identical(@tasks.row(slot), some(Task { opened_at: now }))
+    }
+  }
+
   wanted = @slots_with_work()
   close_all_but(edit @tasks, wanted)
   open_each(edit @tasks, wanted, now)
@@ -70,8 +77,10 @@ fn open_each(edit tasks: store.Table<Slot, Task>, wanted: Set<Slot>, now: Moment
     invariant every other: Slot {
       if (old tasks).has(other) {
         identical(tasks.row(other), (old tasks).row(other))
+      } else if wanted.has(other) and not _rest.has(other) {
+        identical(tasks.row(other), some(Task { opened_at: now }))
       } else {
-        tasks.has(other) == (wanted.has(other) and not _rest.has(other))
+        not tasks.has(other)
       }
     }
 
