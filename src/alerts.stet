@@ -2,9 +2,10 @@
 import calls { Seen }
 import fields
 import server/backend { Staff, Tx }
+import server/private_rows { Private }
 import ../share/levels { Level }
 import ../share/standing { compare }
-import ./rows { District, DistrictName, Note, Slot }
+import ./rows { District, DistrictName, Entry, Note, Slot }
 import ./state { State }
 
 // `since` tells a level from the same one that has been left and come back to.
@@ -34,6 +35,40 @@ export mutation set_level(
   ids = seen.value.map(alert => alert.district_id)
   seen.check_unchanged(ids.map(id => Alert(id, db.district(id))))
   for id in ids {
+    invariant tx.now == old tx.now and tx.user_id == old tx.user_id
+
+    // A district is either as it was, or has been set and has one more entry.
+    invariant every other: Text {
+      added = db.log.count_in(:under(other)) - (old db).log.count_in(:under(other))
+      if identical(db.districts.row(other), (old db).districts.row(other)) {
+        added == 0
+      } else {
+        added == 1
+          and (old db).districts.row(other) is some(earlier)
+          and (earlier.level != level or earlier.advisory != advisory)
+          and db.districts.row(other) is some(current)
+          and current.level == level
+          and current.advisory == advisory
+      }
+    }
+
+    // Each new entry is for a district that has been set.
+    invariant every key: (Text, Text) {
+      identical(db.log.row(key), (old db).log.row(key))
+        or (not (old db).log.has(key)
+          and not identical(db.districts.row(key.0), (old db).districts.row(key.0))
+          and (old db).districts.row(key.0) is some(earlier)
+          and identical(
+            db.log.row(key),
+            some(Private(key.0, Entry {
+              author_id: tx.user_id,
+              at: tx.now,
+              event: :level_set(was: earlier.level, now: level),
+              note: advisory,
+            })),
+          ))
+    }
+
     was = db.district(id)
     if was.level == level and was.advisory == advisory { continue }
     since: Moment = if was.level == level { was.since } else { tx.now }

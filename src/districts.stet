@@ -23,6 +23,14 @@ export mutation add(_: Staff, edit db: State, edit tx: Tx, names: Text) {
   }
 
   for line in lines {
+    invariant every other: Text {
+      identical(db.districts.row(other), (old db).districts.row(other))
+        or (not (old db).districts.has(other)
+          and db.districts.row(other) is some(added)
+          and added.level is :green
+          and added.advisory == "")
+    }
+
     name = DistrictName.of(line)
       else fail calls.invalid("Put one name on each line, of up to 40 characters.", field: "names")
     id = tx.new_id()

@@ -17,8 +17,9 @@ import ./people
 import ./routes
 import ./state { database }
 
-// Officers' notes and the log can only be read through a district that the caller may open.
-claim never uses private_rows.read_as except [access.open_district]
+// Officers' notes and the log can only be read through a district that the caller may open. The
+// rules read a new entry to check it, and give nothing back but whether the change is saved.
+claim never uses private_rows.read_as except [access.open_district, state.State.rules]
 
 fn main() {
   system.private_file_modes()  // so that this machine's other users can't read what it saves

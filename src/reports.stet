@@ -32,9 +32,11 @@ export mutation make(
   report = Private(opened.id, Report { author_id: user.id, at: tx.now, note })
   match action {
     :hold_up => {
-      _ = db.tasks.update(slot, task => {
+      is_open = db.tasks.update(slot, task => {
         task.holdup = if note.is_blank() { none } else { copy report }
       })
+
+      if not is_open { panic("a duty that's missing or needless has a task") }
     }
     :put_in_place => db.measures.put(slot, report)
     :stand_down | :reopen => db.measures.remove(slot)

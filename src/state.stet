@@ -1,5 +1,6 @@
 // What the server saves, and the rules that it follows. Rows are held in memory, and each change is
 // synced to a log on disk before the reply is sent.
+part log_rules
 part task_upkeep
 
 import calls
@@ -7,7 +8,7 @@ import server/members
 import server/private_rows { Private }
 import server/saved_state
 import server/store
-import ../share/standing { compare, Standing }
+import ../share/standing { Action, compare, Standing }
 import ./roles { Role }
 import ./rows { District, DistrictIndexes, Duty, Entry, Event, Note, Report, Slot, Task, UserName }
 
@@ -130,15 +131,17 @@ pub State is saved_state.Stored {
     kept_none_forgotten = tx.keeps_rule("a measure keeps its district and its duty", none_forgotten)
     proved require kept_none_forgotten
 
-    is_logged = measures.all_changes(before.measures, (slot, _, _) => {
-      log.count_under(slot.0) > before.log.count_under(slot.0)
-    })
-      and districts.all_changes(before.districts, (id, old_district, new_district) => {
-        (some(was), some(now)) = (old_district, new_district) else return true
-        was.level == now.level or log.count_under(id) > before.log.count_under(id)
-      })
+    kept_is_logged = tx.keeps_rule(
+      "each change to a level, a measure or a hold-up is logged",
+      all_is_logged(before, after),
+    )
+    proved require kept_is_logged
 
-    tx.guard_rule("each change to a level or a measure is logged", is_logged)
+    kept_log_is_true = tx.keeps_rule(
+      "an entry says just what was done, by whom and when",
+      new_entries_are_true(before, after, tx),
+    )
+    proved require kept_log_is_true
 
     log_is_fixed = log.all_old_rows(before.log, _ => false)
     kept_log_is_fixed = tx.keeps_rule("the log is never rewritten", log_is_fixed)

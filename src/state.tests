@@ -26,26 +26,36 @@ fn define(edit db: State, id: Str, level: Level) {
   db.duties.put(id, Duty { definition: rows.Definition { level, title: id, undo_title: "Undo" } })
 }
 
+fn anns_report(note: Note = "") -> Private<Report> {
+  Private("idukki", Report { author_id: "ann", at: Moment.epoch(), note })
+}
+
 fn place(edit db: State, duty: Str) {
-  report = Report { author_id: "ann", at: Moment.epoch(), note: "" }
-  db.measures.put(("idukki", duty), Private("idukki", report))
-  add_entry(edit db)
+  db.measures.put(("idukki", duty), anns_report())
+  add_entry(edit db, entry_by("ann", :reported(:put_in_place, duty)))
 }
 
 fn take_down(edit db: State, duty: Str) {
   db.measures.remove(("idukki", duty))
-  add_entry(edit db)
+  add_entry(edit db, entry_by("ann", :reported(:stand_down, duty)))
 }
 
-fn add_entry(edit db: State) {
-  entry = Entry {
-    author_id: "ann",
-    at: Moment.epoch(),
-    event: :reported(:put_in_place, ""),
-    note: "",
-  }
+fn reopen(edit db: State, duty: Str) {
+  db.measures.remove(("idukki", duty))
+  add_entry(edit db, entry_by("office", :reported(:reopen, duty)))
+}
 
-  db.log.put(("idukki", "{db.log.size()}"), Private("idukki", entry))
+// Holds up the task to wind down the camps. This writes no entry.
+fn hold_up(edit db: State, holdup: Private<Report>? = anns_report("No buses")) {
+  db.tasks.put(("idukki", "camps"), Task { opened_at: Moment.epoch(), holdup })
+}
+
+fn entry_by(author_id: Str, event: Event, note: Note = "") -> Entry {
+  Entry { author_id, at: Moment.epoch(), event, note }
+}
+
+fn add_entry(edit db: State, entry: Entry, district_id: Str = "idukki") {
+  db.log.put((district_id, "{db.log.size()}"), Private(district_id, entry))
 }
 
 // Returns the rule that this edit breaks, or "". The user "office" is a coordinator.
@@ -95,22 +105,22 @@ test "changing a level or a duty never changes what's in place" {
 }
 
 test "a measure that's in place is never overwritten" {
-  report = Report { author_id: "ann", at: Moment.epoch(), note: "Ring someone else" }
-  expect broken_by("ann", db => db.measures.put(("idukki", "desk"), Private("idukki", report)))
+  expect broken_by("ann", db => db.measures.put(("idukki", "desk"), anns_report("Ring Ravi")))
     == "a measure that's in place is never overwritten"
 }
 
 test "no officer stands down a required measure, though a coordinator can reopen it" {
   expect broken_by("ann", db => take_down(edit db, "desk")).contains("a required measure")
-  expect broken_by("office", db => take_down(edit db, "desk")) == ""
+  expect broken_by("office", db => reopen(edit db, "desk")) == ""
 }
 
 test "only a district's officers say what's holding up its tasks" {
-  report = Report { author_id: "ann", at: Moment.epoch(), note: "No buses" }
-  held = Task { opened_at: Moment.epoch(), holdup: Private("idukki", report) }
-  expect broken_by("ann", db => db.tasks.put(("idukki", "camps"), held)) == ""
-  expect broken_by(each("bo", "office"), db => db.tasks.put(("idukki", "camps"), held))
-    .contains("holding up")
+  expect broken_by("ann", db => {
+    hold_up(edit db)
+    add_entry(edit db, entry_by("ann", :reported(:hold_up, "camps"), "No buses"))
+  }) == ""
+
+  expect broken_by(each("bo", "office"), db => hold_up(edit db)).contains("holding up")
 }
 
 test "a task starts afresh when it appears, and keeps its clock" {
@@ -118,8 +128,7 @@ test "a task starts afresh when it appears, and keeps its clock" {
   mistimed = Task { opened_at: Moment.epoch() + each(1h, -1h) }
   expect broken_by("ann", db => db.tasks.put(("idukki", "camps"), mistimed)) == rule
 
-  report = Report { author_id: "ann", at: Moment.epoch(), note: "No buses" }
-  held = Task { opened_at: Moment.epoch(), holdup: Private("idukki", report) }
+  held = Task { opened_at: Moment.epoch(), holdup: anns_report("No buses") }
   for task in [mistimed, held] {
     expect broken_by("ann", db => {
       place(edit db, "boats")
@@ -140,6 +149,105 @@ test "each change to a level or a measure is logged, for good" {
   expect broken_by("office", db => set_level(edit db, "idukki", :red)).contains("is logged")
   expect broken_by("ann", db => db.measures.remove(("idukki", "camps"))).contains("is logged")
   expect broken_by("office", db => db.log.remove(("idukki", "0"))) == "the log is never rewritten"
+}
+
+test "an advisory and a hold-up are logged too, and a district can't start above Green" {
+  rule = "each change to a level, a measure or a hold-up is logged"
+  expect broken_by("ann", db => hold_up(edit db)) == rule
+  expect broken_by("office", db => set_level(edit db, "wayanad", :red)) == rule
+  expect broken_by("office", db => {
+    _ = db.districts.update("idukki", district => { district.advisory = "Rain" })
+  }) == rule
+
+  // Kollam's entry doesn't do for Idukki.
+  expect broken_by("office", db => {
+    for id in ["idukki", "kollam"] { set_level(edit db, id, :red) }
+    add_entry(edit db, entry_by("office", :level_set(:green, :red)), "kollam")
+  }) == rule
+}
+
+const untrue_entry = "an entry says just what was done, by whom and when"
+
+// Returns the rule that's broken if this edit is logged by this entry, or "".
+fn broken_if_logged(user_id: Str, entry: Entry, make_edit: fn(edit State)) -> Text {
+  broken_by(user_id, db => {
+    make_edit(edit db)
+    add_entry(edit db, entry)
+  })
+}
+
+test "the entry for a level has its author, its time, both levels and the advisory" {
+  right = entry_by("office", :level_set(:yellow, :red))
+  for entry in [
+    right,
+    Entry { ..right, author_id: "ann" },
+    Entry { ..right, at: right.at + 1ms },
+    Entry { ..right, event: :level_set(:green, :red) },
+    Entry { ..right, event: :level_set(:yellow, :orange) },
+    Entry { ..right, event: :reported(:reopen, "desk") },
+    Entry { ..right, note: "Rain" },
+  ] {
+    expect broken_if_logged("office", entry, db => set_level(edit db, "idukki", :red))
+      == if entry == right { "" } else { untrue_entry }
+  }
+}
+
+test "the entry for a report has its author, its time, its action, its duty and its note" {
+  right = entry_by("ann", :reported(:put_in_place, "boats"), "At the jetty")
+  for entry in [
+    right,
+    Entry { ..right, author_id: "bo" },
+    Entry { ..right, at: right.at - 1ms },
+    Entry { ..right, event: :reported(each(:stand_down, :reopen, :hold_up), "boats") },
+    Entry { ..right, event: :reported(:put_in_place, "desk") },
+    Entry { ..right, event: :level_set(:yellow, :yellow) },
+    Entry { ..right, note: "" },
+  ] {
+    expect broken_if_logged("ann", entry, db => {
+      db.measures.put(("idukki", "boats"), anns_report("At the jetty"))
+    }) == if entry == right { "" } else { untrue_entry }
+  }
+}
+
+test "a stand-down isn't logged as a reopening, or the other way round" {
+  for (user, action, duty) in [("ann", Action.reopen, "camps"), ("office", :stand_down, "desk")] {
+    entry = entry_by(user, :reported(action, duty))
+    expect broken_if_logged(user, entry, db => db.measures.remove(("idukki", duty))) == untrue_entry
+  }
+}
+
+test "a measure or a hold-up is signed by whoever reported it" {
+  forged = Private(
+    "idukki",
+    each(
+      Report { author_id: "bo", at: Moment.epoch(), note: "No buses" },
+      Report { author_id: "ann", at: Moment.epoch() - 1h, note: "No buses" },
+      Report { author_id: "ann", at: Moment.epoch(), note: "No diesel" },
+    ),
+  )
+
+  placed = entry_by("ann", :reported(:put_in_place, "boats"), "No buses")
+  expect broken_if_logged("ann", placed, db => db.measures.put(("idukki", "boats"), forged))
+    == untrue_entry
+  held = entry_by("ann", :reported(:hold_up, "camps"), "No buses")
+  expect broken_if_logged("ann", held, db => hold_up(edit db, forged)) == untrue_entry
+}
+
+test "an entry stands for one change, and a change has one entry" {
+  stood_down = entry_by("ann", :reported(:stand_down, "camps"))
+  expect broken_if_logged("ann", stood_down, _ => {}) == untrue_entry
+  expect broken_if_logged("ann", stood_down, db => take_down(edit db, "camps")) == untrue_entry
+  expect broken_if_logged("ann", stood_down, db => {
+    db.measures.remove(("idukki", "camps"))
+    db.measures.put(("idukki", "boats"), anns_report())
+  }) == untrue_entry
+
+  same_level = entry_by("office", :level_set(:yellow, :yellow))
+  expect broken_if_logged("office", same_level, _ => {}) == untrue_entry
+
+  // Bo can't add to Idukki's log, even by saying what's so.
+  expect broken_if_logged("bo", entry_by("bo", :reported(:hold_up, "camps")), _ => {})
+    == untrue_entry
 }
 
 test "a task opens when it's needed, keeps its time, and goes when it isn't" {

@@ -1,0 +1,80 @@
+// What `State.rules` asks of the log. Between them, these say that a save which changes something
+// in a district adds one entry to its log, and that this entry tells the whole of that change.
+part of state
+
+fn all_is_logged(before: State, after: State) -> Bool {
+  all_reported(before, after, slot => entries_added(before, after, slot.0) > 0)
+    and after.districts.all_changes(before.districts, (id, was, district) => {
+      now = district else return true
+
+      // A district is added with no entry, so it has to start at Green.
+      is_same = now.level == (was?.level else :green) and now.advisory == (was?.advisory else "")
+      is_same or entries_added(before, after, id) > 0
+    })
+}
+
+fn new_entries_are_true(before: State, after: State, tx: saved_state.Tx) -> Bool {
+  after.log.all_changes(before.log, (key, old_row, new_row) => {
+    (none, some(stored)) = (old_row, new_row) else return true
+    id = key.0
+    entry = stored.read(private_rows.read_as(id)) else return false
+    was = before.districts.get(id) else return false
+    now = after.districts.get(id) else return false
+    if entry.author_id != tx.user_id or entry.at != tx.now { return false }
+    if entries_added(before, after, id) != 1 { return false }
+
+    is_new_alert = was.level != now.level or was.advisory != now.advisory
+    match entry.event {
+      // The other rules keep any report out of a save that sets a level.
+      :level_set(from, to) =>
+        is_new_alert and from == was.level and to == now.level and entry.note == now.advisory
+      :reported(action, title) => not is_new_alert
+        and after.duties.all().keys().any(duty_id => {
+          was_done(before, after, tx, (id, duty_id), action, title, entry.note)
+        })
+        and all_reported(before, after, slot => {
+          if slot.0 != id { return true }
+          was_done(before, after, tx, slot, action, title, entry.note)
+            and all_reported(before, after, other => other.0 != id or other == slot)
+        })
+    }
+  })
+}
+
+// Whether the caller has done `action` here. A measure or a hold-up is signed as its entry is.
+fn was_done(
+  before: State,
+  after: State,
+  tx: saved_state.Tx,
+  slot: Slot,
+  action: Action,
+  title: Text,
+  note: Note,
+) -> Bool {
+  if after.duties.get(slot.1)?.definition.title != title { return false }
+  is_coordinator = tx.role >= Role.coordinator.rank
+  report = Private(slot.0, Report { author_id: tx.user_id, at: tx.now, note })
+  (was_in_place, is_in_place) = (before.measures.has(slot), after.measures.has(slot))
+  match action {
+    :put_in_place => not was_in_place and after.measures.get(slot) == report
+    :stand_down => was_in_place and not is_in_place and not is_coordinator
+    :reopen => was_in_place and not is_in_place and is_coordinator
+    :hold_up => was_in_place == is_in_place
+      and not is_coordinator
+      and before.postings.get(tx.user_id) == slot.0
+      and after.tasks.get(slot) is some(task)
+      and if note.is_blank() { task.holdup is none } else { task.holdup == report }
+  }
+}
+
+// Whether `holds` is true wherever a measure has changed, or a task that has stayed open.
+inline fn all_reported(before: State, after: State, holds: fn(Slot) -> Bool) -> Bool {
+  after.measures.all_changes(before.measures, (slot, _, _) => holds(slot))
+    and after.tasks.all_changes(before.tasks, (slot, old_task, new_task) => {
+      old_task is none or new_task is none or holds(slot)
+    })
+}
+
+fn entries_added(before: State, after: State, district_id: Text) -> Int {
+  after.log.count_under(district_id) - before.log.count_under(district_id)
+}
