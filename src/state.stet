@@ -146,7 +146,52 @@ pub State is saved_state.Stored {
     log_is_fixed = log.all_old_rows(before.log, _ => false)
     kept_log_is_fixed = tx.keeps_rule("the log is never rewritten", log_is_fixed)
     proved require kept_log_is_fixed
+
+    // The invariant below looks only at what has changed. This never runs, so it covers every row.
+    if not tx.skips_proof {
+      proved require every slot: Slot { after.has_task_if_due(slot) }
+    }
   }
+
+  // These are proved for every mutation too. A start also tests them on rows that another build
+  // saved.
+  fn invariants(before: State, after: State, edit checks: saved_state.Checks) {
+    State { postings, districts, log, .. } = after
+    none_stranded = districts.all_changes(before.districts, (id, _, district) => {
+      district is not none or (log.count_under(id) == 0 and after.officers_of(id).is_empty())
+    })
+      and postings.all_new_values(before.postings, id => id, id => districts.has(id))
+      and log.all_changes(before.log, (key, _, entry) => entry is none or districts.has(key.0))
+
+    kept_none_stranded =
+      checks.keeps_rule("an officer and a log keep their district", none_stranded)
+    proved require kept_none_stranded
+
+    kept_tasks_match = checks.keeps_rule(
+      "the tasks match what's required and what's in place",
+      tasks_still_match(before, after),
+    )
+    proved require kept_tasks_match
+  }
+}
+
+// Tests each slot whose task, measure, district or duty has changed.
+fn tasks_still_match(before: State, after: State) -> Bool {
+  State { districts, duties, measures, tasks, .. } = after
+  tasks.all_changes(before.tasks, (slot, _, _) => after.has_task_if_due(slot))
+    and measures.all_changes(before.measures, (slot, _, _) => after.has_task_if_due(slot))
+    and districts.all_changes(before.districts, (id, _, _) => {
+      duties.all().keys().all(duty_id => after.has_task_if_due((id, duty_id)))
+    })
+    and duties.all_changes(before.duties, (id, _, _) => {
+      districts.all().keys().all(district_id => after.has_task_if_due((district_id, id)))
+    })
+}
+
+// There's a task wherever what's in place differs from what's required, and nowhere else.
+fn State.has_task_if_due(self, slot: Slot) -> Bool {
+  @tasks.has(slot)
+    == (@districts.has(slot.0) and @duties.has(slot.1) and @requires(slot) != @measures.has(slot))
 }
 
 pub fn State.district(self, id: Str) -> District {
@@ -158,6 +203,10 @@ pub fn State.duty(self, id: Str) -> Duty {
 }
 
 pub fn State.officers_of(self, district_id: Str) -> List<Text> {
+  claim every user_id: Text {
+    result.has(user_id) == (@postings.row(user_id) == district_id)
+  }
+
   @postings.all().keys().filter(user_id => @postings.get(user_id) == district_id)
 }
 

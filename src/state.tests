@@ -3,7 +3,7 @@
 import ../share/levels { Level }
 
 // Ann is posted to Idukki, which is at Yellow, and Bo to Kollam. Idukki has the night desk, which
-// Yellow requires, and the camps, which only Red does.
+// Yellow requires, and the camps, which only Red does. Kannur has a log, and no officer.
 fn sample_state() -> State {
   var db = State {}
   db.postings.put("ann", "idukki")
@@ -15,6 +15,8 @@ fn sample_state() -> State {
   define(edit db, "camps", :red)
   place(edit db, "desk")
   place(edit db, "camps")
+  set_level(edit db, "kannur", :green)
+  add_entry(edit db, entry_by("office", :level_set(:green, :green), "Dry"), "kannur")
   db
 }
 
@@ -142,7 +144,43 @@ test "a measure keeps its district and its duty" {
   expect broken_by("office", db => db.duties.remove("camps")) == rule
   expect broken_by("office", db => db.districts.remove("idukki")) == rule
   expect broken_by("ann", db => place(edit db, "no such duty")) == rule
-  expect broken_by("office", db => db.districts.remove("kollam")) == ""
+  expect broken_by("office", db => {
+    db.postings.remove("bo")
+    db.districts.remove("kollam")
+  }) == ""
+}
+
+test "an officer and a log keep their district" {
+  rule = "an officer and a log keep their district"
+  expect broken_by("office", db => db.districts.remove("kollam")) == rule
+  expect broken_by("office", db => db.postings.put("bo", "nowhere")) == rule
+  expect broken_by("office", db => db.districts.remove("kannur")) == rule
+}
+
+// `run_rules` updates the tasks first, so `broken_by` can't leave them wrong.
+fn tasks_match_after(make_edit: fn(edit State)) -> Bool {
+  var before = sample_state()
+  before.update_tasks(Moment.epoch())
+  var after = copy before
+  make_edit(edit after)
+  tasks_still_match(before, after)
+}
+
+test "the tasks match what's required and what's in place" {
+  task = Task { opened_at: Moment.epoch() }
+  for slot in [("idukki", "desk"), ("idukki", "boats"), ("nowhere", "desk")] {
+    expect not tasks_match_after(db => db.tasks.put(slot, task))
+  }
+
+  expect not tasks_match_after(db => db.tasks.remove(("idukki", "camps")))
+  expect not tasks_match_after(db => place(edit db, "boats"))
+  expect not tasks_match_after(db => take_down(edit db, "camps"))
+  expect not tasks_match_after(db => define(edit db, "boats", :yellow))
+  expect not tasks_match_after(db => set_level(edit db, "idukki", :orange))
+  expect tasks_match_after(db => {
+    set_level(edit db, "idukki", :orange)
+    db.tasks.put(("idukki", "boats"), task)
+  })
 }
 
 test "each change to a level or a measure is logged, for good" {
@@ -231,6 +269,17 @@ test "a measure or a hold-up is signed by whoever reported it" {
     == untrue_entry
   held = entry_by("ann", :reported(:hold_up, "camps"), "No buses")
   expect broken_if_logged("ann", held, db => hold_up(edit db, forged)) == untrue_entry
+}
+
+test "a measure and an entry are saved for their own district to read" {
+  entry = entry_by("ann", :reported(:put_in_place, "boats"))
+  report = Report { author_id: "ann", at: Moment.epoch(), note: "" }
+  for (measure_owner, entry_owner) in [("kollam", "idukki"), ("idukki", "kollam")] {
+    expect broken_by("ann", db => {
+      db.measures.put(("idukki", "boats"), Private(measure_owner, report))
+      db.log.put(("idukki", "new"), Private(entry_owner, entry))
+    }) == untrue_entry
+  }
 }
 
 test "an entry stands for one change, and a change has one entry" {
