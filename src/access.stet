@@ -36,6 +36,8 @@ pub fn open_district(db: State, user: User, id: Str) -> Opened {
     == (db.districts.has(id)
       and (user.role >= Role.coordinator.rank or db.postings.get(user.id) == id))
   claim if succeeds { result.id == id and result.reader.owner == id }
+  claim if succeeds { identical(db.districts.row(id), some(result.district)) }
+  claim if succeeds { result.may_manage() == (user.role >= Role.coordinator.rank) }
 
   if not is_coordinator(user) and db.postings.get(user.id) != id {
     fail calls.forbidden("You aren't posted to that district.")

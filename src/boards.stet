@@ -5,7 +5,8 @@ import ./access
 import ./access { Opened }
 import ./account
 import ./alerts { Alert }
-import ./rows { Definition, Report }
+import ./roles { Role }
+import ./rows { Definition, Report, Slot }
 import ./state { State }
 
 // All that a report about a duty depends on. The level is left out, since work that was done while
@@ -29,16 +30,99 @@ pub data Card {
 
 pub data Board { alert: Alert, officers: List<Text>, cards: List<Card>, may_manage: Bool }
 
+// Every duty that's required or in place has a card, so every open task does, and no card is wrong.
+pub spec fn Board.shows(self, db: State, district_id: Text, now: Moment) -> Bool {
+  leaves_none_out = every duty_id: Text {
+    slot: Slot = (district_id, duty_id)
+    if db.duties.has(duty_id) and (db.requires(slot) or db.measures.has(slot)) {
+      any card in @cards { card.subject.duty_id == duty_id }
+    }
+  }
+
+  leaves_none_out
+    and @alert.district_id == district_id
+    and db.districts.row(district_id)?.level == @alert.level
+    and every card in @cards {
+      card.is_true(db, district_id, now) and (@may_manage or card.offers_its_task())
+    }
+}
+
+pub spec fn Card.is_true(self, db: State, district_id: Text, now: Moment) -> Bool {
+  slot: Slot = (district_id, @subject.duty_id)
+  (is_required, is_in_place) = (db.requires(slot), db.measures.has(slot))
+  duty = db.duties.row(slot.1) else return false
+  has_true_deadline = if @standing is :missing and @opened_at is some(opened_at) {
+    @due_at == opened_at + 1h * duty.definition.hours_allowed
+  } else {
+    @due_at is none
+  }
+
+  @subject.district_id == district_id
+    and @subject.definition == duty.definition
+    and @is_retired == duty.is_retired
+    and (@standing is :missing) == (is_required and not is_in_place)
+    and (@standing is :needless) == (is_in_place and not is_required)
+    and (@standing is :in_place) == (is_in_place and is_required)
+    and @opened_at == db.tasks.row(slot)?.opened_at
+    and has_true_deadline
+    and @is_overdue == (@due_at is some(due_at) and due_at < now)
+    and not (is_required and @actions.has(:stand_down))
+}
+
+spec fn Card.offers_its_task(self) -> Bool {
+  match @standing {
+    :missing => @actions.has(:put_in_place)
+    :needless => @actions.has(:stand_down)
+    :in_place | :not_required => true
+  }
+}
+
+// On any state that can be saved, an officer's board has each open task, with the way to do it.
+pub proof fn open_task_reaches_officer(db: State, board: Board, slot: Slot, now: Moment) {
+  require db.has_task_if_due(slot) and board.shows(db, slot.0, now) and not board.may_manage
+  claim db.tasks.has(slot) == any card in board.cards {
+    card.subject.duty_id == slot.1
+      and card.standing.is_task
+      and card.opened_at is not none
+      and card.actions.has(if db.measures.has(slot) { :stand_down } else { :put_in_place })
+  }
+}
+
 export query one(user: User, now: Now, db: State, district_id: Text) -> Board {
+  claim succeeds
+    == (db.districts.has(district_id)
+      and (user.role >= Role.coordinator.rank or db.postings.get(user.id) == district_id))
+  claim if succeeds {
+    result.shows(db, district_id, now) and result.may_manage == (user.role >= Role.coordinator.rank)
+  }
+
   board_of(db, access.open_district(db, user, district_id), now)
 }
 
 pub fn visible_to(db: State, user: User, now: Moment) -> List<Board> {
+  claim if user.role < Role.coordinator.rank {
+    if db.postings.get(user.id) is some(id) {
+      succeeds == db.districts.has(id)
+        and if succeeds {
+          result.size == 1 and result[0].shows(db, id, now) and not result[0].may_manage
+        }
+    } else {
+      succeeds and result.is_empty()
+    }
+  }
+
   access.district_ids(db, user).map(id => board_of(db, access.open_district(db, user, id), now))
 }
 
 // The cards go from the lowest level up. A retired duty has one at the end, while it's in place.
 fn board_of(db: State, opened: Opened, now: Moment) -> Board {
+  claim succeeds
+  claim if succeeds and db.districts.row(opened.id)?.level == opened.district.level {
+    result.shows(db, opened.id, now)
+  }
+
+  claim if succeeds { result.may_manage == opened.may_manage() }
+
   var cards = db.duties.all().keys().map(duty_id => card_of(db, opened, duty_id, now))
   cards.retain(card => not card.is_retired or card.standing is :needless)
   cards.sort_by(card => (card.is_retired, Int(card.subject.definition.level)))
@@ -51,7 +135,14 @@ fn board_of(db: State, opened: Opened, now: Moment) -> Board {
 }
 
 pub fn card_of(db: State, opened: Opened, duty_id: Str, now: Moment) -> Card {
-  slot: rows.Slot = (opened.id, duty_id)
+  claim succeeds == db.duties.has(duty_id)
+  claim if succeeds {
+    result.subject.duty_id == duty_id
+      and result.is_true(db, opened.id, now)
+      and (opened.may_manage() or result.offers_its_task())
+  }
+
+  slot: Slot = (opened.id, duty_id)
   (duty, standing) = (db.duty(duty_id), db.standing(slot))
   measure = db.measures.get(slot).map(stored => opened.read(stored))
   task = db.tasks.get(slot)

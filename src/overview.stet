@@ -6,6 +6,7 @@ import ./access
 import ./alerts { Alert }
 import ./boards
 import ./boards { Board }
+import ./roles { Role }
 import ./state { State }
 
 pub type Home = state(List<Summary>) | district(Board) | unposted
@@ -44,6 +45,18 @@ fn Summary.new(board: Board) -> Summary {
 }
 
 export query home(user: User, now: Now, db: State) -> Home {
+  // An officer starts at their own district's board, and is shown nothing else.
+  claim if user.role < Role.coordinator.rank {
+    if db.postings.get(user.id) is some(id) {
+      succeeds == db.districts.has(id)
+        and if succeeds {
+          result is :district(board) and board.shows(db, id, now) and not board.may_manage
+        }
+    } else {
+      succeeds and result is :unposted
+    }
+  }
+
   visible = boards.visible_to(db, user, now)
   if access.is_coordinator(user) { return :state(visible.map(board => Summary(board))) }
   if visible.first() is some(board) { :district(board) } else { :unposted }

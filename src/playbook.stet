@@ -3,6 +3,7 @@ import calls { Edit, Seen }
 import unicode
 import server/backend { Staff, Tx, User }
 import ./access
+import ./roles { Role }
 import ./rows { Duty }
 import ./state { State }
 import ./typical
@@ -18,6 +19,8 @@ fn ListedDuty.new(id: Str, duty: Duty) -> ListedDuty {
 pub data Playbook { duties: List<ListedDuty>, may_edit: Bool }
 
 export query list(user: User, db: State) -> Playbook {
+  claim succeeds == (user.role >= Role.coordinator.rank or db.postings.has(user.id))
+
   access.check_sees_playbook(db, user)
   Playbook {
     duties: db.duties.all().map(row => ListedDuty(row.key(), row.value())),

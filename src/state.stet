@@ -189,7 +189,7 @@ fn tasks_still_match(before: State, after: State) -> Bool {
 }
 
 // There's a task wherever what's in place differs from what's required, and nowhere else.
-fn State.has_task_if_due(self, slot: Slot) -> Bool {
+pub fn State.has_task_if_due(self, slot: Slot) -> Bool {
   @tasks.has(slot)
     == (@districts.has(slot.0) and @duties.has(slot.1) and @requires(slot) != @measures.has(slot))
 }
