@@ -29,7 +29,7 @@ pub check Opened {
   pub readonly district: District,
   role: Role,
   reader: Reader,
-}
+} where reader.owner == id
 
 pub fn open_district(db: State, user: User, id: Str) -> Opened {
   claim succeeds

@@ -32,9 +32,39 @@ export mutation set_level(
   level: Level,
   advisory: Note,
 ) {
+  // It's refused only if one of the districts has changed since it was seen.
+  claim succeeds == every alert in seen.value {
+    (old db).districts.row(alert.district_id) is some(district)
+      and alert == Alert(alert.district_id, district)
+  }
+
+  // It sets the districts that were asked for, and leaves the others alone.
+  claim if succeeds {
+    every alert in seen.value {
+      db.districts.row(alert.district_id) is some(district)
+        and district.level == level
+        and district.advisory == advisory
+    }
+  }
+
+  claim every id: Text {
+    identical(db.districts.row(id), (old db).districts.row(id))
+      or any alert in seen.value { alert.district_id == id }
+  }
+
   ids = seen.value.map(alert => alert.district_id)
   seen.check_unchanged(ids.map(id => Alert(id, db.district(id))))
-  for id in ids {
+  for done, id in ids {
+    invariant every other: Text {
+      if ids[..done].has(other) {
+        db.districts.row(other) is some(district)
+          and district.level == level
+          and district.advisory == advisory
+      } else {
+        identical(db.districts.row(other), (old db).districts.row(other))
+      }
+    }
+
     invariant tx.now == old tx.now and tx.user_id == old tx.user_id
 
     // A district is either as it was, or has been set and has one more entry.

@@ -1,5 +1,6 @@
 // A district's board, which compares what's in place with what its level requires.
 import server/backend { Now, User }
+import server/private_rows
 import ../share/standing { Action, Standing }
 import ./access
 import ./access { Opened }
@@ -12,6 +13,16 @@ import ./state { State }
 // All that a report about a duty depends on. The level is left out, since work that was done while
 // it changed has still been done.
 pub data Subject { district_id: Text, duty_id: Text, definition: Definition, placed_at: Moment? }
+
+pub spec fn Subject.is_current(self, db: State) -> Bool {
+  measure = db.measures.row((@district_id, @duty_id))
+  db.duties.row(@duty_id)?.definition == @definition
+    and if measure is some(stored) {
+      stored.read(private_rows.read_as(@district_id)) is some(report) and @placed_at == report.at
+    } else {
+      @placed_at is none
+    }
+}
 
 pub data SignedNote { author: Text, at: Moment, note: Text }
 
@@ -58,7 +69,7 @@ pub spec fn Card.is_true(self, db: State, district_id: Text, now: Moment) -> Boo
   }
 
   @subject.district_id == district_id
-    and @subject.definition == duty.definition
+    and @subject.is_current(db)
     and @is_retired == duty.is_retired
     and (@standing is :missing) == (is_required and not is_in_place)
     and (@standing is :needless) == (is_in_place and not is_required)

@@ -6,6 +6,7 @@ import ../share/standing { Action }
 import ./access
 import ./boards
 import ./boards { Subject }
+import ./roles { Role }
 import ./rows { Note, Report, Slot }
 import ./state { State }
 
@@ -43,4 +44,44 @@ export mutation make(
   }
 
   db.write_log(edit tx, opened.id, :reported(action: action, duty: title), note)
+}
+
+// Nothing calls this. It has the claims about `make`, since with claims of its own, that would be
+// closed to the proofs of `State.rules`.
+pub fn make_as_claimed(
+  user: User,
+  edit db: State,
+  edit tx: Tx,
+  seen: Seen<Subject>,
+  action: Action,
+  note: Note,
+) {
+  spec asked = (seen.value.district_id, seen.value.duty_id)
+
+  // It does what was asked, to that duty alone.
+  claim if succeeds {
+    db.measures.has(asked) == match action {
+      :put_in_place => true
+      :stand_down | :reopen => false
+      :hold_up => (old db).measures.has(asked)
+    }
+  }
+
+  claim every other: Slot {
+    other == asked
+      or (identical(db.measures.row(other), (old db).measures.row(other))
+        and identical(db.tasks.row(other), (old db).tasks.row(other)))
+  }
+
+  // An officer whose screen is up to date can always do one of their tasks.
+  claim if user.role < Role.coordinator.rank
+      and (old db).postings.get(user.id) == asked.0
+      and (old db).districts.has(asked.0)
+      and seen.value.is_current(old db)
+      and ((old db).standing(asked), action) is (:missing, :put_in_place)
+        | (:needless, :stand_down) {
+    succeeds
+  }
+
+  make(user, edit db, edit tx, seen, action, note)
 }
