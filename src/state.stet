@@ -48,15 +48,21 @@ pub State is saved_state.Stored {
     after.update_tasks(tx.now)
   }
 
-  // This runs after every change, and nothing is saved if a rule is broken. Those that say
-  // `keeps_rule` are also proved for every mutation.
+  // This runs after every change, and nothing is saved if a rule is broken. Each is also proved
+  // for every mutation.
   fn rules(before: State, after: State, edit tx: saved_state.Tx) {
     State { names, postings, districts, duties, measures, tasks, log } = after
     is_coordinator = tx.role >= Role.coordinator.rank
     posting = before.postings.get(tx.user_id)
 
-    only_own_name = names.all_changes(before.names, (id, _, _) => id == tx.user_id)
-    tx.guard_rule("only a coordinator can set someone else's name", only_own_name or is_coordinator)
+    // A name signs its owner's reports, so an officer can't change their own either.
+    only_own_first_name =
+      names.all_changes(before.names, (id, old_name, _) => id == tx.user_id and old_name is none)
+    kept_names = tx.keeps_rule(
+      "only a coordinator can change a name, or set someone else's name",
+      only_own_first_name or is_coordinator,
+    )
+    proved require kept_names
 
     same_setup = districts.all_changes(before.districts, (_, _, _) => false)
       and duties.all_changes(before.duties, (_, _, _) => false)

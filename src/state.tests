@@ -6,6 +6,7 @@ import ../share/levels { Level }
 // Yellow requires, and the camps, which only Red does. Kannur has a log, and no officer.
 fn sample_state() -> State {
   var db = State {}
+  db.names.put("bo", "Bo")
   db.postings.put("ann", "idukki")
   db.postings.put("bo", "kollam")
   set_level(edit db, "idukki", :yellow)
@@ -74,6 +75,12 @@ fn broken_by(user_id: Str, make_edit: fn(edit State)) -> Text {
 test "only a coordinator can set someone else's name" {
   expect broken_by(each("ann", "office"), db => db.names.put("ann", "Ann")) == ""
   expect broken_by("bo", db => db.names.put("ann", "Ann")).contains("someone else's name")
+}
+
+test "an officer keeps the name that they were invited by" {
+  expect broken_by("bo", db => db.names.put("bo", "Ann")).contains("can change a name")
+  expect broken_by("bo", db => db.names.remove("bo")).contains("can change a name")
+  expect broken_by("office", db => db.names.put("bo", "Bose")) == ""
 }
 
 test "only a coordinator changes districts, duties and postings" {
