@@ -121,3 +121,19 @@ test "withdrawing an invitation ends its posting" with scenarios, test_tabs {
     expect sample.board().officers == ["ann"]
   })
 }
+
+test "inviting someone again doesn't post them while disabled, or once they've joined"
+    with scenarios {
+  play(() => {
+    sample = set_up()
+    to_idukki = Assignment { district_id: sample.idukki }
+    sample.office.send(Server.people.invite("cy", "cy@example.com", to_idukki))
+    sample.office.send(Server.people.set_disabled(id_of(sample.office, "cy"), true))
+    for name in ["cy", "bo"] {
+      inviting = Server.people.invite("Someone", "{name}@example.com", to_idukki)
+      expect sample.office.send(inviting) fails e and e.code == "taken"
+    }
+
+    expect sample.board().officers == ["ann"]
+  })
+}
