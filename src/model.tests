@@ -1,0 +1,170 @@
+// A plain model of the whole app, for seasons.tests and races.tests. It's written from NOTES.md,
+// and calls none of the server's code.
+import ../share/levels { Level }
+import ../share/standing { Action }
+
+pub type Place = idukki | kollam | wayanad
+pub type Thing = desk | boats | pumps | camps
+pub type Person = office | ann | bo | cy
+
+pub data Plan { level: Level, hours: Int = 1, verb: Text = "Start", is_retired: Bool = false }
+
+// `define` adds a duty, or edits it. `pass` lets that many hours go by.
+pub type Step =
+  | set_level(places: List<Place>, level: Level, advisory: Text)
+  | define(thing: Thing, level: Level, hours: Int, verb: Text)
+  | set_retired(thing: Thing, is_retired: Bool)
+  | report(person: Person, place: Place, thing: Thing, action: Action, note: Text)
+  | post(officer: Person, place: Place?)
+  | pass(hours: Int)
+  | restart
+
+pub data Signed { author: Text, hour: Int, note: Text }
+pub data Warning { level: Level = :green, since: Int = 0, advisory: Text = "" }
+data Chore { since: Int, holdup: Signed? = none }
+
+// What a card has to say. Its times are in hours since the season began.
+pub data Shown {
+  title: Text,
+  standing: Text,
+  opened: Int?,
+  due: Int?,
+  is_overdue: Bool,
+  placed: Signed?,
+  holdup: Signed?,
+}
+
+pub data Model {
+  hour: Int = 0,
+  warnings: Map<Place, Warning> = Map(),
+  plans: Map<Thing, Plan> = Map(),
+  posts: Map<Person, Place> = Map(),
+  running: Map<(Place, Thing), Signed> = Map(),
+  chores: Map<(Place, Thing), Chore> = Map(),
+  log: List<(Place, Text, Signed)> = [],
+}
+
+pub fn Person.signature(self) -> Str { if self is :office { "State coordinator" } else { @name } }
+
+pub fn Model.warning(self, place: Place) -> Warning { @warnings.get(place) else Warning {} }
+
+pub fn Model.plan(self, thing: Thing) -> Plan { @plans.get(thing) else panic("not defined") }
+
+pub fn Model.title(self, thing: Thing) -> Text { "{@plan(thing).verb} {thing.name}" }
+
+pub fn Model.standing(self, place: Place, thing: Thing) -> Str {
+  asked_for: List<Level> = match @warning(place).level {
+    :green => [:green]
+    :yellow => [:green, :yellow]
+    :orange => [:green, :yellow, :orange]
+    :red => [:green, :yellow, :orange, :red]
+  }
+
+  is_running = @running.has((place, thing))
+  if asked_for.has(@plan(thing).level) and not @plan(thing).is_retired {
+    if is_running { "in_place" } else { "missing" }
+  } else {
+    if is_running { "needless" } else { "not_required" }
+  }
+}
+
+pub fn Model.offers(self, person: Person, place: Place, thing: Thing, action: Action) -> Bool {
+  standing = @standing(place, thing)
+  if person is :office { return action is :reopen and standing == "in_place" }
+  @posts.get(person) == place and match action {
+    :put_in_place => not @running.has((place, thing))
+    :stand_down => standing == "needless"
+    :hold_up => @chores.has((place, thing))
+    :reopen => false
+  }
+}
+
+// Returns false if the step has to be refused.
+pub fn Model.apply(edit self, step: Step) -> Bool {
+  match step {
+    :set_level(places, level, advisory) => for place in places { @set(place, level, advisory) }
+    :define(thing, level, hours, verb) => {
+      is_retired = @plans.get(thing)?.is_retired else false
+      @plans[thing] = Plan { level, hours, verb, is_retired }
+    }
+    :set_retired(thing, is_retired) => @plans[thing] = Plan { ..@plan(thing), is_retired }
+    :report(person, place, thing, action, note) =>
+      if not @report(person, place, thing, action, note) { return false }
+    :post(officer, some(place)) => @posts[officer] = place
+    :post(officer, none) => _ = @posts.swap_remove(officer)
+    :pass(hours) => @hour += hours
+    :restart => {}
+  }
+
+  for place in Place.all {
+    for thing in @plans.keys() {
+      if @standing(place, thing) is "missing" | "needless" {
+        if not @chores.has((place, thing)) { @chores[(place, thing)] = Chore { since: @hour } }
+      } else {
+        _ = @chores.swap_remove((place, thing))
+      }
+    }
+  }
+
+  true
+}
+
+fn Model.set(edit self, place: Place, level: Level, advisory: Str) {
+  was = @warning(place)
+  if (was.level, was.advisory) == (level, Text(advisory)) { return }
+  since = if was.level == level { was.since } else { @hour }
+  @warnings[place] = Warning { level, since, advisory }
+  signed = Signed { author: Person.office.signature(), hour: @hour, note: advisory }
+  @log.push((place, "{was.level.name} to {level.name}", signed))
+}
+
+fn Model.report(
+  edit self,
+  person: Person,
+  place: Place,
+  thing: Thing,
+  action: Action,
+  note: Str,
+) -> Bool {
+  if not @offers(person, place, thing, action) { return false }
+  signed = Signed { author: person.signature(), hour: @hour, note }
+  match action {
+    :put_in_place => @running[(place, thing)] = signed
+    :stand_down => _ = @running.swap_remove((place, thing))
+    :reopen => {
+      if note == "" { return false }
+      _ = @running.swap_remove((place, thing))
+    }
+    :hold_up => {
+      edit chore = @chores.get(((place, thing))) else panic("it was offered")
+      if note == "" and chore.holdup is none { return false }
+      chore.holdup = if note == "" { none } else { signed }
+    }
+  }
+
+  @log.push((place, "{action.name}: {@title(thing)}", signed))
+  true
+}
+
+// The duties on a district's board, in their order.
+pub fn Model.things_on_board(self, place: Place) -> List<Thing> {
+  @plans.keys()
+    .filter(thing => not @plan(thing).is_retired or @running.has((place, thing)))
+    .sorted_by(thing => (@plan(thing).is_retired, Int(@plan(thing).level)))
+}
+
+pub fn Model.cards(self, place: Place) -> List<Shown> {
+  @things_on_board(place).map(thing => {
+    (standing, chore) = (@standing(place, thing), @chores.get((place, thing)))
+    due = if standing == "missing" { chore.map(it => it.since + @plan(thing).hours) } else { none }
+    Shown {
+      title: @title(thing),
+      standing,
+      opened: chore?.since,
+      due,
+      is_overdue: due is some(hour) and hour <= @hour,
+      placed: @running.get((place, thing)),
+      holdup: chore?.holdup,
+    }
+  })
+}

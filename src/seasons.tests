@@ -1,0 +1,282 @@
+// Plays whole seasons on the server and on the model in model.tests, and compares all that anyone
+// is shown.
+import calls { Edit, Seen }
+import random
+import sim
+import server/scenarios { Call, TestClient, checkpoint, kill, move_clock, start }
+import ../share/levels { Level }
+import ../share/standing { Action }
+import ./account { signed_in }
+import ./alerts { Alert }
+import ./boards { Board, Card, SignedNote, Subject }
+import ./districts
+import ./history
+import ./main { play }
+import ./model { Model, Person, Place, Plan, Shown, Signed, Step, Thing, Warning }
+import ./open_tasks
+import ./overview
+import ./people { Assignment, invited }
+import ./playbook { Definition, ListedDuty }
+import ./reports
+
+with scenarios
+
+// The model's hour is a little long, so that a deadline has passed once its hours have.
+const model_hour = 61m
+
+pub type Season {
+  pub model: Model = Model {},
+  began: Int,
+  clients: Map<Person, TestClient> = Map(),
+  user_ids: Map<Person, Text> = Map(),
+  district_ids: List<Text>,
+}
+
+// The districts are at Green, the playbook is empty, and the officers aren't posted yet.
+pub fn Season.new(officers: [Person]) -> Season {
+  office = signed_in("admin")
+  office.send(Server.districts.add(Place.all.map(place => place.name).join("\n")))
+  district_ids = office.send(Server.districts.list()).map(it => it.id)
+  var season = Season { began: checkpoint().at - 1000, district_ids }
+  season.clients[:office] = office
+  for officer in officers {
+    (client, id) = invited(officer.name)
+    season.clients[officer] = client
+    season.user_ids[officer] = id
+  }
+
+  season
+}
+
+fn Season.client(self, person: Person) -> TestClient {
+  @clients.get(person) else panic("they weren't invited")
+}
+
+fn Season.id(self, place: Place) -> Text { @district_ids[Int(place)] }
+
+fn Season.board(self, place: Place) -> Board {
+  @client(:office).send(Server.boards.one(@id(place)))
+}
+
+fn Season.duty(self, thing: Thing) -> ListedDuty? {
+  duties = @client(:office).send(Server.playbook.list()).duties
+  duties.first_where(duty => duty.definition.title.ends_with(thing.name))
+}
+
+// The request that a screen which was drawn now would make for this step.
+pub fn Season.request(self, step: Step) -> Call {
+  office = @client(:office)
+  match step {
+    :set_level(places, level, advisory) => {
+      seen = Seen.of(places.map(place => @board(place).alert))
+      office.new_call(Server.alerts.set_level(seen, level, advisory))
+    }
+    :define(thing, level, hours_allowed, verb) => {
+      wanted = Definition { level, title: "{verb} {thing.name}", hours_allowed, undo_title: "End" }
+      duty = @duty(thing) else return office.new_call(Server.playbook.add(wanted))
+      office.new_call(Server.playbook.update(duty.id, Edit.of(duty.definition, wanted)))
+    }
+    :set_retired(thing, is_retired) => {
+      duty = @duty(thing) else panic("not defined")
+      office.new_call(Server.playbook.set_retired(Seen.of(duty), is_retired))
+    }
+    :report(person, place, thing, action, note) => {
+      // A retired duty may have no card, though a screen that's behind can still report on it.
+      duty = @duty(thing) else panic("not defined")
+      placed_at = @board(place).cards.first_where(it => it.subject.duty_id == duty.id)?.placed?.at
+      subject = Subject {
+        district_id: @id(place),
+        duty_id: duty.id,
+        definition: duty.definition,
+        placed_at,
+      }
+
+      @client(person).new_call(Server.reports.make(Seen.of(subject), action, note))
+    }
+    :post(officer, place) => {
+      was = Assignment { district_id: @model.posts.get(officer).map(it => @id(it)) }
+      move = Edit.of(was, Assignment { district_id: place.map(it => @id(it)) })
+      office.new_call(Server.people.assign(@user_ids.get(officer) else "", move))
+    }
+    :pass(_) | :restart => panic("that isn't a request")
+  }
+}
+
+// Takes the step on both, and expects them to agree on whether it's refused.
+pub fn Season.play(edit self, step: Step) {
+  var next = copy @model
+  is_allowed = next.apply(step)
+  match step {
+    :pass(hours) => move_clock(model_hour * hours)
+    :restart => {
+      kill()
+      start([])
+    }
+    else => {
+      status = @request(step).send().status()
+      expect (step, status) == (step, if is_allowed { 200 } else { @refusal_status(step) })
+    }
+  }
+
+  @model = next
+}
+
+// A report that's on offer is only refused for want of a reason.
+fn Season.refusal_status(self, step: Step) -> Int {
+  :report(person, place, thing, action, _) = step else panic("only reports are refused")
+  if @model.offers(person, place, thing, action) { 400 } else { 403 }
+}
+
+fn Season.hour_of(self, at: Moment) -> Int { (at.ms() - @began) / model_hour.ms() }
+
+fn Season.signed(self, note: SignedNote) -> Signed {
+  Signed { author: note.author, hour: @hour_of(note.at), note: note.note }
+}
+
+fn Season.shown(self, card: Card) -> Shown {
+  opened = card.opened_at.map(at => @hour_of(at))
+  Shown {
+    title: card.subject.definition.title,
+    standing: card.standing.name,
+    opened,
+    due: card.due_at.map(at => (opened else 0) + (at - (card.opened_at else at)).ms() / 1h.ms()),
+    is_overdue: card.is_overdue,
+    placed: card.placed.map(note => @signed(note)),
+    holdup: card.holdup.map(note => @signed(note)),
+  }
+}
+
+pub fn Season.check_board(self, person: Person, place: Place) {
+  opening = Server.boards.one(@id(place))
+  if person is not :office and @model.posts.get(person) != place {
+    expect @client(person).send(opening) fails e and e.kind is :forbidden
+    return
+  }
+
+  board = @client(person).send(opening)
+  Alert { level, since, advisory, .. } = board.alert
+  expect Warning { level, since: @hour_of(since), advisory } == @model.warning(place)
+  expect board.cards.map(card => @shown(card)) == @model.cards(place)
+  expect board.cards.map(card => card.actions) == @model.things_on_board(place).map(thing => {
+    Action.all.filter(action => @model.offers(person, place, thing, action))
+  })
+
+  posted = Person.all.filter(officer => @model.posts.get(officer) == place)
+  expect board.officers == posted.map(officer => Text(officer.name))
+}
+
+// The log's lines, oldest first.
+pub fn Season.log(self, place: Place) -> List<(Place, Text, Signed)> {
+  var lines = List<(Place, Text, Signed)>(), before: Text? = none
+  loop {
+    page = @client(:office).send(Server.history.page(@id(place), before))
+    for line in page.lines {
+      what: Text = match line.event {
+        :level_set(was, now) => "{was.name} to {now.name}"
+        :reported(action, duty) => "{action.name}: {duty}"
+      }
+
+      lines.push(
+        (place, what, Signed { author: line.author, hour: @hour_of(line.at), note: line.note })
+      )
+    }
+
+    before = page.next else return lines.reversed()
+  }
+}
+
+fn Season.check_totals(self) {
+  :state(summaries) = @client(:office).send(Server.overview.home()) else panic("not the state")
+  expect summaries.map(it => [it.in_place, it.missing, it.needless, it.overdue, it.held_up])
+    == Place.all.map(place => {
+      cards = @model.cards(place)
+      [
+        cards.count(it => it.standing == "in_place"),
+        cards.count(it => it.standing == "missing"),
+        cards.count(it => it.standing == "needless"),
+        cards.count(it => it.is_overdue),
+        cards.count(it => it.holdup is not none),
+      ]
+    })
+
+  listed = @client(:office).send(Server.open_tasks.list())
+  for place in Place.all {
+    own = listed.filter(task => task.district == place.name).map(task => @shown(task.card))
+    expect own.sorted_by(it => it.title)
+      == @model.cards(place).filter(it => it.opened is not none).sorted_by(it => it.title)
+  }
+}
+
+fn Season.check_preview(self, place: Place, level: Level) {
+  var after = copy @model
+  _ = after.apply(:set_level([place], level, ""))
+  changed = @model.plans.keys()
+    .filter(thing => after.standing(place, thing) != @model.standing(place, thing))
+    .map(thing => Text(after.standing(place, thing)))
+  effect = @client(:office).send(Server.alerts.preview([@id(place)], level))[0]
+  expect [effect.step_up, effect.wind_down, effect.kept, effect.dropped]
+    == ["missing", "needless", "in_place", "not_required"].map(
+      name => changed.count(it => it == name)
+    )
+}
+
+fn pick<T: Copy>(edit rng: random.Rng, items: [T]) -> T { rng.choice(items) else panic("no items") }
+
+// Most reports are ones that the board offers, or a season would be nearly all refusals.
+fn choose_step(edit rng: random.Rng, model: Model) -> Step {
+  (place, level) = (pick(edit rng, Place.all), pick(edit rng, Level.all))
+  note: Text = pick(edit rng, ["", "Rain", "No crew"])
+  roll = rng.below(100)
+  if roll < 10 or model.plans.size == 0 {
+    verb = pick(edit rng, ["Start", "Start", "Ready"])
+    return :define(pick(edit rng, Thing.all), level, 1 + rng.below(3), verb)
+  }
+
+  thing = pick(edit rng, model.plans.keys())
+  var allowed = List<Step>(), all = List<Step>()
+  action = pick(edit rng, Action.all)
+  for person in Person.all {
+    for other_place in Place.all {
+      for other_thing in model.plans.keys() {
+        step: Step = :report(person, other_place, other_thing, action, note)
+        all.push(step)
+        if model.offers(person, other_place, other_thing, action) { allowed.push(step) }
+      }
+    }
+  }
+
+  match roll {
+    10..18 => :set_retired(thing, rng.below(3) == 0)
+    18..28 => :set_level([place], level, note)
+    28..36 => :set_level([place, pick(edit rng, Place.all), pick(edit rng, Place.all)], level, note)
+    36..42 => :post(pick(edit rng, Person.all[1..]), if rng.below(5) == 0 { none } else { place })
+    42..50 => :pass(1 + rng.below(2))
+    50..52 => :restart
+    52..64 => pick(edit rng, all)
+    else => pick(edit rng, if allowed.is_empty() { all } else { allowed })
+  }
+}
+
+test "three districts match the model through a season of every kind of step" (seed: sim.Seed) {
+  set_time_limit(10m)
+  play(() => {
+    var season = Season([:ann, :bo, :cy]), rng = random.new(seed)
+    for (officer, place) in [(Person.ann, Place.idukki), (:bo, :kollam), (:cy, :idukki)] {
+      season.play(:post(officer, place))
+    }
+
+    for _ in 0..80 {
+      step = choose_step(edit rng, season.model)
+      if step is :set_level(places, level, _) { season.check_preview(places[0], level) }
+      season.play(step)
+      season.check_totals()
+      season.check_board(pick(edit rng, Person.all), pick(edit rng, Place.all))
+      for officer, place in season.model.posts { season.check_board(officer, place) }
+    }
+
+    for place in Place.all {
+      season.check_board(:office, place)
+      expect season.log(place) == season.model.log.filter(line => line.0 == place)
+    }
+  })
+}
