@@ -1,4 +1,5 @@
 import calls { Edit }
+import sim
 import tasks
 import server/scenarios { anonymous, kill, start, wait }
 import ../share/levels { Level }
@@ -114,7 +115,7 @@ test "a duty that's retired or moved up is wound down where it's in place" {
   })
 }
 
-test "of two officers who report at once, one is told that it's done" {
+test "of two officers who report at once, one is told that it's done" (_seed: sim.Seed) {
   play(() => {
     sample = set_up()
     officers = [copy sample.ann, invited("cy", district_id: sample.idukki).0]
@@ -125,7 +126,9 @@ test "of two officers who report at once, one is told that it's done" {
   })
 }
 
-test "when a stand-down races a rise, the measure either stays or is asked for again" {
+test "when a stand-down races a rise, the measure either stays or is asked for again" (
+  _seed: sim.Seed,
+) {
   play(() => {
     sample = set_up()
     sample.ann.send(sample.report(:put_in_place, "desk"))

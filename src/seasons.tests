@@ -146,7 +146,11 @@ fn Season.shown(self, card: Card) -> Shown {
   }
 }
 
-pub fn Season.check_board(self, person: Person, place: Place) {
+pub fn Season.cards(self, place: Place) -> List<Shown> {
+  @board(place).cards.map(card => @shown(card))
+}
+
+fn Season.check_board(self, person: Person, place: Place) {
   opening = Server.boards.one(@id(place))
   if person is not :office and @model.posts.get(person) != place {
     expect @client(person).send(opening) fails e and e.kind is :forbidden
