@@ -56,6 +56,34 @@ test "another district's officer can't tell what has been reported" with scenari
   })
 }
 
+test "another district's officer, or one with no posting, can't tell a district's level"
+    with scenarios {
+  set_time_limit(5m)
+  two_worlds.run(play, worlds => {
+    (sample, (unposted, _)) = (set_up(), invited("cy"))
+    seen: List<Alert> = [sample.board().alert]
+    _ = worlds.secretly_either(
+      owner: sample.office,
+      outsiders: [copy sample.bo, unposted, anonymous()],
+      () => sample.office.post_call(Server.alerts.set_level(Seen.of(seen), :red, "Dam opens")),
+      () => sample.office.post_call(Server.alerts.set_level(Seen.of(seen), :yellow, "Showers")),
+    )
+  })
+}
+
+test "an officer with no posting can't tell what's in the playbook" with scenarios {
+  set_time_limit(5m)
+  two_worlds.run(play, worlds => {
+    (sample, (unposted, _)) = (set_up(), invited("cy"))
+    _ = worlds.secretly_either(
+      owner: sample.office,
+      outsiders: [unposted, anonymous()],
+      () => sample.office.post_call(Server.playbook.add(define(:green, "radios", 1))),
+      () => sample.office.post_call(Server.playbook.add(define(:red, "sirens", 2))),
+    )
+  })
+}
+
 // This lists what an officer may use, so that a route that's added later is refused too.
 const only_for_coordinators = """
   /_calls/* except /_calls/account/* /_calls/reset/* /_calls/session /_calls/sign_out

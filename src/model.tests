@@ -44,7 +44,9 @@ pub data Model {
   log: List<(Place, Text, Signed)> = [],
 }
 
-pub fn Person.signature(self) -> Str { if self is :office { "State coordinator" } else { @name } }
+pub fn Person.signature(self) -> Str {
+  if self is :office { "State coordinator" } else { @name }
+}
 
 pub fn Model.warning(self, place: Place) -> Warning { @warnings.get(place) else Warning {} }
 
@@ -88,8 +90,10 @@ pub fn Model.apply(edit self, step: Step) -> Bool {
       @plans[thing] = Plan { level, hours, verb, is_retired }
     }
     :set_retired(thing, is_retired) => @plans[thing] = Plan { ..@plan(thing), is_retired }
-    :report(person, place, thing, action, note) =>
-      if not @report(person, place, thing, action, note) { return false }
+    :report(person, place, thing, action, note) => {
+      is_saved = @report(person, place, thing, action, note)
+      if not is_saved { return false }
+    }
     :post(officer, some(place)) => @posts[officer] = place
     :post(officer, none) => _ = @posts.swap_remove(officer)
     :pass(hours) => @hour += hours
@@ -136,7 +140,7 @@ fn Model.report(
       _ = @running.swap_remove((place, thing))
     }
     :hold_up => {
-      edit chore = @chores.get(((place, thing))) else panic("it was offered")
+      edit chore = @chores.get((place, thing)) else panic("it was offered")
       if note == "" and chore.holdup is none { return false }
       chore.holdup = if note == "" { none } else { signed }
     }
