@@ -12,6 +12,9 @@ What the level asks for:
 - A district has a task to step up for each required duty that isn't in place, a task to wind down for each measure that's in place and isn't required, and no other tasks.
 - So lowering a level never asks anyone to undo what was never done.
 - Changing a level or a duty never changes what's in place. Only a person's report does.
+- A measure that's in place keeps the report that put it there.
+- A task's clock starts when the task appears, and nobody can move it.
+- Every open task is on its district's board, where an officer can do it.
 - No officer stands down a measure that's required, even if it wasn't when their screen was drawn.
 - A measure that's running is never forgotten: its duty and its district can't be deleted.
 
@@ -19,7 +22,7 @@ Who may do what:
 - Only a coordinator defines duties, adds districts, sets levels, invites people and posts officers.
 - Only an officer who is posted to a district marks its measures as put in place or stood down, or says what's holding up its tasks.
 - A coordinator sees every district. An officer sees their own district and the playbook of duties. An officer with no posting, and a visitor, see neither.
-- Every change to a level or to what's in place is written in the district's log, and the log is never rewritten.
+- Every change to a level, an advisory, a hold-up or what's in place has its own entry in the district's log, which says who did what, and when. The log is never rewritten.
 
 ## Other rules that a user would notice
 - Nobody joins without an invitation. An officer keeps the name that they were invited by, and a coordinator can change their own.

@@ -18,26 +18,42 @@ To check a change, run `stet prove --thorough` and `stet test --thorough --scrip
 
 ## What's proved, and what's tested
 
-Proved for every mutation, in `State.rules`:
-- Only a coordinator changes districts, levels, duties and postings.
+Proved for every mutation, in `State.rules` and `State.invariants`, and checked again on each save. No change may skip these proofs:
+- Only a coordinator changes districts, levels, duties, postings, or a name that has been saved.
 - Only a district's own officers put its measures in place, stand them down or say what's holding up its tasks. The one exception is that a coordinator can reopen a required duty.
 - No officer stands down a measure that's required.
-- No duty is ever deleted, and nor is a district that has a measure in place.
-- No entry in a log is ever changed or removed.
+- Changing a level, a duty or a posting never changes what's in place, and a measure that's in place is never overwritten.
+- After each save, there's a task for each required duty that isn't in place, one for each measure that's in place and isn't required, and no others.
+- A task's clock starts when it appears, with nothing holding it up, and doesn't move while it's open.
+- A save that changes a district's level, its advisory, a measure or a hold-up adds just one entry to its log. That has the right author and time, and either both levels and the advisory, or the action and the duty's title. It never stands for two changes. A measure or a hold-up has the same author, time and note as its entry.
+- No entry is made up, except that an officer could log a hold-up as it already stands. None is ever changed or removed.
+- No duty is ever deleted, and nor is a district that has a measure in place, an officer or a log.
 
-Proved of the functions that decide. That the server calls them, and that the screens show their answers, is only tested:
+Those proofs are about this build's changes, and take the store's word for how its tables work. For rows that another build saved, a start only checks that the tasks match, and that each posting and log has its district.
+
+Proved of the calls that the page makes, unless they panic:
 - A level requires its own duties and all lower ones, apart from those that are retired, and no others.
-- Updating the tasks leaves one for each required duty that isn't in place, one to wind down each measure that's in place and isn't required, and no others. A task that stays open keeps its clock.
-- A district opens for coordinators and its own officers, and for nobody else. The compiler checks that saved notes and log entries are read in no other way.
-- The table of who may report what always lets an officer do an open task.
+- A district's board opens for coordinators and its own officers, and for nobody else. An officer starts at that board, or at none if they have no posting. Of those who are signed in, only coordinators and posted officers get the playbook.
+- A board has the district's level, and a card for every duty that's required or in place. Each card has the right standing and deadline, and is overdue just when that has passed. So every open task reaches the district's officers, with the action that does it, and no card offers to stand down what's required.
+- An officer whose screen is up to date can always do one of their tasks. A report puts in place or takes away the measure that it names, and no other.
+- Setting a level is refused only if one of its districts has changed or gone since it was seen. It sets each of those districts, and no other.
 
-Checked on every save, and not proved: each change to a level or a measure adds to that district's log.
+The last two stop at the mutation's own code. That the server knows who is calling, saves the change and sends the reply is only tested.
 
-Only tested: deadlines, totals, the preview of a level, what the log says, who sees the playbook, that no other reply gives away another district's data, and all of the page. The tests include screens that are out of date, people acting at once, lost replies, crashes, random seasons against a plain model, and the built server with 75 districts and 60 duties.
+The compiler checks that saved notes and log entries are read only through a district that the caller may open, or by the rules, which send nothing back.
+
+Only tested:
+- the coordinator's totals, list of tasks and preview of a level;
+- the order of the cards, that none comes twice, the names and notes on them, and how the log is read back;
+- that edits to duties, districts and people are saved as asked, and that only a coordinator invites anyone;
+- that no reply gives away another district's level or reports, or the playbook to an outsider;
+- all of the page.
+
+src/seasons.tests plays 128 random seasons against a plain model, with three districts and three officers. They have every kind of report, a playbook that changes, officers who move, deadlines and restarts. src/races.tests runs pairs of people who act at once, in over 100 orders each. Other tests have screens that are out of date, lost replies, crashes, and the built server with 75 districts and 60 duties. The seasons, races and crashes are tried in full only with `--thorough`.
 
 ## Reading the code
 
-Start with src/rows.stet and src/state.stet, which have the data and its rules. src/task_upkeep.stet opens and closes tasks, and src/access.stet says who may do what. The other files in src/ export what the screens in site/src/ call, and share/ has what both sides use.
+Start with src/rows.stet and src/state.stet, which have the data and its rules. src/log_rules.stet has the rules about the log, src/task_upkeep.stet opens and closes tasks, and src/access.stet says who may do what. The other files in src/ export what the screens in site/src/ call, and share/ has what both sides use.
 
 The page uses Stet's look, data tables, dialogs, menus, toasts, tooltips and icons. It leaves out:
 - combobox, since a state's districts fit in a plain select;
