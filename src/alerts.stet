@@ -55,55 +55,64 @@ export mutation set_level(
   ids = seen.value.map(alert => alert.district_id)
   seen.check_unchanged(ids.map(id => Alert(id, db.district(id))))
   for done, id in ids {
-    invariant every other: Text {
-      if ids[..done].has(other) {
-        db.districts.row(other) is some(district)
-          and district.level == level
-          and district.advisory == advisory
-      } else {
-        identical(db.districts.row(other), (old db).districts.row(other))
-      }
-    }
-
     invariant tx.now == old tx.now and tx.user_id == old tx.user_id
-
-    // A district is either as it was, or has been set and has one more entry.
-    invariant every other: Text {
-      added = db.log.count_in(:under(other)) - (old db).log.count_in(:under(other))
-      if identical(db.districts.row(other), (old db).districts.row(other)) {
-        added == 0
-      } else {
-        added == 1
-          and (old db).districts.row(other) is some(earlier)
-          and (earlier.level != level or earlier.advisory != advisory)
-          and db.districts.row(other) is some(current)
-          and current.level == level
-          and current.advisory == advisory
-      }
-    }
-
-    // Each new entry is for a district that has been set.
-    invariant every key: (Text, Text) {
-      identical(db.log.row(key), (old db).log.row(key))
-        or (not (old db).log.has(key)
-          and not identical(db.districts.row(key.0), (old db).districts.row(key.0))
-          and (old db).districts.row(key.0) is some(earlier)
-          and identical(
-            db.log.row(key),
-            some(Private(key.0, Entry {
-              author_id: tx.user_id,
-              at: tx.now,
-              event: :level_set(was: earlier.level, now: level),
-              note: advisory,
-            })),
-          ))
-    }
+    invariant has_set_just(old db, db, ids[..done], level, advisory)
+    invariant has_one_entry_each(old db, db, level, advisory)
+    invariant has_true_entries(old db, db, tx, level, advisory)
 
     was = db.district(id)
     if was.level == level and was.advisory == advisory { continue }
     since: Moment = if was.level == level { was.since } else { tx.now }
     db.districts.put(id, District { ..was, level, since, advisory })
     db.write_log(edit tx, id, :level_set(was: was.level, now: level), advisory)
+  }
+}
+
+spec fn has_set_just(before: State, db: State, ids: [Text], level: Level, advisory: Note) -> Bool {
+  every id: Text {
+    if ids.has(id) {
+      db.districts.row(id) is some(district)
+        and district.level == level
+        and district.advisory == advisory
+    } else {
+      identical(db.districts.row(id), before.districts.row(id))
+    }
+  }
+}
+
+// A district is either as it was, or has been set and has one more entry.
+spec fn has_one_entry_each(before: State, db: State, level: Level, advisory: Note) -> Bool {
+  every id: Text {
+    added = db.log.count_in(:under(id)) - before.log.count_in(:under(id))
+    if identical(db.districts.row(id), before.districts.row(id)) {
+      added == 0
+    } else {
+      added == 1
+        and before.districts.row(id) is some(was)
+        and (was.level != level or was.advisory != advisory)
+        and db.districts.row(id) is some(now)
+        and now.level == level
+        and now.advisory == advisory
+    }
+  }
+}
+
+// Each new entry is for a district that has been set, and says so.
+spec fn has_true_entries(before: State, db: State, tx: Tx, level: Level, advisory: Note) -> Bool {
+  every key: (Text, Text) {
+    identical(db.log.row(key), before.log.row(key))
+      or (not before.log.has(key)
+        and not identical(db.districts.row(key.0), before.districts.row(key.0))
+        and before.districts.row(key.0) is some(was)
+        and identical(
+          db.log.row(key),
+          some(Private(key.0, Entry {
+            author_id: tx.user_id,
+            at: tx.now,
+            event: :level_set(was: was.level, now: level),
+            note: advisory,
+          })),
+        ))
   }
 }
 
