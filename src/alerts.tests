@@ -59,6 +59,17 @@ test "no level is set if one district has changed since it was seen, even to com
   })
 }
 
+test "a late advisory doesn't bring back one that has been withdrawn" {
+  play(() => {
+    sample = set_up()
+    seen: List<Alert> = [sample.board().alert]
+    for advisory in ["Dam opens at noon", ""] { sample.set_level(:green, advisory) }
+    late = Server.alerts.set_level(Seen.of(seen), :green, "Dam opens at noon")
+    expect sample.office.send(late) fails e and e.code == "changed_elsewhere"
+    expect sample.board().alert.advisory == ""
+  })
+}
+
 test "an officer can't set a level or open another district, and a visitor can't open any" {
   play(() => {
     sample = set_up()

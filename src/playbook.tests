@@ -63,6 +63,19 @@ test "a duty that has changed isn't edited or retired from a screen that's behin
   })
 }
 
+test "a late retirement doesn't undo a duty's being restored" {
+  play(() => {
+    sample = set_up()
+    late = Server.playbook.set_retired(Seen.of(sample.duty("desk")), true)
+    for is_retired in [true, false] {
+      sample.office.send(Server.playbook.set_retired(Seen.of(sample.duty("desk")), is_retired))
+    }
+
+    expect sample.office.send(late) fails e and e.code == "changed_elsewhere"
+    expect not sample.duty("desk").is_retired
+  })
+}
+
 test "an officer can't change the playbook, or read it without a posting" {
   play(() => {
     sample = set_up()

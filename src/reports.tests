@@ -61,6 +61,39 @@ test "a late stand-down doesn't end a measure that has been put in place afresh"
   })
 }
 
+test "a late report doesn't bring back a measure that has been stood down or reopened" {
+  play(() => {
+    sample = set_up()
+    (cy, _) = invited("cy", district_id: sample.idukki)
+    sample.set_level(:yellow)
+    late = sample.report(:put_in_place, "desk")
+    cy.send(sample.report(:put_in_place, "desk"))
+    if each(false, true) {
+      sample.office.send(sample.report(:reopen, "desk", "Nobody answers"))
+    } else {
+      sample.set_level(:green)
+      cy.send(sample.report(:stand_down, "desk"))
+      sample.set_level(:yellow)
+    }
+
+    expect sample.ann.send(late) fails e and e.code == "changed_elsewhere"
+    expect sample.things(:missing) == ["desk"]
+  })
+}
+
+test "an officer doesn't clear or replace a hold-up that they haven't seen" {
+  play(() => {
+    sample = set_up()
+    (cy, _) = invited("cy", district_id: sample.idukki)
+    sample.set_level(:orange)
+    sample.ann.send(sample.report(:hold_up, "boats", "No diesel"))
+    late = sample.report(:hold_up, "boats", each("", "Diesel is on its way"))
+    cy.send(sample.report(:hold_up, "boats", "The bridge is down"))
+    expect sample.ann.send(late) fails e and e.code == "changed_elsewhere"
+    expect sample.card("boats").holdup?.note == "The bridge is down"
+  })
+}
+
 test "only the district's own officers report, and not once they've moved" {
   play(() => {
     sample = set_up()
