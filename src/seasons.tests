@@ -224,7 +224,7 @@ fn Season.check_preview(self, place: Place, level: Level) {
     )
 }
 
-fn pick<T: Copy>(edit rng: random.Rng, items: [T]) -> T { rng.choice(items) else panic("no items") }
+pub fn pick<T: Copy>(edit rng: random.Rng, items: [T]) -> T { rng.choice(items) else panic("no items") }
 
 // Most reports are ones that the board offers, or a season would be nearly all refusals.
 fn choose_step(edit rng: random.Rng, model: Model) -> Step {
