@@ -16,6 +16,7 @@ What the level asks for:
 - A task's clock starts when the task appears, and nobody can move it.
 - Every open task is on its district's board, where an officer can do it.
 - No officer stands down a measure that's required, even if it wasn't when their screen was drawn.
+- A report, a level, an advisory, a retirement or a restoring never overrides a newer one that its author hasn't seen, even if things have come back to how they looked.
 - A measure that's running is never forgotten: its duty and its district can't be deleted.
 
 Who may do what:
@@ -34,4 +35,5 @@ Who may do what:
 - Setting a level replaces the district's advisory, even with a blank. Setting the level that it already has changes only the advisory.
 - A retired duty is required nowhere, so it's wound down wherever it's in place. It can be restored.
 - A duty allows a number of hours for putting it in place, counted from when its task appeared. After that the task is overdue. A further rise doesn't restart that clock. Wind-down tasks have no deadline.
+- If anyone has reported on the same duty since an officer's screen was drawn, even just a hold-up, their report is stopped once, so that they can look.
 - An officer can say what's holding a task up. That doesn't stop its clock, and goes when the task does.

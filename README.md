@@ -27,6 +27,7 @@ Proved for every mutation, in `State.rules` and `State.invariants`, and checked 
 - A task's clock starts when it appears, with nothing holding it up, and doesn't move while it's open.
 - A save that changes a district's level, its advisory, a measure or a hold-up adds just one entry to its log. That has the right author and time, and either both levels and the advisory, or the action and the duty's title. It never stands for two changes. A measure or a hold-up has the same author, time and note as its entry.
 - No entry is made up, except that an officer could log a hold-up as it already stands. None is ever changed or removed.
+- Each change to a district or a duty, and each report on a duty there, raises a revision that never goes down.
 - No duty is ever deleted, and nor is a district that has a measure in place, an officer or a log.
 
 Those proofs are about this build's changes, and take the store's word for how its tables work. For rows that another build saved, a start only checks that the tasks match, and that each posting and log has its district.
@@ -37,8 +38,9 @@ Proved of the calls that the page makes, unless they panic:
 - A board has the district's level, and a card for every duty that's required or in place. Each card has the right standing and deadline, and is overdue just when that has passed. So every open task reaches the district's officers, with the action that does it, and no card offers to stand down what's required.
 - An officer whose screen is up to date can always do one of their tasks. A report puts in place or takes away the measure that it names, and no other.
 - Setting a level is refused only if one of its districts has changed or gone since it was seen. It sets each of those districts, and no other.
+- A report, a level, a retirement or a restoring is accepted only with the current revision, so none overrides a newer one unseen.
 
-The last two stop at the mutation's own code. That the server knows who is calling, saves the change and sends the reply is only tested.
+The last three stop at the mutation's own code. That the server knows who is calling, saves the change and sends the reply is only tested.
 
 The compiler checks that saved notes and log entries are read only through a district that the caller may open, or by the rules, which send nothing back.
 
@@ -49,7 +51,7 @@ Only tested:
 - that no reply gives away another district's level or reports, or the playbook to an outsider;
 - all of the page.
 
-src/seasons.tests plays 128 random seasons against a plain model, with three districts and three officers. They have every kind of report, a playbook that changes, officers who move, deadlines and restarts. src/races.tests runs pairs of people who act at once, in over 100 orders each. Other tests have screens that are out of date, lost replies, crashes, and the built server with 75 districts and 60 duties. The seasons, races and crashes are tried in full only with `--thorough`.
+src/seasons.tests plays 128 random seasons against a plain model, with three districts and three officers. They have every kind of report, a playbook that changes, officers who move, deadlines and restarts. src/races.tests runs pairs of people who act at once, in over 100 orders each, and src/late.tests sends decisions after others have overtaken them. Other tests have screens that are out of date, lost replies, crashes, and the built server with 75 districts and 60 duties. The seasons, races and crashes are tried in full only with `--thorough`.
 
 ## Reading the code
 

@@ -5,23 +5,23 @@ import server/backend { Staff, Tx }
 import server/private_rows { Private }
 import ../share/levels { Level }
 import ../share/standing { compare }
-import ./rows { District, DistrictName, Entry, Note, Slot }
+import ./rows { District, DistrictName, Entry, Note, Revision, Slot }
 import ./state { State }
 
-// `since` tells a level from the same one that has been left and come back to.
 pub data Alert {
   key district_id: Text,
   name: DistrictName,
   level: Level,
   since: Moment,
   advisory: Text,
+  revision: Revision,
 }
 
 pub Alert is fields.Fields
 
 pub fn Alert.new(district_id: Str, district: District) -> Alert {
-  District { name, level, since, advisory } = district
-  Alert { district_id, name, level, since, advisory }
+  District { name, level, since, advisory, revision } = district
+  Alert { district_id, name, level, since, advisory, revision }
 }
 
 export mutation set_level(
@@ -36,6 +36,13 @@ export mutation set_level(
   claim succeeds == every alert in seen.value {
     (old db).districts.row(alert.district_id) is some(district)
       and alert == Alert(alert.district_id, district)
+  }
+
+  // It never acts over a change that the coordinator hasn't seen.
+  claim if succeeds {
+    every alert in seen.value {
+      (old db).districts.row(alert.district_id)?.revision == alert.revision
+    }
   }
 
   // It sets the districts that were asked for, and leaves the others alone.
@@ -63,7 +70,7 @@ export mutation set_level(
     was = db.district(id)
     if was.level == level and was.advisory == advisory { continue }
     since: Moment = if was.level == level { was.since } else { tx.now }
-    db.districts.put(id, District { ..was, level, since, advisory })
+    db.districts.put(id, District { ..was, level, since, advisory, revision: was.revision + 1 })
     db.write_log(edit tx, id, :level_set(was: was.level, now: level), advisory)
   }
 }
@@ -93,6 +100,7 @@ spec fn has_one_entry_each(before: State, db: State, level: Level, advisory: Not
         and db.districts.row(id) is some(now)
         and now.level == level
         and now.advisory == advisory
+        and now.revision > was.revision
     }
   }
 }

@@ -42,7 +42,8 @@ test "setting the same level changes only the advisory" {
     first = sample.board().alert
     wait(1m)
     sample.set_level(:orange, "Dam opens at noon")
-    expect sample.board().alert == Alert { ..first, advisory: "Dam opens at noon" }
+    expect sample.board().alert
+      == Alert { ..first, advisory: "Dam opens at noon", revision: first.revision + 1 }
   })
 }
 

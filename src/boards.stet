@@ -1,27 +1,21 @@
 // A district's board, which compares what's in place with what its level requires.
 import server/backend { Now, User }
-import server/private_rows
 import ../share/standing { Action, Standing }
 import ./access
 import ./access { Opened }
 import ./account
 import ./alerts { Alert }
 import ./roles { Role }
-import ./rows { Definition, Report, Slot }
+import ./rows { Definition, Report, Revision, Slot }
 import ./state { State }
 
 // All that a report about a duty depends on. The level is left out, since work that was done while
 // it changed has still been done.
-pub data Subject { district_id: Text, duty_id: Text, definition: Definition, placed_at: Moment? }
+pub data Subject { district_id: Text, duty_id: Text, definition: Definition, revision: Revision }
 
 pub spec fn Subject.is_current(self, db: State) -> Bool {
-  measure = db.measures.row((@district_id, @duty_id))
   db.duties.row(@duty_id)?.definition == @definition
-    and if measure is some(stored) {
-      stored.read(private_rows.read_as(@district_id)) is some(report) and @placed_at == report.at
-    } else {
-      @placed_at is none
-    }
+    and @revision == (db.tallies.row((@district_id, @duty_id))?.revision else 0)
 }
 
 pub data SignedNote { author: Text, at: Moment, note: Text }
@@ -169,7 +163,7 @@ pub fn card_of(db: State, opened: Opened, duty_id: Str, now: Moment) -> Card {
       district_id: opened.id,
       duty_id,
       definition: duty.definition,
-      placed_at: measure?.at,
+      revision: db.tally(slot).revision,
     },
     standing,
     is_retired: duty.is_retired,

@@ -2,6 +2,7 @@
 import test_tabs { BrowserTab, css }
 import server/scenarios { becomes_true, wait }
 import ./main { play }
+import ./people { invited }
 import ./sample { Sample, set_up }
 
 with scenarios
@@ -57,6 +58,24 @@ test "an officer who is standing a measure down is stopped if the level rises" w
     tab.click("Mark as stood down")
     expect tab.is_visible("That's required now, so it has to stay in place.")
     expect sample.things(:in_place) == ["boats"]
+  })
+}
+
+test "an officer is stopped once if a colleague has just reported on the same duty" with test_tabs {
+  play(() => {
+    sample = set_up()
+    (cy, _) = invited("cy", district_id: sample.idukki)
+    sample.set_level(:orange)
+    tab = open_board(sample)
+    tab.click("Report a hold-up: Start boats")
+    tab.type("What's holding it up?", "No diesel")
+    cy.send(sample.report(:hold_up, "boats", "The bridge is down"))
+    wait(5s)
+    tab.click("Tell the coordinator")
+    expect tab.has_text(css("dialog"), "changed")
+      and tab.has_text(css("dialog"), "The bridge is down")
+    tab.click("Tell the coordinator")
+    expect sample.card("boats").holdup?.note == "No diesel"
   })
 }
 

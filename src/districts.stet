@@ -48,7 +48,7 @@ export mutation rename(
   district = db.district(id)
   name = change.over(district.name)
   check_name_is_free(db, id, name)
-  db.districts.put(id, District { ..district, name })
+  db.districts.put(id, District { ..district, name, revision: district.revision + 1 })
   name
 }
 

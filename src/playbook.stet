@@ -4,16 +4,17 @@ import unicode
 import server/backend { Staff, Tx, User }
 import ./access
 import ./roles { Role }
-import ./rows { Duty }
+import ./rows { Duty, Revision }
 import ./state { State }
 import ./typical
 
 pub type Definition = rows.Definition
 
-pub data ListedDuty { key id: Text, definition: Definition, is_retired: Bool }
+pub data ListedDuty { key id: Text, definition: Definition, is_retired: Bool, revision: Revision }
 
 fn ListedDuty.new(id: Str, duty: Duty) -> ListedDuty {
-  ListedDuty { id, definition: duty.definition, is_retired: duty.is_retired }
+  Duty { definition, is_retired, revision } = duty
+  ListedDuty { id, definition, is_retired, revision }
 }
 
 pub data Playbook { duties: List<ListedDuty>, may_edit: Bool }
@@ -48,16 +49,22 @@ export mutation add_typical(_: Staff, edit db: State, edit tx: Tx) {
 export mutation update(_: Staff, edit db: State, id: Text, change: Edit<Definition>) -> Definition {
   var duty = db.duty(id)
   duty.definition = change.over(duty.definition)
+  duty.revision += 1
   check_title_is_free(db, id, duty.definition.title)
   db.duties.put(id, duty)
   duty.definition
 }
 
 export mutation set_retired(_: Staff, edit db: State, seen: Seen<ListedDuty>, is_retired: Bool) {
+  // It never acts over a change that the coordinator hasn't seen.
+  claim if succeeds {
+    (old db).duties.row(seen.value.id)?.revision == seen.value.revision
+  }
+
   id = seen.value.id
   duty = db.duty(id)
   seen.check_unchanged(ListedDuty(id, duty))
-  db.duties.put(id, Duty { ..duty, is_retired })
+  db.duties.put(id, Duty { ..duty, is_retired, revision: duty.revision + 1 })
 }
 
 fn check_title_is_free(db: State, own_id: Str, title: Str) {

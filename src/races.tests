@@ -15,7 +15,15 @@ data Outcome { statuses: List<Int>, cards: List<Shown>, log: List<(Place, Text, 
 fn in_turn(before: Model, racers: [Step], first: Int) -> Outcome {
   var after = copy before, statuses: List<Int> = [0, 0]
   for i in [first, 1 - first] {
-    statuses[i] = if after.apply(racers[i]) { 200 } else { 403 }
+    var next = copy after
+    if not next.apply(racers[i]) {
+      statuses[i] = 403
+    } else if racers.all(step => step is :report(_, _, _, _, _)) and statuses[first] == 200 {
+      statuses[i] = 400  // Its screen didn't show the other report.
+    } else {
+      statuses[i] = 200
+      after = next
+    }
   }
 
   Outcome { statuses, cards: after.cards(:idukki), log: after.log }

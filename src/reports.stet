@@ -7,7 +7,7 @@ import ./access
 import ./boards
 import ./boards { Subject }
 import ./roles { Role }
-import ./rows { Note, Report, Slot }
+import ./rows { Note, Report, Slot, Tally }
 import ./state { State }
 
 // What's allowed goes by how the duty stands now, whatever the caller's screen showed.
@@ -43,6 +43,7 @@ export mutation make(
     :stand_down | :reopen => db.measures.remove(slot)
   }
 
+  db.tallies.put(slot, Tally { revision: db.tally(slot).revision + 1 })
   db.write_log(edit tx, opened.id, :reported(action: action, duty: title), note)
 }
 
@@ -72,6 +73,9 @@ pub fn make_as_claimed(
       or (identical(db.measures.row(other), (old db).measures.row(other))
         and identical(db.tasks.row(other), (old db).tasks.row(other)))
   }
+
+  // It never acts over a report or a wording that the caller hasn't seen.
+  claim if succeeds { seen.value.is_current(old db) }
 
   // An officer whose screen is up to date can always do one of their tasks.
   claim if user.role < Role.coordinator.rank

@@ -17,8 +17,18 @@ pub type Title = Text
 pub type Note = Text where it.char_count() <= 500, "Keep it to 500 characters."
 pub type Hours = Int where 1 <= it <= 720, "Allow from 1 to 720 hours."
 
+// Goes up with each change. A decision sends back the one that it saw, so one that arrives late is
+// refused even if things have come back to how they were.
+pub type Revision = Int
+
 // `since` is when it came to its level, and `advisory` is what the coordinator said about that.
-pub data District { name: DistrictName, level: Level = :green, since: Moment, advisory: Note = "" }
+pub data District {
+  name: DistrictName,
+  level: Level = :green,
+  since: Moment,
+  advisory: Note = "",
+  revision: Revision = 0,
+}
 
 pub data DistrictIndexes { name: store.Index<Text> }
 
@@ -39,7 +49,7 @@ pub data Definition {
   undo_how: Note = "",
 }
 
-pub data Duty { definition: Definition, is_retired: Bool = false }
+pub data Duty { definition: Definition, is_retired: Bool = false, revision: Revision = 0 }
 
 pub fn Duty.is_required_at(self, level: Level) -> Bool {
   not @is_retired and level.includes(@definition.level)
@@ -50,6 +60,9 @@ pub type Slot = (Text, Text)
 
 // Something that an officer has said of a duty, such as that it's in place.
 pub data Report { author_id: Text, at: Moment, note: Note }
+
+// Counts the reports about a duty in a district. It outlasts the measure and the task.
+pub data Tally { revision: Revision = 0 }
 
 // A duty that's waiting to be put in place or wound down. `State.standing` says which.
 pub data Task { opened_at: Moment, holdup: Private<Report>? = none }

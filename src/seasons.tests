@@ -83,12 +83,12 @@ pub fn Season.request(self, step: Step) -> Call {
     :report(person, place, thing, action, note) => {
       // A retired duty may have no card, though a screen that's behind can still report on it.
       duty = @duty(thing) else panic("not defined")
-      placed_at = @board(place).cards.first_where(it => it.subject.duty_id == duty.id)?.placed?.at
-      subject = Subject {
+      card: read Card? = @board(place).cards.first_where(it => it.subject.duty_id == duty.id)
+      subject = card?.subject else Subject {
         district_id: @id(place),
         duty_id: duty.id,
         definition: duty.definition,
-        placed_at,
+        revision: @model.log.count(line => line.0 == place and line.1.ends_with(thing.name)),
       }
 
       @client(person).new_call(Server.reports.make(Seen.of(subject), action, note))
@@ -224,7 +224,9 @@ fn Season.check_preview(self, place: Place, level: Level) {
     )
 }
 
-pub fn pick<T: Copy>(edit rng: random.Rng, items: [T]) -> T { rng.choice(items) else panic("no items") }
+pub fn pick<T: Copy>(edit rng: random.Rng, items: [T]) -> T {
+  rng.choice(items) else panic("no items")
+}
 
 // Most reports are ones that the board offers, or a season would be nearly all refusals.
 fn choose_step(edit rng: random.Rng, model: Model) -> Step {

@@ -10,7 +10,9 @@ import server/saved_state
 import server/store
 import ../share/standing { Action, compare, Standing }
 import ./roles { Role }
-import ./rows { District, DistrictIndexes, Duty, Entry, Event, Note, Report, Slot, Task, UserName }
+import ./rows {
+  District, DistrictIndexes, Duty, Entry, Event, Note, Report, Slot, Tally, Task, UserName,
+}
 
 // A private row's owner is its district, since officers' notes have names and phone numbers.
 pub type State {
@@ -22,6 +24,7 @@ pub type State {
   // A measure is a duty that's in place in a district.
   pub measures: store.Table<Slot, Private<Report>> = store.Table(),
   pub tasks: store.Table<Slot, Task> = store.Table(),
+  pub tallies: store.Table<Slot, Tally> = store.Table(),
   pub log: store.Table<(Text, Text), Private<Entry>> = store.Table(),  // by district and id
 }
 
@@ -51,7 +54,7 @@ pub State is saved_state.Stored {
   // This runs after every change, and nothing is saved if a rule is broken. Each is also proved
   // for every mutation.
   fn rules(before: State, after: State, edit tx: saved_state.Tx) {
-    State { names, postings, districts, duties, measures, tasks, log } = after
+    State { names, postings, districts, duties, measures, tasks, tallies: _, log } = after
     is_coordinator = tx.role >= Role.coordinator.rank
     posting = before.postings.get(tx.user_id)
 
@@ -153,6 +156,10 @@ pub State is saved_state.Stored {
     kept_log_is_fixed = tx.keeps_rule("the log is never rewritten", log_is_fixed)
     proved require kept_log_is_fixed
 
+    kept_revisions_rise =
+      tx.keeps_rule("each change raises its revision", revisions_rise(before, after))
+    proved require kept_revisions_rise
+
     // The invariant below looks only at what has changed. This never runs, so it covers every row.
     if not tx.skips_proof {
       proved require every slot: Slot { after.has_task_if_due(slot) }
@@ -181,6 +188,24 @@ pub State is saved_state.Stored {
   }
 }
 
+// So no district, duty or report can ever look again as it did on an older screen.
+fn revisions_rise(before: State, after: State) -> Bool {
+  after.districts.all_changes(before.districts, (_, old_district, new_district) => {
+    (some(was), some(now)) = (old_district, new_district) else return true
+    now.revision > was.revision
+  })
+    and after.duties.all_changes(before.duties, (_, old_duty, new_duty) => {
+      (some(was), some(now)) = (old_duty, new_duty) else return true
+      now.revision > was.revision
+    })
+    and after.tallies.all_changes(before.tallies, (slot, _, _) => is_revised(before, after, slot))
+    and all_reported(before, after, slot => is_revised(before, after, slot))
+}
+
+fn is_revised(before: State, after: State, slot: Slot) -> Bool {
+  after.tally(slot).revision > before.tally(slot).revision
+}
+
 // Tests each slot whose task, measure, district or duty has changed.
 fn tasks_still_match(before: State, after: State) -> Bool {
   State { districts, duties, measures, tasks, .. } = after
@@ -207,6 +232,8 @@ pub fn State.district(self, id: Str) -> District {
 pub fn State.duty(self, id: Str) -> Duty {
   @duties.get(id) else fail calls.not_found("That duty isn't in the playbook.")
 }
+
+pub fn State.tally(self, slot: Slot) -> Tally { @tallies.get(slot) else Tally {} }
 
 pub fn State.officers_of(self, district_id: Str) -> List<Text> {
   claim every user_id: Text {

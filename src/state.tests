@@ -22,11 +22,13 @@ fn sample_state() -> State {
 }
 
 fn set_level(edit db: State, id: Str, level: Level) {
-  db.districts.put(id, District { name: id, level, since: Moment.epoch() })
+  revision = (db.districts.get(id)?.revision else 0) + 1
+  db.districts.put(id, District { name: id, level, since: Moment.epoch(), revision })
 }
 
 fn define(edit db: State, id: Str, level: Level) {
-  db.duties.put(id, Duty { definition: rows.Definition { level, title: id, undo_title: "Undo" } })
+  definition = rows.Definition { level, title: id, undo_title: "Undo" }
+  db.duties.put(id, Duty { definition, revision: (db.duties.get(id)?.revision else 0) + 1 })
 }
 
 fn anns_report(note: Note = "") -> Private<Report> {
@@ -57,7 +59,13 @@ fn entry_by(author_id: Str, event: Event, note: Note = "") -> Entry {
   Entry { author_id, at: Moment.epoch(), event, note }
 }
 
+// A report is counted too.
 fn add_entry(edit db: State, entry: Entry, district_id: Str = "idukki") {
+  if entry.event is :reported(_, duty) {
+    slot: Slot = (district_id, duty)
+    db.tallies.put(slot, Tally { revision: db.tally(slot).revision + 1 })
+  }
+
   db.log.put((district_id, "{db.log.size()}"), Private(district_id, entry))
 }
 
@@ -304,6 +312,32 @@ test "an entry stands for one change, and a change has one entry" {
   // Bo can't add to Idukki's log, even by saying what's so.
   expect broken_if_logged("bo", entry_by("bo", :reported(:hold_up, "camps")), _ => {})
     == untrue_entry
+}
+
+test "each change raises its revision" {
+  rule = "each change raises its revision"
+  expect broken_by("office", db => {
+    _ = db.districts.update("idukki", district => { district.name = "Painavu" })
+  }) == rule
+
+  expect broken_by("office", db => {
+    _ = db.duties.update("desk", duty => { duty.is_retired = true })
+  }) == rule
+
+  expect broken_by("ann", db => db.tallies.remove(("idukki", "desk"))) == rule
+  expect broken_by("ann", db => {
+    tallies = copy db.tallies
+    match each(Action.put_in_place, :stand_down, :hold_up) {
+      :put_in_place => place(edit db, "boats")
+      :stand_down => take_down(edit db, "camps")
+      else => {
+        hold_up(edit db)
+        add_entry(edit db, entry_by("ann", :reported(:hold_up, "camps"), "No buses"))
+      }
+    }
+
+    db.tallies = tallies
+  }) == rule
 }
 
 test "a task opens when it's needed, keeps its time, and goes when it isn't" {
