@@ -1,7 +1,12 @@
 // The log is kept for good, in memory that every district shares.
+import calls { Seen }
+import random
+import sim
 import server/scenarios
+import ./boards
 import ./history
 import ./main { play }
+import ./reports
 import ./sample { Sample, set_up }
 
 with scenarios
@@ -24,5 +29,29 @@ test "an officer can't fill the log by saying the same hold-up again and again" 
     }
 
     expect log_size(sample) == 1 + 50
+  })
+}
+
+test "whatever an officer presses, the log grows only so far, and tasks get done" (seed: sim.Seed) {
+  set_time_limit(10m)
+  play(() => {
+    sample = set_up()
+    var rng = random.new(seed), levels_set = 0
+    for _ in 0..100 {
+      board = sample.ann.send(Server.boards.one(sample.idukki))
+      card = board.cards[0]
+      if card.actions.is_empty() or rng.below(20) == 0 {
+        sample.set_level(if board.alert.level is :green { :yellow } else { :green })
+        levels_set += 1
+        continue
+      }
+
+      action = card.actions[rng.below(card.actions.size)]
+      reply = sample.ann.post_call(Server.reports.make(Seen.of(card.subject), action, "Rain"))
+      if card.standing.is_task and action is not :hold_up { expect reply.status() == 200 }
+    }
+
+    // Each level has its own entry, and may bring a task. So may the fiftieth report.
+    expect log_size(sample) <= 50 + 1 + 2 * levels_set
   })
 }
