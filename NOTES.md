@@ -36,4 +36,5 @@ Who may do what:
 - A retired duty is required nowhere, so it's wound down wherever it's in place. It can be restored.
 - A duty allows a number of hours for putting it in place, counted from when its task appeared. After that the task is overdue. A further rise doesn't restart that clock. Wind-down tasks have no deadline.
 - If anyone has reported on the same duty since an officer's screen was drawn, even just a hold-up, their report is stopped once, so that they can look.
+- Once a duty has had 50 reports in a district in one day (by UTC), it takes no more hold-ups, and can't be put in place unless it's required, until the next. Its tasks can always be done. That keeps one account from filling the server's memory in minutes.
 - An officer can say what's holding a task up. That doesn't stop its clock, and goes when the task does.

@@ -28,6 +28,7 @@ Proved for every mutation, in `State.rules` and `State.invariants`, and checked 
 - A save that changes a district's level, its advisory, a measure or a hold-up adds just one entry to its log. That has the right author and time, and either both levels and the advisory, or the action and the duty's title. It never stands for two changes. A measure or a hold-up has the same author, time and note as its entry.
 - No entry is made up, except that an officer could log a hold-up as it already stands. None is ever changed or removed.
 - Each change to a district or a duty, and each report on a duty there, raises a revision that never goes down.
+- After 50 reports on a duty in a district in one day, a further one has to do its task or reopen it.
 - No duty is ever deleted, and nor is a district that has a measure in place, an officer or a log.
 
 Those proofs are about this build's changes, and take the store's word for how its tables work. For rows that another build saved, a start only checks that the tasks match, and that each posting and log has its district.
@@ -70,5 +71,6 @@ For a hosting service, run `stet release --verify --target x86_64-linux-gnu` and
 - HOST=0.0.0.0 serves other machines, and PORT is 8080 by default. HOSTS lists the names that people call it by, separated by commas, such as notes.example.com or a router's nas.lan or nas.fritz.box. The server refuses any other, apart from an address or a local name such as localhost.
 - STET_BEHIND_PROXY=https says that a proxy in front of it handles TLS. With no proxy, as on a local network, set it to `none`. Passwords and cookies then travel unencrypted.
 - DATA is the folder that it saves in, which has to be on a disk that lasts. After the first start, set DATA_THERE=1, so that it won't start empty if that disk is missing. Back it up with `out/backup --from FOLDER --to NEW_FOLDER`, and never with cp.
+- The logs are kept in memory, and are never trimmed. An entry takes up to 3 KB.
 - ADMIN_EMAIL and ADMIN_PASSWORD add a coordinator. Use an address that's yours, since its mail can reset the password. If no coordinator can sign in, a new address adds another.
 - SMTP is the mail relay's HOST:PORT, and SMTP_LOGIN is user:password@HOST if it needs a login. MAIL_FROM is the sender's address, and SITE_URL is where a mail's links lead.

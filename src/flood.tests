@@ -2,7 +2,8 @@
 import calls { Seen }
 import random
 import sim
-import server/scenarios
+import server/scenarios { move_clock }
+import ../share/standing { Action }
 import ./boards
 import ./history
 import ./main { play }
@@ -53,5 +54,39 @@ test "whatever an officer presses, the log grows only so far, and tasks get done
 
     // Each level has its own entry, and may bring a task. So may the fiftieth report.
     expect log_size(sample) <= 50 + 1 + 2 * levels_set
+  })
+}
+
+test "the limit is for one duty in one district, and ends with the day" {
+  play(() => {
+    sample = set_up()
+    sample.set_level(:orange)
+    for _ in 0..50 { sample.ann.send(sample.report(:hold_up, "desk", "No staff")) }
+    expect sample.ann.send(sample.report(:hold_up, "desk", "No phone")) fails e
+      and e.message == "This duty has had 50 reports today. Try again tomorrow."
+
+    sample.ann.send(sample.report(:hold_up, "boats", "No crew"))
+    desk = sample.bo.send(Server.boards.one(sample.kollam)).cards[0].subject
+    sample.bo.send(Server.reports.make(Seen.of(desk), :put_in_place, ""))
+    move_clock(15h)
+    sample.ann.send(sample.report(:hold_up, "desk", "No phone"))
+  })
+}
+
+test "two days of hourly hold-ups, with the level up and down every six hours, are all taken" {
+  play(() => {
+    sample = set_up()
+    for _ in 0..8 {
+      sample.set_level(:yellow)
+      for action in [Action.put_in_place, :stand_down] {
+        for _ in 0..3 {
+          sample.ann.send(sample.report(:hold_up, "desk", "No staff"))
+          move_clock(1h)
+        }
+
+        sample.ann.send(sample.report(action, "desk"))
+        sample.set_level(:green)
+      }
+    }
   })
 }

@@ -7,7 +7,7 @@ import ./access
 import ./boards
 import ./boards { Subject }
 import ./roles { Role }
-import ./rows { Note, Report, Slot, Tally }
+import ./rows { daily_reports, Note, Report, Slot }
 import ./state { State }
 
 // What's allowed goes by how the duty stands now, whatever the caller's screen showed.
@@ -30,6 +30,11 @@ export mutation make(
   needs_reason = action is :reopen or (action is :hold_up and card.holdup is none)
   if needs_reason and note.is_blank() { fail calls.invalid("Give a reason.", field: "note") }
 
+  tally = db.tally(slot).with_report(tx.now)
+  if tally.that_day > daily_reports and (action is :hold_up or card.standing is :not_required) {
+    fail calls.invalid("This duty has had {daily_reports} reports today. Try again tomorrow.")
+  }
+
   report = Private(opened.id, Report { author_id: user.id, at: tx.now, note })
   match action {
     :hold_up => {
@@ -43,7 +48,7 @@ export mutation make(
     :stand_down | :reopen => db.measures.remove(slot)
   }
 
-  db.tallies.put(slot, Tally { revision: db.tally(slot).revision + 1 })
+  db.tallies.put(slot, tally)
   db.write_log(edit tx, opened.id, :reported(action: action, duty: title), note)
 }
 

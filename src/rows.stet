@@ -62,7 +62,22 @@ pub type Slot = (Text, Text)
 pub data Report { author_id: Text, at: Moment, note: Note }
 
 // Counts the reports about a duty in a district. It outlasts the measure and the task.
-pub data Tally { revision: Revision = 0 }
+// `day` is that of the last report, counted from 1970 in UTC, and `that_day` is how many it had.
+pub data Tally { revision: Revision = 0, day: Int = 0, that_day: Int = 0 }
+
+// The log is kept for good, in memory. So once a duty has had this many reports in a district in
+// one day, it takes only those that do its task. That's twice what an hourly hold-up would need.
+pub const daily_reports = 50
+
+pub fn Tally.with_report(self, at: Moment) -> Tally {
+  // The rules and the code both call this, so only this claim would notice a mistake in it.
+  claim result.day == at.ms() / 86_400_000
+    and result.that_day == 1 + if result.day == @day { @that_day } else { 0 }
+    and result.revision == @revision + 1
+
+  day = at.ms() / 24h.ms()
+  Tally { revision: @revision + 1, day, that_day: if day == @day { @that_day + 1 } else { 1 } }
+}
 
 // A duty that's waiting to be put in place or wound down. `State.standing` says which.
 pub data Task { opened_at: Moment, holdup: Private<Report>? = none }

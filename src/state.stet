@@ -54,7 +54,7 @@ pub State is saved_state.Stored {
   // This runs after every change, and nothing is saved if a rule is broken. Each is also proved
   // for every mutation.
   fn rules(before: State, after: State, edit tx: saved_state.Tx) {
-    State { names, postings, districts, duties, measures, tasks, tallies: _, log } = after
+    State { names, postings, districts, duties, measures, tasks, tallies, log } = after
     is_coordinator = tx.role >= Role.coordinator.rank
     posting = before.postings.get(tx.user_id)
 
@@ -159,6 +159,19 @@ pub State is saved_state.Stored {
     kept_revisions_rise =
       tx.keeps_rule("each change raises its revision", revisions_rise(before, after))
     proved require kept_revisions_rise
+
+    // Past the limit, a report has to do a task or reopen a duty. Those can't repeat without a
+    // coordinator.
+    within_limit = tallies.all_changes(before.tallies, (slot, _, _) => {
+      tally = after.tally(slot)
+      is_needed = measures.has(slot) != before.measures.has(slot)
+        and (before.measures.has(slot) or before.requires(slot))
+      tally == before.tally(slot).with_report(tx.now)
+        and (tally.that_day <= rows.daily_reports or is_needed)
+    })
+
+    kept_within_limit = tx.keeps_rule("a duty takes only so many reports a day", within_limit)
+    proved require kept_within_limit
 
     // The invariant below looks only at what has changed. This never runs, so it covers every row.
     if not tx.skips_proof {

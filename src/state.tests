@@ -63,7 +63,7 @@ fn entry_by(author_id: Str, event: Event, note: Note = "") -> Entry {
 fn add_entry(edit db: State, entry: Entry, district_id: Str = "idukki") {
   if entry.event is :reported(_, duty) {
     slot: Slot = (district_id, duty)
-    db.tallies.put(slot, Tally { revision: db.tally(slot).revision + 1 })
+    db.tallies.put(slot, db.tally(slot).with_report(Moment.epoch()))
   }
 
   db.log.put((district_id, "{db.log.size()}"), Private(district_id, entry))
@@ -71,7 +71,11 @@ fn add_entry(edit db: State, entry: Entry, district_id: Str = "idukki") {
 
 // Returns the rule that this edit breaks, or "". The user "office" is a coordinator.
 fn broken_by(user_id: Str, make_edit: fn(edit State)) -> Text {
-  var before = sample_state()
+  broken_from(sample_state(), user_id, make_edit)
+}
+
+fn broken_from(start: State, user_id: Str, make_edit: fn(edit State)) -> Text {
+  var before = copy start
   before.update_tasks(Moment.epoch())
   role = if user_id == "office" { Role.coordinator } else { Role.officer }
   var after = copy before, tx = saved_state.fake_tx(user_id, Moment.epoch(), role.rank)
@@ -338,6 +342,25 @@ test "each change raises its revision" {
 
     db.tallies = tallies
   }) == rule
+}
+
+test "a duty takes only so many reports a day" {
+  rule = "a duty takes only so many reports a day"
+  for (so_far, expected) in [(49, ""), (50, rule)] {
+    var busy = sample_state()
+    for duty in ["boats", "camps"] {
+      busy.tallies.put(("idukki", duty), Tally { that_day: so_far })
+    }
+
+    expect broken_from(busy, "ann", db => take_down(edit db, "camps")) == ""
+    expect broken_from(busy, "ann", db => place(edit db, "boats")) == expected
+    expect broken_from(busy, "ann", db => {
+      hold_up(edit db)
+      add_entry(edit db, entry_by("ann", :reported(:hold_up, "camps"), "No buses"))
+    }) == expected
+  }
+
+  expect broken_by("ann", db => db.tallies.put(("idukki", "desk"), Tally { revision: 9 })) == rule
 }
 
 test "a task opens when it's needed, keeps its time, and goes when it isn't" {
