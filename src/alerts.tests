@@ -121,3 +121,17 @@ test "a coordinator is stopped once if another has just changed the level" with 
     expect sample.board().alert.level is :yellow
   })
 }
+
+test "a coordinator who is stopped by another's advisory is shown it" with test_tabs {
+  play(() => {
+    sample = set_up()
+    sample.set_level(:red, "Heavy rain")
+    tab = sample.office.open_tab("/")
+    tab.click("Change level of Idukki")
+    sample.set_level(:red, "Dam opens at noon")
+    wait(5s)
+    tab.click("Set to Red")
+    expect tab.has_text(css("dialog"), "changed")
+    expect tab.has_text(css("dialog"), "Dam opens at noon")
+  })
+}
