@@ -135,3 +135,34 @@ test "a coordinator who is stopped by another's advisory is shown it" with test_
     expect tab.has_text(css("dialog"), "Dam opens at noon")
   })
 }
+
+test "no advisory is replaced without being on the screen" with test_tabs {
+  play(() => {
+    sample = set_up()
+    sample.set_level(:red, each("", "Heavy rain"))
+    tab = sample.office.open_tab("/")
+    if each(false, true) {
+      tab.click(css("thead input"))
+      tab.click("Change level of 2 districts")
+    } else {
+      tab.click("Change level of Idukki")
+    }
+
+    for _ in 0..2 {
+      match each("look", "choose", "type", "overtake") {
+        "choose" => tab.click(if tab.is_checked("Red") { "Orange" } else { "Red" })
+        "type" => tab.type(advisory_label, "Easing")
+        "overtake" => sample.set_level(:red, "Dam opens at noon")
+        else => {}
+      }
+
+      wait(5s)
+      saved = sample.board().alert.advisory
+      is_replaced = saved != "" and saved != tab.value(advisory_label)
+      expect tab.texts(css(".replaced"))
+        == if is_replaced { ["This replaces “{saved}”"] } else { List<Text>() }
+    }
+  })
+}
+
+const advisory_label = "Advisory for the officers (optional)"
