@@ -32,7 +32,7 @@ Who may do what:
 - A new district starts at Green. No two districts share a name, and no two duties share a title, whatever their case.
 - A district can be removed only while it has no officers and nothing in its log.
 - A level can jump several steps, and can be set for several districts at once. If one of them has changed since the coordinator looked, none is set.
-- Setting a level replaces the district's advisory, even with a blank. Setting the level that it already has changes only the advisory.
+- Setting a level replaces the district's advisory, even with a blank, and the dialog quotes each one that would go. Setting the level that it already has changes only the advisory.
 - A retired duty is required nowhere, so it's wound down wherever it's in place. It can be restored.
 - A duty allows a number of hours for putting it in place, counted from when its task appeared. After that the task is overdue. A further rise doesn't restart that clock. Wind-down tasks have no deadline.
 - If anyone has reported on the same duty since an officer's screen was drawn, even just a hold-up, their report is stopped once, so that they can look.

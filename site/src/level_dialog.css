@@ -10,3 +10,6 @@
 }
 .choice:has(:checked) { background: var(--level); color: var(--on-level) }
 .list { margin-block: 0; max-height: 16rem; overflow-y: auto }
+.list li { flex-wrap: wrap }
+.effect { white-space: normal }
+.replaced { flex-basis: 100% }

@@ -59,6 +59,9 @@ pub view LevelDialog(targets: List<Alert>, on.save, on.close) {
               </small>
             </div>
             <LevelChip level={target.level}/> "→" <LevelChip level={@level}/>
+            if not target.advisory.is_blank() and target.advisory != @advisory {
+              <small class="replaced muted typed">"This replaces “{target.advisory}”"</small>
+            }
           </li>
         }
       </ul>
