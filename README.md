@@ -26,7 +26,7 @@ Proved for every mutation, in `State.rules` and `State.invariants`, and checked 
 - After each save, there's a task for each required duty that isn't in place, one for each measure that's in place and isn't required, and no others.
 - A task's clock starts when it appears, with nothing holding it up, and doesn't move while it's open.
 - A save that changes a district's level, its advisory, a measure or a hold-up adds just one entry to its log. That has the right author and time, and either both levels and the advisory, or the action and the duty's title. It never stands for two changes. A measure or a hold-up has the same author, time and note as its entry.
-- No entry is made up, except that an officer could log a hold-up as it already stands. None is ever changed or removed.
+- No entry is made up, though an officer may report the same hold-up again. None is ever changed or removed.
 - Each change to a district or a duty, and each report on a duty there, raises a revision that never goes down.
 - After 50 reports on a duty in a district in one day, a further one has to do its task or reopen it.
 - No duty is ever deleted, and nor is a district that has a measure in place, an officer or a log.

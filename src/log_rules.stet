@@ -63,7 +63,12 @@ fn was_done(
       and not is_coordinator
       and before.postings.get(tx.user_id) == slot.0
       and after.tasks.get(slot) is some(task)
-      and if note.is_blank() { task.holdup is none } else { task.holdup == report }
+      and is_revised(before, after, slot)
+      and if note.is_blank() {
+        before.tasks.get(slot)?.holdup is not none and task.holdup is none
+      } else {
+        task.holdup == report
+      }
   }
 }
 

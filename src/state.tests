@@ -318,6 +318,26 @@ test "an entry stands for one change, and a change has one entry" {
     == untrue_entry
 }
 
+test "a hold-up isn't logged as over if there was none, or logged without being counted" {
+  over = entry_by("ann", :reported(:hold_up, "camps"))
+  expect broken_if_logged("ann", over, _ => {}) == untrue_entry
+
+  var held = sample_state()
+  hold_up(edit held)
+  expect broken_from(held, "ann", db => {
+    hold_up(edit db, none)
+    add_entry(edit db, over)
+  }) == ""
+
+  again = entry_by("ann", :reported(:hold_up, "camps"), "No buses")
+  expect broken_from(held, "ann", db => db.log.put(("idukki", "new"), Private("idukki", again)))
+    == untrue_entry
+  expect broken_by("ann", db => {
+    hold_up(edit db)
+    db.log.put(("idukki", "new"), Private("idukki", again))
+  }) == untrue_entry
+}
+
 test "each change raises its revision" {
   rule = "each change raises its revision"
   expect broken_by("office", db => {
@@ -331,15 +351,7 @@ test "each change raises its revision" {
   expect broken_by("ann", db => db.tallies.remove(("idukki", "desk"))) == rule
   expect broken_by("ann", db => {
     tallies = copy db.tallies
-    match each(Action.put_in_place, :stand_down, :hold_up) {
-      :put_in_place => place(edit db, "boats")
-      :stand_down => take_down(edit db, "camps")
-      else => {
-        hold_up(edit db)
-        add_entry(edit db, entry_by("ann", :reported(:hold_up, "camps"), "No buses"))
-      }
-    }
-
+    if each(false, true) { place(edit db, "boats") } else { take_down(edit db, "camps") }
     db.tallies = tallies
   }) == rule
 }
