@@ -31,10 +31,11 @@ test "only a coordinator can tell what an officer's email address is" with scena
     (admin, (bo, _)) = (signed_in("admin"), invited("bo"))
     _ = worlds.secretly_either(
       owner: admin,
-      outsiders: [bo, anonymous()],
+      outsiders: [copy bo, anonymous()],
       () => admin.post_call(Server.people.invite("Ann", "ann@example.com", Assignment {})),
       () => admin.post_call(Server.people.invite("Ann", "amy@example.com", Assignment {})),
     )
+    try_typical_duties(bo)
   })
 }
 
@@ -64,10 +65,11 @@ test "another district's officer, or one with no posting, can't tell a district'
     seen: List<Alert> = [sample.board().alert]
     _ = worlds.secretly_either(
       owner: sample.office,
-      outsiders: [copy sample.bo, unposted, anonymous()],
+      outsiders: [copy sample.bo, copy unposted, anonymous()],
       () => sample.office.post_call(Server.alerts.set_level(Seen.of(seen), :red, "Dam opens")),
       () => sample.office.post_call(Server.alerts.set_level(Seen.of(seen), :yellow, "Showers")),
     )
+    for officer in [copy sample.bo, unposted] { try_typical_duties(officer) }
   })
 }
 
@@ -77,11 +79,18 @@ test "an officer with no posting can't tell what's in the playbook" with scenari
     (sample, (unposted, _)) = (set_up(), invited("cy"))
     _ = worlds.secretly_either(
       owner: sample.office,
-      outsiders: [unposted, anonymous()],
+      outsiders: [copy unposted, anonymous()],
       () => sample.office.post_call(Server.playbook.add(define(:green, "radios", 1))),
       () => sample.office.post_call(Server.playbook.add(define(:red, "sirens", 2))),
     )
+    try_typical_duties(unposted)
   })
+}
+
+// two_worlds can't make this call by itself, since it only works on an empty playbook.
+fn try_typical_duties(officer: TestClient) {
+  expect officer.post_call(Server.playbook.add_typical()).status() == 403
+  expect anonymous().post_call(Server.playbook.add_typical()).status() == 401
 }
 
 // This lists what an officer may use, so that a route that's added later is refused too.
@@ -113,9 +122,6 @@ fn set_up_district(name: Str) -> Customer {
   (officer, _) = invited(name, district_id: place.id)
   (leaver, leaver_id) = invited("left-{name}", district_id: place.id)
   (deputy, deputy_id) = invited("deputy-{name}")
-  _ = office.send(
-    Server.people.assign(deputy_id, Edit.of(Assignment {}, Assignment { role: :coordinator }))
-  )
   signed_out = joined("old-{name}")
   expect signed_out.post("/_calls/sign_out", "").status() == 204
 
@@ -125,6 +131,9 @@ fn set_up_district(name: Str) -> Customer {
   office.send(Server.alerts.set_level(Seen.of(seen), :orange, "Rain in {name}"))
   report(office, place.id, :reopen, "Not in {name}")
   report(officer, place.id, :hold_up, "Stuck in {name}")
+  _ = office.send(
+    Server.people.assign(deputy_id, Edit.of(Assignment {}, Assignment { role: :coordinator }))
+  )
 
   Customer {
     people: [copy officer],
