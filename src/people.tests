@@ -1,6 +1,9 @@
+import sim
+import tasks
 import test_tabs { BrowserTab, css }
-import server/scenarios { TestClient, anonymous, checkpoint }
+import server/scenarios { TestClient, anonymous, checkpoint, wait }
 import ./account { mailed_code, signed_in }
+import ./boards
 import ./main { play }
 import ./people
 import ./reset
@@ -65,6 +68,47 @@ test "a coordinator can disable another, even the first, but not themselves" wit
     ann.send(Server.people.set_disabled(id_of(ann, "admin"), true))
     expect first.send(Server.people.list()) fails e and e.kind is :signed_out
     expect ann.send(Server.people.set_disabled(ann_id, true)) fails e and e.kind is :forbidden
+  })
+}
+
+test "when two coordinators remove each other at once, one is left" (_seed: sim.Seed)
+    with scenarios {
+  play(() => {
+    (first, (ann, ann_id)) = (signed_in("admin"), invited("ann", :coordinator))
+    demotion = Edit.of(Assignment { role: :coordinator }, Assignment {})
+    against_first = if each(false, true) {
+      ann.new_call(Server.people.assign(id_of(ann, "admin"), demotion))
+    } else {
+      ann.new_call(Server.people.set_disabled(id_of(ann, "admin"), true))
+    }
+
+    requests = [against_first, first.new_call(Server.people.set_disabled(ann_id, true))]
+    replies = simulate(only: [], () => tasks.map_index(2, i => requests[i].send()))
+    expect replies.count(reply => reply.status() == 200) == 1
+    expect [ann, first].count(it => it.post_call(Server.people.list()).status() == 200) == 1
+  })
+}
+
+test "an officer who is moved or disabled sees no more, even in a tab that's open"
+    with scenarios, test_tabs {
+  play(() => {
+    sample = set_up()
+    ann_id = id_of(sample.office, "ann")
+    tab = sample.ann.open_tab("/districts/{sample.idukki}{each("", "/log")}")
+    if each(false, true) {
+      sample.office.send(Server.people.set_disabled(ann_id, true))
+    } else {
+      move = Edit.of(
+        Assignment { district_id: sample.idukki },
+        Assignment { district_id: sample.kollam },
+      )
+      _ = sample.office.send(Server.people.assign(ann_id, move))
+    }
+
+    sample.set_level(:red, "Dam opens at noon")
+    wait(10s)
+    expect not tab.screen().contains("Dam opens")
+    expect sample.ann.send(Server.boards.one(sample.idukki)) fails _
   })
 }
 
