@@ -1,16 +1,21 @@
 # Notes
 
 ## Open questions about the spec
-1. **What if an officer marks a duty as in place by mistake?** The spec forbids them to stand down what's required, so the board would go on showing a measure that isn't there. For now a coordinator can *reopen* the duty, with a reason that's logged. An officer can't.
-2. **May an officer report a measure that the level doesn't require?** For now, yes. The level may have dropped while the work was being done, and a refusal would leave a real measure with no wind-down task. It gets that task at once.
-3. **Which wording counts after a duty is edited?** For now the new one, even where the measure is already in place, so that a better way to undo it reaches everyone. The log keeps the old title. For a different measure, retire the duty and add another.
-4. **Which levels are there?** For now the four of India's weather warnings: Green, Yellow, Orange and Red. Green is the lowest, so its duties last all season.
+Each of the first three can leave a real measure with no task to wind it down, so they need an answer before a release.
+
+1. **Which wording counts after a duty is edited?** For now the new one, even where the measure is already in place, so that a better way to undo it reaches everyone. The log keeps the old title, and the form says to retire the duty and add another for a different measure. But nothing enforces that. If "Staff a night desk" is rewritten as "Sound the sirens", the board says that the sirens are in place, and nobody is ever asked to close the desk. The alternatives are to lock a title while it's in place anywhere, which also blocks mending a typo, or to have each measure keep the wording that it was done under.
+2. **May an officer report a measure that isn't required?** For now, yes. The level may have dropped while the work was being done, and a refusal would leave a real measure with no wind-down task. It gets that task at once. But if the duty was *retired* meanwhile, its card has gone, so they can't report it until a coordinator restores it. The alternative is to keep retired duties on every board.
+3. **What if an officer marks a duty as in place by mistake?** The spec forbids them to stand down what's required, so the board would go on showing a measure that isn't there. For now a coordinator can *reopen* the duty, with a reason that's logged. An officer can't. If she's wrong and the level then drops, the measure runs on with no task, until an officer reports it again. The alternative is to have an officer confirm a reopening.
+4. **Does someone who hasn't accepted their invitation count as a district's officer?** For now, yes, even once it has expired. So a district where nobody can sign in isn't marked "No officer", and only People shows it. The alternative is to count only those who have joined.
+5. **How much has to be on record?** For now, editing, retiring or restoring a duty is in no district's log, though it opens and closes tasks. And the log shows each author's present name, so a coordinator who changes theirs changes how their old entries are signed. The alternative is to log both as they were.
+6. **Should a late edit be refused, as a late decision is?** For now, editing a duty, a name or a posting is refused only if the saved value differs from the one that the form began with, and disabling or enabling an account isn't checked at all. So one that's delayed can undo another coordinator's change and change back. The alternative is to give those a revision too.
+7. **Which levels are there?** For now the four of India's weather warnings: Green, Yellow, Orange and Red. Green is the lowest, so its duties last all season.
 
 ## Rules that always hold
 What the level asks for:
 - A level requires its own duties and those of all lower levels, and no others.
 - A district has a task to step up for each required duty that isn't in place, a task to wind down for each measure that's in place and isn't required, and no other tasks.
-- So lowering a level never asks anyone to undo what was never done.
+- So lowering a level never asks anyone to undo a duty that wasn't put in place.
 - Changing a level or a duty never changes what's in place. Only a person's report does.
 - A measure that's in place keeps the report that put it there.
 - A task's clock starts when the task appears, and nobody can move it.
@@ -23,7 +28,7 @@ Who may do what:
 - Only a coordinator defines duties, adds districts, sets levels, invites people and posts officers.
 - Only an officer who is posted to a district marks its measures as put in place or stood down, or says what's holding up its tasks.
 - A coordinator sees every district. An officer sees their own district and the playbook of duties. An officer with no posting, and a visitor, see neither.
-- Every change to a level, an advisory, a hold-up or what's in place has its own entry in the district's log, which says who did what, and when. The log is never rewritten.
+- Every change to a level, an advisory, a hold-up or what's in place has its own entry in the district's log, which says who did what, and when. A hold-up that goes with its task has none. The log is never rewritten.
 
 ## Other rules that a user would notice
 - Nobody joins without an invitation. An officer keeps the name that they were invited by, and a coordinator can change their own.

@@ -22,10 +22,10 @@ Proved for every mutation, in `State.rules` and `State.invariants`, and checked 
 - Only a coordinator changes districts, levels, duties, postings, or a name that has been saved.
 - Only a district's own officers put its measures in place, stand them down or say what's holding up its tasks. The one exception is that a coordinator can reopen a required duty.
 - No officer stands down a measure that's required.
-- Changing a level, a duty or a posting never changes what's in place, and a measure that's in place is never overwritten.
+- Changing a level, a duty or a posting never changes what's in place, and a measure that's in place is never overwritten. That goes by which duty it is, and not by its wording, which a coordinator can still rewrite.
 - After each save, there's a task for each required duty that isn't in place, one for each measure that's in place and isn't required, and no others.
 - A task's clock starts when it appears, with nothing holding it up, and doesn't move while it's open.
-- A save that changes a district's level, its advisory, a measure or a hold-up adds just one entry to its log. That has the right author and time, and either both levels and the advisory, or the action and the duty's title. It never stands for two changes. A measure or a hold-up has the same author, time and note as its entry.
+- A save that changes a district's level, its advisory, a measure or a hold-up adds just one entry to its log. That has the right author and time, and either both levels and the advisory, or the action and the duty's title. It never stands for two changes. A measure or a hold-up has the same author, time and note as its entry. A hold-up that goes with its task isn't logged.
 - No entry is made up, though an officer may report the same hold-up again. None is ever changed or removed.
 - Each change to a district or a duty, and each report on a duty there, raises a revision that never goes down.
 - After 50 reports on a duty in a district in one day, a further one has to do its task or reopen it.
@@ -39,7 +39,7 @@ Proved of the calls that the page makes, unless they panic:
 - A board has the district's level, and a card for every duty that's required or in place. Each card has the right standing and deadline, and is overdue just when that has passed. So every open task reaches the district's officers, with the action that does it, and no card offers to stand down what's required.
 - An officer whose screen is up to date can always do one of their tasks. A report puts in place or takes away the measure that it names, and no other.
 - Setting a level is refused only if one of its districts has changed or gone since it was seen. It sets each of those districts, and no other.
-- A report, a level, a retirement or a restoring is accepted only with the current revision, so none overrides a newer one unseen.
+- A report, a level, a retirement or a restoring is accepted only with the current revision. That the page sends the one that it showed is only tested.
 
 The last three stop at the mutation's own code. That the server knows who is calling, saves the change and sends the reply is only tested.
 
@@ -47,8 +47,9 @@ The compiler checks that saved notes and log entries are read only through a dis
 
 Only tested:
 - the coordinator's totals, list of tasks and preview of a level;
-- the order of the cards, that none comes twice, the names and notes on them, and how the log is read back;
-- that edits to duties, districts and people are saved as asked, and that only a coordinator invites anyone;
+- the order of the cards, that none comes twice, the names and notes on them, a board's advisory, and how the log is read back;
+- that a reopening needs a reason, and that a hold-up, a reopening or a measure that isn't required is accepted when it should be;
+- that edits to duties, districts and people are saved as asked, that only a coordinator invites anyone, and that one is always left;
 - that no reply gives away another district's level or reports, or the playbook to an outsider;
 - all of the page.
 
