@@ -3,7 +3,7 @@ import server/scenarios
 import ./account { signed_in }
 import ./main { play }
 import ./people { invited }
-import ./sample { define, set_up }
+import ./sample { define, set_up, set_up_typical }
 
 with scenarios
 
@@ -109,5 +109,35 @@ test "before editing or retiring a duty, the coordinator sees how widely it's in
     tab = sample.office.open_tab("/playbook")
     tab.click(each("Edit Start desk", "Retire Start desk"))
     expect tab.has_text(css("dialog"), "in place in 1 district,")
+  })
+}
+
+test "a duty keeps both of its titles while it's in place" {
+  play(() => {
+    (sample, desk) = (set_up_typical(), "Staff a night desk")
+    sample.ann.send(sample.report(:put_in_place, desk))
+    before = sample.duty(desk)
+    expect sample.edit_duty(desk, it => {
+      it.title = each("Sound the sirens", "Staff a Night Desk", "Staff a night desk ")
+      it.hours_allowed = 2
+    }) fails e and e.message.contains("retire this duty and add another")
+
+    expect sample.edit_duty(desk, it => { it.undo_title = "Silence the sirens" }) fails e
+      and e.message.contains("retire this duty and add another")
+    expect sample.duty(desk) == before and before.definition.hours_allowed == 6
+
+    sample.edit_duty(desk, it => {
+      it.hours_allowed = 2
+      it.undo_how = "Lock up"
+    })
+
+    expect sample.card(desk).subject.definition
+      == Definition { ..before.definition, hours_allowed: 2, undo_how: "Lock up" }
+
+    sample.set_level(:green)
+    expect sample.edit_duty(desk, it => { it.title = "Sound the sirens" }) fails _
+    sample.ann.send(sample.report(:stand_down, desk))
+    sample.edit_duty(desk, it => { it.title = "Sound the sirens" })
+    expect sample.duty("Sound the sirens").id == before.id
   })
 }

@@ -1,5 +1,5 @@
 // A small state for the scenes to start from.
-import calls { ExportCall, Seen }
+import calls { Edit, ExportCall, Seen }
 import server/scenarios { TestClient }
 import ../share/levels { Level }
 import ../share/standing { Action, Standing }
@@ -17,9 +17,6 @@ pub data Sample { office: TestClient, ann: TestClient, bo: TestClient, idukki: T
 
 pub fn set_up() -> Sample {
   office = signed_in("admin")
-  office.send(Server.districts.add("Kollam\nIdukki"))
-  [idukki, kollam] =
-    office.send(Server.districts.list()).map(it => it.id) else panic("two were added")
 
   // These are out of order, so that a list that isn't sorted by level shows it.
   for duty in [
@@ -29,6 +26,22 @@ pub fn set_up() -> Sample {
     _ = office.send(Server.playbook.add(duty))
   }
 
+  add_districts(office)
+}
+
+// This has the typical duties instead, and Idukki is at Red.
+pub fn set_up_typical() -> Sample {
+  office = signed_in("admin")
+  office.send(Server.playbook.add_typical())
+  sample = add_districts(office)
+  sample.set_level(:red)
+  sample
+}
+
+fn add_districts(office: TestClient) -> Sample {
+  office.send(Server.districts.add("Kollam\nIdukki"))
+  [idukki, kollam] =
+    office.send(Server.districts.list()).map(it => it.id) else panic("two were added")
   ann = invited("ann", district_id: idukki).0
   bo = invited("bo", district_id: kollam).0
   Sample { office, ann, bo, idukki, kollam }
@@ -45,9 +58,21 @@ pub fn define(level: Level, thing: Str, hours_allowed: Int) -> Definition {
   }
 }
 
+// A duty goes by its title, which may leave out "Start".
+fn is_called(definition: Definition, thing: Str) -> Bool {
+  definition.title == thing or definition.title == "Start {thing}"
+}
+
 pub fn Sample.duty(self, thing: Str) -> playbook.ListedDuty {
   duties = @office.send(Server.playbook.list()).duties
-  duties.first_where(duty => duty.definition.title == "Start {thing}") else panic("no such duty")
+  duties.first_where(duty => is_called(duty.definition, thing)) else panic("no such duty")
+}
+
+pub fn Sample.edit_duty(self, thing: Str, change: fn(edit Definition)) {
+  duty = @duty(thing)
+  var wanted = copy duty.definition
+  change(edit wanted)
+  _ = @office.send(Server.playbook.update(duty.id, Edit.of(duty.definition, wanted)))
 }
 
 // Idukki's board.
@@ -67,7 +92,7 @@ pub fn Sample.set_level(self, level: Level, advisory: Str = "") {
 }
 
 pub fn Sample.card(self, thing: Str) -> Card {
-  @board().cards.first_where(card => card.subject.definition.title == "Start {thing}")
+  @board().cards.first_where(card => is_called(card.subject.definition, thing))
     else panic("no such card")
 }
 
