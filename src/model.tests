@@ -86,6 +86,8 @@ pub fn Model.apply(edit self, step: Step) -> Bool {
   match step {
     :set_level(places, level, advisory) => for place in places { @set(place, level, advisory) }
     :define(thing, level, hours, verb) => {
+      is_running = Place.all.any(place => @running.has((place, thing)))
+      if is_running and @plan(thing).verb != verb { return false }
       is_retired = @plans.get(thing)?.is_retired else false
       @plans[thing] = Plan { level, hours, verb, is_retired }
     }

@@ -49,6 +49,9 @@ pub data Definition {
   undo_how: Note = "",
 }
 
+// These say which measure it is, and the rest only says when and how.
+pub fn Definition.titles(self) -> (Title, Title) { (@title, @undo_title) }
+
 pub data Duty { definition: Definition, is_retired: Bool = false, revision: Revision = 0 }
 
 pub fn Duty.is_required_at(self, level: Level) -> Bool {

@@ -121,10 +121,17 @@ pub fn Season.play(edit self, step: Step) {
   @model = next
 }
 
-// A report that's on offer is only refused for want of a reason.
+// A report that's on offer is only refused for want of a reason, and an edit for its title.
 fn Season.refusal_status(self, step: Step) -> Int {
-  :report(person, place, thing, action, _) = step else panic("only reports are refused")
-  if @model.offers(person, place, thing, action) { 400 } else { 403 }
+  match step {
+    :report(person, place, thing, action, _) => if @model.offers(person, place, thing, action) {
+      400
+    } else {
+      403
+    }
+    :define(_, _, _, _) => 400
+    else => panic("only reports and edits are refused")
+  }
 }
 
 fn Season.hour_of(self, at: Moment) -> Int { (at.ms() - @began) / model_hour.ms() }

@@ -140,6 +140,14 @@ pub State is saved_state.Stored {
     kept_none_forgotten = tx.keeps_rule("a measure keeps its district and its duty", none_forgotten)
     proved require kept_none_forgotten
 
+    same_titles = duties.all_changes(before.duties, (id, old_duty, new_duty) => {
+      (some(was), some(now)) = (old_duty, new_duty) else return true
+      was.definition.titles() == now.definition.titles() or not before.has_locked_titles(id)
+    })
+
+    kept_same_titles = tx.keeps_rule("a duty that may be running keeps its titles", same_titles)
+    proved require kept_same_titles
+
     kept_is_logged = tx.keeps_rule(
       "each change to a level, a measure or a hold-up is logged",
       all_is_logged(before, after),
@@ -254,6 +262,14 @@ pub fn State.officers_of(self, district_id: Str) -> List<Text> {
   }
 
   @postings.all().keys().filter(user_id => @postings.get(user_id) == district_id)
+}
+
+// Whether the duty is in place in any district.
+pub fn State.has_locked_titles(self, duty_id: Str) -> Bool {
+  // The rules and the code both call this, so only this claim would notice a mistake in it.
+  claim result == any slot: Slot { slot.1 == duty_id and @measures.has(slot) }
+
+  @measures.all().keys().any(slot => slot.1 == duty_id)
 }
 
 pub fn State.write_log(

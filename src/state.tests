@@ -169,6 +169,23 @@ test "a measure keeps its district and its duty" {
   }) == ""
 }
 
+test "a duty that may be running keeps its titles" {
+  rule = "a duty that may be running keeps its titles"
+  for (id, expected) in [("desk", rule), ("camps", rule), ("boats", "")] {
+    expect broken_by("office", db => {
+      _ = db.duties.update(id, duty => {
+        if each(false, true) {
+          duty.definition.title = "sirens"
+        } else {
+          duty.definition.undo_title = "Silence the sirens"
+        }
+
+        duty.revision += 1
+      })
+    }) == expected
+  }
+}
+
 test "an officer and a log keep their district" {
   rule = "an officer and a log keep their district"
   expect broken_by("office", db => db.districts.remove("kollam")) == rule
