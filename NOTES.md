@@ -1,15 +1,14 @@
 # Notes
 
 ## Open questions about the spec
-Each of the first three can leave a real measure with no task to wind it down, so they need an answer before a release.
+Each of the first two can leave a real measure with no task to wind it down, so they need an answer before a release.
 
-1. **Which wording counts after a duty is edited?** For now the new one, even where the measure is already in place, so that a better way to undo it reaches everyone. The log keeps the old title, and the form says to retire the duty and add another for a different measure. But nothing enforces that. If "Staff a night desk" is rewritten as "Sound the sirens", the board says that the sirens are in place, and nobody is ever asked to close the desk. The alternatives are to lock a title while it's in place anywhere, which also blocks mending a typo, or to have each measure keep the wording that it was done under.
-2. **May an officer report a measure that isn't required?** For now, yes. The level may have dropped while the work was being done, and a refusal would leave a real measure with no wind-down task. It gets that task at once. But if the duty was *retired* meanwhile, its card has gone, so they can't report it until a coordinator restores it. The alternative is to keep retired duties on every board.
-3. **What if an officer marks a duty as in place by mistake?** The spec forbids them to stand down what's required, so the board would go on showing a measure that isn't there. For now a coordinator can *reopen* the duty, with a reason that's logged. An officer can't. If she's wrong and the level then drops, the measure runs on with no task, until an officer reports it again. The alternative is to have an officer confirm a reopening.
-4. **Does someone who hasn't accepted their invitation count as a district's officer?** For now, yes, even once it has expired. So a district where nobody can sign in isn't marked "No officer", and only People shows it. The alternative is to count only those who have joined.
-5. **How much has to be on record?** For now, editing, retiring or restoring a duty is in no district's log, though it opens and closes tasks. And the log shows each author's present name, so a coordinator who changes theirs changes how their old entries are signed. The alternative is to log both as they were.
-6. **Should a late edit be refused, as a late decision is?** For now, editing a duty, a name or a posting is refused only if the saved value differs from the one that the form began with, and disabling or enabling an account isn't checked at all. So one that's delayed can undo another coordinator's change and change back. The alternative is to give those a revision too.
-7. **Which levels are there?** For now the four of India's weather warnings: Green, Yellow, Orange and Red. Green is the lowest, so its duties last all season.
+1. **May an officer report a measure that isn't required?** For now, yes. The level may have dropped while the work was being done, and a refusal would leave a real measure with no wind-down task. It gets that task at once. But if the duty was *retired* meanwhile, its card has gone, so they can't report it until a coordinator restores it. The alternative is to keep retired duties on every board.
+2. **What if an officer marks a duty as in place by mistake?** The spec forbids them to stand down what's required, so the board would go on showing a measure that isn't there. For now a coordinator can *reopen* the duty, with a reason that's logged. An officer can't. If she's wrong and the level then drops, the measure runs on with no task, until an officer reports it again. The alternative is to have an officer confirm a reopening.
+3. **Does someone who hasn't accepted their invitation count as a district's officer?** For now, yes, even once it has expired. So a district where nobody can sign in isn't marked "No officer", and only People shows it. The alternative is to count only those who have joined.
+4. **How much has to be on record?** For now, editing, retiring or restoring a duty is in no district's log, though it opens and closes tasks. And the log shows each author's present name, so a coordinator who changes theirs changes how their old entries are signed. The alternative is to log both as they were.
+5. **Should a late edit be refused, as a late decision is?** For now, editing a duty, a name or a posting is refused only if the saved value differs from the one that the form began with, and disabling or enabling an account isn't checked at all. So one that's delayed can undo another coordinator's change and change back. The alternative is to give those a revision too.
+6. **Which levels are there?** For now the four of India's weather warnings: Green, Yellow, Orange and Red. Green is the lowest, so its duties last all season.
 
 ## Rules that always hold
 What the level asks for:
@@ -23,6 +22,7 @@ What the level asks for:
 - No officer stands down a measure that's required, even if it wasn't when their screen was drawn.
 - A report, a level, an advisory, a retirement or a restoring never overrides a newer one that its author hasn't seen, even if things have come back to how they looked.
 - A measure that's running is never forgotten: its duty and its district can't be deleted.
+- While a duty is in place in any district, its title and its wind-down title can't change.
 
 Who may do what:
 - Only a coordinator defines duties, adds districts, sets levels, invites people and posts officers.
@@ -38,6 +38,7 @@ Who may do what:
 - A district can be removed only while it has no officers and nothing in its log.
 - A level can jump several steps, and can be set for several districts at once. If one of them has changed since the coordinator looked, none is set.
 - Setting a level replaces the district's advisory, even with a blank, and the dialog quotes each one that would go. Setting the level that it already has changes only the advisory.
+- An edit that changes a locked title, even to mend a typo, saves nothing. The form shows the lock beforehand, and says to retire the duty and add another, which needs a title of its own. A duty's level, hours and instructions can always be edited, and apply at once.
 - A retired duty is required nowhere, so it's wound down wherever it's in place. It can be restored.
 - A duty allows a number of hours for putting it in place, counted from when its task appeared. After that the task is overdue. A further rise doesn't restart that clock. Wind-down tasks have no deadline.
 - If anyone has reported on the same duty since an officer's screen was drawn, even just a hold-up, their report is stopped once, so that they can look.

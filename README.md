@@ -6,6 +6,8 @@ A monsoon duty board, written in Stet. The state's coordinator writes a playbook
 - **A coordinator** has the whole state on one screen, and a list of tasks to chase. She sees what a new level would do before she sets it, for one district or several.
 - **Each district has a log** of who did what. Open screens keep themselves up to date, but nobody is mailed or texted when a level changes.
 
+A duty's titles are locked once an officer reports it. They can still be changed under work that nobody has reported yet.
+
 NOTES.md has the rules, and the open questions.
 
 ## Starting it
@@ -22,7 +24,8 @@ Proved for every mutation, in `State.rules` and `State.invariants`, and checked 
 - Only a coordinator changes districts, levels, duties, postings, or a name that has been saved.
 - Only a district's own officers put its measures in place, stand them down or say what's holding up its tasks. The one exception is that a coordinator can reopen a required duty.
 - No officer stands down a measure that's required.
-- Changing a level, a duty or a posting never changes what's in place, and a measure that's in place is never overwritten. That goes by which duty it is, and not by its wording, which a coordinator can still rewrite.
+- Changing a level, a duty or a posting never changes what's in place, and a measure that's in place is never overwritten.
+- A duty's title and wind-down title don't change while it's in place in any district.
 - After each save, there's a task for each required duty that isn't in place, one for each measure that's in place and isn't required, and no others.
 - A task's clock starts when it appears, with nothing holding it up, and doesn't move while it's open.
 - A save that changes a district's level, its advisory, a measure or a hold-up adds just one entry to its log. That has the right author and time, and either both levels and the advisory, or the action and the duty's title. It never stands for two changes. A measure or a hold-up has the same author, time and note as its entry. A hold-up that goes with its task isn't logged.

@@ -34,6 +34,8 @@ export query count_in_place(_: Staff, db: State, id: Text) -> Int {
   db.districts.all().keys().count(district_id => db.measures.has((district_id, id)))
 }
 
+export query has_locked_titles(_: Staff, db: State, id: Text) -> Bool { db.has_locked_titles(id) }
+
 export mutation add(_: Staff, edit db: State, edit tx: Tx, definition: Definition) -> Text {
   id = tx.new_id()
   check_title_is_free(db, id, definition.title)
@@ -48,7 +50,14 @@ export mutation add_typical(_: Staff, edit db: State, edit tx: Tx) {
 
 export mutation update(_: Staff, edit db: State, id: Text, change: Edit<Definition>) -> Definition {
   var duty = db.duty(id)
-  duty.definition = change.over(duty.definition)
+  wanted = change.over(duty.definition)
+  if wanted.titles() != duty.definition.titles() and db.has_locked_titles(id) {
+    fail calls.invalid(
+      "This may be running in a district, so its title and its wind-down task can't be changed. Nothing was saved. For a different measure, retire this duty and add another."
+    )
+  }
+
+  duty.definition = wanted
   duty.revision += 1
   check_title_is_free(db, id, duty.definition.title)
   db.duties.put(id, duty)

@@ -1,5 +1,7 @@
+import sim
+import tasks
 import test_tabs { css }
-import server/scenarios
+import server/scenarios { wait }
 import ./account { signed_in }
 import ./main { play }
 import ./people { invited }
@@ -139,5 +141,68 @@ test "a duty keeps both of its titles while it's in place" {
     sample.ann.send(sample.report(:stand_down, desk))
     sample.edit_duty(desk, it => { it.title = "Sound the sirens" })
     expect sample.duty("Sound the sirens").id == before.id
+  })
+}
+
+test "the form locks a running duty's titles, and saves the rest" with test_tabs {
+  play(() => {
+    sample = set_up()
+    sample.ann.send(sample.report(:put_in_place, "desk"))
+    tab = sample.office.open_tab("/playbook")
+    tab.click("Edit Start boats")
+    expect tab.is_enabled("Duty") and tab.is_enabled("Wind-down task")
+    expect not tab.has_text(css("dialog"), "locked")
+    tab.click("Cancel")
+
+    tab.click("Edit Start desk")
+    expect tab.is_disabled("Duty") and tab.is_disabled("Wind-down task")
+    expect tab.has_text(css("dialog"), "its title and its wind-down task are locked")
+    tab.type("Required from", "Green")
+    tab.type("Hours allowed", "9")
+    tab.type("How to do it (optional)", "Two people")
+    tab.type("How to undo it (optional)", "Lock up")
+    tab.click("Save")
+    expect sample.card("desk").subject.definition
+      == Definition { ..define(:green, "desk", 9), how: "Two people", undo_how: "Lock up" }
+    expect sample.things(:in_place) == ["desk"]
+  })
+}
+
+test "a title that's being retyped when the lock comes is refused, and can be put back"
+    with test_tabs {
+  play(() => {
+    sample = set_up()
+    tab = sample.office.open_tab("/playbook")
+    tab.click("Edit Start desk")
+    tab.type("Duty", "Sound the sirens")
+    tab.type("Hours allowed", "9")
+    sample.ann.send(sample.report(:put_in_place, "desk"))
+    wait(5s)
+    expect tab.is_disabled("Wind-down task")
+    tab.click("Save")
+    expect tab.has_text(css("dialog"), "Nothing was saved.")
+    expect sample.duty("desk").definition == define(:yellow, "desk", 2)
+    tab.type("Duty", "Start desk")
+    tab.click("Save")
+    expect sample.duty("desk").definition == define(:yellow, "desk", 9)
+  })
+}
+
+test "when a new title races a report, just one of them is saved" (_seed: sim.Seed) {
+  play(() => {
+    sample = set_up()
+    desk = sample.duty("desk")
+    requests = [
+      sample.ann.new_call(sample.report(:put_in_place, "desk")),
+      sample.office.new_call(
+        Server.playbook.update(desk.id, Edit.of(desk.definition, define(:yellow, "sirens", 2)))
+      ),
+    ]
+    replies = simulate(only: [], () => tasks.map_index(2, i => requests[i].send()))
+    card = sample.board().cards[0]
+    outcome =
+      (replies[0].status(), replies[1].status(), card.subject.definition.title[..], card.standing)
+    expect outcome is (200, 400, "Start desk", :needless)
+      | (400, 200, "Start sirens", :not_required)
   })
 }

@@ -24,6 +24,7 @@ pub view NewDutyDialog(level: Level, on.close) {
 
 pub view EditDutyDialog(duty: ListedDuty, on.close) {
   live in_place = Server.playbook.count_in_place(duty.id)
+  live is_locked = Server.playbook.has_locked_titles(duty.id)
   var draft = Draft.of(duty.definition)
 
   <FormDialog title="Edit a duty" on.close={on.close()}>
@@ -35,19 +36,32 @@ pub view EditDutyDialog(duty: ListedDuty, on.close) {
         on.close()
       }
     >
-      <DutyFields duty={edit @draft}/>
-      if @in_place is some(count) and count > 0 {
+      if @is_locked == true and @in_place is some(count) {
         <p class="alert">
-          "This is in place in {count.with_noun("district", "districts")}, and will stay so. To ask for a different measure, retire this duty and add another."
+          "This is in place in {count.with_noun("district", "districts")}, "
+          "so its title and its wind-down task are locked. For a different measure, retire this duty and add another."
         </p>
       }
+      <DutyFields
+        duty={edit @draft}
+        locked_to={if @is_locked == true { duty.definition } else { none }}
+      />
       <FormButtons submit="Save" on.cancel={on.close()}/>
     </form>
   </FormDialog>
 }
 
-view DutyFields(edit duty: Draft<Definition>) {
-  <Field label="Duty" value={edit @duty.title} placeholder="Staff a night desk" required autofocus/>
+// A title that was retyped before the lock came stays open, so that it can be put back. Putting it
+// back unasked would let the rest of that edit be saved under the old title.
+view DutyFields(edit duty: Draft<Definition>, locked_to: Definition? = none) {
+  <Field
+    label="Duty"
+    value={edit @duty.title}
+    placeholder="Staff a night desk"
+    disabled={locked_to?.title == @duty.title.text()}
+    required
+    autofocus
+  />
   <div><label>"How to do it (optional)" <textarea value={edit @duty.how}></textarea></label></div>
   <div class="field-pair">
     <label>
@@ -62,6 +76,7 @@ view DutyFields(edit duty: Draft<Definition>) {
     label="Wind-down task"
     value={edit @duty.undo_title}
     placeholder="Close the night desk"
+    disabled={locked_to?.undo_title == @duty.undo_title.text()}
     required
   />
   <div>
