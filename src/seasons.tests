@@ -30,6 +30,9 @@ pub type Season {
   clients: Map<Person, TestClient> = Map(),
   user_ids: Map<Person, Text> = Map(),
   district_ids: List<Text>,
+
+  // The title of each measure that an officer has reported, and that none has said is over.
+  unended: Map<(Place, Thing), Text> = Map(),
 }
 
 // The districts are at Green, the playbook is empty, and the officers aren't posted yet.
@@ -118,7 +121,22 @@ pub fn Season.play(edit self, step: Step) {
     }
   }
 
+  if is_allowed and step is :report(_, place, thing, action, _) {
+    if action is :put_in_place { @unended[(place, thing)] = @model.title(thing) }
+    if action is :stand_down { _ = @unended.swap_remove((place, thing)) }
+  }
+
   @model = next
+}
+
+// This goes by what the officers have said, and not by how the model thinks that a duty stands.
+fn Season.check_no_measure_is_lost(self) {
+  for place in Place.all {
+    followed = @cards(place).filter(card => card.standing != "not_required").map(card => card.title)
+    for slot, title in @unended {
+      if slot.0 == place { expect followed.has(title) }
+    }
+  }
 }
 
 // A report that's on offer is only refused for want of a reason, and an edit for its title.
@@ -282,6 +300,7 @@ test "three districts match the model through a season of every kind of step" (s
       step = choose_step(edit rng, season.model)
       if step is :set_level(places, level, _) { season.check_preview(places[0], level) }
       season.play(step)
+      season.check_no_measure_is_lost()
       season.check_totals()
       season.check_board(pick(edit rng, Person.all), pick(edit rng, Place.all))
       for officer, place in season.model.posts { season.check_board(officer, place) }
