@@ -2,23 +2,28 @@
 pub table Standing | label: Str           | is_task: Bool {
   missing          | "Missing"            | true
   needless         | "Running needlessly" | true
+  to_check         | "To check"           | false
   in_place         | "In place"           | false
   not_required     | "Not required"       | false
 }
 
-pub table compare(is_required: Bool, is_in_place: Bool) -> Standing {
-  true  | false => :missing
-  true  | true  => :in_place
-  false | true  => :needless
-  false | false => :not_required
+// `is_reopened` means that no officer has answered a coordinator's reopening yet.
+pub table compare(is_required: Bool, is_in_place: Bool, is_reopened: Bool) -> Standing {
+  true  | false | _     => :missing
+  true  | true  | _     => :in_place
+  false | true  | _     => :needless
+  false | false | true  => :to_check
+  false | false | false => :not_required
 }
 
 // Nobody is asked to undo what was never done.
-claim every is_required: Bool { compare(is_required, is_in_place: false) is not :needless }
+claim every is_required: Bool {
+  every is_reopened: Bool { compare(is_required, false, is_reopened) is not :needless }
+}
 
 // Nobody is asked to undo what people's safety depends on.
 claim every is_in_place: Bool {
-  compare(is_required: true, is_in_place: is_in_place) is not :needless
+  every is_reopened: Bool { compare(true, is_in_place, is_reopened) is not :needless }
 }
 
 // What someone can report about a duty in a district.

@@ -29,6 +29,7 @@
 /* Each standing has its own color wherever it's shown. */
 .is-missing { --tone: var(--destructive) }
 .is-needless { --tone: light-dark(#6d3fc0, #bfa3f5) }
+.is-to_check { --tone: var(--warning) }
 .is-in_place { --tone: var(--success) }
 .is-not_required { --tone: var(--muted-foreground) }
 

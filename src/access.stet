@@ -60,9 +60,9 @@ pub fn Opened.read<T: Copy + Owned>(self, stored: Private<T>) -> T {
 // Returns why the caller may not report `action` of a duty that stands this way, or none if they
 // may. The board asks this too, so the page offers only what the server would allow.
 pub fn Opened.refusal(self, action: Action, standing: Standing) -> Str? {
-  // An officer can always do a task that they've been given.
+  // An officer can always do a task that they've been given, and answer a check.
   claim if @role is :officer
-      and (standing, action) is (:missing, :put_in_place) | (:needless, :stand_down) {
+      and (standing, action) is (:missing | :to_check, :put_in_place) | (:needless, :stand_down) {
     result is none
   }
 
@@ -77,11 +77,13 @@ table refusal_for(role: Role, action: Action, standing: Standing) -> Str? {
   :coordinator | _             | _             => "Only the district's officers can report that."
   :officer     | :reopen       | _             => "Only a coordinator can reopen a duty."
   :officer     | :put_in_place | :missing      => none
+  :officer     | :put_in_place | :to_check     => none
   :officer     | :put_in_place | :not_required => none
   :officer     | :put_in_place | _             => "That has already been put in place."
   :officer     | :stand_down   | :needless     => none
   :officer     | :stand_down   | :in_place     => "That's required now, so it has to stay in place."
   :officer     | :stand_down   | :missing      => "That isn't in place now, and it's required."
+  :officer     | :stand_down   | :to_check     => "That has been reopened. Say if it's running."
   :officer     | :stand_down   | :not_required => "That's no longer in place."
   :officer     | :hold_up      | :missing      => none
   :officer     | :hold_up      | :needless     => none

@@ -4,7 +4,6 @@ import fields
 import server/backend { Staff, Tx }
 import server/private_rows { Private }
 import ../share/levels { Level }
-import ../share/standing { compare }
 import ./rows { District, DistrictName, Entry, Note, Revision, Slot }
 import ./state { State }
 
@@ -142,14 +141,13 @@ fn effect_on(db: State, district_id: Str, level: Level) -> Effect {
   var effect = Effect { district_id }
   for row in db.duties.all() {
     slot: Slot = (district_id, row.key())
-    after =
-      compare(is_required: row.value().is_required_at(level), is_in_place: db.measures.has(slot))
+    after = db.standing_if(slot, is_required: row.value().is_required_at(level))
     if after == db.standing(slot) { continue }
     match after {
       :missing => effect.step_up += 1
       :needless => effect.wind_down += 1
       :in_place => effect.kept += 1
-      :not_required => effect.dropped += 1
+      :to_check | :not_required => effect.dropped += 1
     }
   }
 

@@ -29,17 +29,19 @@ pub data Card {
   due_at: Moment?,
   is_overdue: Bool,
   placed: SignedNote?,
+  reopened: SignedNote?,
   holdup: SignedNote?,
   actions: List<Action>,
 }
 
 pub data Board { alert: Alert, officers: List<Text>, cards: List<Card>, may_manage: Bool }
 
-// Every duty that's required or in place has a card, so every open task does, and no card is wrong.
+// Every duty that's required or may be running has a card, so every open task does, and no card is
+// wrong.
 pub spec fn Board.shows(self, db: State, district_id: Text, now: Moment) -> Bool {
   leaves_none_out = every duty_id: Text {
     slot: Slot = (district_id, duty_id)
-    if db.duties.has(duty_id) and (db.requires(slot) or db.measures.has(slot)) {
+    if db.duties.has(duty_id) and (db.requires(slot) or db.may_be_running(slot)) {
       any card in @cards { card.subject.duty_id == duty_id }
     }
   }
@@ -68,6 +70,9 @@ pub spec fn Card.is_true(self, db: State, district_id: Text, now: Moment) -> Boo
     and (@standing is :missing) == (is_required and not is_in_place)
     and (@standing is :needless) == (is_in_place and not is_required)
     and (@standing is :in_place) == (is_in_place and is_required)
+    and (@standing is :to_check)
+      == (db.reopenings.has(slot) and not is_in_place and not is_required)
+    and (@reopened is not none) == db.reopenings.has(slot)
     and @opened_at == db.tasks.row(slot)?.opened_at
     and has_true_deadline
     and @is_overdue == (@due_at is some(due_at) and due_at < now)
@@ -76,7 +81,7 @@ pub spec fn Card.is_true(self, db: State, district_id: Text, now: Moment) -> Boo
 
 spec fn Card.offers_its_task(self) -> Bool {
   match @standing {
-    :missing => @actions.has(:put_in_place)
+    :missing | :to_check => @actions.has(:put_in_place)
     :needless => @actions.has(:stand_down)
     :in_place | :not_required => true
   }
@@ -119,7 +124,8 @@ pub fn visible_to(db: State, user: User, now: Moment) -> List<Board> {
   access.district_ids(db, user).map(id => board_of(db, access.open_district(db, user, id), now))
 }
 
-// The cards go from the lowest level up. A retired duty has one at the end, while it's in place.
+// The cards go from the lowest level up. A retired duty has one at the end, while it may be
+// running.
 fn board_of(db: State, opened: Opened, now: Moment) -> Board {
   claim succeeds
   claim if succeeds and db.districts.row(opened.id)?.level == opened.district.level {
@@ -129,7 +135,7 @@ fn board_of(db: State, opened: Opened, now: Moment) -> Board {
   claim if succeeds { result.may_manage == opened.may_manage() }
 
   var cards = db.duties.all().keys().map(duty_id => card_of(db, opened, duty_id, now))
-  cards.retain(card => not card.is_retired or card.standing is :needless)
+  cards.retain(card => not card.is_retired or card.standing is not :not_required)
   cards.sort_by(card => (card.is_retired, Int(card.subject.definition.level)))
   Board {
     alert: Alert(opened.id, opened.district),
@@ -171,6 +177,7 @@ pub fn card_of(db: State, opened: Opened, duty_id: Str, now: Moment) -> Card {
     due_at,
     is_overdue: due_at is some(deadline) and now > deadline,
     placed: measure.map(report => sign(db, report)),
+    reopened: db.reopenings.get(slot).map(stored => sign(db, opened.read(stored))),
     holdup: holdup.map(stored => sign(db, opened.read(stored))),
     actions: Action.all.filter(action => opened.refusal(action, standing) is none),
   }

@@ -56,7 +56,9 @@ export mutation rename(
 export mutation remove(_: Staff, edit db: State, seen: Seen<NamedDistrict>) {
   id = seen.value.id
   seen.check_unchanged(NamedDistrict { id, name: db.district(id).name })
-  if db.log.count_under(id) > 0 or db.measures.count_under(id) > 0 {
+  if db.log.count_under(id) > 0
+      or db.measures.count_under(id) > 0
+      or db.reopenings.count_under(id) > 0 {
     fail calls.invalid("This district has a log to keep, so it can't be removed.")
   }
 

@@ -41,7 +41,7 @@ fn new_entries_are_true(before: State, after: State, tx: saved_state.Tx) -> Bool
   })
 }
 
-// Whether the caller has done `action` here. A measure or a hold-up is signed as its entry is.
+// Whether the caller has done `action` here. Whatever that saves is signed as its entry is.
 fn was_done(
   before: State,
   after: State,
@@ -58,7 +58,8 @@ fn was_done(
   match action {
     :put_in_place => not was_in_place and after.measures.get(slot) == report
     :stand_down => was_in_place and not is_in_place and not is_coordinator
-    :reopen => was_in_place and not is_in_place and is_coordinator
+    :reopen =>
+      was_in_place and not is_in_place and is_coordinator and after.reopenings.get(slot) == report
     :hold_up => was_in_place == is_in_place
       and not is_coordinator
       and before.postings.get(tx.user_id) == slot.0
@@ -72,9 +73,11 @@ fn was_done(
   }
 }
 
-// Whether `holds` is true wherever a measure has changed, or a task that has stayed open.
+// Whether `holds` is true wherever a measure or a reopening has changed, or a task that has stayed
+// open.
 inline fn all_reported(before: State, after: State, holds: fn(Slot) -> Bool) -> Bool {
   after.measures.all_changes(before.measures, (slot, _, _) => holds(slot))
+    and after.reopenings.all_changes(before.reopenings, (slot, _, _) => holds(slot))
     and after.tasks.all_changes(before.tasks, (slot, old_task, new_task) => {
       old_task is none or new_task is none or holds(slot)
     })

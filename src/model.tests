@@ -31,6 +31,7 @@ pub data Shown {
   due: Int?,
   is_overdue: Bool,
   placed: Signed?,
+  reopened: Signed?,
   holdup: Signed?,
 }
 
@@ -40,6 +41,7 @@ pub data Model {
   plans: Map<Thing, Plan> = Map(),
   posts: Map<Person, Place> = Map(),
   running: Map<(Place, Thing), Signed> = Map(),
+  unanswered: Map<(Place, Thing), Signed> = Map(),
   chores: Map<(Place, Thing), Chore> = Map(),
   log: List<(Place, Text, Signed)> = [],
 }
@@ -65,9 +67,15 @@ pub fn Model.standing(self, place: Place, thing: Thing) -> Str {
   is_running = @running.has((place, thing))
   if asked_for.has(@plan(thing).level) and not @plan(thing).is_retired {
     if is_running { "in_place" } else { "missing" }
+  } else if @unanswered.has((place, thing)) {
+    "to_check"
   } else {
     if is_running { "needless" } else { "not_required" }
   }
+}
+
+fn Model.is_followed(self, place: Place, thing: Thing) -> Bool {
+  @running.has((place, thing)) or @unanswered.has((place, thing))
 }
 
 pub fn Model.offers(self, person: Person, place: Place, thing: Thing, action: Action) -> Bool {
@@ -86,8 +94,8 @@ pub fn Model.apply(edit self, step: Step) -> Bool {
   match step {
     :set_level(places, level, advisory) => for place in places { @set(place, level, advisory) }
     :define(thing, level, hours, verb) => {
-      is_running = Place.all.any(place => @running.has((place, thing)))
-      if is_running and @plan(thing).verb != verb { return false }
+      is_locked = Place.all.any(place => @is_followed(place, thing))
+      if is_locked and @plan(thing).verb != verb { return false }
       is_retired = @plans.get(thing)?.is_retired else false
       @plans[thing] = Plan { level, hours, verb, is_retired }
     }
@@ -135,10 +143,14 @@ fn Model.report(
   if not @offers(person, place, thing, action) { return false }
   signed = Signed { author: person.signature(), hour: @hour, note }
   match action {
-    :put_in_place => @running[(place, thing)] = signed
+    :put_in_place => {
+      @running[(place, thing)] = signed
+      _ = @unanswered.swap_remove((place, thing))
+    }
     :stand_down => _ = @running.swap_remove((place, thing))
     :reopen => {
       if note == "" { return false }
+      @unanswered[(place, thing)] = signed
       _ = @running.swap_remove((place, thing))
     }
     :hold_up => {
@@ -155,7 +167,7 @@ fn Model.report(
 // The duties on a district's board, in their order.
 pub fn Model.things_on_board(self, place: Place) -> List<Thing> {
   @plans.keys()
-    .filter(thing => not @plan(thing).is_retired or @running.has((place, thing)))
+    .filter(thing => not @plan(thing).is_retired or @is_followed(place, thing))
     .sorted_by(thing => (@plan(thing).is_retired, Int(@plan(thing).level)))
 }
 
@@ -170,6 +182,7 @@ pub fn Model.cards(self, place: Place) -> List<Shown> {
       due,
       is_overdue: due is some(hour) and hour <= @hour,
       placed: @running.get((place, thing)),
+      reopened: @unanswered.get((place, thing)),
       holdup: chore?.holdup,
     }
   })

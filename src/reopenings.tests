@@ -1,6 +1,6 @@
 // A coordinator who reopens a duty may be wrong, so its district's officers have to answer.
 import test_tabs { BrowserTab, css }
-import server/scenarios { becomes_true, wait }
+import server/scenarios { wait }
 import ./main { play }
 import ./open_tasks
 import ./sample { Sample, set_up_typical }
@@ -24,6 +24,10 @@ fn camps_on(tab: BrowserTab) -> (Text, Text) {
   (Text(heading.cut_last(' ').0), tab.texts(css(".duty-card", showing: camps))[0])
 }
 
+fn retitle(sample: Sample) {
+  sample.edit_duty(camps, it => { it.title = "Sound the sirens" })
+}
+
 fn task_count(sample: Sample) -> Int {
   sample.office.send(Server.open_tasks.list()).count(task => task.duty == camps)
 }
@@ -33,17 +37,45 @@ test "a reopened duty is to be checked once it isn't required, and is wound down
   play(() => {
     sample = set_up_reopened()
     tab = sample.ann.open_tab("/")
-    expect camps_on(tab).0 == "Step up"
+    expect camps_on(tab).0 == "Step up" and task_count(sample) == 1
+    expect tab.texts(css(".reopened p"))
+      == ["Reopened by State coordinator, now", "Gates were locked"]
+    expect retitle(sample) fails e and e.message.contains("retire this duty and add another")
 
     sample.set_level(:green)
     wait(5s)
     expect camps_on(tab).0 == "Please check" and task_count(sample) == 0
-    expect camps_on(tab).1.contains("Gates were locked")
+    expect camps_on(tab).1.contains("Gates were locked") and retitle(sample) fails _
+    expect tab.texts(css(".lane h2"))
+      == ["Step up 1", "Stand down 0", "Please check 1", "Keep running 0", "If the level rises 8"]
 
     tab.click("It's running: {camps}")
     tab.click("Mark as in place")
     expect tab.texts(css(".is-needless h3")) == ["Close the relief camps"]
       and task_count(sample) == 1
     expect not tab.screen().contains("Please check") and not tab.screen().contains("Gates")
+  })
+}
+
+test "a reopened duty is to be checked once it's retired, as the playbook warns" with test_tabs {
+  play(() => {
+    sample = set_up_reopened()
+    office = sample.office.open_tab("/playbook")
+    office.click("Edit {camps}")
+    expect office.is_disabled("Duty") and office.has_text(css("dialog"), "hasn't answered yet")
+    office.click("Cancel")
+    office.click("Retire {camps}")
+    expect office.has_text(css("dialog"), "the officers will be asked to check")
+    office.click("Retire")
+    expect camps_on(sample.ann.open_tab("/")).0 == "Please check"
+  })
+}
+
+test "a hold-up doesn't answer a reopening" {
+  play(() => {
+    sample = set_up_reopened()
+    sample.ann.send(sample.report(:hold_up, camps, "No keys"))
+    sample.set_level(:orange)
+    expect sample.things(:to_check) == [camps] and sample.card(camps).opened_at is none
   })
 }

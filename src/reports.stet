@@ -44,8 +44,15 @@ export mutation make(
 
       if not is_open { panic("a duty that's missing or needless has a task") }
     }
-    :put_in_place => db.measures.put(slot, report)
-    :stand_down | :reopen => db.measures.remove(slot)
+    :put_in_place => {
+      db.measures.put(slot, report)
+      db.reopenings.remove(slot)
+    }
+    :stand_down => db.measures.remove(slot)
+    :reopen => {
+      db.measures.remove(slot)
+      db.reopenings.insert(slot, report)
+    }
   }
 
   db.tallies.put(slot, tally)
@@ -73,21 +80,30 @@ pub fn make_as_claimed(
     }
   }
 
+  claim if succeeds {
+    db.reopenings.has(asked) == match action {
+      :reopen => true
+      :put_in_place => false
+      :stand_down | :hold_up => (old db).reopenings.has(asked)
+    }
+  }
+
   claim every other: Slot {
     other == asked
       or (identical(db.measures.row(other), (old db).measures.row(other))
+        and identical(db.reopenings.row(other), (old db).reopenings.row(other))
         and identical(db.tasks.row(other), (old db).tasks.row(other)))
   }
 
   // It never acts over a report or a wording that the caller hasn't seen.
   claim if succeeds { seen.value.is_current(old db) }
 
-  // An officer whose screen is up to date can always do one of their tasks.
+  // An officer whose screen is up to date can always do one of their tasks, or answer a check.
   claim if user.role < Role.coordinator.rank
       and (old db).postings.get(user.id) == asked.0
       and (old db).districts.has(asked.0)
       and seen.value.is_current(old db)
-      and ((old db).standing(asked), action) is (:missing, :put_in_place)
+      and ((old db).standing(asked), action) is (:missing | :to_check, :put_in_place)
         | (:needless, :stand_down) {
     succeeds
   }

@@ -61,7 +61,7 @@ pub fn Duty.is_required_at(self, level: Level) -> Bool {
 // A district's id and a duty's.
 pub type Slot = (Text, Text)
 
-// Something that an officer has said of a duty, such as that it's in place.
+// Something that has been said of a duty, such as that it's in place, or why it was reopened.
 pub data Report { author_id: Text, at: Moment, note: Note }
 
 // Counts the reports about a duty in a district. It outlasts the measure and the task.

@@ -167,6 +167,7 @@ fn Season.shown(self, card: Card) -> Shown {
     due: card.due_at.map(at => (opened else 0) + (at - (card.opened_at else at)).ms() / 1h.ms()),
     is_overdue: card.is_overdue,
     placed: card.placed.map(note => @signed(note)),
+    reopened: card.reopened.map(note => @signed(note)),
     holdup: card.holdup.map(note => @signed(note)),
   }
 }
@@ -241,7 +242,7 @@ fn Season.check_preview(self, place: Place, level: Level) {
   _ = after.apply(:set_level([place], level, ""))
   changed = @model.plans.keys()
     .filter(thing => after.standing(place, thing) != @model.standing(place, thing))
-    .map(thing => Text(after.standing(place, thing)))
+    .map(thing => after.standing(place, thing).replace("to_check", "not_required"))
   effect = @client(:office).send(Server.alerts.preview([@id(place)], level))[0]
   expect [effect.step_up, effect.wind_down, effect.kept, effect.dropped]
     == ["missing", "needless", "in_place", "not_required"].map(

@@ -23,6 +23,9 @@ pub type State {
 
   // A measure is a duty that's in place in a district.
   pub measures: store.Table<Slot, Private<Report>> = store.Table(),
+
+  // A coordinator who reopens a duty may be wrong, so this is kept until an officer answers it.
+  pub reopenings: store.Table<Slot, Private<Report>> = store.Table(),
   pub tasks: store.Table<Slot, Task> = store.Table(),
   pub tallies: store.Table<Slot, Tally> = store.Table(),
   pub log: store.Table<(Text, Text), Private<Entry>> = store.Table(),  // by district and id
@@ -54,7 +57,7 @@ pub State is saved_state.Stored {
   // This runs after every change, and nothing is saved if a rule is broken. Each is also proved
   // for every mutation.
   fn rules(before: State, after: State, edit tx: saved_state.Tx) {
-    State { names, postings, districts, duties, measures, tasks, tallies, log } = after
+    State { names, postings, districts, duties, measures, reopenings, tasks, tallies, log } = after
     is_coordinator = tx.role >= Role.coordinator.rank
     posting = before.postings.get(tx.user_id)
 
@@ -91,6 +94,26 @@ pub State is saved_state.Stored {
     kept_by_own_officer =
       tx.keeps_rule("only a district's officers mark its measures", by_own_officer)
     proved require kept_by_own_officer
+
+    reopening_is_kept = measures.all_changes(before.measures, (slot, _, _) => {
+      not is_coordinator or reopenings.has(slot)
+    })
+      and reopenings.all_changes(before.reopenings, (slot, old_reopening, new_reopening) => {
+        if new_reopening is not none {
+          is_coordinator
+            and old_reopening is none
+            and before.measures.has(slot)
+            and not measures.has(slot)
+        } else {
+          not is_coordinator and posting == slot.0 and measures.has(slot)
+        }
+      })
+
+    kept_reopening_is_kept = tx.keeps_rule(
+      "a reopening stays until one of its district's officers answers it",
+      reopening_is_kept,
+    )
+    proved require kept_reopening_is_kept
 
     never_overwritten = measures.all_changes(before.measures, (_, old_measure, new_measure) => {
       old_measure is none or new_measure is none
@@ -131,7 +154,7 @@ pub State is saved_state.Stored {
 
     none_forgotten = duties.all_changes(before.duties, (_, _, duty) => duty is not none)
       and districts.all_changes(before.districts, (id, _, district) => {
-        district is not none or measures.count_under(id) == 0
+        district is not none or (measures.count_under(id) == 0 and reopenings.count_under(id) == 0)
       })
       and measures.all_changes(before.measures, (slot, _, measure) => {
         measure is none or (districts.has(slot.0) and duties.has(slot.1))
@@ -168,14 +191,15 @@ pub State is saved_state.Stored {
       tx.keeps_rule("each change raises its revision", revisions_rise(before, after))
     proved require kept_revisions_rise
 
-    // Past the limit, a report has to do a task or reopen a duty. Those can't repeat without a
-    // coordinator.
+    // Past the limit, a report has to do a task, reopen a duty or answer a reopening. Those can't
+    // repeat without a coordinator.
     within_limit = tallies.all_changes(before.tallies, (slot, _, _) => {
       tally = after.tally(slot)
-      is_needed = measures.has(slot) != before.measures.has(slot)
+      does_task = measures.has(slot) != before.measures.has(slot)
         and (before.measures.has(slot) or before.requires(slot))
+      reopens_or_answers = reopenings.has(slot) != before.reopenings.has(slot)
       tally == before.tally(slot).with_report(tx.now)
-        and (tally.that_day <= rows.daily_reports or is_needed)
+        and (tally.that_day <= rows.daily_reports or does_task or reopens_or_answers)
     })
 
     kept_within_limit = tx.keeps_rule("a duty takes only so many reports a day", within_limit)
@@ -190,7 +214,7 @@ pub State is saved_state.Stored {
   // These are proved for every mutation too. A start also tests them on rows that another build
   // saved.
   fn invariants(before: State, after: State, edit checks: saved_state.Checks) {
-    State { postings, districts, log, .. } = after
+    State { postings, districts, measures, reopenings, log, .. } = after
     none_stranded = districts.all_changes(before.districts, (id, _, district) => {
       district is not none or (log.count_under(id) == 0 and after.officers_of(id).is_empty())
     })
@@ -200,6 +224,17 @@ pub State is saved_state.Stored {
     kept_none_stranded =
       checks.keeps_rule("an officer and a log keep their district", none_stranded)
     proved require kept_none_stranded
+
+    is_answered = measures.all_changes(before.measures, (slot, _, measure) => {
+      measure is none or not reopenings.has(slot)
+    })
+      and reopenings.all_changes(before.reopenings, (slot, _, reopening) => {
+        reopening is none or not measures.has(slot)
+      })
+
+    kept_is_answered =
+      checks.keeps_rule("putting a duty in place answers its reopening", is_answered)
+    proved require kept_is_answered
 
     kept_tasks_match = checks.keeps_rule(
       "the tasks match what's required and what's in place",
@@ -264,12 +299,17 @@ pub fn State.officers_of(self, district_id: Str) -> List<Text> {
   @postings.all().keys().filter(user_id => @postings.get(user_id) == district_id)
 }
 
-// Whether the duty is in place in any district.
+// Whether an officer has put this in place, and none has since said that it's over.
+pub fn State.may_be_running(self, slot: Slot) -> Bool {
+  @measures.has(slot) or @reopenings.has(slot)
+}
+
 pub fn State.has_locked_titles(self, duty_id: Str) -> Bool {
   // The rules and the code both call this, so only this claim would notice a mistake in it.
-  claim result == any slot: Slot { slot.1 == duty_id and @measures.has(slot) }
+  claim result == any slot: Slot { slot.1 == duty_id and @may_be_running(slot) }
 
   @measures.all().keys().any(slot => slot.1 == duty_id)
+    or @reopenings.all().keys().any(slot => slot.1 == duty_id)
 }
 
 pub fn State.write_log(

@@ -47,7 +47,19 @@ fn take_down(edit db: State, duty: Str) {
 
 fn reopen(edit db: State, duty: Str) {
   db.measures.remove(("idukki", duty))
+  db.reopenings.put(("idukki", duty), offices_report())
   add_entry(edit db, entry_by("office", :reported(:reopen, duty)))
+}
+
+fn offices_report(note: Note = "") -> Private<Report> {
+  Private("idukki", Report { author_id: "office", at: Moment.epoch(), note })
+}
+
+// The desk, which is required, and the camps, which aren't, have both been reopened.
+fn reopened_state() -> State {
+  var db = sample_state()
+  for duty in ["desk", "camps"] { reopen(edit db, duty) }
+  db
 }
 
 // Holds up the task to wind down the camps. This writes no entry.
@@ -135,6 +147,34 @@ test "no officer stands down a required measure, though a coordinator can reopen
   expect broken_by("office", db => reopen(edit db, "desk")) == ""
 }
 
+test "a reopening stays until one of its district's officers answers it" {
+  rule = "a reopening stays until one of its district's officers answers it"
+  desk: Slot = ("idukki", "desk")
+  expect broken_by("office", db => db.measures.remove(desk)) == rule
+  expect broken_by(
+    each("ann", "office"),
+    db => db.reopenings.put(("idukki", "boats"), offices_report()),
+  ) == rule
+  for user in ["ann", "bo", "office"] {
+    expect broken_from(reopened_state(), user, db => db.reopenings.remove(desk)) == rule
+    expect broken_from(
+      reopened_state(),
+      user,
+      db => db.reopenings.put(desk, offices_report("Shut")),
+    ) == rule
+  }
+}
+
+test "putting a duty in place answers its reopening" {
+  duty = each("desk", "camps")
+  expect broken_from(reopened_state(), "ann", db => place(edit db, duty))
+    == "putting a duty in place answers its reopening"
+  expect broken_from(reopened_state(), "ann", db => {
+    place(edit db, duty)
+    db.reopenings.remove(("idukki", duty))
+  }) == ""
+}
+
 test "only a district's officers say what's holding up its tasks" {
   expect broken_by("ann", db => {
     hold_up(edit db)
@@ -162,6 +202,7 @@ test "a measure keeps its district and its duty" {
   rule = "a measure keeps its district and its duty"
   expect broken_by("office", db => db.duties.remove("camps")) == rule
   expect broken_by("office", db => db.districts.remove("idukki")) == rule
+  expect broken_from(reopened_state(), "office", db => db.districts.remove("idukki")) == rule
   expect broken_by("ann", db => place(edit db, "no such duty")) == rule
   expect broken_by("office", db => {
     db.postings.remove("bo")
@@ -172,7 +213,7 @@ test "a measure keeps its district and its duty" {
 test "a duty that may be running keeps its titles" {
   rule = "a duty that may be running keeps its titles"
   for (id, expected) in [("desk", rule), ("camps", rule), ("boats", "")] {
-    expect broken_by("office", db => {
+    expect broken_from(each(sample_state(), reopened_state()), "office", db => {
       _ = db.duties.update(id, duty => {
         if each(false, true) {
           duty.definition.title = "sirens"
@@ -286,8 +327,18 @@ test "the entry for a report has its author, its time, its action, its duty and 
 test "a stand-down isn't logged as a reopening, or the other way round" {
   for (user, action, duty) in [("ann", Action.reopen, "camps"), ("office", :stand_down, "desk")] {
     entry = entry_by(user, :reported(action, duty))
-    expect broken_if_logged(user, entry, db => db.measures.remove(("idukki", duty))) == untrue_entry
+    expect broken_if_logged(user, entry, db => {
+      db.measures.remove(("idukki", duty))
+      if user == "office" { db.reopenings.put(("idukki", duty), offices_report()) }
+    }) == untrue_entry
   }
+}
+
+test "a reopening has the author and the reason of its entry" {
+  expect broken_if_logged("office", entry_by("office", :reported(:reopen, "desk"), "Shut"), db => {
+    db.measures.remove(("idukki", "desk"))
+    db.reopenings.put(("idukki", "desk"), each(anns_report("Shut"), offices_report("Dark")))
+  }) == untrue_entry
 }
 
 test "a measure or a hold-up is signed by whoever reported it" {

@@ -48,11 +48,9 @@ pub view DistrictBoard(board: Board) {
   <Banner board={board}/>
   <div class="lanes">
     for standing in Standing.all {
-      <Lane
-        standing={standing}
-        cards={board.cards.filter(card => card.standing == standing)}
-        on.report={@intent = value}
-      />
+      cards = board.cards.filter(card => card.standing == standing)
+      if standing is :to_check and cards.is_empty() { continue }
+      <Lane standing={standing} cards={cards} on.report={@intent = value}/>
     }
   </div>
   if @is_setting_level {
@@ -91,6 +89,7 @@ view Banner(board: Board) {
 table lane_words(standing: Standing) -> (Str, Str, Str) {
   :missing      => ("Step up", "Required, and not yet in place", "Nothing is missing.")
   :needless     => ("Stand down", "In place, and no longer required", "Nothing to wind down.")
+  :to_check     => ("Please check", "Reopened, and not required now. Is it running?", "")
   :in_place     => ("Keep running", "Required, and in place", "Nothing to keep running.")
   :not_required => ("If the level rises", "Not required now", "There are no further duties.")
 }

@@ -18,7 +18,7 @@
 h3 { flex: 1; font-size: 1em; text-wrap: wrap }
 
 .remark { padding: 0.5rem 0.65rem; border-radius: var(--radius); background: var(--muted); font-size: 0.85rem }
-.holdup { background: var(--warning-soft) }
+.holdup, .reopened { background: var(--warning-soft) }
 
 .duty-card > .bottom { display: flex; flex-wrap: wrap; align-items: center; justify-content: end; gap: 0.5rem; margin-top: auto }
 .duty-card > .bottom:not(:has(*)) { display: none }

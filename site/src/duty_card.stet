@@ -33,20 +33,28 @@ pub view DutyCard(card: Card, on.report: Intent) {
         remark={placed}
       />
     }
+    if card.reopened is some(reopened) {
+      <Remark lead="Reopened" remark={reopened} class="reopened"/>
+    }
     if card.holdup is some(holdup) {
       <Remark lead="Held up, as reported" remark={holdup} class="holdup"/>
     }
     <div class="bottom">
       <TaskClock card={card}/>
       for action in card.actions key action {
+        label = if card.standing is :to_check and action is :put_in_place {
+          "It's running"
+        } else {
+          action.label
+        }
         <button
           class="small"
           class.primary={card.standing.is_task and action is not :hold_up}
           class.ghost={action is :hold_up | :reopen}
-          aria-label="{action.label}: {@duty.title}"
+          aria-label="{label}: {@duty.title}"
           on.click={on.report(Intent { card, action })}
         >
-          {action.label}
+          {label}
         </button>
       }
     </div>

@@ -38,7 +38,11 @@ pub view EditDutyDialog(duty: ListedDuty, on.close) {
     >
       if @is_locked == true and @in_place is some(count) {
         <p class="alert">
-          "This is in place in {count.with_noun("district", "districts")}, "
+          if count > 0 {
+            "This is in place in {count.with_noun("district", "districts")}, "
+          } else {
+            "This was reopened in a district that hasn't answered yet, "
+          }
           "so its title and its wind-down task are locked. For a different measure, retire this duty and add another."
         </p>
       }

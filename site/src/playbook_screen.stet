@@ -105,6 +105,10 @@ view RetireButton(duty: ListedDuty) {
     }
 
     count = await Server.playbook.count_in_place(duty.id)
+    if count == 0 and await Server.playbook.has_locked_titles(duty.id) {
+      return "It isn't marked as in place anywhere. Where it was reopened, the officers will be asked to check."
+    }
+
     if count == 0 {
       return "It isn't in place anywhere, so there's nothing to wind down."
     }

@@ -42,7 +42,7 @@ pub view ReportDialog(card: Card, action: Action, on.close) {
       } else if not how.is_blank() {
         <p class="muted typed">{how}</p>
       }
-      if action is :put_in_place and card.standing is :not_required {
+      if action is :put_in_place and card.standing is :to_check | :not_required {
         <p class="alert warning" role="alert">
           "This isn't required now. If it's in place anyway, say so, and you'll get a task to wind it down."
         </p>

@@ -21,6 +21,7 @@ li { margin: 0 }
 .mark.is-in_place { background: var(--success-mark) }
 .mark.is-missing { border: 2px solid var(--tone); background: var(--destructive-soft) }
 .mark.is-needless { background: var(--tone); clip-path: polygon(0 8%, 100% 8%, 50% 100%) }
+.mark.is-to_check { border: 2px solid var(--tone); border-radius: 50% }
 .mark.is-not_required { background: radial-gradient(var(--input) 1.5px, transparent 2px) }
 
 .legend { gap: 0.25rem 1rem; margin: 0 0.5rem; font-size: 0.8rem }
