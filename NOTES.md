@@ -1,14 +1,13 @@
 # Notes
 
 ## Open questions about the spec
-Each of the first two can leave a real measure with no task to wind it down, so they need an answer before a release.
+The first can leave a real measure with no task to wind it down, so it needs an answer before a release.
 
 1. **May an officer report a measure that isn't required?** For now, yes. The level may have dropped while the work was being done, and a refusal would leave a real measure with no wind-down task. It gets that task at once. But if the duty was *retired* meanwhile, its card has gone, so they can't report it until a coordinator restores it. The alternative is to keep retired duties on every board.
-2. **What if an officer marks a duty as in place by mistake?** The spec forbids them to stand down what's required, so the board would go on showing a measure that isn't there. For now a coordinator can *reopen* the duty, with a reason that's logged. An officer can't. If she's wrong and the level then drops, the measure runs on with no task, until an officer reports it again. The alternative is to have an officer confirm a reopening.
-3. **Does someone who hasn't accepted their invitation count as a district's officer?** For now, yes, even once it has expired. So a district where nobody can sign in isn't marked "No officer", and only People shows it. The alternative is to count only those who have joined.
-4. **How much has to be on record?** For now, editing, retiring or restoring a duty is in no district's log, though it opens and closes tasks. And the log shows each author's present name, so a coordinator who changes theirs changes how their old entries are signed. The alternative is to log both as they were.
-5. **Should a late edit be refused, as a late decision is?** For now, editing a duty, a name or a posting is refused only if the saved value differs from the one that the form began with, and disabling or enabling an account isn't checked at all. So one that's delayed can undo another coordinator's change and change back. The alternative is to give those a revision too.
-6. **Which levels are there?** For now the four of India's weather warnings: Green, Yellow, Orange and Red. Green is the lowest, so its duties last all season.
+2. **Does someone who hasn't accepted their invitation count as a district's officer?** For now, yes, even once it has expired. So a district where nobody can sign in isn't marked "No officer", and only People shows it. The alternative is to count only those who have joined.
+3. **How much has to be on record?** For now, editing, retiring or restoring a duty is in no district's log, though it opens and closes tasks. And the log shows each author's present name, so a coordinator who changes theirs changes how their old entries are signed. The alternative is to log both as they were.
+4. **Should a late edit be refused, as a late decision is?** For now, editing a duty, a name or a posting is refused only if the saved value differs from the one that the form began with, and disabling or enabling an account isn't checked at all. So one that's delayed can undo another coordinator's change and change back. The alternative is to give those a revision too.
+5. **Which levels are there?** For now the four of India's weather warnings: Green, Yellow, Orange and Red. Green is the lowest, so its duties last all season.
 
 ## Rules that always hold
 What the level asks for:
@@ -21,14 +20,15 @@ What the level asks for:
 - Every open task is on its district's board, where an officer can do it.
 - No officer stands down a measure that's required, even if it wasn't when their screen was drawn.
 - A report, a level, an advisory, a retirement or a restoring never overrides a newer one that its author hasn't seen, even if things have come back to how they looked.
-- A measure that's running is never forgotten: its duty and its district can't be deleted.
-- While a duty is in place in any district, its title and its wind-down title can't change.
+- A measure that an officer has reported stays on its district's board, under the title that it was reported by, until one of that district's officers stands it down or says that it isn't running.
+- So its duty and its district can't be deleted. And while a duty is in place in any district, or has an unanswered reopening there, its title and its wind-down title can't change.
 
 Who may do what:
 - Only a coordinator defines duties, adds districts, sets levels, invites people and posts officers.
-- Only an officer who is posted to a district marks its measures as put in place or stood down, or says what's holding up its tasks.
+- Only an officer who is posted to a district marks its measures as put in place or stood down, says what's holding up its tasks, or answers its reopenings.
+- Only a coordinator reopens a duty that's required and marked as in place, and has to give a reason.
 - A coordinator sees every district. An officer sees their own district and the playbook of duties. An officer with no posting, and a visitor, see neither.
-- Every change to a level, an advisory, a hold-up or what's in place has its own entry in the district's log, which says who did what, and when. A hold-up that goes with its task has none. The log is never rewritten.
+- Every change to a level, an advisory, a hold-up, a reopening or what's in place has its own entry in the district's log, which says who did what, and when. A hold-up that goes with its task has none. The log is never rewritten.
 
 ## Other rules that a user would notice
 - Nobody joins without an invitation. An officer keeps the name that they were invited by, and a coordinator can change their own.
@@ -40,7 +40,10 @@ Who may do what:
 - Setting a level replaces the district's advisory, even with a blank, and the dialog quotes each one that would go. Setting the level that it already has changes only the advisory.
 - An edit that changes a locked title, even to mend a typo, saves nothing. The form shows the lock beforehand, and says to retire the duty and add another, which needs a title of its own. A duty's level, hours and instructions can always be edited, and apply at once.
 - A retired duty is required nowhere, so it's wound down wherever it's in place. It can be restored.
+- A reopening is unanswered until one of the district's officers answers it, and until then its card shows who reopened it, when and why. While the duty is required it's missing, and only putting it in place answers it.
+- While it isn't required, retired or not, its card is under "Please check", between the tasks and "Keep running". "It's running" puts it in place, is logged as that, and opens its wind-down. "It isn't running" is logged as "Found not running". A check isn't a task, and has no deadline.
+- Reopenings that were saved before there were checks need no answer.
 - A duty allows a number of hours for putting it in place, counted from when its task appeared. After that the task is overdue. A further rise doesn't restart that clock. Wind-down tasks have no deadline.
 - If anyone has reported on the same duty since an officer's screen was drawn, even just a hold-up, their report is stopped once, so that they can look.
-- Once a duty has had 50 reports in a district in one day (by UTC), it takes no more hold-ups, and can't be put in place unless it's required, until the next. Its tasks can always be done. That keeps one account from filling the server's memory in minutes.
+- Once a duty has had 50 reports in a district in one day (by UTC), it takes no more hold-ups, and can't be put in place unless it's required, until the next. Its tasks can always be done, and its check answered. That keeps one account from filling the server's memory in minutes.
 - An officer can say what's holding a task up. That doesn't stop its clock, and goes when the task does.

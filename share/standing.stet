@@ -32,4 +32,5 @@ pub table Action | label: Str         | past: Str {
   put_in_place   | "Put in place"     | "Put in place"
   stand_down     | "Stand down"       | "Stood down"
   reopen         | "Reopen"           | "Reopened"
+  not_running    | "It isn't running" | "Found not running"
 }

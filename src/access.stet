@@ -62,7 +62,9 @@ pub fn Opened.read<T: Copy + Owned>(self, stored: Private<T>) -> T {
 pub fn Opened.refusal(self, action: Action, standing: Standing) -> Str? {
   // An officer can always do a task that they've been given, and answer a check.
   claim if @role is :officer
-      and (standing, action) is (:missing | :to_check, :put_in_place) | (:needless, :stand_down) {
+      and (standing, action) is (:missing | :to_check, :put_in_place)
+        | (:needless, :stand_down)
+        | (:to_check, :not_running) {
     result is none
   }
 
@@ -85,6 +87,9 @@ table refusal_for(role: Role, action: Action, standing: Standing) -> Str? {
   :officer     | :stand_down   | :missing      => "That isn't in place now, and it's required."
   :officer     | :stand_down   | :to_check     => "That has been reopened. Say if it's running."
   :officer     | :stand_down   | :not_required => "That's no longer in place."
+  :officer     | :not_running  | :to_check     => none
+  :officer     | :not_running  | :missing      => "That's required now. Put it in place."
+  :officer     | :not_running  | _             => "That's no longer waiting to be checked."
   :officer     | :hold_up      | :missing      => none
   :officer     | :hold_up      | :needless     => none
   :officer     | :hold_up      | _             => "That task is no longer open."

@@ -76,12 +76,13 @@ pub spec fn Card.is_true(self, db: State, district_id: Text, now: Moment) -> Boo
     and @opened_at == db.tasks.row(slot)?.opened_at
     and has_true_deadline
     and @is_overdue == (@due_at is some(due_at) and due_at < now)
-    and not (is_required and @actions.has(:stand_down))
+    and not (is_required and (@actions.has(:stand_down) or @actions.has(:not_running)))
 }
 
 spec fn Card.offers_its_task(self) -> Bool {
   match @standing {
-    :missing | :to_check => @actions.has(:put_in_place)
+    :missing => @actions.has(:put_in_place)
+    :to_check => @actions.has(:put_in_place) and @actions.has(:not_running)
     :needless => @actions.has(:stand_down)
     :in_place | :not_required => true
   }

@@ -73,6 +73,19 @@ test "the limit is for one duty in one district, and ends with the day" {
   })
 }
 
+test "the limit refuses neither answer to a check" {
+  play(() => {
+    sample = set_up()
+    sample.set_level(:yellow)
+    for _ in 0..50 { sample.ann.send(sample.report(:hold_up, "desk", "No staff")) }
+    sample.ann.send(sample.report(:put_in_place, "desk"))
+    sample.office.send(sample.report(:reopen, "desk", "Nobody answers"))
+    sample.set_level(:green)
+    sample.ann.send(sample.report(each(:put_in_place, :not_running), "desk"))
+    expect sample.things(:to_check).is_empty() and log_size(sample) == 2 + 53
+  })
+}
+
 test "two days of hourly hold-ups, with the level up and down every six hours, are all taken" {
   play(() => {
     sample = set_up()

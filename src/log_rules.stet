@@ -55,12 +55,15 @@ fn was_done(
   is_coordinator = tx.role >= Role.coordinator.rank
   report = Private(slot.0, Report { author_id: tx.user_id, at: tx.now, note })
   (was_in_place, is_in_place) = (before.measures.has(slot), after.measures.has(slot))
+  (was_reopened, is_reopened) = (before.reopenings.has(slot), after.reopenings.has(slot))
   match action {
     :put_in_place => not was_in_place and after.measures.get(slot) == report
     :stand_down => was_in_place and not is_in_place and not is_coordinator
     :reopen =>
       was_in_place and not is_in_place and is_coordinator and after.reopenings.get(slot) == report
+    :not_running => was_reopened and not is_reopened and was_in_place == is_in_place
     :hold_up => was_in_place == is_in_place
+      and was_reopened == is_reopened
       and not is_coordinator
       and before.postings.get(tx.user_id) == slot.0
       and after.tasks.get(slot) is some(task)

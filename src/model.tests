@@ -86,6 +86,7 @@ pub fn Model.offers(self, person: Person, place: Place, thing: Thing, action: Ac
     :stand_down => standing == "needless"
     :hold_up => @chores.has((place, thing))
     :reopen => false
+    :not_running => standing == "to_check"
   }
 }
 
@@ -153,6 +154,7 @@ fn Model.report(
       @unanswered[(place, thing)] = signed
       _ = @running.swap_remove((place, thing))
     }
+    :not_running => _ = @unanswered.swap_remove((place, thing))
     :hold_up => {
       edit chore = @chores.get((place, thing)) else panic("it was offered")
       if note == "" and chore.holdup is none { return false }

@@ -52,6 +52,8 @@ fn race(steps: [Step], racers: [Step]) {
 
 const put_in_place: Step = :report(:ann, :idukki, :desk, :put_in_place, "")
 const stand_down: Step = :report(:ann, :idukki, :desk, :stand_down, "")
+const reopen: Step = :report(:office, :idukki, :desk, :reopen, "Nobody answers")
+const not_running: Step = :report(:ann, :idukki, :desk, :not_running, "")
 const rise: Step = :set_level([:idukki], :yellow, "")
 const fall: Step = :set_level([:idukki], :green, "")
 
@@ -75,6 +77,8 @@ test "a hold-up races the end of its task" (_seed: sim.Seed) {
   race([rise], [:report(:ann, :idukki, :desk, :hold_up, "No crew"), each(fall, put_in_place)])
 }
 
-test "a reopening races a fall" (_seed: sim.Seed) {
-  race([rise, put_in_place], [:report(:office, :idukki, :desk, :reopen, "Nobody answers"), fall])
+test "a reopening races a fall" (_seed: sim.Seed) { race([rise, put_in_place], [reopen, fall]) }
+
+test "an answer to a check races a rise, or the other answer" (_seed: sim.Seed) {
+  race([rise, put_in_place, reopen, fall], [not_running, each(rise, put_in_place)])
 }

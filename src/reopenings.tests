@@ -1,6 +1,7 @@
 // A coordinator who reopens a duty may be wrong, so its district's officers have to answer.
 import test_tabs { BrowserTab, css }
 import server/scenarios { wait }
+import ../share/standing { Action }
 import ./main { play }
 import ./open_tasks
 import ./sample { Sample, set_up_typical }
@@ -77,5 +78,67 @@ test "a hold-up doesn't answer a reopening" {
     sample.ann.send(sample.report(:hold_up, camps, "No keys"))
     sample.set_level(:orange)
     expect sample.things(:to_check) == [camps] and sample.card(camps).opened_at is none
+  })
+}
+
+test "only the district's own officer can say that it isn't running" with test_tabs {
+  play(() => {
+    sample = set_up_reopened()
+    sample.set_level(:green)
+    for other in [copy sample.office, copy sample.bo] {
+      for action in [Action.not_running, :put_in_place] {
+        expect other.send(sample.report(action, camps)) fails e and e.kind is :forbidden
+      }
+    }
+
+    expect sample.office.open_tab("/districts/{sample.idukki}").count(css(".is-to_check button"))
+      == 0
+    tab = sample.ann.open_tab("/")
+    expect tab.texts(css(".is-to_check button")) == ["It's running", "It isn't running"]
+    tab.click("It isn't running: {camps}")
+    tab.click("Mark as not running")
+    expect camps_on(tab).0 == "If the level rises" and not tab.screen().contains("Gates")
+    expect task_count(sample) == 0
+
+    retitle(sample)
+    tab.click("Log")
+    expect tab.texts(css(".what"))[0] == "Found not running: {camps}"
+    expect tab.texts(css(".author"))[0] == "ann"
+  })
+}
+
+test "a check that becomes required again has to be put in place" with test_tabs {
+  play(() => {
+    sample = set_up_reopened()
+    sample.set_level(:green)
+    tab = sample.ann.open_tab("/")
+    tab.click("It isn't running: {camps}")
+    sample.set_level(:red)
+    wait(5s)
+    expect tab.has_text(css("dialog"), "has become required again")
+    tab.click("Mark as not running")
+    expect tab.is_visible("That's required now. Put it in place.")
+    tab.click("Cancel")
+    expect camps_on(tab).0 == "Step up" and camps_on(tab).1.contains("Gates were locked")
+
+    tab.click("Put in place: {camps}")
+    tab.click("Mark as in place")
+    expect camps_on(tab).0 == "Keep running" and not tab.screen().contains("Gates")
+    sample.set_level(:green)
+    expect sample.things(:needless) == [camps] and sample.things(:to_check).is_empty()
+  })
+}
+
+test "a late answer doesn't end a reopening that its officer hasn't seen" {
+  play(() => {
+    sample = set_up_reopened()
+    sample.set_level(:green)
+    late = sample.report(each(:not_running, :put_in_place), camps)
+    sample.set_level(:red)
+    sample.ann.send(sample.report(:put_in_place, camps))
+    sample.office.send(sample.report(:reopen, camps, "Gates were locked"))
+    sample.set_level(:green)
+    expect sample.ann.send(late) fails e and e.code == "changed_elsewhere"
+    expect sample.things(:to_check) == [camps]
   })
 }

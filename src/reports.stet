@@ -53,6 +53,7 @@ export mutation make(
       db.measures.remove(slot)
       db.reopenings.insert(slot, report)
     }
+    :not_running => db.reopenings.remove(slot)
   }
 
   db.tallies.put(slot, tally)
@@ -76,14 +77,14 @@ pub fn make_as_claimed(
     db.measures.has(asked) == match action {
       :put_in_place => true
       :stand_down | :reopen => false
-      :hold_up => (old db).measures.has(asked)
+      :hold_up | :not_running => (old db).measures.has(asked)
     }
   }
 
   claim if succeeds {
     db.reopenings.has(asked) == match action {
       :reopen => true
-      :put_in_place => false
+      :put_in_place | :not_running => false
       :stand_down | :hold_up => (old db).reopenings.has(asked)
     }
   }
@@ -104,7 +105,8 @@ pub fn make_as_claimed(
       and (old db).districts.has(asked.0)
       and seen.value.is_current(old db)
       and ((old db).standing(asked), action) is (:missing | :to_check, :put_in_place)
-        | (:needless, :stand_down) {
+        | (:needless, :stand_down)
+        | (:to_check, :not_running) {
     succeeds
   }
 

@@ -123,7 +123,7 @@ pub fn Season.play(edit self, step: Step) {
 
   if is_allowed and step is :report(_, place, thing, action, _) {
     if action is :put_in_place { @unended[(place, thing)] = @model.title(thing) }
-    if action is :stand_down { _ = @unended.swap_remove((place, thing)) }
+    if action is :stand_down | :not_running { _ = @unended.swap_remove((place, thing)) }
   }
 
   @model = next

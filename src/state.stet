@@ -105,7 +105,9 @@ pub State is saved_state.Stored {
             and before.measures.has(slot)
             and not measures.has(slot)
         } else {
-          not is_coordinator and posting == slot.0 and measures.has(slot)
+          not is_coordinator
+            and posting == slot.0
+            and (measures.has(slot) or not after.requires(slot))
         }
       })
 

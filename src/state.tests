@@ -165,6 +165,43 @@ test "a reopening stays until one of its district's officers answers it" {
   }
 }
 
+test "only its own officer says that a reopened duty isn't running, and not while it's required" {
+  rule = "a reopening stays until one of its district's officers answers it"
+  for (user, duty, expected) in [
+    ("ann", "camps", ""),
+    ("ann", "desk", rule),
+    ("bo", "camps", rule),
+    ("office", "camps", rule),
+  ] {
+    expect broken_from(reopened_state(), user, db => {
+      db.reopenings.remove(("idukki", duty))
+      add_entry(edit db, entry_by(user, :reported(:not_running, duty)))
+    }) == expected
+  }
+}
+
+test "an answer to a reopening is logged as what it was" {
+  camps: Slot = ("idukki", "camps")
+  expect broken_from(reopened_state(), "ann", db => db.reopenings.remove(camps))
+    .contains("is logged")
+  expect broken_from(reopened_state(), "ann", db => {
+    db.reopenings.remove(camps)
+    add_entry(
+      edit db,
+      entry_by("ann", :reported(each(:put_in_place, :stand_down, :reopen, :hold_up), "camps")),
+    )
+  }) == untrue_entry
+
+  expect broken_from(reopened_state(), "ann", db => {
+    if each(false, true) {
+      db.reopenings.remove(camps)
+      db.measures.put(camps, anns_report())
+    }
+
+    add_entry(edit db, entry_by("ann", :reported(:not_running, "camps")))
+  }) == untrue_entry
+}
+
 test "putting a duty in place answers its reopening" {
   duty = each("desk", "camps")
   expect broken_from(reopened_state(), "ann", db => place(edit db, duty))

@@ -12,6 +12,7 @@ table form_words(action: Action) -> (Str, Str) {
   :stand_down   => ("Note (optional)", "Mark as stood down")
   :hold_up      => ("What's holding it up?", "Tell the coordinator")
   :reopen       => ("Why isn't it really in place?", "Reopen the duty")
+  :not_running  => ("What you found (optional)", "Mark as not running")
 }
 
 pub view ReportDialog(card: Card, action: Action, on.close) {
@@ -38,6 +39,10 @@ pub view ReportDialog(card: Card, action: Action, on.close) {
       if action is :stand_down and card.standing is :in_place {
         <p class="alert danger" role="alert">
           "Stop: this has become required again. Keep it running. If it has already been taken down, put it back, or ask the coordinator to reopen it."
+        </p>
+      } else if action is :not_running and card.standing is :missing {
+        <p class="alert danger" role="alert">
+          "Stop: this has become required again. Put it in place."
         </p>
       } else if not how.is_blank() {
         <p class="muted typed">{how}</p>
