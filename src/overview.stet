@@ -22,6 +22,7 @@ pub data Summary {
   missing: Int,
   overdue: Int,
   needless: Int,
+  to_check: Int,
   held_up: Int,
 }
 
@@ -40,6 +41,7 @@ fn Summary.new(board: Board) -> Summary {
     missing: cards.count(card => card.standing is :missing),
     overdue: cards.count(card => card.is_overdue),
     needless: cards.count(card => card.standing is :needless),
+    to_check: cards.count(card => card.standing is :to_check),
     held_up: cards.count(card => card.holdup is not none),
   }
 }

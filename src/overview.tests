@@ -23,7 +23,7 @@ test "the coordinator sees each district's gaps, and the state's totals" with te
     expect tab.texts(css(".spread li")) == ["1 at Red", "1 at Orange", "2 at Green"]
     expect tab.texts(css(".stats dd")) == ["6", "4", "1", "1"]
     expect tab.texts(css("tbody a")) == ["Kollam", "Idukki", "Alappuzha", "Wayanad"]
-    expect tab.texts(css(".tally")).join(" ") == "4 3 0 2 1 1 0 0 0 0 0 0"
+    expect tab.texts(css(".tally")).join(" ") == "4 3 0 0 2 1 1 0 0 0 0 0 0 0 0 0"
     expect tab.texts(css("tbody .badge")) == ["1 held up", "No officer", "No officer"]
     marks = [1, 2, 3, 4].map(
       n => tab.attribute(css("tbody tr:nth-child(2) .mark:nth-child({n})"), "data-tip") else ""

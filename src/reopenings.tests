@@ -29,6 +29,11 @@ fn retitle(sample: Sample) {
   sample.edit_duty(camps, it => { it.title = "Sound the sirens" })
 }
 
+// The state board's column "To check", for Idukki and then Kollam.
+fn check_counts(sample: Sample) -> List<Text> {
+  sample.office.open_tab("/").texts(css("tbody .tally")).chunks(4).map(row => copy row[3])
+}
+
 fn task_count(sample: Sample) -> Int {
   sample.office.send(Server.open_tasks.list()).count(task => task.duty == camps)
 }
@@ -41,12 +46,14 @@ test "a reopened duty is to be checked once it isn't required, and is wound down
     expect camps_on(tab).0 == "Step up" and task_count(sample) == 1
     expect tab.texts(css(".reopened p"))
       == ["Reopened by State coordinator, now", "Gates were locked"]
+    expect check_counts(sample) == ["0", "0"]
     expect retitle(sample) fails e and e.message.contains("retire this duty and add another")
 
     sample.set_level(:green)
     wait(5s)
     expect camps_on(tab).0 == "Please check" and task_count(sample) == 0
     expect camps_on(tab).1.contains("Gates were locked") and retitle(sample) fails _
+    expect check_counts(sample) == ["1", "0"]
     expect tab.texts(css(".lane h2"))
       == ["Step up 1", "Stand down 0", "Please check 1", "Keep running 0", "If the level rises 8"]
 
@@ -54,6 +61,7 @@ test "a reopened duty is to be checked once it isn't required, and is wound down
     tab.click("Mark as in place")
     expect tab.texts(css(".is-needless h3")) == ["Close the relief camps"]
       and task_count(sample) == 1
+    expect check_counts(sample) == ["0", "0"]
     expect not tab.screen().contains("Please check") and not tab.screen().contains("Gates")
   })
 }
@@ -69,6 +77,7 @@ test "a reopened duty is to be checked once it's retired, as the playbook warns"
     expect office.has_text(css("dialog"), "the officers will be asked to check")
     office.click("Retire")
     expect camps_on(sample.ann.open_tab("/")).0 == "Please check"
+    expect check_counts(sample) == ["1", "0"]
   })
 }
 
@@ -98,7 +107,7 @@ test "only the district's own officer can say that it isn't running" with test_t
     tab.click("It isn't running: {camps}")
     tab.click("Mark as not running")
     expect camps_on(tab).0 == "If the level rises" and not tab.screen().contains("Gates")
-    expect task_count(sample) == 0
+    expect task_count(sample) == 0 and check_counts(sample) == ["0", "0"]
 
     retitle(sample)
     tab.click("Log")

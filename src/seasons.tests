@@ -217,13 +217,21 @@ pub fn Season.log(self, place: Place) -> List<(Place, Text, Signed)> {
 
 fn Season.check_totals(self) {
   :state(summaries) = @client(:office).send(Server.overview.home()) else panic("not the state")
-  expect summaries.map(it => [it.in_place, it.missing, it.needless, it.overdue, it.held_up])
+  expect summaries.map(it => [
+    it.in_place,
+    it.missing,
+    it.needless,
+    it.to_check,
+    it.overdue,
+    it.held_up,
+  ])
     == Place.all.map(place => {
       cards = @model.cards(place)
       [
         cards.count(it => it.standing == "in_place"),
         cards.count(it => it.standing == "missing"),
         cards.count(it => it.standing == "needless"),
+        cards.count(it => it.standing == "to_check"),
         cards.count(it => it.is_overdue),
         cards.count(it => it.holdup is not none),
       ]

@@ -67,6 +67,7 @@ view DistrictTable(summaries: List<Summary>) {
     data_table.column("missing", "Missing"),
     data_table.column("overdue", "Overdue"),
     data_table.column("needless", "Needless"),
+    data_table.column("to_check", "To check"),
     data_table.actions_column("Change level", width: 150),
   ]
   live urgent_first = summaries.sorted_by(it => (-Int(it.alert.level), -it.missing, -it.needless))
@@ -84,6 +85,7 @@ view DistrictTable(summaries: List<Summary>) {
         "missing" => <Count count={summary.missing} tone={:missing}/>
         "overdue" => <Count count={summary.overdue} tone={:missing}/>
         "needless" => <Count count={summary.needless} tone={:needless}/>
+        "to_check" => <Count count={summary.to_check} tone={:to_check}/>
         else => <button
           class="small"
           aria-label="Change level of {summary.alert.name}"
