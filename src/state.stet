@@ -207,9 +207,23 @@ pub State is saved_state.Stored {
     kept_within_limit = tx.keeps_rule("a duty takes only so many reports a day", within_limit)
     proved require kept_within_limit
 
-    // The invariant below looks only at what has changed. This never runs, so it covers every row.
+    // The rules look only at what has changed. These never run, so they cover every row.
     if not tx.skips_proof {
       proved require every slot: Slot { after.has_task_if_due(slot) }
+
+      // A measure that may be running keeps its district and its titles, until one of that
+      // district's officers ends it.
+      proved require every slot: Slot {
+        if before.may_be_running(slot)
+            and before.districts.has(slot.0)
+            and before.duties.row(slot.1) is some(was) {
+          districts.has(slot.0)
+            and duties.row(slot.1) is some(now)
+            and now.definition.title == was.definition.title
+            and now.definition.undo_title == was.definition.undo_title
+            and (after.may_be_running(slot) or (not is_coordinator and posting == slot.0))
+        }
+      }
     }
   }
 
