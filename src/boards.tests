@@ -1,9 +1,11 @@
 // A district's board, through the page.
+import calls { Seen }
 import test_tabs { BrowserTab, css }
 import server/scenarios { becomes_true, wait }
 import ./main { play }
 import ./people { invited }
-import ./sample { Sample, set_up }
+import ./playbook
+import ./sample { Sample, set_up, set_up_typical }
 
 with scenarios
 
@@ -162,5 +164,26 @@ test "a wind-down task dates from the level's drop, and says how to undo the dut
     expect tab.has_text(css(".clock"), "Needless since Mar 1, 11:00")
     tab.click("Stand down: Start desk")
     expect tab.has_text(css("dialog"), "How to end desk")
+  })
+}
+
+test "work that's finished just after its duty is retired can be reported" with test_tabs {
+  play(() => {
+    (sample, schools) = (set_up_typical(), "Close schools and colleges")
+    sample.office.send(Server.playbook.set_retired(Seen.of(sample.duty(schools)), true))
+    tab = open_board(sample)
+    expect tab.texts(css(".lanes > :last-child summary")) == ["Retired 1"]
+    expect not tab.is_visible(schools) and titles(tab, :not_required).is_empty()
+
+    tab.click(css("summary"))
+    tab.click("Put in place: {schools}")
+    tab.click("Mark as in place")
+    expect titles(tab, :needless) == ["Reopen schools and colleges"]
+    expect sample.card(schools).opened_at is not none and tab.count(css("summary")) == 0
+
+    tab.click("Stand down: {schools}")
+    tab.click("Mark as stood down")
+    tab.click(css("summary"))
+    expect tab.texts(css("details h3")) == [schools] and titles(tab, :needless).is_empty()
   })
 }
