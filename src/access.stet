@@ -60,9 +60,9 @@ pub fn Opened.read<T: Copy + Owned>(self, stored: Private<T>) -> T {
 // Returns why the caller may not report `action` of a duty that stands this way, or none if they
 // may. The board asks this too, so the page offers only what the server would allow.
 pub fn Opened.refusal(self, action: Action, standing: Standing) -> Str? {
-  // An officer can always do a task that they've been given, and answer a check.
+  // An officer can always do a task that they've been given, answer a check, and report work.
   claim if @role is :officer
-      and (standing, action) is (:missing | :to_check, :put_in_place)
+      and (standing, action) is (:missing | :to_check | :not_required, :put_in_place)
         | (:needless, :stand_down)
         | (:to_check, :not_running) {
     result is none

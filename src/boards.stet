@@ -36,12 +36,10 @@ pub data Card {
 
 pub data Board { alert: Alert, officers: List<Text>, cards: List<Card>, may_manage: Bool }
 
-// Every duty that's required or may be running has a card, so every open task does, and no card is
-// wrong.
+// Every duty has a card, so any work can be reported, and no card is wrong.
 pub spec fn Board.shows(self, db: State, district_id: Text, now: Moment) -> Bool {
   leaves_none_out = every duty_id: Text {
-    slot: Slot = (district_id, duty_id)
-    if db.duties.has(duty_id) and (db.requires(slot) or db.may_be_running(slot)) {
+    if db.duties.has(duty_id) {
       any card in @cards { card.subject.duty_id == duty_id }
     }
   }
@@ -50,7 +48,7 @@ pub spec fn Board.shows(self, db: State, district_id: Text, now: Moment) -> Bool
     and @alert.district_id == district_id
     and db.districts.row(district_id)?.level == @alert.level
     and every card in @cards {
-      card.is_true(db, district_id, now) and (@may_manage or card.offers_its_task())
+      card.is_true(db, district_id, now) and (@may_manage or card.offers_next_step())
     }
 }
 
@@ -79,12 +77,12 @@ pub spec fn Card.is_true(self, db: State, district_id: Text, now: Moment) -> Boo
     and not (is_required and (@actions.has(:stand_down) or @actions.has(:not_running)))
 }
 
-spec fn Card.offers_its_task(self) -> Bool {
+spec fn Card.offers_next_step(self) -> Bool {
   match @standing {
-    :missing => @actions.has(:put_in_place)
+    :missing | :not_required => @actions.has(:put_in_place)
     :to_check => @actions.has(:put_in_place) and @actions.has(:not_running)
     :needless => @actions.has(:stand_down)
-    :in_place | :not_required => true
+    :in_place => true
   }
 }
 
@@ -151,7 +149,7 @@ pub fn card_of(db: State, opened: Opened, duty_id: Str, now: Moment) -> Card {
   claim if succeeds {
     result.subject.duty_id == duty_id
       and result.is_true(db, opened.id, now)
-      and (opened.may_manage() or result.offers_its_task())
+      and (opened.may_manage() or result.offers_next_step())
   }
 
   slot: Slot = (opened.id, duty_id)
