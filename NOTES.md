@@ -1,13 +1,10 @@
 # Notes
 
 ## Open questions about the spec
-The first can leave a real measure with no task to wind it down, so it needs an answer before a release.
-
-1. **May an officer report a measure that isn't required?** For now, yes. The level may have dropped while the work was being done, and a refusal would leave a real measure with no wind-down task. It gets that task at once. But if the duty was *retired* meanwhile, its card has gone, so they can't report it until a coordinator restores it. The alternative is to keep retired duties on every board.
-2. **Does someone who hasn't accepted their invitation count as a district's officer?** For now, yes, even once it has expired. So a district where nobody can sign in isn't marked "No officer", and only People shows it. The alternative is to count only those who have joined.
-3. **How much has to be on record?** For now, editing, retiring or restoring a duty is in no district's log, though it opens and closes tasks. And the log shows each author's present name, so a coordinator who changes theirs changes how their old entries are signed. The alternative is to log both as they were.
-4. **Should a late edit be refused, as a late decision is?** For now, editing a duty, a name or a posting is refused only if the saved value differs from the one that the form began with, and disabling or enabling an account isn't checked at all. So one that's delayed can undo another coordinator's change and change back. The alternative is to give those a revision too.
-5. **Which levels are there?** For now the four of India's weather warnings: Green, Yellow, Orange and Red. Green is the lowest, so its duties last all season.
+1. **Does someone who hasn't accepted their invitation count as a district's officer?** For now, yes, even once it has expired. So a district where nobody can sign in isn't marked "No officer", and only People shows it. The alternative is to count only those who have joined.
+2. **How much has to be on record?** For now, editing, retiring or restoring a duty is in no district's log, though it opens and closes tasks. And the log shows each author's present name, so a coordinator who changes theirs changes how their old entries are signed. The alternative is to log both as they were.
+3. **Should a late edit be refused, as a late decision is?** For now, editing a duty, a name or a posting is refused only if the saved value differs from the one that the form began with, and disabling or enabling an account isn't checked at all. So one that's delayed can undo another coordinator's change and change back. The alternative is to give those a revision too.
+4. **Which levels are there?** For now the four of India's weather warnings: Green, Yellow, Orange and Red. Green is the lowest, so its duties last all season.
 
 ## Rules that always hold
 What the level asks for:
@@ -40,6 +37,7 @@ Who may do what:
 - Setting a level replaces the district's advisory, even with a blank, and the dialog quotes each one that would go. Setting the level that it already has changes only the advisory.
 - An edit that changes a locked title, even to mend a typo, saves nothing. The form shows the lock beforehand, and says to retire the duty and add another, which needs a title of its own. A duty's level, hours and instructions can always be edited, and apply at once.
 - A retired duty is required nowhere, so it's wound down wherever it's in place. It can be restored.
+- An officer may report a measure that isn't required, and gets its wind-down task at once. A retired duty that isn't in place, and has no check, is in the folded group "Retired" at the foot of each district's board, and adds nothing to the state board.
 - A reopening is unanswered until one of the district's officers answers it, and until then its card shows who reopened it, when and why. While the duty is required it's missing, and only putting it in place answers it.
 - While it isn't required, retired or not, its card is under "Please check", between the tasks and "Keep running". "It's running" puts it in place, is logged as that, and opens its wind-down. "It isn't running" is logged as "Found not running". A check isn't a task, and has no deadline. The state board counts each district's.
 - Reopenings that were saved before there were checks need no answer.

@@ -26,6 +26,11 @@ claim every is_in_place: Bool {
   every is_reopened: Bool { compare(true, is_in_place, is_reopened) is not :needless }
 }
 
+// Such a duty stays on the districts' boards only so that late work can be reported.
+pub fn is_shelved(standing: Standing, is_retired: Bool) -> Bool {
+  is_retired and standing is :not_required
+}
+
 // What someone can report about a duty in a district.
 pub table Action | label: Str         | past: Str {
   hold_up        | "Report a hold-up" | "Held up"

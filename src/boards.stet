@@ -123,8 +123,7 @@ pub fn visible_to(db: State, user: User, now: Moment) -> List<Board> {
   access.district_ids(db, user).map(id => board_of(db, access.open_district(db, user, id), now))
 }
 
-// The cards go from the lowest level up. A retired duty has one at the end, while it may be
-// running.
+// The cards go from the lowest level up, and then come the retired duties.
 fn board_of(db: State, opened: Opened, now: Moment) -> Board {
   claim succeeds
   claim if succeeds and db.districts.row(opened.id)?.level == opened.district.level {
@@ -134,7 +133,6 @@ fn board_of(db: State, opened: Opened, now: Moment) -> Board {
   claim if succeeds { result.may_manage == opened.may_manage() }
 
   var cards = db.duties.all().keys().map(duty_id => card_of(db, opened, duty_id, now))
-  cards.retain(card => not card.is_retired or card.standing is not :not_required)
   cards.sort_by(card => (card.is_retired, Int(card.subject.definition.level)))
   Board {
     alert: Alert(opened.id, opened.district),

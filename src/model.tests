@@ -166,15 +166,20 @@ fn Model.report(
   true
 }
 
-// The duties on a district's board, in their order.
-pub fn Model.things_on_board(self, place: Place) -> List<Thing> {
-  @plans.keys()
+// The duties on every board, in their order.
+pub fn Model.things_on_board(self) -> List<Thing> {
+  @plans.keys().sorted_by(thing => (@plan(thing).is_retired, Int(@plan(thing).level)))
+}
+
+// The duties that the state board has a mark for.
+pub fn Model.marked(self, place: Place) -> List<Text> {
+  @things_on_board()
     .filter(thing => not @plan(thing).is_retired or @is_followed(place, thing))
-    .sorted_by(thing => (@plan(thing).is_retired, Int(@plan(thing).level)))
+    .map(thing => @title(thing))
 }
 
 pub fn Model.cards(self, place: Place) -> List<Shown> {
-  @things_on_board(place).map(thing => {
+  @things_on_board().map(thing => {
     (standing, chore) = (@standing(place, thing), @chores.get((place, thing)))
     due = if standing == "missing" { chore.map(it => it.since + @plan(thing).hours) } else { none }
     Shown {

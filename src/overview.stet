@@ -1,7 +1,7 @@
 // What each person sees first. For a coordinator, that's the whole state.
 import fields
 import server/backend { Now, User }
-import ../share/standing { Standing }
+import ../share/standing { is_shelved, Standing }
 import ./access
 import ./alerts { Alert }
 import ./boards
@@ -29,7 +29,7 @@ pub data Summary {
 pub Summary is fields.Fields
 
 fn Summary.new(board: Board) -> Summary {
-  cards = board.cards
+  cards = board.cards.filter(card => not is_shelved(card.standing, card.is_retired))
   Summary {
     alert: board.alert,
     has_officer: not board.officers.is_empty(),

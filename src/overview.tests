@@ -4,6 +4,7 @@ import server/scenarios { wait }
 import ./districts
 import ./main { play }
 import ./people { invited }
+import ./playbook
 import ./sample { set_up }
 
 with scenarios
@@ -38,6 +39,20 @@ test "the coordinator sees each district's gaps, and the state's totals" with te
     sample.ann.send(sample.report(:put_in_place, "pumps"))
     tab.reload()
     expect tab.texts(css(".stats dd")) == ["5", "3", "1", "2"]
+  })
+}
+
+test "a retired duty adds nothing to the state board until it's in place" with test_tabs {
+  play(() => {
+    sample = set_up()
+    sample.set_level(:red)
+    sample.office.send(Server.playbook.set_retired(calls.Seen.of(sample.duty("desk")), true))
+    tab = sample.office.open_tab("/")
+    expect tab.count(css("tbody .mark")) == 3 + 3
+    expect tab.texts(css(".stats dd")) == ["3", "0", "0", "0"]
+    sample.ann.send(sample.report(:put_in_place, "desk"))
+    tab.reload()
+    expect tab.count(css("tbody .mark")) == 4 + 3
   })
 }
 

@@ -144,7 +144,8 @@ test "a duty that's retired or moved up is wound down where it's in place" {
     expect sample.things(:needless) == ["boats", "desk"] and sample.things(:missing).is_empty()
     expect sample.office.send(Server.playbook.count_in_place(boats.id)) == 1
     sample.ann.send(sample.report(:stand_down, "desk"))
-    expect sample.board().cards.size == 2
+    expect sample.things(:needless) == ["boats"]
+    expect sample.things(:not_required) == ["camps", "desk", "pumps"]
   })
 }
 

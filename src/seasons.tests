@@ -8,7 +8,7 @@ import ../share/levels { Level }
 import ../share/standing { Action }
 import ./account { signed_in }
 import ./alerts { Alert }
-import ./boards { Board, Card, SignedNote, Subject }
+import ./boards { Board, Card, SignedNote }
 import ./districts
 import ./history
 import ./main { play }
@@ -84,17 +84,10 @@ pub fn Season.request(self, step: Step) -> Call {
       office.new_call(Server.playbook.set_retired(Seen.of(duty), is_retired))
     }
     :report(person, place, thing, action, note) => {
-      // A retired duty may have no card, though a screen that's behind can still report on it.
       duty = @duty(thing) else panic("not defined")
-      card: read Card? = @board(place).cards.first_where(it => it.subject.duty_id == duty.id)
-      subject = card?.subject else Subject {
-        district_id: @id(place),
-        duty_id: duty.id,
-        definition: duty.definition,
-        revision: @model.log.count(line => line.0 == place and line.1.ends_with(thing.name)),
-      }
-
-      @client(person).new_call(Server.reports.make(Seen.of(subject), action, note))
+      card = @board(place).cards.first_where(it => it.subject.duty_id == duty.id)
+        else panic("it has no card")
+      @client(person).new_call(Server.reports.make(Seen.of(card.subject), action, note))
     }
     :post(officer, place) => {
       was = Assignment { district_id: @model.posts.get(officer).map(it => @id(it)) }
@@ -187,7 +180,7 @@ fn Season.check_board(self, person: Person, place: Place) {
   Alert { level, since, advisory, .. } = board.alert
   expect Warning { level, since: @hour_of(since), advisory } == @model.warning(place)
   expect board.cards.map(card => @shown(card)) == @model.cards(place)
-  expect board.cards.map(card => card.actions) == @model.things_on_board(place).map(thing => {
+  expect board.cards.map(card => card.actions) == @model.things_on_board().map(thing => {
     Action.all.filter(action => @model.offers(person, place, thing, action))
   })
 
@@ -236,6 +229,9 @@ fn Season.check_totals(self) {
         cards.count(it => it.holdup is not none),
       ]
     })
+
+  expect summaries.map(it => it.marks.map(mark => mark.title))
+    == Place.all.map(place => @model.marked(place))
 
   listed = @client(:office).send(Server.open_tasks.list())
   for place in Place.all {

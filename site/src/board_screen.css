@@ -25,6 +25,7 @@
 /* The lanes that have no tasks run across the page, below those that do. */
 .across { grid-column: 1 / -1; grid-template-columns: repeat(auto-fill, minmax(min(19rem, 100%), 1fr)) }
 .across .lane-head { border-bottom-width: 1px }
+.retired { grid-column: 1 / -1 }
 .empty { grid-column: 1 / -1; padding-block: 1.5rem }
 
 @media screen and (width < 56rem) {

@@ -2,7 +2,7 @@
 import icons { Icon }
 import locale
 import widgets/relative_time { RelativeTime }
-import ../../share/standing { Standing }
+import ../../share/standing { is_shelved, Standing }
 import ../../src/boards { Board, Card }
 import ../../src/districts { NamedDistrict }
 import ./district_forms { DistrictMenu }
@@ -22,6 +22,8 @@ pub view DistrictBoard(board: Board) {
   // The dialog is kept here, so that it stays open if its card moves to another column.
   var intent: Intent? = none
   var is_setting_level = false
+  live shelved = board.cards.filter(card => is_shelved(card.standing, card.is_retired))
+  live in_lanes = board.cards.filter(card => not is_shelved(card.standing, card.is_retired))
 
   <title>"{board.alert.name}: {board.alert.level.label}"</title>
   <header>
@@ -48,9 +50,12 @@ pub view DistrictBoard(board: Board) {
   <Banner board={board}/>
   <div class="lanes">
     for standing in Standing.all {
-      cards = board.cards.filter(card => card.standing == standing)
+      cards = @in_lanes.filter(card => card.standing == standing)
       if standing is :to_check and cards.is_empty() { continue }
       <Lane standing={standing} cards={cards} on.report={@intent = value}/>
+    }
+    if not @shelved.is_empty() {
+      <RetiredGroup cards={@shelved} on.report={@intent = value}/>
     }
   </div>
   if @is_setting_level {
@@ -107,4 +112,16 @@ view Lane(standing: Standing, cards: List<Card>, on.report: Intent) {
       <DutyCard card={card} on.report={on.report(value)}/>
     }
   </section>
+}
+
+view RetiredGroup(cards: List<Card>, on.report: Intent) {
+  <details class="retired">
+    <summary>"Retired " <span class="muted">"{cards.size}"</span></summary>
+    <p class="muted">"No longer asked for. If one was put in place anyway, report it here."</p>
+    <div class="lane across">
+      for card in cards key card.subject.duty_id {
+        <DutyCard card={card} on.report={on.report(value)}/>
+      }
+    </div>
+  </details>
 }
