@@ -1,10 +1,9 @@
 # Notes
 
 ## Open questions about the spec
-1. **Does someone who hasn't accepted their invitation count as a district's officer?** For now, yes, even once it has expired. So a district where nobody can sign in isn't marked "No officer", and only People shows it. The alternative is to count only those who have joined.
-2. **How much has to be on record?** For now, editing, retiring or restoring a duty is in no district's log, though it opens and closes tasks. And the log shows each author's present name, so a coordinator who changes theirs changes how their old entries are signed. The alternative is to log both as they were.
-3. **Should a late edit be refused, as a late decision is?** For now, editing a duty, a name or a posting is refused only if the saved value differs from the one that the form began with, and disabling or enabling an account isn't checked at all. So one that's delayed can undo another coordinator's change and change back. The alternative is to give those a revision too.
-4. **Which levels are there?** For now the four of India's weather warnings: Green, Yellow, Orange and Red. Green is the lowest, so its duties last all season.
+1. **How much has to be on record?** For now, editing, retiring or restoring a duty is in no district's log, though it opens and closes tasks. And the log shows each author's present name, so a coordinator who changes theirs changes how their old entries are signed. The alternative is to log both as they were.
+2. **Should a late edit be refused, as a late decision is?** For now, editing a duty, a name or a posting is refused only if the saved value differs from the one that the form began with, and disabling or enabling an account isn't checked at all. So one that's delayed can undo another coordinator's change and change back. The alternative is to give those a revision too.
+3. **Which levels are there?** For now the four of India's weather warnings: Green, Yellow, Orange and Red. Green is the lowest, so its duties last all season.
 
 ## Rules that always hold
 What the level asks for:
@@ -32,7 +31,8 @@ Who may do what:
 - An empty playbook can be filled with ten typical duties, to edit.
 - An officer has one district at most, and a district can have several officers. Someone who becomes a coordinator, or whose account is disabled, loses their posting. What an officer reported stays when they move or leave.
 - A new district starts at Green. No two districts share a name, and no two duties share a title, whatever their case.
-- A district can be removed only while it has no officers and nothing in its log.
+- A district is marked "No officer" until one of its officers has joined. Its board lists the others as invited, even once their invitations have expired.
+- A district can be removed only while it has no officers, joined or invited, and nothing in its log.
 - A level can jump several steps, and can be set for several districts at once. If one of them has changed since the coordinator looked, none is set.
 - Setting a level replaces the district's advisory, even with a blank, and the dialog quotes each one that would go. Setting the level that it already has changes only the advisory.
 - An edit that changes a locked title, even to mend a typo, saves nothing. The form shows the lock beforehand, and says to retire the duty and add another, which needs a title of its own. A duty's level, hours and instructions can always be edited, and apply at once.

@@ -97,6 +97,7 @@ fn try_typical_duties(officer: TestClient) {
 const only_for_coordinators = """
   /_calls/* except /_calls/account/* /_calls/reset/* /_calls/session /_calls/sign_out
   /_calls/playbook/list /_calls/boards/* /_calls/reports/* /_calls/overview/* /_calls/history/*
+  /_calls/rosters/list
   """
 
 // The districts share one playbook, so it's written before either is set up.

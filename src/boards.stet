@@ -34,7 +34,7 @@ pub data Card {
   actions: List<Action>,
 }
 
-pub data Board { alert: Alert, officers: List<Text>, cards: List<Card>, may_manage: Bool }
+pub data Board { alert: Alert, cards: List<Card>, may_manage: Bool }
 
 // Every duty has a card, so any work can be reported, and no card is wrong.
 pub spec fn Board.shows(self, db: State, district_id: Text, now: Moment) -> Bool {
@@ -134,12 +134,7 @@ fn board_of(db: State, opened: Opened, now: Moment) -> Board {
 
   var cards = db.duties.all().keys().map(duty_id => card_of(db, opened, duty_id, now))
   cards.sort_by(card => (card.is_retired, Int(card.subject.definition.level)))
-  Board {
-    alert: Alert(opened.id, opened.district),
-    officers: db.officers_of(opened.id).map(id => account.name_of(db, id)).sorted(),
-    cards,
-    may_manage: opened.may_manage(),
-  }
+  Board { alert: Alert(opened.id, opened.district), cards, may_manage: opened.may_manage() }
 }
 
 pub fn card_of(db: State, opened: Opened, duty_id: Str, now: Moment) -> Card {

@@ -16,7 +16,6 @@ pub data Mark { title: Text, standing: Standing }
 
 pub data Summary {
   alert: Alert,
-  has_officer: Bool,
   marks: List<Mark>,
   in_place: Int,
   missing: Int,
@@ -32,7 +31,6 @@ fn Summary.new(board: Board) -> Summary {
   cards = board.cards.filter(card => not is_shelved(card.standing, card.is_retired))
   Summary {
     alert: board.alert,
-    has_officer: not board.officers.is_empty(),
     marks: cards.map(card => Mark {
       title: card.subject.definition.title,
       standing: card.standing,

@@ -146,7 +146,7 @@ test "a disabled officer no longer counts as posted" with scenarios {
     sample = set_up()
     ann_id = id_of(sample.office, "ann")
     sample.office.send(Server.people.set_disabled(ann_id, true))
-    expect sample.board().officers.is_empty()
+    expect sample.roster().joined.is_empty() and sample.roster().invited.is_empty()
     posting = Edit.of(Assignment {}, Assignment { district_id: sample.idukki })
     expect sample.office.send(Server.people.assign(ann_id, posting)) fails e
       and e.message.contains("Enable it first")
@@ -160,9 +160,9 @@ test "withdrawing an invitation ends its posting" with scenarios, test_tabs {
       district_id: sample.idukki,
     }))
 
-    expect sample.board().officers == ["ann", "cy"]
+    expect sample.roster().joined == ["ann"] and sample.roster().invited == ["cy"]
     choose(sample.office.open_tab("/people"), "cy", "Withdraw invitation")
-    expect sample.board().officers == ["ann"]
+    expect sample.roster().joined == ["ann"] and sample.roster().invited.is_empty()
   })
 }
 
@@ -178,6 +178,6 @@ test "inviting someone again doesn't post them while disabled, or once they've j
       expect sample.office.send(inviting) fails e and e.code == "taken"
     }
 
-    expect sample.board().officers == ["ann"]
+    expect sample.roster().joined == ["ann"] and sample.roster().invited.is_empty()
   })
 }

@@ -13,6 +13,7 @@ import ./people
 import ./playbook
 import ./reports
 import ./reset
+import ./rosters
 import ./state { database }
 
 // To keep one user from filling the server, add `calls_per_tenant` (`stet doc OVERLOAD`).
@@ -35,6 +36,7 @@ pub fn add(edit router: backend.Router) {
   playbook.add_routes(edit router)
   reports.add_routes(edit router)
   reset.add_routes(edit router)
+  rosters.add_routes(edit router)
   backend.add_sign_out(edit router, database)
   router.background(() => account_mail.send_codes(database))
   router.background(() => account_mail.send_links(database))

@@ -10,6 +10,7 @@ import ./districts
 import ./people { invited }
 import ./playbook { Definition }
 import ./reports
+import ./rosters { Roster }
 
 // Ann is posted to Idukki and Bo to Kollam, which are both at Green. The fields with those names
 // are the districts' ids.
@@ -77,6 +78,9 @@ pub fn Sample.edit_duty(self, thing: Str, change: fn(edit Definition)) {
 
 // Idukki's board.
 pub fn Sample.board(self) -> Board { @office.send(Server.boards.one(@idukki)) }
+
+// Idukki's roster.
+pub fn Sample.roster(self) -> Roster { copy @office.send(Server.rosters.list())[0] }
 
 // The duties that stand this way in Idukki, each by the last word of its title.
 pub fn Sample.things(self, standing: Standing) -> List<Text> {

@@ -18,6 +18,7 @@ import ./overview
 import ./people { Assignment, invited }
 import ./playbook { Definition, ListedDuty }
 import ./reports
+import ./rosters
 
 with scenarios
 
@@ -170,9 +171,12 @@ pub fn Season.cards(self, place: Place) -> List<Shown> {
 }
 
 fn Season.check_board(self, person: Person, place: Place) {
+  roster =
+    @client(person).send(Server.rosters.list()).first_where(it => it.district_id == @id(place))
   opening = Server.boards.one(@id(place))
   if person is not :office and @model.posts.get(person) != place {
     expect @client(person).send(opening) fails e and e.kind is :forbidden
+    expect roster is none
     return
   }
 
@@ -185,7 +189,7 @@ fn Season.check_board(self, person: Person, place: Place) {
   })
 
   posted = Person.all.filter(officer => @model.posts.get(officer) == place)
-  expect board.officers == posted.map(officer => Text(officer.name))
+  expect roster?.joined == posted.map(officer => Text(officer.name))
 }
 
 // The log's lines, oldest first.

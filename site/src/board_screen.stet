@@ -5,6 +5,7 @@ import widgets/relative_time { RelativeTime }
 import ../../share/standing { is_shelved, Standing }
 import ../../src/boards { Board, Card }
 import ../../src/districts { NamedDistrict }
+import ../../src/rosters { Roster }
 import ./district_forms { DistrictMenu }
 import ./duty_card { DutyCard, Intent }
 import ./layout { Shell }
@@ -14,11 +15,12 @@ import ./report_dialog { ReportDialog }
 
 view BoardScreen(id: Text) at "/districts/{id}" in Shell {
   live board = await Server.boards.one(id)
+  live rosters = await Server.rosters.list()
 
-  <DistrictBoard board={@board}/>
+  <DistrictBoard board={@board} rosters={@rosters}/>
 }
 
-pub view DistrictBoard(board: Board) {
+pub view DistrictBoard(board: Board, rosters: List<Roster>) {
   // The dialog is kept here, so that it stays open if its card moves to another column.
   var intent: Intent? = none
   var is_setting_level = false
@@ -29,13 +31,9 @@ pub view DistrictBoard(board: Board) {
   <header>
     <hgroup>
       <h1>{board.alert.name}</h1>
-      <p>
-        if board.officers.is_empty() {
-          "No officer is posted here."
-        } else {
-          "Posted here: {locale.list(board.officers)}"
-        }
-      </p>
+      for roster in rosters if roster.district_id == board.alert.district_id {
+        <Officers roster={roster}/>
+      }
     </hgroup>
     <a class="button" href="/districts/{board.alert.district_id}/log">
       <Icon name={icons.scroll_text}/>"Log"
@@ -66,6 +64,19 @@ pub view DistrictBoard(board: Board) {
       board.cards.first_where(card => card.subject.duty_id == intent.card.subject.duty_id)
     <ReportDialog card={current else intent.card} action={intent.action} on.close={@intent = none}/>
   }
+}
+
+view Officers(roster: Roster) {
+  <p>
+    if not roster.joined.is_empty() {
+      "Posted here: {locale.list(roster.joined)}"
+    } else if roster.invited.is_empty() {
+      "No officer is posted here."
+    } else {
+      "No officer has joined yet."
+    }
+  </p>
+  if not roster.invited.is_empty() { <p>"Invited: {locale.list(roster.invited)}"</p> }
 }
 
 view Banner(board: Board) {

@@ -5,11 +5,12 @@ import widgets/tooltips
 import ../../share/levels { Level }
 import ../../share/standing { Standing }
 import ../../src/overview { Summary }
+import ../../src/rosters { Roster }
 import ./district_forms { AddDistrictsDialog }
 import ./level_dialog { LevelDialog }
 import ./level_views { LevelChip }
 
-pub view StateBoard(summaries: List<Summary>) {
+pub view StateBoard(summaries: List<Summary>, rosters: List<Roster>) {
   var is_adding = false
 
   <header>
@@ -31,7 +32,7 @@ pub view StateBoard(summaries: List<Summary>) {
     </div>
   } else {
     <Totals summaries={summaries}/>
-    <DistrictTable summaries={summaries}/>
+    <DistrictTable summaries={summaries} rosters={rosters}/>
   }
   if @is_adding { <AddDistrictsDialog on.close={@is_adding = false}/> }
 }
@@ -59,7 +60,7 @@ view Total(label: Str, count: Int, tone: Standing) {
   <div><dt>{label}</dt><dd class="is-{tone.name}" class.toned={count > 0}>"{count}"</dd></div>
 }
 
-view DistrictTable(summaries: List<Summary>) {
+view DistrictTable(summaries: List<Summary>, rosters: List<Roster>) {
   live columns = [
     data_table.column("alert.name", "District"),
     data_table.column("alert.level", "Level"),
@@ -73,13 +74,17 @@ view DistrictTable(summaries: List<Summary>) {
   live urgent_first = summaries.sorted_by(it => (-Int(it.alert.level), -it.missing, -it.needless))
   live table =
     data_table.table(@urgent_first, it => it.alert.district_id, @columns, selectable: true)
+  live staffed = rosters.filter(it => not it.joined.is_empty()).map(it => it.district_id)
   var changing_ids: List<Text> = []
   live changing = summaries.map(it => it.alert).filter(it => @changing_ids.has(it.district_id))
 
   <DataTable table={@table} label="Districts">
     view cell(summary, field) {
       match field {
-        "alert.name" => <DistrictLink summary={summary}/>
+        "alert.name" => <DistrictLink
+          summary={summary}
+          has_officer={@staffed.has(summary.alert.district_id)}
+        />
         "alert.level" => <LevelChip level={summary.alert.level}/>
         "duties" => <Marks summary={summary}/>
         "missing" => <Count count={summary.missing} tone={:missing}/>
@@ -115,12 +120,12 @@ view DistrictTable(summaries: List<Summary>) {
   <tooltips.Tooltips/>
 }
 
-view DistrictLink(summary: Summary) {
+view DistrictLink(summary: Summary, has_officer: Bool) {
   <a class="district" href="/districts/{summary.alert.district_id}">{summary.alert.name}</a>
   if summary.held_up > 0 {
     <span class="badge warning">"{summary.held_up} held up"</span>
   }
-  if not summary.has_officer { <span class="badge warning">"No officer"</span> }
+  if not has_officer { <span class="badge warning">"No officer"</span> }
 }
 
 view Count(count: Int, tone: Standing) {
