@@ -1,7 +1,9 @@
+import calls { Edit }
 import test_tabs { css }
-import server/scenarios
+import server/scenarios { kill, start }
+import ./account
 import ./main { play }
-import ./sample { set_up }
+import ./sample { set_up, set_up_typical }
 
 with scenarios
 
@@ -40,5 +42,26 @@ test "the log's second page starts where the first one ends" with test_tabs {
     expect tab.texts(css(".note")).last() == "Bulletin 3"
     tab.click("Older")
     expect tab.texts(css(".note")) == ["Bulletin 2", "Bulletin 1"]
+  })
+}
+
+test "an entry and a reopening keep the name that their author had" with test_tabs {
+  play(() => {
+    sample = set_up_typical()
+    sample.set_level(:orange)
+    sample.ann.send(sample.report(:put_in_place, "Staff a night desk"))
+    sample.office.send(sample.report(:reopen, "Staff a night desk", "Nobody answers"))
+    _ = sample.office.send(Server.account.rename(Edit.of("State coordinator", "Meera")))
+    sample.set_level(:yellow)
+    if each(false, true) {
+      kill()
+      start([])
+    }
+
+    tab = sample.ann.open_tab("/districts/{sample.idukki}/log")
+    expect tab.texts(css(".author"))
+      == ["Meera", "State coordinator", "ann", "State coordinator", "State coordinator"]
+    tab.click("Back to the board")
+    expect tab.has_text(css(".reopened"), "Reopened by State coordinator")
   })
 }
