@@ -16,6 +16,7 @@ pub type Step =
   | set_retired(thing: Thing, is_retired: Bool)
   | report(person: Person, place: Place, thing: Thing, action: Action, note: Text)
   | post(officer: Person, place: Place?)
+  | rename(person: Person, name: Text)
   | pass(hours: Int)
   | restart
 
@@ -40,14 +41,15 @@ pub data Model {
   warnings: Map<Place, Warning> = Map(),
   plans: Map<Thing, Plan> = Map(),
   posts: Map<Person, Place> = Map(),
+  new_names: Map<Person, Text> = Map(),
   running: Map<(Place, Thing), Signed> = Map(),
   unanswered: Map<(Place, Thing), Signed> = Map(),
   chores: Map<(Place, Thing), Chore> = Map(),
   log: List<(Place, Text, Signed)> = [],
 }
 
-pub fn Person.signature(self) -> Str {
-  if self is :office { "State coordinator" } else { @name }
+pub fn Model.name(self, person: Person) -> Text {
+  @new_names.get(person) else if person is :office { "State coordinator" } else { person.name }
 }
 
 pub fn Model.warning(self, place: Place) -> Warning { @warnings.get(place) else Warning {} }
@@ -107,6 +109,7 @@ pub fn Model.apply(edit self, step: Step) -> Bool {
     }
     :post(officer, some(place)) => @posts[officer] = place
     :post(officer, none) => _ = @posts.swap_remove(officer)
+    :rename(person, name) => @new_names[person] = name
     :pass(hours) => @hour += hours
     :restart => {}
   }
@@ -129,7 +132,7 @@ fn Model.set(edit self, place: Place, level: Level, advisory: Str) {
   if (was.level, was.advisory) == (level, Text(advisory)) { return }
   since = if was.level == level { was.since } else { @hour }
   @warnings[place] = Warning { level, since, advisory }
-  signed = Signed { author: Person.office.signature(), hour: @hour, note: advisory }
+  signed = Signed { author: @name(:office), hour: @hour, note: advisory }
   @log.push((place, "{was.level.name} to {level.name}", signed))
 }
 
@@ -142,7 +145,7 @@ fn Model.report(
   note: Str,
 ) -> Bool {
   if not @offers(person, place, thing, action) { return false }
-  signed = Signed { author: person.signature(), hour: @hour, note }
+  signed = Signed { author: @name(person), hour: @hour, note }
   match action {
     :put_in_place => {
       @running[(place, thing)] = signed

@@ -95,7 +95,21 @@ pub fn Season.request(self, step: Step) -> Call {
       move = Edit.of(was, Assignment { district_id: place.map(it => @id(it)) })
       office.new_call(Server.people.assign(@user_ids.get(officer) else "", move))
     }
-    :pass(_) | :restart => panic("that isn't a request")
+    :rename(_, _) | :pass(_) | :restart => panic("that isn't one request")
+  }
+}
+
+// An officer can only do this by being a coordinator for a moment.
+fn Season.rename(self, person: Person, name: Text) {
+  renaming = Server.account.rename(Edit.of(@model.name(person), name))
+  if @user_ids.get(person) is some(id) {
+    posting = Assignment { district_id: @model.posts.get(person).map(it => @id(it)) }
+    promoted = Assignment { role: :coordinator }
+    _ = @client(:office).send(Server.people.assign(id, Edit.of(posting, promoted)))
+    _ = @client(person).send(renaming)
+    _ = @client(:office).send(Server.people.assign(id, Edit.of(promoted, posting)))
+  } else {
+    _ = @client(person).send(renaming)
   }
 }
 
@@ -104,6 +118,7 @@ pub fn Season.play(edit self, step: Step) {
   var next = copy @model
   is_allowed = next.apply(step)
   match step {
+    :rename(person, name) => @rename(person, name)
     :pass(hours) => move_clock(model_hour * hours)
     :restart => {
       kill()
@@ -189,7 +204,7 @@ fn Season.check_board(self, person: Person, place: Place) {
   })
 
   posted = Person.all.filter(officer => @model.posts.get(officer) == place)
-  expect roster?.joined == posted.map(officer => Text(officer.name))
+  expect roster?.joined == posted.map(officer => @model.name(officer)).sorted()
 }
 
 // The log's lines, oldest first.
@@ -293,6 +308,7 @@ fn choose_step(edit rng: random.Rng, model: Model) -> Step {
     42..50 => :pass(1 + rng.below(2))
     50..52 => :restart
     52..64 => pick(edit rng, all)
+    64..67 => :rename(pick(edit rng, Person.all), pick(edit rng, ["ann", "Meera"]))
     else => pick(edit rng, if allowed.is_empty() { all } else { allowed })
   }
 }
