@@ -1,9 +1,7 @@
 # Notes
 
 ## Open questions about the spec
-1. **How much has to be on record?** For now, editing, retiring or restoring a duty is in no district's log, though it opens and closes tasks. And the log shows each author's present name, so a coordinator who changes theirs changes how their old entries are signed. The alternative is to log both as they were.
-2. **Should a late edit be refused, as a late decision is?** For now, editing a duty, a name or a posting is refused only if the saved value differs from the one that the form began with, and disabling or enabling an account isn't checked at all. So one that's delayed can undo another coordinator's change and change back. The alternative is to give those a revision too.
-3. **Which levels are there?** For now the four of India's weather warnings: Green, Yellow, Orange and Red. Green is the lowest, so its duties last all season.
+None.
 
 ## Rules that always hold
 What the level asks for:
@@ -25,8 +23,10 @@ Who may do what:
 - Only a coordinator reopens a duty that's required and marked as in place, and has to give a reason.
 - A coordinator sees every district. An officer sees their own district and the playbook of duties. An officer with no posting, and a visitor, see neither.
 - Every change to a level, an advisory, a hold-up, a reopening or what's in place has its own entry in the district's log, which says who did what, and when. A hold-up that goes with its task has none. The log is never rewritten.
+- An entry always reads the same. It keeps the name that its author had when it was written, and so does a reopening, a measure or a hold-up on a card. Those saved before names were kept show the present name.
 
 ## Other rules that a user would notice
+- There are four fixed levels: Green, Yellow, Orange and Red. Green is the lowest, so its duties last all season.
 - Nobody joins without an invitation. An officer keeps the name that they were invited by, and a coordinator can change their own.
 - An empty playbook can be filled with ten typical duties, to edit.
 - An officer has one district at most, and a district can have several officers. Someone who becomes a coordinator, or whose account is disabled, loses their posting. What an officer reported stays when they move or leave.
@@ -36,6 +36,8 @@ Who may do what:
 - A level can jump several steps, and can be set for several districts at once. If one of them has changed since the coordinator looked, none is set.
 - Setting a level replaces the district's advisory, even with a blank, and the dialog quotes each one that would go. Setting the level that it already has changes only the advisory.
 - An edit that changes a locked title, even to mend a typo, saves nothing. The form shows the lock beforehand, and says to retire the duty and add another, which needs a title of its own. A duty's level, hours and instructions can always be edited, and apply at once.
+- Adding, editing, retiring or restoring a duty is in no district's log.
+- Edits and account changes need no revision. Editing a duty, a name or a posting is refused if the saved value differs from the one that the form began with, and disabling or enabling an account isn't checked.
 - A retired duty is required nowhere, so it's wound down wherever it's in place. It can be restored.
 - An officer may report a measure that isn't required, and gets its wind-down task at once. A retired duty that isn't in place, and has no check, is in the folded group "Retired" at the foot of each district's board, and adds nothing to the state board.
 - A reopening is unanswered until one of the district's officers answers it, and until then its card shows who reopened it, when and why. While the duty is required it's missing, and only putting it in place answers it.

@@ -10,8 +10,6 @@ import ./state { database, State }
 
 pub type UserName = rows.UserName
 
-pub fn name_of(db: State, user_id: Str) -> Text { db.names.get(user_id) else "" }
-
 pub data Me { name: UserName, role: Role }
 
 export query me(user: User, db: State) -> Me {

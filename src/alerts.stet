@@ -118,6 +118,7 @@ spec fn has_true_entries(before: State, db: State, tx: Tx, level: Level, advisor
             at: tx.now,
             event: :level_set(was: was.level, now: level),
             note: advisory,
+            signature: before.name_of(tx.user_id),
           })),
         ))
   }

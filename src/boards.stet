@@ -3,7 +3,6 @@ import server/backend { Now, User }
 import ../share/standing { Action, Standing }
 import ./access
 import ./access { Opened }
-import ./account
 import ./alerts { Alert }
 import ./roles { Role }
 import ./rows { Definition, Report, Revision, Slot }
@@ -176,5 +175,9 @@ pub fn card_of(db: State, opened: Opened, duty_id: Str, now: Moment) -> Card {
 }
 
 fn sign(db: State, report: Report) -> SignedNote {
-  SignedNote { author: account.name_of(db, report.author_id), at: report.at, note: report.note }
+  SignedNote {
+    author: db.author(report.author_id, report.signature),
+    at: report.at,
+    note: report.note,
+  }
 }

@@ -30,14 +30,21 @@ fn new_entries_are_true(before: State, after: State, tx: saved_state.Tx) -> Bool
         is_new_alert and from == was.level and to == now.level and entry.note == now.advisory
       :reported(action, title) => not is_new_alert
         and after.duties.all().keys().any(duty_id => {
-          was_done(before, after, tx, (id, duty_id), action, title, entry.note)
+          was_done(before, after, tx, (id, duty_id), action, title, entry)
         })
         and all_reported(before, after, slot => {
           if slot.0 != id { return true }
-          was_done(before, after, tx, slot, action, title, entry.note)
+          was_done(before, after, tx, slot, action, title, entry)
             and all_reported(before, after, other => other.0 != id or other == slot)
         })
     }
+  })
+}
+
+fn new_entries_are_signed(before: State, after: State, tx: saved_state.Tx) -> Bool {
+  after.log.all_changes(before.log, (key, old_row, new_row) => {
+    (none, some(stored)) = (old_row, new_row) else return true
+    stored.read(private_rows.read_as(key.0))?.signature == before.name_of(tx.user_id)
   })
 }
 
@@ -49,11 +56,12 @@ fn was_done(
   slot: Slot,
   action: Action,
   title: Text,
-  note: Note,
+  entry: Entry,
 ) -> Bool {
   if after.duties.get(slot.1)?.definition.title != title { return false }
   is_coordinator = tx.role >= Role.coordinator.rank
-  report = Private(slot.0, Report { author_id: tx.user_id, at: tx.now, note })
+  Entry { author_id, at, note, signature, .. } = entry
+  report = Private(slot.0, Report { author_id, at, note, signature })
   (was_in_place, is_in_place) = (before.measures.has(slot), after.measures.has(slot))
   (was_reopened, is_reopened) = (before.reopenings.has(slot), after.reopenings.has(slot))
   match action {

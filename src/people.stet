@@ -8,7 +8,6 @@ import fields
 import server/backend { After, Staff, Tx }
 import server/members
 import server/password_reset
-import ./account
 import ./account { UserName }
 import ./account_mail
 import ./roles
@@ -52,7 +51,7 @@ export query list(staff: Staff) -> List<Person> {
   db = database.state()
   database.members().list().items.map(member => Person {
     id: member.id,
-    name: account.name_of(db, member.id),
+    name: db.name_of(member.id),
     email: member.name,
     assignment: assignment_of(db, member),
     district: db.districts.get(db.postings.get(member.id) else "")?.name else "",

@@ -35,7 +35,13 @@ export mutation make(
     fail calls.invalid("This duty has had {daily_reports} reports today. Try again tomorrow.")
   }
 
-  report = Private(opened.id, Report { author_id: user.id, at: tx.now, note })
+  report = Private(opened.id, Report {
+    author_id: user.id,
+    at: tx.now,
+    note,
+    signature: db.name_of(user.id),
+  })
+
   match action {
     :hold_up => {
       is_open = db.tasks.update(slot, task => {

@@ -2,7 +2,6 @@
 // `db` can't read those, so this is apart from the boards.
 import server/backend { User }
 import ./access
-import ./account
 import ./state { database }
 
 // Both lists have names. Those who are `invited` haven't accepted, so they can't sign in.
@@ -13,10 +12,10 @@ export query list(user: User) -> List<Roster> {
   (db, accounts) = (database.state(), database.members())
   access.district_ids(db, user).map(district_id => {
     var roster = Roster { district_id, joined: [], invited: [] }
-    for id in db.officers_of(district_id).sorted_by(id => account.name_of(db, id)) {
+    for id in db.officers_of(district_id).sorted_by(id => db.name_of(id)) {
       has_joined = accounts.get(id) is some(member) and not member.invited
       edit names = if has_joined { roster.joined } else { roster.invited }
-      names.push(account.name_of(db, id))
+      names.push(db.name_of(id))
     }
 
     roster

@@ -61,8 +61,11 @@ pub fn Duty.is_required_at(self, level: Level) -> Bool {
 // A district's id and a duty's.
 pub type Slot = (Text, Text)
 
+// The name that an author had at the time. It's none in rows that an early build saved.
+pub type Signature = Text?
+
 // Something that has been said of a duty, such as that it's in place, or why it was reopened.
-pub data Report { author_id: Text, at: Moment, note: Note }
+pub data Report { author_id: Text, at: Moment, note: Note, signature: Signature = none }
 
 // Counts the reports about a duty in a district. It outlasts the measure and the task.
 // `day` is that of the last report, counted from 1970 in UTC, and `that_day` is how many it had.
@@ -88,4 +91,10 @@ pub data Task { opened_at: Moment, holdup: Private<Report>? = none }
 // A duty goes by the title that it had then.
 pub type Event = level_set(was: Level, now: Level) | reported(action: Action, duty: Text)
 
-pub data Entry { author_id: Text, at: Moment, event: Event, note: Note }
+pub data Entry {
+  author_id: Text,
+  at: Moment,
+  event: Event,
+  note: Note,
+  signature: Signature = none,
+}

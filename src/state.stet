@@ -11,7 +11,8 @@ import server/store
 import ../share/standing { Action, compare, Standing }
 import ./roles { Role }
 import ./rows {
-  District, DistrictIndexes, Duty, Entry, Event, Note, Report, Slot, Tally, Task, UserName,
+  District, DistrictIndexes, Duty, Entry, Event, Note, Report, Signature, Slot, Tally, Task,
+  UserName,
 }
 
 // A private row's owner is its district, since officers' notes have names and phone numbers.
@@ -185,6 +186,12 @@ pub State is saved_state.Stored {
     )
     proved require kept_log_is_true
 
+    kept_log_is_signed = tx.keeps_rule(
+      "an entry is signed with the name that its author has then",
+      new_entries_are_signed(before, after, tx),
+    )
+    proved require kept_log_is_signed
+
     log_is_fixed = log.all_old_rows(before.log, _ => false)
     kept_log_is_fixed = tx.keeps_rule("the log is never rewritten", log_is_fixed)
     proved require kept_log_is_fixed
@@ -307,6 +314,18 @@ pub fn State.duty(self, id: Str) -> Duty {
 
 pub fn State.tally(self, slot: Slot) -> Tally { @tallies.get(slot) else Tally {} }
 
+pub fn State.name_of(self, user_id: Str) -> Text {
+  // The rules and the code both call this, so only this claim would notice a mistake in it.
+  claim result == (@names.row(user_id) else "")
+
+  @names.get(user_id) else ""
+}
+
+// The name to show on an entry or a report.
+pub fn State.author(self, author_id: Str, signature: Signature) -> Text {
+  signature else @name_of(author_id)
+}
+
 pub fn State.officers_of(self, district_id: Str) -> List<Text> {
   claim every user_id: Text {
     result.has(user_id) == (@postings.row(user_id) == district_id)
@@ -335,7 +354,7 @@ pub fn State.write_log(
   event: Event,
   note: Note,
 ) {
-  entry = Entry { author_id: tx.user_id, at: tx.now, event, note }
+  entry = Entry { author_id: tx.user_id, at: tx.now, event, note, signature: @name_of(tx.user_id) }
   @log.insert((district_id, tx.new_id()), Private(district_id, entry))
 }
 

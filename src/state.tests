@@ -6,7 +6,7 @@ import ../share/levels { Level }
 // Yellow requires, and the camps, which only Red does. Kannur has a log, and no officer.
 fn sample_state() -> State {
   var db = State {}
-  db.names.put("bo", "Bo")
+  for id in ["ann", "bo", "office"] { db.names.put(id, name_for(id)) }
   db.postings.put("ann", "idukki")
   db.postings.put("bo", "kollam")
   set_level(edit db, "idukki", :yellow)
@@ -21,6 +21,8 @@ fn sample_state() -> State {
   db
 }
 
+fn name_for(user_id: Str) -> Text { user_id.upper_ascii() }
+
 fn set_level(edit db: State, id: Str, level: Level) {
   revision = (db.districts.get(id)?.revision else 0) + 1
   db.districts.put(id, District { name: id, level, since: Moment.epoch(), revision })
@@ -31,9 +33,11 @@ fn define(edit db: State, id: Str, level: Level) {
   db.duties.put(id, Duty { definition, revision: (db.duties.get(id)?.revision else 0) + 1 })
 }
 
-fn anns_report(note: Note = "") -> Private<Report> {
-  Private("idukki", Report { author_id: "ann", at: Moment.epoch(), note })
+fn report_by(author_id: Str, note: Note = "") -> Report {
+  Report { author_id, at: Moment.epoch(), note, signature: name_for(author_id) }
 }
+
+fn anns_report(note: Note = "") -> Private<Report> { Private("idukki", report_by("ann", note)) }
 
 fn place(edit db: State, duty: Str) {
   db.measures.put(("idukki", duty), anns_report())
@@ -52,7 +56,7 @@ fn reopen(edit db: State, duty: Str) {
 }
 
 fn offices_report(note: Note = "") -> Private<Report> {
-  Private("idukki", Report { author_id: "office", at: Moment.epoch(), note })
+  Private("idukki", report_by("office", note))
 }
 
 // The desk, which is required, and the camps, which aren't, have both been reopened.
@@ -68,7 +72,7 @@ fn hold_up(edit db: State, holdup: Private<Report>? = anns_report("No buses")) {
 }
 
 fn entry_by(author_id: Str, event: Event, note: Note = "") -> Entry {
-  Entry { author_id, at: Moment.epoch(), event, note }
+  Entry { author_id, at: Moment.epoch(), event, note, signature: name_for(author_id) }
 }
 
 // A report is counted too.
@@ -97,8 +101,8 @@ fn broken_from(start: State, user_id: Str, make_edit: fn(edit State)) -> Text {
 }
 
 test "only a coordinator can set someone else's name" {
-  expect broken_by(each("ann", "office"), db => db.names.put("ann", "Ann")) == ""
-  expect broken_by("bo", db => db.names.put("ann", "Ann")).contains("someone else's name")
+  expect broken_by(each("cy", "office"), db => db.names.put("cy", "Cy")) == ""
+  expect broken_by("bo", db => db.names.put("cy", "Cy")).contains("someone else's name")
 }
 
 test "an officer keeps the name that they were invited by" {
@@ -344,11 +348,20 @@ test "the entry for a level has its author, its time, both levels and the adviso
   }
 }
 
+test "an entry is signed with the name that its author has then" {
+  right = entry_by("office", :level_set(:yellow, :red))
+  for entry in [Entry { ..right, signature: none }, Entry { ..right, signature: "ANN" }] {
+    expect broken_if_logged("office", entry, db => set_level(edit db, "idukki", :red))
+      == "an entry is signed with the name that its author has then"
+  }
+}
+
 test "the entry for a report has its author, its time, its action, its duty and its note" {
   right = entry_by("ann", :reported(:put_in_place, "boats"), "At the jetty")
   for entry in [
     right,
     Entry { ..right, author_id: "bo" },
+    Entry { ..right, signature: none },
     Entry { ..right, at: right.at - 1ms },
     Entry { ..right, event: :reported(each(:stand_down, :reopen, :hold_up), "boats") },
     Entry { ..right, event: :reported(:put_in_place, "desk") },
@@ -379,12 +392,15 @@ test "a reopening has the author and the reason of its entry" {
 }
 
 test "a measure or a hold-up is signed by whoever reported it" {
+  right = report_by("ann", "No buses")
   forged = Private(
     "idukki",
     each(
-      Report { author_id: "bo", at: Moment.epoch(), note: "No buses" },
-      Report { author_id: "ann", at: Moment.epoch() - 1h, note: "No buses" },
-      Report { author_id: "ann", at: Moment.epoch(), note: "No diesel" },
+      Report { ..right, author_id: "bo" },
+      Report { ..right, signature: none },
+      Report { ..right, signature: "BO" },
+      Report { ..right, at: right.at - 1h },
+      Report { ..right, note: "No diesel" },
     ),
   )
 
@@ -397,7 +413,7 @@ test "a measure or a hold-up is signed by whoever reported it" {
 
 test "a measure and an entry are saved for their own district to read" {
   entry = entry_by("ann", :reported(:put_in_place, "boats"))
-  report = Report { author_id: "ann", at: Moment.epoch(), note: "" }
+  report = report_by("ann")
   for (measure_owner, entry_owner) in [("kollam", "idukki"), ("idukki", "kollam")] {
     expect broken_by("ann", db => {
       db.measures.put(("idukki", "boats"), Private(measure_owner, report))
