@@ -20,7 +20,7 @@ What the level asks for:
 Who may do what:
 - Only a coordinator defines duties, adds districts, sets levels, invites people and posts officers.
 - Only an officer who is posted to a district marks its measures as put in place or stood down, says what's holding up its tasks, or answers its reopenings.
-- Only a coordinator reopens a duty that's required and marked as in place, and has to give a reason.
+- Only a coordinator reopens a duty. It has to be required and marked as in place, and she has to give a reason.
 - A coordinator sees every district. An officer sees their own district and the playbook of duties. An officer with no posting, and a visitor, see neither.
 - Every change to a level, an advisory, a hold-up, a reopening or what's in place has its own entry in the district's log, which says who did what, and when. A hold-up that goes with its task has none. The log is never rewritten.
 - An entry always reads the same. It keeps the name that its author had when it was written, and so does a reopening, a measure or a hold-up on a card. Those saved before names were kept show the present name.

@@ -2,13 +2,13 @@
 
 A monsoon duty board, written in Stet. The state's coordinator writes a playbook of duties for Green, Yellow, Orange and Red, with the way to undo each, and sets each district's level. As a level rises, that district's officers get tasks to step up. As it falls, they get tasks to wind down whatever they actually did.
 
-- **An officer** has their district's board: what's missing and when it's due, what's running needlessly, and what to keep running. They mark duties as put in place or stood down, or say what's holding one up.
+- **An officer** has their district's board: what's missing and when it's due, what's running needlessly, and what to keep running. They mark duties as put in place or stood down, or say what's holding one up. If a coordinator reopens a duty and it then stops being required, they're asked to check whether it's running.
 - **A coordinator** has the whole state on one screen, and a list of tasks to chase. She sees what a new level would do before she sets it, for one district or several.
 - **Each district has a log** of who did what. Open screens keep themselves up to date, but nobody is mailed or texted when a level changes.
 
-A duty's titles are locked once an officer reports it. They can still be changed under work that nobody has reported yet.
+A duty's title and wind-down title are locked while it's in place anywhere, or has an unanswered reopening. A title can still be changed under work that nobody has reported yet.
 
-NOTES.md has the rules, and the open questions.
+NOTES.md has the rules.
 
 ## Starting it
 
@@ -22,25 +22,26 @@ To check a change, run `stet prove --thorough` and `stet test --thorough --scrip
 
 Proved for every mutation, in `State.rules` and `State.invariants`, and checked again on each save. No change may skip these proofs:
 - Only a coordinator changes districts, levels, duties, postings, or a name that has been saved.
-- Only a district's own officers put its measures in place, stand them down or say what's holding up its tasks. The one exception is that a coordinator can reopen a required duty.
-- No officer stands down a measure that's required.
+- Only a district's own officers put its measures in place, stand them down, answer its reopenings or say what's holding up its tasks. The one exception is that a coordinator can reopen a required duty.
+- No officer stands down a measure that's required, or answers that a required one isn't running.
 - Changing a level, a duty or a posting never changes what's in place, and a measure that's in place is never overwritten.
-- A duty's title and wind-down title don't change while it's in place in any district.
+- A reported measure stays in place, or stays as an unanswered reopening, until one of its district's officers ends it. Until then its duty's title and wind-down title don't change. Putting it in place answers its reopening.
 - After each save, there's a task for each required duty that isn't in place, one for each measure that's in place and isn't required, and no others.
 - A task's clock starts when it appears, with nothing holding it up, and doesn't move while it's open.
-- A save that changes a district's level, its advisory, a measure or a hold-up adds just one entry to its log. That has the right author and time, and either both levels and the advisory, or the action and the duty's title. It never stands for two changes. A measure or a hold-up has the same author, time and note as its entry. A hold-up that goes with its task isn't logged.
+- A save that changes a district's level, its advisory, a measure, a reopening or a hold-up adds just one entry to its log. That has the right author, the name that they have then, the time, and either both levels and the advisory, or the action and the duty's title. It never stands for two changes. A measure, a reopening or a hold-up has the same author, name, time and note as its entry. A hold-up that goes with its task isn't logged.
 - No entry is made up, though an officer may report the same hold-up again. None is ever changed or removed.
 - Each change to a district or a duty, and each report on a duty there, raises a revision that never goes down.
-- After 50 reports on a duty in a district in one day, a further one has to do its task or reopen it.
-- No duty is ever deleted, and nor is a district that has a measure in place, an officer or a log.
+- After 50 reports on a duty in a district in one day, a further one has to do its task, reopen it or answer a reopening.
+- No duty is ever deleted, and nor is a district that has a measure in place, an unanswered reopening, an officer or a log.
 
-Those proofs are about this build's changes, and take the store's word for how its tables work. For rows that another build saved, a start only checks that the tasks match, and that each posting and log has its district.
+Those proofs are about this build's changes, and take the store's word for how its tables work. For rows that another build saved, a start only checks that the tasks match, that no measure in place has an unanswered reopening, and that each posting and log has its district.
 
 Proved of the calls that the page makes, unless they panic:
 - A level requires its own duties and all lower ones, apart from those that are retired, and no others.
 - A district's board opens for coordinators and its own officers, and for nobody else. An officer starts at that board, or at none if they have no posting. Of those who are signed in, only coordinators and posted officers get the playbook.
-- A board has the district's level, and a card for every duty that's required or in place. Each card has the right standing and deadline, and is overdue just when that has passed. So every open task reaches the district's officers, with the action that does it, and no card offers to stand down what's required.
-- An officer whose screen is up to date can always do one of their tasks. A report puts in place or takes away the measure that it names, and no other.
+- A board has the district's level, and a card for every duty, even a retired one. Each card has the right standing and deadline, and is overdue just when that has passed. So every open task reaches the district's officers, with the action that does it, and every check with both answers. They're offered a way to report any duty that isn't in place, and no card offers to stand down what's required.
+- A log entry that was saved with a name is turned into the same line, whatever has been saved since.
+- An officer whose screen is up to date can always do one of their tasks, or answer a check either way, whatever the daily limit. A report changes the measure or the reopening that it names, and no other.
 - Setting a level is refused only if one of its districts has changed or gone since it was seen. It sets each of those districts, and no other.
 - A report, a level, a retirement or a restoring is accepted only with the current revision. That the page sends the one that it showed is only tested.
 
@@ -49,14 +50,16 @@ The last three stop at the mutation's own code. That the server knows who is cal
 The compiler checks that saved notes and log entries are read only through a district that the caller may open, or by the rules, which send nothing back.
 
 Only tested:
-- the coordinator's totals, list of tasks and preview of a level;
-- the order of the cards, that none comes twice, the names and notes on them, a board's advisory, and how the log is read back;
+- which districts have an officer who has joined, and who is listed as invited;
+- the coordinator's totals, counts of checks, list of tasks and preview of a level;
+- the order of the cards, that none comes twice, the names and notes on them, a board's advisory, and which entries a page of the log has;
 - that a reopening needs a reason, and that a hold-up, a reopening or a measure that isn't required is accepted when it should be;
 - that edits to duties, districts and people are saved as asked, that only a coordinator invites anyone, and that one is always left;
 - that no reply gives away another district's level or reports, or the playbook to an outsider;
-- all of the page.
+- that a store from the build before checks opens with all that it had;
+- all of the page, including which heading a card is under.
 
-src/seasons.tests plays 128 random seasons against a plain model, with three districts and three officers. They have every kind of report, a playbook that changes, officers who move, deadlines and restarts. src/races.tests runs pairs of people who act at once, in over 100 orders each, and src/late.tests sends decisions after others have overtaken them. Other tests have screens that are out of date, lost replies, crashes, and the built server with 75 districts and 60 duties. The seasons, races and crashes are tried in full only with `--thorough`.
+src/seasons.tests plays 128 random seasons against a plain model, with three districts and three officers. They have every kind of report, a playbook that changes, people who move or change their names, deadlines and restarts. src/races.tests runs pairs of people who act at once, in over 100 orders each, and src/late.tests sends decisions after others have overtaken them. src/rosters.tests checks "No officer" against who can really sign in. Other tests have screens that are out of date, lost replies, crashes, and the built server with 75 districts and 60 duties. The seasons, races and crashes are tried in full only with `--thorough`.
 
 ## Reading the code
 
@@ -75,6 +78,6 @@ For a hosting service, run `stet release --verify --target x86_64-linux-gnu` and
 - HOST=0.0.0.0 serves other machines, and PORT is 8080 by default. HOSTS lists the names that people call it by, separated by commas, such as notes.example.com or a router's nas.lan or nas.fritz.box. The server refuses any other, apart from an address or a local name such as localhost.
 - STET_BEHIND_PROXY=https says that a proxy in front of it handles TLS. With no proxy, as on a local network, set it to `none`. Passwords and cookies then travel unencrypted.
 - DATA is the folder that it saves in, which has to be on a disk that lasts. After the first start, set DATA_THERE=1, so that it won't start empty if that disk is missing. Back it up with `out/backup --from FOLDER --to NEW_FOLDER`, and never with cp.
-- The logs are kept in memory, and are never trimmed. An entry takes up to 3 KB.
+- The logs are kept in memory, and are never trimmed. An entry takes up to about 3 KB.
 - ADMIN_EMAIL and ADMIN_PASSWORD add a coordinator. Use an address that's yours, since its mail can reset the password. If no coordinator can sign in, a new address adds another.
 - SMTP is the mail relay's HOST:PORT, and SMTP_LOGIN is user:password@HOST if it needs a login. MAIL_FROM is the sender's address, and SITE_URL is where a mail's links lead.
