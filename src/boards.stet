@@ -33,7 +33,13 @@ pub data Card {
   actions: List<Action>,
 }
 
-pub data Board { alert: Alert, cards: List<Card>, may_manage: Bool }
+// Which notice an acknowledgement is for.
+pub data NoticeId { district_id: Text, number: Int }
+
+// `required_again` has the duties' titles.
+pub type Hearing = no_notice | waiting(latest: NoticeId, since: Moment, required_again: List<Text>)
+
+pub data Board { alert: Alert, hearing: Hearing, cards: List<Card>, may_manage: Bool }
 
 // Every duty has a card, so any work can be reported, and no card is wrong.
 pub spec fn Board.shows(self, db: State, district_id: Text, now: Moment) -> Bool {
@@ -133,7 +139,21 @@ fn board_of(db: State, opened: Opened, now: Moment) -> Board {
 
   var cards = db.duties.all().keys().map(duty_id => card_of(db, opened, duty_id, now))
   cards.sort_by(card => (card.is_retired, Int(card.subject.definition.level)))
-  Board { alert: Alert(opened.id, opened.district), cards, may_manage: opened.may_manage() }
+  Board {
+    alert: Alert(opened.id, opened.district),
+    hearing: hearing_of(db, opened.id),
+    cards,
+    may_manage: opened.may_manage(),
+  }
+}
+
+fn hearing_of(db: State, district_id: Str) -> Hearing {
+  notice = db.notices.get(district_id) else return :no_notice
+  :waiting(
+    latest: NoticeId { district_id, number: notice.number },
+    since: notice.wait.since,
+    required_again: db.required_again(district_id),
+  )
 }
 
 pub fn card_of(db: State, opened: Opened, duty_id: Str, now: Moment) -> Card {

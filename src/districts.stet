@@ -64,6 +64,7 @@ export mutation remove(_: Staff, edit db: State, seen: Seen<NamedDistrict>) {
 
   if not db.officers_of(id).is_empty() { fail calls.invalid("Post its officers elsewhere first.") }
   db.districts.remove(id)
+  db.notices.remove(id)
 }
 
 fn check_name_is_free(db: State, own_id: Str, name: Str) {

@@ -98,3 +98,10 @@ pub data Entry {
   note: Note,
   signature: Signature = none,
 }
+
+// A district's latest notice. `number` counts them, from 1.
+pub data Notice { number: Int, wait: Wait }
+
+// This lasts from the first notice that a district hasn't acknowledged. `required_again` has the
+// ids of the duties whose wind-down has been called off meanwhile.
+pub data Wait { since: Moment, required_again: List<Text> = [] }

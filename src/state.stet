@@ -1,6 +1,7 @@
 // What the server saves, and the rules that it follows. Rows are held in memory, and each change is
 // synced to a log on disk before the reply is sent.
 part log_rules
+part notice_upkeep
 part task_upkeep
 
 import calls
@@ -11,8 +12,8 @@ import server/store
 import ../share/standing { Action, compare, Standing }
 import ./roles { Role }
 import ./rows {
-  District, DistrictIndexes, Duty, Entry, Event, Note, Report, Signature, Slot, Tally, Task,
-  UserName,
+  District, DistrictIndexes, Duty, Entry, Event, Note, Notice, Report, Signature, Slot, Tally, Task,
+  UserName, Wait,
 }
 
 // A private row's owner is its district, since officers' notes have names and phone numbers.
@@ -30,6 +31,7 @@ pub type State {
   pub tasks: store.Table<Slot, Task> = store.Table(),
   pub tallies: store.Table<Slot, Tally> = store.Table(),
   pub log: store.Table<(Text, Text), Private<Entry>> = store.Table(),  // by district and id
+  pub notices: store.Table<Text, Notice> = store.Table(),              // by district id
 }
 
 pub State is store.Tables
@@ -51,14 +53,27 @@ pub State is saved_state.Stored {
   keeps_jobs = true
   staff_role = Role.coordinator.rank  // The lowest rank for an export that takes `Staff`.
 
-  fn add_to_change(_before: State, edit after: State, edit tx: saved_state.Tx) {
+  fn add_to_change(before: State, edit after: State, edit tx: saved_state.Tx) {
     after.update_tasks(tx.now)
+    if tx.role >= Role.coordinator.rank { after.give_notices(before, tx.now) }
   }
 
   // This runs after every change, and nothing is saved if a rule is broken. Each is also proved
   // for every mutation.
   fn rules(before: State, after: State, edit tx: saved_state.Tx) {
-    State { names, postings, districts, duties, measures, reopenings, tasks, tallies, log } = after
+    State {
+      names,
+      postings,
+      districts,
+      duties,
+      measures,
+      reopenings,
+      tasks,
+      tallies,
+      log,
+      notices,
+    } = after
+
     is_coordinator = tx.role >= Role.coordinator.rank
     posting = before.postings.get(tx.user_id)
 
@@ -214,6 +229,21 @@ pub State is saved_state.Stored {
     kept_within_limit = tx.keeps_rule("a duty takes only so many reports a day", within_limit)
     proved require kept_within_limit
 
+    notices_are_due = districts.all().keys().all(id => {
+      is_due = is_coordinator and has_news(before, after, id)
+      after.notice_count(id) == before.notice_count(id) + if is_due { 1 } else { 0 }
+    })
+      and notices.all_changes(
+        before.notices,
+        (id, _, notice) => districts.has(id) == (notice is not none),
+      )
+
+    kept_notices_are_due = tx.keeps_rule(
+      "a district gets a notice just when a coordinator changes what it has to do",
+      notices_are_due,
+    )
+    proved require kept_notices_are_due
+
     // The rules look only at what has changed. These never run, so they cover every row.
     if not tx.skips_proof {
       proved require every slot: Slot { after.has_task_if_due(slot) }
@@ -313,6 +343,26 @@ pub fn State.duty(self, id: Str) -> Duty {
 }
 
 pub fn State.tally(self, slot: Slot) -> Tally { @tallies.get(slot) else Tally {} }
+
+pub fn State.notice_count(self, district_id: Str) -> Int {
+  @notices.get(district_id)?.number else 0
+}
+
+// This is none unless the district has a notice to acknowledge.
+pub fn State.wait(self, district_id: Str) -> Wait? { @notices.get(district_id)?.wait }
+
+// The titles of the measures whose wind-down has been called off since the last acknowledgement.
+pub fn State.required_again(self, district_id: Str) -> List<Text> {
+  wait = @wait(district_id) else return []
+  wait.required_again.map(id => (@duties.get(id) else panic("no duty is deleted")).definition.title)
+}
+
+// When a missing duty has to be in place by.
+pub fn State.deadline(self, slot: Slot) -> Moment? {
+  if @measures.has(slot) { return none }
+  (task, duty) = (try @tasks.get(slot), try @duties.get(slot.1))
+  task.opened_at + 1h * duty.definition.hours_allowed
+}
 
 pub fn State.name_of(self, user_id: Str) -> Text {
   // The rules and the code both call this, so only this claim would notice a mistake in it.

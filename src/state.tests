@@ -511,3 +511,14 @@ test "a task opens when it's needed, keeps its time, and goes when it isn't" {
   db.update_tasks(second)
   expect db.tasks.all().keys() == [("idukki", "camps"), ("idukki", "desk")]
 }
+
+test "a district gets a notice just when a coordinator changes what it has to do" {
+  rule = "a district gets a notice just when a coordinator changes what it has to do"
+  notice = Notice { number: 1, wait: Wait { since: Moment.epoch() } }
+  expect broken_by(each("ann", "office"), db => db.notices.put(each("idukki", "nowhere"), notice))
+    == rule
+
+  var told = sample_state()
+  told.notices.put("idukki", notice)
+  expect broken_from(told, each("ann", "office"), db => db.notices.remove("idukki")) == rule
+}

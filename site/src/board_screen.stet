@@ -11,6 +11,7 @@ import ./duty_card { DutyCard, Intent }
 import ./layout { Shell }
 import ./level_dialog { LevelDialog }
 import ./level_views { LevelSteps }
+import ./notice_panel { NoticePanel }
 import ./report_dialog { ReportDialog }
 
 view BoardScreen(id: Text) at "/districts/{id}" in Shell {
@@ -45,6 +46,7 @@ pub view DistrictBoard(board: Board, rosters: List<Roster>) {
       />
     }
   </header>
+  <NoticePanel board={board}/>
   <Banner board={board}/>
   <div class="lanes">
     for standing in Standing.all {

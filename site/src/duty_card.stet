@@ -79,7 +79,7 @@ pub view TaskClock(card: Card) {
   }
 }
 
-fn day_and_time(at: Moment) -> Text {
+pub fn day_and_time(at: Moment) -> Text {
   "{locale.moment_date(at, :month_and_day)}, {locale.moment_time(at)}"
 }
 

@@ -1,0 +1,40 @@
+// Gives districts their notices. This runs in each change, once the tasks are up to date, so no
+// mutation has to remember to, and a notice is saved just if its change is.
+part of state
+
+// Whether the district's level, advisory, tasks or deadlines have changed. A district that has just
+// been added has no news.
+fn has_news(before: State, after: State, id: Text) -> Bool {
+  (some(was), some(now)) = (before.districts.get(id), after.districts.get(id)) else return false
+  if was.level != now.level or was.advisory != now.advisory { return true }
+
+  same_tasks = after.tasks.all_changes(before.tasks, (slot, old_task, new_task) => {
+    slot.0 != id or (old_task is none) == (new_task is none)
+  })
+
+  same_deadlines = after.duties.all_changes(before.duties, (duty_id, _, _) => {
+    before.deadline((id, duty_id)) == after.deadline((id, duty_id))
+  })
+
+  not (same_tasks and same_deadlines)
+}
+
+fn State.give_notices(edit self, before: State, now: Moment) {
+  for id in @districts.all().keys().filter(id => has_news(before, self, id)) {
+    @notices.put(id, Notice {
+      number: before.notice_count(id) + 1,
+      wait: next_wait(before, self, id, now),
+    })
+  }
+}
+
+// Only a change that gives a notice can call off a wind-down, or end what's required and in place.
+fn next_wait(before: State, after: State, id: Text, now: Moment) -> Wait {
+  wait = before.wait(id) else Wait { since: now }
+  required_again = after.duties.all().keys().filter(duty_id => {
+    after.standing((id, duty_id)) is :in_place
+      and (before.standing((id, duty_id)) is :needless or wait.required_again.has(duty_id))
+  })
+
+  Wait { ..wait, required_again }
+}
