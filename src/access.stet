@@ -53,6 +53,12 @@ pub fn open_district(db: State, user: User, id: Str) -> Opened {
 
 pub fn Opened.may_manage(self) -> Bool { @role is :coordinator }
 
+pub fn Opened.check_may_acknowledge(self) {
+  if @role is not :officer {
+    fail calls.forbidden("Only the district's officers can acknowledge.")
+  }
+}
+
 pub fn Opened.read<T: Copy + Owned>(self, stored: Private<T>) -> T {
   stored.read(@reader) else panic("a district's rows are saved under its own id")
 }

@@ -69,7 +69,12 @@ test "another district's officer, or one with no posting, can't tell a district'
       () => sample.office.post_call(Server.alerts.set_level(Seen.of(seen), :red, "Dam opens")),
       () => sample.office.post_call(Server.alerts.set_level(Seen.of(seen), :yellow, "Showers")),
     )
-    for officer in [copy sample.bo, unposted] { try_typical_duties(officer) }
+    acknowledging = sample.acknowledgement(sample.idukki)
+    expect anonymous().post_call(acknowledging).status() == 401
+    for officer in [copy sample.bo, unposted] {
+      try_typical_duties(officer)
+      expect officer.post_call(acknowledging).status() == 403
+    }
   })
 }
 
@@ -97,7 +102,7 @@ fn try_typical_duties(officer: TestClient) {
 const only_for_coordinators = """
   /_calls/* except /_calls/account/* /_calls/reset/* /_calls/session /_calls/sign_out
   /_calls/playbook/list /_calls/boards/* /_calls/reports/* /_calls/overview/* /_calls/history/*
-  /_calls/rosters/list
+  /_calls/rosters/list /_calls/notices/acknowledge
   """
 
 // The districts share one playbook, so it's written before either is set up.

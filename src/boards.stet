@@ -37,7 +37,10 @@ pub data Card {
 pub data NoticeId { district_id: Text, number: Int }
 
 // `required_again` has the duties' titles.
-pub type Hearing = no_notice | waiting(latest: NoticeId, since: Moment, required_again: List<Text>)
+pub type Hearing =
+  | no_notice
+  | waiting(latest: NoticeId, since: Moment, required_again: List<Text>)
+  | acknowledged(author: Text, at: Moment)
 
 pub data Board { alert: Alert, hearing: Hearing, cards: List<Card>, may_manage: Bool }
 
@@ -149,11 +152,14 @@ fn board_of(db: State, opened: Opened, now: Moment) -> Board {
 
 fn hearing_of(db: State, district_id: Str) -> Hearing {
   notice = db.notices.get(district_id) else return :no_notice
-  :waiting(
-    latest: NoticeId { district_id, number: notice.number },
-    since: notice.wait.since,
-    required_again: db.required_again(district_id),
-  )
+  match notice.answer {
+    :waiting(wait) => :waiting(
+      latest: NoticeId { district_id, number: notice.number },
+      since: wait.since,
+      required_again: db.required_again(district_id),
+    )
+    :acknowledged(heard) => :acknowledged(author: heard.author, at: heard.at)
+  }
 }
 
 pub fn card_of(db: State, opened: Opened, duty_id: Str, now: Moment) -> Card {

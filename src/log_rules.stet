@@ -11,6 +11,9 @@ fn all_is_logged(before: State, after: State) -> Bool {
       is_same = now.level == (was?.level else :green) and now.advisory == (was?.advisory else "")
       is_same or entries_added(before, after, id) > 0
     })
+    and after.notices.all_changes(before.notices, (id, _, _) => {
+      not was_acknowledged(before, after, id) or entries_added(before, after, id) > 0
+    })
 }
 
 fn new_entries_are_true(before: State, after: State, tx: saved_state.Tx) -> Bool {
@@ -28,7 +31,12 @@ fn new_entries_are_true(before: State, after: State, tx: saved_state.Tx) -> Bool
       // The other rules keep any report out of a save that sets a level.
       :level_set(from, to) =>
         is_new_alert and from == was.level and to == now.level and entry.note == now.advisory
+      :acknowledged => not is_new_alert
+        and was_acknowledged(before, after, id)
+        and entry.note == ""
+        and all_reported(before, after, slot => slot.0 != id)
       :reported(action, title) => not is_new_alert
+        and not was_acknowledged(before, after, id)
         and after.duties.all().keys().any(duty_id => {
           was_done(before, after, tx, (id, duty_id), action, title, entry)
         })
@@ -92,6 +100,11 @@ inline fn all_reported(before: State, after: State, holds: fn(Slot) -> Bool) -> 
     and after.tasks.all_changes(before.tasks, (slot, old_task, new_task) => {
       old_task is none or new_task is none or holds(slot)
     })
+}
+
+fn was_acknowledged(before: State, after: State, district_id: Text) -> Bool {
+  before.wait(district_id) is not none
+    and after.notices.get(district_id)?.answer is some(:acknowledged(_))
 }
 
 fn entries_added(before: State, after: State, district_id: Text) -> Int {

@@ -23,7 +23,7 @@ fn State.give_notices(edit self, before: State, now: Moment) {
   for id in @districts.all().keys().filter(id => has_news(before, self, id)) {
     @notices.put(id, Notice {
       number: before.notice_count(id) + 1,
-      wait: next_wait(before, self, id, now),
+      answer: :waiting(next_wait(before, self, id, now)),
     })
   }
 }

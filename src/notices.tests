@@ -10,11 +10,12 @@ import ./sample { Sample, define, set_up }
 
 with scenarios
 
-// How many notices a district has had.
+// How many notices a district has had, if it has acknowledged none.
 fn count(sample: Sample, id: Str) -> Int {
   match sample.office.send(Server.boards.one(id)).hearing {
     :no_notice => 0
     :waiting(latest, _, _) => latest.number
+    :acknowledged(_, _) => panic("it has acknowledged")
   }
 }
 
@@ -107,5 +108,66 @@ test "a measure is required again only while it stays required and in place" {
     expect required_again(sample).is_empty()
     sample.ann.send(sample.report(:put_in_place, "desk"))
     expect required_again(sample).is_empty()
+  })
+}
+
+test "one officer acknowledges for the district, once, and it's logged" with test_tabs {
+  play(() => {
+    sample = set_up()
+    cy = invited("cy", district_id: sample.idukki).0
+    sample.set_level(:red)
+    (anns, offices) =
+      (sample.ann.open_tab("/"), sample.office.open_tab("/districts/{sample.idukki}"))
+    expect anns.is_visible("Acknowledge") and not offices.is_visible("Acknowledge")
+    (acknowledging, cards) = (sample.acknowledgement(sample.idukki), sample.board().cards)
+    for other in [copy sample.office, copy sample.bo] {
+      expect other.send(acknowledging) fails e and e.kind is :forbidden
+    }
+
+    wait(7m)
+    cy.open_tab("/").click("Acknowledge")
+    expect sample.ann.send(acknowledging) fails e
+      and e.message == "There's nothing left to acknowledge."
+    expect sample.board().cards == cards
+    wait(3s)
+    for tab in [anns, offices] {
+      expect not tab.is_visible("Acknowledge") and tab.count(css(".waiting")) == 0
+      expect tab.has_text(css(".heard"), "Acknowledged by cy, Mar 1, 9:07")
+    }
+
+    log = sample.ann.open_tab("/districts/{sample.idukki}/log")
+    expect log.texts(css(".what")) == ["Acknowledged the latest notice", "Raised from Green to Red"]
+    expect log.texts(css(".author")) == ["cy", "State coordinator"]
+  })
+}
+
+test "an officer is stopped once if another notice has come, even back to the same" with test_tabs {
+  play(() => {
+    sample = set_up()
+    sample.set_level(:orange)
+    tab = sample.ann.open_tab("/")
+    sample.set_level(:yellow)
+    sample.set_level(:orange)
+    wait(5s)
+    tab.click("Acknowledge")
+    expect tab.screen().contains("this has changed since you opened it")
+    expect sample.board().hearing is :waiting(_, _, _)
+    tab.click("Acknowledge")
+    expect sample.board().hearing is :acknowledged("ann", _)
+  })
+}
+
+test "an acknowledgement ends what's required again, and the next notice starts a new wait" {
+  play(() => {
+    sample = set_up()
+    sample.ann.send(sample.report(:put_in_place, "desk"))
+    sample.set_level(:yellow)
+    sample.ann.send(sample.acknowledgement(sample.idukki))
+    wait(1m)
+    sample.set_level(:red)
+    board = sample.board()
+    expect board.hearing is :waiting(_, since, titles)
+      and since == board.alert.since
+      and titles.is_empty()
   })
 }

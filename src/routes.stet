@@ -7,6 +7,7 @@ import ./alerts
 import ./boards
 import ./districts
 import ./history
+import ./notices
 import ./open_tasks
 import ./overview
 import ./people
@@ -30,6 +31,7 @@ pub fn add(edit router: backend.Router) {
   boards.add_routes(edit router)
   districts.add_routes(edit router)
   history.add_routes(edit router)
+  notices.add_routes(edit router)
   open_tasks.add_routes(edit router)
   overview.add_routes(edit router)
   people.add_routes(edit router)

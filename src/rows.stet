@@ -89,7 +89,10 @@ pub fn Tally.with_report(self, at: Moment) -> Tally {
 pub data Task { opened_at: Moment, holdup: Private<Report>? = none }
 
 // A duty goes by the title that it had then.
-pub type Event = level_set(was: Level, now: Level) | reported(action: Action, duty: Text)
+pub type Event =
+  | level_set(was: Level, now: Level)
+  | reported(action: Action, duty: Text)
+  | acknowledged
 
 pub data Entry {
   author_id: Text,
@@ -100,7 +103,12 @@ pub data Entry {
 }
 
 // A district's latest notice. `number` counts them, from 1.
-pub data Notice { number: Int, wait: Wait }
+pub data Notice { number: Int, answer: Answer }
+
+pub type Answer = waiting(Wait) | acknowledged(Acknowledgement)
+
+// `author` is the name that the officer had at the time.
+pub data Acknowledgement { author: Text, at: Moment }
 
 // This lasts from the first notice that a district hasn't acknowledged. `required_again` has the
 // ids of the duties whose wind-down has been called off meanwhile.

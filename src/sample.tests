@@ -7,6 +7,7 @@ import ./account { signed_in }
 import ./alerts
 import ./boards { Board, Card }
 import ./districts
+import ./notices
 import ./people { invited }
 import ./playbook { Definition }
 import ./reports
@@ -103,4 +104,11 @@ pub fn Sample.card(self, thing: Str) -> Card {
 // The call that a screen which was drawn now would make about a duty in Idukki.
 pub fn Sample.report(self, action: Action, thing: Str, note: Str = "") -> ExportCall<()> {
   Server.reports.make(Seen.of(@card(thing).subject), action, note)
+}
+
+// The acknowledgement that a district's board would send, if it were drawn now.
+pub fn Sample.acknowledgement(self, district_id: Str) -> ExportCall<()> {
+  :waiting(latest, _, _) =
+    @office.send(Server.boards.one(district_id)).hearing else panic("it isn't waiting")
+  Server.notices.acknowledge(Seen.of(latest))
 }

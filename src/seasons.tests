@@ -216,6 +216,7 @@ pub fn Season.log(self, place: Place) -> List<(Place, Text, Signed)> {
       what: Text = match line.event {
         :level_set(was, now) => "{was.name} to {now.name}"
         :reported(action, duty) => "{action.name}: {duty}"
+        :acknowledged => "acknowledged"
       }
 
       lines.push(

@@ -12,8 +12,8 @@ import server/store
 import ../share/standing { Action, compare, Standing }
 import ./roles { Role }
 import ./rows {
-  District, DistrictIndexes, Duty, Entry, Event, Note, Notice, Report, Signature, Slot, Tally, Task,
-  UserName, Wait,
+  Acknowledgement, District, DistrictIndexes, Duty, Entry, Event, Note, Notice, Report, Signature,
+  Slot, Tally, Task, UserName, Wait,
 }
 
 // A private row's owner is its district, since officers' notes have names and phone numbers.
@@ -244,6 +244,34 @@ pub State is saved_state.Stored {
     )
     proved require kept_notices_are_due
 
+    by_own_officer_once = notices.all_changes(before.notices, (id, was, notice) => {
+      some(Notice { number, answer: :acknowledged(acknowledgement) }) = notice else return true
+      not is_coordinator
+        and posting == id
+        and before.wait(id) is not none
+        and was?.number == number
+        and acknowledgement == Acknowledgement { author: before.name_of(tx.user_id), at: tx.now }
+    })
+
+    kept_by_own_officer_once = tx.keeps_rule(
+      "only a district's officers acknowledge, and only its latest notice, once",
+      by_own_officer_once,
+    )
+    proved require kept_by_own_officer_once
+
+    waits_are_true = notices.all_changes(before.notices, (id, _, _) => {
+      wait = after.wait(id) else return true
+      if before.wait(id) is some(earlier) {
+        wait.since == earlier.since
+      } else {
+        wait.since == tx.now and after.notice_count(id) > before.notice_count(id)
+      }
+    })
+
+    kept_waits_are_true =
+      tx.keeps_rule("a wait starts with a notice, and keeps its clock", waits_are_true)
+    proved require kept_waits_are_true
+
     // The rules look only at what has changed. These never run, so they cover every row.
     if not tx.skips_proof {
       proved require every slot: Slot { after.has_task_if_due(slot) }
@@ -349,7 +377,9 @@ pub fn State.notice_count(self, district_id: Str) -> Int {
 }
 
 // This is none unless the district has a notice to acknowledge.
-pub fn State.wait(self, district_id: Str) -> Wait? { @notices.get(district_id)?.wait }
+pub fn State.wait(self, district_id: Str) -> Wait? {
+  if @notices.get(district_id)?.answer is some(:waiting(wait)) { wait } else { none }
+}
 
 // The titles of the measures whose wind-down has been called off since the last acknowledgement.
 pub fn State.required_again(self, district_id: Str) -> List<Text> {

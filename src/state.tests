@@ -512,13 +512,71 @@ test "a task opens when it's needed, keeps its time, and goes when it isn't" {
   expect db.tasks.all().keys() == [("idukki", "camps"), ("idukki", "desk")]
 }
 
+fn waiting(number: Int, since: Moment = Moment.epoch()) -> Notice {
+  Notice { number, answer: :waiting(Wait { since }) }
+}
+
+fn acknowledged_by(user_id: Str, at: Moment = Moment.epoch()) -> Notice {
+  Notice { number: 1, answer: :acknowledged(Acknowledgement { author: name_for(user_id), at }) }
+}
+
+// Idukki has had one notice.
+fn waiting_state(notice: Notice = waiting(1)) -> State {
+  var db = sample_state()
+  db.notices.put("idukki", notice)
+  db
+}
+
+fn acknowledge(edit db: State, user_id: Str, notice: Notice) {
+  db.notices.put("idukki", notice)
+  add_entry(edit db, entry_by(user_id, :acknowledged))
+}
+
 test "a district gets a notice just when a coordinator changes what it has to do" {
   rule = "a district gets a notice just when a coordinator changes what it has to do"
-  notice = Notice { number: 1, wait: Wait { since: Moment.epoch() } }
+  notice = waiting(1)
   expect broken_by(each("ann", "office"), db => db.notices.put(each("idukki", "nowhere"), notice))
     == rule
 
-  var told = sample_state()
-  told.notices.put("idukki", notice)
-  expect broken_from(told, each("ann", "office"), db => db.notices.remove("idukki")) == rule
+  expect broken_from(waiting_state(), each("ann", "office"), db => db.notices.remove("idukki"))
+    == rule
+}
+
+test "only a district's officers acknowledge, in their own name" {
+  rule = "only a district's officers acknowledge, and only its latest notice, once"
+  for (user, notice, expected) in [
+    ("ann", acknowledged_by("ann"), ""),
+    ("bo", acknowledged_by("bo"), rule),
+    ("office", acknowledged_by("office"), rule),
+    ("ann", acknowledged_by("bo"), rule),
+    ("ann", acknowledged_by("ann", at: Moment.epoch() - 1m), rule),
+  ] {
+    expect broken_from(waiting_state(), user, db => acknowledge(edit db, user, notice)) == expected
+  }
+
+  expect broken_from(waiting_state(acknowledged_by("cy")), "ann", db => {
+    db.notices.put("idukki", acknowledged_by("ann"))
+  }) == rule
+}
+
+test "an acknowledgement has an entry of its own" {
+  expect broken_from(waiting_state(), "ann", db => db.notices.put("idukki", acknowledged_by("ann")))
+    .contains("is logged")
+  expect broken_from(waiting_state(), "ann", db => acknowledge(edit db, "ann", waiting(1)))
+    == untrue_entry
+  expect broken_from(waiting_state(), "ann", db => {
+    db.notices.put("idukki", acknowledged_by("ann"))
+    db.measures.remove(("idukki", "camps"))
+    add_entry(edit db, entry_by("ann", each(:acknowledged, :reported(:stand_down, "camps"))))
+  }) == untrue_entry
+}
+
+test "a wait starts with a notice, and keeps its clock" {
+  rule = "a wait starts with a notice, and keeps its clock"
+  earlier = waiting(1, since: Moment.epoch() - 1h)
+  expect broken_from(waiting_state(earlier), "office", db => db.notices.put("idukki", waiting(1)))
+    == rule
+  expect broken_from(waiting_state(acknowledged_by("ann")), "office", db => {
+    db.notices.put("idukki", waiting(1))
+  }) == rule
 }

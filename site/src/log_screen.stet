@@ -11,7 +11,8 @@ view LogScreen(id: Text, before: Text? = none) at "/districts/{id}/log" in Shell
   <title>"{@log.district}: log"</title>
   <header>
     <hgroup>
-      <h1>"{@log.district}: log"</h1><p>"Every change of level and every report, newest first."</p>
+      <h1>"{@log.district}: log"</h1>
+      <p>"Every change of level, report and acknowledgement, newest first."</p>
     </hgroup>
     <a class="button" href="/districts/{id}"><Icon name={icons.arrow_left}/>"Back to the board"</a>
   </header>
@@ -50,5 +51,6 @@ view Headline(line: Line) {
     }
     :reported(:hold_up, duty) if line.note.is_blank() => "No longer held up: {duty}"
     :reported(action, duty) => "{action.past}: {duty}"
+    :acknowledged => "Acknowledged the latest notice"
   }
 }

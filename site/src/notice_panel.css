@@ -11,3 +11,5 @@
 .waiting > div { display: grid; flex: 1 1 16rem; gap: 0.35rem }
 .waiting > div > *, li { margin-block: 0 }
 h2 { display: flex; align-items: center; gap: 0.5rem; font-size: 1.1rem }
+
+.heard { display: flex; align-items: center; gap: 0.4rem }

@@ -1,12 +1,15 @@
 // What a district's board says of its latest notice.
+import calls
 import icons { Icon }
-import ../../src/boards { Board }
+import ../../src/boards { Board, NoticeId }
+import ../../src/notices
 import ./duty_card { day_and_time }
 
 pub view NoticePanel(board: Board) {
-  if board.hearing is :waiting(_, since, required_again) {
-    <div class="waiting" role="status">
-      <div>
+  match board.hearing {
+    :no_notice => {}
+    :waiting(latest, since, required_again) => <div class="waiting">
+      <div role="status">
         <h2><Icon name={icons.bell_ring}/>"Not acknowledged"</h2>
         if not required_again.is_empty() {
           <p><b>"Required again, so keep these in place:"</b></p>
@@ -18,6 +21,18 @@ pub view NoticePanel(board: Board) {
           "The state office has been waiting to hear from this district since {day_and_time(since)}."
         </p>
       </div>
+      if not board.may_manage { <AcknowledgeButton latest={latest}/> }
     </div>
+    :acknowledged(author, at) => <p class="heard muted typed" role="status">
+      <Icon name={icons.check}/>"Acknowledged by {author}, {day_and_time(at)}"
+    </p>
   }
+}
+
+view AcknowledgeButton(latest: NoticeId) {
+  live decision = calls.deciding_on(latest)
+
+  <button class="primary" on.click={await Server.notices.acknowledge(@decision.seen)}>
+    "Acknowledge"
+  </button>
 }
