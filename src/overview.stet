@@ -14,6 +14,7 @@ pub type Home = state(List<Summary>) | district(Board) | unposted
 // One duty's square in a district's row.
 pub data Mark { title: Text, standing: Standing }
 
+// `minutes_waited` is none unless the district has a notice to acknowledge.
 pub data Summary {
   alert: Alert,
   marks: List<Mark>,
@@ -23,11 +24,12 @@ pub data Summary {
   needless: Int,
   to_check: Int,
   held_up: Int,
+  minutes_waited: Int?,
 }
 
 pub Summary is fields.Fields
 
-fn Summary.new(board: Board) -> Summary {
+fn Summary.new(board: Board, now: Moment) -> Summary {
   cards = board.cards.filter(card => not is_shelved(card.standing, card.is_retired))
   Summary {
     alert: board.alert,
@@ -41,6 +43,11 @@ fn Summary.new(board: Board) -> Summary {
     needless: cards.count(card => card.standing is :needless),
     to_check: cards.count(card => card.standing is :to_check),
     held_up: cards.count(card => card.holdup is not none),
+    minutes_waited: if board.hearing is :waiting(_, since, _) {
+      (now - since).ms() / 1m.ms()
+    } else {
+      none
+    },
   }
 }
 
@@ -58,6 +65,6 @@ export query home(user: User, now: Now, db: State) -> Home {
   }
 
   visible = boards.visible_to(db, user, now)
-  if access.is_coordinator(user) { return :state(visible.map(board => Summary(board))) }
+  if access.is_coordinator(user) { return :state(visible.map(board => Summary(board, now))) }
   if visible.first() is some(board) { :district(board) } else { :unposted }
 }

@@ -5,7 +5,7 @@ import ./districts
 import ./main { play }
 import ./people { invited }
 import ./playbook
-import ./sample { set_up }
+import ./sample { Monsoon, set_up, set_up_monsoon, wait_until }
 
 with scenarios
 
@@ -22,10 +22,16 @@ test "the coordinator sees each district's gaps, and the state's totals" with te
 
     tab = sample.office.open_tab("/")
     expect tab.texts(css(".spread li")) == ["1 at Red", "1 at Orange", "2 at Green"]
-    expect tab.texts(css(".stats dd")) == ["6", "4", "1", "1"]
+    expect tab.texts(css(".stats dd")) == ["2", "6", "4", "1", "1"]
     expect tab.texts(css("tbody a")) == ["Kollam", "Idukki", "Alappuzha", "Wayanad"]
     expect tab.texts(css(".tally")).join(" ") == "4 3 0 0 2 1 1 0 0 0 0 0 0 0 0 0"
-    expect tab.texts(css("tbody .badge")) == ["1 held up", "No officer", "No officer"]
+    expect tab.texts(css("tbody .badge")) == [
+      "Not acknowledged for 5h",
+      "Not acknowledged for 5h",
+      "1 held up",
+      "No officer",
+      "No officer",
+    ]
     marks = [1, 2, 3, 4].map(
       n => tab.attribute(css("tbody tr:nth-child(2) .mark:nth-child({n})"), "data-tip") else ""
     )
@@ -38,7 +44,7 @@ test "the coordinator sees each district's gaps, and the state's totals" with te
 
     sample.ann.send(sample.report(:put_in_place, "pumps"))
     tab.reload()
-    expect tab.texts(css(".stats dd")) == ["5", "3", "1", "2"]
+    expect tab.texts(css(".stats dd")) == ["2", "5", "3", "1", "2"]
   })
 }
 
@@ -49,7 +55,7 @@ test "a retired duty adds nothing to the state board until it's in place" with t
     sample.office.send(Server.playbook.set_retired(calls.Seen.of(sample.duty("desk")), true))
     tab = sample.office.open_tab("/")
     expect tab.count(css("tbody .mark")) == 3 + 3
-    expect tab.texts(css(".stats dd")) == ["3", "0", "0", "0"]
+    expect tab.texts(css(".stats dd")) == ["1", "3", "0", "0", "0"]
     sample.ann.send(sample.report(:put_in_place, "desk"))
     tab.reload()
     expect tab.count(css("tbody .mark")) == 4 + 3
@@ -60,5 +66,44 @@ test "an officer starts at their own district, or is told that they have none" w
   play(() => {
     expect set_up().bo.open_tab("/").texts(css("h1")) == ["Kollam"]
     expect invited("cy").0.open_tab("/").is_visible("You haven't been posted to a district yet")
+  })
+}
+
+test "case 7: the waiting districts are counted and marked, and lead their level" with test_tabs {
+  play(() => {
+    Monsoon { sample, wayanad, .. } = set_up_monsoon()
+    sample.set_levels([sample.idukki, sample.kollam], :red)
+    sample.ann.send(sample.acknowledgement(sample.idukki))
+    wait_until("14:12")
+    sample.set_levels([wayanad], :yellow)
+    wait(5s)
+    tab = sample.office.open_tab("/")
+    expect tab.texts(css("tbody a")) == ["Kollam", "Idukki", "Wayanad"]
+    expect (tab.texts(css(".stats dt"))[0], tab.texts(css(".stats dd"))[0])
+      == ("Not acknowledged", "2")
+    expect tab.texts(css("tbody .badge"))
+      == ["Not acknowledged for 12m", "Not acknowledged for under 1m", "No officer"]
+
+    // A further notice doesn't restart the clock.
+    sample.set_levels([sample.kollam], :orange)
+    wait(1m)
+    expect tab.texts(css("tbody a")) == ["Idukki", "Kollam", "Wayanad"]
+    expect tab.texts(css("tbody .badge"))
+      == ["Not acknowledged for 13m", "Not acknowledged for 1m", "No officer"]
+  })
+}
+
+test "at one level, waiting comes before overdue, and overdue before the name" with test_tabs {
+  play(() => {
+    Monsoon { sample, wayanad, .. } = set_up_monsoon()
+    sample.set_levels([sample.idukki, sample.kollam, wayanad], :red)
+    tab = sample.office.open_tab("/")
+    expect tab.texts(css("tbody a")) == ["Idukki", "Kollam", "Wayanad"]  // Wayanad misses the most.
+    sample.ann.send(sample.report(:put_in_place, "Close schools and colleges"))
+    wait_until("16:01")
+    expect tab.texts(css("tbody a")) == ["Kollam", "Wayanad", "Idukki"]
+    sample.bo.send(sample.acknowledgement(sample.kollam))
+    wait(3s)
+    expect tab.texts(css("tbody a")) == ["Wayanad", "Idukki", "Kollam"]
   })
 }

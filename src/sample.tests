@@ -1,6 +1,7 @@
 // A small state for the scenes to start from.
 import calls { Edit, ExportCall, Seen }
-import server/scenarios { TestClient }
+import time
+import server/scenarios { TestClient, checkpoint, move_clock, wait }
 import ../share/levels { Level }
 import ../share/standing { Action, Standing }
 import ./account { signed_in }
@@ -8,7 +9,7 @@ import ./alerts
 import ./boards { Board, Card }
 import ./districts
 import ./notices
-import ./people { invited }
+import ./people { Assignment, invited }
 import ./playbook { Definition }
 import ./reports
 import ./rosters { Roster }
@@ -39,6 +40,38 @@ pub fn set_up_typical() -> Sample {
   sample.set_level(:red)
   sample
 }
+
+// The typical duties, and three districts at Green. Idukki also has Cy, and Di, who is only
+// invited. It and Kollam have the rainfall report in place, and have had no notice. Wayanad has
+// nobody.
+pub data Monsoon { sample: Sample, cy: TestClient, cy_id: Text, wayanad: Text }
+
+// This returns at 14:00 IST, on 2 March.
+pub fn set_up_monsoon() -> Monsoon {
+  office = signed_in("admin")
+  office.send(Server.playbook.add_typical())
+  sample = add_districts(office)
+  office.send(Server.districts.add("Wayanad"))
+  (cy, cy_id) = invited("cy", district_id: sample.idukki)
+  office.send(Server.people.invite("di", "di@example.com", Assignment {
+    district_id: sample.idukki,
+  }))
+
+  for (officer, id) in [(sample.ann, sample.idukki), (sample.bo, sample.kollam)] {
+    rainfall = officer.send(Server.boards.one(id)).cards[0].subject
+    officer.send(Server.reports.make(Seen.of(rainfall), :put_in_place, ""))
+  }
+
+  wait(5s)  // for Di's invitation to go
+  move_clock(at_ist("14:00") - Moment.epoch() - 1ms * checkpoint().at)
+  Monsoon { sample, cy, cy_id, wayanad: office.send(Server.districts.list())[2].id }
+}
+
+pub fn at_ist(clock: Str) -> Moment {
+  time.parse("2027-03-02T{clock}:00+05:30") else panic("not a time")
+}
+
+pub fn wait_until(clock: Str) { wait(at_ist(clock) - Moment.epoch() - 1ms * checkpoint().at) }
 
 fn add_districts(office: TestClient) -> Sample {
   office.send(Server.districts.add("Kollam\nIdukki"))
@@ -94,6 +127,11 @@ pub fn Sample.set_level(self, level: Level, advisory: Str = "") {
   @office.send(
     Server.alerts.set_level(Seen<List<alerts.Alert>>.of([@board().alert]), level, advisory)
   )
+}
+
+pub fn Sample.set_levels(self, district_ids: [Text], level: Level) {
+  seen = district_ids.map(id => @office.send(Server.boards.one(id)).alert)
+  @office.send(Server.alerts.set_level(Seen.of(seen), level, ""))
 }
 
 pub fn Sample.card(self, thing: Str) -> Card {

@@ -1,5 +1,6 @@
 // The coordinator's view of every district.
 import icons { Icon }
+import locale
 import extra/data_table { DataTable }
 import widgets/tooltips
 import ../../share/levels { Level }
@@ -49,6 +50,11 @@ view Totals(summaries: List<Summary>) {
     }
   </ul>
   <dl class="stats">
+    <Total
+      label="Not acknowledged"
+      count={summaries.count(it => it.minutes_waited is not none)}
+      tone={:missing}
+    />
     <Total label="Missing" count={summaries.sum(it => it.missing)} tone={:missing}/>
     <Total label="Of those, overdue" count={summaries.sum(it => it.overdue)} tone={:missing}/>
     <Total label="Running needlessly" count={summaries.sum(it => it.needless)} tone={:needless}/>
@@ -71,7 +77,10 @@ view DistrictTable(summaries: List<Summary>, rosters: List<Roster>) {
     data_table.column("to_check", "To check"),
     data_table.actions_column("Change level", width: 150),
   ]
-  live urgent_first = summaries.sorted_by(it => (-Int(it.alert.level), -it.missing, -it.needless))
+
+  // The summaries come in the order of their names, which settles any tie.
+  live urgent_first =
+    summaries.sorted_by(it => (-Int(it.alert.level), it.minutes_waited is none, -it.overdue))
   live table =
     data_table.table(@urgent_first, it => it.alert.district_id, @columns, selectable: true)
   live staffed = rosters.filter(it => not it.joined.is_empty()).map(it => it.district_id)
@@ -122,6 +131,11 @@ view DistrictTable(summaries: List<Summary>, rosters: List<Roster>) {
 
 view DistrictLink(summary: Summary, has_officer: Bool) {
   <a class="district" href="/districts/{summary.alert.district_id}">{summary.alert.name}</a>
+  if summary.minutes_waited is some(minutes) {
+    <span class="badge danger">
+      "Not acknowledged for {if minutes < 1 { "under 1m" } else { locale.duration(1m * minutes) }}"
+    </span>
+  }
   if summary.held_up > 0 {
     <span class="badge warning">"{summary.held_up} held up"</span>
   }
