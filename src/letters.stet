@@ -1,0 +1,74 @@
+// The words of each mail.
+import tzdata
+import ../share/standing { Standing }
+import ./rows { Definition, District, Title }
+import ./state { State }
+
+pub data Letter { subject: Text, text: Text }
+
+// What a notice's mail lists, each duty by the title of its card.
+data Briefing {
+  required_again: List<Text>,
+  step_up: List<(Moment, Title)>,
+  stand_down: List<Text>,
+  to_check: List<Text>,
+  keep_running: List<Text>,
+}
+
+// Tells an officer how their district stands in `db`.
+pub fn notice(db: State, district_id: Text, link: Str) -> Letter {
+  (district, briefing) = (db.district(district_id), briefing_of(db, district_id))
+  step_up = briefing.step_up.map(((due_at, title)) => "{title}, due at {in_ist(due_at)}")
+  parts: List<Text> = [
+    district.advisory.trim(),
+    listed("Required again, so keep these in place:", briefing.required_again),
+    listed("Step up:", step_up),
+    listed("Stand down:", briefing.stand_down),
+    listed("Please check if these are running:", briefing.to_check),
+    listed("Keep running:", briefing.keep_running),
+    "Open the board:\n{link}\n",
+  ]
+
+  Letter { subject: subject_of(district), text: parts.filter(part => part != "").join("\n\n") }
+}
+
+fn briefing_of(db: State, district_id: Text) -> Briefing {
+  var ids = db.duties.all().keys()
+  ids.sort_by(id => Int(definition_of(db, id).level))
+  step_up = ids.filter_map(id => (try db.deadline((district_id, id)), definition_of(db, id).title))
+  Briefing {
+    required_again: db.required_again(district_id),
+    step_up: step_up.sorted_by(task => task.0),
+    stand_down: titles_of(db, district_id, ids, :needless),
+    to_check: titles_of(db, district_id, ids, :to_check),
+    keep_running: titles_of(db, district_id, ids, :in_place),
+  }
+}
+
+fn titles_of(db: State, district_id: Text, duty_ids: [Text], standing: Standing) -> List<Text> {
+  duty_ids.filter(id => db.standing((district_id, id)) == standing).map(id => {
+    duty = definition_of(db, id)
+    if standing is :needless { duty.undo_title } else { duty.title }
+  })
+}
+
+fn definition_of(db: State, duty_id: Str) -> Definition { db.duty(duty_id).definition }
+
+fn listed(heading: Str, items: [Text]) -> Text {
+  if items.is_empty() { "" } else { "{heading}\n- {items.join("\n- ")}" }
+}
+
+fn in_ist(at: Moment) -> Text {
+  india = tzdata.load("Asia/Kolkata") else panic("tzdata has India's zone")
+  india.format("%H:%M IST on %-d %B", at)
+}
+
+// A pasted name may have a tab in it, and a mail can't be sent with one in its subject.
+fn subject_of(district: District) -> Text {
+  var name = ""
+  for char in district.name.chars {
+    name.push_char(if char < ' ' or char == '\u{7f}' { ' ' } else { char })
+  }
+
+  "{name}: {district.level.label}"
+}
