@@ -2,6 +2,7 @@
 // these functions, and don't test the user themselves.
 import calls
 import server/backend { User }
+import server/members { Member }
 import server/private_rows { Private, Reader }
 import ../share/standing { Action, Standing }
 import ./roles
@@ -21,6 +22,13 @@ pub fn check_sees_playbook(db: State, user: User) {
 pub fn district_ids(db: State, user: User) -> List<Text> {
   if is_coordinator(user) { return db.districts.all_by(it => it.name).keys() }
   if db.postings.get(user.id) is some(id) { [id] } else { [] }
+}
+
+// Whether this person can sign in and open the district, and so may be mailed about it.
+pub fn may_be_told(db: State, member: Member, district_id: Str) -> Bool {
+  not member.invited
+    and not member.disabled
+    and (member.role >= Role.coordinator.rank or db.postings.get(member.id) == district_id)
 }
 
 // A district that the caller may look into. Only this module can make one.

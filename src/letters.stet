@@ -17,7 +17,7 @@ data Briefing {
 
 // Tells an officer how their district stands in `db`.
 pub fn notice(db: State, district_id: Text, link: Str) -> Letter {
-  (district, briefing) = (db.district(district_id), briefing_of(db, district_id))
+  (district, briefing) = (district_of(db, district_id), briefing_of(db, district_id))
   step_up = briefing.step_up.map(((due_at, title)) => "{title}, due at {in_ist(due_at)}")
   parts: List<Text> = [
     district.advisory.trim(),
@@ -52,7 +52,13 @@ fn titles_of(db: State, district_id: Text, duty_ids: [Text], standing: Standing)
   })
 }
 
-fn definition_of(db: State, duty_id: Str) -> Definition { db.duty(duty_id).definition }
+fn definition_of(db: State, duty_id: Str) -> Definition {
+  db.duties.get(duty_id)?.definition else panic("no duty is deleted")
+}
+
+fn district_of(db: State, id: Str) -> District {
+  db.districts.get(id) else panic("a district's mail is no longer wanted once it has gone")
+}
 
 fn listed(heading: Str, items: [Text]) -> Text {
   if items.is_empty() { "" } else { "{heading}\n- {items.join("\n- ")}" }

@@ -2,6 +2,8 @@
 // mutation has to remember to, and a notice is saved just if its change is.
 part of state
 
+import server/jobs { Queue }
+
 // Whether the district's level, advisory, tasks or deadlines have changed. A district that has just
 // been added has no news.
 fn has_news(before: State, after: State, id: Text) -> Bool {
@@ -19,12 +21,32 @@ fn has_news(before: State, after: State, id: Text) -> Bool {
   not (same_tasks and same_deadlines)
 }
 
-fn State.give_notices(edit self, before: State, now: Moment) {
+fn State.give_notices(edit self, before: State, edit tx: saved_state.Tx) {
   for id in @districts.all().keys().filter(id => has_news(before, self, id)) {
     @notices.put(id, Notice {
       number: before.notice_count(id) + 1,
-      answer: :waiting(next_wait(before, self, id, now)),
+      answer: :waiting(next_wait(before, self, id, tx.now)),
     })
+
+    @queue_mail(edit tx, id)
+  }
+}
+
+// A notice's job takes the place of any earlier one, so those that pile up make one mail.
+fn State.queue_mail(edit self, edit tx: saved_state.Tx, district_id: Text) {
+  reason = Reason.notice(@notice_count(district_id))
+  for user_id in @joined_officers(tx.members, district_id) {
+    key = (district_id, user_id)
+    @unsent.put(key, Unsent { since: @unsent.get(key)?.since else tx.now })
+    Mails {}.remove_for(edit tx, user_id)
+    Mails {}.add(edit tx, user_id, Errand { district_id, user_id, reason })
+  }
+}
+
+// An officer's unsent mail goes with their posting. Its job then finds nothing to send.
+fn State.drop_mail_of_leavers(edit self) {
+  for key in @unsent.all().keys() {
+    if @postings.get(key.1) != key.0 { @unsent.remove(key) }
   }
 }
 

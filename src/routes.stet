@@ -7,6 +7,7 @@ import ./alerts
 import ./boards
 import ./districts
 import ./history
+import ./mailing
 import ./notices
 import ./open_tasks
 import ./overview
@@ -42,6 +43,7 @@ pub fn add(edit router: backend.Router) {
   backend.add_sign_out(edit router, database)
   router.background(() => account_mail.send_codes(database))
   router.background(() => account_mail.send_links(database))
+  router.background(() => mailing.send_queued())
 }
 
 // Says who sent each request.

@@ -113,3 +113,6 @@ pub data Acknowledgement { author: Text, at: Moment }
 // This lasts from the first notice that a district hasn't acknowledged. `required_again` has the
 // ids of the duties whose wind-down has been called off meanwhile.
 pub data Wait { since: Moment, required_again: List<Text> = [] }
+
+// An officer's mail that hasn't gone yet. `since` is the time of the first notice that it's for.
+pub data Unsent { since: Moment }

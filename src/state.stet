@@ -10,10 +10,11 @@ import server/private_rows { Private }
 import server/saved_state
 import server/store
 import ../share/standing { Action, compare, Standing }
+import ./mail_queue { Errand, Mails, Reason }
 import ./roles { Role }
 import ./rows {
   Acknowledgement, District, DistrictIndexes, Duty, Entry, Event, Note, Notice, Report, Signature,
-  Slot, Tally, Task, UserName, Wait,
+  Slot, Tally, Task, Unsent, UserName, Wait,
 }
 
 // A private row's owner is its district, since officers' notes have names and phone numbers.
@@ -32,6 +33,7 @@ pub type State {
   pub tallies: store.Table<Slot, Tally> = store.Table(),
   pub log: store.Table<(Text, Text), Private<Entry>> = store.Table(),  // by district and id
   pub notices: store.Table<Text, Notice> = store.Table(),              // by district id
+  pub unsent: store.Table<(Text, Text), Unsent> = store.Table(),       // by district and officer
 }
 
 pub State is store.Tables
@@ -55,7 +57,8 @@ pub State is saved_state.Stored {
 
   fn add_to_change(before: State, edit after: State, edit tx: saved_state.Tx) {
     after.update_tasks(tx.now)
-    if tx.role >= Role.coordinator.rank { after.give_notices(before, tx.now) }
+    if tx.role >= Role.coordinator.rank { after.give_notices(before, edit tx) }
+    after.drop_mail_of_leavers()
   }
 
   // This runs after every change, and nothing is saved if a rule is broken. Each is also proved
@@ -72,6 +75,7 @@ pub State is saved_state.Stored {
       tallies,
       log,
       notices,
+      unsent,
     } = after
 
     is_coordinator = tx.role >= Role.coordinator.rank
@@ -272,6 +276,17 @@ pub State is saved_state.Stored {
       tx.keeps_rule("a wait starts with a notice, and keeps its clock", waits_are_true)
     proved require kept_waits_are_true
 
+    mail_is_kept = notices.all_changes(before.notices, (id, _, _) => {
+      after.notice_count(id) <= before.notice_count(id)
+        or after.joined_officers(tx.members, id).all(user_id => unsent.has((id, user_id)))
+    }) and unsent.all().keys().all(key => postings.get(key.1) == key.0)
+
+    kept_mail_is_kept = tx.keeps_rule(
+      "a notice has a mail for each of its officers, and for nobody else",
+      mail_is_kept,
+    )
+    proved require kept_mail_is_kept
+
     // The rules look only at what has changed. These never run, so they cover every row.
     if not tx.skips_proof {
       proved require every slot: Slot { after.has_task_if_due(slot) }
@@ -412,6 +427,11 @@ pub fn State.officers_of(self, district_id: Str) -> List<Text> {
   }
 
   @postings.all().keys().filter(user_id => @postings.get(user_id) == district_id)
+}
+
+// An officer who is only invited can't sign in yet.
+pub fn State.joined_officers(self, accounts: members.Members, district_id: Str) -> List<Text> {
+  @officers_of(district_id).filter(id => accounts.get(id) is some(member) and not member.invited)
 }
 
 // Whether an officer has put this in place, and none has since said that it's over.

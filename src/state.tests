@@ -580,3 +580,13 @@ test "a wait starts with a notice, and keeps its clock" {
     db.notices.put("idukki", waiting(1))
   }) == rule
 }
+
+test "an officer's unsent mail goes with their posting" {
+  var db = waiting_state()
+  for user_id in ["ann", "bo", "unposted"] {
+    db.unsent.put(("idukki", user_id), Unsent { since: Moment.epoch() })
+  }
+
+  db.drop_mail_of_leavers()
+  expect db.unsent.all().keys() == [("idukki", "ann")]
+}

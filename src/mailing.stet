@@ -1,0 +1,90 @@
+// Sends the mail that changes have queued.
+import error
+import logging
+import smtp
+import server/jobs { Queue }
+import server/mail
+import server/members { Members }
+import server/saved_state { Tx }
+import ./access
+import ./letters
+import ./letters { Letter }
+import ./mail_queue { Errand, Mails }
+import ./mail_settings { Mailer }
+import ./state { database, State }
+
+const retried_for = 72h
+
+// A relay may word a full mailbox or a sending limit as it does a bad address, and the queue would
+// give up on those at once. So `try_errand` decides when to stop. An alert can't wait long, so
+// the waits stay short.
+const options = jobs.Options { give_up: :not_ever, waits: jobs.doubling(1s, 1m) }
+
+// Runs until the server stops. Without the settings, the mail waits for a start that has them.
+pub fn send_queued() {
+  (mailer, site_url) = (mail_settings.mailer(), mail_settings.site_url()) catch e {
+    logging.warn("no district will be mailed its notices, since mail can't be sent: {e}")
+    return
+  }
+
+  Mails {}.run(
+    database,
+    :one_peer,
+    job => try_errand(mailer, site_url, job),
+    record,
+    options: options,
+  )
+}
+
+data Draft { address: Text, letter: Letter }
+
+// The mail as things stand in `db`, or none if it's no longer wanted.
+fn draft_of(db: State, accounts: Members, errand: Errand, site_url: Href) -> Draft? {
+  Errand { district_id, user_id, .. } = errand
+  member = try accounts.get(user_id)
+  if not access.may_be_told(db, member, district_id) or not is_unsent(db, errand) { return none }
+  link: Href = "{site_url}/districts/{district_id}"
+  Draft { address: member.name, letter: letters.notice(db, district_id, "{link}") }
+}
+
+fn is_unsent(db: State, errand: Errand) -> Bool {
+  errand.reason == :notice(db.notice_count(errand.district_id))
+    and db.unsent.has((errand.district_id, errand.user_id))
+}
+
+fn current_draft(errand: Errand, site_url: Href) -> Draft? {
+  draft_of(database.state(), database.members(), errand, site_url)
+}
+
+// Returns whether the mail was sent. If this fails, it's called again later.
+fn try_errand(mailer: Mailer, site_url: Href, job: jobs.Job<Errand>) -> Bool {
+  draft = current_draft(job.value, site_url) else return false
+  if Clock.now() - job.added_at > retried_for {
+    logging.warn("gave up on a mail about a district, after three days")
+    return false
+  }
+
+  address = smtp.Address.parse_international(draft.address)
+    else fail jobs.give_up(error.other("an account's address can't be mailed"))
+  message = smtp.Mail {
+    sender: smtp.Mailbox { name: "", address: mailer.sender },
+    to: [smtp.Mailbox { name: "", address }],
+    subject: draft.letter.subject,
+    text: draft.letter.text,
+  }
+
+  // A relay can be slow to take a mail, so it's only completed if it's still true by then.
+  var is_stale = false
+  verdict = mail.try_send_smtp_if(mailer.relay, "", message, confirm: () => {
+    is_stale = current_draft(job.value, site_url) != draft
+    not is_stale
+  })
+
+  if is_stale { fail jobs.again_in(0s) }
+  jobs.require_sent(verdict)
+  true
+}
+
+fn record(edit db: State, edit _tx: Tx, errand: Errand, was_sent: Bool) {
+  if was_sent and is_unsent(db, errand) { db.unsent.remove((errand.district_id, errand.user_id)) }
+}

@@ -1,0 +1,126 @@
+// The ticket's cases go by Indian time.
+import calls { Edit, Seen }
+import test_tabs { css }
+import server/scenarios { Checkpoint, OutgoingCall, anonymous, checkpoint, wait }
+import ./boards
+import ./history
+import ./main { play }
+import ./playbook
+import ./reports
+import ./sample { Monsoon, define, set_up_monsoon }
+
+with scenarios
+
+pub fn mails_to(name: Str, since: Checkpoint) -> List<OutgoingCall> {
+  since.outgoing_calls("MAIL {name}@example.com")
+}
+
+pub fn subjects(name: Str, since: Checkpoint) -> List<Text> {
+  mails_to(name, since).map(sent => sent.header("subject"))
+}
+
+// Waits for the one mail that they should get, and returns its paragraphs, each as its lines.
+pub fn only_mail(name: Str, since: Checkpoint) -> List<List<Text>> {
+  wait(2s)
+  [sent] = mails_to(name, since) else panic("{name} got {mails_to(name, since).size} mails")
+  text = sent.body.replace("\r", "")
+  text.split_text("\n\n").list().map(part => part.lines().map(line => Text(line)))
+}
+
+pub const camps = "Open the relief camps"
+const required_again = "Required again, so keep these in place:"
+
+test "case 1: a rise is mailed to each officer who has joined, and one acknowledges"
+    with test_tabs {
+  play(() => {
+    Monsoon { sample, cy, .. } = set_up_monsoon()
+    since = checkpoint()
+    sample.set_level(:red, "Extremely heavy rain")
+    [advisory, step_up, keep_running, link] = only_mail("ann", since) else panic("other parts")
+    expect advisory == ["Extremely heavy rain"] and step_up.size == 1 + 9
+    expect step_up[..2] == ["Step up:", "- Close schools and colleges, due at 16:00 IST on 2 March"]
+    expect keep_running == ["Keep running:", "- Send the daily rainfall report"]
+    expect only_mail("cy", since) == only_mail("ann", since)
+    expect since.outgoing_calls("MAIL").map(it => it.header("subject"))
+      == ["Idukki: Red", "Idukki: Red"]
+    expect mails_to("ann", since)[0].header("to") == "ann@example.com"
+
+    tab = sample.ann.open_tab(link[1].strip_prefix("https://app.example") else panic("elsewhere"))
+    tab.click("Put in place: {camps}")
+    tab.click("Mark as in place")
+    expect tab.is_visible("Not acknowledged") and sample.card(camps).standing is :in_place
+    acknowledging = sample.acknowledgement(sample.idukki)
+    for other in [copy sample.office, copy sample.bo] {
+      expect other.send(acknowledging) fails e and e.kind is :forbidden
+    }
+
+    cy.send(acknowledging)
+    wait(3s)
+    expect not tab.is_visible("Acknowledge")
+    lines = cy.send(Server.history.page(sample.idukki, none)).lines
+    expect lines.filter(line => line.event is :acknowledged).map(line => line.author) == ["cy"]
+    expect since.outgoing_calls("MAIL").size == 2
+  })
+}
+
+test "case 2: a wind-down that's called off leads the mail and the board" with test_tabs {
+  play(() => {
+    (sample, all_along) = (set_up_monsoon().sample, checkpoint())
+    sample.set_level(:red)
+    sample.ann.send(sample.report(:put_in_place, camps, "Ring 1077"))
+    wait(2s)
+    lowered = checkpoint()
+    sample.set_level(:orange)
+    expect only_mail("ann", lowered).has(["Stand down:", "- Close the relief camps"])
+    sample.ann.send(sample.acknowledgement(sample.idukki))
+
+    raised = checkpoint()
+    sample.set_level(:red)
+    parts = only_mail("ann", raised)
+    expect parts[0] == [required_again, "- {camps}"]
+    expect parts.map(part => part[0])
+      == [required_again, "Step up:", "Keep running:", "Open the board:"]
+    expect all_along.places_reached("Ring 1077").is_empty()
+
+    tab = sample.ann.open_tab("/")
+    expect tab.texts(css("main > header + .waiting li")) == [camps]
+    tab.click("Acknowledge")
+    expect not tab.screen().contains("Required again")
+    expect tab.texts(css(".lane.is-in_place h3")).has(camps)
+  })
+}
+
+test "case 6: only a change to a district's own tasks or deadlines gives it a notice" {
+  play(() => {
+    (sample, desk) = (set_up_monsoon().sample, "Staff a night desk")
+    for (step, expected) in [
+      ("raise", "ann"), ("reword", ""), ("add", ""), ("raise", ""), ("hurry", "ann"),
+      ("retire", "ann"), ("reopen", "bo"),
+    ] {
+      since = checkpoint()
+      match step {
+        "raise" => sample.set_level(:yellow, "Showers")
+        "reword" => sample.edit_duty(desk, duty => { duty.how = "Keep three people there." })
+        "add" => _ = sample.office.send(Server.playbook.add(define(:red, "sirens", 1)))
+        "hurry" => sample.edit_duty(desk, duty => { duty.hours_allowed = 2 })
+        "retire" =>
+          sample.office.send(Server.playbook.set_retired(Seen.of(sample.duty(desk)), true))
+        else => {
+          rainfall = sample.bo.send(Server.boards.one(sample.kollam)).cards[0].subject
+          sample.office.send(Server.reports.make(Seen.of(rainfall), :reopen, "None today"))
+        }
+      }
+
+      wait(2s)
+      for (name, officer, id) in [
+        ("ann", sample.ann, sample.idukki),
+        ("bo", sample.bo, sample.kollam),
+      ] {
+        is_waiting = officer.send(Server.boards.one(id)).hearing is :waiting(_, _, _)
+        expect (step, is_waiting, mails_to(name, since).size)
+          == (step, name == expected, Int(name == expected))
+        if is_waiting { officer.send(sample.acknowledgement(id)) }
+      }
+    }
+  })
+}
