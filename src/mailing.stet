@@ -5,6 +5,7 @@ import smtp
 import server/jobs { Queue }
 import server/mail
 import server/members { Members }
+import server/rules
 import server/saved_state { Tx }
 import ./access
 import ./letters
@@ -15,10 +16,12 @@ import ./state { database, State }
 
 const retried_for = 72h
 
-// A relay may word a full mailbox or a sending limit as it does a bad address, and the queue would
-// give up on those at once. So `try_errand` decides when to stop. An alert can't wait long, so
-// the waits stay short.
-const options = jobs.Options { give_up: :not_ever, waits: jobs.doubling(1s, 1m) }
+// An alert can't wait long, so for the first hour of an outage, the tries are a minute apart.
+// `try_errand` decides when to stop.
+const options = jobs.Options {
+  waits: jobs.doubling(1s, 1m) + List.filled(60, 1m) + [5m],
+  give_up: :not_ever,
+}
 
 // Runs until the server stops. Without the settings, the mail waits for a start that has them.
 pub fn send_queued() {
@@ -65,7 +68,7 @@ fn try_errand(mailer: Mailer, site_url: Href, job: jobs.Job<Errand>) -> Bool {
   }
 
   address = smtp.Address.parse_international(draft.address)
-    else fail jobs.give_up(error.other("an account's address can't be mailed"))
+    else fail refusal(job.value, error.other("that isn't an address"))
   message = smtp.Mail {
     sender: smtp.Mailbox { name: "", address: mailer.sender },
     to: [smtp.Mailbox { name: "", address }],
@@ -75,14 +78,37 @@ fn try_errand(mailer: Mailer, site_url: Href, job: jobs.Job<Errand>) -> Bool {
 
   // A relay can be slow to take a mail, so it's only completed if it's still true by then.
   var is_stale = false
-  verdict = mail.try_send_smtp_if(mailer.relay, "", message, confirm: () => {
-    is_stale = current_draft(job.value, site_url) != draft
-    not is_stale
-  })
+  verdict = mail.try_send_smtp_if(
+    mailer.relay,
+    "",
+    message,
+    options: relay_options,
+    confirm: () => {
+      is_stale = current_draft(job.value, site_url) != draft
+      not is_stale
+    },
+  )
 
   if is_stale { fail jobs.again_in(0s) }
+  if verdict is :give_up(reason, _) { fail refusal(job.value, reason) }
   jobs.require_sent(verdict)
   true
+}
+
+// So that the verdict tells every refusal from a relay that's only busy.
+const relay_options = mail.Options { every_5xx_is_permanent: true }
+
+// Saves that the mail was refused, and has it tried again. A full mailbox, a sending limit or a
+// wrong setting may be worded like a bad address.
+fn refusal(errand: Errand, reason: error.Error) -> error.Error {
+  logging.warn("a mail to {errand.user_id} will be tried again: {reason}")
+  database.change(rules.no_caller(), (db, _) => {
+    if is_unsent(db, errand) {
+      _ = db.unsent.update((errand.district_id, errand.user_id), row => { row.is_refused = true })
+    }
+  })
+
+  jobs.again_in(5m)
 }
 
 fn record(edit db: State, edit _tx: Tx, errand: Errand, was_sent: Bool) {

@@ -25,11 +25,12 @@ pub data Summary {
   to_check: Int,
   held_up: Int,
   minutes_waited: Int?,
+  is_mail_stuck: Bool,
 }
 
 pub Summary is fields.Fields
 
-fn Summary.new(board: Board, now: Moment) -> Summary {
+fn Summary.new(db: State, board: Board, now: Moment) -> Summary {
   cards = board.cards.filter(card => not is_shelved(card.standing, card.is_retired))
   Summary {
     alert: board.alert,
@@ -48,6 +49,11 @@ fn Summary.new(board: Board, now: Moment) -> Summary {
     } else {
       none
     },
+    is_mail_stuck: board.hearing is :waiting(_, _, _)
+      and db.unsent.all()
+        .under(board.alert.district_id)
+        .values()
+        .any(mail => mail.is_refused or now - mail.since >= 5m),
   }
 }
 
@@ -65,6 +71,6 @@ export query home(user: User, now: Now, db: State) -> Home {
   }
 
   visible = boards.visible_to(db, user, now)
-  if access.is_coordinator(user) { return :state(visible.map(board => Summary(board, now))) }
+  if access.is_coordinator(user) { return :state(visible.map(board => Summary(db, board, now))) }
   if visible.first() is some(board) { :district(board) } else { :unposted }
 }

@@ -114,5 +114,6 @@ pub data Acknowledgement { author: Text, at: Moment }
 // ids of the duties whose wind-down has been called off meanwhile.
 pub data Wait { since: Moment, required_again: List<Text> = [] }
 
-// An officer's mail that hasn't gone yet. `since` is the time of the first notice that it's for.
-pub data Unsent { since: Moment }
+// An officer's mail that hasn't gone yet. `since` is the time of the first notice that it's for,
+// and `is_refused` is only about the latest.
+pub data Unsent { since: Moment, is_refused: Bool = false }

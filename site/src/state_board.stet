@@ -136,6 +136,7 @@ view DistrictLink(summary: Summary, has_officer: Bool) {
       "Not acknowledged for {if minutes < 1 { "under 1m" } else { locale.duration(1m * minutes) }}"
     </span>
   }
+  if summary.is_mail_stuck { <span class="badge danger">"Mail not sent"</span> }
   if summary.held_up > 0 {
     <span class="badge warning">"{summary.held_up} held up"</span>
   }
