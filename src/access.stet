@@ -24,11 +24,13 @@ pub fn district_ids(db: State, user: User) -> List<Text> {
   if db.postings.get(user.id) is some(id) { [id] } else { [] }
 }
 
-// Whether this person can sign in and open the district, and so may be mailed about it.
-pub fn may_be_told(db: State, member: Member, district_id: Str) -> Bool {
-  not member.invited
-    and not member.disabled
-    and (member.role >= Role.coordinator.rank or db.postings.get(member.id) == district_id)
+// These two say who may be mailed about a district. Both can sign in, and open its board.
+pub fn is_active_coordinator(member: Member) -> Bool {
+  not member.invited and not member.disabled and member.role >= Role.coordinator.rank
+}
+
+pub fn is_active_officer(db: State, member: Member, district_id: Str) -> Bool {
+  not member.invited and not member.disabled and db.postings.get(member.id) == district_id
 }
 
 // A district that the caller may look into. Only this module can make one.

@@ -32,6 +32,22 @@ pub fn notice(db: State, district_id: Text, link: Str) -> Letter {
   Letter { subject: subject_of(district), text: parts.filter(part => part != "").join("\n\n") }
 }
 
+// Tells a coordinator that a district has been waiting `since` then, and whom to phone.
+pub fn chase(db: State, district_id: Text, since: Moment, officers: [Text], link: Str) -> Letter {
+  district = district_of(db, district_id)
+  parts: List<Text> = [
+    "{district.name} is at {district.level.label}, and hasn't acknowledged. It has been waiting since {in_ist(since)}.",
+    if officers.is_empty() {
+      "It has no officer who has joined."
+    } else {
+      listed("Its officers:", officers.sorted())
+    },
+    "Open the board:\n{link}\n",
+  ]
+
+  Letter { subject: "{subject_of(district)}, not acknowledged", text: parts.join("\n\n") }
+}
+
 fn briefing_of(db: State, district_id: Text) -> Briefing {
   var ids = db.duties.all().keys()
   ids.sort_by(id => Int(definition_of(db, id).level))

@@ -5,7 +5,8 @@ import server/jobs
 
 pub data Errand { district_id: Text, user_id: Text, reason: Reason }
 
-pub type Reason = notice(number: Int)
+// A chase goes by the start of its wait, so that it ends with that wait.
+pub type Reason = notice(number: Int) | chase(since: Moment)
 
 pub Errand is Json { is_saved = true }
 pub Reason is Json

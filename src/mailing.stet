@@ -43,13 +43,24 @@ data Draft { address: Text, letter: Letter }
 
 // The mail as things stand in `db`, or none if it's no longer wanted.
 fn draft_of(db: State, accounts: Members, errand: Errand, site_url: Href) -> Draft? {
-  Errand { district_id, user_id, .. } = errand
+  Errand { district_id, user_id, reason } = errand
   member = try accounts.get(user_id)
-  if not access.may_be_told(db, member, district_id) or not is_unsent(db, errand) { return none }
   link: Href = "{site_url}/districts/{district_id}"
-  Draft { address: member.name, letter: letters.notice(db, district_id, "{link}") }
+  letter = match reason {
+    :notice(_) if access.is_active_officer(db, member, district_id) and is_unsent(db, errand) =>
+      letters.notice(db, district_id, "{link}")
+    :chase(since)
+        if access.is_active_coordinator(member) and db.wait(district_id)?.since == since => {
+      officers = db.joined_officers(accounts, district_id).map(id => db.name_of(id))
+      letters.chase(db, district_id, since, officers, "{link}")
+    }
+    else => return none
+  }
+
+  Draft { address: member.name, letter }
 }
 
+// Whether this is an officer's mail for the latest notice, and has yet to go.
 fn is_unsent(db: State, errand: Errand) -> Bool {
   errand.reason == :notice(db.notice_count(errand.district_id))
     and db.unsent.has((errand.district_id, errand.user_id))

@@ -5,6 +5,7 @@ import ./account
 import ./account_mail
 import ./alerts
 import ./boards
+import ./chasing
 import ./districts
 import ./history
 import ./mailing
@@ -44,6 +45,7 @@ pub fn add(edit router: backend.Router) {
   router.background(() => account_mail.send_codes(database))
   router.background(() => account_mail.send_links(database))
   router.background(() => mailing.send_queued())
+  router.background(() => chasing.chase_when_due())
 }
 
 // Says who sent each request.

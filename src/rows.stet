@@ -112,7 +112,18 @@ pub data Acknowledgement { author: Text, at: Moment }
 
 // This lasts from the first notice that a district hasn't acknowledged. `required_again` has the
 // ids of the duties whose wind-down has been called off meanwhile.
-pub data Wait { since: Moment, required_again: List<Text> = [] }
+pub data Wait { since: Moment, required_again: List<Text> = [], chase: Chase = :not_due }
+
+// Whether the coordinators are to be mailed about a wait, and when.
+pub type Chase = not_due | due(Moment) | made
+
+pub data NoticeIndexes { chase: store.Due }
+
+pub NoticeIndexes is store.Indexes<Text, Notice> {
+  fn add_keys(edit self, _id: Text, notice: Notice) {
+    if notice.answer is :waiting(wait) and wait.chase is :due(at) { @chase.add(at) }
+  }
+}
 
 // An officer's mail that hasn't gone yet. `since` is the time of the first notice that it's for,
 // and `is_refused` is only about the latest.

@@ -9,12 +9,13 @@ import server/members
 import server/private_rows { Private }
 import server/saved_state
 import server/store
+import ../share/levels { Level }
 import ../share/standing { Action, compare, Standing }
 import ./mail_queue { Errand, Mails, Reason }
 import ./roles { Role }
 import ./rows {
-  Acknowledgement, District, DistrictIndexes, Duty, Entry, Event, Note, Notice, Report, Signature,
-  Slot, Tally, Task, Unsent, UserName, Wait,
+  Acknowledgement, Chase, District, DistrictIndexes, Duty, Entry, Event, Note, Notice,
+  NoticeIndexes, Report, Signature, Slot, Tally, Task, Unsent, UserName, Wait,
 }
 
 // A private row's owner is its district, since officers' notes have names and phone numbers.
@@ -32,8 +33,9 @@ pub type State {
   pub tasks: store.Table<Slot, Task> = store.Table(),
   pub tallies: store.Table<Slot, Tally> = store.Table(),
   pub log: store.Table<(Text, Text), Private<Entry>> = store.Table(),  // by district and id
-  pub notices: store.Table<Text, Notice> = store.Table(),              // by district id
-  pub unsent: store.Table<(Text, Text), Unsent> = store.Table(),       // by district and officer
+  // by district id
+  pub notices: store.Table<Text, Notice, store.InMemory, NoticeIndexes> = store.Table(),
+  pub unsent: store.Table<(Text, Text), Unsent> = store.Table(),  // by district and officer
 }
 
 pub State is store.Tables

@@ -1,0 +1,120 @@
+import calls { Edit, Seen }
+import server/scenarios { checkpoint, kill, set_peer, start, wait }
+import ./mailing { mails_to, only_mail, subjects }
+import ./main { play }
+import ./people { Assignment, invited }
+import ./playbook
+import ./sample { Monsoon, at_ist, define, set_up_monsoon, wait_until }
+
+with scenarios
+
+test "case 3: the half hour starts again with a return to Orange, and is chased once" {
+  play(() => {
+    (sample, since) = (set_up_monsoon().sample, checkpoint())
+    sample.set_level(:orange)
+    (first, began) = (sample.acknowledgement(sample.idukki), sample.board().alert.since)
+    wait_until("14:05")
+    sample.set_level(:yellow)
+    wait_until("14:10")
+    sample.set_level(:orange)
+    expect sample.ann.post_call(first).contains("changed_elsewhere")
+    expect sample.board().hearing is :waiting(_, waiting_since, _) and waiting_since == began
+
+    wait(29m + 55s)
+    expect mails_to("admin", since).is_empty()
+    wait(5s)
+    expect only_mail("admin", since)[..2] == [
+      [
+        "Idukki is at Orange, and hasn't acknowledged. It has been waiting since 14:00 IST on 2 March.",
+      ],
+      ["Its officers:", "- ann", "- cy"],
+    ]
+
+    wait_until("15:00")
+    raised = checkpoint()
+    sample.set_level(:red)
+    wait_until("16:00")
+    for name in ["ann", "cy"] { expect subjects(name, raised) == ["Idukki: Red"] }
+    expect subjects("admin", since) == ["Idukki: Orange, not acknowledged"]
+  })
+}
+
+test "case 4: only a district that's still waiting at Orange or Red is chased, after a restart" {
+  play(() => {
+    Monsoon { sample, wayanad, .. } = set_up_monsoon()
+    since = checkpoint()
+    sample.set_levels([sample.idukki, wayanad], :red)
+    sample.set_levels([sample.kollam], :yellow)
+    wait_until("14:10")
+    kill()
+    start([])
+    wait_until("14:29")
+    sample.ann.send(sample.acknowledgement(sample.idukki))
+    wait(55s)
+    expect mails_to("admin", since).is_empty()
+    wait(5s)
+    expect only_mail("admin", since)[1] == ["It has no officer who has joined."]
+    wait_until("16:00")
+    expect subjects("admin", since) == ["Wayanad: Red, not acknowledged"]
+  })
+}
+
+test "a further notice at Orange or Red doesn't put off the chase, and a new wait has its own" {
+  play(() => {
+    (sample, since) = (set_up_monsoon().sample, checkpoint())
+    sample.set_level(:orange)
+    wait_until("14:20")
+    sample.set_level(:red)
+    wait_until("14:31")
+    expect mails_to("admin", since).size == 1
+
+    sample.ann.send(sample.acknowledgement(sample.idukki))
+    wait_until("15:30")
+    _ = sample.office.send(Server.playbook.add(define(:red, "sirens", 1)))
+    wait_until("15:59")
+    expect mails_to("admin", since).size == 1
+    wait_until("16:01")
+    expect mails_to("admin", since).size == 2
+  })
+}
+
+test "each coordinator who can sign in is mailed, even if the server was down at the time" {
+  play(() => {
+    sample = set_up_monsoon().sample
+    _ = invited("meera", :coordinator)
+    sample.office.send(Server.people.set_disabled(invited("left", :coordinator).1, true))
+    sample.office.send(Server.people.invite("new", "new@example.com", Assignment {
+      role: :coordinator,
+    }))
+
+    sample.set_level(:red)
+    wait(5s)
+    since = checkpoint()
+    kill()
+    wait(2h)
+    start([])
+    wait(5s)
+    for name in ["admin", "meera"] { expect mails_to(name, since).size == 1 }
+    expect since.outgoing_calls("MAIL").size == 2
+  })
+}
+
+test "an acknowledgement cancels an unsent chase, and a demoted coordinator doesn't get one" {
+  play(() => {
+    (sample, is_acknowledged) = (set_up_monsoon().sample, each(false, true))
+    meera = invited("meera", :coordinator).1
+    set_peer("smtp", :down)
+    since = checkpoint()
+    sample.set_level(:red)
+    wait(31m)
+    demotion = Edit.of(Assignment { role: :coordinator }, Assignment { district_id: sample.idukki })
+    _ = sample.office.send(Server.people.assign(meera, demotion))
+    if is_acknowledged { sample.ann.send(sample.acknowledgement(sample.idukki)) }
+    sample.set_level(:yellow)
+    set_peer("smtp", :ok)
+    wait(2m)
+    for name in ["ann", "meera"] { expect subjects(name, since) == ["Idukki: Yellow"] }
+    expect subjects("admin", since)
+      == if is_acknowledged { List<Text>() } else { ["Idukki: Yellow, not acknowledged"] }
+  })
+}
