@@ -187,3 +187,15 @@ test "work that's finished just after its duty is retired can be reported" with 
     expect tab.texts(css("details h3")) == [schools] and titles(tab, :needless).is_empty()
   })
 }
+
+test "the banner says since when, and a wind-down card hasn't its level's color" with test_tabs {
+  play(() => {
+    sample = set_up()
+    sample.set_level(:yellow)
+    sample.ann.send(sample.report(:put_in_place, "camps"))
+    tab = sample.ann.open_tab("/")
+    expect tab.has_text(css(".since"), "At this level since Mar 1, 9:00")
+    expect tab.texts(css(".is-needless .top span")) == ["Was for Red"]
+    expect tab.texts(css(".is-missing .level-chip, .is-needless .level-chip")) == ["Yellow"]
+  })
+}

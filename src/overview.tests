@@ -107,3 +107,21 @@ test "at one level, waiting comes before overdue, and overdue before the name" w
     expect tab.texts(css("tbody a")) == ["Wayanad", "Idukki", "Kollam"]
   })
 }
+
+test "case 7: on a phone, the first district's name, level and wait need no scrolling"
+    with test_tabs {
+  set_time_limit(2m)
+  play(() => {
+    Monsoon { sample, wayanad, .. } = set_up_monsoon()
+    sample.set_levels([sample.idukki, sample.kollam], :red)
+    sample.ann.send(sample.acknowledgement(sample.idukki))
+    sample.set_levels([wayanad], :yellow)
+    tab = sample.office.open_tab("/")
+    tab.resize(390, 800)
+    expect tab.texts(css("tbody a"))[0] == "Kollam" and not tab.overflows_horizontally(css("main"))
+    for part in ["a", ".level-chip", ".badge"] {
+      box = tab.bounding_box(css("tbody tr:first-child {part}"))
+      expect box.y + box.height < 600.0 and box.x + box.width <= 390.0
+    }
+  })
+}

@@ -1,13 +1,12 @@
 // One district's board, where its officers work from.
 import icons { Icon }
 import locale
-import widgets/relative_time { RelativeTime }
 import ../../share/standing { is_shelved, Standing }
 import ../../src/boards { Board, Card }
 import ../../src/districts { NamedDistrict }
 import ../../src/rosters { Roster }
 import ./district_forms { DistrictMenu }
-import ./duty_card { DutyCard, Intent }
+import ./duty_card { day_and_time, DutyCard, Intent }
 import ./layout { Shell }
 import ./level_dialog { LevelDialog }
 import ./level_views { LevelSteps }
@@ -90,7 +89,7 @@ view Banner(board: Board) {
     <LevelSteps level={@alert.level}/>
     <div class="headline">
       <h2 aria-live="polite">"{@alert.level.label}: {@alert.level.meaning}"</h2>
-      <p class="since">"Set " <RelativeTime at={@alert.since} is_past={true}/></p>
+      <p class="since">"At this level since {day_and_time(@alert.since)}"</p>
       if not @alert.advisory.is_blank() { <p class="advisory typed">{@alert.advisory}</p> }
     </div>
     <p class="readiness">

@@ -22,6 +22,9 @@ pub view DutyCard(card: Card, on.report: Intent) {
       <h3 class="typed">{task_title(card)}</h3>
       if card.is_retired {
         <span class="badge">"Retired"</span>
+      } else if @is_wind_down {
+        // The level's color would make this look urgent.
+        <span class="badge">"Was for {@duty.level.label}"</span>
       } else {
         <LevelChip level={@duty.level}/>
       }

@@ -13,7 +13,8 @@ li { margin: 0 }
 
 .stats { margin-block: 1.25rem 2rem }
 
-.district { margin-inline-end: 0.5rem; font-weight: 600 }
+.name-and-marks { display: inline-flex; flex-wrap: wrap; align-items: center; gap: 0.25rem 0.4rem; padding-block: 0.25rem }
+.district { font-weight: 600 }
 
 /* The marks differ in shape as well as in color. */
 .marks { display: inline-flex; flex-wrap: wrap; gap: 3px; vertical-align: middle }
@@ -27,8 +28,16 @@ li { margin: 0 }
 .legend { gap: 0.25rem 1rem; margin: 0 0.5rem; font-size: 0.8rem }
 .legend li { display: flex; align-items: center; gap: 0.35rem }
 
+/* On a phone the totals are kept small, so that the most urgent districts are on the first screen. */
 @media (width < 30rem) {
-  .spread { flex-wrap: nowrap; font-size: 0.8rem }
-  .spread li { padding-inline: 0.5rem; white-space: nowrap }
-  .spread b { display: block }
+  .state-head { display: flex; flex-flow: row nowrap; align-items: center; justify-content: space-between }
+  .state-head > hgroup { flex: 1 }
+  .state-head > button { flex: none }
+  .spread { margin-block: 0.75rem 0; font-size: 0.8rem }
+  .spread li { padding: 0.3rem 0.4rem; white-space: nowrap }
+  .spread b { font-size: 1em }
+  .stats { display: flex; flex-wrap: wrap; gap: 0.15rem 1rem; margin-block: 0.75rem }
+  .stats > div { display: flex; flex: none; align-items: baseline; gap: 0.35rem; padding: 0; border: 0 }
+  .stats dt { font-size: 0.85rem }
+  .stats dd { margin: 0; font-size: 1.1rem }
 }

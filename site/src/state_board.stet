@@ -14,10 +14,10 @@ import ./level_views { LevelChip }
 pub view StateBoard(summaries: List<Summary>, rosters: List<Roster>) {
   var is_adding = false
 
-  <header>
+  <header class="state-head">
     <hgroup>
       <h1>"Districts"</h1>
-      <p>"What's in place across the state, against what each level requires."</p>
+      <p class="wide-only">"What's in place across the state, against what each level requires."</p>
     </hgroup>
     <button on.click={@is_adding = true}><Icon name={icons.plus}/>"Add districts"</button>
   </header>
@@ -68,7 +68,7 @@ view Total(label: Str, count: Int, tone: Standing) {
 
 view DistrictTable(summaries: List<Summary>, rosters: List<Roster>) {
   live columns = [
-    data_table.column("alert.name", "District"),
+    data_table.column("alert.name", "District", cell_class: "wrap"),
     data_table.column("alert.level", "Level"),
     data_table.column("duties", "Duties", cell_class: "wrap", has_data: false),
     data_table.column("missing", "Missing"),
@@ -130,17 +130,19 @@ view DistrictTable(summaries: List<Summary>, rosters: List<Roster>) {
 }
 
 view DistrictLink(summary: Summary, has_officer: Bool) {
-  <a class="district" href="/districts/{summary.alert.district_id}">{summary.alert.name}</a>
-  if summary.minutes_waited is some(minutes) {
-    <span class="badge danger">
-      "Not acknowledged for {if minutes < 1 { "under 1m" } else { locale.duration(1m * minutes) }}"
-    </span>
-  }
-  if summary.is_mail_stuck { <span class="badge danger">"Mail not sent"</span> }
-  if summary.held_up > 0 {
-    <span class="badge warning">"{summary.held_up} held up"</span>
-  }
-  if not has_officer { <span class="badge warning">"No officer"</span> }
+  <span class="name-and-marks">
+    <a class="district" href="/districts/{summary.alert.district_id}">{summary.alert.name}</a>
+    if summary.minutes_waited is some(minutes) {
+      <span class="badge danger">
+        "Not acknowledged for {if minutes < 1 { "under 1m" } else { locale.duration(1m * minutes) }}"
+      </span>
+    }
+    if summary.is_mail_stuck { <span class="badge danger">"Mail not sent"</span> }
+    if summary.held_up > 0 {
+      <span class="badge warning">"{summary.held_up} held up"</span>
+    }
+    if not has_officer { <span class="badge warning">"No officer"</span> }
+  </span>
 }
 
 view Count(count: Int, tone: Standing) {
