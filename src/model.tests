@@ -15,6 +15,7 @@ pub type Step =
   | define(thing: Thing, level: Level, hours: Int, verb: Text)
   | set_retired(thing: Thing, is_retired: Bool)
   | report(person: Person, place: Place, thing: Thing, action: Action, note: Text)
+  | acknowledge(person: Person, place: Place)
   | post(officer: Person, place: Place?)
   | rename(person: Person, name: Text)
   | pass(hours: Int)
@@ -23,6 +24,13 @@ pub type Step =
 pub data Signed { author: Text, hour: Int, note: Text }
 pub data Warning { level: Level = :green, since: Int = 0, advisory: Text = "" }
 data Chore { since: Int, holdup: Signed? = none }
+
+// A district's wait, or who ended it. `called_off` has the wind-downs that have been since it
+// began.
+pub type Contact = waiting(since: Int, called_off: List<Thing>, is_chased: Bool) | heard(Signed)
+
+// `lists` has a mail's headings, each followed by the titles under it in the alphabet's order.
+pub data Posted { to: Text, subject: Text, lists: List<Text> }
 
 // What a card has to say. Its times are in hours since the season began.
 pub data Shown {
@@ -46,6 +54,8 @@ pub data Model {
   unanswered: Map<(Place, Thing), Signed> = Map(),
   chores: Map<(Place, Thing), Chore> = Map(),
   log: List<(Place, Text, Signed)> = [],
+  contacts: Map<Place, Contact> = Map(),
+  mails: List<Posted> = [],
 }
 
 pub fn Model.name(self, person: Person) -> Text {
@@ -94,7 +104,14 @@ pub fn Model.offers(self, person: Person, place: Place, thing: Thing, action: Ac
 
 // Returns false if the step has to be refused.
 pub fn Model.apply(edit self, step: Step) -> Bool {
+  before = copy self
   match step {
+    :acknowledge(person, place) => {
+      if @posts.get(person) != place or not @is_waiting(place) { return false }
+      signed = Signed { author: @name(person), hour: @hour, note: "" }
+      @contacts[place] = :heard(signed)
+      @log.push((place, "acknowledged", signed))
+    }
     :set_level(places, level, advisory) => for place in places { @set(place, level, advisory) }
     :define(thing, level, hours, verb) => {
       is_locked = Place.all.any(place => @is_followed(place, thing))
@@ -110,7 +127,10 @@ pub fn Model.apply(edit self, step: Step) -> Bool {
     :post(officer, some(place)) => @posts[officer] = place
     :post(officer, none) => _ = @posts.swap_remove(officer)
     :rename(person, name) => @new_names[person] = name
-    :pass(hours) => @hour += hours
+    :pass(hours) => {
+      @hour += hours
+      for place in Place.all { @chase(place) }
+    }
     :restart => {}
   }
 
@@ -122,9 +142,88 @@ pub fn Model.apply(edit self, step: Step) -> Bool {
         _ = @chores.swap_remove((place, thing))
       }
     }
+
+    is_officers_step = step is :report(person, _, _, _, _) and person is not :office
+    if not is_officers_step and @orders(place) != before.orders(place) { @tell(before, place) }
   }
 
   true
+}
+
+pub fn Model.is_waiting(self, place: Place) -> Bool {
+  @contacts.get(place) is some(:waiting(_, _, _))
+}
+
+// The level, the advisory, and each task with its deadline.
+fn Model.orders(self, place: Place) -> (Warning, List<(Thing, Int?)>) {
+  tasks = Thing.all.filter_map(thing => {
+    chore = try @chores.get((place, thing))
+    due: Int? = if @standing(place, thing) == "missing" {
+      chore.since + @plan(thing).hours
+    } else {
+      none
+    }
+
+    (thing, due)
+  })
+
+  (@warning(place), tasks)
+}
+
+fn Model.things(self, place: Place, standing: Str) -> List<Thing> {
+  @plans.keys().filter(thing => @standing(place, thing) == standing)
+}
+
+fn Model.tell(edit self, before: Model, place: Place) {
+  var since = @hour, called_off = before.things(place, "needless"), is_chased = false
+  if @contacts.get(place) is some(:waiting(began, earlier, was_chased)) {
+    (since, is_chased) = (began, was_chased)
+    called_off.extend(earlier)
+  }
+
+  called_off = @things(place, "in_place").filter(thing => called_off.has(thing))
+  @contacts[place] = :waiting(since, called_off, is_chased)
+  var lists = List<Text>()
+  for (heading, things) in [
+    ("Required", called_off),
+    ("Step", @things(place, "missing")),
+    ("Stand", @things(place, "needless")),
+    ("Please", @things(place, "to_check")),
+    ("Keep", @things(place, "in_place")),
+  ] {
+    if things.is_empty() { continue }
+    lists.push(heading)
+    lists.extend(
+      things.map(it => if heading == "Stand" { "End {it.name}" } else { @title(it) }).sorted()
+    )
+  }
+
+  for officer in @officers(place) {
+    @mails.push(Posted {
+      to: officer.name,
+      subject: "{place.name}: {@warning(place).level.label}",
+      lists,
+    })
+  }
+}
+
+fn Model.officers(self, place: Place) -> List<Person> {
+  Person.all.filter(person => @posts.get(person) == place)
+}
+
+// Time only passes by the hour, so any district that's waiting at Orange or Red has had 30 minutes.
+fn Model.chase(edit self, place: Place) {
+  some(:waiting(since, called_off, false)) = copy @contacts.get(place) else return
+  level = @warning(place).level
+  if level is :green | :yellow { return }
+  @contacts[place] = :waiting(since, called_off, true)
+  names = @officers(place).map(officer => @name(officer)).sorted()
+  lists: List<Text> = if names.is_empty() { [] } else { ["Its"] + names }
+  @mails.push(Posted {
+    to: "admin",
+    subject: "{place.name}: {level.label}, not acknowledged",
+    lists,
+  })
 }
 
 fn Model.set(edit self, place: Place, level: Level, advisory: Str) {

@@ -1,6 +1,10 @@
 import calls { Edit, Seen }
+import sim
+import tasks
 import test_tabs { css }
 import server/scenarios { wait }
+import ./alerts { Alert }
+import ./history
 import ./boards
 import ./districts
 import ./main { play }
@@ -169,5 +173,36 @@ test "an acknowledgement ends what's required again, and the next notice starts 
     expect board.hearing is :waiting(_, since, titles)
       and since == board.alert.since
       and titles.is_empty()
+  })
+}
+
+test "of two officers who acknowledge at once, one is logged" (_seed: sim.Seed) {
+  play(() => {
+    sample = set_up()
+    officers = [copy sample.ann, invited("cy", district_id: sample.idukki).0]
+    sample.set_level(:red)
+    call = sample.acknowledgement(sample.idukki)
+    replies = simulate(only: [], () => tasks.map_index(2, i => officers[i].post_call(call)))
+    expect replies.map(reply => reply.status()).sorted() == [200, 400]
+    winner = if replies[0].status() == 200 { "ann" } else { "cy" }
+    expect sample.board().hearing is :acknowledged(author, _) and author == winner
+    expect sample.ann.send(Server.history.page(sample.idukki, none)).lines.size == 2
+  })
+}
+
+test "a rise that races an acknowledgement is always left to acknowledge" (_seed: sim.Seed) {
+  play(() => {
+    sample = set_up()
+    sample.set_level(:yellow)
+    seen: List<Alert> = [sample.board().alert]
+    racers = [
+      (copy sample.ann, sample.acknowledgement(sample.idukki)),
+      (copy sample.office, Server.alerts.set_level(Seen.of(seen), :red, "")),
+    ]
+    replies = simulate(only: [], () => tasks.map_index(2, i => racers[i].0.post_call(racers[i].1)))
+    expect replies[1].status() == 200
+    board = sample.board()
+    began = if replies[0].status() == 200 { board.alert.since } else { seen[0].since }
+    expect board.hearing is :waiting(_, since, _) and since == began
   })
 }

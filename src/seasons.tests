@@ -3,16 +3,17 @@
 import calls { Edit, Seen }
 import random
 import sim
-import server/scenarios { Call, TestClient, checkpoint, kill, move_clock, start }
+import server/scenarios { Call, Checkpoint, TestClient, checkpoint, kill, move_clock, start, wait }
 import ../share/levels { Level }
 import ../share/standing { Action }
 import ./account { signed_in }
 import ./alerts { Alert }
-import ./boards { Board, Card, SignedNote }
+import ./boards { Board, Card, NoticeId, SignedNote }
 import ./districts
 import ./history
 import ./main { play }
-import ./model { Model, Person, Place, Plan, Shown, Signed, Step, Thing, Warning }
+import ./model { Model, Person, Place, Plan, Posted, Shown, Signed, Step, Thing, Warning }
+import ./notices
 import ./open_tasks
 import ./overview
 import ./people { Assignment, invited }
@@ -76,7 +77,13 @@ pub fn Season.request(self, step: Step) -> Call {
       office.new_call(Server.alerts.set_level(seen, level, advisory))
     }
     :define(thing, level, hours_allowed, verb) => {
-      wanted = Definition { level, title: "{verb} {thing.name}", hours_allowed, undo_title: "End" }
+      wanted = Definition {
+        level,
+        title: "{verb} {thing.name}",
+        hours_allowed,
+        undo_title: "End {thing.name}",
+      }
+
       duty = @duty(thing) else return office.new_call(Server.playbook.add(wanted))
       office.new_call(Server.playbook.update(duty.id, Edit.of(duty.definition, wanted)))
     }
@@ -89,6 +96,15 @@ pub fn Season.request(self, step: Step) -> Call {
       card = @board(place).cards.first_where(it => it.subject.duty_id == duty.id)
         else panic("it has no card")
       @client(person).new_call(Server.reports.make(Seen.of(card.subject), action, note))
+    }
+    :acknowledge(person, place) => {
+      latest = if @board(place).hearing is :waiting(notice, _, _) {
+        notice
+      } else {
+        NoticeId { district_id: @id(place), number: 1 }
+      }
+
+      @client(person).new_call(Server.notices.acknowledge(Seen.of(latest)))
     }
     :post(officer, place) => {
       was = Assignment { district_id: @model.posts.get(officer).map(it => @id(it)) }
@@ -116,7 +132,7 @@ fn Season.rename(self, person: Person, name: Text) {
 // Takes the step on both, and expects them to agree on whether it's refused.
 pub fn Season.play(edit self, step: Step) {
   var next = copy @model
-  is_allowed = next.apply(step)
+  (is_allowed, since) = (next.apply(step), checkpoint())
   match step {
     :rename(person, name) => @rename(person, name)
     :pass(hours) => move_clock(model_hour * hours)
@@ -135,7 +151,31 @@ pub fn Season.play(edit self, step: Step) {
     if action is :stand_down | :not_running { _ = @unended.swap_remove((place, thing)) }
   }
 
+  wait(if step is :pass(_) { 3s } else { 200ms })  // for the mail to go
+  expect (step, mail_sent(since))
+    == (step, next.mails[@model.mails.size..].sorted_by(it => (it.to[..], it.subject[..])))
   @model = next
+}
+
+fn mail_sent(since: Checkpoint) -> List<Posted> {
+  var mails = List<Posted>()
+  for call in since.outgoing_calls("MAIL") {
+    var lists = List<Text>()
+    for part in call.body.replace("\r", "").split_text("\n\n") {
+      lines = part.lines()
+      if lines.size < 2 or not lines[1].starts_with("- ") { continue }
+      lists.push(lines[0].cut(' ').0)
+      lists.extend(lines[1..].map(line => Text(line.replace("- ", "").cut(',').0)).sorted())
+    }
+
+    mails.push(Posted {
+      to: call.header("to").replace("@example.com", ""),
+      subject: call.header("subject"),
+      lists,
+    })
+  }
+
+  mails.sorted_by(it => (it.to[..], it.subject[..]))
 }
 
 // This goes by what the officers have said, and not by how the model thinks that a duty stands.
@@ -157,7 +197,8 @@ fn Season.refusal_status(self, step: Step) -> Int {
       403
     }
     :define(_, _, _, _) => 400
-    else => panic("only reports and edits are refused")
+    :acknowledge(person, place) => if @model.posts.get(person) == place { 400 } else { 403 }
+    else => panic("only reports, edits and acknowledgements are refused")
   }
 }
 
@@ -202,6 +243,14 @@ fn Season.check_board(self, person: Person, place: Place) {
   expect board.cards.map(card => card.actions) == @model.things_on_board().map(thing => {
     Action.all.filter(action => @model.offers(person, place, thing, action))
   })
+
+  match (board.hearing, @model.contacts.get(place)) {
+    (:waiting(_, began, titles), some(:waiting(hour, called_off, _))) =>
+      expect (@hour_of(began), titles) == (hour, called_off.map(thing => @model.title(thing)))
+    (:acknowledged(author, at), some(:heard(signed))) =>
+      expect Signed { author, hour: @hour_of(at), note: "" } == signed
+    (hearing, contact) => expect hearing is :no_notice and contact is none
+  }
 
   posted = Person.all.filter(officer => @model.posts.get(officer) == place)
   expect roster?.joined == posted.map(officer => @model.name(officer)).sorted()
@@ -253,6 +302,9 @@ fn Season.check_totals(self) {
   expect summaries.map(it => it.marks.map(mark => mark.title))
     == Place.all.map(place => @model.marked(place))
 
+  expect summaries.map(it => (it.minutes_waited is not none, it.is_mail_stuck))
+    == Place.all.map(place => (@model.is_waiting(place), false))
+
   listed = @client(:office).send(Server.open_tasks.list())
   for place in Place.all {
     own = listed.filter(task => task.district == place.name).map(task => @shown(task.card))
@@ -282,7 +334,7 @@ pub fn pick<T: Copy>(edit rng: random.Rng, items: [T]) -> T {
 fn choose_step(edit rng: random.Rng, model: Model) -> Step {
   (place, level) = (pick(edit rng, Place.all), pick(edit rng, Level.all))
   note: Text = pick(edit rng, ["", "Rain", "No crew"])
-  roll = rng.below(100)
+  roll = rng.below(115)
   if roll < 10 or model.plans.size == 0 {
     verb = pick(edit rng, ["Start", "Start", "Ready"])
     return :define(pick(edit rng, Thing.all), level, 1 + rng.below(3), verb)
@@ -310,6 +362,11 @@ fn choose_step(edit rng: random.Rng, model: Model) -> Step {
     50..52 => :restart
     52..64 => pick(edit rng, all)
     64..67 => :rename(pick(edit rng, Person.all), pick(edit rng, ["ann", "Meera"]))
+    67..70 => :acknowledge(pick(edit rng, Person.all), place)
+    70..82 => {
+      officer = pick(edit rng, Person.all[1..])
+      :acknowledge(officer, model.posts.get(officer) else place)
+    }
     else => pick(edit rng, if allowed.is_empty() { all } else { allowed })
   }
 }
@@ -322,7 +379,7 @@ test "three districts match the model through a season of every kind of step" (s
       season.play(:post(officer, place))
     }
 
-    for _ in 0..80 {
+    for _ in 0..92 {
       step = choose_step(edit rng, season.model)
       if step is :set_level(places, level, _) { season.check_preview(places[0], level) }
       season.play(step)
