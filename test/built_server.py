@@ -8,6 +8,8 @@ import time
 import urllib.request
 import uuid
 
+import relay
+
 URL = os.environ["URL"]
 EMAIL, PASSWORD = "office@example.com", "a-long-test-password"
 browser = urllib.request.build_opener(
@@ -36,13 +38,20 @@ def wait_for_server():
     raise SystemExit("the server didn't start")
 
 
+def accept(invitation):
+    code = invitation.get_content().split()[0].partition("#")[2]
+    call("reset/set_password", code=code, password=PASSWORD)
+
+
 @contextlib.contextmanager
 def running():
-    settings = dict(os.environ, ADMIN_EMAIL=EMAIL, ADMIN_PASSWORD=PASSWORD)
-    with subprocess.Popen([os.environ["PROGRAM"]], env=settings) as server:
-        try:
-            wait_for_server()
-            call("account/sign_in", email=EMAIL, password=PASSWORD)
-            yield
-        finally:
-            server.terminate()
+    with relay.listening() as address:
+        settings = dict(os.environ, ADMIN_EMAIL=EMAIL, ADMIN_PASSWORD=PASSWORD)
+        settings.update(SMTP=address, MAIL_FROM="board@example.com", SITE_URL=URL)
+        with subprocess.Popen([os.environ["PROGRAM"]], env=settings) as server:
+            try:
+                wait_for_server()
+                call("account/sign_in", email=EMAIL, password=PASSWORD)
+                yield
+            finally:
+                server.terminate()

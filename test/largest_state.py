@@ -1,10 +1,11 @@
 #!/usr/bin/env python3
-"""Runs the built server at the size of the largest state: 75 districts, with 60 duties each."""
+"""Runs the built server at the size of the largest state: 75 districts, with 60 duties and two officers each."""
 import time
 
-from built_server import call, running
+import relay
+from built_server import accept, call, running
 
-DISTRICTS, DUTIES = 75, 60
+DISTRICTS, DUTIES, OFFICERS = 75, 60, 2
 
 
 def timed(export, **arguments):
@@ -17,6 +18,25 @@ def timed(export, **arguments):
 def set_every_level(level):
     seen = [summary["alert"] for summary in timed("overview/home")["state"]]
     timed("alerts/set_level", seen=seen, level=level, advisory="മ" * 500)
+    start = time.monotonic()
+    mails = relay.take(DISTRICTS * OFFICERS)
+    print(f"{len(mails)} mails: {time.monotonic() - start:.3f} s")
+    assert len({mail["to"] for mail in mails}) == len(mails) == DISTRICTS * OFFICERS
+    for mail in mails:
+        district = mail["to"].partition(".")[0]
+        assert mail["subject"] == f"District {district}: {level.title()}"
+        assert mail.get_content().startswith("മ" * 500)
+        assert mail.get_content().count(" IST ") == (DUTIES if level == "red" else 0)
+
+
+def post_officers():
+    for district in call("districts/list"):
+        assignment = dict(role="officer", district_id=district["id"])
+        for n in range(OFFICERS):
+            address = f"{district['name'].split()[1]}.{n}@example.com"
+            call("people/invite", name="Officer", email=address, assignment=assignment)
+    for invitation in relay.take(DISTRICTS * OFFICERS):
+        accept(invitation)
 
 
 def play():
@@ -25,6 +45,7 @@ def play():
         wording = dict(title=f"Duty {n}", how="x" * 500, undo_title="Undo", undo_how="x" * 500)
         call("playbook/add", definition=dict(level="red", hours_allowed=6, **wording))
 
+    post_officers()
     assert len(timed("rosters/list")) == DISTRICTS
     set_every_level("red")
     assert len(timed("open_tasks/list")) == DISTRICTS * DUTIES
