@@ -28,24 +28,39 @@ fn new_entries_are_true(before: State, after: State, tx: saved_state.Tx) -> Bool
 
     is_new_alert = was.level != now.level or was.advisory != now.advisory
     match entry.event {
-      // The other rules keep any report out of a save that sets a level.
       :level_set(from, to) =>
         is_new_alert and from == was.level and to == now.level and entry.note == now.advisory
-      :acknowledged => not is_new_alert
-        and was_acknowledged(before, after, id)
-        and entry.note == ""
-        and all_reported(before, after, slot => slot.0 != id)
-      :reported(action, title) => not is_new_alert
-        and not was_acknowledged(before, after, id)
-        and after.duties.all().keys().any(duty_id => {
-          was_done(before, after, tx, (id, duty_id), action, title, entry)
-        })
-        and all_reported(before, after, slot => {
-          if slot.0 != id { return true }
-          was_done(before, after, tx, slot, action, title, entry)
-            and all_reported(before, after, other => other.0 != id or other == slot)
-        })
+      :acknowledged => not is_new_alert and entry.note == ""
+      :reported(action, title) => not is_new_alert and after.duties.all().keys().any(duty_id => {
+        was_done(before, after, tx, (id, duty_id), action, title, entry)
+      })
     }
+  })
+}
+
+// Nothing was reported in a district but what its new entry says.
+fn new_entries_are_whole(before: State, after: State, tx: saved_state.Tx) -> Bool {
+  after.log.all_changes(before.log, (key, old_row, new_row) => {
+    (none, some(stored)) = (old_row, new_row) else return true
+    id = key.0
+    entry = stored.read(private_rows.read_as(id)) else return false
+    match entry.event {
+      :level_set(_, _) => true  // The other rules keep any report out of a save that sets a level.
+      :acknowledged => all_reported(before, after, slot => slot.0 != id)
+      :reported(action, title) => all_reported(before, after, slot => {
+        if slot.0 != id { return true }
+        was_done(before, after, tx, slot, action, title, entry)
+          and all_reported(before, after, other => other.0 != id or other == slot)
+      })
+    }
+  })
+}
+
+fn acknowledgements_are_logged(before: State, after: State) -> Bool {
+  after.log.all_changes(before.log, (key, old_row, new_row) => {
+    (none, some(stored)) = (old_row, new_row) else return true
+    entry = stored.read(private_rows.read_as(key.0)) else return false
+    (entry.event is :acknowledged) == was_acknowledged(before, after, key.0)
   })
 }
 

@@ -7,44 +7,110 @@ import server/jobs { Queue }
 // Whether the district's level, advisory, tasks or deadlines have changed. A district that has just
 // been added has no news.
 fn has_news(before: State, after: State, id: Text) -> Bool {
+  // The rules and the code both call this, so only this claim would notice a mistake in it.
+  claim result == is_news(before, after, id)
+
   (some(was), some(now)) = (before.districts.get(id), after.districts.get(id)) else return false
-  if was.level != now.level or was.advisory != now.advisory { return true }
-
-  same_tasks = after.tasks.all_changes(before.tasks, (slot, old_task, new_task) => {
-    slot.0 != id or (old_task is none) == (new_task is none)
-  })
-
-  same_deadlines = after.duties.all_changes(before.duties, (duty_id, _, _) => {
-    before.deadline((id, duty_id)) == after.deadline((id, duty_id))
-  })
-
-  not (same_tasks and same_deadlines)
+  was.level != now.level
+    or was.advisory != now.advisory
+    or after.duties.all().keys().any(duty_id => {
+      slot: Slot = (id, duty_id)
+      before.tasks.has(slot) != after.tasks.has(slot)
+        or before.deadline(slot) != after.deadline(slot)
+    })
 }
 
-fn State.give_notices(edit self, before: State, edit tx: saved_state.Tx) {
-  for id in @districts.all().keys().filter(id => has_news(before, self, id)) {
+spec fn is_news(before: State, after: State, id: Text) -> Bool {
+  before.districts.row(id) is some(was)
+    and after.districts.row(id) is some(now)
+    and (was.level != now.level or was.advisory != now.advisory or any duty_id: Text {
+      after.duties.has(duty_id)
+        and (before.tasks.has((id, duty_id)) != after.tasks.has((id, duty_id))
+          or before.deadline((id, duty_id)) != after.deadline((id, duty_id)))
+    })
+}
+
+fn State.give_notices(edit self, before: State, now: Moment) {
+  claim every id: Text {
+    if is_news(before, old self, id) {
+      is_next_notice(before, id, @notices.row(id), now)
+    } else {
+      identical(@notices.row(id), (old @notices).row(id))
+    }
+  }
+
+  ids = @districts.all().keys().filter(id => has_news(before, self, id))
+  for done, id in ids {
+    invariant every other: Text {
+      if ids[..done].has(other) {
+        is_next_notice(before, other, @notices.row(other), now)
+      } else {
+        identical(@notices.row(other), (old @notices).row(other))
+      }
+    }
+
     @notices.put(id, Notice {
       number: before.notice_count(id) + 1,
-      answer: :waiting(next_wait(before, self, id, tx.now)),
+      answer: :waiting(next_wait(before, self, id, now)),
     })
-
-    @queue_mail(edit tx, id)
   }
 }
 
+spec fn is_next_notice(before: State, id: Text, notice: Notice?, now: Moment) -> Bool {
+  notice is some(Notice { number, answer: :waiting(wait) })
+    and number == before.notice_count(id) + 1
+    and wait.since == (before.wait(id)?.since else now)
+}
+
 // A notice's job takes the place of any earlier one, so those that pile up make one mail.
-fn State.queue_mail(edit self, edit tx: saved_state.Tx, district_id: Text) {
-  reason = Reason.notice(@notice_count(district_id))
-  for user_id in @joined_officers(tx.members, district_id) {
+fn State.queue_mail(edit self, before: State, edit tx: saved_state.Tx) {
+  claim identical(tx.members, old tx.members)
+  claim tx.now == old tx.now and tx.user_id == old tx.user_id and tx.role == old tx.role
+  claim every user_id: Text {
+    if district_to_mail(before, self, tx.members, user_id) is some(id) {
+      @unsent.has((id, user_id))
+    }
+  }
+
+  officers = @postings.all().keys()
+  for done, user_id in officers {
+    invariant identical(tx.members, old tx.members)
+    invariant every earlier in officers[..done] {
+      if district_to_mail(before, self, tx.members, earlier) is some(id) {
+        @unsent.has((id, earlier))
+      }
+    }
+
+    district_id = district_to_mail(before, self, tx.members, user_id) else continue
     key = (district_id, user_id)
     @unsent.put(key, Unsent { since: @unsent.get(key)?.since else tx.now })
+    reason = Reason.notice(@notice_count(district_id))
     Mails {}.remove_for(edit tx, user_id)
     Mails {}.add(edit tx, user_id, Errand { district_id, user_id, reason })
   }
 }
 
+// The officer's district, if they have joined and this change has given it a notice.
+fn district_to_mail(
+  before: State,
+  after: State,
+  accounts: members.Members,
+  user_id: Text,
+) -> Text? {
+  id = try after.postings.get(user_id)
+  if after.notice_count(id) > before.notice_count(id) and has_joined(accounts, user_id) {
+    id
+  } else {
+    none
+  }
+}
+
 // An officer's unsent mail goes with their posting. Its job then finds nothing to send.
 fn State.drop_mail_of_leavers(edit self) {
+  claim every key: (Text, Text) {
+    @unsent.has(key) == ((old @unsent).has(key) and @postings.row(key.1) == key.0)
+  }
+
   for key in @unsent.all().keys() {
     if @postings.get(key.1) != key.0 { @unsent.remove(key) }
   }
@@ -52,6 +118,8 @@ fn State.drop_mail_of_leavers(edit self) {
 
 // Only a change that gives a notice can call off a wind-down, or end what's required and in place.
 fn next_wait(before: State, after: State, id: Text, now: Moment) -> Wait {
+  claim result.since == (before.wait(id)?.since else now)
+
   wait = before.wait(id) else Wait { since: now }
   required_again = after.duties.all().keys().filter(duty_id => {
     after.standing((id, duty_id)) is :in_place

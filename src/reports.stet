@@ -64,6 +64,7 @@ export mutation make(
 
   db.tallies.put(slot, tally)
   db.write_log(edit tx, opened.id, :reported(action: action, duty: title), note)
+  prove db.duties.all().keys().has(slot.1)  // The rules look for the duty that the entry is about.
 }
 
 // Nothing calls this. It has the claims about `make`, since with claims of its own, that would be

@@ -59,7 +59,11 @@ pub State is saved_state.Stored {
 
   fn add_to_change(before: State, edit after: State, edit tx: saved_state.Tx) {
     after.update_tasks(tx.now)
-    if tx.role >= Role.coordinator.rank { after.give_notices(before, edit tx) }
+    if tx.role >= Role.coordinator.rank {
+      after.give_notices(before, tx.now)
+      after.queue_mail(before, edit tx)
+    }
+
     after.drop_mail_of_leavers()
   }
 
@@ -207,6 +211,19 @@ pub State is saved_state.Stored {
     )
     proved require kept_log_is_true
 
+    // This is the rest of that rule, which is too much to prove in one piece.
+    kept_log_is_whole = tx.keeps_rule(
+      "an entry says just what was done, by whom and when",
+      new_entries_are_whole(before, after, tx),
+    )
+    proved require kept_log_is_whole
+
+    kept_acknowledgements_are_logged = tx.keeps_rule(
+      "an acknowledgement is logged as that, and nothing else is",
+      acknowledgements_are_logged(before, after),
+    )
+    proved require kept_acknowledgements_are_logged
+
     kept_log_is_signed = tx.keeps_rule(
       "an entry is signed with the name that its author has then",
       new_entries_are_signed(before, after, tx),
@@ -238,11 +255,7 @@ pub State is saved_state.Stored {
     notices_are_due = districts.all().keys().all(id => {
       is_due = is_coordinator and has_news(before, after, id)
       after.notice_count(id) == before.notice_count(id) + if is_due { 1 } else { 0 }
-    })
-      and notices.all_changes(
-        before.notices,
-        (id, _, notice) => districts.has(id) == (notice is not none),
-      )
+    }) and notices.all_changes(before.notices, (id, was, _) => was is not none or districts.has(id))
 
     kept_notices_are_due = tx.keeps_rule(
       "a district gets a notice just when a coordinator changes what it has to do",
@@ -278,9 +291,9 @@ pub State is saved_state.Stored {
       tx.keeps_rule("a wait starts with a notice, and keeps its clock", waits_are_true)
     proved require kept_waits_are_true
 
-    mail_is_kept = notices.all_changes(before.notices, (id, _, _) => {
-      after.notice_count(id) <= before.notice_count(id)
-        or after.joined_officers(tx.members, id).all(user_id => unsent.has((id, user_id)))
+    mail_is_kept = postings.all().keys().all(user_id => {
+      id = district_to_mail(before, after, tx.members, user_id) else return true
+      unsent.has((id, user_id))
     }) and unsent.all().keys().all(key => postings.get(key.1) == key.0)
 
     kept_mail_is_kept = tx.keeps_rule(
@@ -431,9 +444,13 @@ pub fn State.officers_of(self, district_id: Str) -> List<Text> {
   @postings.all().keys().filter(user_id => @postings.get(user_id) == district_id)
 }
 
-// An officer who is only invited can't sign in yet.
 pub fn State.joined_officers(self, accounts: members.Members, district_id: Str) -> List<Text> {
-  @officers_of(district_id).filter(id => accounts.get(id) is some(member) and not member.invited)
+  @officers_of(district_id).filter(id => has_joined(accounts, id))
+}
+
+// Someone who is only invited can't sign in yet.
+fn has_joined(accounts: members.Members, user_id: Str) -> Bool {
+  accounts.get(user_id) is some(member) and not member.invited
 }
 
 // Whether an officer has put this in place, and none has since said that it's over.

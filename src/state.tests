@@ -560,15 +560,20 @@ test "only a district's officers acknowledge, in their own name" {
 }
 
 test "an acknowledgement has an entry of its own" {
+  rule = "an acknowledgement is logged as that, and nothing else is"
   expect broken_from(waiting_state(), "ann", db => db.notices.put("idukki", acknowledged_by("ann")))
     .contains("is logged")
-  expect broken_from(waiting_state(), "ann", db => acknowledge(edit db, "ann", waiting(1)))
-    == untrue_entry
-  expect broken_from(waiting_state(), "ann", db => {
-    db.notices.put("idukki", acknowledged_by("ann"))
-    db.measures.remove(("idukki", "camps"))
-    add_entry(edit db, entry_by("ann", each(:acknowledged, :reported(:stand_down, "camps"))))
-  }) == untrue_entry
+  expect broken_from(waiting_state(), "ann", db => acknowledge(edit db, "ann", waiting(1))) == rule
+  for (event, expected) in [
+    (Event.acknowledged, untrue_entry),
+    (Event.reported(:stand_down, "camps"), rule),
+  ] {
+    expect broken_from(waiting_state(), "ann", db => {
+      db.notices.put("idukki", acknowledged_by("ann"))
+      db.measures.remove(("idukki", "camps"))
+      add_entry(edit db, entry_by("ann", event))
+    }) == expected
+  }
 }
 
 test "a wait starts with a notice, and keeps its clock" {
