@@ -54,10 +54,23 @@ pub spec fn Board.shows(self, db: State, district_id: Text, now: Moment) -> Bool
 
   leaves_none_out
     and @alert.district_id == district_id
+    and @hearing.is_true(db, district_id)
     and db.districts.row(district_id)?.level == @alert.level
     and every card in @cards {
       card.is_true(db, district_id, now) and (@may_manage or card.offers_next_step())
     }
+}
+
+spec fn Hearing.is_true(self, db: State, district_id: Text) -> Bool {
+  notice = db.notices.row(district_id) else return self is :no_notice
+  match notice.answer {
+    :waiting(wait) => self is :waiting(latest, since, _)
+      and latest.district_id == district_id
+      and latest.number == notice.number
+      and since == wait.since
+    :acknowledged(heard) =>
+      self is :acknowledged(author, at) and author == heard.author and at == heard.at
+  }
 }
 
 pub spec fn Card.is_true(self, db: State, district_id: Text, now: Moment) -> Bool {
@@ -151,6 +164,8 @@ fn board_of(db: State, opened: Opened, now: Moment) -> Board {
 }
 
 fn hearing_of(db: State, district_id: Str) -> Hearing {
+  claim result.is_true(db, district_id)
+
   notice = db.notices.get(district_id) else return :no_notice
   match notice.answer {
     :waiting(wait) => :waiting(

@@ -49,6 +49,15 @@ pub fn chase(db: State, district_id: Text, since: Moment, officers: [Text], link
 }
 
 fn briefing_of(db: State, district_id: Text) -> Briefing {
+  // Nobody is asked to wind down what's required, or what was never put in place.
+  claim every title in result.stand_down {
+    any duty_id: Text {
+      db.duties.row(duty_id)?.definition.undo_title == title
+        and db.measures.has((district_id, duty_id))
+        and not db.requires((district_id, duty_id))
+    }
+  }
+
   var ids = db.duties.all().keys()
   ids.sort_by(id => Int(definition_of(db, id).level))
   step_up = ids.filter_map(id => (try db.deadline((district_id, id)), definition_of(db, id).title))

@@ -5,6 +5,7 @@ import smtp
 import server/jobs { Queue }
 import server/mail
 import server/members { Members }
+import server/private_rows
 import server/rules
 import server/saved_state { Tx }
 import ./access
@@ -12,6 +13,7 @@ import ./letters
 import ./letters { Letter }
 import ./mail_queue { Errand, Mails }
 import ./mail_settings { Mailer }
+import ./roles { Role }
 import ./state { database, State }
 
 const retried_for = 72h
@@ -43,6 +45,18 @@ data Draft { address: Text, letter: Letter }
 
 // The mail as things stand in `db`, or none if it's no longer wanted.
 fn draft_of(db: State, accounts: Members, errand: Errand, site_url: Href) -> Draft? {
+  // A mail is only addressed to someone who can sign in and open that district.
+  claim if result is some(draft) {
+    accounts.get(errand.user_id) is some(person)
+      and draft.address == person.name
+      and not person.invited
+      and not person.disabled
+      and (person.role >= Role.coordinator.rank or db.postings.row(person.id) == errand.district_id)
+  }
+
+  // So it can't have a note from a card.
+  claim never uses private_rows.read_as
+
   Errand { district_id, user_id, reason } = errand
   member = try accounts.get(user_id)
   link: Href = "{site_url}/districts/{district_id}"

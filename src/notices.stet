@@ -3,6 +3,7 @@ import calls { Seen }
 import server/backend { Tx, User }
 import ./access
 import ./boards { NoticeId }
+import ./roles { Role }
 import ./rows { Acknowledgement, Notice }
 import ./state { State }
 
@@ -16,4 +17,22 @@ export mutation acknowledge(user: User, edit db: State, edit tx: Tx, seen: Seen<
   acknowledgement = Acknowledgement { author: db.name_of(user.id), at: tx.now }
   db.notices.put(opened.id, Notice { number, answer: :acknowledged(acknowledgement) })
   db.write_log(edit tx, opened.id, :acknowledged, "")
+}
+
+// Nothing calls this. It has the claims about `acknowledge`, since with claims of its own, that
+// would be closed to the proofs of `State.rules`.
+pub fn acknowledge_as_claimed(user: User, edit db: State, edit tx: Tx, seen: Seen<NoticeId>) {
+  spec id = seen.value.district_id
+  claim succeeds
+    == (user.role < Role.coordinator.rank
+      and (old db).postings.row(user.id) == id
+      and (old db).districts.has(id)
+      and (old db).notices.row(id) is some(Notice { number, answer: :waiting(_) })
+      and number == seen.value.number)
+  claim if succeeds { db.notices.row(id)?.answer is some(:acknowledged(_)) }
+
+  // It moves no deadline, and cancels no officer's mail.
+  claim identical(db.tasks, (old db).tasks) and identical(db.unsent, (old db).unsent)
+
+  acknowledge(user, edit db, edit tx, seen)
 }

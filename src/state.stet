@@ -419,6 +419,15 @@ pub fn State.required_again(self, district_id: Str) -> List<Text> {
 
 // When a missing duty has to be in place by.
 pub fn State.deadline(self, slot: Slot) -> Moment? {
+  // The rules and the code both call this, so only this claim would notice a mistake in it.
+  claim if @tasks.row(slot) is some(open)
+      and @duties.row(slot.1) is some(wanted)
+      and not @measures.has(slot) {
+    result == open.opened_at + 1h * wanted.definition.hours_allowed
+  } else {
+    result is none
+  }
+
   if @measures.has(slot) { return none }
   (task, duty) = (try @tasks.get(slot), try @duties.get(slot.1))
   task.opened_at + 1h * duty.definition.hours_allowed
