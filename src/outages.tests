@@ -6,6 +6,7 @@ import server/scenarios {
   Behavior, anonymous, becomes_true, checkpoint, kill, listen_at, write, move_clock, power_loss,
   set_peer, set_peer_behavior, start, wait,
 }
+import ../share/levels { Level }
 import ./account { mailed_code }
 import ./alerts { Alert }
 import ./mailing { camps, mails_to, only_mail, subjects }
@@ -27,8 +28,8 @@ fn move_officer(sample: Sample, id: Str, from: Text, to: Text) {
   _ = sample.office.send(Server.people.assign(id, change))
 }
 
-fn refuse(address_start: Str, code: Int = 550) {
-  set_peer_behavior("smtp", Behavior { response: :status(code), path: address_start })
+fn refuse(address: Str, code: Int = 550) {
+  set_peer_behavior("smtp", Behavior { response: :status(code), path: address })
 }
 
 test "case 5: notices that pile up in an outage make one mail, as things stand" with test_tabs {
@@ -219,5 +220,38 @@ test "a change that's saved has its notice and its mail, whatever fails" {
     for name in ["ann", "cy"] {
       expect subjects(name, since).has("Idukki: Yellow") == is_saved
     }
+  })
+}
+
+test "ten bad addresses hold up nobody else" {
+  set_time_limit(5m)
+  play(() => {
+    (sample, code) = (set_up_monsoon().sample, each(550, 452, 421))
+    for n in 0..10 {
+      _ = invited("bad{n}", district_id: sample.idukki)
+      refuse("bad{n}@example.com", code)
+    }
+
+    for level in [Level.yellow, :red] {
+      since = checkpoint()
+      sample.set_levels([sample.idukki, sample.kollam], level)
+      wait(2s)
+      expect subjects("ann", since) == ["Idukki: {level.label}"]
+      expect subjects("bo", since) == ["Kollam: {level.label}"]
+        and since.outgoing_calls("MAIL").size == 3
+    }
+  })
+}
+
+test "a wrong mail setting stops no change, and the mail goes once it's mended" {
+  play(() => {
+    (sample, since) = (set_up_monsoon().sample, checkpoint())
+    start(["MAIL_FROM=nobody"])
+    sample.set_level(:yellow)
+    wait(5m)
+    expect is_marked(sample) and since.was_logged("no district will be mailed")
+    start(["MAIL_FROM=app@example.com"])
+    wait(2s)
+    expect subjects("ann", since) == ["Idukki: Yellow"] and not is_marked(sample)
   })
 }
