@@ -60,7 +60,7 @@ Who may do what:
 - A measure is required again if its wind-down has been called off since the last acknowledgement, and it has been required and in place ever since. It's under "Keep running" too.
 - Each officer who is posted to the district and has joined at the time of a notice gets a mail of their own, such as "Idukki: Red". It has the advisory, what's required again, what to step up (soonest first, with deadlines in IST), what to stand down, to check and to keep running, and a link to the board. Empty parts are left out.
 - A mail tells how things stand when it's sent, and notices that pile up unsent make one. An officer's unsent mail goes with their posting, even if they're posted back.
-- Unsent mail is retried until three days after its latest notice. A bad address holds up nobody else. A crash may send a mail twice.
+- Unsent mail is retried until three days after its latest notice, and after that it counts as unsent until a later notice's mail goes. A bad address holds up nobody else. A crash may send a mail twice.
 - The state board counts the waiting districts, and marks each "Not acknowledged", with how long it has waited. One is also marked "Mail not sent" while a mail for its latest notice has been refused and hasn't gone since, or an officer's mail has been unsent for five minutes, counted from the first notice that it's for.
 - The state board goes by level, highest first, then waiting before not waiting, then the number of overdue duties, then name.
 - Once a district has been both waiting and at Orange or Red for 30 minutes on end, each coordinator who can sign in is mailed its name and its joined officers. That happens once in a wait. An acknowledgement cancels that mail if it's unsent, but a fall in the level doesn't.

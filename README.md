@@ -4,7 +4,8 @@ A monsoon duty board, written in Stet. The state's coordinator writes a playbook
 
 - **An officer** has their district's board: what's missing and when it's due, what's running needlessly, and what to keep running. They mark duties as put in place or stood down, or say what's holding one up. If a coordinator reopens a duty and it then stops being required, they're asked to check whether it's running.
 - **A coordinator** has the whole state on one screen, and a list of tasks to chase. She sees what a new level would do before she sets it, for one district or several.
-- **Each district has a log** of who did what. Open screens keep themselves up to date, but nobody is mailed or texted when a level changes.
+- **A district gets a notice** when a coordinator changes its level, its advisory, its tasks or a deadline. Its officers are mailed how things stand, and one of them acknowledges on the board. Until then the state board marks it, and after 30 minutes at Orange or Red, the coordinators are mailed.
+- **Each district has a log** of who did what. Open screens keep themselves up to date.
 
 A duty's title and wind-down title are locked while it's in place anywhere, or has an unanswered reopening. A title can still be changed under work that nobody has reported yet.
 
@@ -14,7 +15,7 @@ NOTES.md has the rules.
 
     ADMIN_EMAIL=you@example.com ADMIN_PASSWORD=a-long-password stet run --watch
 
-That needs Node 22.15 or later. Open http://127.0.0.1:8081, and sign in as that first coordinator. Paste in your districts, fill the playbook or start from its typical duties, and invite the officers under People. `stet run` prints the invitations in place of mailing them. The server starts without those two settings too, but then nobody can sign in. Any coordinator can demote or disable any other.
+That needs Node 22.15 or later. Open http://127.0.0.1:8081, and sign in as that first coordinator. Paste in your districts, fill the playbook or start from its typical duties, and invite the officers under People. `stet run` prints the invitations and notices in place of mailing them. The server starts without those two settings too, but then nobody can sign in. Any coordinator can demote or disable any other.
 
 To check a change, run `stet prove --thorough` and `stet test --thorough --scripts`. After changing a saved type, run `stet accept`.
 
@@ -28,7 +29,10 @@ Proved for every mutation, in `State.rules` and `State.invariants`, and checked 
 - A reported measure stays in place, or stays as an unanswered reopening, until one of its district's officers ends it. Until then its duty's title and wind-down title don't change. Putting it in place answers its reopening.
 - After each save, there's a task for each required duty that isn't in place, one for each measure that's in place and isn't required, and no others.
 - A task's clock starts when it appears, with nothing holding it up, and doesn't move while it's open.
-- A save that changes a district's level, its advisory, a measure, a reopening or a hold-up adds just one entry to its log. That has the right author, the name that they have then, the time, and either both levels and the advisory, or the action and the duty's title. It never stands for two changes. A measure, a reopening or a hold-up has the same author, name, time and note as its entry. A hold-up that goes with its task isn't logged.
+- A district gets a notice in just those saves in which a coordinator changes its level or its advisory, adds or ends one of its tasks, or moves a deadline. Adding the district gives none.
+- It's then waiting until one of its own officers acknowledges the latest notice, which is saved once, with their name and the time. A further notice doesn't restart the wait's clock.
+- The save that gives a notice lists a mail as unsent for each of the district's officers who has joined, and nobody stays on that list once their posting has changed. That the mail is then sent is only tested.
+- A save that changes a district's level, its advisory, a measure, a reopening or a hold-up, or acknowledges its notice, adds just one entry to its log. That has the right author, the name that they have then, the time, and either both levels and the advisory, the action and the duty's title, or that it's an acknowledgement. It never stands for two changes. A measure, a reopening or a hold-up has the same author, name, time and note as its entry. A hold-up that goes with its task isn't logged.
 - No entry is made up, though an officer may report the same hold-up again. None is ever changed or removed.
 - Each change to a district or a duty, and each report on a duty there, raises a revision that never goes down.
 - After 50 reports on a duty in a district in one day, a further one has to do its task, reopen it or answer a reopening.
@@ -40,30 +44,41 @@ Proved of the calls that the page makes, unless they panic:
 - A level requires its own duties and all lower ones, apart from those that are retired, and no others.
 - A district's board opens for coordinators and its own officers, and for nobody else. An officer starts at that board, or at none if they have no posting. Of those who are signed in, only coordinators and posted officers get the playbook.
 - A board has the district's level, and a card for every duty, even a retired one. Each card has the right standing and deadline, and is overdue just when that has passed. So every open task reaches the district's officers, with the action that does it, and every check with both answers. They're offered a way to report any duty that isn't in place, and no card offers to stand down what's required.
+- A board shows a district as waiting, or as acknowledged, just when it is, with since when, or who did and when.
 - A log entry that was saved with a name is turned into the same line, whatever has been saved since.
 - An officer whose screen is up to date can always do one of their tasks, or answer a check either way, whatever the daily limit. A report changes the measure or the reopening that it names, and no other.
 - Setting a level is refused only if one of its districts has changed or gone since it was seen. It sets each of those districts, and no other.
+- An acknowledgement is accepted just when it's from one of the district's officers, names the latest notice, and is the first. It changes no task, and takes no officer's mail off the list.
 - A report, a level, a retirement or a restoring is accepted only with the current revision. That the page sends the one that it showed is only tested.
 
-The last three stop at the mutation's own code. That the server knows who is calling, saves the change and sends the reply is only tested.
+The last four stop at the mutation's own code. That the server knows who is calling, saves the change and sends the reply is only tested.
 
-The compiler checks that saved notes and log entries are read only through a district that the caller may open, or by the rules, which send nothing back.
+Proved of each mail about a district, as it's drafted:
+- It's addressed to someone who can sign in, and is a coordinator or is posted to that district.
+- All that it lists to stand down is in place, and isn't required.
+
+Turning those lists into text is only tested. So is drafting the mail again just before the relay takes it, and starting over if anything differs.
+
+The compiler checks that saved notes and log entries are read only through a district that the caller may open, or by the rules, which send nothing back. So no mail can have a note from a card.
 
 Only tested:
 - which districts have an officer who has joined, and who is listed as invited;
-- the coordinator's totals, counts of checks, list of tasks and preview of a level;
+- what's required again, the rest of a mail, and that an officer who is only invited or arrives later gets none;
+- that mail is sent, retried for three days, and held up by no bad address, and the mark "Mail not sent";
+- when the coordinators are mailed, that it's once in a wait, and that an acknowledgement cancels it;
+- the coordinator's totals, counts of checks, order of districts, lengths of waits, list of tasks and preview of a level;
 - the order of the cards, that none comes twice, the names and notes on them, a board's advisory, and which entries a page of the log has;
 - that a reopening needs a reason, and that a hold-up, a reopening or a measure that isn't required is accepted when it should be;
 - that edits to duties, districts and people are saved as asked, that only a coordinator invites anyone, and that one is always left;
 - that no reply gives away another district's level or reports, or the playbook to an outsider;
-- that a store from the build before checks opens with all that it had;
+- that stores from the builds before checks and before notices open with all that they had;
 - all of the page, including which heading a card is under.
 
-src/seasons.tests plays 128 random seasons against a plain model, with three districts and three officers. They have every kind of report, a playbook that changes, people who move or change their names, deadlines and restarts. src/races.tests runs pairs of people who act at once, in over 100 orders each, and src/late.tests sends decisions after others have overtaken them. src/rosters.tests checks "No officer" against who can really sign in. Other tests have screens that are out of date, lost replies, crashes, and the built server with 75 districts and 60 duties. The seasons, races and crashes are tried in full only with `--thorough`.
+src/seasons.tests plays 128 random seasons against a plain model, with three districts and three officers. They check every mail, and have every kind of report, acknowledgements, a playbook that changes, people who move or change their names, deadlines and restarts. src/races.tests runs pairs of people who act at once, in over 100 orders each, and src/late.tests sends decisions after others have overtaken them. src/rosters.tests checks "No officer" against who can really sign in. src/outages.tests has a relay that's down, slow or refusing. Other tests have screens that are out of date, lost replies, crashes, and the built server with 75 districts, 60 duties and 150 officers. The seasons, races and crashes are tried in full only with `--thorough`. The test of a phone's layout needs Chromium.
 
 ## Reading the code
 
-Start with src/rows.stet and src/state.stet, which have the data and its rules. src/log_rules.stet has the rules about the log, src/task_upkeep.stet opens and closes tasks, and src/access.stet says who may do what. The other files in src/ export what the screens in site/src/ call, and share/ has what both sides use.
+Start with src/rows.stet and src/state.stet, which have the data and its rules. src/log_rules.stet has the rules about the log, src/task_upkeep.stet opens and closes tasks, src/notice_upkeep.stet gives notices, and src/access.stet says who may do what. src/letters.stet words the mail, src/mailing.stet sends it, and src/chasing.stet queues the coordinators'. The other files in src/ export what the screens in site/src/ call, and share/ has what both sides use.
 
 The page uses Stet's look, data tables, dialogs, menus, toasts, tooltips and icons. It leaves out:
 - combobox, since a state's districts fit in a plain select;
@@ -80,4 +95,4 @@ For a hosting service, run `stet release --verify --target x86_64-linux-gnu` and
 - DATA is the folder that it saves in, which has to be on a disk that lasts. After the first start, set DATA_THERE=1, so that it won't start empty if that disk is missing. Back it up with `out/backup --from FOLDER --to NEW_FOLDER`, and never with cp.
 - The logs are kept in memory, and are never trimmed. An entry takes up to about 3 KB.
 - ADMIN_EMAIL and ADMIN_PASSWORD add a coordinator. Use an address that's yours, since its mail can reset the password. If no coordinator can sign in, a new address adds another.
-- SMTP is the mail relay's HOST:PORT, and SMTP_LOGIN is user:password@HOST if it needs a login. MAIL_FROM is the sender's address, and SITE_URL is where a mail's links lead.
+- SMTP is the mail relay's HOST:PORT, and SMTP_LOGIN is user:password@HOST if it needs a login. MAIL_FROM is the sender's address, and SITE_URL is where a mail's links lead. If they're missing or wrong, levels can still be set, and the districts' mail waits up to three days for a start that has them. A mail that the relay refuses is logged, and tried again every five minutes.
