@@ -97,6 +97,15 @@ fn district_to_mail(
   accounts: members.Members,
   user_id: Text,
 ) -> Text? {
+  // The rules and the code both call this, so only this claim would notice a mistake in it.
+  claim if after.postings.row(user_id) is some(posting)
+      and (after.notices.row(posting)?.number else 0) > (before.notices.row(posting)?.number else 0)
+      and accounts.get(user_id)?.invited == false {
+    result == posting
+  } else {
+    result is none
+  }
+
   id = try after.postings.get(user_id)
   if after.notice_count(id) > before.notice_count(id) and has_joined(accounts, user_id) {
     id

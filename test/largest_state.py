@@ -3,7 +3,7 @@
 import time
 
 import relay
-from built_server import accept, call, running
+from built_server import PASSWORD, accept, call, running
 
 DISTRICTS, DUTIES, OFFICERS = 75, 60, 2
 
@@ -51,6 +51,13 @@ def play():
     assert len(timed("open_tasks/list")) == DISTRICTS * DUTIES
     set_every_level("green")
     assert call("open_tasks/list") == []
+
+    wording = dict(title="Everywhere", how="", undo_title="Undo", undo_how="")
+    timed("playbook/add", definition=dict(level="green", hours_allowed=6, **wording))
+    assert len(relay.take(DISTRICTS * OFFICERS)) == DISTRICTS * OFFICERS
+    call("account/sign_in", email="0.0@example.com", password=PASSWORD)
+    latest, _, _ = timed("overview/home")["district"]["hearing"]["waiting"]
+    timed("notices/acknowledge", seen=latest)
 
 
 with running():
