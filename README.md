@@ -74,7 +74,7 @@ Only tested:
 - that stores from the builds before checks and before notices open with all that they had;
 - all of the page, including which heading a card is under.
 
-src/seasons.tests plays 128 random seasons against a plain model, with three districts and three officers. They check every mail, and have every kind of report, acknowledgements, a playbook that changes, people who move or change their names, deadlines and restarts. src/races.tests runs pairs of people who act at once, in over 100 orders each, and src/late.tests sends decisions after others have overtaken them. src/rosters.tests checks "No officer" against who can really sign in. src/outages.tests has a relay that's down, slow or refusing. Other tests have screens that are out of date, lost replies, crashes, and the built server with 75 districts, 60 duties and 150 officers. The seasons, races and crashes are tried in full only with `--thorough`. The test of a phone's layout needs Chromium.
+src/seasons.tests plays 128 random seasons against a plain model, with three districts and three officers. They check every mail, and have every kind of report, acknowledgements, a playbook that changes, people who move or change their names, deadlines and restarts. src/races.tests runs pairs of people who act at once, in over 100 orders each, and src/late.tests sends decisions after others have overtaken them. src/rosters.tests checks "No officer" against who can really sign in. src/outages.tests has a relay that's down, slow or refusing. Other tests have screens that are out of date, lost replies, crashes, and the built server with 75 districts, 60 duties and 150 officers. The seasons, races and crashes are tried in full only with `--thorough`, and the faults that can strike a mail only with `--for 3m` as well. The test of a phone's layout needs Chromium.
 
 ## Reading the code
 
