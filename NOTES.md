@@ -1,8 +1,7 @@
 # Notes
 
 ## Open questions about the spec
-- The state board is ordered by "most overdue". That's taken as the number of overdue duties, which the board shows, and not how long one has been overdue.
-- Is a mail that the relay refuses for good "unsent", and so retried for three days? It's taken to be, since a full mailbox or a sending limit can be worded like a bad address.
+- Should a report acknowledge a notice that came after its form was opened? It's taken not to, since its officer may not have seen that notice, and the coordinator would stop chasing. Nor is the report stopped, as the button would be, since waiting blocks no report. It's saved, and the district goes on waiting.
 
 ## Rules that always hold
 What the level asks for:
@@ -22,6 +21,8 @@ Telling a district:
 - A district gets a notice just when a coordinator changes its level or its advisory, or does anything that adds or ends one of its tasks or moves a deadline. Adding the district gives none.
 - A notice and its mail are saved with the change that gave them. So no crash loses one, and a refused change gives none.
 - Once a district has had a notice, it shows as acknowledged only if one of its own officers has acknowledged the latest. Only the latest can be acknowledged, and only once, even if things have come back to how they looked.
+- A report acknowledges only for its officer's own district, and only the notice that the board showed when its form was opened. The two are saved together, so a refused report acknowledges nothing. A coordinator's reopening never acknowledges.
+- An officer's report never clears the warning about what's required again.
 - A mail never asks anyone to wind down what's required when it's sent, and goes only to someone who may see that district then. It never has a note from a card.
 - Mail never delays or stops a change, and waiting blocks no report.
 
@@ -55,12 +56,13 @@ Who may do what:
 - If anyone has reported on the same duty since an officer's screen was drawn, even just a hold-up, their report is stopped once, so that they can look.
 - Once a duty has had 50 reports in a district in one day (by UTC), it takes no more hold-ups, and can't be put in place unless it's required, until the next. Its tasks can always be done, and its check answered. That keeps one account from filling the server's memory in minutes.
 - An officer can say what's holding a task up. That doesn't stop its clock, and goes when the task does.
-- A district waits from its first notice until one of its officers acknowledges. A further notice doesn't restart that clock, and neither a report nor opening the board ends it. Acknowledging moves no deadline, and cancels no officer's mail.
+- A district waits from its first notice until one of its officers acknowledges. They do that with the button or by a report. A further notice doesn't restart that clock, and opening the board or a form doesn't end it. Acknowledging moves no deadline, and cancels no officer's mail.
+- Any report by an officer of a waiting district also acknowledges, unless the board lists something as required again. Its form says "This also acknowledges the notice.", and the log has the report and then the acknowledgement, with the same name and time. That line goes if a colleague acknowledges, or a further notice comes, while the form is open. Reports that were saved before this rule acknowledge nothing.
 - A waiting district's board says so at the top, and lists what's required again. Afterwards it shows who acknowledged, by the name that they had then, and when. If a further notice comes while an officer's board is open, their next press of "Acknowledge" is stopped once, so that they can look.
 - A measure is required again if its wind-down has been called off since the last acknowledgement, and it has been required and in place ever since. It's under "Keep running" too.
 - Each officer who is posted to the district and has joined at the time of a notice gets a mail of their own, such as "Idukki: Red". It has the advisory, what's required again, what to step up (soonest first, with deadlines in IST), what to stand down, to check and to keep running, and a link to the board. Empty parts are left out.
 - A mail tells how things stand when it's sent, and notices that pile up unsent make one. An officer's unsent mail goes with their posting, even if they're posted back.
-- Unsent mail is retried until three days after its latest notice, and after that it counts as unsent until a later notice's mail goes. A bad address holds up nobody else. A crash may send a mail twice.
+- Unsent mail, even if the relay has refused it, is retried until three days after its latest notice, and after that it counts as unsent until a later notice's mail goes. A bad address holds up nobody else. A crash may send a mail twice.
 - The state board counts the waiting districts, and marks each "Not acknowledged", with how long it has waited. One is also marked "Mail not sent" while a mail for its latest notice has been refused and hasn't gone since, or an officer's mail has been unsent for five minutes, counted from the first notice that it's for.
 - The state board goes by level, highest first, then waiting before not waiting, then the number of overdue duties, then name.
 - Once a district has been both waiting and at Orange or Red for 30 minutes on end, each coordinator who can sign in is mailed its name and its joined officers. That happens once in a wait. An acknowledgement cancels that mail if it's unsent, but a fall in the level doesn't.
