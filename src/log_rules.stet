@@ -1,5 +1,6 @@
 // What `State.rules` asks of the log. Between them, these say that a save which changes something
-// in a district adds one entry to its log, and that this entry tells the whole of that change.
+// in a district adds one entry to its log, and that this entry tells the whole of that change. The
+// exception is a report that also acknowledges, which has one entry for each.
 part of state
 
 fn all_is_logged(before: State, after: State) -> Bool {
@@ -24,7 +25,8 @@ fn new_entries_are_true(before: State, after: State, tx: saved_state.Tx) -> Bool
     was = before.districts.get(id) else return false
     now = after.districts.get(id) else return false
     if entry.author_id != tx.user_id or entry.at != tx.now { return false }
-    if entries_added(before, after, id) != 1 { return false }
+    added = entries_added(before, after, id)
+    if added != 1 and not (added == 2 and was_acknowledged(before, after, id)) { return false }
 
     is_new_alert = was.level != now.level or was.advisory != now.advisory
     match entry.event {
@@ -46,7 +48,8 @@ fn new_entries_are_whole(before: State, after: State, tx: saved_state.Tx) -> Boo
     entry = stored.read(private_rows.read_as(id)) else return false
     match entry.event {
       :level_set(_, _) => true  // The other rules keep any report out of a save that sets a level.
-      :acknowledged => all_reported(before, after, slot => slot.0 != id)
+      :acknowledged =>
+        entries_added(before, after, id) == 2 or all_reported(before, after, slot => slot.0 != id)
       :reported(action, title) => all_reported(before, after, slot => {
         if slot.0 != id { return true }
         was_done(before, after, tx, slot, action, title, entry)
@@ -60,7 +63,23 @@ fn acknowledgements_are_logged(before: State, after: State) -> Bool {
   after.log.all_changes(before.log, (key, old_row, new_row) => {
     (none, some(stored)) = (old_row, new_row) else return true
     entry = stored.read(private_rows.read_as(key.0)) else return false
-    (entry.event is :acknowledged) == was_acknowledged(before, after, key.0)
+    entries_added(before, after, key.0) == 2
+      or (entry.event is :acknowledged) == was_acknowledged(before, after, key.0)
+  })
+}
+
+// Of any two new entries in a district, the first is a report and the second an acknowledgement.
+fn pairs_are_in_order(before: State, after: State) -> Bool {
+  after.log.all_changes(before.log, (key, old_row, new_row) => {
+    (none, some(first)) = (old_row, new_row) else return true
+    reader = private_rows.read_as(key.0)
+    entries_added(before, after, key.0) == 1
+      or after.log.all_changes(before.log, (later, old_later, new_later) => {
+        (none, some(second)) = (old_later, new_later) else return true
+        if later.0 != key.0 or later.1 <= key.1 { return true }
+        first.read(reader)?.event is some(:reported(_, _))
+          and second.read(reader)?.event is some(:acknowledged)
+      })
   })
 }
 

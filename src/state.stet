@@ -224,6 +224,12 @@ pub State is saved_state.Stored {
     )
     proved require kept_acknowledgements_are_logged
 
+    kept_pairs_are_in_order = tx.keeps_rule(
+      "a save's second entry in a district is the acknowledgement that follows a report",
+      pairs_are_in_order(before, after),
+    )
+    proved require kept_pairs_are_in_order
+
     kept_log_is_signed = tx.keeps_rule(
       "an entry is signed with the name that its author has then",
       new_entries_are_signed(before, after, tx),
@@ -277,6 +283,16 @@ pub State is saved_state.Stored {
       by_own_officer_once,
     )
     proved require kept_by_own_officer_once
+
+    // Only the button ends that warning. A coordinator's notice keeps it up to date.
+    warning_stays = is_coordinator or notices.all_changes(before.notices, (id, _, _) => {
+      wait = before.wait(id) else return true
+      wait.required_again.is_empty() or all_reported(before, after, _ => false)
+    })
+
+    kept_warning_stays =
+      tx.keeps_rule("an officer's report never clears what's required again", warning_stays)
+    proved require kept_warning_stays
 
     waits_are_true = notices.all_changes(before.notices, (id, _, _) => {
       wait = after.wait(id) else return true

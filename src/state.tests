@@ -576,6 +576,56 @@ test "an acknowledgement has an entry of its own" {
   }
 }
 
+// Ann stands the camps down and acknowledges, in one save that adds these entries.
+fn broken_by_both(notice: Notice, entries: [Entry]) -> Text {
+  broken_from(waiting_state(notice), "ann", db => {
+    db.notices.put("idukki", acknowledged_by("ann"))
+    db.measures.remove(("idukki", "camps"))
+    db.tallies.put(("idukki", "camps"), db.tally(("idukki", "camps")).with_report(Moment.epoch()))
+    for i, entry in entries { db.log.put(("idukki", "new {i}"), Private("idukki", entry)) }
+  })
+}
+
+test "a report that acknowledges is logged first, and each has just one entry" {
+  (report, heard) =
+    (entry_by("ann", :reported(:stand_down, "camps")), entry_by("ann", :acknowledged))
+  expect broken_by_both(waiting(1), [report, heard]) == ""
+  for entries in [[heard, report], [report, report], [heard, heard]] {
+    expect broken_by_both(waiting(1), entries).contains("the acknowledgement that follows a report")
+  }
+
+  expect broken_by_both(waiting(1), [report, each(report, heard), heard]) == untrue_entry
+  for forged in [Entry { ..heard, author_id: "bo" }, Entry { ..heard, at: heard.at + 1ms }] {
+    expect broken_by_both(waiting(1), [report, forged]) == untrue_entry
+  }
+}
+
+test "a report isn't logged as acknowledging if it didn't" {
+  expect broken_from(each(sample_state(), waiting_state()), "ann", db => {
+    take_down(edit db, "camps")
+    add_entry(edit db, entry_by("ann", :acknowledged))
+  }) == untrue_entry
+}
+
+test "an officer's report never clears what's required again" {
+  rule = "an officer's report never clears what's required again"
+  warned = Notice {
+    number: 1,
+    answer: :waiting(Wait { since: Moment.epoch(), required_again: ["desk"] }),
+  }
+
+  entries = [entry_by("ann", :reported(:stand_down, "camps")), entry_by("ann", :acknowledged)]
+  expect broken_by_both(warned, entries) == rule
+  expect broken_from(waiting_state(warned), "ann", db => {
+    take_down(edit db, "camps")
+    db.notices.put("idukki", waiting(1))
+  }) == rule
+
+  expect broken_from(waiting_state(warned), "ann", db => {
+    acknowledge(edit db, "ann", acknowledged_by("ann"))
+  }) == ""
+}
+
 test "a wait starts with a notice, and keeps its clock" {
   rule = "a wait starts with a notice, and keeps its clock"
   earlier = waiting(1, since: Moment.epoch() - 1h)
