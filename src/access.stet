@@ -63,8 +63,10 @@ pub fn open_district(db: State, user: User, id: Str) -> Opened {
 
 pub fn Opened.may_manage(self) -> Bool { @role is :coordinator }
 
+pub fn Opened.may_acknowledge(self) -> Bool { @role is :officer }
+
 pub fn Opened.check_may_acknowledge(self) {
-  if @role is not :officer {
+  if not @may_acknowledge() {
     fail calls.forbidden("Only the district's officers can acknowledge.")
   }
 }

@@ -164,5 +164,5 @@ fn set_up_district(name: Str) -> Customer {
 fn report(client: TestClient, district_id: Str, action: Action, note: Str) {
   cards = client.send(Server.boards.one(district_id)).cards
   card = cards.last_where(it => it.actions.has(action)) else panic("no duty offers that")
-  client.send(Server.reports.make(Seen.of(card.subject), action, note))
+  client.send(Server.reports.make(Seen.of(card.subject), action, none, note))
 }

@@ -42,7 +42,14 @@ pub type Hearing =
   | waiting(latest: NoticeId, since: Moment, required_again: List<Text>)
   | acknowledged(author: Text, at: Moment)
 
-pub data Board { alert: Alert, hearing: Hearing, cards: List<Card>, may_manage: Bool }
+// `report_acknowledges` is the notice that a report by the caller would also acknowledge, if any.
+pub data Board {
+  alert: Alert,
+  hearing: Hearing,
+  report_acknowledges: NoticeId?,
+  cards: List<Card>,
+  may_manage: Bool,
+}
 
 // Every duty has a card, so any work can be reported, and no card is wrong.
 pub spec fn Board.shows(self, db: State, district_id: Text, now: Moment) -> Bool {
@@ -158,6 +165,7 @@ fn board_of(db: State, opened: Opened, now: Moment) -> Board {
   Board {
     alert: Alert(opened.id, opened.district),
     hearing: hearing_of(db, opened.id),
+    report_acknowledges: report_acknowledges(db, opened),
     cards,
     may_manage: opened.may_manage(),
   }
@@ -175,6 +183,13 @@ fn hearing_of(db: State, district_id: Str) -> Hearing {
     )
     :acknowledged(heard) => :acknowledged(author: heard.author, at: heard.at)
   }
+}
+
+// While anything is required again, it takes the button, so that the warning isn't missed.
+pub fn report_acknowledges(db: State, opened: Opened) -> NoticeId? {
+  wait = try db.wait(opened.id)
+  if not opened.may_acknowledge() or not wait.required_again.is_empty() { return none }
+  NoticeId { district_id: opened.id, number: db.notice_count(opened.id) }
 }
 
 pub fn card_of(db: State, opened: Opened, duty_id: Str, now: Moment) -> Card {

@@ -12,12 +12,14 @@ import ./sample { Sample, set_up }
 
 with scenarios
 
-fn log_size(sample: Sample) -> Int {
-  var size = 0, before: Text? = none
+// The number of levels and reports in Idukki's log, and the number of acknowledgements.
+fn log_size(sample: Sample) -> (Int, Int) {
+  var size = 0, heard = 0, before: Text? = none
   loop {
     page = sample.office.send(Server.history.page(sample.idukki, before))
-    size += page.lines.size
-    before = page.next else return size
+    size += page.lines.count(line => line.event is not :acknowledged)
+    heard += page.lines.count(line => line.event is :acknowledged)
+    before = page.next else return (size, heard)
   }
 }
 
@@ -29,7 +31,7 @@ test "an officer can't fill the log by saying the same hold-up again and again" 
       _ = sample.ann.post_call(sample.report(:hold_up, "desk", "No staff"))
     }
 
-    expect log_size(sample) == 1 + 50
+    expect log_size(sample) == (1 + 50, 1)
   })
 }
 
@@ -48,12 +50,15 @@ test "whatever an officer presses, the log grows only so far, and tasks get done
       }
 
       action = card.actions[rng.below(card.actions.size)]
-      reply = sample.ann.post_call(Server.reports.make(Seen.of(card.subject), action, "Rain"))
+      reply = sample.ann.post_call(
+        Server.reports.make(Seen.of(card.subject), action, board.report_acknowledges, "Rain")
+      )
       if card.standing.is_task and action is not :hold_up { expect reply.status() == 200 }
     }
 
     // Each level has its own entry, and may bring a task. So may the fiftieth report.
-    expect log_size(sample) <= 50 + 1 + 2 * levels_set
+    (size, heard) = log_size(sample)
+    expect size <= 50 + 1 + 2 * levels_set and heard <= levels_set
   })
 }
 
@@ -67,7 +72,7 @@ test "the limit is for one duty in one district, and ends with the day" {
 
     sample.ann.send(sample.report(:hold_up, "boats", "No crew"))
     desk = sample.bo.send(Server.boards.one(sample.kollam)).cards[0].subject
-    sample.bo.send(Server.reports.make(Seen.of(desk), :put_in_place, ""))
+    sample.bo.send(Server.reports.make(Seen.of(desk), :put_in_place, none, ""))
     move_clock(15h)
     sample.ann.send(sample.report(:hold_up, "desk", "No phone"))
   })
@@ -82,7 +87,7 @@ test "the limit refuses neither answer to a check" {
     sample.office.send(sample.report(:reopen, "desk", "Nobody answers"))
     sample.set_level(:green)
     sample.ann.send(sample.report(each(:put_in_place, :not_running), "desk"))
-    expect sample.things(:to_check).is_empty() and log_size(sample) == 2 + 53
+    expect sample.things(:to_check).is_empty() and log_size(sample) == (2 + 53, 2)
   })
 }
 

@@ -19,15 +19,17 @@ test "the log says who did what, newest first, and only in its own district" wit
     tab = sample.ann.open_tab("/")
     tab.click("Log")
     expect tab.texts(css(".what")) == [
+      "Acknowledged the latest notice",
       "Stood down: Start camps",
       "Lowered from Red to Yellow",
       "Put in place: Start camps",
       "No longer held up: Start camps",
+      "Acknowledged the latest notice",
       "Held up: Start camps",
       "Raised from Green to Red",
     ]
     expect tab.texts(css(".note")) == ["All home", "No keys", "Cloudburst"]
-    expect tab.texts(css(".author"))[..2] == ["ann", "State coordinator"]
+    expect tab.texts(css(".author"))[..3] == ["ann", "ann", "State coordinator"]
     expect sample.bo.open_tab("/districts/{sample.kollam}/log")
       .is_visible("Nothing has happened here yet.")
     expect sample.bo.send(Server.history.page(sample.idukki, none)) fails e and e.kind is :forbidden
@@ -60,7 +62,7 @@ test "an entry and a reopening keep the name that their author had" with test_ta
 
     tab = sample.ann.open_tab("/districts/{sample.idukki}/log")
     expect tab.texts(css(".author"))
-      == ["Meera", "State coordinator", "ann", "State coordinator", "State coordinator"]
+      == ["Meera", "State coordinator", "ann", "ann", "State coordinator", "State coordinator"]
     tab.click("Back to the board")
     expect tab.has_text(css(".reopened"), "Reopened by State coordinator")
   })

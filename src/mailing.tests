@@ -46,9 +46,7 @@ test "case 1: a rise is mailed to each officer who has joined, and one acknowled
     expect mails_to("ann", since)[0].header("to") == "ann@example.com"
 
     tab = sample.ann.open_tab(link[1].strip_prefix("https://app.example") else panic("elsewhere"))
-    tab.click("Put in place: {camps}")
-    tab.click("Mark as in place")
-    expect tab.is_visible("Not acknowledged") and sample.card(camps).standing is :in_place
+    expect tab.is_visible("Not acknowledged")
     acknowledging = sample.acknowledgement(sample.idukki)
     for other in [copy sample.office, copy sample.bo] {
       expect other.send(acknowledging) fails e and e.kind is :forbidden
@@ -57,6 +55,9 @@ test "case 1: a rise is mailed to each officer who has joined, and one acknowled
     cy.send(acknowledging)
     wait(3s)
     expect not tab.is_visible("Acknowledge")
+    tab.click("Put in place: {camps}")
+    tab.click("Mark as in place")
+    expect sample.card(camps).standing is :in_place
     lines = cy.send(Server.history.page(sample.idukki, none)).lines
     expect lines.filter(line => line.event is :acknowledged).map(line => line.author) == ["cy"]
     expect since.outgoing_calls("MAIL").size == 2
@@ -107,7 +108,7 @@ test "case 6: only a change to a district's own tasks or deadlines gives it a no
           sample.office.send(Server.playbook.set_retired(Seen.of(sample.duty(desk)), true))
         else => {
           rainfall = sample.bo.send(Server.boards.one(sample.kollam)).cards[0].subject
-          sample.office.send(Server.reports.make(Seen.of(rainfall), :reopen, "None today"))
+          sample.office.send(Server.reports.make(Seen.of(rainfall), :reopen, none, "None today"))
         }
       }
 

@@ -55,6 +55,7 @@ pub data Model {
   chores: Map<(Place, Thing), Chore> = Map(),
   log: List<(Place, Text, Signed)> = [],
   contacts: Map<Place, Contact> = Map(),
+  notices_given: Int = 0,
   mails: List<Posted> = [],
 }
 
@@ -102,15 +103,13 @@ pub fn Model.offers(self, person: Person, place: Place, thing: Thing, action: Ac
   }
 }
 
-// Returns false if the step has to be refused.
-pub fn Model.apply(edit self, step: Step) -> Bool {
+// Returns false if the step has to be refused. A report only acknowledges a notice that was seen.
+pub fn Model.apply(edit self, step: Step, saw_notice: Bool = true) -> Bool {
   before = copy self
   match step {
     :acknowledge(person, place) => {
       if @posts.get(person) != place or not @is_waiting(place) { return false }
-      signed = Signed { author: @name(person), hour: @hour, note: "" }
-      @contacts[place] = :heard(signed)
-      @log.push((place, "acknowledged", signed))
+      @hear(person, place)
     }
     :set_level(places, level, advisory) => for place in places { @set(place, level, advisory) }
     :define(thing, level, hours, verb) => {
@@ -123,6 +122,7 @@ pub fn Model.apply(edit self, step: Step) -> Bool {
     :report(person, place, thing, action, note) => {
       is_saved = @report(person, place, thing, action, note)
       if not is_saved { return false }
+      if saw_notice and @report_acknowledges(person, place) { @hear(person, place) }
     }
     :post(officer, some(place)) => @posts[officer] = place
     :post(officer, none) => _ = @posts.swap_remove(officer)
@@ -154,6 +154,16 @@ pub fn Model.is_waiting(self, place: Place) -> Bool {
   @contacts.get(place) is some(:waiting(_, _, _))
 }
 
+pub fn Model.report_acknowledges(self, person: Person, place: Place) -> Bool {
+  @posts.get(person) == place and @contacts.get(place) is some(:waiting(_, [], _))
+}
+
+fn Model.hear(edit self, person: Person, place: Place) {
+  signed = Signed { author: @name(person), hour: @hour, note: "" }
+  @contacts[place] = :heard(signed)
+  @log.push((place, "acknowledged", signed))
+}
+
 // The level, the advisory, and each task with its deadline.
 fn Model.orders(self, place: Place) -> (Warning, List<(Thing, Int?)>) {
   tasks = Thing.all.filter_map(thing => {
@@ -183,6 +193,7 @@ fn Model.tell(edit self, before: Model, place: Place) {
 
   called_off = @things(place, "in_place").filter(thing => called_off.has(thing))
   @contacts[place] = :waiting(since, called_off, is_chased)
+  @notices_given += 1
   var lists = List<Text>()
   for (heading, things) in [
     ("Required", called_off),

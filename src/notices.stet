@@ -11,12 +11,17 @@ export mutation acknowledge(user: User, edit db: State, edit tx: Tx, seen: Seen<
   opened = access.open_district(db, user, seen.value.district_id)
   opened.check_may_acknowledge()
   if db.wait(opened.id) is none { fail calls.invalid("There's nothing left to acknowledge.") }
-  number = db.notice_count(opened.id)
-  seen.check_unchanged(NoticeId { district_id: opened.id, number })
+  latest = NoticeId { district_id: opened.id, number: db.notice_count(opened.id) }
+  seen.check_unchanged(latest)
+  save_acknowledgement(edit db, edit tx, user, latest)
+}
 
+// The button and a report both end a wait with this.
+pub fn save_acknowledgement(edit db: State, edit tx: Tx, user: User, notice: NoticeId) {
+  NoticeId { district_id, number } = notice
   acknowledgement = Acknowledgement { author: db.name_of(user.id), at: tx.now }
-  db.notices.put(opened.id, Notice { number, answer: :acknowledged(acknowledgement) })
-  db.write_log(edit tx, opened.id, :acknowledged, "")
+  db.notices.put(district_id, Notice { number, answer: :acknowledged(acknowledgement) })
+  db.write_log(edit tx, district_id, :acknowledged, "")
 }
 
 // Nothing calls this. It has the claims about `acknowledge`, since with claims of its own, that

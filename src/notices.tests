@@ -38,8 +38,8 @@ test "a level, an advisory and a change to the tasks each give a notice, and not
     sample.set_level(:yellow, "Showers")
     expect counts(sample) == (2, 0)
 
-    sample.ann.send(sample.report(:hold_up, "desk", "No staff"))
-    sample.ann.send(sample.report(:put_in_place, "desk"))
+    sample.ann.send(sample.report_alone(:hold_up, "desk", "No staff"))
+    sample.ann.send(sample.report_alone(:put_in_place, "desk"))
     sample.edit_duty("desk", duty => { duty.hours_allowed = 9 })  // It has no deadline now.
     _ = sample.office.send(Server.districts.rename(sample.idukki, Edit.of("Idukki", "Painavu")))
     _ = invited("cy", district_id: sample.idukki)
@@ -72,7 +72,7 @@ test "a refused change gives no notice" {
     sample = set_up()
     sample.set_level(:yellow)
     expect sample.office.send(Server.playbook.add(define(:green, "desk", 1))) fails _
-    sample.ann.send(sample.report(:put_in_place, "desk"))
+    sample.ann.send(sample.report_alone(:put_in_place, "desk"))
     expect sample.office.send(sample.report(:reopen, "desk", "")) fails _
     expect counts(sample) == (1, 0)
   })
@@ -82,7 +82,10 @@ test "a waiting board says since when, and what's required again" with test_tabs
   play(() => {
     sample = set_up()
     sample.set_level(:red)
-    for thing in ["desk", "boats", "camps"] { sample.ann.send(sample.report(:put_in_place, thing)) }
+    for thing in ["desk", "boats", "camps"] {
+      sample.ann.send(sample.report_alone(:put_in_place, thing))
+    }
+
     wait(1h)
     sample.set_level(:yellow)
     sample.set_level(:orange)

@@ -36,8 +36,7 @@ test "case 5: notices that pile up in an outage make one mail, as things stand" 
   play(() => {
     Monsoon { sample, cy_id, .. } = set_up_monsoon()
     sample.set_level(:red)
-    sample.ann.send(sample.report(:put_in_place, camps))
-    sample.ann.send(sample.acknowledgement(sample.idukki))
+    sample.ann.send(sample.report(:put_in_place, camps))  // This acknowledges too.
     wait(2s)
 
     set_peer("smtp", :down)

@@ -22,16 +22,11 @@ test "the coordinator sees each district's gaps, and the state's totals" with te
 
     tab = sample.office.open_tab("/")
     expect tab.texts(css(".spread li")) == ["1 at Red", "1 at Orange", "2 at Green"]
-    expect tab.texts(css(".stats dd")) == ["2", "6", "4", "1", "1"]
+    expect tab.texts(css(".stats dd")) == ["1", "6", "4", "1", "1"]
     expect tab.texts(css("tbody a")) == ["Kollam", "Idukki", "Alappuzha", "Wayanad"]
     expect tab.texts(css(".tally")).join(" ") == "4 3 0 0 2 1 1 0 0 0 0 0 0 0 0 0"
-    expect tab.texts(css("tbody .badge")) == [
-      "Not acknowledged for 5h",
-      "Not acknowledged for 5h",
-      "1 held up",
-      "No officer",
-      "No officer",
-    ]
+    expect tab.texts(css("tbody .badge"))
+      == ["Not acknowledged for 5h", "1 held up", "No officer", "No officer"]
     marks = [1, 2, 3, 4].map(
       n => tab.attribute(css("tbody tr:nth-child(2) .mark:nth-child({n})"), "data-tip") else ""
     )
@@ -44,7 +39,7 @@ test "the coordinator sees each district's gaps, and the state's totals" with te
 
     sample.ann.send(sample.report(:put_in_place, "pumps"))
     tab.reload()
-    expect tab.texts(css(".stats dd")) == ["2", "5", "3", "1", "2"]
+    expect tab.texts(css(".stats dd")) == ["1", "5", "3", "1", "2"]
   })
 }
 
@@ -99,7 +94,7 @@ test "at one level, waiting comes before overdue, and overdue before the name" w
     sample.set_levels([sample.idukki, sample.kollam, wayanad], :red)
     tab = sample.office.open_tab("/")
     expect tab.texts(css("tbody a")) == ["Idukki", "Kollam", "Wayanad"]  // Wayanad misses the most.
-    sample.ann.send(sample.report(:put_in_place, "Close schools and colleges"))
+    sample.ann.send(sample.report_alone(:put_in_place, "Close schools and colleges"))
     wait_until("16:01")
     expect tab.texts(css("tbody a")) == ["Kollam", "Wayanad", "Idukki"]
     sample.bo.send(sample.acknowledgement(sample.kollam))

@@ -16,7 +16,7 @@ fn in_turn(before: Model, racers: [Step], first: Int) -> Outcome {
   var after = copy before, statuses: List<Int> = [0, 0]
   for i in [first, 1 - first] {
     var next = copy after
-    if not next.apply(racers[i]) {
+    if not next.apply(racers[i], saw_notice: after.notices_given == before.notices_given) {
       statuses[i] = 403
     } else if racers.all(step => step is :report(_, _, _, _, _)) and statuses[first] == 200 {
       statuses[i] = 400  // Its screen didn't show the other report.

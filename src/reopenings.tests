@@ -111,8 +111,9 @@ test "only the district's own officer can say that it isn't running" with test_t
 
     retitle(sample)
     tab.click("Log")
-    expect tab.texts(css(".what"))[0] == "Found not running: {camps}"
-    expect tab.texts(css(".author"))[0] == "ann"
+    expect tab.texts(css(".what"))[..2]
+      == ["Acknowledged the latest notice", "Found not running: {camps}"]
+    expect tab.texts(css(".author"))[..2] == ["ann", "ann"]
   })
 }
 

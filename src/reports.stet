@@ -5,18 +5,21 @@ import server/private_rows { Private }
 import ../share/standing { Action }
 import ./access
 import ./boards
-import ./boards { Subject }
+import ./boards { NoticeId, Subject }
+import ./notices
 import ./roles { Role }
 import ./rows { daily_reports, Note, Report, Slot }
 import ./state { State }
 
-// What's allowed goes by how the duty stands now, whatever the caller's screen showed.
+// What's allowed goes by how the duty stands now, whatever the caller's screen showed. `notice` is
+// the one that their form said it would also acknowledge.
 export mutation make(
   user: User,
   edit db: State,
   edit tx: Tx,
   seen: Seen<Subject>,
   action: Action,
+  notice: NoticeId?,
   note: Note,
 ) {
   opened = access.open_district(db, user, seen.value.district_id)
@@ -65,6 +68,11 @@ export mutation make(
   db.tallies.put(slot, tally)
   db.write_log(edit tx, opened.id, :reported(action: action, duty: title), note)
   prove db.duties.all().keys().has(slot.1)  // The rules look for the duty that the entry is about.
+
+  // If a newer notice has come, the officer may not have seen it, so the district goes on waiting.
+  if boards.report_acknowledges(db, opened) is some(latest) and notice == latest {
+    notices.save_acknowledgement(edit db, edit tx, user, latest)
+  }
 }
 
 // Nothing calls this. It has the claims about `make`, since with claims of its own, that would be
@@ -75,6 +83,7 @@ pub fn make_as_claimed(
   edit tx: Tx,
   seen: Seen<Subject>,
   action: Action,
+  notice: NoticeId?,
   note: Note,
 ) {
   spec asked = (seen.value.district_id, seen.value.duty_id)
@@ -117,5 +126,5 @@ pub fn make_as_claimed(
     succeeds
   }
 
-  make(user, edit db, edit tx, seen, action, note)
+  make(user, edit db, edit tx, seen, action, notice, note)
 }

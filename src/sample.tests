@@ -6,7 +6,7 @@ import ../share/levels { Level }
 import ../share/standing { Action, Standing }
 import ./account { signed_in }
 import ./alerts
-import ./boards { Board, Card }
+import ./boards { Board, Card, NoticeId }
 import ./districts
 import ./notices
 import ./people { Assignment, invited }
@@ -59,7 +59,7 @@ pub fn set_up_monsoon() -> Monsoon {
 
   for (officer, id) in [(sample.ann, sample.idukki), (sample.bo, sample.kollam)] {
     rainfall = officer.send(Server.boards.one(id)).cards[0].subject
-    officer.send(Server.reports.make(Seen.of(rainfall), :put_in_place, ""))
+    officer.send(Server.reports.make(Seen.of(rainfall), :put_in_place, none, ""))
   }
 
   wait(5s)  // for Di's invitation to go
@@ -139,14 +139,25 @@ pub fn Sample.card(self, thing: Str) -> Card {
     else panic("no such card")
 }
 
-// The call that a screen which was drawn now would make about a duty in Idukki.
+// This is none unless the district is waiting.
+pub fn latest_notice(board: Board) -> NoticeId? {
+  if board.hearing is :waiting(latest, _, _) { latest } else { none }
+}
+
+// The call that a screen which was drawn now would make about a duty in Idukki. It names the latest
+// notice even where a form wouldn't, which leaves it to the server whether that's acknowledged.
 pub fn Sample.report(self, action: Action, thing: Str, note: Str = "") -> ExportCall<()> {
-  Server.reports.make(Seen.of(@card(thing).subject), action, note)
+  Server.reports.make(Seen.of(@card(thing).subject), action, latest_notice(@board()), note)
+}
+
+// The same from a form that was opened before the latest notice, so it doesn't acknowledge.
+pub fn Sample.report_alone(self, action: Action, thing: Str, note: Str = "") -> ExportCall<()> {
+  Server.reports.make(Seen.of(@card(thing).subject), action, none, note)
 }
 
 // The acknowledgement that a district's board would send, if it were drawn now.
 pub fn Sample.acknowledgement(self, district_id: Str) -> ExportCall<()> {
-  :waiting(latest, _, _) =
-    @office.send(Server.boards.one(district_id)).hearing else panic("it isn't waiting")
+  latest =
+    latest_notice(@office.send(Server.boards.one(district_id))) else panic("it isn't waiting")
   Server.notices.acknowledge(Seen.of(latest))
 }

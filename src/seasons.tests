@@ -20,6 +20,7 @@ import ./people { Assignment, invited }
 import ./playbook { Definition, ListedDuty }
 import ./reports
 import ./rosters
+import ./sample { latest_notice }
 
 with scenarios
 
@@ -93,17 +94,14 @@ pub fn Season.request(self, step: Step) -> Call {
     }
     :report(person, place, thing, action, note) => {
       duty = @duty(thing) else panic("not defined")
-      card = @board(place).cards.first_where(it => it.subject.duty_id == duty.id)
-        else panic("it has no card")
-      @client(person).new_call(Server.reports.make(Seen.of(card.subject), action, note))
+      board = @board(place)
+      card =
+        board.cards.first_where(it => it.subject.duty_id == duty.id) else panic("it has no card")
+      @client(person)
+        .new_call(Server.reports.make(Seen.of(card.subject), action, latest_notice(board), note))
     }
     :acknowledge(person, place) => {
-      latest = if @board(place).hearing is :waiting(notice, _, _) {
-        notice
-      } else {
-        NoticeId { district_id: @id(place), number: 1 }
-      }
-
+      latest = latest_notice(@board(place)) else NoticeId { district_id: @id(place), number: 1 }
       @client(person).new_call(Server.notices.acknowledge(Seen.of(latest)))
     }
     :post(officer, place) => {
@@ -251,6 +249,9 @@ fn Season.check_board(self, person: Person, place: Place) {
       expect Signed { author, hour: @hour_of(at), note: "" } == signed
     (hearing, contact) => expect hearing is :no_notice and contact is none
   }
+
+  expect board.report_acknowledges
+    == if @model.report_acknowledges(person, place) { latest_notice(board) } else { none }
 
   posted = Person.all.filter(officer => @model.posts.get(officer) == place)
   expect roster?.joined == posted.map(officer => @model.name(officer)).sorted()

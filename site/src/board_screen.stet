@@ -63,7 +63,12 @@ pub view DistrictBoard(board: Board, rosters: List<Roster>) {
   if @intent is some(intent) {
     current: read Card? =
       board.cards.first_where(card => card.subject.duty_id == intent.card.subject.duty_id)
-    <ReportDialog card={current else intent.card} action={intent.action} on.close={@intent = none}/>
+    <ReportDialog
+      card={current else intent.card}
+      action={intent.action}
+      notice={board.report_acknowledges}
+      on.close={@intent = none}
+    />
   }
 }
 

@@ -2,7 +2,7 @@
 import calls
 import widgets/toasts
 import ../../share/standing { Action }
-import ../../src/boards { Card }
+import ../../src/boards { Card, NoticeId }
 import ../../src/reports
 import ./layout { FormButtons, FormDialog }
 
@@ -15,7 +15,11 @@ table form_words(action: Action) -> (Str, Str) {
   :not_running  => ("What you found (optional)", "Mark as not running")
 }
 
-pub view ReportDialog(card: Card, action: Action, on.close) {
+// `notice` is the one that a report would also acknowledge.
+pub view ReportDialog(card: Card, action: Action, notice: NoticeId?, on.close) {
+  // The dialog hides the board, so it doesn't acknowledge a notice that comes while it's open.
+  var notice_at_opening = notice
+  live acknowledging: NoticeId? = if notice == @notice_at_opening { notice } else { none }
   live decision = calls.deciding_on(card.subject)
   live duty = card.subject.definition
 
@@ -31,7 +35,7 @@ pub view ReportDialog(card: Card, action: Action, on.close) {
     <form
       key={"{card.subject.duty_id} {action.name}"}
       on.submit={
-        await Server.reports.make(@decision.seen, action, form)
+        await Server.reports.make(@decision.seen, action, @acknowledging, form)
         toasts.show("{action.past}: {@duty.title}", kind: :success)
         on.close()
       }
@@ -58,6 +62,7 @@ pub view ReportDialog(card: Card, action: Action, on.close) {
           "This replaces “{holdup.note}”. Leave it blank if the hold-up is over."
         </p>
       }
+      if @acknowledging is not none { <p>"This also acknowledges the notice."</p> }
       <FormButtons submit={submit} on.cancel={on.close()}/>
     </form>
   </FormDialog>
