@@ -17,7 +17,7 @@ fn in_turn(before: Model, racers: [Step], first: Int) -> Outcome {
   for i in [first, 1 - first] {
     var next = copy after
     if not next.apply(racers[i], saw_notice: after.notices_given == before.notices_given) {
-      statuses[i] = 403
+      statuses[i] = if racers[i] is :acknowledge(_, _) { 400 } else { 403 }
     } else if racers.all(step => step is :report(_, _, _, _, _)) and statuses[first] == 200 {
       statuses[i] = 400  // Its screen didn't show the other report.
     } else {
@@ -72,6 +72,10 @@ test "a stand-down races its officer's move" (_seed: sim.Seed) {
 }
 
 test "a report races a fall" (_seed: sim.Seed) { race([rise], [put_in_place, fall]) }
+
+test "a report races the button" (_seed: sim.Seed) {
+  race([rise], [put_in_place, :acknowledge(:ann, :idukki)])
+}
 
 test "a hold-up races the end of its task" (_seed: sim.Seed) {
   race([rise], [:report(:ann, :idukki, :desk, :hold_up, "No crew"), each(fall, put_in_place)])

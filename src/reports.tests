@@ -4,6 +4,7 @@ import tasks
 import server/scenarios { anonymous, kill, start, wait }
 import ../share/levels { Level }
 import ./alerts { Alert }
+import ./history
 import ./main { play }
 import ./people { Assignment, invited }
 import ./playbook
@@ -177,14 +178,17 @@ test "when a stand-down races a rise, the measure either stays or is asked for a
   })
 }
 
-test "a report is saved once, with its task closed, even if the server crashes" {
+test "a report is saved once, with its task closed and its acknowledgement, even if the server crashes" {
   play(() => {
     sample = set_up()
     sample.set_level(:yellow)
     (ann, call) =
       (sample.ann.with_header("idempotency-key", "k"), sample.report(:put_in_place, "desk"))
     _ = simulate(() => ann.post_call(call))
+    expect (sample.board().hearing is :acknowledged(_, _)) == (sample.things(:in_place) == ["desk"])
     ann.send(call)
+    expect ann.send(Server.history.page(sample.idukki, none)).lines.map(line => line.event)
+      is [:acknowledged, :reported(_, _), :level_set(_, _)]
     expect sample.things(:in_place) == ["desk"] and sample.card("desk").opened_at is none
   })
 }

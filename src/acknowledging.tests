@@ -1,0 +1,270 @@
+// A report that also acknowledges. The ticket's cases go by Indian time, and the page shows UTC.
+import calls { Seen }
+import sim
+import tasks
+import test_tabs { BrowserTab, css }
+import server/scenarios { checkpoint, kill, start, wait }
+import ./boards
+import ./history
+import ./mailing { camps, mails_to }
+import ./main { play }
+import ./reports
+import ./sample { Monsoon, Sample, at_ist, latest_notice, set_up_monsoon, wait_until }
+
+with scenarios
+
+const also_acknowledges = "This also acknowledges the notice."
+const rainfall = "Send the daily rainfall report"
+const desk = "Staff a night desk"
+const schools = "Close schools and colleges"
+
+// Idukki's log, oldest first, without the rainfall report that it starts with.
+fn log(sample: Sample) -> List<Text> {
+  lines = sample.office.send(Server.history.page(sample.idukki, none)).lines.reversed()
+  lines[1..].map(line => match line.event {
+    :level_set(_, now) => Text(now.label)
+    :reported(action, _) => "{line.author}: {action.past}"
+    :acknowledged => "{line.author}: Acknowledged"
+  })
+}
+
+fn is_waiting(sample: Sample, id: Str) -> Bool {
+  sample.office.send(Server.boards.one(id)).hearing is :waiting(_, _, _)
+}
+
+fn mentions_acknowledging(tab: BrowserTab) -> Bool {
+  expect tab.count(css("dialog form")) == 1
+  tab.has_text(css("dialog"), "cknowledg")
+}
+
+// Idukki is at Red with the camps in place, and has acknowledged.
+fn set_up_camps() -> Monsoon {
+  monsoon = set_up_monsoon()
+  monsoon.sample.set_level(:red)
+  monsoon.sample.ann.send(monsoon.sample.report(:put_in_place, camps))
+  expect log(monsoon.sample) == ["Red", "ann: Put in place", "ann: Acknowledged"]
+  monsoon
+}
+
+test "case 1: a report acknowledges for the district, and nobody is chased" with test_tabs {
+  play(() => {
+    Monsoon { sample, cy, .. } = set_up_monsoon()
+    since = checkpoint()
+    sample.set_level(:red)
+    due_at = sample.card(schools).due_at else panic("it's missing")
+    expect at_ist("16:00") <= due_at < at_ist("16:01")
+    wait_until("14:10")
+    (anns, cys) = (sample.ann.open_tab("/"), cy.open_tab("/"))
+    anns.click("Put in place: {camps}")
+    expect anns.is_visible(also_acknowledges) and cys.is_visible("Acknowledge")
+    expect is_waiting(sample, sample.idukki)
+    anns.click("Mark as in place")
+    wait(3s)
+    for tab in [copy anns, copy cys] {
+      expect tab.has_text(css(".heard"), "Acknowledged by ann, Mar 2, 8:40")
+      expect not tab.is_visible("Acknowledge")
+      tab.close()
+    }
+
+    offices = sample.office.open_tab("/")
+    expect (offices.texts(css(".stats dt"))[0], offices.texts(css(".stats dd"))[0])
+      == ("Not acknowledged", "0")
+    offices.close()
+    expect log(sample) == ["Red", "ann: Put in place", "ann: Acknowledged"]
+    lines = cy.send(Server.history.page(sample.idukki, none)).lines
+    expect lines[0].at == lines[1].at
+
+    wait_until("16:00")
+    expect sample.card(schools).due_at == due_at and mails_to("admin", since).is_empty()
+  })
+}
+
+test "case 2: a report in a district that isn't waiting is just a report" with test_tabs {
+  play(() => {
+    Monsoon { sample, cy, .. } = set_up_monsoon()
+    sample.set_level(:red)
+    wait_until("14:10")
+    sample.ann.send(sample.report(:put_in_place, camps))
+    wait_until("14:15")
+    tab = cy.open_tab("/")
+    tab.click("Report a hold-up: {desk}")
+    expect not mentions_acknowledging(tab)
+    tab.type("What's holding it up?", "No staff")
+    tab.click("Tell the coordinator")
+    if each(false, true) {
+      kill()
+      start([])
+      tab.reload()
+    }
+
+    expect log(sample) == ["Red", "ann: Put in place", "ann: Acknowledged", "cy: Held up"]
+    expect tab.has_text(css(".heard"), "Acknowledged by ann, Mar 2, 8:40")
+  })
+}
+
+test "case 3: a refused report acknowledges nothing, and a saved one only its district"
+    with test_tabs {
+  play(() => {
+    sample = set_up_monsoon().sample
+    sample.set_levels([sample.idukki, sample.kollam], :yellow)
+    tab = sample.bo.open_tab("/")
+    tab.click("Report a hold-up: {desk}")
+    tab.click("Tell the coordinator")
+    expect tab.is_visible("Give a reason.") and is_waiting(sample, sample.kollam)
+    tab.type("What's holding it up?", "No staff")
+    tab.click("Tell the coordinator")
+    expect tab.has_text(css(".heard"), "Acknowledged by bo")
+    expect is_waiting(sample, sample.idukki)
+  })
+}
+
+test "case 4: a stand-down acknowledges, and a coordinator's reopening doesn't" with test_tabs {
+  play(() => {
+    Monsoon { sample, cy, .. } = set_up_camps()
+    sample.set_level(:orange)
+    anns = sample.ann.open_tab("/")
+    anns.click("Stand down: {camps}")
+    anns.click("Mark as stood down")
+    expect anns.has_text(css(".heard"), "Acknowledged by ann")
+
+    sample.office.send(sample.report(:reopen, rainfall, "None today"))
+    cys = cy.open_tab("/")
+    expect cys.is_visible("Not acknowledged")
+    cys.click("Put in place: {rainfall}")
+    cys.click("Mark as in place")
+    expect cys.has_text(css(".heard"), "Acknowledged by cy")
+  })
+}
+
+test "case 5: while anything is required again, it takes the button" with test_tabs {
+  play(() => {
+    sample = set_up_camps().sample
+    sample.set_level(:orange)
+    sample.set_level(:red)
+    tab = sample.ann.open_tab("/")
+    expect tab.texts(css(".required-again li")) == [camps]
+    tab.click("Put in place: {schools}")
+    expect not mentions_acknowledging(tab)
+    tab.click("Mark as in place")
+    expect sample.card(schools).standing is :in_place
+
+    sample.ann.send(sample.report(:put_in_place, desk))  // This one asks to acknowledge.
+    wait(3s)
+    expect tab.is_visible("Not acknowledged") and tab.texts(css(".required-again li")) == [camps]
+    tab.click("Acknowledge")
+    expect tab.count(css(".waiting")) == 0
+    expect log(sample)[5..] == ["ann: Put in place", "ann: Put in place", "ann: Acknowledged"]
+  })
+}
+
+test "case 6: an answer to a check acknowledges" with test_tabs {
+  play(() => {
+    sample = set_up_camps().sample
+    sample.office.send(sample.report(:reopen, camps, "Gates were locked"))
+    sample.set_level(:orange)
+    tab = sample.ann.open_tab("/")
+    tab.click("It isn't running: {camps}")
+    tab.click("Mark as not running")
+    expect log(sample)[4..] == ["Orange", "ann: Found not running", "ann: Acknowledged"]
+  })
+}
+
+test "clearing a hold-up acknowledges" {
+  play(() => {
+    sample = set_up_camps().sample
+    sample.ann.send(sample.report(:hold_up, desk, "No staff"))
+    sample.set_level(:red, "More rain")
+    sample.ann.send(sample.report(:hold_up, desk))
+    expect log(sample)[4..] == ["Red", "ann: Held up", "ann: Acknowledged"]
+  })
+}
+
+test "a coordinator's form doesn't mention acknowledging, even while it's waiting" with test_tabs {
+  play(() => {
+    sample = set_up_monsoon().sample
+    sample.set_level(:red)
+    tab = sample.office.open_tab("/districts/{sample.idukki}")
+    tab.click("Reopen: {rainfall}")
+    expect not mentions_acknowledging(tab)
+    sample.office.send(sample.report(:reopen, rainfall, "None today"))
+    expect log(sample) == ["Red", "State coordinator: Reopened"]
+  })
+}
+
+test "a report that names another district's notice acknowledges nothing" {
+  play(() => {
+    sample = set_up_monsoon().sample
+    sample.set_levels([sample.idukki, sample.kollam], :yellow)
+    kollams = latest_notice(sample.bo.send(Server.boards.one(sample.kollam)))
+    seen = Seen.of(sample.card(desk).subject)
+    sample.ann.send(Server.reports.make(seen, :put_in_place, kollams, ""))
+    expect sample.bo.send(sample.report(:put_in_place, camps)) fails e and e.kind is :forbidden
+    expect is_waiting(sample, sample.idukki) and is_waiting(sample, sample.kollam)
+  })
+}
+
+test "a notice that comes while the form is open is left to acknowledge" with test_tabs {
+  play(() => {
+    (sample, was_waiting) = (set_up_monsoon().sample, each(false, true))
+    sample.set_level(:yellow)
+    if not was_waiting { sample.ann.send(sample.acknowledgement(sample.idukki)) }
+    tab = sample.ann.open_tab("/")
+    tab.click("Put in place: {desk}")
+    expect mentions_acknowledging(tab) == was_waiting
+    sample.set_level(:red)
+    wait(5s)
+    expect not mentions_acknowledging(tab)
+    tab.click("Mark as in place")
+    expect sample.card(desk).standing is :in_place and tab.is_visible("Not acknowledged")
+
+    tab.click("Put in place: {camps}")
+    expect tab.is_visible(also_acknowledges)
+    tab.click("Mark as in place")
+    expect tab.has_text(css(".heard"), "Acknowledged by ann")
+  })
+}
+
+test "a late report is saved without acknowledging, even if the level has come back" {
+  play(() => {
+    (sample, since) = (set_up_monsoon().sample, checkpoint())
+    sample.set_level(:red)
+    late = sample.report(:put_in_place, camps)
+    sample.set_level(:orange)
+    sample.set_level(:red)
+    sample.ann.send(late)
+    expect log(sample) == ["Red", "Orange", "Red", "ann: Put in place"]
+    wait(31m)
+    expect mails_to("admin", since).size == 1
+  })
+}
+
+test "if a colleague acknowledges while the form is open, it's just a report" with test_tabs {
+  play(() => {
+    Monsoon { sample, cy, .. } = set_up_monsoon()
+    sample.set_level(:red)
+    tab = sample.ann.open_tab("/")
+    tab.click("Put in place: {camps}")
+    cy.send(sample.acknowledgement(sample.idukki))
+    wait(5s)
+    expect not mentions_acknowledging(tab)
+    tab.click("Mark as in place")
+    expect log(sample) == ["Red", "cy: Acknowledged", "ann: Put in place"]
+  })
+}
+
+test "of two officers who report at once, both are saved and the first acknowledges" (
+  _seed: sim.Seed,
+) {
+  play(() => {
+    Monsoon { sample, cy, .. } = set_up_monsoon()
+    sample.set_level(:red)
+    racers = [
+      (copy sample.ann, sample.report(:put_in_place, camps)),
+      (cy, sample.report(:put_in_place, desk)),
+    ]
+    replies = simulate(only: [], () => tasks.map_index(2, i => racers[i].0.post_call(racers[i].1)))
+    expect replies.all(reply => reply.status() == 200)
+    expect log(sample)[1..] is ["ann: Put in place", "ann: Acknowledged", "cy: Put in place"]
+      | ["cy: Put in place", "cy: Acknowledged", "ann: Put in place"]
+  })
+}
