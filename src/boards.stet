@@ -62,19 +62,30 @@ pub spec fn Board.shows(self, db: State, district_id: Text, now: Moment) -> Bool
   leaves_none_out
     and @alert.district_id == district_id
     and @hearing.is_true(db, district_id)
+    and @offers_to_acknowledge()
     and db.districts.row(district_id)?.level == @alert.level
     and every card in @cards {
       card.is_true(db, district_id, now) and (@may_manage or card.offers_next_step())
     }
 }
 
+// An officer's report acknowledges the notice that's shown, unless something is required again.
+spec fn Board.offers_to_acknowledge(self) -> Bool {
+  if not @may_manage and @hearing is :waiting(latest, _, titles) and titles.is_empty() {
+    @report_acknowledges == latest
+  } else {
+    @report_acknowledges is none
+  }
+}
+
 spec fn Hearing.is_true(self, db: State, district_id: Text) -> Bool {
   notice = db.notices.row(district_id) else return self is :no_notice
   match notice.answer {
-    :waiting(wait) => self is :waiting(latest, since, _)
+    :waiting(wait) => self is :waiting(latest, since, titles)
       and latest.district_id == district_id
       and latest.number == notice.number
       and since == wait.since
+      and titles.size == wait.required_again.size
     :acknowledged(heard) =>
       self is :acknowledged(author, at) and author == heard.author and at == heard.at
   }

@@ -25,8 +25,6 @@ fn new_entries_are_true(before: State, after: State, tx: saved_state.Tx) -> Bool
     was = before.districts.get(id) else return false
     now = after.districts.get(id) else return false
     if entry.author_id != tx.user_id or entry.at != tx.now { return false }
-    added = entries_added(before, after, id)
-    if added != 1 and not (added == 2 and was_acknowledged(before, after, id)) { return false }
 
     is_new_alert = was.level != now.level or was.advisory != now.advisory
     match entry.event {
@@ -37,6 +35,14 @@ fn new_entries_are_true(before: State, after: State, tx: saved_state.Tx) -> Bool
         was_done(before, after, tx, (id, duty_id), action, title, entry)
       })
     }
+  })
+}
+
+fn new_entries_are_few(before: State, after: State) -> Bool {
+  after.log.all_changes(before.log, (key, old_row, new_row) => {
+    (none, some(_)) = (old_row, new_row) else return true
+    added = entries_added(before, after, key.0)
+    added == 1 or (added == 2 and was_acknowledged(before, after, key.0))
   })
 }
 
@@ -68,17 +74,17 @@ fn acknowledgements_are_logged(before: State, after: State) -> Bool {
   })
 }
 
-// Of any two new entries in a district, the first is a report and the second an acknowledgement.
-fn pairs_are_in_order(before: State, after: State) -> Bool {
+// Whether `holds` is true of any two new entries in one district, given in the log's order.
+inline fn all_new_pairs(before: State, after: State, holds: fn(Event, Event) -> Bool) -> Bool {
   after.log.all_changes(before.log, (key, old_row, new_row) => {
-    (none, some(first)) = (old_row, new_row) else return true
-    reader = private_rows.read_as(key.0)
+    (none, some(stored)) = (old_row, new_row) else return true
+    first = stored.read(private_rows.read_as(key.0)) else return false
     entries_added(before, after, key.0) == 1
       or after.log.all_changes(before.log, (later, old_later, new_later) => {
-        (none, some(second)) = (old_later, new_later) else return true
+        (none, some(stored_later)) = (old_later, new_later) else return true
         if later.0 != key.0 or later.1 <= key.1 { return true }
-        first.read(reader)?.event is some(:reported(_, _))
-          and second.read(reader)?.event is some(:acknowledged)
+        second = stored_later.read(private_rows.read_as(key.0)) else return false
+        holds(first.event, second.event)
       })
   })
 }

@@ -8,7 +8,7 @@ import ./boards
 import ./boards { NoticeId, Subject }
 import ./notices
 import ./roles { Role }
-import ./rows { daily_reports, Note, Report, Slot }
+import ./rows { Notice, daily_reports, Note, Report, Slot }
 import ./state { State }
 
 // What's allowed goes by how the duty stands now, whatever the caller's screen showed. `notice` is
@@ -114,6 +114,25 @@ pub fn make_as_claimed(
 
   // It never acts over a report or a wording that the caller hasn't seen.
   claim if succeeds { seen.value.is_current(old db) }
+
+  // It acknowledges just if it's an officer's, names the latest notice, and nothing is required
+  // again.
+  claim if succeeds
+      and user.role < Role.coordinator.rank
+      and (old db).notices.row(asked.0) is some(Notice { number, answer: :waiting(wait) })
+      and wait.required_again.is_empty()
+      and notice is some(named)
+      and named.district_id == asked.0
+      and named.number == number {
+    db.notices.row(asked.0)?.answer is some(:acknowledged(_))
+  } else {
+    identical(db.notices.row(asked.0), (old db).notices.row(asked.0))
+  }
+
+  // No district is taken to have heard because of someone who isn't posted there.
+  claim every id: Text {
+    (old db).postings.row(user.id) == id or identical(db.notices.row(id), (old db).notices.row(id))
+  }
 
   // An officer whose screen is up to date can always do one of their tasks, or answer a check.
   claim if user.role < Role.coordinator.rank

@@ -67,8 +67,8 @@ pub State is saved_state.Stored {
     after.drop_mail_of_leavers()
   }
 
-  // This runs after every change, and nothing is saved if a rule is broken. Each is also proved
-  // for every mutation.
+  // This runs after every change, and nothing is saved if a rule is broken. Each `keeps_rule` is
+  // also proved for every mutation.
   fn rules(before: State, after: State, edit tx: saved_state.Tx) {
     State {
       names,
@@ -211,7 +211,13 @@ pub State is saved_state.Stored {
     )
     proved require kept_log_is_true
 
-    // This is the rest of that rule, which is too much to prove in one piece.
+    // These two are the rest of that rule, which is too much to prove in one piece.
+    kept_log_is_brief = tx.keeps_rule(
+      "an entry says just what was done, by whom and when",
+      new_entries_are_few(before, after),
+    )
+    proved require kept_log_is_brief
+
     kept_log_is_whole = tx.keeps_rule(
       "an entry says just what was done, by whom and when",
       new_entries_are_whole(before, after, tx),
@@ -224,11 +230,17 @@ pub State is saved_state.Stored {
     )
     proved require kept_acknowledgements_are_logged
 
-    kept_pairs_are_in_order = tx.keeps_rule(
-      "a save's second entry in a district is the acknowledgement that follows a report",
-      pairs_are_in_order(before, after),
-    )
-    proved require kept_pairs_are_in_order
+    one_of_each = all_new_pairs(before, after, (first, second) => {
+      (first, second) is (:reported(_, _), :acknowledged) | (:acknowledged, :reported(_, _))
+    })
+
+    kept_one_of_each =
+      tx.keeps_rule("only a report and its acknowledgement are logged together", one_of_each)
+    proved require kept_one_of_each
+
+    // This one is only guarded, since a proof doesn't know that a later id sorts after an earlier.
+    report_is_first = all_new_pairs(before, after, (first, _) => first is :reported(_, _))
+    tx.guard_rule("a report is logged before its acknowledgement", report_is_first)
 
     kept_log_is_signed = tx.keeps_rule(
       "an entry is signed with the name that its author has then",

@@ -590,10 +590,10 @@ test "a report that acknowledges is logged first, and each has just one entry" {
   (report, heard) =
     (entry_by("ann", :reported(:stand_down, "camps")), entry_by("ann", :acknowledged))
   expect broken_by_both(waiting(1), [report, heard]) == ""
-  for entries in [[heard, report], [report, report], [heard, heard]] {
-    expect broken_by_both(waiting(1), entries).contains("the acknowledgement that follows a report")
-  }
-
+  expect broken_by_both(waiting(1), [heard, report])
+    == "a report is logged before its acknowledgement"
+  expect broken_by_both(waiting(1), each([report, report], [heard, heard]))
+    == "only a report and its acknowledgement are logged together"
   expect broken_by_both(waiting(1), [report, each(report, heard), heard]) == untrue_entry
   for forged in [Entry { ..heard, author_id: "bo" }, Entry { ..heard, at: heard.at + 1ms }] {
     expect broken_by_both(waiting(1), [report, forged]) == untrue_entry
