@@ -48,12 +48,15 @@ test "another district's officer can't tell what has been reported" with scenari
       sample.report(:put_in_place, "desk", "Ring Ravi"),
       sample.report(:hold_up, "boats", "No crew"),
     )
+    acknowledging = sample.acknowledgement(sample.idukki)
     _ = worlds.secretly_either(
       owner: sample.ann,
       outsiders: [copy sample.bo, anonymous()],
       () => sample.ann.post_call(placing),
       () => sample.ann.post_call(holding),
     )
+    expect sample.bo.post_call(acknowledging).status() == 403
+    expect anonymous().post_call(acknowledging).status() == 401
   })
 }
 

@@ -59,6 +59,15 @@ def play():
     latest, _, _ = timed("overview/home")["district"]["hearing"]["waiting"]
     timed("notices/acknowledge", seen=latest)
 
+    # A page from before reports acknowledged names no notice, and its form didn't say that it would.
+    call("account/sign_in", email="1.0@example.com", password=PASSWORD)
+    board = call("overview/home")["district"]
+    report = dict(action="put_in_place", note="മ" * 500)
+    timed("reports/make", seen=board["cards"][0]["subject"], **report)
+    assert "waiting" in call("overview/home")["district"]["hearing"]
+    timed("reports/make", seen=board["cards"][1]["subject"], notice=board["report_acknowledges"], **report)
+    assert "acknowledged" in call("overview/home")["district"]["hearing"]
+
 
 with running():
     play()
