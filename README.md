@@ -4,7 +4,7 @@ A monsoon duty board, written in Stet. The state's coordinator writes a playbook
 
 - **An officer** has their district's board: what's missing and when it's due, what's running needlessly, and what to keep running. They mark duties as put in place or stood down, or say what's holding one up. If a coordinator reopens a duty and it then stops being required, they're asked to check whether it's running.
 - **A coordinator** has the whole state on one screen, and a list of tasks to chase. She sees what a new level would do before she sets it, for one district or several.
-- **A district gets a notice** when a coordinator changes its level, its advisory, its tasks or a deadline. Its officers are mailed how things stand, and one of them acknowledges on the board. Until then the state board marks it, and after 30 minutes at Orange or Red, the coordinators are mailed.
+- **A district gets a notice** when a coordinator changes its level, its advisory, its tasks or a deadline. Its officers are mailed how things stand, and one of them acknowledges on the board, with the button or by making a report. While anything is required again, it takes the button. Until then the state board marks it, and after 30 minutes at Orange or Red, the coordinators are mailed.
 - **Each district has a log** of who did what. Open screens keep themselves up to date.
 
 A duty's title and wind-down title are locked while it's in place anywhere, or has an unanswered reopening. A title can still be changed under work that nobody has reported yet.
@@ -31,8 +31,9 @@ Proved for every mutation, in `State.rules` and `State.invariants`, and checked 
 - A task's clock starts when it appears, with nothing holding it up, and doesn't move while it's open.
 - A district gets a notice in just those saves in which a coordinator changes its level or its advisory, adds or ends one of its tasks, or moves a deadline. Adding the district gives none.
 - It's then waiting until one of its own officers acknowledges the latest notice, which is saved once, with their name and the time. A further notice doesn't restart the wait's clock.
+- A save with an officer's report leaves alone any notice that has something required again. Working out what's required again is only tested.
 - The save that gives a notice lists a mail as unsent for each of the district's officers who has joined, and nobody stays on that list once their posting has changed. That the mail is then sent is only tested.
-- A save that changes a district's level, its advisory, a measure, a reopening or a hold-up, or acknowledges its notice, adds just one entry to its log. That has the right author, the name that they have then, the time, and either both levels and the advisory, the action and the duty's title, or that it's an acknowledgement. It never stands for two changes. A measure, a reopening or a hold-up has the same author, name, time and note as its entry. A hold-up that goes with its task isn't logged.
+- A save that changes a district's level, its advisory, a measure, a reopening or a hold-up, or acknowledges its notice, adds just one entry to its log, or one of each for a report that also acknowledges. An entry has the right author, the name that they have then, the time, and either both levels and the advisory, the action and the duty's title, or that it's an acknowledgement. It never stands for two changes. That the report comes before its acknowledgement is checked on every save, and isn't proved. A measure, a reopening or a hold-up has the same author, name, time and note as its entry. A hold-up that goes with its task isn't logged.
 - No entry is made up, though an officer may report the same hold-up again. None is ever changed or removed.
 - Each change to a district or a duty, and each report on a duty there, raises a revision that never goes down.
 - After 50 reports on a duty in a district in one day, a further one has to do its task, reopen it or answer a reopening.
@@ -44,14 +45,15 @@ Proved of the calls that the page makes, unless they panic:
 - A level requires its own duties and all lower ones, apart from those that are retired, and no others.
 - A district's board opens for coordinators and its own officers, and for nobody else. An officer starts at that board, or at none if they have no posting. Of those who are signed in, only coordinators and posted officers get the playbook.
 - A board has the district's level, and a card for every duty, even a retired one. Each card has the right standing and deadline, and is overdue just when that has passed. So every open task reaches the district's officers, with the action that does it, and every check with both answers. They're offered a way to report any duty that isn't in place, and no card offers to stand down what's required.
-- A board shows a district as waiting, or as acknowledged, just when it is, with since when, or who did and when.
+- A board shows a district as waiting, or as acknowledged, just when it is, with since when, or who did and when. It says that a report will acknowledge just when it's an officer's board, is waiting, and lists nothing as required again.
 - A log entry that was saved with a name is turned into the same line, whatever has been saved since.
 - An officer whose screen is up to date can always do one of their tasks, or answer a check either way, whatever the daily limit. A report changes the measure or the reopening that it names, and no other.
 - Setting a level is refused only if one of its districts has changed or gone since it was seen. It sets each of those districts, and no other.
-- An acknowledgement is accepted just when it's from one of the district's officers, names the latest notice, and is the first. It changes no task, and takes no officer's mail off the list.
+- A press of "Acknowledge" is accepted just when it's from one of the district's officers, names the latest notice, and is the first. It changes no task, and takes no officer's mail off the list.
+- A report acknowledges just when it's accepted, is from one of that district's officers, names its waiting notice, and nothing is required again. It never touches another district's notice, and takes no officer's mail off the list. That a form names the notice that it was opened with is only tested.
 - A report, a level, a retirement or a restoring is accepted only with the current revision. That the page sends the one that it showed is only tested.
 
-The last four stop at the mutation's own code. That the server knows who is calling, saves the change and sends the reply is only tested.
+The last five stop at the mutation's own code. That the server knows who is calling, saves the change and sends the reply is only tested.
 
 Proved of each mail about a district, as it's drafted:
 - It's addressed to someone who can sign in, and is a coordinator or is posted to that district.
@@ -74,7 +76,7 @@ Only tested:
 - that stores from the builds before checks and before notices open with all that they had;
 - all of the page, including which heading a card is under.
 
-src/seasons.tests plays 128 random seasons against a plain model, with three districts and three officers. They check every mail, and have every kind of report, acknowledgements, a playbook that changes, people who move or change their names, deadlines and restarts. src/races.tests runs pairs of people who act at once, in over 100 orders each, and src/late.tests sends decisions after others have overtaken them. src/rosters.tests checks "No officer" against who can really sign in. src/outages.tests has a relay that's down, slow or refusing. Other tests have screens that are out of date, lost replies, crashes, and the built server with 75 districts, 60 duties and 150 officers. The seasons, races and crashes are tried in full only with `--thorough`, and the faults that can strike a mail only with `--for 3m` as well. The test of a phone's layout needs Chromium.
+src/seasons.tests plays 128 random seasons against a plain model, with three districts and three officers. They check every mail, and have every kind of report, acknowledgements, a playbook that changes, people who move or change their names, deadlines and restarts. src/races.tests runs pairs of people who act at once, in over 100 orders each, and src/late.tests sends decisions after others have overtaken them. src/acknowledging.tests has the reports that acknowledge, and those that a notice overtakes. src/rosters.tests checks "No officer" against who can really sign in. src/outages.tests has a relay that's down, slow or refusing. Other tests have screens that are out of date, lost replies, crashes, and the built server with 75 districts, 60 duties and 150 officers. The seasons, races and crashes are tried in full only with `--thorough`, and the faults that can strike a mail only with `--for 3m` as well. The test of a phone's layout needs Chromium.
 
 ## Reading the code
 

@@ -129,6 +129,8 @@ pub fn make_as_claimed(
     identical(db.notices.row(asked.0), (old db).notices.row(asked.0))
   }
 
+  claim identical(db.unsent, (old db).unsent)  // Like the button, it cancels no officer's mail.
+
   // No district is taken to have heard because of someone who isn't posted there.
   claim every id: Text {
     (old db).postings.row(user.id) == id or identical(db.notices.row(id), (old db).notices.row(id))
