@@ -21,60 +21,78 @@ To check a change, run `stet prove --thorough` and `stet test --thorough --scrip
 
 ## What's proved, and what's tested
 
-Proved for every mutation, in `State.rules` and `State.invariants`, and checked again on each save. No change may skip these proofs:
+### Proved of every save
+These are in `State.rules` and `State.invariants`. They're checked again on each save, and no change may skip their proofs.
+
+Who may do what:
 - Only a coordinator changes districts, levels, duties, postings, or a name that has been saved.
 - Only a district's own officers put its measures in place, stand them down, answer its reopenings or say what's holding up its tasks. The one exception is that a coordinator can reopen a required duty.
 - No officer stands down a measure that's required, or answers that a required one isn't running.
+- After 50 reports on a duty in a district in one day, a further one has to do its task, reopen it or answer a reopening.
+
+Measures and tasks:
+- There's a task for each required duty that isn't in place, one for each measure that's in place and isn't required, and no others.
+- A task's clock starts when it appears, with nothing holding it up, and doesn't restart while it's open. A coordinator can still move its deadline, by editing the duty's hours.
 - Changing a level, a duty or a posting never changes what's in place, and a measure that's in place is never overwritten.
 - A reported measure stays in place, or stays as an unanswered reopening, until one of its district's officers ends it. Until then its duty's title and wind-down title don't change. Putting it in place answers its reopening.
-- After each save, there's a task for each required duty that isn't in place, one for each measure that's in place and isn't required, and no others.
-- A task's clock starts when it appears, with nothing holding it up, and doesn't move while it's open.
-- A district gets a notice in just those saves in which a coordinator changes its level or its advisory, adds or ends one of its tasks, or moves a deadline. Adding the district gives none.
-- It's then waiting until one of its own officers acknowledges the latest notice, which is saved once, with their name and the time. A further notice doesn't restart the wait's clock.
-- A save with an officer's report leaves alone any notice that has something required again. Working out what's required again is only tested.
-- The save that gives a notice lists a mail as unsent for each of the district's officers who has joined, and nobody stays on that list once their posting has changed. That the mail is then sent is only tested.
-- A save that changes a district's level, its advisory, a measure, a reopening or a hold-up, or acknowledges its notice, adds just one entry to its log, or one of each for a report that also acknowledges. An entry has the right author, the name that they have then, the time, and either both levels and the advisory, the action and the duty's title, or that it's an acknowledgement. It never stands for two changes. That the report comes before its acknowledgement is checked on every save, and isn't proved. A measure, a reopening or a hold-up has the same author, name, time and note as its entry. A hold-up that goes with its task isn't logged.
-- No entry is made up, though an officer may report the same hold-up again. None is ever changed or removed.
-- Each change to a district or a duty, and each report on a duty there, raises a revision that never goes down.
-- After 50 reports on a duty in a district in one day, a further one has to do its task, reopen it or answer a reopening.
 - No duty is ever deleted, and nor is a district that has a measure in place, an unanswered reopening, an officer or a log.
+- Each change to a district or a duty, and each report, raises a count of changes that never goes down. That's its revision, by which an out-of-date screen is recognized.
+
+Notices:
+- A district gets a notice just when a coordinator changes its level or its advisory, adds or ends one of its tasks, or moves a deadline. Adding the district gives none.
+- It's then waiting until one of its own officers acknowledges the latest notice, which is saved once, with their name and the time. A further notice doesn't restart the wait's clock.
+- An officer's report never clears the warning about what's required again.
+- A notice puts each of the district's officers who has joined on a list to be mailed. Nobody stays on that list once their posting has changed.
+
+The log:
+- Each change to a district's level, its advisory, a measure, a reopening or a hold-up has just one entry, which stands for nothing else. So does each acknowledgement. A hold-up that goes with its task has none.
+- An entry truly says what was done, when and by whom, under the name that they had then. A level's entry has the old level, the new one and the advisory, and a report's has the action and the duty's title.
+- A measure, a reopening or a hold-up has the same author, name, time and note as its entry.
+- No entry is made up, changed or removed, though an officer may report the same hold-up again.
+- A report that also acknowledges has two entries. That the report comes first is checked on every save, and isn't proved.
 
 Those proofs are about this build's changes, and take the store's word for how its tables work. For rows that another build saved, a start only checks that the tasks match, that no measure in place has an unanswered reopening, and that each posting and log has its district.
 
-Proved of the calls that the page makes, unless they panic:
+### Proved of the server's answers
+These are about the code that answers each call, and say nothing of a call that panics. It's only tested that the server knows who is calling, saves the change and sends the reply, and that the page sends what it showed and draws what it's sent.
+
+What people see:
 - A level requires its own duties and all lower ones, apart from those that are retired, and no others.
 - A district's board opens for coordinators and its own officers, and for nobody else. An officer starts at that board, or at none if they have no posting. Of those who are signed in, only coordinators and posted officers get the playbook.
-- A board has the district's level, and a card for every duty, even a retired one. Each card has the right standing and deadline, and is overdue just when that has passed. So every open task reaches the district's officers, with the action that does it, and every check with both answers. They're offered a way to report any duty that isn't in place, and no card offers to stand down what's required.
-- A board shows a district as waiting, or as acknowledged, just when it is, with since when, or who did and when. It says that a report will acknowledge just when it's an officer's board, is waiting, and lists nothing as required again.
-- A log entry that was saved with a name is turned into the same line, whatever has been saved since.
+- A board has the district's level, and a card for every duty, even a retired one. Each card has the right standing and deadline, and is overdue just when that has passed.
+- Officers are offered the action that does each open task, both answers to each check, and a way to report any duty that isn't in place. No card offers to stand down what's required.
+- A board rightly says whether the district is waiting and since when, or who acknowledged and when.
+- A board offers to let a report acknowledge just when it's an officer's board, is waiting, and lists nothing as required again.
+- A log entry that was saved with a name always reads the same, whatever has been saved since.
+
+What people do:
+- A report, a level, a retirement or a restoring is accepted only with the current revision, so one from an out-of-date screen is refused.
 - An officer whose screen is up to date can always do one of their tasks, or answer a check either way, whatever the daily limit. A report changes the measure or the reopening that it names, and no other.
 - Setting a level is refused only if one of its districts has changed or gone since it was seen. It sets each of those districts, and no other.
-- A press of "Acknowledge" is accepted just when it's from one of the district's officers, names the latest notice, and is the first. It changes no task, and takes no officer's mail off the list.
-- A report acknowledges just when it's accepted, is from one of that district's officers, names its waiting notice, and nothing is required again. It never touches another district's notice, and takes no officer's mail off the list. That a form names the notice that it was opened with is only tested.
-- A report, a level, a retirement or a restoring is accepted only with the current revision. That the page sends the one that it showed is only tested.
+- A press of "Acknowledge" is accepted just when it's from one of the district's officers, is for the latest notice, and is the first. It changes no task.
+- An accepted report acknowledges just when it's from one of the district's officers, nothing is required again, and its form names the notice that's waiting. A refused report acknowledges nothing, and no report touches another district's notice.
+- Neither way of acknowledging takes an officer off the list to be mailed.
 
-The last five stop at the mutation's own code. That the server knows who is calling, saves the change and sends the reply is only tested.
+### Proved of the mail
+- A district's mail is addressed only to someone who can sign in, and is a coordinator or is posted to that district.
+- Each duty in a district's list to stand down is in place there, and isn't required. The mail gives only its wind-down title, which a required duty may share.
 
-Proved of each mail about a district, as it's drafted:
-- It's addressed to someone who can sign in, and is a coordinator or is posted to that district.
-- All that it lists to stand down is in place, and isn't required.
-
-Turning those lists into text is only tested. So is drafting the mail again just before the relay takes it, and starting over if anything differs.
+Both hold when the mail is drafted. It's only tested that its text comes from that district's lists, and that it's drafted again just before the relay takes it, and started over if anything differs.
 
 The compiler checks that saved notes and log entries are read only through a district that the caller may open, or by the rules, which send nothing back. So no mail can have a note from a card.
 
-Only tested:
+### Only tested
 - which districts have an officer who has joined, and who is listed as invited;
-- what's required again, the rest of a mail, and that an officer who is only invited or arrives later gets none;
+- working out what's required again, the rest of a mail, and that an officer who is only invited or arrives later gets none;
 - that mail is sent, retried for three days, and held up by no bad address, and the mark "Mail not sent";
 - when the coordinators are mailed, that it's once in a wait, and that an acknowledgement cancels it;
 - the coordinator's totals, counts of checks, order of districts, lengths of waits, list of tasks and preview of a level;
 - the order of the cards, that none comes twice, the names and notes on them, a board's advisory, and which entries a page of the log has;
 - that a reopening needs a reason, and that a hold-up, a reopening or a measure that isn't required is accepted when it should be;
-- that edits to duties, districts and people are saved as asked, that only a coordinator invites anyone, and that one is always left;
+- that edits to duties, districts and people are saved as asked, that only a coordinator invites, promotes, demotes or disables anyone, and that one is always left;
 - that no reply gives away another district's level or reports, or the playbook to an outsider;
 - that stores from the builds before checks and before notices open with all that they had;
-- all of the page, including which heading a card is under.
+- all of the page, including which heading a card is under, which notice a form names, and stopping a press once after someone else's change. REVIEWS.md has a case that this misses.
 
 src/seasons.tests plays 128 random seasons against a plain model, with three districts and three officers. They check every mail, and have every kind of report, acknowledgements, a playbook that changes, people who move or change their names, deadlines and restarts. src/races.tests runs pairs of people who act at once, in over 100 orders each, and src/late.tests sends decisions after others have overtaken them. src/acknowledging.tests has the reports that acknowledge, and those that a notice overtakes. src/rosters.tests checks "No officer" against who can really sign in. src/outages.tests has a relay that's down, slow or refusing. Other tests have screens that are out of date, lost replies, crashes, and the built server with 75 districts, 60 duties and 150 officers. The seasons, races and crashes are tried in full only with `--thorough`, and the faults that can strike a mail only with `--for 3m` as well. The test of a phone's layout needs Chromium.
 
