@@ -54,11 +54,11 @@ pub fn Season.new(officers: [Person]) -> Season {
   season
 }
 
-fn Season.client(self, person: Person) -> TestClient {
+pub fn Season.client(self, person: Person) -> TestClient {
   @clients.get(person) else panic("they weren't invited")
 }
 
-fn Season.id(self, place: Place) -> Text { @district_ids[Int(place)] }
+pub fn Season.id(self, place: Place) -> Text { @district_ids[Int(place)] }
 
 fn Season.board(self, place: Place) -> Board {
   @client(:office).send(Server.boards.one(@id(place)))

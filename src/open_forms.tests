@@ -1,0 +1,137 @@
+// A report's form can stay open while others change its duty. These seasons open every kind of
+// form, change things behind it, and compare what it says with the model in model.tests.
+import random
+import sim
+import test_tabs { BrowserTab, css }
+import server/scenarios { wait }
+import ../share/levels { Level }
+import ../share/standing { Action, Standing }
+import ./main { play }
+import ./model { Model, Person, Plan, Step, Thing }
+import ./seasons { Season, pick }
+import ./stops { press_overtaken }
+
+with scenarios
+
+// Returns a step that the model accepts, and that changes something.
+fn choose_change(edit rng: random.Rng, model: Model, thing: Thing) -> Step {
+  loop {
+    note: Text = pick(edit rng, ["", "Rain", "No crew"])
+    level: Level = pick(edit rng, [:green, :yellow])
+    step: Step = match rng.below(24) {
+      0..4 => :set_level([:idukki], level, note)
+      4 => :set_retired(thing, rng.below(3) == 0)
+      5 => :define(
+        thing,
+        pick(edit rng, [:yellow, level]),
+        1 + rng.below(2),
+        model.plan(thing).verb,
+      )
+      else =>
+        :report(pick(edit rng, [:cy, :office]), :idukki, thing, pick(edit rng, Action.all), note)
+    }
+
+    var after = copy model
+    if after.apply(step) and after != model { return step }
+  }
+}
+
+// Ann and Cy are posted to Idukki, which is at Green, and the desk is a duty at Yellow.
+fn set_up() -> Season {
+  var season = Season([:ann, :cy])
+  for officer in [Person.ann, :cy] { season.play(:post(officer, :idukki)) }
+  season.play(:define(:desk, :yellow, 1, "Start"))
+  season
+}
+
+data Form { person: Person, action: Action, tab: BrowserTab }
+
+// Opens one of the forms that the desk's card offers to anyone.
+fn open_form(edit rng: random.Rng, season: Season) -> Form {
+  model = season.model
+  standing = model.standing(:idukki, :desk)
+  person: Person = if standing == "in_place" { :office } else { :ann }
+  action = pick(edit rng, Action.all.filter(it => model.offers(person, :idukki, :desk, it)))
+  tab = season.client(person).open_tab("/districts/{season.id(:idukki)}")
+  if tab.count(css("summary")) > 0 { tab.click(css("summary")) }
+  label = if standing == "to_check" and action is :put_in_place {
+    "It's running"
+  } else {
+    action.label
+  }
+
+  tab.click("{label}: {model.title(:desk)}")
+  Form { person, action, tab }
+}
+
+// Each line of the report, the reopening and the hold-up that the desk's card has, without its
+// time.
+fn remarks(model: Model) -> List<Text> {
+  card = model.cards(:idukki).first_where(it => it.title == model.title(:desk)) else panic("none")
+  placed = if card.standing == "needless" {
+    "“{card.title}” was put in place"
+  } else {
+    "Put in place"
+  }
+
+  var lines = List<Text>()
+  for (lead, remark) in [
+    (placed, card.placed),
+    ("Reopened", card.reopened),
+    ("Held up, as reported", card.holdup),
+  ] {
+    signed = remark else continue
+    lines.push("{lead} by {signed.author}")
+    if signed.note != "" { lines.push(signed.note) }
+  }
+
+  lines
+}
+
+test "whatever stops a report, its form says how the duty stands, with all that its card shows" (
+  seed: sim.Seed,
+) with test_tabs {
+  set_time_limit(10m)
+  play(() => {
+    var season = set_up(), rng = random.new(seed)
+    for _ in 0..8 {
+      Form { person, action, tab } = open_form(edit rng, season)
+      tab.type(css("dialog textarea"), "Typed")
+      at_opening = copy season.model
+      var is_overtaken = false
+      press_overtaken(tab, is_on_its_way: rng.below(2) == 0, () => {
+        for _ in 0..1 + rng.below(3) {
+          step = choose_change(edit rng, season.model, :desk)
+          season.play(step)
+          if step is :report(_, _, _, _, _) { is_overtaken = true }
+        }
+      })
+
+      is_edited = Plan { ..season.model.plan(:desk), is_retired: false }
+        != Plan { ..at_opening.plan(:desk), is_retired: false }
+      is_offered = season.model.offers(person, :idukki, :desk, action)
+      if is_overtaken or is_edited or not is_offered {
+        standing = Standing.from_name(season.model.standing(:idukki, :desk)) else panic("none")
+        expect tab.texts(css(".stop .standing")) == [standing.label]
+        expect tab.texts(css(".stop .remark p")).map(line => Text(line.cut_text(", now").0))
+          == remarks(season.model)
+        expect tab.has_text(css(".stop"), "has been edited") == is_edited
+        expect tab.value(css("dialog textarea")) == "Typed"
+        expect season.cards(:idukki) == season.model.cards(:idukki)
+        wait(1s)
+        tab.click(css("dialog .primary"))
+      }
+
+      saw_notice = season.model.mails == at_opening.mails  // Only Idukki's notices are mailed.
+      _ = season.model.apply(
+        :report(person, :idukki, :desk, action, "Typed"),
+        saw_notice: saw_notice,
+      )
+      expect season.cards(:idukki) == season.model.cards(:idukki)
+      tab.close()
+      wait(1s)
+    }
+
+    expect season.log(:idukki) == season.model.log
+  })
+}
