@@ -14,6 +14,7 @@ What the level asks for:
 - Every open task is on its district's board, where an officer can do it.
 - No officer stands down a measure that's required, even if it wasn't when their screen was drawn.
 - A report, a level, an advisory, a retirement or a restoring never overrides a newer one that its author hasn't seen, even if things have come back to how they looked.
+- Whoever is stopped from setting a level or reporting is shown why.
 - A measure that an officer has reported stays on its district's board, under the title that it was reported by, until one of that district's officers stands it down or says that it isn't running.
 - So its duty and its district can't be deleted. And while a duty is in place in any district, or has an unanswered reopening there, its title and its wind-down title can't change.
 
@@ -43,6 +44,7 @@ Who may do what:
 - A district is marked "No officer" until one of its officers has joined. Its board lists the others as invited, even once their invitations have expired.
 - A district can be removed only while it has no officers, joined or invited, and nothing in its log.
 - A level can jump several steps, and can be set for several districts at once. If one of them has changed since the coordinator looked, none is set.
+- That stop names each of them that has changed since the dialog opened, highest level first, with its present level and advisory. It also says if one has been renamed or removed. The next press goes through, unless there's a further change.
 - Setting a level replaces the district's advisory, even with a blank, and the dialog quotes each one that would go. Setting the level that it already has changes only the advisory.
 - An edit that changes a locked title, even to mend a typo, saves nothing. The form shows the lock beforehand, and says to retire the duty and add another, which needs a title of its own. A duty's level, hours and instructions can always be edited, and apply at once.
 - Adding, editing, retiring or restoring a duty is in no district's log.
@@ -53,7 +55,7 @@ Who may do what:
 - While it isn't required, retired or not, its card is under "Please check", between the tasks and "Keep running". "It's running" puts it in place, is logged as that, and opens its wind-down. "It isn't running" is logged as "Found not running". A check isn't a task, and has no deadline. The state board counts each district's.
 - Reopenings that were saved before there were checks need no answer.
 - A duty allows a number of hours for putting it in place, counted from when its task appeared. After that the task is overdue. A further rise doesn't restart that clock. Wind-down tasks have no deadline.
-- If anyone has reported on the same duty since an officer's screen was drawn, even just a hold-up, their report is stopped once, so that they can look.
+- If anyone has reported on the same duty since an officer's screen was drawn, even just a hold-up, or the duty has been edited, their report is stopped once. The stop says how the duty now stands, with the report, reopening or hold-up that its card shows, and what was typed is kept. A report that's no longer allowed shows the same, beside its refusal.
 - Once a duty has had 50 reports in a district in one day (by UTC), it takes no more hold-ups, and can't be put in place unless it's required, until the next. Its tasks can always be done, and its check answered. That keeps one account from filling the server's memory in minutes.
 - An officer can say what's holding a task up. That doesn't stop its clock, and goes when the task does.
 - A district waits from its first notice until one of its officers acknowledges. They do that with the button or by a report. A further notice doesn't restart that clock, and opening the board or a form doesn't end it. Acknowledging moves no deadline, and cancels no officer's mail.

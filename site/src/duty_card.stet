@@ -30,18 +30,7 @@ pub view DutyCard(card: Card, on.report: Intent) {
       }
     </div>
     if not @how.is_blank() { <p class="muted typed">{@how}</p> }
-    if card.placed is some(placed) {
-      <Remark
-        lead={if @is_wind_down { "“{@duty.title}” was put in place" } else { "Put in place" }}
-        remark={placed}
-      />
-    }
-    if card.reopened is some(reopened) {
-      <Remark lead="Reopened" remark={reopened} class="reopened"/>
-    }
-    if card.holdup is some(holdup) {
-      <Remark lead="Held up, as reported" remark={holdup} class="holdup"/>
-    }
+    <Remarks card={card}/>
     <div class="bottom">
       <TaskClock card={card}/>
       for action in card.actions key action {
@@ -84,6 +73,23 @@ pub view TaskClock(card: Card) {
 
 pub fn day_and_time(at: Moment) -> Text {
   "{locale.moment_date(at, :month_and_day)}, {locale.moment_time(at)}"
+}
+
+// The report that put a duty in place, its reopening and its hold-up, where it has them.
+pub view Remarks(card: Card) {
+  if card.placed is some(placed) {
+    title = card.subject.definition.title
+    <Remark
+      lead={if card.standing is :needless { "“{title}” was put in place" } else { "Put in place" }}
+      remark={placed}
+    />
+  }
+  if card.reopened is some(reopened) {
+    <Remark lead="Reopened" remark={reopened} class="reopened"/>
+  }
+  if card.holdup is some(holdup) {
+    <Remark lead="Held up, as reported" remark={holdup} class="holdup"/>
+  }
 }
 
 view Remark(lead: Str, remark: SignedNote, ...div) {

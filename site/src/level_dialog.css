@@ -13,3 +13,4 @@
 .list li { flex-wrap: wrap }
 .effect { white-space: normal }
 .replaced { flex-basis: 100% }
+.changes { display: grid; gap: 0.4rem; margin-block: 0; padding: 0; list-style: none }

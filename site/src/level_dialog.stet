@@ -1,16 +1,17 @@
 // Sets the level of one district or several, and first shows what that would do.
-import calls
 import widgets/toasts
 import ../../share/levels { Level }
 import ../../src/alerts { Alert, Effect }
 import ./layout { FormButtons, FormDialog }
 import ./level_views { LevelChip }
+import ./stops { Stop, stopping_once }
 
 pub view LevelDialog(targets: List<Alert>, on.save, on.close) {
   var level: Level = targets.max_by(it => Int(it.level))?.level else :green
   var advisory: Text = if targets is [only] { only.advisory } else { "" }
   var first_advisory = @advisory
-  live decision = calls.deciding_on(targets)
+  var at_opening = targets
+  live decision = stopping_once(targets)
   live effects = Server.alerts.preview(targets.map(it => it.district_id), @level)
   live names = if targets is [only] { only.name } else { "{targets.size} districts" }
 
@@ -24,12 +25,18 @@ pub view LevelDialog(targets: List<Alert>, on.save, on.close) {
     <form
       data-never-store=""
       on.submit={
-        await Server.alerts.set_level(@decision.seen, @level, form)
+        await Server.alerts.set_level(@decision.press(), @level, form) catch e {
+          if e.code != "changed_elsewhere" and e.kind is not :not_found { fail e }
+          @decision.stop()
+          return
+        }
+
         toasts.show("Set {@names} to {@level.label}.", kind: :success)
         on.save()
         on.close()
       }
     >
+      if @decision.is_stopped { <Stop><Changes before={@at_opening} after={targets}/></Stop> }
       <div class="choices" role="radiogroup" aria-label="Level">
         for choice in Level.all {
           <label class="choice level-{choice.name}">
@@ -74,6 +81,25 @@ pub view LevelDialog(targets: List<Alert>, on.save, on.close) {
       <FormButtons submit="Set to {@level.label}" on.cancel={on.close()}/>
     </form>
   </FormDialog>
+}
+
+// The districts that have changed, with the highest level first.
+view Changes(before: List<Alert>, after: List<Alert>) {
+  <ul class="changes">
+    for now in after.filter(it => not before.has(it)).sorted_by(it => -Int(it.level)) {
+      <li class="typed">
+        <b>{now.name}</b>
+        for was in before if was.district_id == now.district_id and was.name != now.name {
+          " (was {was.name})"
+        }
+        " " <LevelChip level={now.level}/> " "
+        if now.advisory.is_blank() { "No advisory" } else { "“{now.advisory}”" }
+      </li>
+    }
+    for was in before if not after.any(it => it.district_id == was.district_id) {
+      <li class="typed"><b>{was.name}</b> " has been removed."</li>
+    }
+  </ul>
 }
 
 fn describe(effect: Effect) -> Text {

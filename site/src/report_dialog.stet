@@ -1,10 +1,11 @@
 // Asks for a note, and sends a report about a duty.
-import calls
 import widgets/toasts
 import ../../share/standing { Action }
-import ../../src/boards { Card, NoticeId }
+import ../../src/boards { Card, NoticeId, Subject }
 import ../../src/reports
+import ./duty_card { Remarks }
 import ./layout { FormButtons, FormDialog }
+import ./stops { Stop, stopping_once }
 
 // The note's label, and the button's.
 table form_words(action: Action) -> (Str, Str) {
@@ -20,7 +21,8 @@ pub view ReportDialog(card: Card, action: Action, notice: NoticeId?, on.close) {
   // The dialog hides the board, so it doesn't acknowledge a notice that comes while it's open.
   var notice_at_opening = notice
   live acknowledging: NoticeId? = if notice == @notice_at_opening { notice } else { none }
-  live decision = calls.deciding_on(card.subject)
+  var at_opening = card.subject
+  live decision = stopping_once(card.subject)
   live duty = card.subject.definition
 
   (title, how) = if action is :stand_down or (action is :hold_up and card.standing is :needless) {
@@ -35,11 +37,18 @@ pub view ReportDialog(card: Card, action: Action, notice: NoticeId?, on.close) {
     <form
       key={"{card.subject.duty_id} {action.name}"}
       on.submit={
-        await Server.reports.make(@decision.seen, action, @acknowledging, form)
+        await Server.reports.make(@decision.press(), action, @acknowledging, form) catch e {
+          is_overtaken = e.code == "changed_elsewhere"
+          if is_overtaken or e.kind is :forbidden { @decision.stop() }
+          if is_overtaken { return }
+          fail e
+        }
+
         toasts.show("{action.past}: {@duty.title}", kind: :success)
         on.close()
       }
     >
+      if @decision.is_stopped { <Stop><Changes before={@at_opening} card={card}/></Stop> }
       if action is :stand_down and card.standing is :in_place {
         <p class="alert danger" role="alert">
           "Stop: this has become required again. Keep it running. If it has already been taken down, put it back, or ask the coordinator to reopen it."
@@ -66,4 +75,17 @@ pub view ReportDialog(card: Card, action: Action, notice: NoticeId?, on.close) {
       <FormButtons submit={submit} on.cancel={on.close()}/>
     </form>
   </FormDialog>
+}
+
+// What has happened to a duty since its form was opened, and how it stands now.
+view Changes(before: Subject, card: Card) {
+  duty = card.subject.definition
+  if card.subject.revision != before.revision { <p>"Someone has reported on this duty."</p> }
+  if duty != before.definition {
+    <p>
+      "This duty has been edited. It's for {duty.level.label} and above, and allows {duty.hours_allowed.with_noun("hour", "hours")}."
+    </p>
+  }
+  <p>"How it stands now: " <b class="standing">{card.standing.label}</b></p>
+  <Remarks card={card}/>
 }
