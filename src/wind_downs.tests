@@ -1,0 +1,72 @@
+// A wind-down task mustn't undo a duty that's required.
+import calls { Seen }
+import test_tabs { BrowserTab, css }
+import server/scenarios { checkpoint, wait }
+import ./mailing { camps, only_mail }
+import ./main { play }
+import ./playbook { Definition }
+import ./sample { Sample, set_up_monsoon }
+
+with scenarios
+
+const typo = "Open the releif camps"
+const clear = "Clear “Open the releif camps”, but keep what “Open the relief camps” needs"
+const see_everyone_home = "See everyone safely home"
+
+// Idukki is at Red with the misspelled camps in place, and the duty that mends that has been added.
+fn set_up_typo() -> Sample {
+  sample = set_up_monsoon().sample
+  sample.edit_duty(camps, it => { it.title = typo })
+  sample.set_level(:red)
+  sample.ann.send(sample.report(:put_in_place, typo))
+  _ = sample.office.send(Server.playbook.add(Definition {
+    ..sample.duty(typo).definition,
+    title: camps,
+    undo_title: "close the relief camps",
+  }))
+
+  wait(2s)  // for the mail to go
+  sample
+}
+
+fn retire_typo(sample: Sample) {
+  sample.office.send(Server.playbook.set_retired(Seen.of(sample.duty(typo)), true))
+}
+
+// The wind-down's heading, and whether it has instructions, on its card and on each of its forms.
+fn wordings(tab: BrowserTab) -> List<(Text, Bool)> {
+  var found: List<(Text, Bool)> = [
+    (tab.texts(css(".is-needless h3")).join(" | "), tab.screen().contains(see_everyone_home)),
+  ]
+  for action in ["Stand down", "Report a hold-up"] {
+    tab.click("{action}: {typo}")
+    found.push((tab.texts(css("dialog h2"))[0], tab.has_text(css("dialog"), see_everyone_home)))
+    tab.click("Cancel")
+  }
+
+  found
+}
+
+test "case 3: mending a typo doesn't tell a district to close its camps" with test_tabs {
+  play(() => {
+    (sample, since) = (set_up_typo(), checkpoint())
+    retire_typo(sample)
+    [step_up, stand_down, ..] = only_mail("ann", since) else panic("too few parts")
+    expect step_up.any(line => line.starts_with("- {camps}, due at"))
+    expect stand_down == ["Stand down:", "- {clear}"]
+    tasks = sample.office.open_tab("/tasks")
+    expect tasks.texts(css("tbody tr > :first-child")).last() == clear
+
+    tab = sample.ann.open_tab("/")
+    expect wordings(tab) == List.filled(3, (Text(clear), false))
+    if each(false, true) {
+      sample.set_level(:orange)
+      wait(3s)
+      expect wordings(tab) == List.filled(3, (Text("Close the relief camps"), true))
+    }
+
+    tab.click("Stand down: {typo}")
+    tab.click("Mark as stood down")
+    expect sample.things(:needless).is_empty()
+  })
+}
