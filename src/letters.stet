@@ -3,6 +3,7 @@ import tzdata
 import ../share/standing { Standing }
 import ./rows { Definition, District, Title }
 import ./state { State }
+import ./wind_downs
 
 pub data Letter { subject: Text, text: Text }
 
@@ -52,7 +53,8 @@ fn briefing_of(db: State, district_id: Text) -> Briefing {
   // Nobody is asked to wind down what's required, or what was never put in place.
   claim every title in result.stand_down {
     any duty_id: Text {
-      db.duties.row(duty_id)?.definition.undo_title == title
+      db.duties.row(duty_id) is some(duty)
+        and wind_downs.is_safe_title(db, district_id, duty.definition, title)
         and db.measures.has((district_id, duty_id))
         and not db.requires((district_id, duty_id))
     }

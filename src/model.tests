@@ -69,6 +69,28 @@ pub fn Model.plan(self, thing: Thing) -> Plan { @plans.get(thing) else panic("no
 
 pub fn Model.title(self, thing: Thing) -> Text { "{@plan(thing).verb} {thing.name}" }
 
+// All the duties that begin with "Ready" share a wind-down title, in one case or another.
+pub fn undo_title(thing: Thing, verb: Str) -> Text {
+  match verb {
+    "Ready" => "Pack up"
+    "ready" => "PACK UP"
+    else => "End {thing.name}"
+  }
+}
+
+// What a duty's wind-down says in place of its own title, if a required duty has that too.
+pub fn Model.clearing(self, place: Place, thing: Thing) -> Text? {
+  kept = try @plans.keys()
+    .filter(other => other != thing and @standing(place, other) is "missing" | "in_place")
+    .filter(other => @plan(thing).verb != "Start" and @plan(other).verb != "Start")
+    .min_by(other => other.name)
+  "Clear “{@title(thing)}”, but keep what “{@title(kept)}” needs"
+}
+
+pub fn Model.wind_down(self, place: Place, thing: Thing) -> Text {
+  @clearing(place, thing) else undo_title(thing, @plan(thing).verb)
+}
+
 pub fn Model.standing(self, place: Place, thing: Thing) -> Str {
   asked_for: List<Level> = match @warning(place).level {
     :green => [:green]
@@ -205,7 +227,7 @@ fn Model.tell(edit self, before: Model, place: Place) {
     if things.is_empty() { continue }
     lists.push(heading)
     lists.extend(
-      things.map(it => if heading == "Stand" { "End {it.name}" } else { @title(it) }).sorted()
+      things.map(it => if heading == "Stand" { @wind_down(place, it) } else { @title(it) }).sorted()
     )
   }
 

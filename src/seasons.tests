@@ -12,7 +12,9 @@ import ./boards { Board, Card, NoticeId, SignedNote }
 import ./districts
 import ./history
 import ./main { play }
-import ./model { Model, Person, Place, Plan, Posted, Shown, Signed, Step, Thing, Warning }
+import ./model {
+  Model, Person, Place, Plan, Posted, Shown, Signed, Step, Thing, Warning, undo_title,
+}
 import ./notices
 import ./open_tasks
 import ./overview
@@ -82,7 +84,7 @@ pub fn Season.request(self, step: Step) -> Call {
         level,
         title: "{verb} {thing.name}",
         hours_allowed,
-        undo_title: "End {thing.name}",
+        undo_title: undo_title(thing, verb),
       }
 
       duty = @duty(thing) else return office.new_call(Server.playbook.add(wanted))
@@ -163,7 +165,9 @@ fn mail_sent(since: Checkpoint) -> List<Posted> {
       lines = part.lines()
       if lines.size < 2 or not lines[1].starts_with("- ") { continue }
       lists.push(lines[0].cut(' ').0)
-      lists.extend(lines[1..].map(line => Text(line.replace("- ", "").cut(',').0)).sorted())
+      lists.extend(
+        lines[1..].map(line => Text(line.replace("- ", "").cut_text(", due at").0)).sorted()
+      )
     }
 
     mails.push(Posted {
@@ -311,6 +315,14 @@ fn Season.check_totals(self) {
     own = listed.filter(task => task.district == place.name).map(task => @shown(task.card))
     expect own.sorted_by(it => it.title)
       == @model.cards(place).filter(it => it.opened is not none).sorted_by(it => it.title)
+    expect listed.filter(task => task.district == place.name).map(task => task.duty).sorted()
+      == @model.plans.keys()
+        .filter_map(thing => match @model.standing(place, thing) {
+          "missing" => some(@model.title(thing))
+          "needless" => some(@model.clearing(place, thing) else @model.title(thing))
+          else => none
+        })
+        .sorted()
   }
 }
 
@@ -337,7 +349,7 @@ fn choose_step(edit rng: random.Rng, model: Model) -> Step {
   note: Text = pick(edit rng, ["", "Rain", "No crew"])
   roll = rng.below(115)
   if roll < 10 or model.plans.size == 0 {
-    verb = pick(edit rng, ["Start", "Start", "Ready"])
+    verb = pick(edit rng, ["Start", "Ready", "ready"])
     return :define(pick(edit rng, Thing.all), level, 1 + rng.below(3), verb)
   }
 
