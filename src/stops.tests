@@ -6,7 +6,6 @@ import test_tabs { BrowserTab, css, in_row }
 import server/scenarios { TestClient, wait }
 import ../share/levels { Level }
 import ./alerts { Alert }
-import ./boards
 import ./districts { NamedDistrict }
 import ./mailing { camps }
 import ./main { play }

@@ -36,7 +36,9 @@ pub view LevelDialog(targets: List<Alert>, on.save, on.close) {
         on.close()
       }
     >
-      if @decision.is_stopped { <Stop><Changes before={@at_opening} after={targets}/></Stop> }
+      if @decision.is_stopped {
+        <Stop><Changes before={@at_opening} after={targets}/></Stop>
+      }
       <div class="choices" role="radiogroup" aria-label="Level">
         for choice in Level.all {
           <label class="choice level-{choice.name}">
