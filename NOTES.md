@@ -12,6 +12,7 @@ What the level asks for:
 - A measure that's in place keeps the report that put it there.
 - A task's clock starts when the task appears, and nobody can move it.
 - Every open task is on its district's board, where an officer can do it.
+- Nothing tells an officer to wind down a duty that's required in their district.
 - No officer stands down a measure that's required, even if it wasn't when their screen was drawn.
 - A report, a level, an advisory, a retirement or a restoring never overrides a newer one that its author hasn't seen, even if things have come back to how they looked.
 - Whoever is stopped from setting a level or reporting is shown why.
@@ -46,10 +47,11 @@ Who may do what:
 - A level can jump several steps, and can be set for several districts at once. If one of them has changed since the coordinator looked, none is set.
 - That stop names each of them that has changed since the dialog opened, highest level first, with its present level and advisory. It also says if one has been renamed or removed. The next press goes through, unless there's a further change.
 - Setting a level replaces the district's advisory, even with a blank, and the dialog quotes each one that would go. Setting the level that it already has changes only the advisory.
-- An edit that changes a locked title, even to mend a typo, saves nothing. The form shows the lock beforehand, and says to retire the duty and add another, which needs a title of its own. A duty's level, hours and instructions can always be edited, and apply at once.
+- An edit that changes a locked title, even to mend a typo, saves nothing. The form shows the lock beforehand, and says to add the new duty first and then retire the old. The new one needs a title of its own. A duty's level, hours and instructions can always be edited, and apply at once.
 - Adding, editing, retiring or restoring a duty is in no district's log.
 - Edits and account changes need no revision. Editing a duty, a name or a posting is refused if the saved value differs from the one that the form began with, and disabling or enabling an account isn't checked.
 - A retired duty is required nowhere, so it's wound down wherever it's in place. It can be restored.
+- While a wind-down task's title is also the wind-down title of a duty that's required in that district, the task reads: Clear “its duty”, but keep what “the required duty” needs. That goes for the mail, the card, its forms and the coordinator's list, with no instructions for undoing it. Titles are compared whatever their case or the spaces round them, and of several duties, the first alphabetically is named. It's otherwise the same task, so a change in its wording is no notice.
 - An officer may report a measure that isn't required, and gets its wind-down task at once. A retired duty that isn't in place, and has no check, is in the folded group "Retired" at the foot of each district's board, and adds nothing to the state board.
 - A reopening is unanswered until one of the district's officers answers it, and until then its card shows who reopened it, when and why. While the duty is required it's missing, and only putting it in place answers it.
 - While it isn't required, retired or not, its card is under "Please check", between the tasks and "Keep running". "It's running" puts it in place, is logged as that, and opens its wind-down. "It isn't running" is logged as "Found not running". A check isn't a task, and has no deadline. The state board counts each district's.

@@ -9,6 +9,12 @@ A monsoon duty board, written in Stet. The state's coordinator writes a playbook
 
 A duty's title and wind-down title are locked while it's in place anywhere, or has an unanswered reopening. A title can still be changed under work that nobody has reported yet.
 
+To mend a locked title, add the new duty first, with the same wind-down title, and then retire the old one. Wherever the new one is required, the old one's task then reads: Clear “Open the releif camps”, but keep what “Open the relief camps” needs. That rule has limits:
+- It goes only by the wind-down titles, whatever their case. If those differ, as when the typo is in one of them, the old task reads as it was written. And unrelated duties that share one are taken for the same measure.
+- It holds only while the new duty is required in that district. Retire the old one first, and its districts are mailed to wind it down. A mail that has gone isn't taken back.
+- It names one required duty, the first alphabetically, even if several match.
+- It changes only the task's words. Officers still have to report the new duty as in place, and the old one as stood down. Editing a wind-down title so that it matches, or stops matching, mails nobody. The playbook shows each duty's own wind-down.
+
 NOTES.md has the rules.
 
 ## Starting it
@@ -61,6 +67,7 @@ What people see:
 - A district's board opens for coordinators and its own officers, and for nobody else. An officer starts at that board, or at none if they have no posting. Of those who are signed in, only coordinators and posted officers get the playbook.
 - A board has the district's level, and a card for every duty, even a retired one. Each card has the right standing and deadline, and is overdue just when that has passed.
 - Officers are offered the action that does each open task, both answers to each check, and a way to report any duty that isn't in place. No card offers to stand down what's required.
+- A card that isn't required has the words "Clear …, but keep what … needs" in place of its wind-down title if a duty that's required there shares that title, and they name such a duty. That it's the first alphabetically is only tested.
 - A board rightly says whether the district is waiting and since when, or who acknowledged and when.
 - A board offers to let a report acknowledge just when it's an officer's board, is waiting, and lists nothing as required again.
 - A log entry that was saved with a name always reads the same, whatever has been saved since.
@@ -75,7 +82,7 @@ What people do:
 
 ### Proved of the mail
 - A district's mail is addressed only to someone who can sign in, and is a coordinator or is posted to that district.
-- Each duty in a district's list to stand down is in place there, and isn't required. The mail gives only its wind-down title, which a required duty may share.
+- Each duty in a district's list to stand down is in place there, and isn't required. It's listed by its wind-down title only if no duty that's required there shares that, and otherwise as one to clear while keeping a required duty that does.
 
 Both hold when the mail is drafted. It's only tested that its text comes from that district's lists, and that it's drafted again just before the relay takes it, and started over if anything differs.
 

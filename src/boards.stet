@@ -7,6 +7,8 @@ import ./alerts { Alert }
 import ./roles { Role }
 import ./rows { Definition, Report, Revision, Slot }
 import ./state { State }
+import ./wind_downs
+import ./wind_downs { Need }
 
 // All that a report about a duty depends on. The level is left out, since work that was done while
 // it changed has still been done.
@@ -19,10 +21,12 @@ pub spec fn Subject.is_current(self, db: State) -> Bool {
 
 pub data SignedNote { author: Text, at: Moment, note: Text }
 
-// One duty in one district. `opened_at` is when its task appeared, if it has one.
+// One duty in one district. `opened_at` is when its task appeared, if it has one. `clearing` takes
+// the place of its wind-down's title and instructions, while those would undo a required duty.
 pub data Card {
   subject: Subject,
   standing: Standing,
+  clearing: Text?,
   is_retired: Bool,
   opened_at: Moment?,
   due_at: Moment?,
@@ -101,6 +105,17 @@ pub spec fn Card.is_true(self, db: State, district_id: Text, now: Moment) -> Boo
     @due_at is none
   }
 
+  has_safe_wind_down = if is_required {
+    @clearing is none
+  } else {
+    wind_downs.is_safe_title(
+      db,
+      district_id,
+      duty.definition,
+      @clearing else duty.definition.undo_title,
+    )
+  }
+
   @subject.district_id == district_id
     and @subject.is_current(db)
     and @is_retired == duty.is_retired
@@ -112,6 +127,7 @@ pub spec fn Card.is_true(self, db: State, district_id: Text, now: Moment) -> Boo
     and (@reopened is not none) == db.reopenings.has(slot)
     and @opened_at == db.tasks.row(slot)?.opened_at
     and has_true_deadline
+    and has_safe_wind_down
     and @is_overdue == (@due_at is some(due_at) and due_at < now)
     and not (is_required and (@actions.has(:stand_down) or @actions.has(:not_running)))
 }
@@ -171,7 +187,8 @@ fn board_of(db: State, opened: Opened, now: Moment) -> Board {
 
   claim if succeeds { result.may_manage == opened.may_manage() }
 
-  var cards = db.duties.all().keys().map(duty_id => card_of(db, opened, duty_id, now))
+  needs = wind_downs.needs_of(db, opened.id)
+  var cards = db.duties.all().keys().map(duty_id => card_of(db, opened, duty_id, needs, now))
   cards.sort_by(card => (card.is_retired, Int(card.subject.definition.level)))
   Board {
     alert: Alert(opened.id, opened.district),
@@ -203,7 +220,8 @@ pub fn report_acknowledges(db: State, opened: Opened) -> NoticeId? {
   NoticeId { district_id: opened.id, number: db.notice_count(opened.id) }
 }
 
-pub fn card_of(db: State, opened: Opened, duty_id: Str, now: Moment) -> Card {
+pub fn card_of(db: State, opened: Opened, duty_id: Str, needs: [Need], now: Moment) -> Card {
+  proved require wind_downs.are_needs_of(needs, db, opened.id)
   claim succeeds == db.duties.has(duty_id)
   claim if succeeds {
     result.subject.duty_id == duty_id
@@ -230,6 +248,11 @@ pub fn card_of(db: State, opened: Opened, duty_id: Str, now: Moment) -> Card {
       revision: db.tally(slot).revision,
     },
     standing,
+    clearing: if standing is :missing | :in_place {
+      none
+    } else {
+      wind_downs.clearing(duty.definition, needs)
+    },
     is_retired: duty.is_retired,
     opened_at,
     due_at,

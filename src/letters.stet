@@ -63,20 +63,31 @@ fn briefing_of(db: State, district_id: Text) -> Briefing {
   var ids = db.duties.all().keys()
   ids.sort_by(id => Int(definition_of(db, id).level))
   step_up = ids.filter_map(id => (try db.deadline((district_id, id)), definition_of(db, id).title))
+  needs = wind_downs.needs_of(db, district_id)
   Briefing {
     required_again: db.required_again(district_id),
     step_up: step_up.sorted_by(task => task.0),
-    stand_down: titles_of(db, district_id, ids, :needless),
-    to_check: titles_of(db, district_id, ids, :to_check),
-    keep_running: titles_of(db, district_id, ids, :in_place),
+    stand_down: duties_of(db, district_id, ids, :needless)
+      .map(duty => wind_down_title(db, district_id, duty, needs)),
+    to_check: duties_of(db, district_id, ids, :to_check).map(duty => duty.title),
+    keep_running: duties_of(db, district_id, ids, :in_place).map(duty => duty.title),
   }
 }
 
-fn titles_of(db: State, district_id: Text, duty_ids: [Text], standing: Standing) -> List<Text> {
-  duty_ids.filter(id => db.standing((district_id, id)) == standing).map(id => {
-    duty = definition_of(db, id)
-    if standing is :needless { duty.undo_title } else { duty.title }
-  })
+fn duties_of(db: State, district_id: Text, ids: [Text], standing: Standing) -> List<Definition> {
+  ids.filter(id => db.standing((district_id, id)) == standing).map(id => definition_of(db, id))
+}
+
+fn wind_down_title(
+  db: State,
+  district_id: Text,
+  duty: Definition,
+  needs: [wind_downs.Need],
+) -> Text {
+  proved require wind_downs.are_needs_of(needs, db, district_id)
+  claim wind_downs.is_safe_title(db, district_id, duty, result)
+
+  wind_downs.clearing(duty, needs) else duty.undo_title
 }
 
 fn definition_of(db: State, duty_id: Str) -> Definition {

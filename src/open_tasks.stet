@@ -17,7 +17,7 @@ export query list(staff: Staff, now: Now, db: State) -> List<OpenTask> {
     for card in board.cards.filter(card => card.standing.is_task) {
       tasks.push(OpenTask {
         district: board.alert.name,
-        duty: card.subject.definition.title,
+        duty: card.clearing else card.subject.definition.title,
         status: card.standing.label,
         holdup: card.holdup?.note else "",
         card,

@@ -53,7 +53,7 @@ export mutation update(_: Staff, edit db: State, id: Text, change: Edit<Definiti
   wanted = change.over(duty.definition)
   if wanted.titles() != duty.definition.titles() and db.has_locked_titles(id) {
     fail calls.invalid(
-      "This may be running in a district, so its title and its wind-down task can't be changed. Nothing was saved. For a different measure, retire this duty and add another."
+      "This may be running in a district, so its title and its wind-down task can't be changed. Nothing was saved. To replace it, add the new duty first, and then retire this one."
     )
   }
 

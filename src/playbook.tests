@@ -122,10 +122,10 @@ test "a duty keeps both of its titles while it's in place" {
     expect sample.edit_duty(desk, it => {
       it.title = each("Sound the sirens", "Staff a Night Desk", "Staff a night desk ")
       it.hours_allowed = 2
-    }) fails e and e.message.contains("retire this duty and add another")
+    }) fails e and e.message.contains("add the new duty first")
 
     expect sample.edit_duty(desk, it => { it.undo_title = "Silence the sirens" }) fails e
-      and e.message.contains("retire this duty and add another")
+      and e.message.contains("add the new duty first")
     expect sample.duty(desk) == before and before.definition.hours_allowed == 6
 
     sample.edit_duty(desk, it => {
@@ -157,6 +157,7 @@ test "the form locks a running duty's titles, and saves the rest" with test_tabs
     tab.click("Edit Start desk")
     expect tab.is_disabled("Duty") and tab.is_disabled("Wind-down task")
     expect tab.has_text(css("dialog"), "its title and its wind-down task are locked")
+    expect tab.has_text(css("dialog"), "add the new duty first, and then retire this one")
     tab.type("Required from", "Green")
     tab.type("Hours allowed", "9")
     tab.type("How to do it (optional)", "Two people")

@@ -47,7 +47,7 @@ test "a reopened duty is to be checked once it isn't required, and is wound down
     expect tab.texts(css(".reopened p"))
       == ["Reopened by State coordinator, now", "Gates were locked"]
     expect check_counts(sample) == ["0", "0"]
-    expect retitle(sample) fails e and e.message.contains("retire this duty and add another")
+    expect retitle(sample) fails e and e.message.contains("add the new duty first")
 
     sample.set_level(:green)
     wait(5s)

@@ -10,6 +10,7 @@ import ./notices
 import ./roles { Role }
 import ./rows { Notice, daily_reports, Note, Report, Slot }
 import ./state { State }
+import ./wind_downs
 
 // What's allowed goes by how the duty stands now, whatever the caller's screen showed. `notice` is
 // the one that their form said it would also acknowledge.
@@ -26,7 +27,7 @@ export mutation make(
   slot: Slot = (opened.id, seen.value.duty_id)
   title = db.duty(slot.1).definition.title
   if opened.refusal(action, db.standing(slot)) is some(reason) { fail calls.forbidden(reason) }
-  card = boards.card_of(db, opened, slot.1, tx.now)
+  card = boards.card_of(db, opened, slot.1, wind_downs.needs_of(db, opened.id), tx.now)
   seen.check_unchanged(card.subject)
 
   // A blank hold-up clears the one that's there.

@@ -2,9 +2,10 @@
 import calls { Seen }
 import test_tabs { BrowserTab, css }
 import server/scenarios { checkpoint, wait }
+import ../share/levels { Level }
 import ./mailing { camps, only_mail }
 import ./main { play }
-import ./playbook { Definition }
+import ./playbook
 import ./sample { Sample, set_up_monsoon }
 
 with scenarios
@@ -68,5 +69,35 @@ test "case 3: mending a typo doesn't tell a district to close its camps" with te
     tab.click("Stand down: {typo}")
     tab.click("Mark as stood down")
     expect sample.things(:needless).is_empty()
+  })
+}
+
+test "of several required duties that share a wind-down, the first alphabetically is named" {
+  play(() => {
+    sample = set_up_typo()
+    for (title, level) in [("Open Zonal camps", Level.yellow), ("add more camps", :red)] {
+      twin = Definition { level, title, undo_title: "CLOSE THE RELIEF CAMPS " }
+      _ = sample.office.send(Server.playbook.add(twin))
+    }
+
+    retire_typo(sample)
+    for (level, kept) in [(Level.red, "add more camps"), (:orange, "Open Zonal camps")] {
+      sample.set_level(level)
+      expect sample.card(typo).clearing == "Clear “{typo}”, but keep what “{kept}” needs"
+    }
+  })
+}
+
+test "an open form doesn't say to close the camps once a colleague has cleared them"
+    with test_tabs {
+  play(() => {
+    sample = set_up_typo()
+    retire_typo(sample)
+    tab = sample.ann.open_tab("/")
+    tab.click("Stand down: {typo}")
+    sample.ann.send(sample.report(:stand_down, typo))
+    wait(3s)
+    expect tab.texts(css("dialog h2")) == [clear]
+    expect not tab.has_text(css("dialog"), see_everyone_home)
   })
 }

@@ -11,7 +11,8 @@ pub data Intent { card: Card, action: Action }
 pub view DutyCard(card: Card, on.report: Intent) {
   live duty = card.subject.definition
   live is_wind_down = card.standing is :needless
-  live how = if @is_wind_down { @duty.undo_how } else { @duty.how }
+
+  (title, how) = wording(card, is_wind_down: @is_wind_down)
 
   <article
     class="duty-card"
@@ -19,7 +20,7 @@ pub view DutyCard(card: Card, on.report: Intent) {
     class.idle={card.standing is :not_required}
   >
     <div class="top">
-      <h3 class="typed">{task_title(card)}</h3>
+      <h3 class="typed">{title}</h3>
       if card.is_retired {
         <span class="badge">"Retired"</span>
       } else if @is_wind_down {
@@ -29,7 +30,7 @@ pub view DutyCard(card: Card, on.report: Intent) {
         <LevelChip level={@duty.level}/>
       }
     </div>
-    if not @how.is_blank() { <p class="muted typed">{@how}</p> }
+    if not how.is_blank() { <p class="muted typed">{how}</p> }
     <Remarks card={card}/>
     <div class="bottom">
       <TaskClock card={card}/>
@@ -53,9 +54,11 @@ pub view DutyCard(card: Card, on.report: Intent) {
   </article>
 }
 
-fn task_title(card: Card) -> Text {
+// A title and instructions, for putting the duty in place or else for winding it down.
+pub fn wording(card: Card, is_wind_down: Bool) -> (Text, Text) {
   duty = card.subject.definition
-  if card.standing is :needless { duty.undo_title } else { duty.title }
+  if not is_wind_down { return (duty.title, duty.how) }
+  if card.clearing is some(title) { (title, "") } else { (duty.undo_title, duty.undo_how) }
 }
 
 // When a missing duty is due, or how long a needless one has waited.

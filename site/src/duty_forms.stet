@@ -43,7 +43,7 @@ pub view EditDutyDialog(duty: ListedDuty, on.close) {
           } else {
             "This was reopened in a district that hasn't answered yet, "
           }
-          "so its title and its wind-down task are locked. For a different measure, retire this duty and add another."
+          "so its title and its wind-down task are locked. To replace it, add the new duty first, and then retire this one."
         </p>
       }
       <DutyFields

@@ -3,7 +3,7 @@ import widgets/toasts
 import ../../share/standing { Action }
 import ../../src/boards { Card, NoticeId, Subject }
 import ../../src/reports
-import ./duty_card { Remarks }
+import ./duty_card { Remarks, wording }
 import ./layout { FormButtons, FormDialog }
 import ./stops { Stop, stopping_once }
 
@@ -25,12 +25,8 @@ pub view ReportDialog(card: Card, action: Action, notice: NoticeId?, on.close) {
   live decision = stopping_once(card.subject)
   live duty = card.subject.definition
 
-  (title, how) = if action is :stand_down or (action is :hold_up and card.standing is :needless) {
-    (@duty.undo_title, @duty.undo_how)
-  } else {
-    (@duty.title, @duty.how)
-  }
-
+  is_wind_down = action is :stand_down or (action is :hold_up and card.standing is :needless)
+  (title, how) = wording(card, is_wind_down)
   (note_label, submit) = form_words(action)
 
   <FormDialog title={title} on.close={on.close()}>
@@ -80,6 +76,7 @@ pub view ReportDialog(card: Card, action: Action, notice: NoticeId?, on.close) {
 // What has happened to a duty since its form was opened, and how it stands now.
 view Changes(before: Subject, card: Card) {
   duty = card.subject.definition
+
   if card.subject.revision != before.revision { <p>"Someone has reported on this duty."</p> }
   if duty != before.definition {
     <p>
