@@ -118,3 +118,52 @@ test "an acknowledgement cancels an unsent chase, and a demoted coordinator does
       == if is_acknowledged { List<Text>() } else { ["Idukki: Yellow, not acknowledged"] }
   })
 }
+
+test "a silent district is chased again at Red, after a restart, and says since when" {
+  play(() => {
+    (sample, since) = (set_up_monsoon().sample, checkpoint())
+    sample.set_level(:orange)
+    wait_until("14:31")
+    expect subjects("admin", since) == ["Idukki: Orange, not acknowledged"]
+    wait_until("15:00")
+    sample.set_level(:green)
+    wait_until("16:00")
+    raised = checkpoint()
+    sample.set_level(:red)
+    wait_until("16:10")
+    kill()
+    start([])
+    wait_until("16:30")
+    expect mails_to("admin", raised).is_empty()
+    expect only_mail("admin", raised)[0] == [
+      "Idukki is at Red, and hasn't acknowledged. It has been waiting since 14:00 IST on 2 March.",
+    ]
+
+    wait_until("17:00")
+    sample.set_level(:red, "More rain")
+    wait_until("18:00")
+    sample.set_level(:orange)
+    wait_until("23:00")
+    expect subjects("admin", raised) == ["Idukki: Red, not acknowledged"]
+  })
+}
+
+test "a rise from Orange to Red after a chase brings another, if the district stays silent there" {
+  play(() => {
+    (sample, meanwhile) = (set_up_monsoon().sample, each("nothing", "acknowledged", "yellow"))
+    sample.set_level(:orange)
+    wait_until("15:00")
+    raised = checkpoint()
+    sample.set_level(:red)
+    wait_until("15:20")
+    if meanwhile == "acknowledged" { sample.ann.send(sample.acknowledgement(sample.idukki)) }
+    if meanwhile == "yellow" { sample.set_level(:yellow) }
+    wait_until("15:30")
+    expect mails_to("admin", raised).is_empty()
+    for clock in ["15:31", "20:00"] {
+      wait_until(clock)
+      expect subjects("admin", raised)
+        == if meanwhile == "nothing" { ["Idukki: Red, not acknowledged"] } else { List<Text>() }
+    }
+  })
+}
