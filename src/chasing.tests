@@ -1,10 +1,14 @@
 import calls { Edit, Seen }
+import random
+import sim
 import server/scenarios { checkpoint, kill, set_peer, start, wait }
+import ../share/levels { Level }
 import ./mailing { mails_to, only_mail, subjects }
 import ./main { play }
 import ./people { Assignment, invited }
 import ./playbook
 import ./sample { Monsoon, at_ist, define, set_up_monsoon, wait_until }
+import ./seasons { pick }
 
 with scenarios
 
@@ -164,6 +168,51 @@ test "a rise from Orange to Red after a chase brings another, if the district st
       wait_until(clock)
       expect subjects("admin", raised)
         == if meanwhile == "nothing" { ["Idukki: Red, not acknowledged"] } else { List<Text>() }
+    }
+  })
+}
+
+// Steps are 7 minutes apart, so none comes just as a half hour ends. `minutes` is how much of one
+// has passed, if one is running.
+test "whatever happens in a day, a district is chased just when a half hour of silence ends" (
+  seed: sim.Seed,
+) {
+  set_time_limit(5m)
+  play(() => {
+    var rng = random.new(seed), level = Level.green, is_waiting = false, minutes: Int? = none
+    sample = set_up_monsoon().sample
+    for turn in 0..60 {
+      since = checkpoint()
+      match rng.below(16) {
+        0..4 => {
+          was = level
+          level = pick(edit rng, [level, :green, :yellow, :orange, :orange, :red, :red])
+          sample.set_level(level, "Advisory {turn}")
+          if level is :green | :yellow {
+            minutes = none
+          } else if not is_waiting or Int(level) > Int(was) {
+            minutes = minutes else 0
+          }
+
+          is_waiting = true
+        }
+        4 if is_waiting => {
+          sample.ann.send(sample.acknowledgement(sample.idukki))
+          (is_waiting, minutes) = (false, none)
+        }
+        5 => {
+          kill()
+          start([])
+        }
+        else => {}
+      }
+
+      wait(7m)
+      minutes = minutes.map(it => it + 7)
+      is_chased = minutes == 35
+      if is_chased { minutes = none }
+      expect subjects("admin", since)
+        == if is_chased { ["Idukki: {level.label}, not acknowledged"] } else { List<Text>() }
     }
   })
 }

@@ -26,7 +26,7 @@ pub data Warning { level: Level = :green, since: Int = 0, advisory: Text = "" }
 data Chore { since: Int, holdup: Signed? = none }
 
 // A district's wait, or who ended it. `called_off` has the wind-downs that have been since it
-// began.
+// began, and `is_chased` is whether it has been chased since its level last rose.
 pub type Contact = waiting(since: Int, called_off: List<Thing>, is_chased: Bool) | heard(Signed)
 
 // `lists` has a mail's headings, each followed by the titles under it in the alphabet's order.
@@ -209,7 +209,8 @@ fn Model.things(self, place: Place, standing: Str) -> List<Thing> {
 fn Model.tell(edit self, before: Model, place: Place) {
   var since = @hour, called_off = before.things(place, "needless"), is_chased = false
   if @contacts.get(place) is some(:waiting(began, earlier, was_chased)) {
-    (since, is_chased) = (began, was_chased)
+    has_risen = Int(@warning(place).level) > Int(before.warning(place).level)
+    (since, is_chased) = (began, was_chased and not has_risen)
     called_off.extend(earlier)
   }
 

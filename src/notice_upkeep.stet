@@ -33,7 +33,7 @@ spec fn is_news(before: State, after: State, id: Text) -> Bool {
 fn State.give_notices(edit self, before: State, now: Moment) {
   claim every id: Text {
     if is_news(before, old self, id) {
-      is_next_notice(before, id, @notices.row(id), now)
+      is_next_notice(before, old self, id, @notices.row(id), now)
     } else {
       identical(@notices.row(id), (old @notices).row(id))
     }
@@ -43,7 +43,7 @@ fn State.give_notices(edit self, before: State, now: Moment) {
   for done, id in ids {
     invariant every other: Text {
       if ids[..done].has(other) {
-        is_next_notice(before, other, @notices.row(other), now)
+        is_next_notice(before, old self, other, @notices.row(other), now)
       } else {
         identical(@notices.row(other), (old @notices).row(other))
       }
@@ -56,10 +56,18 @@ fn State.give_notices(edit self, before: State, now: Moment) {
   }
 }
 
-spec fn is_next_notice(before: State, id: Text, notice: Notice?, now: Moment) -> Bool {
+spec fn is_next_notice(
+  before: State,
+  after: State,
+  id: Text,
+  notice: Notice?,
+  now: Moment,
+) -> Bool {
   notice is some(Notice { number, answer: :waiting(wait) })
     and number == before.notice_count(id) + 1
     and wait.since == (before.wait(id)?.since else now)
+    and after.districts.row(id) is some(district)
+    and follows_any_rise(before, id, district.level, wait.chase, now)
 }
 
 // A notice's job takes the place of any earlier one, so those that pile up make one mail.
@@ -128,6 +136,8 @@ fn State.drop_mail_of_leavers(edit self) {
 // Only a change that gives a notice can call off a wind-down, or end what's required and in place.
 fn next_wait(before: State, after: State, id: Text, now: Moment) -> Wait {
   claim result.since == (before.wait(id)?.since else now)
+  claim after.districts.row(id) is some(district)
+    and follows_any_rise(before, id, district.level, result.chase, now)
 
   wait = before.wait(id) else Wait { since: now }
   required_again = after.duties.all().keys().filter(duty_id => {

@@ -319,6 +319,15 @@ pub State is saved_state.Stored {
       tx.keeps_rule("a wait starts with a notice, and keeps its clock", waits_are_true)
     proved require kept_waits_are_true
 
+    rises_are_chased = districts.all_changes(before.districts, (id, _, district) => {
+      now = district else return true
+      follows_any_rise(before, id, now.level, after.wait(id)?.chase, tx.now)
+    })
+
+    kept_rises_are_chased =
+      tx.keeps_rule("a district that rises to Orange or Red is due to be chased", rises_are_chased)
+    proved require kept_rises_are_chased
+
     mail_is_kept = postings.all().keys().all(user_id => {
       id = district_to_mail(before, after, tx.members, user_id) else return true
       unsent.has((id, user_id))
@@ -399,6 +408,15 @@ fn revisions_rise(before: State, after: State) -> Bool {
 
 fn is_revised(before: State, after: State, slot: Slot) -> Bool {
   after.tally(slot).revision > before.tally(slot).revision
+}
+
+// If coming to `level` is a rise to Orange or Red, the district's chase has to be due in 30
+// minutes, or else still due when it was.
+fn follows_any_rise(before: State, id: Text, level: Level, chase: Chase?, now: Moment) -> Bool {
+  was = before.districts.get(id)?.level else return true
+  if (was, level) is not (:green | :yellow, :orange | :red) | (:orange, :red) { return true }
+  some(:due(at)) = chase else return false
+  at == if before.wait(id)?.chase is some(:due(earlier)) { earlier } else { now + 30m }
 }
 
 // Tests each slot whose task, measure, district or duty has changed.

@@ -636,6 +636,22 @@ test "a wait starts with a notice, and keeps its clock" {
   }) == rule
 }
 
+// `run_rules` gives a rise its notice first, so this rule can't be broken that way.
+test "a district that rises to Orange or Red is due to be chased" {
+  (soon, in_30m) = (Chase.due(Moment.epoch() + 5m), Chase.due(Moment.epoch() + 30m))
+  for (was, now, is_kept) in [
+    (Chase.made, in_30m, true),
+    (soon, soon, true),
+    (Chase.made, Chase.made, false),
+    (Chase.not_due, Chase.not_due, false),
+    (soon, in_30m, false),
+  ] {
+    wait = Wait { since: Moment.epoch(), chase: was }
+    before = waiting_state(Notice { number: 1, answer: :waiting(wait) })
+    expect follows_any_rise(before, "idukki", each(:orange, :red), now, Moment.epoch()) == is_kept
+  }
+}
+
 test "an officer's unsent mail goes with their posting" {
   var db = waiting_state()
   for user_id in ["ann", "bo", "unposted"] {
