@@ -69,4 +69,6 @@ Who may do what:
 - Unsent mail, even if the relay has refused it, is retried until three days after its latest notice, and after that it counts as unsent until a later notice's mail goes. A bad address holds up nobody else. A crash may send a mail twice.
 - The state board counts the waiting districts, and marks each "Not acknowledged", with how long it has waited. One is also marked "Mail not sent" while a mail for its latest notice has been refused and hasn't gone since, or an officer's mail has been unsent for five minutes, counted from the first notice that it's for.
 - The state board goes by level, highest first, then waiting before not waiting, then the number of overdue duties, then name.
-- Once a district has been both waiting and at Orange or Red for 30 minutes on end, each coordinator who can sign in is mailed its name and its joined officers. That happens once in a wait. An acknowledgement cancels that mail if it's unsent, but a fall in the level doesn't.
+- Once a district has been both waiting and at Orange or Red for 30 minutes on end, each coordinator who can sign in is mailed its name and its joined officers. An acknowledgement cancels that mail if it's unsent, but a fall in the level doesn't.
+- After such a chase, any rise to Orange or Red, even from Orange to Red, starts a fresh 30 minutes, and the district is chased again if it stays waiting and at Orange or Red throughout. Nothing else brings another chase in that wait. A rise doesn't restart minutes that are running, and the mail still says when the wait began. Each chase has its own mail, even if an earlier one is unsent.
+- A rise that was saved before that rule starts no further chase.

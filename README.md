@@ -4,7 +4,7 @@ A monsoon duty board, written in Stet. The state's coordinator writes a playbook
 
 - **An officer** has their district's board: what's missing and when it's due, what's running needlessly, and what to keep running. They mark duties as put in place or stood down, or say what's holding one up. If a coordinator reopens a duty and it then stops being required, they're asked to check whether it's running.
 - **A coordinator** has the whole state on one screen, and a list of tasks to chase. She sees what a new level would do before she sets it, for one district or several.
-- **A district gets a notice** when a coordinator changes its level, its advisory, its tasks or a deadline. Its officers are mailed how things stand, and one of them acknowledges on the board, with the button or by making a report. While anything is required again, it takes the button. Until then the state board marks it, and after 30 minutes at Orange or Red, the coordinators are mailed.
+- **A district gets a notice** when a coordinator changes its level, its advisory, its tasks or a deadline. Its officers are mailed how things stand, and one of them acknowledges on the board, with the button or by making a report. While anything is required again, it takes the button. Until then the state board marks it, and after 30 minutes at Orange or Red, the coordinators are mailed. A further rise starts another 30 minutes.
 - **Each district has a log** of who did what. Open screens keep themselves up to date.
 
 A duty's title and wind-down title are locked while it's in place anywhere, or has an unanswered reopening. A title can still be changed under work that nobody has reported yet.
@@ -48,6 +48,7 @@ Notices:
 - A district gets a notice just when a coordinator changes its level or its advisory, adds or ends one of its tasks, or moves a deadline. Adding the district gives none.
 - It's then waiting until one of its own officers acknowledges the latest notice, which is saved once, with their name and the time. A further notice doesn't restart the wait's clock.
 - An officer's report never clears the warning about what's required again.
+- A district that rises to Orange or Red is then due to be chased in 30 minutes, however often it has been. If a chase was due already, that keeps its time.
 - A notice puts each of the district's officers who has joined on a list to be mailed. Nobody stays on that list once their posting has changed.
 
 The log:
@@ -92,7 +93,7 @@ The compiler checks that saved notes and log entries are read only through a dis
 - which districts have an officer who has joined, and who is listed as invited;
 - working out what's required again, the rest of a mail, and that an officer who is only invited or arrives later gets none;
 - that mail is sent, retried for three days, and held up by no bad address, and the mark "Mail not sent";
-- when the coordinators are mailed, that it's once in a wait, and that an acknowledgement cancels it;
+- that a chase which is due is mailed to the coordinators, that only a rise brings another in the same wait, and what cancels one;
 - the coordinator's totals, counts of checks, order of districts, lengths of waits, list of tasks and preview of a level;
 - the order of the cards, that none comes twice, the names and notes on them, a board's advisory, and which entries a page of the log has;
 - that a reopening needs a reason, and that a hold-up, a reopening or a measure that isn't required is accepted when it should be;

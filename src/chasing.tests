@@ -12,7 +12,7 @@ import ./seasons { pick }
 
 with scenarios
 
-test "case 3: the half hour starts again with a return to Orange, and is chased once" {
+test "case 3: the half hour starts again with a return to Orange, and again at Red" {
   play(() => {
     (sample, since) = (set_up_monsoon().sample, checkpoint())
     sample.set_level(:orange)
@@ -39,7 +39,8 @@ test "case 3: the half hour starts again with a return to Orange, and is chased 
     sample.set_level(:red)
     wait_until("16:00")
     for name in ["ann", "cy"] { expect subjects(name, raised) == ["Idukki: Red"] }
-    expect subjects("admin", since) == ["Idukki: Orange, not acknowledged"]
+    expect subjects("admin", since)
+      == ["Idukki: Orange, not acknowledged", "Idukki: Red, not acknowledged"]
   })
 }
 
@@ -69,8 +70,10 @@ test "a further notice at Orange or Red doesn't put off the chase, and a new wai
     sample.set_level(:orange)
     wait_until("14:20")
     sample.set_level(:red)
-    wait_until("14:31")
-    expect mails_to("admin", since).size == 1
+    for clock in ["14:31", "15:00"] {
+      wait_until(clock)
+      expect mails_to("admin", since).size == 1
+    }
 
     sample.ann.send(sample.acknowledgement(sample.idukki))
     wait_until("15:30")

@@ -145,14 +145,16 @@ fn next_wait(before: State, after: State, id: Text, now: Moment) -> Wait {
       and (before.standing((id, duty_id)) is :needless or wait.required_again.has(duty_id))
   })
 
-  level = after.districts.get(id)?.level else panic("only a district has news")
-  Wait { since: wait.since, required_again, chase: next_chase(wait.chase, level, now) }
+  (some(was), some(level)) = (before.districts.get(id)?.level, after.districts.get(id)?.level)
+    else panic("only a district has news")
+  Wait { since: wait.since, required_again, chase: next_chase(wait.chase, was, level, now) }
 }
 
 // A district is chased once it has been both waiting and at Orange or Red for 30 minutes on end.
-fn next_chase(chase: Chase, level: Level, now: Moment) -> Chase {
+// After that, only a rise starts another 30.
+fn next_chase(chase: Chase, was: Level, level: Level, now: Moment) -> Chase {
   match chase {
-    :made => :made
+    :made if was.includes(level) => :made
     :due(at) if level.includes(:orange) or at <= now => :due(at)
     else => if level.includes(:orange) { :due(now + 30m) } else { :not_due }
   }

@@ -114,7 +114,7 @@ pub data Acknowledgement { author: Text, at: Moment }
 // ids of the duties whose wind-down has been called off meanwhile.
 pub data Wait { since: Moment, required_again: List<Text> = [], chase: Chase = :not_due }
 
-// Whether the coordinators are to be mailed about a wait, and when.
+// Whether the coordinators are to be mailed about a wait, and when. `made` lasts until a rise.
 pub type Chase = not_due | due(Moment) | made
 
 pub data NoticeIndexes { chase: store.Due }
