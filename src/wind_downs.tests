@@ -6,7 +6,7 @@ import ../share/levels { Level }
 import ./mailing { camps, only_mail }
 import ./main { play }
 import ./playbook
-import ./sample { Sample, set_up_monsoon }
+import ./sample { Monsoon, Sample, set_up_monsoon }
 
 with scenarios
 
@@ -99,5 +99,36 @@ test "an open form doesn't say to close the camps once a colleague has cleared t
     wait(3s)
     expect tab.texts(css("dialog h2")) == [clear]
     expect not tab.has_text(css("dialog"), see_everyone_home)
+  })
+}
+
+test "case 6: an open form stops saying to close the camps once they're required and missing"
+    with test_tabs {
+  play(() => {
+    Monsoon { sample, cy, .. } = set_up_monsoon()
+    sample.set_level(:red)
+    sample.ann.send(sample.report(:put_in_place, camps))
+    sample.set_level(:orange)
+    tab = sample.ann.open_tab("/")
+    tab.click("Stand down: {camps}")
+    if each(false, true) {
+      cy.send(sample.report(:stand_down, camps))
+      sample.set_level(:red)
+    } else {
+      sample.set_level(:red)
+      sample.office.send(sample.report(:reopen, camps, "Gates were locked"))
+    }
+
+    before = sample.card(camps)
+    for _ in 0..3 {
+      wait(3s)
+      expect tab.has_text(css("dialog"), "Stop: this has become required again.")
+      for undoing in ["Close the relief camps", see_everyone_home] {
+        expect not tab.has_text(css("dialog"), undoing)
+      }
+
+      tab.click("Mark as stood down")
+      expect sample.card(camps) == before
+    }
   })
 }
