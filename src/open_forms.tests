@@ -37,10 +37,10 @@ fn choose_change(edit rng: random.Rng, model: Model, thing: Thing) -> Step {
 }
 
 // Ann and Cy are posted to Idukki, which is at Green, and the desk is a duty at Yellow.
-fn set_up() -> Season {
+fn set_up(verb: Text) -> Season {
   var season = Season([:ann, :cy])
   for officer in [Person.ann, :cy] { season.play(:post(officer, :idukki)) }
-  season.play(:define(:desk, :yellow, 1, "Start"))
+  season.play(:define(:desk, :yellow, 1, verb))
   season
 }
 
@@ -93,7 +93,7 @@ test "whatever stops a report, its form says how the duty stands, with all that 
 ) with test_tabs {
   set_time_limit(10m)
   play(() => {
-    var season = set_up(), rng = random.new(seed)
+    var season = set_up("Start"), rng = random.new(seed)
     for _ in 0..8 {
       Form { person, action, tab } = open_form(edit rng, season)
       tab.type(css("dialog textarea"), "Typed")
@@ -134,4 +134,42 @@ test "whatever stops a report, its form says how the duty stands, with all that 
 
     expect season.log(:idukki) == season.model.log
   })
+}
+
+// The boats share the desk's wind-down title.
+test "whatever happens behind a form, it never says to undo what's required" (seed: sim.Seed)
+    with test_tabs {
+  set_time_limit(10m)
+  play(() => {
+    var season = set_up("Ready"), rng = random.new(seed)
+    season.play(:define(:boats, :yellow, 1, "ready"))
+    for _ in 0..6 {
+      Form { action, tab, .. } = open_form(edit rng, season)
+      for _ in 0..5 {
+        thing = pick(edit rng, [Thing.desk, :desk, :desk, :boats])
+        season.play(choose_change(edit rng, season.model, thing))
+        wait(1s)
+        check_words(tab, action, season.model)
+      }
+
+      tab.close()
+    }
+  })
+}
+
+fn check_words(tab: BrowserTab, action: Action, model: Model) {
+  standing = model.standing(:idukki, :desk)
+  is_required = standing is "missing" | "in_place"
+  is_wind_down = match action {
+    :stand_down => not is_required
+    :hold_up => standing == "needless"
+    else => false
+  }
+
+  expect tab.texts(css("dialog h2"))
+    == [if is_wind_down { model.wind_down(:idukki, :desk) } else { model.title(:desk) }]
+  expect tab.has_text(css("dialog"), "How to end")
+    == (is_wind_down and model.clearing(:idukki, :desk) is none)
+  expect tab.has_text(css("dialog"), "Stop: this has become required again.")
+    == (is_required and action is :stand_down | :not_running)
 }

@@ -85,6 +85,7 @@ pub fn Season.request(self, step: Step) -> Call {
         title: "{verb} {thing.name}",
         hours_allowed,
         undo_title: undo_title(thing, verb),
+        undo_how: "How to end {thing.name}",
       }
 
       duty = @duty(thing) else return office.new_call(Server.playbook.add(wanted))
