@@ -58,6 +58,7 @@ Who may do what:
 - Reopenings that were saved before there were checks need no answer.
 - A duty allows a number of hours for putting it in place, counted from when its task appeared. After that the task is overdue. A further rise doesn't restart that clock. Wind-down tasks have no deadline.
 - If anyone has reported on the same duty since an officer's screen was drawn, even just a hold-up, or the duty has been edited, their report is stopped once. The stop says how the duty now stands, with the report, reopening or hold-up that its card shows, and what was typed is kept. A report that's no longer allowed shows the same, beside its refusal.
+- Whenever its duty is required, in place or not, an open "Stand down" or "It isn't running" form says "Stop: this has become required again." It then goes by the duty's own title, and gives no instructions for undoing it.
 - Once a duty has had 50 reports in a district in one day (by UTC), it takes no more hold-ups, and can't be put in place unless it's required, until the next. Its tasks can always be done, and its check answered. That keeps one account from filling the server's memory in minutes.
 - An officer can say what's holding a task up. That doesn't stop its clock, and goes when the task does.
 - A district waits from its first notice until one of its officers acknowledges. They do that with the button or by a report. A further notice doesn't restart that clock, and opening the board or a form doesn't end it. Acknowledging moves no deadline, and cancels no officer's mail.

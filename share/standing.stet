@@ -1,10 +1,10 @@
 // How a duty stands in a district, once what's in place is compared with what's required.
-pub table Standing | label: Str           | is_task: Bool {
-  missing          | "Missing"            | true
-  needless         | "Running needlessly" | true
-  to_check         | "To check"           | false
-  in_place         | "In place"           | false
-  not_required     | "Not required"       | false
+pub table Standing | label: Str           | is_task: Bool | is_required: Bool {
+  missing          | "Missing"            | true          | true
+  needless         | "Running needlessly" | true          | false
+  to_check         | "To check"           | false         | false
+  in_place         | "In place"           | false         | true
+  not_required     | "Not required"       | false         | false
 }
 
 // `is_reopened` means that no officer has answered a coordinator's reopening yet.

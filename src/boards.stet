@@ -248,11 +248,7 @@ pub fn card_of(db: State, opened: Opened, duty_id: Str, needs: [Need], now: Mome
       revision: db.tally(slot).revision,
     },
     standing,
-    clearing: if standing is :missing | :in_place {
-      none
-    } else {
-      wind_downs.clearing(duty.definition, needs)
-    },
+    clearing: if standing.is_required { none } else { wind_downs.clearing(duty.definition, needs) },
     is_retired: duty.is_retired,
     opened_at,
     due_at,

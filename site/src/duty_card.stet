@@ -54,10 +54,11 @@ pub view DutyCard(card: Card, on.report: Intent) {
   </article>
 }
 
-// A title and instructions, for putting the duty in place or else for winding it down.
+// A title and instructions, for putting the duty in place or else for winding it down. A form may
+// still ask for that once the duty is required.
 pub fn wording(card: Card, is_wind_down: Bool) -> (Text, Text) {
   duty = card.subject.definition
-  if not is_wind_down { return (duty.title, duty.how) }
+  if not is_wind_down or card.standing.is_required { return (duty.title, duty.how) }
   if card.clearing is some(title) { (title, "") } else { (duty.undo_title, duty.undo_how) }
 }
 

@@ -45,13 +45,14 @@ pub view ReportDialog(card: Card, action: Action, notice: NoticeId?, on.close) {
       }
     >
       if @decision.is_stopped { <Stop><Changes before={@at_opening} card={card}/></Stop> }
-      if action is :stand_down and card.standing is :in_place {
+      if action is :stand_down | :not_running and card.standing.is_required {
         <p class="alert danger" role="alert">
-          "Stop: this has become required again. Keep it running. If it has already been taken down, put it back, or ask the coordinator to reopen it."
-        </p>
-      } else if action is :not_running and card.standing is :missing {
-        <p class="alert danger" role="alert">
-          "Stop: this has become required again. Put it in place."
+          "Stop: this has become required again. "
+          if card.standing is :missing {
+            "Put it in place."
+          } else {
+            "Keep it running. If it has already been taken down, put it back, or ask the coordinator to reopen it."
+          }
         </p>
       } else if not how.is_blank() {
         <p class="muted typed">{how}</p>
