@@ -10,6 +10,7 @@ import ./mailing { camps, mails_to }
 import ./main { play }
 import ./reports
 import ./sample { Monsoon, Sample, at_ist, latest_notice, set_up_monsoon, wait_until }
+import ./stops { is_in_sight }
 
 with scenarios
 
@@ -266,5 +267,53 @@ test "of two officers who report at once, both are saved and the first acknowled
     expect replies.all(reply => reply.status() == 200)
     expect log(sample)[1..] is ["ann: Put in place", "ann: Acknowledged", "cy: Put in place"]
       | ["cy: Put in place", "cy: Acknowledged", "ann: Put in place"]
+  })
+}
+
+type Reporting = after_1m | after_11m | late_request | late_reply
+
+test "a report doesn't let the next press acknowledge Red unseen" with test_tabs {
+  play(() => {
+    (sample, reporting) = (set_up_camps().sample, each(Reporting.all))
+    sample.set_level(:orange)
+    tab = sample.ann.open_tab("/")
+    if reporting is :after_1m | :after_11m {
+      sample.set_level(:red)
+      wait(if reporting is :after_1m { 1m } else { 11m })
+    }
+
+    tab.click("Put in place: {desk}")
+    if reporting is :late_request { tab.set_network(:late_request(5s)) }
+    if reporting is :late_reply { tab.set_network(:late_reply(5s)) }
+    tab.click("Mark as in place")
+    if reporting is :late_request | :late_reply { sample.set_level(:red) }
+    wait(10s)
+    expect sample.card(desk).standing is :in_place
+
+    tab.click("Acknowledge")
+    expect tab.screen().contains("this has changed since you opened it")
+    expect is_waiting(sample, sample.idukki) and tab.texts(css(".required-again li")) == [camps]
+    wait(1s)
+    tab.click("Acknowledge")
+    expect sample.board().hearing is :acknowledged("ann", _)
+  })
+}
+
+test "on a phone, a form that acknowledges shows the level and the advisory" with test_tabs {
+  set_time_limit(2m)
+  play(() => {
+    sample = set_up_monsoon().sample
+    sample.set_level(:yellow)
+    sample.ann.send(sample.acknowledgement(sample.idukki))
+    tab = sample.ann.open_tab("/")
+    tab.resize(390, 800)
+    sample.set_level(:red, "Dam opens at noon")
+    wait(5s)
+    tab.click("Put in place: Post lookouts at rivers and dams")
+    expect tab.texts(css("dialog .notice p"))
+      == ["Idukki is at Red", "Dam opens at noon", also_acknowledges]
+    expect is_in_sight(tab, css("dialog .notice"))
+    tab.click("Mark as in place")
+    expect sample.board().hearing is :acknowledged("ann", _)
   })
 }

@@ -29,7 +29,7 @@ fn set_level(client: TestClient, name: Str, level: Level, advisory: Str = "") {
   client.send(Server.alerts.set_level(Seen.of(seen), level, advisory))
 }
 
-fn is_in_sight(tab: BrowserTab, target: Str) -> Bool {
+pub fn is_in_sight(tab: BrowserTab, target: Str) -> Bool {
   (box, dialog) = (tab.bounding_box(target), tab.bounding_box(css("dialog[open]")))
   dialog.y <= box.y and box.y + box.height <= dialog.y + dialog.height
 }
