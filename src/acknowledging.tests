@@ -1,15 +1,18 @@
 // A report that also acknowledges. The ticket's cases go by Indian time, and the page shows UTC.
 import calls { Seen }
+import random
 import sim
 import tasks
 import test_tabs { BrowserTab, css }
 import server/scenarios { checkpoint, kill, start, wait }
+import ./alerts { Alert }
 import ./boards
 import ./history
 import ./mailing { camps, mails_to }
 import ./main { play }
 import ./reports
 import ./sample { Monsoon, Sample, at_ist, latest_notice, set_up_monsoon, wait_until }
+import ./seasons { pick }
 import ./stops { is_in_sight }
 
 with scenarios
@@ -315,5 +318,76 @@ test "on a phone, a form that acknowledges shows the level and the advisory" wit
     expect is_in_sight(tab, css("dialog .notice"))
     tab.click("Mark as in place")
     expect sample.board().hearing is :acknowledged("ann", _)
+  })
+}
+
+// Ann reports a hold-up, and a notice may come at any point of that. Returns whether one did.
+fn report_overtaken(
+  edit rng: random.Rng,
+  monsoon: Monsoon,
+  tab: BrowserTab,
+  advisory: Str,
+) -> Bool {
+  Monsoon { sample, cy, .. } = monsoon
+  tab.click("Report a hold-up: {desk}")
+  tab.type("What's holding it up?", "No staff")
+  if mentions_acknowledging(tab) {
+    Alert { level, advisory: present, .. } = sample.board().alert
+    expect tab.texts(css("dialog .notice p"))
+      == ["Idukki is at {level.label}", present, also_acknowledges]
+  }
+
+  if is_waiting(sample, sample.idukki) and rng.below(3) == 0 {
+    cy.send(sample.acknowledgement(sample.idukki))
+    wait(2s)
+  }
+
+  moment = pick(edit rng, ["never", "never", "before", "request", "reply"])
+  if moment == "before" { sample.set_level(:red, advisory) }
+  if moment == "request" { tab.set_network(:late_request(5s)) }
+  if moment == "reply" { tab.set_network(:late_reply(5s)) }
+  wait(2s)
+  tab.click("Tell the coordinator")
+  if moment is "request" | "reply" { sample.set_level(:red, advisory) }
+  wait(6s)
+  moment != "never"
+}
+
+// A notice is unseen if it came while the board was already saying "Not acknowledged", as far as
+// Ann could tell. One that brings those words can't be mistaken for the one before.
+test "whatever an officer does meanwhile, just the first press after an unseen notice is stopped" (
+  seed: sim.Seed,
+) with test_tabs {
+  set_time_limit(10m)
+  play(() => {
+    var rng = random.new(seed), is_unseen = false, long_waits = 0
+    monsoon = set_up_monsoon()
+    Monsoon { sample, cy, .. } = monsoon
+    sample.set_level(:orange, "Rain")
+    tab = sample.ann.open_tab("/")
+    for turn in 0..16 {
+      was_waiting = is_waiting(sample, sample.idukki)
+      var has_notice = false
+      match rng.below(10) {
+        0 | 1 => {
+          sample.set_level(pick(edit rng, [:orange, :red]), "Advisory {turn}")
+          has_notice = true
+        }
+        2..6 => has_notice = report_overtaken(edit rng, monsoon, tab, "Advisory {turn}")
+        6 if was_waiting => cy.send(sample.acknowledgement(sample.idukki))
+        7 if is_unseen and long_waits == 0 => {  // An open page makes this slow.
+          wait(11m)
+          long_waits += 1
+        }
+        else => if was_waiting {
+          tab.click("Acknowledge")
+          expect is_waiting(sample, sample.idukki) == is_unseen
+          is_unseen = false
+        }
+      }
+
+      is_unseen = is_waiting(sample, sample.idukki) and (is_unseen or (was_waiting and has_notice))
+      wait(2s)
+    }
   })
 }
