@@ -1,7 +1,7 @@
 # Notes
 
 ## Open questions about the spec
-- Should a report acknowledge a notice that came after its form was opened? It's taken not to, since its officer may not have seen that notice, and the coordinator would stop chasing. Nor is the report stopped, as the button would be, since waiting blocks no report. It's saved, and the district goes on waiting.
+None.
 
 ## Rules that always hold
 What the level asks for:
@@ -62,8 +62,9 @@ Who may do what:
 - Once a duty has had 50 reports in a district in one day (by UTC), it takes no more hold-ups, and can't be put in place unless it's required, until the next. Its tasks can always be done, and its check answered. That keeps one account from filling the server's memory in minutes.
 - An officer can say what's holding a task up. That doesn't stop its clock, and goes when the task does.
 - A district waits from its first notice until one of its officers acknowledges. They do that with the button or by a report. A further notice doesn't restart that clock, and opening the board or a form doesn't end it. Acknowledging moves no deadline, and cancels no officer's mail.
-- Any report by an officer of a waiting district also acknowledges, unless the board lists something as required again. Its form says "This also acknowledges the notice.", and the log has the report and then the acknowledgement, with the same name and time. That line goes if a colleague acknowledges, or a further notice comes, while the form is open. Reports that were saved before this rule acknowledge nothing.
-- A waiting district's board says so at the top, and lists what's required again. Afterwards it shows who acknowledged, by the name that they had then, and when. If a further notice comes while an officer's board is open, their next press of "Acknowledge" is stopped once, so that they can look.
+- Any report by an officer of a waiting district also acknowledges, unless the board lists something as required again. Its form says "This also acknowledges the notice.", with the district's level and advisory, and the log has the report and then the acknowledgement, with the same name and time. Those words go if a colleague acknowledges, or a further notice comes, while the form is open, and the report is then saved without acknowledging. Reports that were saved before this rule acknowledge nothing.
+- A waiting district's board says so at the top, and lists what's required again. Afterwards it shows who acknowledged, by the name that they had then, and when.
+- If a further notice comes while an officer's board is open and waiting, their next press of "Acknowledge" is stopped once, so that they can look, however long ago that was and whatever they've reported since. So it is if one wait ends and another begins while their form is open or being sent. A notice that comes to a board which shows as acknowledged stops nothing.
 - A measure is required again if its wind-down has been called off since the last acknowledgement, and it has been required and in place ever since. It's under "Keep running" too.
 - Each officer who is posted to the district and has joined at the time of a notice gets a mail of their own, such as "Idukki: Red". It has the advisory, what's required again, what to step up (soonest first, with deadlines in IST), what to stand down, to check and to keep running, and a link to the board. Empty parts are left out.
 - A mail tells how things stand when it's sent, and notices that pile up unsent make one. An officer's unsent mail goes with their posting, even if they're posted back.

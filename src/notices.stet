@@ -12,7 +12,10 @@ export mutation acknowledge(user: User, edit db: State, edit tx: Tx, seen: Seen<
   opened.check_may_acknowledge()
   if db.wait(opened.id) is none { fail calls.invalid("There's nothing left to acknowledge.") }
   latest = NoticeId { district_id: opened.id, number: db.notice_count(opened.id) }
-  seen.check_unchanged(latest)
+  seen.check_unchanged(
+    latest,
+    message: "That wasn't saved, because this has changed since you opened it. Please check it and try again.",
+  )
   save_acknowledgement(edit db, edit tx, user, latest)
 }
 

@@ -45,7 +45,7 @@ pub view DistrictBoard(board: Board, rosters: List<Roster>) {
       />
     }
   </header>
-  <NoticePanel board={board}/>
+  <NoticePanel board={board} is_covered={@intent is not none}/>
   <Banner board={board}/>
   <div class="lanes">
     for standing in Standing.all {
@@ -66,6 +66,7 @@ pub view DistrictBoard(board: Board, rosters: List<Roster>) {
     <ReportDialog
       card={current else intent.card}
       action={intent.action}
+      alert={board.alert}
       notice={board.report_acknowledges}
       on.close={@intent = none}
     />

@@ -1,14 +1,43 @@
 // What a district's board says of its latest notice.
-import calls
 import icons { Icon }
 import ../../src/boards { Board, NoticeId }
 import ../../src/notices
 import ./duty_card { day_and_time }
+import ./stops { stopping_once }
 
-pub view NoticePanel(board: Board) {
-  match board.hearing {
-    :no_notice => {}
-    :waiting(latest, since, required_again) => <div class="waiting">
+// `is_covered` is whether a report's form is hiding the board.
+pub view NoticePanel(board: Board, is_covered: Bool) {
+  live latest: NoticeId? = if board.hearing is :waiting(notice, _, _) { notice } else { none }
+
+  // If a wait ends and another begins behind a form, they look like one. So its view is kept.
+  var behind_form: NoticeId? = none
+
+  task follow_form {
+    restart on is_covered
+
+    @behind_form = if is_covered { @latest } else { none }
+  }
+
+  if (@latest else @behind_form) is some(notice) { <Waiting board={board} latest={notice}/> }
+  if board.hearing is :acknowledged(author, at) {
+    <p class="heard muted typed" role="status">
+      <Icon name={icons.check}/>"Acknowledged by {author}, {day_and_time(at)}"
+    </p>
+  }
+}
+
+view Waiting(board: Board, latest: NoticeId) {
+  live decision = stopping_once(latest)
+
+  fn acknowledge() {
+    await Server.notices.acknowledge(@decision.press()) catch e {
+      if e.code == "changed_elsewhere" { @decision.stop() }
+      fail e
+    }
+  }
+
+  if board.hearing is :waiting(_, since, required_again) {
+    <div class="waiting">
       <div role="status">
         <h2><Icon name={icons.bell_ring}/>"Not acknowledged"</h2>
         if not required_again.is_empty() {
@@ -21,18 +50,9 @@ pub view NoticePanel(board: Board) {
           "The state office has been waiting to hear from this district since {day_and_time(since)}."
         </p>
       </div>
-      if not board.may_manage { <AcknowledgeButton latest={latest}/> }
+      if not board.may_manage {
+        <button class="primary" on.click={await acknowledge()}>"Acknowledge"</button>
+      }
     </div>
-    :acknowledged(author, at) => <p class="heard muted typed" role="status">
-      <Icon name={icons.check}/>"Acknowledged by {author}, {day_and_time(at)}"
-    </p>
   }
-}
-
-view AcknowledgeButton(latest: NoticeId) {
-  live decision = calls.deciding_on(latest)
-
-  <button class="primary" on.click={await Server.notices.acknowledge(@decision.seen)}>
-    "Acknowledge"
-  </button>
 }

@@ -1,10 +1,12 @@
 // Asks for a note, and sends a report about a duty.
 import widgets/toasts
 import ../../share/standing { Action }
+import ../../src/alerts { Alert }
 import ../../src/boards { Card, NoticeId, Subject }
 import ../../src/reports
 import ./duty_card { Remarks, wording }
 import ./layout { FormButtons, FormDialog }
+import ./level_views { LevelChip }
 import ./stops { Stop, stopping_once }
 
 // The note's label, and the button's.
@@ -17,7 +19,7 @@ table form_words(action: Action) -> (Str, Str) {
 }
 
 // `notice` is the one that a report would also acknowledge.
-pub view ReportDialog(card: Card, action: Action, notice: NoticeId?, on.close) {
+pub view ReportDialog(card: Card, action: Action, alert: Alert, notice: NoticeId?, on.close) {
   // The dialog hides the board, so it doesn't acknowledge a notice that comes while it's open.
   var notice_at_opening = notice
   live acknowledging: NoticeId? = if notice == @notice_at_opening { notice } else { none }
@@ -68,7 +70,13 @@ pub view ReportDialog(card: Card, action: Action, notice: NoticeId?, on.close) {
           "This replaces “{holdup.note}”. Leave it blank if the hold-up is over."
         </p>
       }
-      if @acknowledging is not none { <p>"This also acknowledges the notice."</p> }
+      if @acknowledging is not none {
+        <div class="notice alert warning">
+          <p class="typed">"{alert.name} is at " <LevelChip level={alert.level}/></p>
+          if not alert.advisory.is_blank() { <p class="typed">{alert.advisory}</p> }
+          <p><b>"This also acknowledges the notice."</b></p>
+        </div>
+      }
       <FormButtons submit={submit} on.cancel={on.close()}/>
     </form>
   </FormDialog>
