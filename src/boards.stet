@@ -220,7 +220,16 @@ pub fn report_acknowledges(db: State, opened: Opened) -> NoticeId? {
   NoticeId { district_id: opened.id, number: db.notice_count(opened.id) }
 }
 
-pub fn card_of(db: State, opened: Opened, duty_id: Str, needs: [Need], now: Moment) -> Card {
+pub fn subject_of(db: State, slot: Slot) -> Subject {
+  Subject {
+    district_id: slot.0,
+    duty_id: slot.1,
+    definition: db.duty(slot.1).definition,
+    revision: db.tally(slot).revision,
+  }
+}
+
+fn card_of(db: State, opened: Opened, duty_id: Str, needs: [Need], now: Moment) -> Card {
   proved require wind_downs.are_needs_of(needs, db, opened.id)
   claim succeeds == db.duties.has(duty_id)
   claim if succeeds {
@@ -241,12 +250,7 @@ pub fn card_of(db: State, opened: Opened, duty_id: Str, needs: [Need], now: Mome
   }
 
   Card {
-    subject: Subject {
-      district_id: opened.id,
-      duty_id,
-      definition: duty.definition,
-      revision: db.tally(slot).revision,
-    },
+    subject: subject_of(db, slot),
     standing,
     clearing: if standing.is_required { none } else { wind_downs.clearing(duty.definition, needs) },
     is_retired: duty.is_retired,

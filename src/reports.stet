@@ -10,7 +10,6 @@ import ./notices
 import ./roles { Role }
 import ./rows { Notice, daily_reports, Note, Report, Slot }
 import ./state { State }
-import ./wind_downs
 
 // What's allowed goes by how the duty stands now, whatever the caller's screen showed. `notice` is
 // the one that their form said it would also acknowledge.
@@ -26,16 +25,16 @@ export mutation make(
   opened = access.open_district(db, user, seen.value.district_id)
   slot: Slot = (opened.id, seen.value.duty_id)
   title = db.duty(slot.1).definition.title
-  if opened.refusal(action, db.standing(slot)) is some(reason) { fail calls.forbidden(reason) }
-  card = boards.card_of(db, opened, slot.1, wind_downs.needs_of(db, opened.id), tx.now)
-  seen.check_unchanged(card.subject)
+  standing = db.standing(slot)
+  if opened.refusal(action, standing) is some(reason) { fail calls.forbidden(reason) }
+  seen.check_unchanged(boards.subject_of(db, slot))
 
   // A blank hold-up clears the one that's there.
-  needs_reason = action is :reopen or (action is :hold_up and card.holdup is none)
+  needs_reason = action is :reopen or (action is :hold_up and db.tasks.get(slot)?.holdup is none)
   if needs_reason and note.is_blank() { fail calls.invalid("Give a reason.", field: "note") }
 
   tally = db.tally(slot).with_report(tx.now)
-  if tally.that_day > daily_reports and (action is :hold_up or card.standing is :not_required) {
+  if tally.that_day > daily_reports and (action is :hold_up or standing is :not_required) {
     fail calls.invalid("This duty has had {daily_reports} reports today. Try again tomorrow.")
   }
 

@@ -48,6 +48,8 @@ pub fn clearing(duty: Definition, needs: [Need]) -> Text? {
 // Whether the task to wind down `duty` may go by this title. If the district needs something that
 // its own title would undo, it has to say to keep that.
 pub spec fn is_safe_title(db: State, district_id: Text, duty: Definition, title: Text) -> Bool {
+  opaque  // The proofs about whole boards needn't look inside.
+
   if any id: Text { would_undo(db, district_id, duty, id) } {
     any id: Text {
       would_undo(db, district_id, duty, id)

@@ -11,6 +11,7 @@ pub helper stopping_once<T: Owned + Copy>(shown: T) {
 
   pub fn press() -> Seen<T> {
     @was_stopped = false
+
     // allow(unchecked-edit): no refresh changes this value, unless it comes with a stop.
     Seen.of(@looked_at)
   }
