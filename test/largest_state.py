@@ -3,7 +3,7 @@
 import time
 
 import relay
-from built_server import PASSWORD, accept, call, running
+from built_server import EMAIL, PASSWORD, accept, call, running
 
 DISTRICTS, DUTIES, OFFICERS = 75, 60, 2
 
@@ -67,6 +67,17 @@ def play():
     assert "waiting" in call("overview/home")["district"]["hearing"]
     timed("reports/make", seen=board["cards"][1]["subject"], notice=board["report_acknowledges"], **report)
     assert "acknowledged" in call("overview/home")["district"]["hearing"]
+
+    # Every duty has the same wind-down title, so each of the 60 has to spare the one that's required.
+    for card in board["cards"][2:]:
+        call("reports/make", seen=card["subject"], **report)
+    call("account/sign_in", email=EMAIL, password=PASSWORD)
+    clearing = [f"Clear “Duty {n}”, but keep what “Everywhere” needs" for n in range(DUTIES)]
+    assert [task["duty"] for task in timed("open_tasks/list") if task["duty"] != "Everywhere"] == clearing
+    seen = [summary["alert"] for summary in timed("overview/home")["state"]]
+    timed("alerts/set_level", seen=seen, level="yellow", advisory="")
+    mails = [mail.get_content() for mail in relay.take(DISTRICTS * OFFICERS) if mail["to"].startswith("1.")]
+    assert [all(title in mail for title in clearing) for mail in mails] == [True] * OFFICERS
 
 
 with running():
