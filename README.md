@@ -100,13 +100,15 @@ The compiler checks that saved notes and log entries are read only through a dis
 - that edits to duties, districts and people are saved as asked, that only a coordinator invites, promotes, demotes or disables anyone, and that one is always left;
 - that no reply gives away another district's level or reports, or the playbook to an outsider;
 - that stores from the builds before checks and before notices open with all that they had;
-- all of the page, including which heading a card is under, which notice a form names, and stopping a press once after someone else's change. REVIEWS.md has a case that this misses.
+- all of the page, including which heading a card is under, which notice a form names, stopping a press once after someone else's change and saying what changed, and that an open form never says to undo what's required.
 
-src/seasons.tests plays 128 random seasons against a plain model, with three districts and three officers. They check every mail, and have every kind of report, acknowledgements, a playbook that changes, people who move or change their names, deadlines and restarts. src/races.tests runs pairs of people who act at once, in over 100 orders each, and src/late.tests sends decisions after others have overtaken them. src/acknowledging.tests has the reports that acknowledge, and those that a notice overtakes. src/rosters.tests checks "No officer" against who can really sign in. src/outages.tests has a relay that's down, slow or refusing. Other tests have screens that are out of date, lost replies, crashes, and the built server with 75 districts, 60 duties and 150 officers. The seasons, races and crashes are tried in full only with `--thorough`, and the faults that can strike a mail only with `--for 3m` as well. The test of a phone's layout needs Chromium.
+src/seasons.tests plays 128 random seasons against a plain model, with three districts and three officers. They check every mail, and have every kind of report, acknowledgements, a playbook that changes, people who move or change their names, deadlines and restarts. src/races.tests runs pairs of people who act at once, in over 100 orders each, and src/late.tests sends decisions after others have overtaken them. src/acknowledging.tests has the reports that acknowledge, and the reports and presses that a notice overtakes. src/stops.tests and src/open_forms.tests make random changes behind an open dialog, and read back what it says. src/chasing.tests plays random days of a district's silence. src/rosters.tests checks "No officer" against who can really sign in. src/outages.tests has a relay that's down, slow or refusing. Other tests have screens that are out of date, lost replies, crashes, and the built server with 75 districts, 60 duties and 150 officers. The seasons, races and crashes are tried in full only with `--thorough`, and the faults that can strike a mail only with `--for 3m` as well. The tests of what's in sight need Chromium.
 
 ## Reading the code
 
-Start with src/rows.stet and src/state.stet, which have the data and its rules. src/log_rules.stet has the rules about the log, src/task_upkeep.stet opens and closes tasks, src/notice_upkeep.stet gives notices, and src/access.stet says who may do what. src/letters.stet words the mail, src/mailing.stet sends it, and src/chasing.stet queues the coordinators'. The other files in src/ export what the screens in site/src/ call, and share/ has what both sides use.
+Start with src/rows.stet and src/state.stet, which have the data and its rules. src/log_rules.stet has the rules about the log, src/task_upkeep.stet opens and closes tasks, src/notice_upkeep.stet gives notices, and src/access.stet says who may do what. src/wind_downs.stet words a wind-down that a required duty shares, src/letters.stet words the mail, src/mailing.stet sends it, and src/chasing.stet queues the coordinators'. The other files in src/ export what the screens in site/src/ call, and share/ has what both sides use.
+
+A level, a report and an acknowledgement are stopped by site/src/stops.stet, and not by `calls.deciding_on`, which lets some unseen changes through after another save.
 
 The page uses Stet's look, data tables, dialogs, menus, toasts, tooltips and icons. It leaves out:
 - combobox, since a state's districts fit in a plain select;
