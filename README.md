@@ -7,14 +7,6 @@ A monsoon duty board, written in Stet. The state's coordinator writes a playbook
 - **A district gets a notice** when a coordinator changes its level, its advisory, its tasks or a deadline. Its officers are mailed how things stand, and one of them acknowledges on the board, with the button or by making a report. While anything is required again, it takes the button. Until then the state board marks it, and after 30 minutes at Orange or Red, the coordinators are mailed. A further rise starts another 30 minutes.
 - **Each district has a log** of who did what. Open screens keep themselves up to date.
 
-A duty's title and wind-down title are locked while it's in place anywhere, or has an unanswered reopening. A title can still be changed under work that nobody has reported yet.
-
-To mend a locked title, add the new duty first, with the same wind-down title, and then retire the old one. Wherever the new one is required, the old one's task then reads: Clear “Open the releif camps”, but keep what “Open the relief camps” needs. That rule has limits:
-- It goes only by the wind-down titles, whatever their case. If those differ, as when the typo is in one of them, the old task reads as it was written. And unrelated duties that share one are taken for the same measure.
-- It holds only while the new duty is required in that district. Retire the old one first, and its districts are mailed to wind it down. A mail that has gone isn't taken back.
-- It names one required duty, the first alphabetically, even if several match.
-- It changes only the task's words. Officers still have to report the new duty as in place, and the old one as stood down. Editing a wind-down title so that it matches, or stops matching, mails nobody. The playbook shows each duty's own wind-down.
-
 NOTES.md has the rules.
 
 ## Starting it
@@ -24,6 +16,32 @@ NOTES.md has the rules.
 That needs Node 22.15 or later. Open http://127.0.0.1:8081, and sign in as that first coordinator. Paste in your districts, fill the playbook or start from its typical duties, and invite the officers under People. `stet run` prints the invitations and notices in place of mailing them. The server starts without those two settings too, but then nobody can sign in. Any coordinator can demote or disable any other.
 
 To check a change, run `stet prove --thorough` and `stet test --thorough --scripts`. After changing a saved type, run `stet accept`.
+
+## Limits
+
+**Mending a title.** A duty's title and wind-down title are locked while it's in place anywhere, or has an unanswered reopening. To mend one, add a new duty with the same wind-down title, and then retire the old one. Wherever the new one is required, the old one's task reads: Clear “Open the releif camps”, but keep what “Open the relief camps” needs.
+- That goes only by the wind-down titles, whatever their case or the spaces round them. It misses a typo in the wind-down title itself, and takes unrelated duties that share one for the same measure. Of several, it names the first alphabetically.
+- It holds only while the new duty is required. If you retire the old one first, its districts are mailed to wind it down, and that mail isn't taken back.
+- It changes only the task's words, and not the playbook's. Officers still report the new duty as in place, and the old one as stood down.
+
+**Changes that are easy to miss.**
+- A change of wording is no notice. A missing duty can be retitled as quite another job, or a wind-down title edited to match another, and nobody is mailed.
+- Editing a duty's level can wind it down at once, with no preview.
+- A slip of the level can't be undone. Setting it back gives the missing duties fresh deadlines, and leaves their hold-ups only in the log.
+- A late edit to a duty, a name or a posting is refused only if the saved value differs from the one that its form began with, so it can undo a change and its reversal. A late "Enable" or "Disable" isn't checked at all.
+- Changes to the playbook are in no log. A withdrawn advisory is logged as "New advisory at Red", and a hold-up on closing the camps as "Held up: Open the relief camps", just as one on opening them is.
+- After 50 reports on a duty in a district in one day (by UTC), it takes no more hold-ups that day, and can't be put in place unless it's required, even if the work was really done. Its tasks can still be done, and its check answered.
+
+**Who hears.**
+- One officer's acknowledgement stands for all. It clears "Mail not sent" even if a colleague's mail is still unsent, and that mail then has no "Required again".
+- An officer who joins a district isn't mailed how it stands until its next notice.
+- A relay that's slow to refuse bad addresses can delay other people's mail.
+
+**Invitations.**
+- An invitation still works after the coordinator who sent it is disabled, so look under People for any to withdraw.
+- An expired invitation still shows as "Invited". To send it again, invite the same address and choose the district again, since the form starts at "Not posted" and replaces the posting.
+
+**Backups.** An older copy of the data sends its unsent mail as soon as it's started, even if that's no longer true, or is for someone who has since been disabled.
 
 ## What's proved, and what's tested
 
