@@ -7,20 +7,20 @@ import test_tabs { BrowserTab, css }
 import server/scenarios { checkpoint, kill, start, wait }
 import ./alerts { Alert }
 import ./boards
+import ./chance { pick }
+import ./dialogs { is_in_sight }
 import ./history
-import ./mailing { camps, mails_to }
+import ./inbox { mails_to }
 import ./main { play }
 import ./reports
-import ./sample { Monsoon, Sample, at_ist, latest_notice, set_up_monsoon, wait_until }
-import ./seasons { pick }
-import ./stops { is_in_sight }
+import ./sample {
+  Monsoon, Sample, at_ist, camps, desk, latest_notice, rainfall, schools, set_up_monsoon,
+  wait_until,
+}
 
 with scenarios
 
 const also_acknowledges = "This also acknowledges the notice."
-const rainfall = "Send the daily rainfall report"
-const desk = "Staff a night desk"
-const schools = "Close schools and colleges"
 
 // Idukki's log, oldest first, without the rainfall report that it starts with.
 fn log(sample: Sample) -> List<Text> {

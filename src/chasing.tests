@@ -3,12 +3,12 @@ import random
 import sim
 import server/scenarios { checkpoint, kill, set_peer, start, wait }
 import ../share/levels { Level }
-import ./mailing { mails_to, only_mail, subjects }
+import ./chance { pick }
+import ./inbox { mails_to, only_mail, subjects }
 import ./main { play }
 import ./people { Assignment, invited }
 import ./playbook
 import ./sample { Monsoon, at_ist, define, set_up_monsoon, wait_until }
-import ./seasons { pick }
 
 with scenarios
 

@@ -3,7 +3,7 @@ import test_tabs { css }
 import server/scenarios { kill, start }
 import ./account
 import ./main { play }
-import ./sample { set_up, set_up_typical }
+import ./sample { desk, set_up, set_up_typical }
 
 with scenarios
 
@@ -51,8 +51,8 @@ test "an entry and a reopening keep the name that their author had" with test_ta
   play(() => {
     sample = set_up_typical()
     sample.set_level(:orange)
-    sample.ann.send(sample.report(:put_in_place, "Staff a night desk"))
-    sample.office.send(sample.report(:reopen, "Staff a night desk", "Nobody answers"))
+    sample.ann.send(sample.report(:put_in_place, desk))
+    sample.office.send(sample.report(:reopen, desk, "Nobody answers"))
     _ = sample.office.send(Server.account.rename(Edit.of("State coordinator", "Meera")))
     sample.set_level(:yellow)
     if each(false, true) {

@@ -4,9 +4,10 @@ import random
 import sim
 import server/scenarios { Call }
 import ../share/standing { Action }
+import ./chance { pick }
 import ./main { play }
 import ./model { Model, Person, Step }
-import ./seasons { Season, pick }
+import ./seasons { Season }
 
 with scenarios
 

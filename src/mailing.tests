@@ -1,33 +1,17 @@
 // The ticket's cases go by Indian time.
 import calls { Edit, Seen }
 import test_tabs { css }
-import server/scenarios { Checkpoint, OutgoingCall, anonymous, checkpoint, wait }
+import server/scenarios { checkpoint, wait }
 import ./boards
 import ./history
+import ./inbox { mails_to, only_mail }
 import ./main { play }
 import ./playbook
 import ./reports
-import ./sample { Monsoon, define, set_up_monsoon }
+import ./sample { Monsoon, camps, define, desk, set_up_monsoon }
 
 with scenarios
 
-pub fn mails_to(name: Str, since: Checkpoint) -> List<OutgoingCall> {
-  since.outgoing_calls("MAIL {name}@example.com")
-}
-
-pub fn subjects(name: Str, since: Checkpoint) -> List<Text> {
-  mails_to(name, since).map(sent => sent.header("subject"))
-}
-
-// Waits for the one mail that they should get, and returns its paragraphs, each as its lines.
-pub fn only_mail(name: Str, since: Checkpoint) -> List<List<Text>> {
-  wait(2s)
-  [sent] = mails_to(name, since) else panic("{name} got {mails_to(name, since).size} mails")
-  text = sent.body.replace("\r", "")
-  text.split_text("\n\n").list().map(part => part.lines().map(line => Text(line)))
-}
-
-pub const camps = "Open the relief camps"
 const required_again = "Required again, so keep these in place:"
 
 test "case 1: a rise is mailed to each officer who has joined, and one acknowledges"
@@ -93,7 +77,7 @@ test "case 2: a wind-down that's called off leads the mail and the board" with t
 
 test "case 6: only a change to a district's own tasks or deadlines gives it a notice" {
   play(() => {
-    (sample, desk) = (set_up_monsoon().sample, "Staff a night desk")
+    sample = set_up_monsoon().sample
     for (step, expected) in [
       ("raise", "ann"), ("reword", ""), ("add", ""), ("raise", ""), ("hurry", "ann"),
       ("retire", "ann"), ("reopen", "bo"),

@@ -6,10 +6,11 @@ import test_tabs { BrowserTab, css }
 import server/scenarios { wait }
 import ../share/levels { Level }
 import ../share/standing { Action, Standing }
+import ./chance { pick }
+import ./dialogs { press_overtaken }
 import ./main { play }
 import ./model { Model, Person, Plan, Step, Thing }
-import ./seasons { Season, pick }
-import ./stops { press_overtaken }
+import ./seasons { Season }
 
 with scenarios
 

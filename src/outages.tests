@@ -7,14 +7,13 @@ import server/scenarios {
   set_peer, set_peer_behavior, start, wait,
 }
 import ../share/levels { Level }
-import ./account { mailed_code }
 import ./alerts { Alert }
-import ./mailing { camps, mails_to, only_mail, subjects }
+import ./inbox { mailed_code, mails_to, only_mail, subjects }
 import ./main { play }
 import ./overview
 import ./people { Assignment, invited }
 import ./reset
-import ./sample { Monsoon, Sample, set_up_monsoon }
+import ./sample { Monsoon, Sample, camps, set_up_monsoon }
 
 with scenarios
 

@@ -5,7 +5,7 @@ import ./districts
 import ./main { play }
 import ./people { invited }
 import ./playbook
-import ./sample { Monsoon, set_up, set_up_monsoon, wait_until }
+import ./sample { Monsoon, schools, set_up, set_up_monsoon, wait_until }
 
 with scenarios
 
@@ -94,7 +94,7 @@ test "at one level, waiting comes before overdue, and overdue before the name" w
     sample.set_levels([sample.idukki, sample.kollam, wayanad], :red)
     tab = sample.office.open_tab("/")
     expect tab.texts(css("tbody a")) == ["Idukki", "Kollam", "Wayanad"]  // Wayanad misses the most.
-    sample.ann.send(sample.report_alone(:put_in_place, "Close schools and colleges"))
+    sample.ann.send(sample.report_alone(:put_in_place, schools))
     wait_until("16:01")
     expect tab.texts(css("tbody a")) == ["Kollam", "Wayanad", "Idukki"]
     sample.bo.send(sample.acknowledgement(sample.kollam))

@@ -2,8 +2,9 @@ import sim
 import tasks
 import test_tabs { BrowserTab, css }
 import server/scenarios { TestClient, anonymous, checkpoint, wait }
-import ./account { mailed_code, signed_in }
+import ./account { signed_in }
 import ./boards
+import ./inbox { mailed_code }
 import ./main { play }
 import ./people
 import ./reset

@@ -4,11 +4,9 @@ import server/scenarios { wait }
 import ../share/standing { Action }
 import ./main { play }
 import ./open_tasks
-import ./sample { Sample, set_up_typical }
+import ./sample { Sample, camps, set_up_typical }
 
 with scenarios
-
-const camps = "Open the relief camps"
 
 // Idukki is at Red, and the camps have been put in place and reopened.
 fn set_up_reopened() -> Sample {

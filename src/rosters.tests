@@ -3,13 +3,14 @@ import random
 import sim
 import test_tabs { css }
 import server/scenarios { TestClient, anonymous, as_user, becomes_true, checkpoint, move_clock }
-import ./account { mailed_code, signed_in }
+import ./account { signed_in }
 import ./boards
+import ./chance { pick }
 import ./districts
+import ./inbox { mailed_code }
 import ./main { play }
 import ./people { Assignment }
 import ./reset
-import ./seasons { pick }
 
 with scenarios
 

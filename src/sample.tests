@@ -14,6 +14,12 @@ import ./playbook { Definition }
 import ./reports
 import ./rosters { Roster }
 
+// The titles of some of the typical duties.
+pub const rainfall = "Send the daily rainfall report"
+pub const desk = "Staff a night desk"
+pub const camps = "Open the relief camps"
+pub const schools = "Close schools and colleges"
+
 // Ann is posted to Idukki and Bo to Kollam, which are both at Green. The fields with those names
 // are the districts' ids.
 pub data Sample { office: TestClient, ann: TestClient, bo: TestClient, idukki: Text, kollam: Text }
@@ -58,8 +64,8 @@ pub fn set_up_monsoon() -> Monsoon {
   }))
 
   for (officer, id) in [(sample.ann, sample.idukki), (sample.bo, sample.kollam)] {
-    rainfall = officer.send(Server.boards.one(id)).cards[0].subject
-    officer.send(Server.reports.make(Seen.of(rainfall), :put_in_place, none, ""))
+    subject = officer.send(Server.boards.one(id)).cards[0].subject
+    officer.send(Server.reports.make(Seen.of(subject), :put_in_place, none, ""))
   }
 
   wait(5s)  // for Di's invitation to go

@@ -9,6 +9,7 @@ import ../share/standing { Action }
 import ./account { signed_in }
 import ./alerts { Alert }
 import ./boards { Board, Card, NoticeId, SignedNote }
+import ./chance { pick }
 import ./districts
 import ./history
 import ./main { play }
@@ -338,10 +339,6 @@ fn Season.check_preview(self, place: Place, level: Level) {
     == ["missing", "needless", "in_place", "not_required"].map(
       name => changed.count(it => it == name)
     )
-}
-
-pub fn pick<T: Copy>(edit rng: random.Rng, items: [T]) -> T {
-  rng.choice(items) else panic("no items")
 }
 
 // Most reports are ones that the board offers, or a season would be nearly all refusals.

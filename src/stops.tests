@@ -2,17 +2,17 @@
 import calls { Edit, Seen }
 import random
 import sim
-import test_tabs { BrowserTab, css, in_row }
+import test_tabs { css, in_row }
 import server/scenarios { TestClient, wait }
 import ../share/levels { Level }
 import ./alerts { Alert }
+import ./chance { pick }
+import ./dialogs { is_in_sight, press_overtaken }
 import ./districts { NamedDistrict }
-import ./mailing { camps }
 import ./main { play }
 import ./overview
 import ./people { invited }
-import ./sample { Monsoon, set_up_monsoon }
-import ./seasons { pick }
+import ./sample { Monsoon, camps, set_up_monsoon }
 
 with scenarios
 
@@ -27,28 +27,6 @@ fn alerts_of(client: TestClient) -> List<Alert> {
 fn set_level(client: TestClient, name: Str, level: Level, advisory: Str = "") {
   seen = alerts_of(client).filter(it => it.name == name)
   client.send(Server.alerts.set_level(Seen.of(seen), level, advisory))
-}
-
-pub fn is_in_sight(tab: BrowserTab, target: Str) -> Bool {
-  (box, dialog) = (tab.bounding_box(target), tab.bounding_box(css("dialog[open]")))
-  dialog.y <= box.y and box.y + box.height <= dialog.y + dialog.height
-}
-
-// Others act before a press is saved. Either the page has had their changes by the time of the
-// press, or else that's already on its way, and only the server can stop it.
-pub fn press_overtaken(tab: BrowserTab, is_on_its_way: Bool, others_act: fn()) {
-  wait(1s)
-  if is_on_its_way {
-    tab.set_network(:offline)
-    tab.click(css("dialog .primary"))
-    others_act()
-    tab.set_network(:ok)
-    wait(5s)
-  } else {
-    others_act()
-    wait(2s)
-    tab.click(css("dialog .primary"))
-  }
 }
 
 test "case 1: a stopped level names the districts that have changed, in plain sight"

@@ -3,10 +3,10 @@ import calls { Seen }
 import test_tabs { BrowserTab, css }
 import server/scenarios { checkpoint, wait }
 import ../share/levels { Level }
-import ./mailing { camps, only_mail }
+import ./inbox { only_mail }
 import ./main { play }
 import ./playbook
-import ./sample { Monsoon, Sample, set_up_monsoon }
+import ./sample { Monsoon, Sample, camps, set_up_monsoon }
 
 with scenarios
 
