@@ -4,7 +4,8 @@ import random
 import sim
 import tasks
 import test_tabs { BrowserTab, css }
-import server/scenarios { checkpoint, kill, start, wait }
+import server/scenarios { TestClient, checkpoint, kill, start, wait }
+import ./account { signed_in }
 import ./alerts { Alert }
 import ./boards
 import ./chance { pick }
@@ -14,8 +15,7 @@ import ./inbox { mails_to }
 import ./main { play }
 import ./reports
 import ./sample {
-  Monsoon, Sample, at_ist, camps, desk, latest_notice, rainfall, schools, set_up_monsoon,
-  wait_until,
+  Sample, at_ist, camps, desk, latest_notice, rainfall, schools, set_up_monsoon, wait_until,
 }
 
 with scenarios
@@ -42,17 +42,17 @@ fn mentions_acknowledging(tab: BrowserTab) -> Bool {
 }
 
 // Idukki is at Red with the camps in place, and has acknowledged.
-fn set_up_camps() -> Monsoon {
-  monsoon = set_up_monsoon()
-  monsoon.sample.set_level(:red)
-  monsoon.sample.ann.send(monsoon.sample.report(:put_in_place, camps))
-  expect log(monsoon.sample) == ["Red", "ann: Put in place", "ann: Acknowledged"]
-  monsoon
+fn set_up_camps() -> Sample {
+  sample = set_up_monsoon()
+  sample.set_level(:red)
+  sample.ann.send(sample.report(:put_in_place, camps))
+  expect log(sample) == ["Red", "ann: Put in place", "ann: Acknowledged"]
+  sample
 }
 
 test "case 1: a report acknowledges for the district, and nobody is chased" with test_tabs {
   play(() => {
-    Monsoon { sample, cy, .. } = set_up_monsoon()
+    (sample, cy) = (set_up_monsoon(), signed_in("cy"))
     since = checkpoint()
     sample.set_level(:red)
     due_at = sample.card(schools).due_at else panic("it's missing")
@@ -85,7 +85,7 @@ test "case 1: a report acknowledges for the district, and nobody is chased" with
 
 test "case 2: a report in a district that isn't waiting is just a report" with test_tabs {
   play(() => {
-    Monsoon { sample, cy, .. } = set_up_monsoon()
+    (sample, cy) = (set_up_monsoon(), signed_in("cy"))
     sample.set_level(:red)
     wait_until("14:10")
     sample.ann.send(sample.report(:put_in_place, camps))
@@ -109,8 +109,8 @@ test "case 2: a report in a district that isn't waiting is just a report" with t
 test "case 3: a refused report acknowledges nothing, and a saved one only its district"
     with test_tabs {
   play(() => {
-    sample = set_up_monsoon().sample
-    sample.set_levels([sample.idukki, sample.kollam], :yellow)
+    sample = set_up_monsoon()
+    sample.set_level(:yellow, of: ["Idukki", "Kollam"])
     tab = sample.bo.open_tab("/")
     tab.click("Report a hold-up: {desk}")
     tab.click("Tell the coordinator")
@@ -124,7 +124,7 @@ test "case 3: a refused report acknowledges nothing, and a saved one only its di
 
 test "case 4: a stand-down acknowledges, and a coordinator's reopening doesn't" with test_tabs {
   play(() => {
-    Monsoon { sample, cy, .. } = set_up_camps()
+    (sample, cy) = (set_up_camps(), signed_in("cy"))
     sample.set_level(:orange)
     anns = sample.ann.open_tab("/")
     anns.click("Stand down: {camps}")
@@ -142,7 +142,7 @@ test "case 4: a stand-down acknowledges, and a coordinator's reopening doesn't" 
 
 test "case 5: while anything is required again, it takes the button" with test_tabs {
   play(() => {
-    sample = set_up_camps().sample
+    sample = set_up_camps()
     sample.set_level(:orange)
     sample.set_level(:red)
     tab = sample.ann.open_tab("/")
@@ -163,7 +163,7 @@ test "case 5: while anything is required again, it takes the button" with test_t
 
 test "case 6: an answer to a check acknowledges" with test_tabs {
   play(() => {
-    sample = set_up_camps().sample
+    sample = set_up_camps()
     sample.office.send(sample.report(:reopen, camps, "Gates were locked"))
     sample.set_level(:orange)
     tab = sample.ann.open_tab("/")
@@ -175,7 +175,7 @@ test "case 6: an answer to a check acknowledges" with test_tabs {
 
 test "clearing a hold-up acknowledges" {
   play(() => {
-    sample = set_up_camps().sample
+    sample = set_up_camps()
     sample.ann.send(sample.report(:hold_up, desk, "No staff"))
     sample.set_level(:red, "More rain")
     sample.ann.send(sample.report(:hold_up, desk))
@@ -185,7 +185,7 @@ test "clearing a hold-up acknowledges" {
 
 test "a coordinator's form doesn't mention acknowledging, even while it's waiting" with test_tabs {
   play(() => {
-    sample = set_up_monsoon().sample
+    sample = set_up_monsoon()
     sample.set_level(:red)
     tab = sample.office.open_tab("/districts/{sample.idukki}")
     tab.click("Reopen: {rainfall}")
@@ -197,8 +197,8 @@ test "a coordinator's form doesn't mention acknowledging, even while it's waitin
 
 test "a report that names another district's notice acknowledges nothing" {
   play(() => {
-    sample = set_up_monsoon().sample
-    sample.set_levels([sample.idukki, sample.kollam], :yellow)
+    sample = set_up_monsoon()
+    sample.set_level(:yellow, of: ["Idukki", "Kollam"])
     kollams = latest_notice(sample.bo.send(Server.boards.one(sample.kollam)))
     seen = Seen.of(sample.card(desk).subject)
     sample.ann.send(Server.reports.make(seen, :put_in_place, kollams, ""))
@@ -209,7 +209,7 @@ test "a report that names another district's notice acknowledges nothing" {
 
 test "a notice that comes while the form is open is left to acknowledge" with test_tabs {
   play(() => {
-    (sample, was_waiting) = (set_up_monsoon().sample, each(false, true))
+    (sample, was_waiting) = (set_up_monsoon(), each(false, true))
     sample.set_level(:yellow)
     if not was_waiting { sample.ann.send(sample.acknowledgement(sample.idukki)) }
     tab = sample.ann.open_tab("/")
@@ -230,7 +230,7 @@ test "a notice that comes while the form is open is left to acknowledge" with te
 
 test "a late report is saved without acknowledging, even if the level has come back" {
   play(() => {
-    (sample, since) = (set_up_monsoon().sample, checkpoint())
+    (sample, since) = (set_up_monsoon(), checkpoint())
     sample.set_level(:red)
     late = sample.report(:put_in_place, camps)
     sample.set_level(:orange)
@@ -244,7 +244,7 @@ test "a late report is saved without acknowledging, even if the level has come b
 
 test "if a colleague acknowledges while the form is open, it's just a report" with test_tabs {
   play(() => {
-    Monsoon { sample, cy, .. } = set_up_monsoon()
+    (sample, cy) = (set_up_monsoon(), signed_in("cy"))
     sample.set_level(:red)
     tab = sample.ann.open_tab("/")
     tab.click("Put in place: {camps}")
@@ -260,7 +260,7 @@ test "of two officers who report at once, both are saved and the first acknowled
   _seed: sim.Seed,
 ) {
   play(() => {
-    Monsoon { sample, cy, .. } = set_up_monsoon()
+    (sample, cy) = (set_up_monsoon(), signed_in("cy"))
     sample.set_level(:red)
     racers = [
       (copy sample.ann, sample.report(:put_in_place, camps)),
@@ -277,7 +277,7 @@ type Reporting = after_1m | after_11m | late_request | late_reply
 
 test "a report doesn't let the next press acknowledge Red unseen" with test_tabs {
   play(() => {
-    (sample, reporting) = (set_up_camps().sample, each(Reporting.all))
+    (sample, reporting) = (set_up_camps(), each(Reporting.all))
     sample.set_level(:orange)
     tab = sample.ann.open_tab("/")
     if reporting is :after_1m | :after_11m {
@@ -305,7 +305,7 @@ test "a report doesn't let the next press acknowledge Red unseen" with test_tabs
 test "on a phone, a form that acknowledges shows the level and the advisory" with test_tabs {
   set_time_limit(2m)
   play(() => {
-    sample = set_up_monsoon().sample
+    sample = set_up_monsoon()
     sample.set_level(:yellow)
     sample.ann.send(sample.acknowledgement(sample.idukki))
     tab = sample.ann.open_tab("/")
@@ -324,11 +324,11 @@ test "on a phone, a form that acknowledges shows the level and the advisory" wit
 // Ann reports a hold-up, and a notice may come at any point of that. Returns whether one did.
 fn report_overtaken(
   edit rng: random.Rng,
-  monsoon: Monsoon,
+  sample: Sample,
+  cy: TestClient,
   tab: BrowserTab,
   advisory: Str,
 ) -> Bool {
-  Monsoon { sample, cy, .. } = monsoon
   tab.click("Report a hold-up: {desk}")
   tab.type("What's holding it up?", "No staff")
   if mentions_acknowledging(tab) {
@@ -361,8 +361,7 @@ test "whatever an officer does meanwhile, just the first press after an unseen n
   set_time_limit(10m)
   play(() => {
     var rng = random.new(seed), is_unseen = false, long_waits = 0
-    monsoon = set_up_monsoon()
-    Monsoon { sample, cy, .. } = monsoon
+    (sample, cy) = (set_up_monsoon(), signed_in("cy"))
     sample.set_level(:orange, "Rain")
     tab = sample.ann.open_tab("/")
     for turn in 0..16 {
@@ -373,7 +372,7 @@ test "whatever an officer does meanwhile, just the first press after an unseen n
           sample.set_level(pick(edit rng, [:orange, :red]), "Advisory {turn}")
           has_notice = true
         }
-        2..6 => has_notice = report_overtaken(edit rng, monsoon, tab, "Advisory {turn}")
+        2..6 => has_notice = report_overtaken(edit rng, sample, cy, tab, "Advisory {turn}")
         6 if was_waiting => cy.send(sample.acknowledgement(sample.idukki))
         7 if is_unseen and long_waits == 0 => {  // An open page makes this slow.
           wait(11m)

@@ -5,7 +5,7 @@ import server/scenarios { becomes_true, wait }
 import ./main { play }
 import ./people { invited }
 import ./playbook
-import ./sample { Sample, schools, set_up, set_up_typical }
+import ./sample { Sample, schools, set_up }
 
 with scenarios
 
@@ -169,7 +169,8 @@ test "a wind-down task dates from the level's drop, and says how to undo the dut
 
 test "work that's finished just after its duty is retired can be reported" with test_tabs {
   play(() => {
-    sample = set_up_typical()
+    sample = set_up(:typical)
+    sample.set_level(:red)
     sample.office.send(Server.playbook.set_retired(Seen.of(sample.duty(schools)), true))
     tab = open_board(sample)
     expect tab.texts(css(".lanes > :last-child summary")) == ["Retired 1"]

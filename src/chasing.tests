@@ -8,13 +8,13 @@ import ./inbox { mails_to, only_mail, subjects }
 import ./main { play }
 import ./people { Assignment, invited }
 import ./playbook
-import ./sample { Monsoon, at_ist, define, set_up_monsoon, wait_until }
+import ./sample { at_ist, define, set_up_monsoon, wait_until }
 
 with scenarios
 
 test "case 3: the half hour starts again with a return to Orange, and again at Red" {
   play(() => {
-    (sample, since) = (set_up_monsoon().sample, checkpoint())
+    (sample, since) = (set_up_monsoon(), checkpoint())
     sample.set_level(:orange)
     (first, began) = (sample.acknowledgement(sample.idukki), sample.board().alert.since)
     wait_until("14:05")
@@ -46,10 +46,10 @@ test "case 3: the half hour starts again with a return to Orange, and again at R
 
 test "case 4: only a district that's still waiting at Orange or Red is chased, after a restart" {
   play(() => {
-    Monsoon { sample, wayanad, .. } = set_up_monsoon()
+    sample = set_up_monsoon()
     since = checkpoint()
-    sample.set_levels([sample.idukki, wayanad], :red)
-    sample.set_levels([sample.kollam], :yellow)
+    sample.set_level(:red, of: ["Idukki", "Wayanad"])
+    sample.set_level(:yellow, of: ["Kollam"])
     wait_until("14:10")
     kill()
     start([])
@@ -66,7 +66,7 @@ test "case 4: only a district that's still waiting at Orange or Red is chased, a
 
 test "a further notice at Orange or Red doesn't put off the chase, and a new wait has its own" {
   play(() => {
-    (sample, since) = (set_up_monsoon().sample, checkpoint())
+    (sample, since) = (set_up_monsoon(), checkpoint())
     sample.set_level(:orange)
     wait_until("14:20")
     sample.set_level(:red)
@@ -87,7 +87,7 @@ test "a further notice at Orange or Red doesn't put off the chase, and a new wai
 
 test "each coordinator who can sign in is mailed, even if the server was down at the time" {
   play(() => {
-    sample = set_up_monsoon().sample
+    sample = set_up_monsoon()
     _ = invited("meera", :coordinator)
     sample.office.send(Server.people.set_disabled(invited("left", :coordinator).1, true))
     sample.office.send(Server.people.invite("new", "new@example.com", Assignment {
@@ -108,7 +108,7 @@ test "each coordinator who can sign in is mailed, even if the server was down at
 
 test "an acknowledgement cancels an unsent chase, and a demoted coordinator doesn't get one" {
   play(() => {
-    (sample, is_acknowledged) = (set_up_monsoon().sample, each(false, true))
+    (sample, is_acknowledged) = (set_up_monsoon(), each(false, true))
     meera = invited("meera", :coordinator).1
     set_peer("smtp", :down)
     since = checkpoint()
@@ -128,7 +128,7 @@ test "an acknowledgement cancels an unsent chase, and a demoted coordinator does
 
 test "a silent district is chased again at Red, after a restart, and says since when" {
   play(() => {
-    (sample, since) = (set_up_monsoon().sample, checkpoint())
+    (sample, since) = (set_up_monsoon(), checkpoint())
     sample.set_level(:orange)
     wait_until("14:31")
     expect subjects("admin", since) == ["Idukki: Orange, not acknowledged"]
@@ -157,7 +157,7 @@ test "a silent district is chased again at Red, after a restart, and says since 
 
 test "a rise from Orange to Red after a chase brings another, if the district stays silent there" {
   play(() => {
-    (sample, meanwhile) = (set_up_monsoon().sample, each("nothing", "acknowledged", "yellow"))
+    (sample, meanwhile) = (set_up_monsoon(), each("nothing", "acknowledged", "yellow"))
     sample.set_level(:orange)
     wait_until("15:00")
     raised = checkpoint()
@@ -183,7 +183,7 @@ test "whatever happens in a day, a district is chased just when a half hour of s
   set_time_limit(5m)
   play(() => {
     var rng = random.new(seed), level = Level.green, is_waiting = false, minutes: Int? = none
-    sample = set_up_monsoon().sample
+    sample = set_up_monsoon()
     for turn in 0..60 {
       since = checkpoint()
       match rng.below(16) {

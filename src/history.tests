@@ -3,7 +3,7 @@ import test_tabs { css }
 import server/scenarios { kill, start }
 import ./account
 import ./main { play }
-import ./sample { desk, set_up, set_up_typical }
+import ./sample { desk, set_up }
 
 with scenarios
 
@@ -49,7 +49,8 @@ test "the log's second page starts where the first one ends" with test_tabs {
 
 test "an entry and a reopening keep the name that their author had" with test_tabs {
   play(() => {
-    sample = set_up_typical()
+    sample = set_up(:typical)
+    sample.set_level(:red)
     sample.set_level(:orange)
     sample.ann.send(sample.report(:put_in_place, desk))
     sample.office.send(sample.report(:reopen, desk, "Nobody answers"))

@@ -2,13 +2,14 @@
 import calls { Edit, Seen }
 import test_tabs { css }
 import server/scenarios { checkpoint, wait }
+import ./account { signed_in }
 import ./boards
 import ./history
 import ./inbox { mails_to, only_mail }
 import ./main { play }
 import ./playbook
 import ./reports
-import ./sample { Monsoon, camps, define, desk, set_up_monsoon }
+import ./sample { camps, define, desk, set_up_monsoon }
 
 with scenarios
 
@@ -17,7 +18,7 @@ const required_again = "Required again, so keep these in place:"
 test "case 1: a rise is mailed to each officer who has joined, and one acknowledges"
     with test_tabs {
   play(() => {
-    Monsoon { sample, cy, .. } = set_up_monsoon()
+    (sample, cy) = (set_up_monsoon(), signed_in("cy"))
     since = checkpoint()
     sample.set_level(:red, "Extremely heavy rain")
     [advisory, step_up, keep_running, link] = only_mail("ann", since) else panic("other parts")
@@ -50,7 +51,7 @@ test "case 1: a rise is mailed to each officer who has joined, and one acknowled
 
 test "case 2: a wind-down that's called off leads the mail and the board" with test_tabs {
   play(() => {
-    (sample, all_along) = (set_up_monsoon().sample, checkpoint())
+    (sample, all_along) = (set_up_monsoon(), checkpoint())
     sample.set_level(:red)
     sample.ann.send(sample.report(:put_in_place, camps, "Ring 1077"))
     wait(2s)
@@ -77,7 +78,7 @@ test "case 2: a wind-down that's called off leads the mail and the board" with t
 
 test "case 6: only a change to a district's own tasks or deadlines gives it a notice" {
   play(() => {
-    sample = set_up_monsoon().sample
+    sample = set_up_monsoon()
     for (step, expected) in [
       ("raise", "ann"), ("reword", ""), ("add", ""), ("raise", ""), ("hurry", "ann"),
       ("retire", "ann"), ("reopen", "bo"),

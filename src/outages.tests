@@ -11,9 +11,9 @@ import ./alerts { Alert }
 import ./inbox { mailed_code, mails_to, only_mail, subjects }
 import ./main { play }
 import ./overview
-import ./people { Assignment, invited }
+import ./people { Assignment, id_of, invited }
 import ./reset
-import ./sample { Monsoon, Sample, camps, set_up_monsoon }
+import ./sample { Sample, camps, set_up_monsoon }
 
 with scenarios
 
@@ -33,7 +33,8 @@ fn refuse(address: Str, code: Int = 550) {
 
 test "case 5: notices that pile up in an outage make one mail, as things stand" with test_tabs {
   play(() => {
-    Monsoon { sample, cy_id, .. } = set_up_monsoon()
+    sample = set_up_monsoon()
+    cy_id = id_of(sample.office, "cy")
     sample.set_level(:red)
     sample.ann.send(sample.report(:put_in_place, camps))  // This acknowledges too.
     wait(2s)
@@ -64,7 +65,8 @@ test "case 5: notices that pile up in an outage make one mail, as things stand" 
 test "unsent mail goes only to those who were there for the notice, and have stayed" {
   play(() => {
     before_all = checkpoint()
-    Monsoon { sample, cy_id, .. } = set_up_monsoon()
+    sample = set_up_monsoon()
+    cy_id = id_of(sample.office, "cy")
     (ed_id, code) = (invited("ed").1, mailed_code("di", before_all))
     set_peer("smtp", :down)
     since = checkpoint()
@@ -96,7 +98,7 @@ test "unsent mail goes only to those who were there for the notice, and have sta
 
 test "a refusal is marked at once, holds up nobody else, and is tried again" {
   play(() => {
-    (sample, code) = (set_up_monsoon().sample, each(550, 554, 451))
+    (sample, code) = (set_up_monsoon(), each(550, 554, 451))
     refuse("ann@example.com", code)
     since = checkpoint()
     sample.set_level(:yellow)
@@ -112,7 +114,7 @@ test "a refusal is marked at once, holds up nobody else, and is tried again" {
 
 test "a refusal of an earlier notice's mail doesn't count, but the time that it has waited does" {
   play(() => {
-    sample = set_up_monsoon().sample
+    sample = set_up_monsoon()
     refuse("ann@example.com")
     sample.set_level(:yellow)
     wait(3m)
@@ -128,7 +130,7 @@ test "a refusal of an earlier notice's mail doesn't count, but the time that it 
 
 test "mail is tried until three days after its latest notice" {
   play(() => {
-    (sample, hours) = (set_up_monsoon().sample, each(71, 73))
+    (sample, hours) = (set_up_monsoon(), each(71, 73))
     if each(false, true) { set_peer("smtp", :down) } else { set_peer("smtp", :status(550)) }
     since = checkpoint()
     sample.set_level(:yellow)
@@ -158,7 +160,8 @@ fn take_mail() -> Text {
 
 test "a mail that's overtaken while the relay keeps it waiting is never completed" {
   play(() => {
-    Monsoon { sample, cy_id, .. } = set_up_monsoon()
+    sample = set_up_monsoon()
+    cy_id = id_of(sample.office, "cy")
     move_officer(sample, cy_id, sample.idukki, sample.kollam)
     sample.set_level(:red)
     sample.ann.send(sample.report(:put_in_place, camps))
@@ -169,12 +172,11 @@ test "a mail that's overtaken while the relay keeps it waiting is never complete
     wait(5s)
 
     meanwhile = each("nothing", "rise", "report", "move")
-    ann = sample.office.send(Server.people.list()).first_where(it => it.name == "ann")
-      else panic("no Ann")
+    ann_id = id_of(sample.office, "ann")
     match meanwhile {
       "rise" => sample.set_level(:red)
       "report" => sample.ann.send(sample.report(:stand_down, camps))
-      "move" => move_officer(sample, ann.id, sample.idukki, sample.kollam)
+      "move" => move_officer(sample, ann_id, sample.idukki, sample.kollam)
       else => {}
     }
 
@@ -186,7 +188,7 @@ test "a mail that's overtaken while the relay keeps it waiting is never complete
 
 test "a notice that comes while the relay is confirming a mail gets its own" {
   play(() => {
-    sample = set_up_monsoon().sample
+    sample = set_up_monsoon()
     set_peer("smtp", :slow(10s))
     since = checkpoint()
     sample.set_level(:orange)
@@ -200,7 +202,7 @@ test "a notice that comes while the relay is confirming a mail gets its own" {
 test "a change that's saved has its notice and its mail, whatever fails" {
   set_time_limit(5m)
   play(() => {
-    sample = set_up_monsoon().sample
+    sample = set_up_monsoon()
     seen: List<Alert> = [sample.board().alert]
     since = checkpoint()
     reply = simulate(() => {
@@ -224,7 +226,7 @@ test "a change that's saved has its notice and its mail, whatever fails" {
 test "ten bad addresses hold up nobody else" {
   set_time_limit(5m)
   play(() => {
-    (sample, code) = (set_up_monsoon().sample, each(550, 452, 421))
+    (sample, code) = (set_up_monsoon(), each(550, 452, 421))
     for n in 0..10 {
       _ = invited("bad{n}", district_id: sample.idukki)
       refuse("bad{n}@example.com", code)
@@ -232,7 +234,7 @@ test "ten bad addresses hold up nobody else" {
 
     for level in [Level.yellow, :red] {
       since = checkpoint()
-      sample.set_levels([sample.idukki, sample.kollam], level)
+      sample.set_level(level, of: ["Idukki", "Kollam"])
       wait(2s)
       expect subjects("ann", since) == ["Idukki: {level.label}"]
       expect subjects("bo", since) == ["Kollam: {level.label}"]
@@ -243,7 +245,7 @@ test "ten bad addresses hold up nobody else" {
 
 test "a wrong mail setting stops no change, and the mail goes once it's mended" {
   play(() => {
-    (sample, since) = (set_up_monsoon().sample, checkpoint())
+    (sample, since) = (set_up_monsoon(), checkpoint())
     start(["MAIL_FROM=nobody"])
     sample.set_level(:yellow)
     wait(5m)

@@ -5,7 +5,7 @@ import ./districts
 import ./main { play }
 import ./people { invited }
 import ./playbook
-import ./sample { Monsoon, schools, set_up, set_up_monsoon, wait_until }
+import ./sample { schools, set_up, set_up_monsoon, wait_until }
 
 with scenarios
 
@@ -13,8 +13,7 @@ test "the coordinator sees each district's gaps, and the state's totals" with te
   play(() => {
     sample = set_up()
     sample.office.send(Server.districts.add("Wayanad\nAlappuzha"))
-    kollam: List<Alert> = [sample.bo.send(Server.boards.one(sample.kollam)).alert]
-    sample.office.send(Server.alerts.set_level(calls.Seen.of(kollam), :red, ""))
+    sample.set_level(:red, of: ["Kollam"])
     sample.set_level(:orange)
     for thing in ["desk", "camps"] { sample.ann.send(sample.report(:put_in_place, thing)) }
     sample.ann.send(sample.report(:hold_up, "camps", "Ten families are still here"))
@@ -66,11 +65,11 @@ test "an officer starts at their own district, or is told that they have none" w
 
 test "case 7: the waiting districts are counted and marked, and lead their level" with test_tabs {
   play(() => {
-    Monsoon { sample, wayanad, .. } = set_up_monsoon()
-    sample.set_levels([sample.idukki, sample.kollam], :red)
+    sample = set_up_monsoon()
+    sample.set_level(:red, of: ["Idukki", "Kollam"])
     sample.ann.send(sample.acknowledgement(sample.idukki))
     wait_until("14:12")
-    sample.set_levels([wayanad], :yellow)
+    sample.set_level(:yellow, of: ["Wayanad"])
     wait(5s)
     tab = sample.office.open_tab("/")
     expect tab.texts(css("tbody a")) == ["Kollam", "Idukki", "Wayanad"]
@@ -80,7 +79,7 @@ test "case 7: the waiting districts are counted and marked, and lead their level
       == ["Not acknowledged for 12m", "Not acknowledged for under 1m", "No officer"]
 
     // A further notice doesn't restart the clock.
-    sample.set_levels([sample.kollam], :orange)
+    sample.set_level(:orange, of: ["Kollam"])
     wait(1m)
     expect tab.texts(css("tbody a")) == ["Idukki", "Kollam", "Wayanad"]
     expect tab.texts(css("tbody .badge"))
@@ -90,8 +89,8 @@ test "case 7: the waiting districts are counted and marked, and lead their level
 
 test "at one level, waiting comes before overdue, and overdue before the name" with test_tabs {
   play(() => {
-    Monsoon { sample, wayanad, .. } = set_up_monsoon()
-    sample.set_levels([sample.idukki, sample.kollam, wayanad], :red)
+    sample = set_up_monsoon()
+    sample.set_level(:red, of: ["Idukki", "Kollam", "Wayanad"])
     tab = sample.office.open_tab("/")
     expect tab.texts(css("tbody a")) == ["Idukki", "Kollam", "Wayanad"]  // Wayanad misses the most.
     sample.ann.send(sample.report_alone(:put_in_place, schools))
@@ -107,10 +106,10 @@ test "case 7: on a phone, the first district's name, level and wait need no scro
     with test_tabs {
   set_time_limit(2m)
   play(() => {
-    Monsoon { sample, wayanad, .. } = set_up_monsoon()
-    sample.set_levels([sample.idukki, sample.kollam], :red)
+    sample = set_up_monsoon()
+    sample.set_level(:red, of: ["Idukki", "Kollam"])
     sample.ann.send(sample.acknowledgement(sample.idukki))
-    sample.set_levels([wayanad], :yellow)
+    sample.set_level(:yellow, of: ["Wayanad"])
     tab = sample.office.open_tab("/")
     tab.resize(390, 800)
     expect tab.texts(css("tbody a"))[0] == "Kollam" and not tab.overflows_horizontally(css("main"))

@@ -5,7 +5,7 @@ import server/scenarios { wait }
 import ./account { signed_in }
 import ./main { play }
 import ./people { invited }
-import ./sample { define, set_up, set_up_typical }
+import ./sample { define, set_up }
 
 with scenarios
 
@@ -116,7 +116,8 @@ test "before editing or retiring a duty, the coordinator sees how widely it's in
 
 test "a duty keeps both of its titles while it's in place" {
   play(() => {
-    (sample, desk) = (set_up_typical(), "Staff a night desk")
+    (sample, desk) = (set_up(:typical), "Staff a night desk")
+    sample.set_level(:red)
     sample.ann.send(sample.report(:put_in_place, desk))
     before = sample.duty(desk)
     expect sample.edit_duty(desk, it => {

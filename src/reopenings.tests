@@ -4,13 +4,14 @@ import server/scenarios { wait }
 import ../share/standing { Action }
 import ./main { play }
 import ./open_tasks
-import ./sample { Sample, camps, set_up_typical }
+import ./sample { Sample, camps, set_up }
 
 with scenarios
 
 // Idukki is at Red, and the camps have been put in place and reopened.
 fn set_up_reopened() -> Sample {
-  sample = set_up_typical()
+  sample = set_up(:typical)
+  sample.set_level(:red)
   sample.ann.send(sample.report(:put_in_place, camps))
   sample.office.send(sample.report(:reopen, camps, "Gates were locked"))
   sample

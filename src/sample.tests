@@ -5,10 +5,11 @@ import server/scenarios { TestClient, checkpoint, move_clock, wait }
 import ../share/levels { Level }
 import ../share/standing { Action, Standing }
 import ./account { signed_in }
-import ./alerts
+import ./alerts { Alert }
 import ./boards { Board, Card, NoticeId }
 import ./districts
 import ./notices
+import ./overview
 import ./people { Assignment, invited }
 import ./playbook { Definition }
 import ./reports
@@ -20,46 +21,46 @@ pub const desk = "Staff a night desk"
 pub const camps = "Open the relief camps"
 pub const schools = "Close schools and colleges"
 
-// Ann is posted to Idukki and Bo to Kollam, which are both at Green. The fields with those names
-// are the districts' ids.
+// `office` is the coordinator. Ann is posted to Idukki and Bo to Kollam, and the fields with those
+// names are the districts' ids.
 pub data Sample { office: TestClient, ann: TestClient, bo: TestClient, idukki: Text, kollam: Text }
 
-pub fn set_up() -> Sample {
-  office = signed_in("admin")
+// The four are "Start desk" at Yellow, "Start boats" and "Start pumps" at Orange, and "Start camps"
+// at Red.
+pub type Duties = four | typical
 
-  // These are out of order, so that a list that isn't sorted by level shows it.
-  for duty in [
-    define(:red, "camps", 3), define(:yellow, "desk", 2), define(:orange, "boats", 6),
-    define(:orange, "pumps", 4),
-  ] {
-    _ = office.send(Server.playbook.add(duty))
+// Both districts are at Green, with nothing in place.
+pub fn set_up(duties: Duties = :four) -> Sample {
+  office = signed_in("admin")
+  if duties is :typical {
+    office.send(Server.playbook.add_typical())
+  } else {
+    // These are out of order, so that a list that isn't sorted by level shows it.
+    for duty in [
+      define(:red, "camps", 3), define(:yellow, "desk", 2), define(:orange, "boats", 6),
+      define(:orange, "pumps", 4),
+    ] {
+      _ = office.send(Server.playbook.add(duty))
+    }
   }
 
-  add_districts(office)
+  office.send(Server.districts.add("Kollam\nIdukki"))
+  [idukki, kollam] =
+    office.send(Server.districts.list()).map(it => it.id) else panic("two were added")
+  ann = invited("ann", district_id: idukki).0
+  bo = invited("bo", district_id: kollam).0
+  Sample { office, ann, bo, idukki, kollam }
 }
 
-// This has the typical duties instead, and Idukki is at Red.
-pub fn set_up_typical() -> Sample {
-  office = signed_in("admin")
-  office.send(Server.playbook.add_typical())
-  sample = add_districts(office)
-  sample.set_level(:red)
-  sample
-}
-
-// The typical duties, and three districts at Green. Idukki also has Cy, and Di, who is only
-// invited. It and Kollam have the rainfall report in place, and have had no notice. Wayanad has
-// nobody.
-pub data Monsoon { sample: Sample, cy: TestClient, cy_id: Text, wayanad: Text }
-
-// This returns at 14:00 IST, on 2 March.
-pub fn set_up_monsoon() -> Monsoon {
-  office = signed_in("admin")
-  office.send(Server.playbook.add_typical())
-  sample = add_districts(office)
-  office.send(Server.districts.add("Wayanad"))
-  (cy, cy_id) = invited("cy", district_id: sample.idukki)
-  office.send(Server.people.invite("di", "di@example.com", Assignment {
+// The same with the typical duties, for the tests of notices and mail. Idukki also has Cy, who is
+// `signed_in("cy")`, and Di, who is only invited. It and Kollam have the rainfall report in place,
+// and have had no notice. Wayanad has nobody. This returns at 14:00 IST on 2 March, which a page
+// shows as 8:30, since its clock is in UTC.
+pub fn set_up_monsoon() -> Sample {
+  sample = set_up(:typical)
+  sample.office.send(Server.districts.add("Wayanad"))
+  _ = invited("cy", district_id: sample.idukki)
+  sample.office.send(Server.people.invite("di", "di@example.com", Assignment {
     district_id: sample.idukki,
   }))
 
@@ -70,7 +71,7 @@ pub fn set_up_monsoon() -> Monsoon {
 
   wait(5s)  // for Di's invitation to go
   move_clock(at_ist("14:00") - Moment.epoch() - 1ms * checkpoint().at)
-  Monsoon { sample, cy, cy_id, wayanad: office.send(Server.districts.list())[2].id }
+  sample
 }
 
 pub fn at_ist(clock: Str) -> Moment {
@@ -78,15 +79,6 @@ pub fn at_ist(clock: Str) -> Moment {
 }
 
 pub fn wait_until(clock: Str) { wait(at_ist(clock) - Moment.epoch() - 1ms * checkpoint().at) }
-
-fn add_districts(office: TestClient) -> Sample {
-  office.send(Server.districts.add("Kollam\nIdukki"))
-  [idukki, kollam] =
-    office.send(Server.districts.list()).map(it => it.id) else panic("two were added")
-  ann = invited("ann", district_id: idukki).0
-  bo = invited("bo", district_id: kollam).0
-  Sample { office, ann, bo, idukki, kollam }
-}
 
 pub fn define(level: Level, thing: Str, hours_allowed: Int) -> Definition {
   Definition {
@@ -128,16 +120,17 @@ pub fn Sample.things(self, standing: Standing) -> List<Text> {
   cards.map(card => card.subject.definition.title.replace("Start ", ""))
 }
 
-// Sets Idukki's level.
-pub fn Sample.set_level(self, level: Level, advisory: Str = "") {
-  @office.send(
-    Server.alerts.set_level(Seen<List<alerts.Alert>>.of([@board().alert]), level, advisory)
-  )
+// Every district's alert, in the order of their names.
+pub fn Sample.alerts(self) -> List<Alert> {
+  :state(summaries) = @office.send(Server.overview.home()) else panic("not the state")
+  summaries.map(it => it.alert)
 }
 
-pub fn Sample.set_levels(self, district_ids: [Text], level: Level) {
-  seen = district_ids.map(id => @office.send(Server.boards.one(id)).alert)
-  @office.send(Server.alerts.set_level(Seen.of(seen), level, ""))
+// Sets the level of the districts that are named in `of`.
+pub fn Sample.set_level(self, level: Level, advisory: Str = "", of: [Text] = ["Idukki"]) {
+  seen = @alerts().filter(it => of.has(it.name))
+  expect seen.size == of.size
+  @office.send(Server.alerts.set_level(Seen.of(seen), level, advisory))
 }
 
 pub fn Sample.card(self, thing: Str) -> Card {

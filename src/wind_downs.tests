@@ -3,10 +3,11 @@ import calls { Seen }
 import test_tabs { BrowserTab, css }
 import server/scenarios { checkpoint, wait }
 import ../share/levels { Level }
+import ./account { signed_in }
 import ./inbox { only_mail }
 import ./main { play }
 import ./playbook
-import ./sample { Monsoon, Sample, camps, set_up_monsoon }
+import ./sample { Sample, camps, set_up_monsoon }
 
 with scenarios
 
@@ -16,7 +17,7 @@ const see_everyone_home = "See everyone safely home"
 
 // Idukki is at Red with the misspelled camps in place, and the duty that mends that has been added.
 fn set_up_typo() -> Sample {
-  sample = set_up_monsoon().sample
+  sample = set_up_monsoon()
   sample.edit_duty(camps, it => { it.title = typo })
   sample.set_level(:red)
   sample.ann.send(sample.report(:put_in_place, typo))
@@ -105,7 +106,7 @@ test "an open form doesn't say to close the camps once a colleague has cleared t
 test "case 6: an open form stops saying to close the camps once they're required and missing"
     with test_tabs {
   play(() => {
-    Monsoon { sample, cy, .. } = set_up_monsoon()
+    (sample, cy) = (set_up_monsoon(), signed_in("cy"))
     sample.set_level(:red)
     sample.ann.send(sample.report(:put_in_place, camps))
     sample.set_level(:orange)
