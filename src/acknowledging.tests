@@ -1,4 +1,4 @@
-// A report that also acknowledges. The ticket's cases go by Indian time, and the page shows UTC.
+// A report that also acknowledges.
 import calls { Seen }
 import random
 import sim
@@ -50,7 +50,7 @@ fn set_up_camps() -> Sample {
   sample
 }
 
-test "case 1: a report acknowledges for the district, and nobody is chased" with test_tabs {
+test "a report acknowledges for the district, and nobody is chased" with test_tabs {
   play(() => {
     (sample, cy) = (set_up_monsoon(), signed_in("cy"))
     since = checkpoint()
@@ -83,7 +83,7 @@ test "case 1: a report acknowledges for the district, and nobody is chased" with
   })
 }
 
-test "case 2: a report in a district that isn't waiting is just a report" with test_tabs {
+test "a report in a district that isn't waiting is just a report" with test_tabs {
   play(() => {
     (sample, cy) = (set_up_monsoon(), signed_in("cy"))
     sample.set_level(:red)
@@ -106,8 +106,7 @@ test "case 2: a report in a district that isn't waiting is just a report" with t
   })
 }
 
-test "case 3: a refused report acknowledges nothing, and a saved one only its district"
-    with test_tabs {
+test "a refused report acknowledges nothing, and a saved one only its district" with test_tabs {
   play(() => {
     sample = set_up_monsoon()
     sample.set_level(:yellow, of: ["Idukki", "Kollam"])
@@ -122,7 +121,7 @@ test "case 3: a refused report acknowledges nothing, and a saved one only its di
   })
 }
 
-test "case 4: a stand-down acknowledges, and a coordinator's reopening doesn't" with test_tabs {
+test "a stand-down acknowledges, and a coordinator's reopening doesn't" with test_tabs {
   play(() => {
     (sample, cy) = (set_up_camps(), signed_in("cy"))
     sample.set_level(:orange)
@@ -140,7 +139,7 @@ test "case 4: a stand-down acknowledges, and a coordinator's reopening doesn't" 
   })
 }
 
-test "case 5: while anything is required again, it takes the button" with test_tabs {
+test "while anything is required again, it takes the button" with test_tabs {
   play(() => {
     sample = set_up_camps()
     sample.set_level(:orange)
@@ -161,7 +160,7 @@ test "case 5: while anything is required again, it takes the button" with test_t
   })
 }
 
-test "case 6: an answer to a check acknowledges" with test_tabs {
+test "an answer to a check acknowledges" with test_tabs {
   play(() => {
     sample = set_up_camps()
     sample.office.send(sample.report(:reopen, camps, "Gates were locked"))

@@ -12,7 +12,7 @@ import ./sample { at_ist, define, set_up_monsoon, wait_until }
 
 with scenarios
 
-test "case 3: the half hour starts again with a return to Orange, and again at Red" {
+test "the half hour starts again with a return to Orange, and again at Red" {
   play(() => {
     (sample, since) = (set_up_monsoon(), checkpoint())
     sample.set_level(:orange)
@@ -44,7 +44,7 @@ test "case 3: the half hour starts again with a return to Orange, and again at R
   })
 }
 
-test "case 4: only a district that's still waiting at Orange or Red is chased, after a restart" {
+test "only a district that's still waiting at Orange or Red is chased, after a restart" {
   play(() => {
     sample = set_up_monsoon()
     since = checkpoint()

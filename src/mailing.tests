@@ -1,4 +1,4 @@
-// The ticket's cases go by Indian time.
+// What a notice's mail says, and who gets it. outages.tests has a relay that fails.
 import calls { Edit, Seen }
 import test_tabs { css }
 import server/scenarios { checkpoint, wait }
@@ -15,8 +15,7 @@ with scenarios
 
 const required_again = "Required again, so keep these in place:"
 
-test "case 1: a rise is mailed to each officer who has joined, and one acknowledges"
-    with test_tabs {
+test "a rise is mailed to each officer who has joined, and one acknowledges" with test_tabs {
   play(() => {
     (sample, cy) = (set_up_monsoon(), signed_in("cy"))
     since = checkpoint()
@@ -49,7 +48,7 @@ test "case 1: a rise is mailed to each officer who has joined, and one acknowled
   })
 }
 
-test "case 2: a wind-down that's called off leads the mail and the board" with test_tabs {
+test "a wind-down that's called off leads the mail and the board" with test_tabs {
   play(() => {
     (sample, all_along) = (set_up_monsoon(), checkpoint())
     sample.set_level(:red)
@@ -76,7 +75,7 @@ test "case 2: a wind-down that's called off leads the mail and the board" with t
   })
 }
 
-test "case 6: only a change to a district's own tasks or deadlines gives it a notice" {
+test "only a change to a district's own tasks or deadlines gives it a notice" {
   play(() => {
     sample = set_up_monsoon()
     for (step, expected) in [

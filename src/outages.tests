@@ -31,7 +31,7 @@ fn refuse(address: Str, code: Int = 550) {
   set_peer_behavior("smtp", Behavior { response: :status(code), path: address })
 }
 
-test "case 5: notices that pile up in an outage make one mail, as things stand" with test_tabs {
+test "notices that pile up in an outage make one mail, as things stand" with test_tabs {
   play(() => {
     sample = set_up_monsoon()
     cy_id = id_of(sample.office, "cy")

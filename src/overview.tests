@@ -63,7 +63,7 @@ test "an officer starts at their own district, or is told that they have none" w
   })
 }
 
-test "case 7: the waiting districts are counted and marked, and lead their level" with test_tabs {
+test "the waiting districts are counted and marked, and lead their level" with test_tabs {
   play(() => {
     sample = set_up_monsoon()
     sample.set_level(:red, of: ["Idukki", "Kollam"])
@@ -102,8 +102,7 @@ test "at one level, waiting comes before overdue, and overdue before the name" w
   })
 }
 
-test "case 7: on a phone, the first district's name, level and wait need no scrolling"
-    with test_tabs {
+test "on a phone, the first district's name, level and wait need no scrolling" with test_tabs {
   set_time_limit(2m)
   play(() => {
     sample = set_up_monsoon()

@@ -18,8 +18,7 @@ with scenarios
 
 const placed_note = "Where it is, and who to call (optional)"
 
-test "case 1: a stopped level names the districts that have changed, in plain sight"
-    with test_tabs {
+test "a stopped level names the districts that have changed, in plain sight" with test_tabs {
   set_time_limit(2m)
   play(() => {
     sample = set_up_monsoon()
@@ -48,7 +47,7 @@ test "case 1: a stopped level names the districts that have changed, in plain si
   })
 }
 
-test "case 2: a stopped report shows the reopening, and keeps what was typed" with test_tabs {
+test "a stopped report shows the reopening, and keeps what was typed" with test_tabs {
   play(() => {
     (sample, cy) = (set_up_monsoon(), signed_in("cy"))
     sample.set_level(:red)

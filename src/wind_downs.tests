@@ -49,7 +49,7 @@ fn wordings(tab: BrowserTab) -> List<(Text, Bool)> {
   found
 }
 
-test "case 3: mending a typo doesn't tell a district to close its camps" with test_tabs {
+test "mending a typo doesn't tell a district to close its camps" with test_tabs {
   play(() => {
     (sample, since) = (set_up_typo(), checkpoint())
     retire_typo(sample)
@@ -103,7 +103,7 @@ test "an open form doesn't say to close the camps once a colleague has cleared t
   })
 }
 
-test "case 6: an open form stops saying to close the camps once they're required and missing"
+test "an open form stops saying to close the camps once they're required and missing"
     with test_tabs {
   play(() => {
     (sample, cy) = (set_up_monsoon(), signed_in("cy"))

@@ -1,5 +1,5 @@
 #!/usr/bin/env python3
-"""Case 8: opens a store that was saved before there were notices (saved/0004).
+"""Opens a store that was saved before there were notices (saved/0004).
 
 It has the typical duties. Idukki is at Red, where Ann has opened the camps, and Kollam is at Green.
 """
