@@ -1,4 +1,4 @@
-// A report that also acknowledges.
+// Acknowledging a notice, with the button or by a report.
 import calls { Seen }
 import random
 import sim
@@ -13,9 +13,10 @@ import ./dialogs { is_in_sight }
 import ./history
 import ./inbox { mails_to }
 import ./main { play }
+import ./people { invited }
 import ./reports
 import ./sample {
-  Sample, at_ist, camps, desk, latest_notice, rainfall, schools, set_up_monsoon, wait_until,
+  Sample, at_ist, camps, desk, latest_notice, rainfall, schools, set_up, set_up_monsoon, wait_until,
 }
 
 with scenarios
@@ -49,6 +50,86 @@ fn set_up_camps() -> Sample {
   expect log(sample) == ["Red", "ann: Put in place", "ann: Acknowledged"]
   sample
 }
+
+// The button.
+
+test "one officer acknowledges for the district, once, and it's logged" with test_tabs {
+  play(() => {
+    sample = set_up()
+    cy = invited("cy", district_id: sample.idukki).0
+    sample.set_level(:red)
+    (anns, offices) =
+      (sample.ann.open_tab("/"), sample.office.open_tab("/districts/{sample.idukki}"))
+    expect anns.is_visible("Acknowledge") and not offices.is_visible("Acknowledge")
+    (acknowledging, cards) = (sample.acknowledgement(sample.idukki), sample.board().cards)
+    for other in [copy sample.office, copy sample.bo] {
+      expect other.send(acknowledging) fails e and e.kind is :forbidden
+    }
+
+    wait(7m)
+    cy.open_tab("/").click("Acknowledge")
+    expect sample.ann.send(acknowledging) fails e
+      and e.message == "There's nothing left to acknowledge."
+    expect sample.board().cards == cards
+    wait(3s)
+    for tab in [anns, offices] {
+      expect not tab.is_visible("Acknowledge") and tab.count(css(".waiting")) == 0
+      expect tab.has_text(css(".heard"), "Acknowledged by cy, Mar 1, 9:07")
+    }
+
+    log = sample.ann.open_tab("/districts/{sample.idukki}/log")
+    expect log.texts(css(".what")) == ["Acknowledged the latest notice", "Raised from Green to Red"]
+    expect log.texts(css(".author")) == ["cy", "State coordinator"]
+  })
+}
+
+test "an acknowledgement ends what's required again, and the next notice starts a new wait" {
+  play(() => {
+    sample = set_up()
+    sample.ann.send(sample.report(:put_in_place, "desk"))
+    sample.set_level(:yellow)
+    sample.ann.send(sample.acknowledgement(sample.idukki))
+    wait(1m)
+    sample.set_level(:red)
+    board = sample.board()
+    expect board.hearing is :waiting(_, since, titles)
+      and since == board.alert.since
+      and titles.is_empty()
+  })
+}
+
+test "of two officers who acknowledge at once, one is logged" (_seed: sim.Seed) {
+  play(() => {
+    sample = set_up()
+    officers = [copy sample.ann, invited("cy", district_id: sample.idukki).0]
+    sample.set_level(:red)
+    call = sample.acknowledgement(sample.idukki)
+    replies = simulate(only: [], () => tasks.map_index(2, i => officers[i].post_call(call)))
+    expect replies.map(reply => reply.status()).sorted() == [200, 400]
+    winner = if replies[0].status() == 200 { "ann" } else { "cy" }
+    expect sample.board().hearing is :acknowledged(author, _) and author == winner
+    expect sample.ann.send(Server.history.page(sample.idukki, none)).lines.size == 2
+  })
+}
+
+test "a rise that races an acknowledgement is always left to acknowledge" (_seed: sim.Seed) {
+  play(() => {
+    sample = set_up()
+    sample.set_level(:yellow)
+    seen: List<Alert> = [sample.board().alert]
+    racers = [
+      (copy sample.ann, sample.acknowledgement(sample.idukki)),
+      (copy sample.office, Server.alerts.set_level(Seen.of(seen), :red, "")),
+    ]
+    replies = simulate(only: [], () => tasks.map_index(2, i => racers[i].0.post_call(racers[i].1)))
+    expect replies[1].status() == 200
+    board = sample.board()
+    began = if replies[0].status() == 200 { board.alert.since } else { seen[0].since }
+    expect board.hearing is :waiting(_, since, _) and since == began
+  })
+}
+
+// A report that also acknowledges.
 
 test "a report acknowledges for the district, and nobody is chased" with test_tabs {
   play(() => {
@@ -272,6 +353,43 @@ test "of two officers who report at once, both are saved and the first acknowled
   })
 }
 
+test "on a phone, a form that acknowledges shows the level and the advisory" with test_tabs {
+  set_time_limit(2m)
+  play(() => {
+    sample = set_up_monsoon()
+    sample.set_level(:yellow)
+    sample.ann.send(sample.acknowledgement(sample.idukki))
+    tab = sample.ann.open_tab("/")
+    tab.resize(390, 800)
+    sample.set_level(:red, "Dam opens at noon")
+    wait(5s)
+    tab.click("Put in place: Post lookouts at rivers and dams")
+    expect tab.texts(css("dialog .notice p"))
+      == ["Idukki is at Red", "Dam opens at noon", also_acknowledges]
+    expect is_in_sight(tab, css("dialog .notice"))
+    tab.click("Mark as in place")
+    expect sample.board().hearing is :acknowledged("ann", _)
+  })
+}
+
+// A press of the button that a further notice has overtaken.
+
+test "an officer is stopped once if another notice has come, even back to the same" with test_tabs {
+  play(() => {
+    sample = set_up()
+    sample.set_level(:orange)
+    tab = sample.ann.open_tab("/")
+    sample.set_level(:yellow)
+    sample.set_level(:orange)
+    wait(5s)
+    tab.click("Acknowledge")
+    expect tab.screen().contains("this has changed since you opened it")
+    expect sample.board().hearing is :waiting(_, _, _)
+    tab.click("Acknowledge")
+    expect sample.board().hearing is :acknowledged("ann", _)
+  })
+}
+
 type Reporting = after_1m | after_11m | late_request | late_reply
 
 test "a report doesn't let the next press acknowledge Red unseen" with test_tabs {
@@ -297,25 +415,6 @@ test "a report doesn't let the next press acknowledge Red unseen" with test_tabs
     expect is_waiting(sample, sample.idukki) and tab.texts(css(".required-again li")) == [camps]
     wait(1s)
     tab.click("Acknowledge")
-    expect sample.board().hearing is :acknowledged("ann", _)
-  })
-}
-
-test "on a phone, a form that acknowledges shows the level and the advisory" with test_tabs {
-  set_time_limit(2m)
-  play(() => {
-    sample = set_up_monsoon()
-    sample.set_level(:yellow)
-    sample.ann.send(sample.acknowledgement(sample.idukki))
-    tab = sample.ann.open_tab("/")
-    tab.resize(390, 800)
-    sample.set_level(:red, "Dam opens at noon")
-    wait(5s)
-    tab.click("Put in place: Post lookouts at rivers and dams")
-    expect tab.texts(css("dialog .notice p"))
-      == ["Idukki is at Red", "Dam opens at noon", also_acknowledges]
-    expect is_in_sight(tab, css("dialog .notice"))
-    tab.click("Mark as in place")
     expect sample.board().hearing is :acknowledged("ann", _)
   })
 }

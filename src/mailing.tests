@@ -1,15 +1,11 @@
 // What a notice's mail says, and who gets it. outages.tests has a relay that fails.
-import calls { Edit, Seen }
 import test_tabs { css }
 import server/scenarios { checkpoint, wait }
 import ./account { signed_in }
-import ./boards
 import ./history
 import ./inbox { mails_to, only_mail }
 import ./main { play }
-import ./playbook
-import ./reports
-import ./sample { camps, define, desk, set_up_monsoon }
+import ./sample { camps, set_up_monsoon }
 
 with scenarios
 
@@ -72,40 +68,5 @@ test "a wind-down that's called off leads the mail and the board" with test_tabs
     tab.click("Acknowledge")
     expect not tab.screen().contains("Required again")
     expect tab.texts(css(".lane.is-in_place h3")).has(camps)
-  })
-}
-
-test "only a change to a district's own tasks or deadlines gives it a notice" {
-  play(() => {
-    sample = set_up_monsoon()
-    for (step, expected) in [
-      ("raise", "ann"), ("reword", ""), ("add", ""), ("raise", ""), ("hurry", "ann"),
-      ("retire", "ann"), ("reopen", "bo"),
-    ] {
-      since = checkpoint()
-      match step {
-        "raise" => sample.set_level(:yellow, "Showers")
-        "reword" => sample.edit_duty(desk, duty => { duty.how = "Keep three people there." })
-        "add" => _ = sample.office.send(Server.playbook.add(define(:red, "sirens", 1)))
-        "hurry" => sample.edit_duty(desk, duty => { duty.hours_allowed = 2 })
-        "retire" =>
-          sample.office.send(Server.playbook.set_retired(Seen.of(sample.duty(desk)), true))
-        else => {
-          rainfall = sample.bo.send(Server.boards.one(sample.kollam)).cards[0].subject
-          sample.office.send(Server.reports.make(Seen.of(rainfall), :reopen, none, "None today"))
-        }
-      }
-
-      wait(2s)
-      for (name, officer, id) in [
-        ("ann", sample.ann, sample.idukki),
-        ("bo", sample.bo, sample.kollam),
-      ] {
-        is_waiting = officer.send(Server.boards.one(id)).hearing is :waiting(_, _, _)
-        expect (step, is_waiting, mails_to(name, since).size)
-          == (step, name == expected, Int(name == expected))
-        if is_waiting { officer.send(sample.acknowledgement(id)) }
-      }
-    }
   })
 }

@@ -1,16 +1,16 @@
+// When a district gets a notice, and what its board says while it waits. acknowledging.tests has
+// the ways to end that wait.
 import calls { Edit, Seen }
-import sim
-import tasks
 import test_tabs { css }
-import server/scenarios { wait }
-import ./alerts { Alert }
-import ./history
+import server/scenarios { checkpoint, wait }
 import ./boards
 import ./districts
+import ./inbox { mails_to }
 import ./main { play }
 import ./people { Assignment, invited }
 import ./playbook
-import ./sample { Sample, define, set_up }
+import ./reports
+import ./sample { Sample, define, desk, set_up, set_up_monsoon }
 
 with scenarios
 
@@ -49,6 +49,41 @@ test "a level, an advisory and a change to the tasks each give a notice, and not
     expect counts(sample) == (3, 0)
     _ = sample.office.send(Server.playbook.add(define(:green, "gauges", 1)))
     expect counts(sample) == (4, 1)
+  })
+}
+
+test "only a change to a district's own tasks or deadlines gives it a notice" {
+  play(() => {
+    sample = set_up_monsoon()
+    for (step, expected) in [
+      ("raise", "ann"), ("reword", ""), ("add", ""), ("raise", ""), ("hurry", "ann"),
+      ("retire", "ann"), ("reopen", "bo"),
+    ] {
+      since = checkpoint()
+      match step {
+        "raise" => sample.set_level(:yellow, "Showers")
+        "reword" => sample.edit_duty(desk, duty => { duty.how = "Keep three people there." })
+        "add" => _ = sample.office.send(Server.playbook.add(define(:red, "sirens", 1)))
+        "hurry" => sample.edit_duty(desk, duty => { duty.hours_allowed = 2 })
+        "retire" =>
+          sample.office.send(Server.playbook.set_retired(Seen.of(sample.duty(desk)), true))
+        else => {
+          rainfall = sample.bo.send(Server.boards.one(sample.kollam)).cards[0].subject
+          sample.office.send(Server.reports.make(Seen.of(rainfall), :reopen, none, "None today"))
+        }
+      }
+
+      wait(2s)
+      for (name, officer, id) in [
+        ("ann", sample.ann, sample.idukki),
+        ("bo", sample.bo, sample.kollam),
+      ] {
+        is_waiting = officer.send(Server.boards.one(id)).hearing is :waiting(_, _, _)
+        expect (step, is_waiting, mails_to(name, since).size)
+          == (step, name == expected, Int(name == expected))
+        if is_waiting { officer.send(sample.acknowledgement(id)) }
+      }
+    }
   })
 }
 
@@ -115,97 +150,5 @@ test "a measure is required again only while it stays required and in place" {
     expect required_again(sample).is_empty()
     sample.ann.send(sample.report(:put_in_place, "desk"))
     expect required_again(sample).is_empty()
-  })
-}
-
-test "one officer acknowledges for the district, once, and it's logged" with test_tabs {
-  play(() => {
-    sample = set_up()
-    cy = invited("cy", district_id: sample.idukki).0
-    sample.set_level(:red)
-    (anns, offices) =
-      (sample.ann.open_tab("/"), sample.office.open_tab("/districts/{sample.idukki}"))
-    expect anns.is_visible("Acknowledge") and not offices.is_visible("Acknowledge")
-    (acknowledging, cards) = (sample.acknowledgement(sample.idukki), sample.board().cards)
-    for other in [copy sample.office, copy sample.bo] {
-      expect other.send(acknowledging) fails e and e.kind is :forbidden
-    }
-
-    wait(7m)
-    cy.open_tab("/").click("Acknowledge")
-    expect sample.ann.send(acknowledging) fails e
-      and e.message == "There's nothing left to acknowledge."
-    expect sample.board().cards == cards
-    wait(3s)
-    for tab in [anns, offices] {
-      expect not tab.is_visible("Acknowledge") and tab.count(css(".waiting")) == 0
-      expect tab.has_text(css(".heard"), "Acknowledged by cy, Mar 1, 9:07")
-    }
-
-    log = sample.ann.open_tab("/districts/{sample.idukki}/log")
-    expect log.texts(css(".what")) == ["Acknowledged the latest notice", "Raised from Green to Red"]
-    expect log.texts(css(".author")) == ["cy", "State coordinator"]
-  })
-}
-
-test "an officer is stopped once if another notice has come, even back to the same" with test_tabs {
-  play(() => {
-    sample = set_up()
-    sample.set_level(:orange)
-    tab = sample.ann.open_tab("/")
-    sample.set_level(:yellow)
-    sample.set_level(:orange)
-    wait(5s)
-    tab.click("Acknowledge")
-    expect tab.screen().contains("this has changed since you opened it")
-    expect sample.board().hearing is :waiting(_, _, _)
-    tab.click("Acknowledge")
-    expect sample.board().hearing is :acknowledged("ann", _)
-  })
-}
-
-test "an acknowledgement ends what's required again, and the next notice starts a new wait" {
-  play(() => {
-    sample = set_up()
-    sample.ann.send(sample.report(:put_in_place, "desk"))
-    sample.set_level(:yellow)
-    sample.ann.send(sample.acknowledgement(sample.idukki))
-    wait(1m)
-    sample.set_level(:red)
-    board = sample.board()
-    expect board.hearing is :waiting(_, since, titles)
-      and since == board.alert.since
-      and titles.is_empty()
-  })
-}
-
-test "of two officers who acknowledge at once, one is logged" (_seed: sim.Seed) {
-  play(() => {
-    sample = set_up()
-    officers = [copy sample.ann, invited("cy", district_id: sample.idukki).0]
-    sample.set_level(:red)
-    call = sample.acknowledgement(sample.idukki)
-    replies = simulate(only: [], () => tasks.map_index(2, i => officers[i].post_call(call)))
-    expect replies.map(reply => reply.status()).sorted() == [200, 400]
-    winner = if replies[0].status() == 200 { "ann" } else { "cy" }
-    expect sample.board().hearing is :acknowledged(author, _) and author == winner
-    expect sample.ann.send(Server.history.page(sample.idukki, none)).lines.size == 2
-  })
-}
-
-test "a rise that races an acknowledgement is always left to acknowledge" (_seed: sim.Seed) {
-  play(() => {
-    sample = set_up()
-    sample.set_level(:yellow)
-    seen: List<Alert> = [sample.board().alert]
-    racers = [
-      (copy sample.ann, sample.acknowledgement(sample.idukki)),
-      (copy sample.office, Server.alerts.set_level(Seen.of(seen), :red, "")),
-    ]
-    replies = simulate(only: [], () => tasks.map_index(2, i => racers[i].0.post_call(racers[i].1)))
-    expect replies[1].status() == 200
-    board = sample.board()
-    began = if replies[0].status() == 200 { board.alert.since } else { seen[0].since }
-    expect board.hearing is :waiting(_, since, _) and since == began
   })
 }
