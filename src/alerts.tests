@@ -107,35 +107,6 @@ test "the coordinator sees what a level would do, and sets it for two districts"
   })
 }
 
-test "a coordinator is stopped once if another has just changed the level" with test_tabs {
-  play(() => {
-    sample = set_up()
-    tab = sample.office.open_tab("/districts/{sample.idukki}")
-    tab.click("Change level")
-    tab.click("Yellow")
-    sample.set_level(:red)
-    wait(5s)
-    tab.click("Set to Yellow")
-    expect tab.has_text(css("dialog"), "changed") and sample.board().alert.level is :red
-    tab.click("Set to Yellow")
-    expect sample.board().alert.level is :yellow
-  })
-}
-
-test "a coordinator who is stopped by another's advisory is shown it" with test_tabs {
-  play(() => {
-    sample = set_up()
-    sample.set_level(:red, "Heavy rain")
-    tab = sample.office.open_tab("/")
-    tab.click("Change level of Idukki")
-    sample.set_level(:red, "Dam opens at noon")
-    wait(5s)
-    tab.click("Set to Red")
-    expect tab.has_text(css("dialog"), "changed")
-    expect tab.has_text(css("dialog"), "Dam opens at noon")
-  })
-}
-
 test "no advisory is replaced without being on the screen" with test_tabs {
   play(() => {
     sample = set_up()

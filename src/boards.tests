@@ -1,10 +1,7 @@
 // A district's board, through the page.
-import calls { Seen }
 import test_tabs { BrowserTab, css }
 import server/scenarios { becomes_true, wait }
 import ./main { play }
-import ./people { invited }
-import ./playbook
 import ./sample { Sample, schools, set_up }
 
 with scenarios
@@ -45,39 +42,6 @@ test "an officer steps up as the level rises, and stands down as it falls" with 
     tab.click("Stand down: Start boats")
     tab.click("Mark as stood down")
     expect tab.is_visible("Nothing to wind down.") and titles(tab, :in_place) == ["Start desk"]
-  })
-}
-
-test "an officer who is standing a measure down is stopped if the level rises" with test_tabs {
-  play(() => {
-    sample = set_up()
-    sample.ann.send(sample.report(:put_in_place, "boats"))
-    tab = open_board(sample)
-    tab.click("Stand down: Start boats")
-    sample.set_level(:red)
-    expect becomes_true(10s, () => tab.has_text(css("dialog"), "has become required again"))
-    wait(1s)
-    tab.click("Mark as stood down")
-    expect tab.is_visible("That's required now, so it has to stay in place.")
-    expect sample.things(:in_place) == ["boats"]
-  })
-}
-
-test "an officer is stopped once if a colleague has just reported on the same duty" with test_tabs {
-  play(() => {
-    sample = set_up()
-    (cy, _) = invited("cy", district_id: sample.idukki)
-    sample.set_level(:orange)
-    tab = open_board(sample)
-    tab.click("Report a hold-up: Start boats")
-    tab.type("What's holding it up?", "No diesel")
-    cy.send(sample.report(:hold_up, "boats", "The bridge is down"))
-    wait(5s)
-    tab.click("Tell the coordinator")
-    expect tab.has_text(css("dialog"), "changed")
-      and tab.has_text(css("dialog"), "The bridge is down")
-    tab.click("Tell the coordinator")
-    expect sample.card("boats").holdup?.note == "No diesel"
   })
 }
 
@@ -171,7 +135,7 @@ test "work that's finished just after its duty is retired can be reported" with 
   play(() => {
     sample = set_up(:typical)
     sample.set_level(:red)
-    sample.office.send(Server.playbook.set_retired(Seen.of(sample.duty(schools)), true))
+    sample.retire(schools)
     tab = open_board(sample)
     expect tab.texts(css(".lanes > :last-child summary")) == ["Retired 1"]
     expect not tab.is_visible(schools) and titles(tab, :not_required).is_empty()

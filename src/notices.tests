@@ -65,8 +65,7 @@ test "only a change to a district's own tasks or deadlines gives it a notice" {
         "reword" => sample.edit_duty(desk, duty => { duty.how = "Keep three people there." })
         "add" => _ = sample.office.send(Server.playbook.add(define(:red, "sirens", 1)))
         "hurry" => sample.edit_duty(desk, duty => { duty.hours_allowed = 2 })
-        "retire" =>
-          sample.office.send(Server.playbook.set_retired(Seen.of(sample.duty(desk)), true))
+        "retire" => sample.retire(desk)
         else => {
           rainfall = sample.bo.send(Server.boards.one(sample.kollam)).cards[0].subject
           sample.office.send(Server.reports.make(Seen.of(rainfall), :reopen, none, "None today"))

@@ -1,18 +1,83 @@
-// A report's form can stay open while others change its duty. These seasons open every kind of
-// form, change things behind it, and compare what it says with the model in model.tests.
+// A report's form can stay open while others change its duty.
 import random
 import sim
 import test_tabs { BrowserTab, css }
-import server/scenarios { wait }
+import server/scenarios { becomes_true, wait }
 import ../share/levels { Level }
 import ../share/standing { Action, Standing }
+import ./account { signed_in }
 import ./chance { pick }
 import ./dialogs { press_overtaken }
 import ./main { play }
 import ./model { Model, Person, Plan, Step, Thing }
+import ./sample { camps, clear_typo, see_everyone_home, set_up, set_up_monsoon, typo }
 import ./seasons { Season }
 
 with scenarios
+
+test "an officer who is standing a measure down is stopped if the level rises" with test_tabs {
+  play(() => {
+    sample = set_up()
+    sample.ann.send(sample.report(:put_in_place, "boats"))
+    tab = sample.ann.open_tab("/districts/{sample.idukki}")
+    tab.click("Stand down: Start boats")
+    sample.set_level(:red)
+    expect becomes_true(10s, () => tab.has_text(css("dialog"), "has become required again"))
+    wait(1s)
+    tab.click("Mark as stood down")
+    expect tab.is_visible("That's required now, so it has to stay in place.")
+    expect sample.things(:in_place) == ["boats"]
+  })
+}
+
+test "an open form stops saying to close the camps once they're required and missing"
+    with test_tabs {
+  play(() => {
+    (sample, cy) = (set_up_monsoon(), signed_in("cy"))
+    sample.set_level(:red)
+    sample.ann.send(sample.report(:put_in_place, camps))
+    sample.set_level(:orange)
+    tab = sample.ann.open_tab("/")
+    tab.click("Stand down: {camps}")
+    if each(false, true) {
+      cy.send(sample.report(:stand_down, camps))
+      sample.set_level(:red)
+    } else {
+      sample.set_level(:red)
+      sample.office.send(sample.report(:reopen, camps, "Gates were locked"))
+    }
+
+    before = sample.card(camps)
+    for _ in 0..3 {
+      wait(3s)
+      expect tab.has_text(css("dialog"), "Stop: this has become required again.")
+      for undoing in ["Close the relief camps", see_everyone_home] {
+        expect not tab.has_text(css("dialog"), undoing)
+      }
+
+      tab.click("Mark as stood down")
+      expect sample.card(camps) == before
+    }
+  })
+}
+
+test "an open form doesn't say to close the camps once a colleague has cleared them"
+    with test_tabs {
+  play(() => {
+    sample = set_up_monsoon()
+    sample.mend_typo()
+    sample.retire(typo)
+    tab = sample.ann.open_tab("/")
+    tab.click("Stand down: {typo}")
+    sample.ann.send(sample.report(:stand_down, typo))
+    wait(3s)
+    expect tab.texts(css("dialog h2")) == [clear_typo]
+    expect not tab.has_text(css("dialog"), see_everyone_home)
+  })
+}
+
+// The seasons below open every kind of form, change things behind it, and compare what it says with
+// the model in model.tests.
 
 // Returns a step that the model accepts, and that changes something.
 fn choose_change(edit rng: random.Rng, model: Model, thing: Thing) -> Step {
@@ -38,7 +103,7 @@ fn choose_change(edit rng: random.Rng, model: Model, thing: Thing) -> Step {
 }
 
 // Ann and Cy are posted to Idukki, which is at Green, and the desk is a duty at Yellow.
-fn set_up(verb: Text) -> Season {
+fn set_up_season(verb: Text) -> Season {
   var season = Season([:ann, :cy])
   for officer in [Person.ann, :cy] { season.play(:post(officer, :idukki)) }
   season.play(:define(:desk, :yellow, 1, verb))
@@ -94,7 +159,7 @@ test "whatever stops a report, its form says how the duty stands, with all that 
 ) with test_tabs {
   set_time_limit(10m)
   play(() => {
-    var season = set_up("Start"), rng = random.new(seed)
+    var season = set_up_season("Start"), rng = random.new(seed)
     for _ in 0..8 {
       Form { person, action, tab } = open_form(edit rng, season)
       tab.type(css("dialog textarea"), "Typed")
@@ -142,7 +207,7 @@ test "whatever happens behind a form, it never says to undo what's required" (se
     with test_tabs {
   set_time_limit(10m)
   play(() => {
-    var season = set_up("Ready"), rng = random.new(seed)
+    var season = set_up_season("Ready"), rng = random.new(seed)
     season.play(:define(:boats, :yellow, 1, "ready"))
     for _ in 0..6 {
       Form { action, tab, .. } = open_form(edit rng, season)

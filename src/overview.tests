@@ -1,10 +1,8 @@
-import calls
 import test_tabs { css }
 import server/scenarios { wait }
 import ./districts
 import ./main { play }
 import ./people { invited }
-import ./playbook
 import ./sample { schools, set_up, set_up_monsoon, wait_until }
 
 with scenarios
@@ -46,7 +44,7 @@ test "a retired duty adds nothing to the state board until it's in place" with t
   play(() => {
     sample = set_up()
     sample.set_level(:red)
-    sample.office.send(Server.playbook.set_retired(calls.Seen.of(sample.duty("desk")), true))
+    sample.retire("desk")
     tab = sample.office.open_tab("/")
     expect tab.count(css("tbody .mark")) == 3 + 3
     expect tab.texts(css(".stats dd")) == ["1", "3", "0", "0", "0"]

@@ -134,9 +134,7 @@ test "a duty that's retired or moved up is wound down where it's in place" {
     sample = set_up()
     sample.set_level(:orange)
     for thing in ["desk", "boats"] { sample.ann.send(sample.report(:put_in_place, thing)) }
-    for thing in ["desk", "pumps"] {
-      sample.office.send(Server.playbook.set_retired(Seen.of(sample.duty(thing)), true))
-    }
+    for thing in ["desk", "pumps"] { sample.retire(thing) }
 
     boats = sample.duty("boats")
     _ = sample.office.send(

@@ -21,6 +21,13 @@ pub const desk = "Staff a night desk"
 pub const camps = "Open the relief camps"
 pub const schools = "Close schools and colleges"
 
+// How the instructions for closing the camps begin.
+pub const see_everyone_home = "See everyone safely home"
+
+// A misspelling of `camps`, and what its wind-down reads while `camps` is required.
+pub const typo = "Open the releif camps"
+pub const clear_typo = "Clear “Open the releif camps”, but keep what “Open the relief camps” needs"
+
 // `office` is the coordinator. Ann is posted to Idukki and Bo to Kollam, and the fields with those
 // names are the districts' ids.
 pub data Sample { office: TestClient, ann: TestClient, bo: TestClient, idukki: Text, kollam: Text }
@@ -106,6 +113,24 @@ pub fn Sample.edit_duty(self, thing: Str, change: fn(edit Definition)) {
   var wanted = copy duty.definition
   change(edit wanted)
   _ = @office.send(Server.playbook.update(duty.id, Edit.of(duty.definition, wanted)))
+}
+
+pub fn Sample.retire(self, thing: Str) {
+  @office.send(Server.playbook.set_retired(Seen.of(@duty(thing)), true))
+}
+
+// Takes Idukki to Red with `typo` in place, and adds the duty that mends its title.
+pub fn Sample.mend_typo(self) {
+  @edit_duty(camps, it => { it.title = typo })
+  @set_level(:red)
+  @ann.send(@report(:put_in_place, typo))
+  _ = @office.send(Server.playbook.add(Definition {
+    ..@duty(typo).definition,
+    title: camps,
+    undo_title: "close the relief camps",
+  }))
+
+  wait(2s)  // for the mail to go
 }
 
 // Idukki's board.

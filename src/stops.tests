@@ -12,11 +12,40 @@ import ./dialogs { is_in_sight, press_overtaken }
 import ./districts { NamedDistrict }
 import ./main { play }
 import ./people { invited }
-import ./sample { Sample, camps, set_up_monsoon }
+import ./sample { Sample, camps, set_up, set_up_monsoon }
 
 with scenarios
 
 const placed_note = "Where it is, and who to call (optional)"
+
+test "a coordinator is stopped once if another has just changed the level" with test_tabs {
+  play(() => {
+    sample = set_up()
+    tab = sample.office.open_tab("/districts/{sample.idukki}")
+    tab.click("Change level")
+    tab.click("Yellow")
+    sample.set_level(:red)
+    wait(5s)
+    tab.click("Set to Yellow")
+    expect tab.has_text(css("dialog"), "changed") and sample.board().alert.level is :red
+    tab.click("Set to Yellow")
+    expect sample.board().alert.level is :yellow
+  })
+}
+
+test "a coordinator who is stopped by another's advisory is shown it" with test_tabs {
+  play(() => {
+    sample = set_up()
+    sample.set_level(:red, "Heavy rain")
+    tab = sample.office.open_tab("/")
+    tab.click("Change level of Idukki")
+    sample.set_level(:red, "Dam opens at noon")
+    wait(5s)
+    tab.click("Set to Red")
+    expect tab.has_text(css("dialog"), "changed")
+    expect tab.has_text(css("dialog"), "Dam opens at noon")
+  })
+}
 
 test "a stopped level names the districts that have changed, in plain sight" with test_tabs {
   set_time_limit(2m)
@@ -44,6 +73,24 @@ test "a stopped level names the districts that have changed, in plain sight" wit
 
     tab.click("Set to Green")
     expect sample.alerts().map(it => it.level) == List.filled(14, Level.green)
+  })
+}
+
+test "an officer is stopped once if a colleague has just reported on the same duty" with test_tabs {
+  play(() => {
+    sample = set_up()
+    (cy, _) = invited("cy", district_id: sample.idukki)
+    sample.set_level(:orange)
+    tab = sample.ann.open_tab("/districts/{sample.idukki}")
+    tab.click("Report a hold-up: Start boats")
+    tab.type("What's holding it up?", "No diesel")
+    cy.send(sample.report(:hold_up, "boats", "The bridge is down"))
+    wait(5s)
+    tab.click("Tell the coordinator")
+    expect tab.has_text(css("dialog"), "changed")
+      and tab.has_text(css("dialog"), "The bridge is down")
+    tab.click("Tell the coordinator")
+    expect sample.card("boats").holdup?.note == "No diesel"
   })
 }
 
