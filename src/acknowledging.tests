@@ -390,6 +390,31 @@ test "an officer is stopped once if another notice has come, even back to the sa
   })
 }
 
+test "a wait that follows another stops the button only if it came behind a form that hid the first"
+    with test_tabs {
+  play(() => {
+    (sample, cy) = (set_up_monsoon(), signed_in("cy"))
+    form = each("hides both", "has closed", "opened first")
+    if form != "opened first" { sample.set_level(:yellow) }
+    tab = sample.ann.open_tab("/")
+    tab.click("Put in place: {camps}")
+    if form == "opened first" { sample.set_level(:yellow) }
+    wait(3s)
+    cy.send(sample.acknowledgement(sample.idukki))
+    wait(3s)
+    if form == "has closed" { tab.click("Cancel") }
+    sample.set_level(:red)
+    wait(3s)
+    if form != "has closed" { tab.click("Cancel") }
+
+    tab.click("Acknowledge")
+    expect is_waiting(sample, sample.idukki) == (form == "hides both")
+    expect tab.is_visible(
+      "That wasn't saved, because this has changed since you opened it. Please check it and try again."
+    ) == (form == "hides both")
+  })
+}
+
 type Reporting = after_1m | after_11m | late_request | late_reply
 
 test "a report doesn't let the next press acknowledge Red unseen" with test_tabs {

@@ -1,8 +1,9 @@
 import test_tabs { css }
-import server/scenarios { anonymous, wait }
+import server/scenarios { anonymous, checkpoint, wait }
 import ./boards
+import ./inbox { only_mail }
 import ./main { play }
-import ./sample { set_up }
+import ./sample { at_ist, camps, desk, set_up, set_up_monsoon, wait_until }
 
 with scenarios
 
@@ -32,6 +33,27 @@ test "a task is overdue once its hours have passed, and a further rise doesn't r
     sample.set_level(:green)
     sample.set_level(:yellow)
     expect sample.board().cards.all(card => not card.is_overdue)
+  })
+}
+
+test "a slip of the level gives the tasks that it ended fresh deadlines, and no hold-ups" {
+  play(() => {
+    sample = set_up_monsoon()
+    sample.set_level(:red)
+    sample.ann.send(sample.report(:hold_up, camps, "No buses"))
+    wait_until("19:00")
+    expect sample.card(camps).is_overdue
+    sample.set_level(:orange)
+    wait(20s)
+    since = checkpoint()
+    sample.set_level(:red)
+    step_up = only_mail("ann", since)[0]
+    for (duty, clock) in [(camps, "22:00"), (desk, "20:00")] {
+      expect sample.card(duty).due_at is some(at) and at_ist(clock) <= at < at_ist(clock) + 1m
+      expect step_up.has("- {duty}, due at {clock} IST on 2 March")
+    }
+
+    expect sample.card(camps).holdup is none
   })
 }
 

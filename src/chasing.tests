@@ -175,6 +175,22 @@ test "a rise from Orange to Red after a chase brings another, if the district st
   })
 }
 
+test "an outage across two chases leaves a coordinator both mails, and an officer one" {
+  play(() => {
+    (sample, since) = (set_up_monsoon(), checkpoint())
+    set_peer("smtp", :down)
+    sample.set_level(:orange)
+    wait_until("15:00")
+    sample.set_level(:red)
+    wait_until("16:00")
+    set_peer("smtp", :ok)
+    wait_until("16:10")
+    expect subjects("ann", since) == ["Idukki: Red"]
+    expect subjects("admin", since) == List.filled(2, Text("Idukki: Red, not acknowledged"))
+    expect mails_to("admin", since).all(mail => mail.body.contains("waiting since 14:00 IST"))
+  })
+}
+
 // Steps are 7 minutes apart, so none comes just as a half hour ends. `minutes` is how much of one
 // has passed, if one is running.
 test "whatever happens in a day, a district is chased just when a half hour of silence ends" (

@@ -3,7 +3,7 @@ import test_tabs { css }
 import server/scenarios { kill, start }
 import ./account
 import ./main { play }
-import ./sample { desk, set_up }
+import ./sample { camps, desk, set_up, set_up_monsoon }
 
 with scenarios
 
@@ -33,6 +33,24 @@ test "the log says who did what, newest first, and only in its own district" wit
     expect sample.bo.open_tab("/districts/{sample.kollam}/log")
       .is_visible("Nothing has happened here yet.")
     expect sample.bo.send(Server.history.page(sample.idukki, none)) fails e and e.kind is :forbidden
+  })
+}
+
+test "a withdrawn advisory reads as a new one, and a wind-down's hold-up goes by its duty"
+    with test_tabs {
+  play(() => {
+    sample = set_up_monsoon()
+    sample.set_level(:red, "Landslide")
+    sample.ann.send(sample.report(:put_in_place, camps))
+    sample.set_level(:red)
+    sample.set_level(:orange)
+    sample.ann.send(sample.report(:hold_up, camps, "No buses"))
+    expect sample.ann.open_tab("/districts/{sample.idukki}/log").texts(css(".what"))[..4] == [
+      "Acknowledged the latest notice",
+      "Held up: Open the relief camps",
+      "Lowered from Red to Orange",
+      "New advisory at Red",
+    ]
   })
 }
 

@@ -12,7 +12,7 @@ import ./dialogs { is_in_sight, press_overtaken }
 import ./districts { NamedDistrict }
 import ./main { play }
 import ./people { invited }
-import ./sample { Sample, camps, set_up, set_up_monsoon }
+import ./sample { Sample, camps, desk, set_up, set_up_monsoon }
 
 with scenarios
 
@@ -113,6 +113,53 @@ test "a stopped report shows the reopening, and keeps what was typed" with test_
 
     tab.click("Mark as in place")
     expect sample.card(camps).placed?.note == "At the school"
+  })
+}
+
+// Returns what a confirmed press will then be told. The page stops it if it has had the change, and
+// otherwise the server does.
+fn let_page_catch_up_or_not() -> Text {
+  if each(false, true) { return "this has changed since you saw it" }
+  wait(5s)
+  "this has changed since you opened it"
+}
+
+test "retiring a duty is stopped once by a colleague's edit, and not by one's own" with test_tabs {
+  play(() => {
+    sample = set_up_monsoon()
+    meera = Sample { ..sample, office: invited("meera", :coordinator).0 }
+    tab = sample.office.open_tab("/playbook")
+    tab.click("Retire {desk}")
+    meera.edit_duty(desk, it => { it.hours_allowed = 2 })
+    has_changed = let_page_catch_up_or_not()
+    tab.click("Retire")
+    expect tab.screen().contains(has_changed) and not sample.duty(desk).is_retired
+    wait(1s)
+    for step in ["Retire {desk}", "Retire"] { tab.click(step) }
+    expect sample.duty(desk).is_retired
+
+    tab.click("Edit {camps}")
+    tab.type("Hours allowed", "2")
+    for step in ["Save", "Retire {camps}", "Retire"] { tab.click(step) }
+    expect sample.duty(camps).is_retired
+  })
+}
+
+test "removing a district is stopped once if a colleague renames it" with test_tabs {
+  play(() => {
+    (office, meera) = (set_up_monsoon().office, invited("meera", :coordinator).0)
+    wayanad = office.send(Server.districts.list())[2]
+    tab = office.open_tab("/districts/{wayanad.id}")
+    for step in ["More", "Remove district"] { tab.click(step) }
+    _ = meera.send(Server.districts.rename(wayanad.id, Edit.of("Wayanad", "Kalpetta")))
+    has_changed = let_page_catch_up_or_not()
+    tab.click("Remove")
+    expect tab.screen().contains(has_changed)
+    expect office.send(Server.districts.list()).map(it => it.name)
+      == ["Idukki", "Kalpetta", "Kollam"]
+    wait(1s)
+    for step in ["More", "Remove district", "Remove"] { tab.click(step) }
+    expect office.send(Server.districts.list()).map(it => it.name) == ["Idukki", "Kollam"]
   })
 }
 

@@ -5,7 +5,7 @@ import ../share/levels { Level }
 import ./inbox { only_mail }
 import ./main { play }
 import ./playbook
-import ./sample { camps, clear_typo, see_everyone_home, set_up_monsoon, typo }
+import ./sample { camps, clear_typo, desk, see_everyone_home, set_up_monsoon, typo }
 
 with scenarios
 
@@ -63,5 +63,25 @@ test "of several required duties that share a wind-down, the first alphabeticall
       sample.set_level(level)
       expect sample.card(typo).clearing == "Clear “{typo}”, but keep what “{kept}” needs"
     }
+  })
+}
+
+test "a duty that's reworded to share a wind-down changes its words, and gives no notice"
+    with test_tabs {
+  play(() => {
+    sample = set_up_monsoon()
+    sample.set_level(:red)
+    sample.ann.send(sample.report(:put_in_place, camps))
+    sample.set_level(:orange)
+    sample.ann.send(sample.acknowledgement(sample.idukki))
+    wait(2s)
+    since = checkpoint()
+    sample.edit_duty(desk, it => { it.title = "Feed the camps" })
+    sample.edit_duty("Feed the camps", it => { it.undo_title = "Close the relief camps" })
+    wait(5s)
+    expect sample.ann.open_tab("/").texts(css(".is-needless h3"))
+      == ["Clear “Open the relief camps”, but keep what “Feed the camps” needs"]
+    expect since.outgoing_calls("MAIL").is_empty()
+    expect sample.board().hearing is :acknowledged("ann", _)
   })
 }
