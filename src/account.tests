@@ -1,43 +1,19 @@
-// Scenes get their users from `joined`, `signed_in` and `join_by_form`, and from people.tests.
+// Scenes get their users from `joined` and `signed_in`, and from `invited` in people.tests.
+//
+// `Server.FILE.NAME(…)` makes the call that the page would. A client's `send` sends it and returns
+// the result, or fails as it would on the page. `post_call` returns the whole reply.
 import test_tabs { BrowserTab, open_tab }
-import server/scenarios { Reply, TestClient, anonymous, as_user, checkpoint }
-import ./inbox { mailed_code }
+import server/scenarios { TestClient, anonymous, as_user }
 import ./main { play }
 import ./people { invited }
 
-// `Server.FILE.NAME(…)` makes the call that the page would. A client's `send` sends it and returns
-// the result, or fails as it would on the page. `post_call` returns the whole reply.
-pub fn joined(name: Str) -> TestClient {
-  if not anyone_may_join { return invited(name).0 }
-  since = checkpoint()
-  _ = post_join(name, none)
-  as_user(name).with_login(post_join(name, mailed_code(name, since)))
-}
-
-fn post_join(name: Str, code: Text?) -> Reply {
-  anonymous().post_call(Server.account.join(name, "{name}@example.com", "a-password", code))
-}
+// An officer who has accepted an invitation, and has no posting.
+pub fn joined(name: Str) -> TestClient { invited(name).0 }
 
 // The settings in `play` add an admin, who is `signed_in("admin")`.
 pub fn signed_in(name: Str) -> TestClient {
   signing_in = Server.account.sign_in("{name}@example.com", "a-password")
   as_user(name).with_login(anonymous().post_call(signing_in))
-}
-
-pub fn join_by_form(tab: BrowserTab, name: Str) {
-  if not anyone_may_join {
-    _ = invited(name)
-    return sign_in_by_form(tab, name, "a-password")
-  }
-
-  tab.click("Create an account")
-  tab.type("Email", "{name}@example.com")
-  tab.type("Name", name)
-  tab.type("Password", "a-password")
-  since = checkpoint()
-  tab.click("Join")
-  tab.type("Code", mailed_code(name, since))
-  tab.click("Join")
 }
 
 pub fn sign_in_by_form(tab: BrowserTab, name: Str, password: Str) {
@@ -60,13 +36,15 @@ test "signing in takes the right password, which its owner can change" with scen
   })
 }
 
-test "nobody joins without the code that was mailed to their address" with scenarios {
+test "nobody joins without an invitation" with scenarios {
   play(() => {
-    since = checkpoint()
-    _ = post_join("ann", none)
-    code = if anyone_may_join { mailed_code("ann", since) } else { "" }
-    refusal = if anyone_may_join { "That code is wrong" } else { "You need an invitation" }
-    expect post_join("bo", code).contains(refusal)
+    // This is written out, so that it can't follow a change to the export's parameters.
+    fields = `"name": "bo", "email": "bo@example.com", "password": "a-password"`
+    for code in ["", `, "code": "k7qm-2x9d-ht4b"`] {
+      reply = anonymous().post("/_calls/account/join", "\{{fields}{code}}")
+      expect reply.status() == 403 and reply.contains("You need an invitation to join.")
+    }
+
     expect anonymous().send(Server.account.sign_in("bo@example.com", "a-password")) fails _
   })
 }

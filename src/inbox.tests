@@ -17,11 +17,10 @@ pub fn only_mail(name: Str, since: Checkpoint) -> List<List<Text>> {
   text.split_text("\n\n").list().map(part => part.lines().map(line => Text(line)))
 }
 
-// Returns the code in the newest mail to them, which starts with that or with a link that ends in
-// it.
+// Returns the code at the end of the link that the newest mail to them starts with.
 pub fn mailed_code(name: Str, since: Checkpoint) -> Text {
   to_them: Text = "MAIL {name.lower_ascii()}@example.com"
   expect becomes_true(20s, () => not since.outgoing_calls(to_them).is_empty())
   line = copy last_as_reply(since.outgoing_calls(to_them)).body.lines()[0]
-  Text(line.cut('#').1 else line)
+  Text(line.cut('#').1 else panic("that isn't a link"))
 }
