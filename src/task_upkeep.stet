@@ -1,18 +1,6 @@
 // Opens and closes tasks. This runs after every change, so no mutation has to remember to.
 part of state
 
-pub fn State.standing(self, slot: Slot) -> Standing {
-  claim (result is :missing) == (@requires(slot) and not @measures.has(slot))
-  claim (result is :needless) == (@measures.has(slot) and not @requires(slot))
-  claim (result is :not_required) == (not @requires(slot) and not @may_be_running(slot))
-
-  @standing_if(slot, is_required: @requires(slot))
-}
-
-pub fn State.standing_if(self, slot: Slot, is_required: Bool) -> Standing {
-  compare(is_required, is_in_place: @measures.has(slot), is_reopened: @reopenings.has(slot))
-}
-
 fn State.update_tasks(edit self, now: Moment) {
   // There's a task wherever what's in place differs from what's required, and nowhere else.
   claim every slot: Slot {
