@@ -1,7 +1,64 @@
-// What `State.rules` asks of the log. Between them, these say that a save which changes something
-// in a district adds one entry to its log, and that this entry tells the whole of that change. The
+// The rules about the log. Between them, these say that a save which changes something in a
+// district adds one entry to its log, and that this entry tells the whole of that change. The
 // exception is a report that also acknowledges, which has one entry for each.
 part of state
+
+fn log_rules(before: State, after: State, edit tx: saved_state.Tx) {
+  changes_are_logged = tx.keeps_rule(
+    "each change to a level, a measure or a hold-up is logged",
+    all_is_logged(before, after),
+  )
+  proved require changes_are_logged
+
+  // These three are one rule, which is too much to prove in one piece.
+  entries_are_true = tx.keeps_rule(
+    "an entry says just what was done, by whom and when",
+    new_entries_are_true(before, after, tx),
+  )
+  proved require entries_are_true
+
+  entries_are_few = tx.keeps_rule(
+    "an entry says just what was done, by whom and when",
+    new_entries_are_few(before, after),
+  )
+  proved require entries_are_few
+
+  entries_are_whole = tx.keeps_rule(
+    "an entry says just what was done, by whom and when",
+    new_entries_are_whole(before, after, tx),
+  )
+  proved require entries_are_whole
+
+  acknowledgements_match = tx.keeps_rule(
+    "an acknowledgement is logged as that, and nothing else is",
+    acknowledgements_are_logged(before, after),
+  )
+  proved require acknowledgements_match
+
+  pairs_have_one_of_each = tx.keeps_rule(
+    "only a report and its acknowledgement are logged together",
+    all_new_pairs(before, after, (first, second) => {
+      (first, second) is (:reported(_, _), :acknowledged) | (:acknowledged, :reported(_, _))
+    }),
+  )
+  proved require pairs_have_one_of_each
+
+  // This one is only guarded, since a proof doesn't know that a later id sorts after an earlier.
+  tx.guard_rule(
+    "a report is logged before its acknowledgement",
+    all_new_pairs(before, after, (first, _) => first is :reported(_, _)),
+  )
+
+  entries_are_signed = tx.keeps_rule(
+    "an entry is signed with the name that its author has then",
+    new_entries_are_signed(before, after, tx),
+  )
+  proved require entries_are_signed
+
+  log_is_fixed =
+    tx.keeps_rule("the log is never rewritten", after.log.all_old_rows(before.log, _ => false))
+  proved require log_is_fixed
+}
 
 fn all_is_logged(before: State, after: State) -> Bool {
   all_reported(before, after, slot => entries_added(before, after, slot.0) > 0)
@@ -107,7 +164,7 @@ fn was_done(
   entry: Entry,
 ) -> Bool {
   if after.duties.get(slot.1)?.definition.title != title { return false }
-  is_coordinator = tx.role >= Role.coordinator.rank
+  is_coordinator = is_by_coordinator(tx)
   Entry { author_id, at, note, signature, .. } = entry
   report = Private(slot.0, Report { author_id, at, note, signature })
   (was_in_place, is_in_place) = (before.measures.has(slot), after.measures.has(slot))

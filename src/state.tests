@@ -1,5 +1,5 @@
-// These tests break each rule in `State.rules` on purpose. The mutations never do, so nothing else
-// would notice if a rule were weakened or removed.
+// These tests break the rules in the *_rules.stet files on purpose. The mutations never do, so
+// nothing else would notice if a rule were weakened or removed.
 import ../share/levels { Level }
 
 // Ann is posted to Idukki, which is at Yellow, and Bo to Kollam. Idukki has the night desk, which
