@@ -75,10 +75,7 @@ fn all_is_logged(before: State, after: State) -> Bool {
 }
 
 fn new_entries_are_true(before: State, after: State, tx: saved_state.Tx) -> Bool {
-  after.log.all_changes(before.log, (key, old_row, new_row) => {
-    (none, some(stored)) = (old_row, new_row) else return true
-    id = key.0
-    entry = stored.read(private_rows.read_as(id)) else return false
+  all_new_entries(before, after, (id, _, entry) => {
     was = before.districts.get(id) else return false
     now = after.districts.get(id) else return false
     if entry.author_id != tx.user_id or entry.at != tx.now { return false }
@@ -96,19 +93,15 @@ fn new_entries_are_true(before: State, after: State, tx: saved_state.Tx) -> Bool
 }
 
 fn new_entries_are_few(before: State, after: State) -> Bool {
-  after.log.all_changes(before.log, (key, old_row, new_row) => {
-    (none, some(_)) = (old_row, new_row) else return true
-    added = entries_added(before, after, key.0)
-    added == 1 or (added == 2 and was_acknowledged(before, after, key.0))
+  all_new_entries(before, after, (id, _, _) => {
+    added = entries_added(before, after, id)
+    added == 1 or (added == 2 and was_acknowledged(before, after, id))
   })
 }
 
 // Nothing was reported in a district but what its new entry says.
 fn new_entries_are_whole(before: State, after: State, tx: saved_state.Tx) -> Bool {
-  after.log.all_changes(before.log, (key, old_row, new_row) => {
-    (none, some(stored)) = (old_row, new_row) else return true
-    id = key.0
-    entry = stored.read(private_rows.read_as(id)) else return false
+  all_new_entries(before, after, (id, _, entry) => {
     match entry.event {
       :level_set(_, _) => true  // The other rules keep any report out of a save that sets a level.
       :acknowledged =>
@@ -123,33 +116,37 @@ fn new_entries_are_whole(before: State, after: State, tx: saved_state.Tx) -> Boo
 }
 
 fn acknowledgements_are_logged(before: State, after: State) -> Bool {
+  all_new_entries(before, after, (id, _, entry) => {
+    entries_added(before, after, id) == 2
+      or (entry.event is :acknowledged) == was_acknowledged(before, after, id)
+  })
+}
+
+fn new_entries_are_signed(before: State, after: State, tx: saved_state.Tx) -> Bool {
+  all_new_entries(before, after, (_, _, entry) => entry.signature == before.name_of(tx.user_id))
+}
+
+// Whether `holds` is true of each new entry, given its district's id and its own. An entry that its
+// district can't read breaks every such rule.
+inline fn all_new_entries(
+  before: State,
+  after: State,
+  holds: fn(Text, Text, Entry) -> Bool,
+) -> Bool {
   after.log.all_changes(before.log, (key, old_row, new_row) => {
     (none, some(stored)) = (old_row, new_row) else return true
     entry = stored.read(private_rows.read_as(key.0)) else return false
-    entries_added(before, after, key.0) == 2
-      or (entry.event is :acknowledged) == was_acknowledged(before, after, key.0)
+    holds(key.0, key.1, entry)
   })
 }
 
 // Whether `holds` is true of any two new entries in one district, given in the log's order.
 inline fn all_new_pairs(before: State, after: State, holds: fn(Event, Event) -> Bool) -> Bool {
-  after.log.all_changes(before.log, (key, old_row, new_row) => {
-    (none, some(stored)) = (old_row, new_row) else return true
-    first = stored.read(private_rows.read_as(key.0)) else return false
-    entries_added(before, after, key.0) == 1
-      or after.log.all_changes(before.log, (later, old_later, new_later) => {
-        (none, some(stored_later)) = (old_later, new_later) else return true
-        if later.0 != key.0 or later.1 <= key.1 { return true }
-        second = stored_later.read(private_rows.read_as(key.0)) else return false
-        holds(first.event, second.event)
+  all_new_entries(before, after, (id, first_id, first) => {
+    entries_added(before, after, id) == 1
+      or all_new_entries(before, after, (other, second_id, second) => {
+        other != id or second_id <= first_id or holds(first.event, second.event)
       })
-  })
-}
-
-fn new_entries_are_signed(before: State, after: State, tx: saved_state.Tx) -> Bool {
-  after.log.all_changes(before.log, (key, old_row, new_row) => {
-    (none, some(stored)) = (old_row, new_row) else return true
-    stored.read(private_rows.read_as(key.0))?.signature == before.name_of(tx.user_id)
   })
 }
 
