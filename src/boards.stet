@@ -40,6 +40,10 @@ pub data Card {
 // Which notice an acknowledgement is for.
 pub data NoticeId { district_id: Text, number: Int }
 
+pub fn NoticeId.latest(db: State, district_id: Str) -> NoticeId {
+  NoticeId { district_id, number: db.notice_count(district_id) }
+}
+
 // `required_again` has the duties' titles.
 pub type Hearing =
   | no_notice
@@ -205,7 +209,7 @@ fn hearing_of(db: State, district_id: Str) -> Hearing {
   notice = db.notices.get(district_id) else return :no_notice
   match notice.answer {
     :waiting(wait) => :waiting(
-      latest: NoticeId { district_id, number: notice.number },
+      latest: NoticeId.latest(db, district_id),
       since: wait.since,
       required_again: db.required_again(district_id),
     )
@@ -217,7 +221,7 @@ fn hearing_of(db: State, district_id: Str) -> Hearing {
 pub fn report_acknowledges(db: State, opened: Opened) -> NoticeId? {
   wait = try db.wait(opened.id)
   if not opened.may_acknowledge() or not wait.required_again.is_empty() { return none }
-  NoticeId { district_id: opened.id, number: db.notice_count(opened.id) }
+  NoticeId.latest(db, opened.id)
 }
 
 pub fn subject_of(db: State, slot: Slot) -> Subject {
@@ -244,7 +248,7 @@ fn card_of(db: State, opened: Opened, duty_id: Str, needs: [Need], now: Moment) 
   task = db.tasks.get(slot)
   (opened_at, holdup) = (task?.opened_at, task?.holdup)
   due_at = if standing is :missing {
-    opened_at.map(at => at + 1h * duty.definition.hours_allowed)
+    task.map(open => open.deadline(duty.definition))
   } else {
     none
   }

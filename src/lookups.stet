@@ -48,7 +48,7 @@ pub fn State.deadline(self, slot: Slot) -> Moment? {
 
   if @measures.has(slot) { return none }
   (task, duty) = (try @tasks.get(slot), try @duties.get(slot.1))
-  task.opened_at + 1h * duty.definition.hours_allowed
+  task.deadline(duty.definition)
 }
 
 // Whether an officer has put this in place, and none has since said that it's over.
@@ -106,6 +106,6 @@ pub fn State.joined_officers(self, accounts: members.Members, district_id: Str) 
 }
 
 // Someone who is only invited can't sign in yet.
-fn has_joined(accounts: members.Members, user_id: Str) -> Bool {
+pub fn has_joined(accounts: members.Members, user_id: Str) -> Bool {
   accounts.get(user_id) is some(member) and not member.invited
 }

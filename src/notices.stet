@@ -11,7 +11,7 @@ export mutation acknowledge(user: User, edit db: State, edit tx: Tx, seen: Seen<
   opened = access.open_district(db, user, seen.value.district_id)
   opened.check_may_acknowledge()
   if db.wait(opened.id) is none { fail calls.invalid("There's nothing left to acknowledge.") }
-  latest = NoticeId { district_id: opened.id, number: db.notice_count(opened.id) }
+  latest = NoticeId.latest(db, opened.id)
   seen.check_unchanged(
     latest,
     message: "That wasn't saved, because this has changed since you opened it. Please check it and try again.",

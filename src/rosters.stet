@@ -2,7 +2,7 @@
 // `db` can't read those, so this is apart from the boards.
 import server/backend { User }
 import ./access
-import ./state { database }
+import ./state { database, has_joined }
 
 // Both lists have names. Those who are `invited` haven't accepted, so they can't sign in.
 pub data Roster { key district_id: Text, joined: List<Text>, invited: List<Text> }
@@ -13,8 +13,7 @@ export query list(user: User) -> List<Roster> {
   access.district_ids(db, user).map(district_id => {
     var roster = Roster { district_id, joined: [], invited: [] }
     for id in db.officers_of(district_id).sorted_by(id => db.name_of(id)) {
-      has_joined = accounts.get(id) is some(member) and not member.invited
-      edit names = if has_joined { roster.joined } else { roster.invited }
+      edit names = if has_joined(accounts, id) { roster.joined } else { roster.invited }
       names.push(db.name_of(id))
     }
 

@@ -88,6 +88,9 @@ pub fn Tally.with_report(self, at: Moment) -> Tally {
 // A duty that's waiting to be put in place or wound down. `State.standing` says which.
 pub data Task { opened_at: Moment, holdup: Private<Report>? = none }
 
+// When a task to put `duty` in place has to be done by. A task to wind it down has no deadline.
+pub fn Task.deadline(self, duty: Definition) -> Moment { @opened_at + 1h * duty.hours_allowed }
+
 // A duty goes by the title that it had then.
 pub type Event =
   | level_set(was: Level, now: Level)
