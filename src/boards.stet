@@ -1,4 +1,5 @@
 // A district's board, which compares what's in place with what its level requires.
+import json { Json }
 import server/backend { Now, User }
 import ../share/standing { Action, Standing }
 import ./access
@@ -21,12 +22,12 @@ pub spec fn Subject.is_current(self, db: State) -> Bool {
 
 pub data SignedNote { author: Text, at: Moment, note: Text }
 
-// One duty in one district. `opened_at` is when its task appeared, if it has one. `clearing` takes
-// the place of its wind-down's title and instructions, while those would undo a required duty.
+// One duty in one district. `opened_at` is when its task appeared, if it has one. `clearing_title`
+// takes the place of its wind-down's own title, while that would undo a required duty.
 pub data Card {
   subject: Subject,
   standing: Standing,
-  clearing: Text?,
+  clearing_title: Text?,
   is_retired: Bool,
   opened_at: Moment?,
   due_at: Moment?,
@@ -36,6 +37,9 @@ pub data Card {
   holdup: SignedNote?,
   actions: List<Action>,
 }
+
+// A page that's still open from an earlier build knows the field by this name.
+pub Card is Json { clearing_title as "clearing" }
 
 // Which notice an acknowledgement is for.
 pub data NoticeId { district_id: Text, number: Int }
@@ -110,13 +114,13 @@ pub spec fn Card.is_true(self, db: State, district_id: Text, now: Moment) -> Boo
   }
 
   has_safe_wind_down = if is_required {
-    @clearing is none
+    @clearing_title is none
   } else {
     wind_downs.is_safe_title(
       db,
       district_id,
       duty.definition,
-      @clearing else duty.definition.undo_title,
+      @clearing_title else duty.definition.undo_title,
     )
   }
 
@@ -256,7 +260,11 @@ fn card_of(db: State, opened: Opened, duty_id: Str, needs: [Need], now: Moment) 
   Card {
     subject: subject_of(db, slot),
     standing,
-    clearing: if standing.is_required { none } else { wind_downs.clearing(duty.definition, needs) },
+    clearing_title: if standing.is_required {
+      none
+    } else {
+      wind_downs.clearing_title(duty.definition, needs)
+    },
     is_retired: duty.is_retired,
     opened_at,
     due_at,

@@ -1,6 +1,7 @@
 // The words of each mail.
 import tzdata
 import ../share/standing { Standing }
+import ../share/wording { wind_down_words }
 import ./rows { Definition, District, Title }
 import ./state { State }
 import ./wind_downs
@@ -87,7 +88,7 @@ fn wind_down_title(
   proved require wind_downs.are_needs_of(needs, db, district_id)
   claim wind_downs.is_safe_title(db, district_id, duty, result)
 
-  wind_downs.clearing(duty, needs) else duty.undo_title
+  wind_down_words(duty.undo_title, duty.undo_how, wind_downs.clearing_title(duty, needs)).0
 }
 
 fn definition_of(db: State, duty_id: Str) -> Definition {

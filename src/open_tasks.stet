@@ -5,7 +5,8 @@ import ./boards
 import ./boards { Card }
 import ./state { State }
 
-// `duty`, `status` and `holdup` repeat what's in the card, as text to filter and search by.
+// `duty`, `status` and `holdup` repeat what's in the card, as text to filter and search by. A
+// task is listed by its duty's title, even to wind it down, unless it has a clearing title.
 pub data OpenTask { district: Text, duty: Text, status: Text, holdup: Text, card: Card }
 
 pub OpenTask is fields.Fields
@@ -17,7 +18,7 @@ export query list(staff: Staff, now: Now, db: State) -> List<OpenTask> {
     for card in board.cards.filter(card => card.standing.is_task) {
       tasks.push(OpenTask {
         district: board.alert.name,
-        duty: card.clearing else card.subject.definition.title,
+        duty: card.clearing_title else card.subject.definition.title,
         status: card.standing.label,
         holdup: card.holdup?.note else "",
         card,

@@ -1,5 +1,5 @@
-// What a wind-down task says. Duties that share a wind-down title are taken to be the same measure,
-// as they are when one has been added to mend the other's title.
+// Keeps a wind-down task from undoing a required duty. Duties that share a wind-down title are
+// taken to be the same measure, as they are when one has been added to mend the other's title.
 import unicode
 import ./rows { Definition }
 import ./state { State }
@@ -37,9 +37,8 @@ spec fn Need.is_for(self, db: State, duty_id: Text) -> Bool {
     and @undo_key == unicode.name_key(duty.definition.undo_title)
 }
 
-// What a duty's wind-down says in place of its own title and instructions, if those would undo one
-// of `needs`.
-pub fn clearing(duty: Definition, needs: [Need]) -> Text? {
+// The title that a duty's wind-down goes by in place of its own, if that would undo one of `needs`.
+pub fn clearing_title(duty: Definition, needs: [Need]) -> Text? {
   undo_key = unicode.name_key(duty.undo_title)
   kept = try needs.first_where(need => need.undo_key == undo_key)
   "Clear “{duty.title}”, but keep what “{kept.title}” needs"

@@ -61,7 +61,7 @@ test "of several required duties that share a wind-down, the first alphabeticall
     sample.retire(typo)
     for (level, kept) in [(Level.red, "add more camps"), (:orange, "Open Zonal camps")] {
       sample.set_level(level)
-      expect sample.card(typo).clearing == "Clear “{typo}”, but keep what “{kept}” needs"
+      expect sample.card(typo).clearing_title == "Clear “{typo}”, but keep what “{kept}” needs"
     }
   })
 }

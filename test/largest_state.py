@@ -71,8 +71,9 @@ def play():
     # Every duty has the same wind-down title, so each of the 60 has to spare the one that's required.
     for card in board["cards"][2:]:
         call("reports/make", seen=card["subject"], **report)
-    call("account/sign_in", email=EMAIL, password=PASSWORD)
     clearing = [f"Clear “Duty {n}”, but keep what “Everywhere” needs" for n in range(DUTIES)]
+    assert [card.get("clearing") for card in call("overview/home")["district"]["cards"][1:]] == clearing
+    call("account/sign_in", email=EMAIL, password=PASSWORD)
     assert [task["duty"] for task in timed("open_tasks/list") if task["duty"] != "Everywhere"] == clearing
     seen = [summary["alert"] for summary in timed("overview/home")["state"]]
     timed("alerts/set_level", seen=seen, level="yellow", advisory="")

@@ -2,6 +2,7 @@
 import locale
 import widgets/relative_time { RelativeTime }
 import ../../share/standing { Action }
+import ../../share/wording { wind_down_words }
 import ../../src/boards { Card, SignedNote }
 import ./level_views { LevelChip }
 
@@ -10,9 +11,8 @@ pub data Intent { card: Card, action: Action }
 
 pub view DutyCard(card: Card, on.report: Intent) {
   live duty = card.subject.definition
-  live is_wind_down = card.standing is :needless
 
-  (title, how) = wording(card, is_wind_down: @is_wind_down)
+  (title, how) = wording(card)
 
   <article
     class="duty-card"
@@ -23,7 +23,7 @@ pub view DutyCard(card: Card, on.report: Intent) {
       <h3 class="typed">{title}</h3>
       if card.is_retired {
         <span class="badge">"Retired"</span>
-      } else if @is_wind_down {
+      } else if card.standing is :needless {
         // The level's color would make this look urgent.
         <span class="badge">"Was for {@duty.level.label}"</span>
       } else {
@@ -54,12 +54,16 @@ pub view DutyCard(card: Card, on.report: Intent) {
   </article>
 }
 
-// A title and instructions, for putting the duty in place or else for winding it down. A form may
-// still ask for that once the duty is required.
-pub fn wording(card: Card, is_wind_down: Bool) -> (Text, Text) {
+// The title and instructions on a card, or on its form for `action`. Those are the wind-down's if
+// that's what it's about, but never while the duty is required, as it may be under an open form.
+pub fn wording(card: Card, action: Action? = none) -> (Text, Text) {
   duty = card.subject.definition
-  if not is_wind_down or card.standing.is_required { return (duty.title, duty.how) }
-  if card.clearing is some(title) { (title, "") } else { (duty.undo_title, duty.undo_how) }
+  match (action, card.standing) {
+    (none | some(:hold_up), :needless)
+      | (some(:stand_down), :needless | :to_check | :not_required) =>
+        wind_down_words(duty.undo_title, duty.undo_how, card.clearing_title)
+    else => (duty.title, duty.how)
+  }
 }
 
 // When a missing duty is due, or how long a needless one has waited.

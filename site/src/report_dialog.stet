@@ -27,8 +27,7 @@ pub view ReportDialog(card: Card, action: Action, alert: Alert, notice: NoticeId
   live decision = stopping_once(card.subject)
   live duty = card.subject.definition
 
-  is_wind_down = action is :stand_down or (action is :hold_up and card.standing is :needless)
-  (title, how) = wording(card, is_wind_down)
+  (title, how) = wording(card, action: action)
   (note_label, submit) = form_words(action)
 
   <FormDialog title={title} on.close={on.close()}>
