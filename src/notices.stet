@@ -1,6 +1,7 @@
 // Acknowledging a district's notice. The notices come by themselves (notice_upkeep.stet).
 import calls { Seen }
 import server/backend { Tx, User }
+import ../share/stop_words
 import ./access
 import ./boards { NoticeId }
 import ./roles { Role }
@@ -12,10 +13,7 @@ export mutation acknowledge(user: User, edit db: State, edit tx: Tx, seen: Seen<
   opened.check_may_acknowledge()
   if db.wait(opened.id) is none { fail calls.invalid("There's nothing left to acknowledge.") }
   latest = NoticeId.latest(db, opened.id)
-  seen.check_unchanged(
-    latest,
-    message: "That wasn't saved, because this has changed since you opened it. Please check it and try again.",
-  )
+  seen.check_unchanged(latest, message: stop_words.for_button)
   save_acknowledgement(edit db, edit tx, user, latest)
 }
 

@@ -28,6 +28,7 @@ pub view AddDistrictsDialog(on.close) {
 }
 
 pub view DistrictMenu(district: NamedDistrict) {
+  // With `stopping_once`, her own renaming would stop her from removing it (stops.stet).
   live decision = calls.deciding_on(district)
   var is_renaming = false
 

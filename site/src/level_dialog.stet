@@ -11,7 +11,7 @@ pub view LevelDialog(targets: List<Alert>, on.save, on.close) {
   var advisory: Text = if targets is [only] { only.advisory } else { "" }
   var first_advisory = @advisory
   var at_opening = targets
-  live decision = stopping_once(targets)
+  live decision = stopping_once(:level, targets)
   live effects = Server.alerts.preview(targets.map(it => it.district_id), @level)
   live names = if targets is [only] { only.name } else { "{targets.size} districts" }
 
@@ -26,9 +26,7 @@ pub view LevelDialog(targets: List<Alert>, on.save, on.close) {
       data-never-store=""
       on.submit={
         await Server.alerts.set_level(@decision.press(), @level, form) catch e {
-          if e.code != "changed_elsewhere" and e.kind is not :not_found { fail e }
-          @decision.stop()
-          return
+          return @decision.refused(e)
         }
 
         toasts.show("Set {@names} to {@level.label}.", kind: :success)

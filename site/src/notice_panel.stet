@@ -27,13 +27,10 @@ pub view NoticePanel(board: Board, is_covered: Bool) {
 }
 
 view Waiting(board: Board, latest: NoticeId) {
-  live decision = stopping_once(latest)
+  live decision = stopping_once(:acknowledgement, latest)
 
   fn acknowledge() {
-    await Server.notices.acknowledge(@decision.press()) catch e {
-      if e.code == "changed_elsewhere" { @decision.stop() }
-      fail e
-    }
+    await Server.notices.acknowledge(@decision.press()) catch e { @decision.refused(e) }
   }
 
   if board.hearing is :waiting(_, since, required_again) {

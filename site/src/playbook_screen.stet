@@ -96,6 +96,7 @@ view DutyRow(duty: ListedDuty, may_edit: Bool, on.edit) {
 }
 
 view RetireButton(duty: ListedDuty) {
+  // With `stopping_once`, her own edit or retirement would stop her next press (stops.stet).
   live decision = calls.deciding_on(duty)
   live verb = if duty.is_retired { "Restore" } else { "Retire" }
 

@@ -24,7 +24,7 @@ pub view ReportDialog(card: Card, action: Action, alert: Alert, notice: NoticeId
   var notice_at_opening = notice
   live acknowledging: NoticeId? = if notice == @notice_at_opening { notice } else { none }
   var at_opening = card.subject
-  live decision = stopping_once(card.subject)
+  live decision = stopping_once(:report, card.subject)
   live duty = card.subject.definition
 
   (title, how) = wording(card, action: action)
@@ -35,10 +35,7 @@ pub view ReportDialog(card: Card, action: Action, alert: Alert, notice: NoticeId
       key={"{card.subject.duty_id} {action.name}"}
       on.submit={
         await Server.reports.make(@decision.press(), action, @acknowledging, form) catch e {
-          is_overtaken = e.code == "changed_elsewhere"
-          if is_overtaken or e.kind is :forbidden { @decision.stop() }
-          if is_overtaken { return }
-          fail e
+          return @decision.refused(e)
         }
 
         toasts.show("{action.past}: {@duty.title}", kind: :success)
