@@ -2,7 +2,7 @@
 import icons { Icon }
 import locale
 import ../../share/standing { is_shelved, Standing }
-import ../../src/boards { Board, Card }
+import ../../src/boards { Board, Card, NoticeId }
 import ../../src/districts { NamedDistrict }
 import ../../src/rosters { Roster }
 import ./district_forms { DistrictMenu }
@@ -10,7 +10,7 @@ import ./duty_card { day_and_time, DutyCard, Intent }
 import ./layout { Shell }
 import ./level_dialog { LevelDialog }
 import ./level_views { LevelSteps }
-import ./notice_panel { NoticePanel }
+import ./notice_panel { Acknowledged, Waiting }
 import ./report_dialog { ReportDialog }
 
 view BoardScreen(id: Text) at "/districts/{id}" in Shell {
@@ -20,12 +20,18 @@ view BoardScreen(id: Text) at "/districts/{id}" in Shell {
   <DistrictBoard board={@board} rosters={@rosters}/>
 }
 
+// A report's form, and the notice that was waiting when it was opened.
+data OpenForm { intent: Intent, hidden_notice: NoticeId? }
+
 pub view DistrictBoard(board: Board, rosters: List<Roster>) {
   // The dialog is kept here, so that it stays open if its card moves to another column.
-  var intent: Intent? = none
+  var open_form: OpenForm? = none
   var is_setting_level = false
   live shelved = board.cards.filter(card => is_shelved(card.standing, card.is_retired))
   live in_lanes = board.cards.filter(card => not is_shelved(card.standing, card.is_retired))
+  live waiting: NoticeId? = if board.hearing is :waiting(latest, _, _) { latest } else { none }
+
+  fn begin_report(intent: Intent) { @open_form = OpenForm { intent, hidden_notice: @waiting } }
 
   <title>"{board.alert.name}: {board.alert.level.label}"</title>
   <header>
@@ -45,22 +51,29 @@ pub view DistrictBoard(board: Board, rosters: List<Roster>) {
       />
     }
   </header>
-  <NoticePanel board={board} is_covered={@intent is not none}/>
+
+  // "Acknowledge" forgets its notice when `Waiting` stops being drawn. That's once the wait has
+  // ended and no form hides it, since behind a form, one wait that follows another looks like the
+  // same.
+  if (@waiting else @open_form?.hidden_notice) is some(notice) {
+    <Waiting board={board} latest={notice}/>
+  }
+  <Acknowledged board={board}/>
   <Banner board={board}/>
   <div class="lanes">
     for standing in Standing.all {
       cards = @in_lanes.filter(card => card.standing == standing)
       if standing is :to_check and cards.is_empty() { continue }
-      <Lane standing={standing} cards={cards} on.report={@intent = value}/>
+      <Lane standing={standing} cards={cards} on.report={begin_report(value)}/>
     }
     if not @shelved.is_empty() {
-      <RetiredGroup cards={@shelved} on.report={@intent = value}/>
+      <RetiredGroup cards={@shelved} on.report={begin_report(value)}/>
     }
   </div>
   if @is_setting_level {
     <LevelDialog targets={[board.alert]} on.close={@is_setting_level = false}/>
   }
-  if @intent is some(intent) {
+  if @open_form is some(OpenForm { intent, .. }) {
     current: read Card? =
       board.cards.first_where(card => card.subject.duty_id == intent.card.subject.duty_id)
     <ReportDialog
@@ -68,7 +81,7 @@ pub view DistrictBoard(board: Board, rosters: List<Roster>) {
       action={intent.action}
       alert={board.alert}
       notice={board.report_acknowledges}
-      on.close={@intent = none}
+      on.close={@open_form = none}
     />
   }
 }

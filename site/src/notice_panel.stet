@@ -5,20 +5,8 @@ import ../../src/notices
 import ./duty_card { day_and_time }
 import ./stops { stopping_once }
 
-// `is_covered` is whether a report's form is hiding the board.
-pub view NoticePanel(board: Board, is_covered: Bool) {
-  live latest: NoticeId? = if board.hearing is :waiting(notice, _, _) { notice } else { none }
-
-  // If a wait ends and another begins behind a form, they look like one. So its view is kept.
-  var behind_form: NoticeId? = none
-
-  task follow_form {
-    restart on is_covered
-
-    @behind_form = if is_covered { @latest } else { none }
-  }
-
-  if (@latest else @behind_form) is some(notice) { <Waiting board={board} latest={notice}/> }
+// This shows nothing unless the district has acknowledged.
+pub view Acknowledged(board: Board) {
   if board.hearing is :acknowledged(author, at) {
     <p class="heard muted typed" role="status">
       <Icon name={icons.check}/>"Acknowledged by {author}, {day_and_time(at)}"
@@ -26,7 +14,9 @@ pub view NoticePanel(board: Board, is_covered: Bool) {
   }
 }
 
-view Waiting(board: Board, latest: NoticeId) {
+// This shows nothing unless the district is waiting. For as long as it's drawn, it remembers which
+// notice its officer has looked at, so `DistrictBoard` decides when that's forgotten.
+pub view Waiting(board: Board, latest: NoticeId) {
   live decision = stopping_once(:acknowledgement, latest)
 
   fn acknowledge() {
