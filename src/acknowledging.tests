@@ -16,7 +16,8 @@ import ./main { play }
 import ./people { invited }
 import ./reports
 import ./sample {
-  Sample, at_ist, camps, desk, latest_notice, rainfall, schools, set_up, set_up_monsoon, wait_until,
+  Sample, at_ist, camps, desk, waiting_notice, rainfall, schools, set_up, set_up_monsoon,
+  wait_until,
 }
 
 with scenarios
@@ -279,7 +280,7 @@ test "a report that names another district's notice acknowledges nothing" {
   play(() => {
     sample = set_up_monsoon()
     sample.set_level(:yellow, of: ["Idukki", "Kollam"])
-    kollams = latest_notice(sample.bo.send(Server.boards.one(sample.kollam)))
+    kollams = waiting_notice(sample.bo.send(Server.boards.one(sample.kollam)))
     seen = Seen.of(sample.card(desk).subject)
     sample.ann.send(Server.reports.make(seen, :put_in_place, kollams, ""))
     expect sample.bo.send(sample.report(:put_in_place, camps)) fails e and e.kind is :forbidden

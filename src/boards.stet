@@ -48,7 +48,7 @@ pub fn NoticeId.latest(db: State, district_id: Str) -> NoticeId {
   NoticeId { district_id, number: db.notice_count(district_id) }
 }
 
-// `required_again` has the duties' titles.
+// Whether a district has acknowledged its latest notice. `required_again` has the duties' titles.
 pub type Hearing =
   | no_notice
   | waiting(latest: NoticeId, since: Moment, required_again: List<Text>)
@@ -215,13 +215,14 @@ fn hearing_of(db: State, district_id: Str) -> Hearing {
     :waiting(wait) => :waiting(
       latest: NoticeId.latest(db, district_id),
       since: wait.since,
-      required_again: db.required_again(district_id),
+      required_again: db.titles_required_again(district_id),
     )
     :acknowledged(heard) => :acknowledged(author: heard.author, at: heard.at)
   }
 }
 
-// While anything is required again, it takes the button, so that the warning isn't missed.
+// The notice that the caller's report would acknowledge. While anything is required again there's
+// none, and it takes the button, so that the warning isn't missed.
 pub fn report_acknowledges(db: State, opened: Opened) -> NoticeId? {
   wait = try db.wait(opened.id)
   if not opened.may_acknowledge() or not wait.required_again.is_empty() { return none }

@@ -9,10 +9,10 @@ import ./state { database, State }
 
 // Runs until the server stops. notice_upkeep.stet sets the times.
 pub fn chase_when_due() {
-  jobs.when_due(database, db => db.notices.times(it => it.chase), chase)
+  jobs.when_due(database, db => db.notices.times(it => it.chase), queue_chase)
 }
 
-fn chase(edit db: State, edit tx: Tx, district_id: Str) {
+fn queue_chase(edit db: State, edit tx: Tx, district_id: Str) {
   wait = db.wait(district_id) else panic("only a waiting district is due")
   for member in tx.members.list().items.filter(member => access.is_active_coordinator(member)) {
     errand = Errand { district_id, user_id: member.id, reason: :chase(wait.since) }

@@ -1,4 +1,4 @@
-// The log is kept for good, in memory that every district shares.
+// The daily limit on reports. The log is kept for good, in memory that every district shares.
 import calls { Seen }
 import random
 import sim

@@ -31,7 +31,7 @@ pub fn notice(db: State, district_id: Text, link: Str) -> Letter {
     "Open the board:\n{link}\n",
   ]
 
-  Letter { subject: subject_of(district), text: parts.filter(part => part != "").join("\n\n") }
+  Letter { subject: subject_line(district), text: parts.filter(part => part != "").join("\n\n") }
 }
 
 // Tells a coordinator that a district has been waiting `since` then, and whom to phone.
@@ -47,7 +47,7 @@ pub fn chase(db: State, district_id: Text, since: Moment, officers: [Text], link
     "Open the board:\n{link}\n",
   ]
 
-  Letter { subject: "{subject_of(district)}, not acknowledged", text: parts.join("\n\n") }
+  Letter { subject: "{subject_line(district)}, not acknowledged", text: parts.join("\n\n") }
 }
 
 fn briefing_of(db: State, district_id: Text) -> Briefing {
@@ -66,7 +66,7 @@ fn briefing_of(db: State, district_id: Text) -> Briefing {
   step_up = ids.filter_map(id => (try db.deadline((district_id, id)), definition_of(db, id).title))
   needs = wind_downs.needs_of(db, district_id)
   Briefing {
-    required_again: db.required_again(district_id),
+    required_again: db.titles_required_again(district_id),
     step_up: step_up.sorted_by(task => task.0),
     stand_down: duties_of(db, district_id, ids, :needless)
       .map(duty => wind_down_title(db, district_id, duty, needs)),
@@ -109,7 +109,7 @@ fn in_ist(at: Moment) -> Text {
 }
 
 // A pasted name may have a tab in it, and a mail can't be sent with one in its subject.
-fn subject_of(district: District) -> Text {
+fn subject_line(district: District) -> Text {
   var name = ""
   for char in district.name.chars {
     name.push_char(if char < ' ' or char == '\u{7f}' { ' ' } else { char })

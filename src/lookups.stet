@@ -76,7 +76,7 @@ pub fn State.wait(self, district_id: Str) -> Wait? {
 }
 
 // The titles of the measures whose wind-down has been called off since the last acknowledgement.
-pub fn State.required_again(self, district_id: Str) -> List<Text> {
+pub fn State.titles_required_again(self, district_id: Str) -> List<Text> {
   wait = @wait(district_id) else return []
   wait.required_again.map(id => (@duties.get(id) else panic("no duty is deleted")).definition.title)
 }

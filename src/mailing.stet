@@ -36,7 +36,7 @@ pub fn send_queued() {
     database,
     :one_peer,
     job => try_errand(mailer, site_url, job),
-    record,
+    record_if_sent,
     options: options,
   )
 }
@@ -93,7 +93,7 @@ fn try_errand(mailer: Mailer, site_url: Href, job: jobs.Job<Errand>) -> Bool {
   }
 
   address = smtp.Address.parse_international(draft.address)
-    else fail refusal(job.value, error.other("that isn't an address"))
+    else fail retry_refused(job.value, error.other("that isn't an address"))
   message = smtp.Mail {
     sender: smtp.Mailbox { name: "", address: mailer.sender },
     to: [smtp.Mailbox { name: "", address }],
@@ -115,7 +115,7 @@ fn try_errand(mailer: Mailer, site_url: Href, job: jobs.Job<Errand>) -> Bool {
   )
 
   if is_stale { fail jobs.again_in(0s) }
-  if verdict is :give_up(reason, _) { fail refusal(job.value, reason) }
+  if verdict is :give_up(reason, _) { fail retry_refused(job.value, reason) }
   jobs.require_sent(verdict)
   true
 }
@@ -125,7 +125,7 @@ const relay_options = mail.Options { every_5xx_is_permanent: true }
 
 // Saves that the mail was refused, and has it tried again. A full mailbox, a sending limit or a
 // wrong setting may be worded like a bad address.
-fn refusal(errand: Errand, reason: error.Error) -> error.Error {
+fn retry_refused(errand: Errand, reason: error.Error) -> error.Error {
   logging.warn("a mail to {errand.user_id} will be tried again: {reason}")
   database.change(rules.no_caller(), (db, _) => {
     if is_unsent(db, errand) {
@@ -136,6 +136,6 @@ fn refusal(errand: Errand, reason: error.Error) -> error.Error {
   jobs.again_in(5m)
 }
 
-fn record(edit db: State, edit _tx: Tx, errand: Errand, was_sent: Bool) {
+fn record_if_sent(edit db: State, edit _tx: Tx, errand: Errand, was_sent: Bool) {
   if was_sent and is_unsent(db, errand) { db.unsent.remove((errand.district_id, errand.user_id)) }
 }

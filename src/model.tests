@@ -1,5 +1,5 @@
-// A plain model of the whole app, for seasons.tests and races.tests. It's written from NOTES.md,
-// and calls none of the server's code.
+// A plain model of the whole app, which a Season (seasons.tests) is compared with. It's written
+// from NOTES.md and README.md, and calls none of the server's code.
 import ../share/levels { Level }
 import ../share/standing { Action }
 
@@ -79,7 +79,7 @@ pub fn undo_title(thing: Thing, verb: Str) -> Text {
 }
 
 // What a duty's wind-down says in place of its own title, if a required duty has that too.
-pub fn Model.clearing(self, place: Place, thing: Thing) -> Text? {
+pub fn Model.clearing_title(self, place: Place, thing: Thing) -> Text? {
   kept = try @plans.keys()
     .filter(other => other != thing and @standing(place, other) is "missing" | "in_place")
     .filter(other => @plan(thing).verb != "Start" and @plan(other).verb != "Start")
@@ -88,7 +88,7 @@ pub fn Model.clearing(self, place: Place, thing: Thing) -> Text? {
 }
 
 pub fn Model.wind_down(self, place: Place, thing: Thing) -> Text {
-  @clearing(place, thing) else undo_title(thing, @plan(thing).verb)
+  @clearing_title(place, thing) else undo_title(thing, @plan(thing).verb)
 }
 
 pub fn Model.standing(self, place: Place, thing: Thing) -> Str {

@@ -1,5 +1,6 @@
-// Gives districts their notices. This runs in each change, once the tasks are up to date, so no
-// mutation has to remember to, and a notice is saved just if its change is.
+// Gives districts their notices, and queues their mail. That's done in each change by a
+// coordinator, once the tasks are up to date, so no mutation has to remember to, and a notice is
+// saved just if its change is.
 part of state
 
 import server/jobs { Queue }
@@ -133,7 +134,8 @@ fn State.drop_mail_of_leavers(edit self) {
   }
 }
 
-// Only a change that gives a notice can call off a wind-down, or end what's required and in place.
+// The district's wait once it has had this notice. Only a change that gives one can call off a
+// wind-down, or end what's required and in place, so `required_again` is only worked out here.
 fn next_wait(before: State, after: State, id: Text, now: Moment) -> Wait {
   claim result.since == (before.wait(id)?.since else now)
   claim after.districts.row(id) is some(district)
@@ -151,7 +153,8 @@ fn next_wait(before: State, after: State, id: Text, now: Moment) -> Wait {
 }
 
 // A district is chased once it has been both waiting and at Orange or Red for 30 minutes on end.
-// After that, only a rise starts another 30.
+// After that, only a rise starts another 30. If `at <= now`, the minutes have been served and
+// chasing.stet just hasn't run yet, so a fall in the level comes too late to call the chase off.
 fn next_chase(chase: Chase, was: Level, level: Level, now: Moment) -> Chase {
   match chase {
     :made if was.includes(level) => :made

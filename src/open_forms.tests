@@ -235,7 +235,7 @@ fn check_words(tab: BrowserTab, action: Action, model: Model) {
   expect tab.texts(css("dialog h2"))
     == [if is_wind_down { model.wind_down(:idukki, :desk) } else { model.title(:desk) }]
   expect tab.has_text(css("dialog"), "How to end")
-    == (is_wind_down and model.clearing(:idukki, :desk) is none)
+    == (is_wind_down and model.clearing_title(:idukki, :desk) is none)
   expect tab.has_text(css("dialog"), "Stop: this has become required again.")
     == (is_required and action is :stand_down | :not_running)
 }

@@ -72,7 +72,8 @@ pub data Report { author_id: Text, at: Moment, note: Note, signature: Signature 
 pub data Tally { revision: Revision = 0, day: Int = 0, that_day: Int = 0 }
 
 // The log is kept for good, in memory. So once a duty has had this many reports in a district in
-// one day, it takes only those that do its task. That's twice what an hourly hold-up would need.
+// one day, it takes only those that do its task, reopen it or answer a check. That's twice what an
+// hourly hold-up would need.
 pub const daily_reports = 50
 
 pub fn Tally.with_report(self, at: Moment) -> Tally {

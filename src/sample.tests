@@ -139,7 +139,7 @@ pub fn Sample.board(self) -> Board { @office.send(Server.boards.one(@idukki)) }
 // Idukki's roster.
 pub fn Sample.roster(self) -> Roster { copy @office.send(Server.rosters.list())[0] }
 
-// The duties that stand this way in Idukki, each by the last word of its title.
+// The duties that stand this way in Idukki, each by its title, without any "Start".
 pub fn Sample.things(self, standing: Standing) -> List<Text> {
   cards = @board().cards.filter(card => card.standing == standing)
   cards.map(card => card.subject.definition.title.replace("Start ", ""))
@@ -163,15 +163,15 @@ pub fn Sample.card(self, thing: Str) -> Card {
     else panic("no such card")
 }
 
-// This is none unless the district is waiting.
-pub fn latest_notice(board: Board) -> NoticeId? {
+// The board's latest notice, unless that has been acknowledged.
+pub fn waiting_notice(board: Board) -> NoticeId? {
   if board.hearing is :waiting(latest, _, _) { latest } else { none }
 }
 
 // The call that a screen which was drawn now would make about a duty in Idukki. It names the latest
 // notice even where a form wouldn't, which leaves it to the server whether that's acknowledged.
 pub fn Sample.report(self, action: Action, thing: Str, note: Str = "") -> ExportCall<()> {
-  Server.reports.make(Seen.of(@card(thing).subject), action, latest_notice(@board()), note)
+  Server.reports.make(Seen.of(@card(thing).subject), action, waiting_notice(@board()), note)
 }
 
 // The same from a form that was opened before the latest notice, so it doesn't acknowledge.
@@ -182,6 +182,6 @@ pub fn Sample.report_alone(self, action: Action, thing: Str, note: Str = "") -> 
 // The acknowledgement that a district's board would send, if it were drawn now.
 pub fn Sample.acknowledgement(self, district_id: Str) -> ExportCall<()> {
   latest =
-    latest_notice(@office.send(Server.boards.one(district_id))) else panic("it isn't waiting")
+    waiting_notice(@office.send(Server.boards.one(district_id))) else panic("it isn't waiting")
   Server.notices.acknowledge(Seen.of(latest))
 }

@@ -23,7 +23,7 @@ import ./people { Assignment, invited }
 import ./playbook { Definition, ListedDuty }
 import ./reports
 import ./rosters
-import ./sample { latest_notice }
+import ./sample { waiting_notice }
 
 with scenarios
 
@@ -102,10 +102,10 @@ pub fn Season.request(self, step: Step) -> Call {
       card =
         board.cards.first_where(it => it.subject.duty_id == duty.id) else panic("it has no card")
       @client(person)
-        .new_call(Server.reports.make(Seen.of(card.subject), action, latest_notice(board), note))
+        .new_call(Server.reports.make(Seen.of(card.subject), action, waiting_notice(board), note))
     }
     :acknowledge(person, place) => {
-      latest = latest_notice(@board(place)) else NoticeId { district_id: @id(place), number: 1 }
+      latest = waiting_notice(@board(place)) else NoticeId { district_id: @id(place), number: 1 }
       @client(person).new_call(Server.notices.acknowledge(Seen.of(latest)))
     }
     :post(officer, place) => {
@@ -257,7 +257,7 @@ fn Season.check_board(self, person: Person, place: Place) {
   }
 
   expect board.report_acknowledges
-    == if @model.report_acknowledges(person, place) { latest_notice(board) } else { none }
+    == if @model.report_acknowledges(person, place) { waiting_notice(board) } else { none }
 
   posted = Person.all.filter(officer => @model.posts.get(officer) == place)
   expect roster?.joined == posted.map(officer => @model.name(officer)).sorted()
@@ -321,7 +321,7 @@ fn Season.check_totals(self) {
       == @model.plans.keys()
         .filter_map(thing => match @model.standing(place, thing) {
           "missing" => some(@model.title(thing))
-          "needless" => some(@model.clearing(place, thing) else @model.title(thing))
+          "needless" => some(@model.clearing_title(place, thing) else @model.title(thing))
           else => none
         })
         .sorted()

@@ -40,7 +40,8 @@ pub type State {
   pub tasks: store.Table<Slot, Task> = store.Table(),
   pub tallies: store.Table<Slot, Tally> = store.Table(),
   pub log: store.Table<(Text, Text), Private<Entry>> = store.Table(),  // by district and id
-  // by district id
+
+  // Each district's latest, by its id.
   pub notices: store.Table<Text, Notice, store.InMemory, NoticeIndexes> = store.Table(),
   pub unsent: store.Table<(Text, Text), Unsent> = store.Table(),  // by district and officer
 }
