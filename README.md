@@ -1,21 +1,34 @@
 # Stepping Up, Standing Down
 
-A monsoon duty board, written in Stet. The state's coordinator writes a playbook of duties for Green, Yellow, Orange and Red, with the way to undo each, and sets each district's level. As a level rises, that district's officers get tasks to step up. As it falls, they get tasks to wind down whatever they actually did.
+This is a duty board for a state's monsoon office. It's a web app with its own server, written in Stet. It tells each district what its alert level asks for, and afterwards what to wind down, so that nothing is missed and nothing is left running.
 
-- **An officer** has their district's board: what's missing and when it's due, what's running needlessly, and what to keep running. They mark duties as put in place or stood down, or say what's holding one up. If a coordinator reopens a duty and it then stops being required, they're asked to check whether it's running.
-- **A coordinator** has the whole state on one screen, and a list of tasks to chase. She sees what a new level would do before she sets it, for one district or several.
-- **A district gets a notice** when a coordinator changes its level, its advisory, its tasks or a deadline. Its officers are mailed how things stand, and one of them acknowledges on the board, with the button or by making a report. While anything is required again, it takes the button. Until then the state board marks it, and after 30 minutes at Orange or Red, the coordinators are mailed. A further rise starts another 30 minutes.
-- **Each district has a log** of who did what. Open screens keep themselves up to date.
+A **coordinator** writes a playbook of duties for the four levels, Green, Yellow, Orange and Red, with the way to undo each. A level requires its own duties and all lower ones. She sets the level of one district or several, after seeing what that would do. She has the whole state on one screen, and a list of tasks to chase. If a duty was wrongly marked as in place, she can reopen it.
 
-NOTES.md has the rules.
+An **officer** has their district's board, which shows what's missing and when it's due, what's running needlessly, and what to keep running. They mark duties as put in place or stood down, or say what's holding one up. A duty that's in place is called a measure. When the level falls, only measures get tasks to wind down.
 
-## Starting it
+A district gets a **notice** when a coordinator changes its level, its advisory, its tasks or a deadline. Its officers are mailed how things stand, and one of them acknowledges, with a button or by making any report. While a measure that was to be wound down is required again, it takes the button. If a district stays silent for 30 minutes at Orange or Red, the coordinators are mailed. Each district has a log of who did what, and open screens keep themselves up to date.
 
-    ADMIN_EMAIL=you@example.com ADMIN_PASSWORD=a-long-password stet run --watch
+NOTES.md has the rest of the rules.
 
-That needs Node 22.15 or later. Open http://127.0.0.1:8081, and sign in as that first coordinator. Paste in your districts, fill the playbook or start from its typical duties, and invite the officers under People. `stet run` prints the invitations and notices in place of mailing them. The server starts without those two settings too, but then nobody can sign in. Any coordinator can demote or disable any other.
+## Trying it
 
-To check a change, run `stet prove --thorough` and `stet test --thorough --scripts`. After changing a saved type, run `stet accept`.
+You need Stet, and Node 22.15 or later. In this folder, start the server with an empty folder for its data:
+
+    DATA=$(mktemp -d) ADMIN_EMAIL=you@example.com ADMIN_PASSWORD=a-long-password stet run
+
+When it prints `ready 8080`, open http://127.0.0.1:8080.
+
+1. Sign in as `you@example.com`, with `a-long-password`. You're the coordinator.
+2. Press **Add districts**, type `Idukki`, and press **Add**. It starts at Green.
+3. Under **Playbook**, press **Start from typical duties**. That adds ten, which you can edit.
+4. Nobody joins without an invitation. Under **People**, press **Invite someone**, enter `Ann` and `ann@example.com`, choose Idukki, and press **Send invitation**.
+5. Here the server prints its mail in place of sending it. Find the link under "You're invited", and open it in a private window. Choose a password, press **Set password** and **Sign in with it**, and sign in as `ann@example.com`.
+6. In your own window, under **Districts**, press **Change level**, choose **Red**, and press **Set to Red**. Ann's board now has ten tasks to step up.
+7. As Ann, press **Put in place** under "Open the relief camps", and then **Mark as in place**. That also acknowledges the notice.
+8. In your own window, lower Idukki to **Orange** in the same way. Ann gets one task to wind down, "Close the relief camps". Red's other two duties were never done, so they need none.
+9. As Ann, press **Stand down**, and then **Mark as stood down**. Her board says "Nothing to wind down.", and **Log** shows who did what.
+
+Press Ctrl-C to stop the server. To keep the data for next time, leave out `DATA=…`, and it's saved in data/.
 
 ## Limits
 
