@@ -58,88 +58,44 @@ Press Ctrl-C to stop the server. To keep the data for next time, leave out `DATA
 
 ## What's proved, and what's tested
 
-### Proved of every save
-These are in `State.rules` and `State.invariants`. They're checked again on each save, and no change may skip their proofs.
+**These are proved of every save,** and checked again as it's made.
+- Only a coordinator changes districts, levels, duties, postings or a saved name. Only a district's own officers report or acknowledge for it, except that a coordinator can reopen a required duty.
+- There's a task for each required duty that isn't in place, one for each measure that isn't required, and no others. Its clock starts when it appears, and doesn't restart while it's open.
+- No officer stands down a required measure, or answers that it isn't running.
+- A measure stays in place, or as an unanswered reopening, until one of its district's officers ends it, and keeps its district and its titles until then. No level, duty or posting changes what's in place, and no duty is deleted.
+- Each change to a district or a duty, and each report, raises a count by which an out-of-date screen is recognized. Past the daily limit, a report has to do a task, reopen a duty or answer a reopening.
+- A district gets a notice just when a coordinator changes its level, advisory, tasks or deadlines, unless she's adding it. Its joined officers are then listed to be mailed, and it waits until one of its officers acknowledges the latest notice. No report clears the warning about what's required again.
+- A rise to Orange or Red leaves the district due to be chased in 30 minutes, or when it was due already.
+- Each change to a level, an advisory, a measure, a reopening or a hold-up, and each acknowledgement, has just one log entry, which truly says who did what, and when. A hold-up that goes with its task has none. No entry is made up, changed or removed. That a report is logged before its acknowledgement is only checked on every save.
 
-Who may do what:
-- Only a coordinator changes districts, levels, duties, postings, or a name that has been saved.
-- Only a district's own officers put its measures in place, stand them down, answer its reopenings or say what's holding up its tasks. The one exception is that a coordinator can reopen a required duty.
-- No officer stands down a measure that's required, or answers that a required one isn't running.
-- After 50 reports on a duty in a district in one day, a further one has to do its task, reopen it or answer a reopening.
+Those proofs cover this build's changes, and take the store's word for how its tables work. Of rows that another build saved, a start only checks that the tasks match, that no measure has an unanswered reopening, and that each posting and log has its district.
 
-Measures and tasks:
-- There's a task for each required duty that isn't in place, one for each measure that's in place and isn't required, and no others.
-- A task's clock starts when it appears, with nothing holding it up, and doesn't restart while it's open. A coordinator can still move its deadline, by editing the duty's hours.
-- Changing a level, a duty or a posting never changes what's in place, and a measure that's in place is never overwritten.
-- A reported measure stays in place, or stays as an unanswered reopening, until one of its district's officers ends it. Until then its duty's title and wind-down title don't change. Putting it in place answers its reopening.
-- No duty is ever deleted, and nor is a district that has a measure in place, an unanswered reopening, an officer or a log.
-- Each change to a district or a duty, and each report, raises a count of changes that never goes down. That's its revision, by which an out-of-date screen is recognized.
+**These are proved of the code that answers a call,** unless it panics.
+- A level requires its own duties and all lower ones that aren't retired, and no others.
+- A board opens just for coordinators and its own officers, and the playbook for coordinators and posted officers.
+- A board has the right level, says rightly whether it's waiting, and has a card for every duty, with the right standing and deadline. It offers its officers the way to do each task and answer each check, and never to stand down what's required.
+- A report, a level, a retirement or a restoring from an out-of-date screen is refused. From one that's up to date, a coordinator can always set a level, and an officer can always do a task or answer a check. A level or a report changes no district or duty but those that it names.
+- "Acknowledge" is accepted just when it's the first, for the latest notice, from one of the district's officers. Such an officer's accepted report acknowledges just when its form names the waiting notice and nothing is required again. Neither cancels an officer's mail.
+- When a mail is drafted, it's addressed only to someone who can sign in and open that district, and its list to stand down has only measures that aren't required.
+- If a required duty shares a wind-down's title, the card that's sent and the mail's list both say to keep what such a duty needs.
 
-Notices:
-- A district gets a notice just when a coordinator changes its level or its advisory, adds or ends one of its tasks, or moves a deadline. Adding the district gives none.
-- It's then waiting until one of its own officers acknowledges the latest notice, which is saved once, with their name and the time. A further notice doesn't restart the wait's clock.
-- An officer's report never clears the warning about what's required again.
-- A district that rises to Orange or Red is then due to be chased in 30 minutes, however often it has been. If a chase was due already, that keeps its time.
-- A notice puts each of the district's officers who has joined on a list to be mailed. Nobody stays on that list once their posting has changed.
+The compiler also checks that saved notes and log entries are read only through a district that the caller may open, or by the rules, so no mail can have a note from a card.
 
-The log:
-- Each change to a district's level, its advisory, a measure, a reopening or a hold-up has just one entry, which stands for nothing else. So does each acknowledgement. A hold-up that goes with its task has none.
-- An entry truly says what was done, when and by whom, under the name that they had then. A level's entry has the old level, the new one and the advisory, and a report's has the action and the duty's title.
-- A measure, a reopening or a hold-up has the same author, name, time and note as its entry.
-- No entry is made up, changed or removed, though an officer may report the same hold-up again.
-- A report that also acknowledges has two entries. That the report comes first is checked on every save, and isn't proved.
+**Everything else is only tested.** That includes:
+- all of the page, such as what it draws and sends, how it stops a press, and that an open form never says to undo what's required;
+- that the server knows who is calling, saves the change and sends the reply, and that no other reply gives away a district's level or reports;
+- working out what's required again, the rest of a mail's text, drafting it afresh as it's sent, sending and retrying it, and mailing a chase that's due;
+- the coordinator's totals, lists and previews, who is shown as joined, and the order of cards and the names and notes on them;
+- that edits to duties, districts and people are saved as asked, that hold-ups, reopenings and work that isn't required are accepted when they should be, and who may invite, promote or disable;
+- that stores from earlier builds open with all that they had.
 
-Those proofs are about this build's changes, and take the store's word for how its tables work. For rows that another build saved, a start only checks that the tasks match, that no measure in place has an unanswered reopening, and that each posting and log has its district.
+The tests play random seasons against a plain model, and have people who act at once, late decisions, crashes and a failing mail relay. The scripts in test/ run the built server on old stores, and with 75 districts, 60 duties and 150 officers.
 
-### Proved of the server's answers
-These are about the code that answers each call, and say nothing of a call that panics. It's only tested that the server knows who is calling, saves the change and sends the reply, and that the page sends what it showed and draws what it's sent.
+## Changing it
 
-What people see:
-- A level requires its own duties and all lower ones, apart from those that are retired, and no others.
-- A district's board opens for coordinators and its own officers, and for nobody else. An officer starts at that board, or at none if they have no posting. Of those who are signed in, only coordinators and posted officers get the playbook.
-- A board has the district's level, and a card for every duty, even a retired one. Each card has the right standing and deadline, and is overdue just when that has passed.
-- Officers are offered the action that does each open task, both answers to each check, and a way to report any duty that isn't in place. No card offers to stand down what's required.
-- A card that isn't required has the words "Clear …, but keep what … needs" in place of its wind-down title if a duty that's required there shares that title, and they name such a duty. That it's the first alphabetically is only tested.
-- A board rightly says whether the district is waiting and since when, or who acknowledged and when.
-- A board offers to let a report acknowledge just when it's an officer's board, is waiting, and lists nothing as required again.
-- A log entry that was saved with a name always reads the same, whatever has been saved since.
+To check a change, run `stet prove --thorough` and then `stet test --thorough --scripts`. Some tests need Chromium, and the faults that can strike a mail are only all tried with `--for 3m` as well. After changing a saved type, run `stet accept`. While you edit, `stet run --watch` serves the latest code at http://127.0.0.1:8081.
 
-What people do:
-- A report, a level, a retirement or a restoring is accepted only with the current revision, so one from an out-of-date screen is refused.
-- An officer whose screen is up to date can always do one of their tasks, or answer a check either way, whatever the daily limit. A report changes the measure or the reopening that it names, and no other.
-- Setting a level is refused only if one of its districts has changed or gone since it was seen. It sets each of those districts, and no other.
-- A press of "Acknowledge" is accepted just when it's from one of the district's officers, is for the latest notice, and is the first. It changes no task.
-- An accepted report acknowledges just when it's from one of the district's officers, nothing is required again, and its form names the notice that's waiting. A refused report acknowledges nothing, and no report touches another district's notice.
-- Neither way of acknowledging takes an officer off the list to be mailed.
-
-### Proved of the mail
-- A district's mail is addressed only to someone who can sign in, and is a coordinator or is posted to that district.
-- Each duty in a district's list to stand down is in place there, and isn't required. It's listed by its wind-down title only if no duty that's required there shares that, and otherwise as one to clear while keeping a required duty that does.
-
-Both hold when the mail is drafted. It's only tested that its text comes from that district's lists, and that it's drafted again just before the relay takes it, and started over if anything differs.
-
-The compiler checks that saved notes and log entries are read only through a district that the caller may open, or by the rules, which send nothing back. So no mail can have a note from a card.
-
-### Only tested
-- which districts have an officer who has joined, and who is listed as invited;
-- working out what's required again, the rest of a mail, and that an officer who is only invited or arrives later gets none;
-- that mail is sent, retried for three days, and held up by no bad address, and the mark "Mail not sent";
-- that a chase which is due is mailed to the coordinators, that only a rise brings another in the same wait, and what cancels one;
-- the coordinator's totals, counts of checks, order of districts, lengths of waits, list of tasks and preview of a level;
-- the order of the cards, that none comes twice, the names and notes on them, a board's advisory, and which entries a page of the log has;
-- that a reopening needs a reason, and that a hold-up, a reopening or a measure that isn't required is accepted when it should be;
-- that edits to duties, districts and people are saved as asked, that only a coordinator invites, promotes, demotes or disables anyone, and that one is always left;
-- that no reply gives away another district's level or reports, or the playbook to an outsider;
-- that stores from the builds before checks and before notices open with all that they had;
-- all of the page, including which heading a card is under, which notice a form names, stopping a press once after someone else's change and saying what changed, and that an open form never says to undo what's required.
-
-src/seasons.tests plays 128 random seasons against a plain model, with three districts and three officers. They check every mail, and have every kind of report, acknowledgements, a playbook that changes, people who move or change their names, deadlines and restarts. src/races.tests runs pairs of people who act at once, in over 100 orders each, and src/late.tests sends decisions after others have overtaken them. src/acknowledging.tests has the reports that acknowledge, and the reports and presses that a notice overtakes. src/stops.tests and src/open_forms.tests make random changes behind an open dialog, and read back what it says. src/chasing.tests plays random days of a district's silence. src/rosters.tests checks "No officer" against who can really sign in. src/outages.tests has a relay that's down, slow or refusing. Other tests have screens that are out of date, lost replies, crashes, and the built server with 75 districts, 60 duties and 150 officers. The seasons, races and crashes are tried in full only with `--thorough`, and the faults that can strike a mail only with `--for 3m` as well. The tests of what's in sight need Chromium.
-
-## Reading the code
-
-Start with src/rows.stet and src/state.stet, which have the data and its rules. src/log_rules.stet has the rules about the log, src/task_upkeep.stet opens and closes tasks, src/notice_upkeep.stet gives notices, and src/access.stet says who may do what. src/wind_downs.stet words a wind-down that a required duty shares, src/letters.stet words the mail, src/mailing.stet sends it, and src/chasing.stet queues the coordinators'. The other files in src/ export what the screens in site/src/ call, and share/ has what both sides use.
-
-A level, a report and an acknowledgement are stopped by site/src/stops.stet, and not by `calls.deciding_on`, which lets some unseen changes through after another save.
+Start reading at src/rows.stet and src/state.stet, which have the data. AGENTS.md says where the rest is, and what to keep to.
 
 The page uses Stet's look, data tables, dialogs, menus, toasts, tooltips and icons. It leaves out:
 - combobox, since a state's districts fit in a plain select;
@@ -148,12 +104,32 @@ The page uses Stet's look, data tables, dialogs, menus, toasts, tooltips and ico
 - data_table for the log, which is a timeline that's paged by a cursor, with nothing to sort.
 
 ## Putting it online
-Stet's pages are experimental, and `stet doc KNOWN.pages` lists their known bugs.
 
-For a hosting service, run `stet release --verify --target x86_64-linux-gnu` and then `stet deploy docker`, which adds a Dockerfile and out/backup. Ship everything in out/, and give it these settings. `stet doc DEPLOY BACKUPS` has the rest.
-- HOST=0.0.0.0 serves other machines, and PORT is 8080 by default. HOSTS lists the names that people call it by, separated by commas, such as notes.example.com or a router's nas.lan or nas.fritz.box. The server refuses any other, apart from an address or a local name such as localhost.
-- STET_BEHIND_PROXY=https says that a proxy in front of it handles TLS. With no proxy, as on a local network, set it to `none`. Passwords and cookies then travel unencrypted.
-- DATA is the folder that it saves in, which has to be on a disk that lasts. After the first start, set DATA_THERE=1, so that it won't start empty if that disk is missing. Back it up with `out/backup --from FOLDER --to NEW_FOLDER`, and never with cp.
-- The logs are kept in memory, and are never trimmed. An entry takes up to about 3 KB.
-- ADMIN_EMAIL and ADMIN_PASSWORD add a coordinator. Use an address that's yours, since its mail can reset the password. If no coordinator can sign in, a new address adds another.
-- SMTP is the mail relay's HOST:PORT, and SMTP_LOGIN is user:password@HOST if it needs a login. MAIL_FROM is the sender's address, and SITE_URL is where a mail's links lead. If they're missing or wrong, levels can still be set, and the districts' mail waits up to three days for a start that has them. A mail that the relay refuses is logged, and tried again every five minutes.
+Stet's pages are experimental, so try the board in the browsers that your officers use.
+
+1. Run `stet release --scripts --target x86_64-linux-gnu`, and copy everything in out/ to the host. The server is out/main, which has the page inside it, and doesn't need Node.
+2. Put a proxy in front of it to handle TLS, and have your service manager run it with settings like these:
+
+       HOSTS=board.example.com
+       STET_BEHIND_PROXY=https
+       DATA=/var/lib/duty-board
+       ADMIN_EMAIL=you@example.com
+       ADMIN_PASSWORD=a-long-password
+       SMTP=smtp.example.com:587
+       SMTP_LOGIN=user:password@smtp.example.com
+       MAIL_FROM=board@example.com
+       SITE_URL=https://board.example.com
+
+3. Once it answers at /healthz, add DATA_THERE=1, so that it won't start empty if its disk is ever missing.
+
+Here is what the settings mean.
+- It listens on 127.0.0.1:8080, unless you set HOST or PORT. HOST=0.0.0.0 serves other machines.
+- HOSTS lists the names that people call it by, separated by commas. It refuses any other, apart from an address or a local name such as localhost.
+- STET_BEHIND_PROXY=https says that a proxy handles TLS. With no proxy, as on a local network, set it to `none`. Passwords and cookies then travel unencrypted.
+- DATA is the folder that it saves in, which has to be on a disk that lasts. The districts' logs are also kept in memory, and are never trimmed. An entry takes up to about 3 KB.
+- ADMIN_EMAIL and ADMIN_PASSWORD add the first coordinator, and without one nobody can sign in. Use an address that's yours, since its mail can reset the password. Any coordinator can demote or disable any other. If none can sign in, a new address adds another.
+- SMTP is the mail relay's HOST:PORT, and SMTP_LOGIN is only for one that needs a login. MAIL_FROM is the sender's address, and SITE_URL is where a mail's links lead. If they're missing or wrong, levels can still be set, and the districts' mail waits up to three days for a start that has them. A mail that the relay refuses is logged, and tried again every five minutes.
+
+**To back up,** stop the server with SIGTERM, copy the DATA folder with `cp -a`, and start it again. Never copy that folder while the server is running. Back up before each upgrade too, which is a matter of stopping the server, replacing out/ and starting it.
+
+**To restore,** stop the server, and start it with DATA set to a copy of the backup. Whatever was saved after the backup is lost, and its unsent mail would go at once (see Limits). So leave SMTP out of that first start, which makes the mail wait. Put the levels and the people right, and then start it with SMTP again. Each mail tells how things stand by then.
