@@ -40,7 +40,7 @@ Press Ctrl-C to stop the server. To keep the data for next time, leave out `DATA
 **Changes that are easy to miss.**
 - A change of wording is no notice. A missing duty can be retitled as quite another job, or a wind-down title edited to match another, and nobody is mailed.
 - Editing a duty's level can wind it down at once, with no preview.
-- A slip of the level can't be undone. Setting it back gives the missing duties fresh deadlines, and leaves their hold-ups only in the log.
+- A slip of the level can't be undone. Setting it back opens the tasks that it ended with fresh deadlines, and their hold-ups are then only in the log.
 - A late edit to a duty, a name or a posting is refused only if the saved value differs from the one that its form began with, so it can undo a change and its reversal. A late "Enable" or "Disable" isn't checked at all.
 - Changes to the playbook are in no log. A withdrawn advisory is logged as "New advisory at Red", and a hold-up on closing the camps as "Held up: Open the relief camps", just as one on opening them is.
 - After 50 reports on a duty in a district in one day (by UTC), it takes no more hold-ups that day, and can't be put in place unless it's required, even if the work was really done. Its tasks can still be done, and its check answered.
@@ -62,9 +62,9 @@ Press Ctrl-C to stop the server. To keep the data for next time, leave out `DATA
 - Only a coordinator changes districts, levels, duties, postings or a saved name. Only a district's own officers report or acknowledge for it, except that a coordinator can reopen a required duty.
 - There's a task for each required duty that isn't in place, one for each measure that isn't required, and no others. Its clock starts when it appears, and doesn't restart while it's open.
 - No officer stands down a required measure, or answers that it isn't running.
-- A measure stays in place, or as an unanswered reopening, until one of its district's officers ends it, and keeps its district and its titles until then. No level, duty or posting changes what's in place, and no duty is deleted.
+- A measure stays in place, or as an unanswered reopening, until one of its district's officers ends it, and keeps its district and its titles until then. Changing a level, a duty or a posting never changes what's in place, and no duty is deleted.
 - Each change to a district or a duty, and each report, raises a count by which an out-of-date screen is recognized. Past the daily limit, a report has to do a task, reopen a duty or answer a reopening.
-- A district gets a notice just when a coordinator changes its level, advisory, tasks or deadlines, unless she's adding it. Its joined officers are then listed to be mailed, and it waits until one of its officers acknowledges the latest notice. No report clears the warning about what's required again.
+- A district gets a notice just when a coordinator changes its level, advisory, tasks or deadlines, unless she's adding it. Its joined officers are then listed to be mailed, and it waits until one of its officers acknowledges the latest notice. A further notice doesn't restart that wait, and no officer's report clears the warning about what's required again.
 - A rise to Orange or Red leaves the district due to be chased in 30 minutes, or when it was due already.
 - Each change to a level, an advisory, a measure, a reopening or a hold-up, and each acknowledgement, has just one log entry, which truly says who did what, and when. A hold-up that goes with its task has none. No entry is made up, changed or removed. That a report is logged before its acknowledgement is only checked on every save.
 
@@ -74,8 +74,9 @@ Those proofs cover this build's changes, and take the store's word for how its t
 - A level requires its own duties and all lower ones that aren't retired, and no others.
 - A board opens just for coordinators and its own officers, and the playbook for coordinators and posted officers.
 - A board has the right level, says rightly whether it's waiting, and has a card for every duty, with the right standing and deadline. It offers its officers the way to do each task and answer each check, and never to stand down what's required.
-- A report, a level, a retirement or a restoring from an out-of-date screen is refused. From one that's up to date, a coordinator can always set a level, and an officer can always do a task or answer a check. A level or a report changes no district or duty but those that it names.
+- A report, a level, a retirement or a restoring from an out-of-date screen is refused. From one that's up to date, a coordinator can always set a level, and an officer can always do a task or answer a check. A level is set for just the districts that it names, and a report changes just the measure or the reopening that it names.
 - "Acknowledge" is accepted just when it's the first, for the latest notice, from one of the district's officers. Such an officer's accepted report acknowledges just when its form names the waiting notice and nothing is required again. Neither cancels an officer's mail.
+- A log entry that was saved with a name always reads the same.
 - When a mail is drafted, it's addressed only to someone who can sign in and open that district, and its list to stand down has only measures that aren't required.
 - If a required duty shares a wind-down's title, the card that's sent and the mail's list both say to keep what such a duty needs.
 
@@ -83,7 +84,7 @@ The compiler also checks that saved notes and log entries are read only through 
 
 **Everything else is only tested.** That includes:
 - all of the page, such as what it draws and sends, how it stops a press, and that an open form never says to undo what's required;
-- that the server knows who is calling, saves the change and sends the reply, and that no other reply gives away a district's level or reports;
+- that the server knows who is calling, saves the change and sends the reply, and that no other reply gives an outsider a district's level or reports, or the playbook;
 - working out what's required again, the rest of a mail's text, drafting it afresh as it's sent, sending and retrying it, and mailing a chase that's due;
 - the coordinator's totals, lists and previews, who is shown as joined, and the order of cards and the names and notes on them;
 - that edits to duties, districts and people are saved as asked, that hold-ups, reopenings and work that isn't required are accepted when they should be, and who may invite, promote or disable;
